@@ -1,0 +1,129 @@
+// The eel's body, and the knots that roll along it.
+//
+// A place is a distance from the tip of the tail, in hundredths of a segment, measured straight
+// through any knots. So tying a knot leaves the others where they are, and draws the head back.
+
+pub const segment = 100
+pub const segment_count = 64
+pub const segments_per_knot = 8
+pub const most_knots = 6
+
+// A knot's eight segments are coiled into the length of four, which costs the eel the other four.
+pub const knot_length = 4 * segment
+pub const reach_per_knot = segments_per_knot * segment - knot_length
+const half_knot = knot_length / 2
+
+// The neck begins here. It's clear of the rocks, and knots slide along it at twice their pace.
+pub const neck = 35 * segment
+
+// How far a knot rolls in a tick. There are 100 ticks to a second, so it's also segments a second.
+pub type Pace = Int where 1 <= it <= 30
+
+// Knots are numbered in the order that they're tied, and `at` is the place of a knot's middle.
+pub data Knot { number: Int, at: Int }
+
+// The knot that's nearest to the head comes first.
+pub type Body { pub readonly knots: List<Knot> = [], pub readonly tied_count: Int = 0 }
+  claim @knots.size <= most_knots
+  // Every knot is wholly on the body.
+  claim every knot in @knots { half_knot <= knot.at <= reach_with(@knots.size) - half_knot }
+  // Knots never pass one another: one that was tied earlier is always a whole knot ahead.
+  claim every later in 0..@knots.size {
+    every earlier in 0..later {
+      @knots[earlier].number < @knots[later].number
+        and @knots[earlier].at - @knots[later].at >= (later - earlier) * knot_length
+    }
+  }
+  claim every knot in @knots { knot.number < @tied_count }
+
+pub fn Body.new() -> Body { Body {} }
+
+// The place of the snout, when the body is stretched out with this many knots in it.
+pub fn reach_with(knot_count: Int) -> Int { segment_count * segment - knot_count * reach_per_knot }
+
+pub fn Body.reach(self) -> Int { reach_with(@knots.size) }
+
+pub fn Body.has_room(self) -> Bool {
+  last = @knots.last() else return true
+  @knots.size < most_knots and last.at >= half_knot + knot_length
+}
+
+// Starts a knot at the tail, or returns false if there's no room for one.
+pub fn Body.tie(edit self) -> Bool {
+  // The only knot that a new one can cost is one that the head is drawn back through.
+  spec slipped = if old @knots.any(knot => knot.at + half_knot > @reach() - reach_per_knot) {
+    1
+  } else {
+    0
+  }
+
+  claim result == old @has_room()
+  claim if not result { identical(self, old self) }
+  claim if result {
+    @knots == (old @knots)[slipped..] + [Knot { number: old @tied_count, at: half_knot }]
+      and @tied_count == old @tied_count + 1
+  }
+
+  if not @has_room() { return false }
+  if @has_knot_at(@reach() - reach_per_knot + 1) { _ = @knots.remove(0) }
+  @knots.push(Knot { number: @tied_count, at: half_knot })
+  @tied_count += 1
+  true
+}
+
+// Whether the front of the first knot has come as far as `place`.
+fn Body.has_knot_at(self, place: Int) -> Bool {
+  first = @knots.first() else return false
+  first.at + half_knot >= place
+}
+
+// Moves the knots on by one tick. One that has reached the snout slips off.
+pub fn Body.roll(edit self, pace: Pace) {
+  spec slipped = if old @knots.any(knot => knot.at + half_knot == @reach()) { 1 } else { 0 }
+  claim @knots.size == old @knots.size - slipped
+  claim every i, knot in @knots {
+    knot.number == (old @knots)[i + slipped].number and knot.at >= (old @knots)[i + slipped].at
+  }
+
+  claim @tied_count == old @tied_count
+
+  if @has_knot_at(@reach()) { _ = @knots.remove(0) }
+  var limit = reach_with(@knots.size) - half_knot
+  for edit knot in @knots {
+    knot.at = min(knot.at + if knot.at < neck { pace } else { 2 * pace }, limit)
+    limit = knot.at - knot_length
+  }
+}
+
+// How much of the body lies behind a knot, counting what's coiled in the knots that follow it.
+pub fn Body.length_behind(self, index: Int) -> Int {
+  require 0 <= index < @knots.size
+
+  @knots[index].at - half_knot + (@knots.size - 1 - index) * reach_per_knot
+}
+
+// For each segment from the tail to the head, the number of the knot that it's in, if any.
+pub fn Body.segments(self) -> List<Int?> {
+  claim result.size == segment_count
+  claim every knot in @knots { result.count(it => it == knot.number) == segments_per_knot }
+  claim result.count(it => it is none) == segment_count - @knots.size * segments_per_knot
+
+  var segments = List<Int?>()
+  for index, knot in reverse @knots {
+    invariant segments.size
+      == if index == @knots.size { 0 } else { @length_behind(index) / segment + segments_per_knot }
+
+    invariant every i, other in @knots {
+      segments.count(it => it == other.number) == if i >= index { segments_per_knot } else { 0 }
+    }
+
+    invariant segments.count(it => it is none)
+      == segments.size - (@knots.size - index) * segments_per_knot
+
+    segments.grow_by(@length_behind(index) / segment - segments.size, none)
+    segments.grow_by(segments_per_knot, knot.number)
+  }
+
+  segments.grow_by(segment_count - segments.size, none)
+  segments
+}
