@@ -19,8 +19,11 @@ pub const neck = 35 * segment
 // How far a knot rolls in a tick. There are 100 ticks to a second, so it's also segments a second.
 pub type Pace = Int where 1 <= it <= 30
 
+// How long a knot takes to squeeze through a narrow gap.
+pub const ticks_in_a_jam = 140
+
 // Knots are numbered in the order that they're tied, and `at` is the place of a knot's middle.
-pub data Knot { number: Int, at: Int }
+pub data Knot { number: Int, at: Int, jam_ticks: Int = 0 } where 0 <= jam_ticks <= ticks_in_a_jam
 
 // The knot that's nearest to the head comes first.
 pub type Body { pub readonly knots: List<Knot> = [], pub readonly tied_count: Int = 0 }
@@ -78,21 +81,51 @@ fn Body.has_knot_at(self, place: Int) -> Bool {
 }
 
 // Moves the knots on by one tick. One that has reached the snout slips off.
-pub fn Body.roll(edit self, pace: Pace) {
+pub fn Body.roll(edit self, pace: Pace, gaps: [Int]) {
   spec slipped = if old @knots.any(knot => knot.at + half_knot == @reach()) { 1 } else { 0 }
   claim @knots.size == old @knots.size - slipped
-  claim every i, knot in @knots {
-    knot.number == (old @knots)[i + slipped].number and knot.at >= (old @knots)[i + slipped].at
-  }
-
+  claim every i, knot in @knots { is_a_step((old @knots)[i + slipped], knot, gaps) }
   claim @tied_count == old @tied_count
 
   if @has_knot_at(@reach()) { _ = @knots.remove(0) }
   var limit = reach_with(@knots.size) - half_knot
   for edit knot in @knots {
-    knot.at = min(knot.at + if knot.at < neck { pace } else { 2 * pace }, limit)
+    knot.roll(pace, limit, gaps)
     limit = knot.at - knot_length
   }
+}
+
+// A knot never rolls backward. It stops in each gap that it comes to, and stays while it's jammed.
+spec fn is_a_step(before: Knot, after: Knot, gaps: [Int]) -> Bool {
+  after.number == before.number
+    and after.at >= before.at
+    and not (any gap in gaps { before.at < gap < after.at })
+    and if before.jam_ticks > 0 {
+      after.at == before.at and after.jam_ticks == before.jam_ticks - 1
+    } else {
+      after.jam_ticks
+        == if after.at > before.at and gaps.has(after.at) { ticks_in_a_jam } else { 0 }
+    }
+}
+
+fn Knot.roll(edit self, pace: Pace, limit: Int, gaps: [Int]) {
+  require @at <= limit <= reach_with(0)
+  claim is_a_step(old self, self, gaps) and @at <= limit
+
+  if @jam_ticks > 0 {
+    @jam_ticks -= 1
+    return
+  }
+
+  var stop = min(@at + if @at < neck { pace } else { 2 * pace }, limit)
+  for gap in gaps {
+    if @at < gap <= stop {
+      stop = gap
+      @jam_ticks = ticks_in_a_jam
+    }
+  }
+
+  @at = stop
 }
 
 // How much of the body lies behind a knot, counting what's coiled in the knots that follow it.

@@ -1,5 +1,5 @@
-fn Body.roll_for(edit self, ticks: Int) {
-  for _ in 0..ticks { @roll(10) }
+fn Body.roll_for(edit self, ticks: Int, gaps: [Int] = []) {
+  for _ in 0..ticks { @roll(10, gaps) }
 }
 
 fn Body.places(self) -> List<Int> { @knots.map(knot => knot.at) }
@@ -54,4 +54,32 @@ test "each knot is in eight segments of its own" {
   body.roll_for(20)
   drawn = body.segments().map(knot => if knot is some(number) { "{number}" } else { "-" })
   expect drawn.join("") == "--11111111---00000000" + "-".repeat(43)
+}
+
+test "a knot jams in a gap for 1.4 seconds, and the next one waits its turn" {
+  var body = Body()
+  for wait in [50, 80] {
+    expect body.tie()
+    body.roll_for(wait, gaps: [1495])
+  }
+
+  expect body.places() == [1495, 1000]
+  body.roll_for(140, gaps: [1495])
+  expect body.places() == [1495, 1095]
+  body.roll_for(50, gaps: [1495])
+  expect body.places() == [1995, 1495]
+}
+
+type Place = Int where 400 <= it <= 3500
+
+test "every knot slips off in the end" (pace: Pace, gaps: [Place; 2], waits: [u8; 8]) {
+  var body = Body()
+  places: List<Int> = [gaps[0], gaps[1]]
+  for wait in waits {
+    _ = body.tie()
+    for _ in 0..wait { body.roll(pace, places) }
+  }
+
+  for _ in 0..most_knots * 2 * ticks_in_a_jam + 6400 / pace { body.roll(pace, places) }
+  expect body.knots.is_empty()
 }
