@@ -83,7 +83,6 @@ pub fn braces(body: Body, rocks: [Rock]) -> List<Brace> {
 }
 
 pub fn pull(body: Body, rocks: [Rock]) -> Int {
-
   // Knots in open water are no help, however many there are.
   claim if result > 0 {
     any knot in body.knots {

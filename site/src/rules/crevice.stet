@@ -1,0 +1,29 @@
+// One place in the reef: its rocks, its current and the morsels that are wedged there.
+import ./body { Pace, neck, reach_with }
+import ./rocks { Rock }
+
+pub const ticks_per_second = 100
+
+pub type Prey = shrimp | fish | crab | octopus | lobster
+
+// A morsel takes `pull` to come loose, and the jaws have to reach as far as `distance` to get at
+// it.
+pub data Morsel { prey: Prey, pull: Int, distance: Int }
+  where 1 <= pull <= 12 and neck < distance <= reach_with(0)
+
+// A morsel that the jaws just reach with `most_knots` in the body.
+pub fn morsel(prey: Prey, pull: Int, most_knots: Int) -> Morsel {
+  Morsel { prey, pull, distance: reach_with(most_knots) }
+}
+
+pub type Ticks = Int where 1 <= it <= 1000
+
+pub data Crevice {
+  pace: Pace,
+  // The time from one bite to the next, and how long the jaws can hold on.
+  lull: Ticks,
+  grip: Ticks,
+  rocks: List<Rock>,
+  // They're eaten in this order.
+  morsels: List<Morsel>,
+}

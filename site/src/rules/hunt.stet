@@ -1,0 +1,106 @@
+// The eel at work in one crevice. It bites in time with the current, and the player ties the knots.
+import ./body { Body }
+import ./crevice { Crevice, Morsel }
+import ./rocks { is_against }
+
+// The eel takes this long to swallow, before it begins to count to the next bite.
+pub const swallow_ticks = 60
+
+// What the jaws did.
+pub type Event = gripped | fell_short | pricked | let_go | pulled_off | pried
+
+pub type Hunt {
+  pub readonly crevice: Crevice,
+  pub readonly body: Body = Body(),
+  pub readonly eaten: Int = 0,
+  pub readonly ticks_to_bite: Int,
+  // The jaws are holding the morsel for as long as this is above zero.
+  pub readonly grip_left: Int = 0,
+}
+  claim 0 <= @eaten <= @crevice.morsels.size
+  claim @ticks_to_bite >= 1 and 0 <= @grip_left <= @crevice.grip
+  // The jaws only ever hold a morsel that they can reach, and never while a knot is on an urchin.
+  claim if @grip_left > 0 {
+    @eaten < @crevice.morsels.size
+      and @body.reach() >= @crevice.morsels[@eaten].distance
+      and not (any knot in @body.knots { is_against(knot, :urchin, @crevice.rocks) })
+  }
+
+pub fn Hunt.new(crevice: Crevice) -> Hunt {
+  claim result.eaten == 0 and result.grip_left == 0 and result.body.knots.is_empty()
+
+  Hunt { crevice, ticks_to_bite: crevice.lull + swallow_ticks }
+}
+
+// The morsel that the eel is after, or none once it has eaten them all.
+pub fn Hunt.morsel(self) -> Morsel? { @crevice.morsels.get(@eaten) }
+
+pub fn Hunt.is_over(self) -> Bool { @eaten == @crevice.morsels.size }
+pub fn Hunt.is_holding(self) -> Bool { @grip_left > 0 }
+pub fn Hunt.pull(self) -> Int { rocks.pull(@body, @crevice.rocks) }
+
+// Starts a knot if there's room for one. A knot too many drags the jaws off the morsel.
+pub fn Hunt.tie(edit self) -> Event? {
+  claim @eaten == old @eaten and @ticks_to_bite == old @ticks_to_bite
+  claim @grip_left <= old @grip_left and identical(@crevice, old @crevice)
+  claim @body.tied_count == old @body.tied_count + if old @body.has_room() { 1 } else { 0 }
+
+  _ = @body.tie()
+  if @grip_left == 0 or slip(@body, @crevice, @eaten) is none { return none }
+  @grip_left = 0
+  :pulled_off
+}
+
+// Moves everything on by a hundredth of a second.
+pub fn Hunt.tick(edit self) -> Event? {
+  // A morsel comes loose when braced knots supply enough pull while the jaws hold it, and only
+  // then.
+  spec is_pried = old (@grip_left > 0 and @pull() >= @crevice.morsels[@eaten].pull)
+  claim @eaten == old @eaten + if is_pried { 1 } else { 0 }
+  claim (result == :pried) == is_pried
+
+  // An eel with no knots in it goes hungry.
+  claim if old @body.knots.is_empty() { @eaten == old @eaten }
+
+  // Every bite takes hold, unless the morsel is out of reach or a knot is on an urchin.
+  claim if old @ticks_to_bite == 1 and not is_pried and not @is_over() {
+    @grip_left == @crevice.grip
+      or @body.reach() < @crevice.morsels[@eaten].distance
+      or (any knot in @body.knots { is_against(knot, :urchin, @crevice.rocks) })
+  }
+
+  // A grip runs out, and only a bite begins a new one.
+  claim if old @ticks_to_bite > 1 { @grip_left <= max(old @grip_left - 1, 0) }
+  claim identical(@crevice, old @crevice) and @body.tied_count == old @body.tied_count
+
+  is_loose = @grip_left > 0 and @pull() >= @crevice.morsels[@eaten].pull
+  @body.roll(@crevice.pace, rocks.gaps(@crevice.rocks))
+  if is_loose {
+    @eaten += 1
+    @grip_left = 0
+    @ticks_to_bite = @crevice.lull + swallow_ticks
+    return :pried
+  }
+
+  if @eaten == @crevice.morsels.size { return none }
+  is_biting = @ticks_to_bite == 1
+  @ticks_to_bite = if is_biting { @crevice.lull } else { @ticks_to_bite - 1 }
+  if not is_biting and @grip_left == 0 { return none }
+
+  if slip(@body, @crevice, @eaten) is some(event) {
+    @grip_left = 0
+    return event
+  }
+
+  @grip_left = if is_biting { @crevice.grip } else { @grip_left - 1 }
+  if is_biting { :gripped } else if @grip_left == 0 { :let_go } else { none }
+}
+
+// Why the jaws can't hold the morsel at `index`, or none if they can.
+fn slip(body: Body, crevice: Crevice, index: Int) -> Event? {
+  require 0 <= index < crevice.morsels.size
+
+  if body.reach() < crevice.morsels[index].distance { return :fell_short }
+  if rocks.braces(body, crevice.rocks).has(:pricked) { return :pricked }
+  none
+}

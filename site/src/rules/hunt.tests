@@ -1,0 +1,73 @@
+import ./crevice { morsel }
+import ./rocks { Rock, coral, gap, ledge, urchin }
+
+// The first bite comes at tick 400, and the jaws hold on for 30. A knot that's tied at tick t is
+// then at 200 + 10 × (400 − t).
+fn hunt_among(rocks: [Rock], pull: Int, most_knots: Int = 3) -> Hunt {
+  morsels: List<Morsel> = [morsel(:crab, pull, most_knots)]
+  Hunt(Crevice { pace: 10, lull: 340, grip: 30, rocks, morsels })
+}
+
+// Plays for five seconds, with a press at each of the given ticks.
+fn play(take hunt: Hunt, presses: [Int]) -> List<(Int, Event)> {
+  var events = List<(Int, Event)>()
+  for now in 0..500 {
+    if presses.has(now) and hunt.tie() is some(event) { events.push((now, event)) }
+    if hunt.tick() is some(event) { events.push((now + 1, event)) }
+  }
+
+  events
+}
+
+test "with no knots, the jaws grip and let go" {
+  expect play(hunt_among([ledge(2200, 400)], 1), []) == [(400, :gripped), (430, :let_go)]
+}
+
+test "a knot has to be on the rock at some moment of the grip" {
+  hunt = hunt_among([ledge(2200, 400)], 1)
+  expect play(hunt, [179]) == [(400, :gripped), (430, :let_go)]
+  expect play(hunt, [180]) == [(400, :gripped), (401, :pried)]
+  expect play(hunt, [249]) == [(400, :gripped), (430, :pried)]
+  expect play(hunt, [250]) == [(400, :gripped), (430, :let_go)]
+}
+
+test "two knots have to pull at the same moment" {
+  hunt = hunt_among([ledge(1200, 100), ledge(2200, 100)], 2)
+  expect play(hunt, [200, 300]).last() == (401, :pried)
+  expect play(hunt, [200, 320]).last() == (430, :let_go)
+}
+
+test "one knot on coral pulls as hard as two on ledges" {
+  expect play(hunt_among([coral(2200, 100)], 2), [200]).last() == (401, :pried)
+  expect play(hunt_among([coral(2200, 100)], 3), [200]).last() == (430, :let_go)
+}
+
+test "a pile in a gap pries a morsel loose" {
+  expect play(hunt_among([gap(1800)], 3), [150, 190, 230]).last() == (401, :pried)
+}
+
+test "with a knot too many, the jaws fall short however hard the knots pull" {
+  expect play(hunt_among([gap(1800)], 3), [150, 190, 230, 270]) == [(400, :fell_short)]
+}
+
+test "a knot too many during the grip drags the jaws off" {
+  hunt = hunt_among([ledge(2200, 100)], 1, most_knots: 1)
+  expect play(hunt, [220]) == [(400, :gripped), (416, :pried)]
+  expect play(hunt, [220, 410]) == [(400, :gripped), (410, :pulled_off)]
+}
+
+test "a knot on an urchin spoils a bite, or ends a grip" {
+  rocks = [urchin(1200, 100), ledge(2200, 100)]
+  expect play(hunt_among(rocks, 1), [200, 300]) == [(400, :pricked)]
+  expect play(hunt_among(rocks, 1), [220, 315]) == [(400, :gripped), (410, :pricked)]
+}
+
+test "the eel stops biting once it has eaten everything" {
+  var hunt = hunt_among([gap(1800)], 1), bites = 0
+  for now in 0..2000 {
+    if now == 200 { _ = hunt.tie() }
+    if hunt.tick() == :gripped { bites += 1 }
+  }
+
+  expect hunt.is_over() and hunt.morsel() is none and bites == 1
+}
