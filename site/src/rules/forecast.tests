@@ -1,0 +1,63 @@
+import ./body { Pace }
+import ./crevice { Crevice, morsel }
+import ./rocks { coral, gap, ledge, urchin }
+
+fn busy_hunt(pace: Pace, pull: Int) -> Hunt {
+  Hunt(Crevice {
+    pace,
+    lull: 440,
+    grip: 30,
+    rocks: [ledge(800, 400), urchin(1300, 200), gap(2200), coral(3000, 400)],
+    morsels: [morsel(:crab, pull, 3)],
+  })
+}
+
+fn wait(edit hunt: Hunt, ticks: Int) {
+  for _ in 0..ticks { _ = hunt.tick() }
+}
+
+test "the glimmer runs down the body, and rests in a gap for as long as a jam lasts" {
+  var hunt = busy_hunt(10, 1), seen = List<Landing?>()
+  for ticks in [80, 80, 140, 90, 50] {
+    wait(edit hunt, ticks)
+    seen.push(glimmer(hunt))
+  }
+
+  expect seen == [
+    Landing { at: 3000, brace: :on_coral },
+    Landing { at: 2200, brace: :loose },
+    Landing { at: 2200, brace: :jammed },
+    Landing { at: 1300, brace: :pricked },
+    Landing { at: 800, brace: :on_ledge },
+  ]
+}
+
+test "there's no glimmer while a new knot would slip off before the bite" {
+  expect glimmer(busy_hunt(30, 1)) is none
+}
+
+type Wait = Int where 0 <= it <= 120
+type Pull = Int where 1 <= it <= 4
+
+test "the bite goes as the glimmer and the forecast said" (
+  pace: Pace,
+  pull: Pull,
+  waits: [Wait; 4],
+) {
+  var hunt = busy_hunt(pace, pull), promised = List<Landing>()
+  for ticks in waits {
+    wait(edit hunt, ticks)
+    if hunt.body.has_room() and glimmer(hunt) is some(landing) { promised.push(landing) }
+    _ = hunt.tie()
+  }
+
+  said = forecast(hunt)
+  wait(edit hunt, hunt.ticks_to_bite)
+  expect said.landings.map(landing => landing.at) == hunt.body.knots.map(knot => knot.at)
+  expect said.pull == hunt.pull()
+  expect hunt.is_holding() == (said.can_reach and not said.is_pricked)
+
+  // A later knot may hurry an earlier one off the head, but it moves none that's among the rocks.
+  among_rocks = promised.filter(landing => landing.at <= body.neck)
+  expect among_rocks == said.landings.filter(landing => landing.at <= body.neck)
+}

@@ -1,0 +1,67 @@
+// A player that works out when to press. It plays the demonstrations, and the tests use it to
+// check that a crevice can be cleared.
+import ./forecast { forecast, glimmer }
+import ./hunt { Hunt }
+
+// The pilot looks at the glimmer this often, and ignores a chance that's too brief for a person.
+const ticks_between_looks = 4
+const briefest_chance = 12
+
+// In a long chance it presses early, to leave room for the knots that follow.
+const longest_delay = 24
+
+// Each press is given as the number of ticks that are left before the bite.
+pub type Pilot { presses: List<Int>? = none }
+
+pub fn Pilot.new() -> Pilot { Pilot {} }
+
+// Ask this before each tick.
+pub fn Pilot.presses_now(edit self, hunt: Hunt) -> Bool {
+  if hunt.is_holding() or hunt.ticks_to_bite == 1 {
+    @presses = none
+    return false
+  }
+
+  if @presses is none { @presses = plan(hunt) else [] }
+  @presses.map(presses => presses.has(hunt.ticks_to_bite)) else false
+}
+
+// The fewest presses that it can find which win the morsel at the next bite.
+pub fn plan(hunt: Hunt) -> List<Int>? {
+  morsel = try hunt.morsel()
+  outlook = forecast(hunt)
+  if outlook.is_pricked or not outlook.can_reach { return none }
+  if outlook.pull >= morsel.pull { return [] }
+
+  var best: List<Int>? = none, ahead = hunt
+  for press in chances(hunt) {
+    while ahead.ticks_to_bite > press { _ = ahead.tick() }
+    var tried = copy ahead
+    _ = tried.tie()
+    rest = plan(tried) else continue
+    if best.map(presses => rest.size + 1 < presses.size) else true { best = [press] + rest }
+  }
+
+  best
+}
+
+// One moment to press for each rock that the glimmer has yet to cross.
+fn chances(take hunt: Hunt) -> List<Int> {
+  var presses = List<Int>(), opened = 0, pull = 0
+  while hunt.ticks_to_bite > ticks_between_looks {
+    pull_now = glimmer(hunt).map(landing => landing.brace.pull) else 0
+    if pull_now != pull {
+      length = opened - hunt.ticks_to_bite
+      if pull > 0 and length >= briefest_chance {
+        presses.push(opened - min(length / 2, longest_delay))
+      }
+
+      opened = hunt.ticks_to_bite
+      pull = pull_now
+    }
+
+    for _ in 0..ticks_between_looks { _ = hunt.tick() }
+  }
+
+  presses
+}

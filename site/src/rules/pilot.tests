@@ -1,0 +1,30 @@
+import ./crevice { Crevice, morsel }
+import ./rocks { Rock, coral, ledge }
+
+// Lets the pilot play a crevice. Returns the knots that it tied, or none if any bite was wasted.
+pub fn knots_to_clear(crevice: Crevice) -> Int? {
+  var hunt = Hunt(crevice), pilot = Pilot()
+  while not hunt.is_over() {
+    if pilot.presses_now(hunt) { _ = hunt.tie() }
+    if hunt.tick() is some(:fell_short | :pricked | :let_go) { return none }
+  }
+
+  hunt.body.tied_count
+}
+
+fn crevice_with(rocks: [Rock], pull: Int) -> Crevice {
+  Crevice { pace: 10, lull: 340, grip: 30, rocks, morsels: [morsel(:crab, pull, 3)] }
+}
+
+test "the pilot uses coral to save a knot" {
+  rocks = [coral(1000, 300), ledge(2000, 300), ledge(3000, 300)]
+  expect [1, 2, 3, 4].map(pull => knots_to_clear(crevice_with(rocks, pull))) == [1, 1, 2, 3]
+}
+
+test "the pilot gives up on a morsel that takes more than the rocks can give" {
+  expect plan(Hunt(crevice_with([ledge(2000, 300)], 2))) is none
+}
+
+test "the pilot won't use a rock that's too small for a person to hit" {
+  expect plan(Hunt(crevice_with([ledge(2000, 60)], 1))) is none
+}
