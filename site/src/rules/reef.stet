@@ -1,0 +1,195 @@
+// The twelve crevices of the reef, in the order that the eel comes to them.
+import ./crevice { Crevice, morsel }
+import ./rocks { coral, gap, ledge, urchin }
+
+pub table Waters | title: Str {
+  lagoon         | "The Lagoon"
+  drop_off       | "The Drop-off"
+  night          | "The Night Reef"
+}
+
+// `par` is the number of knots that it takes to clear the crevice with none to spare.
+pub data Level { name: Text, hint: Text, waters: Waters, par: Int, crevice: Crevice }
+
+pub const level_count = 12
+pub type LevelIndex = Int where 0 <= it < level_count
+
+pub const levels: List<Level> = lagoon() + drop_off() + night_reef()
+
+fn lagoon() -> List<Level> {
+  [
+    Level {
+      name: "First Bite",
+      hint: "Press as the glimmer crosses the ledge. Your knot will get there just as the jaws close.",
+      waters: :lagoon,
+      par: 2,
+      crevice: Crevice {
+        pace: 9,
+        lull: 360,
+        grip: 50,
+        rocks: [ledge(2000, 600)],
+        morsels: [morsel(:shrimp, 1, 3), morsel(:fish, 1, 3)],
+      },
+    },
+    Level {
+      name: "Two Ledges",
+      hint: "A crab takes two knots at once. Press once for each ledge.",
+      waters: :lagoon,
+      par: 5,
+      crevice: Crevice {
+        pace: 10,
+        lull: 360,
+        grip: 45,
+        rocks: [ledge(1400, 520), ledge(2700, 520)],
+        morsels: [morsel(:crab, 2, 3), morsel(:shrimp, 1, 3), morsel(:crab, 2, 3)],
+      },
+    },
+    Level {
+      name: "The Squeeze",
+      hint: "A knot jams in a narrow gap, and the ones that pile up behind it pull too.",
+      waters: :lagoon,
+      par: 6,
+      crevice: Crevice {
+        pace: 10,
+        lull: 440,
+        grip: 45,
+        rocks: [gap(2200)],
+        morsels: [morsel(:fish, 1, 4), morsel(:crab, 2, 4), morsel(:octopus, 3, 4)],
+      },
+    },
+    Level {
+      name: "Long Reach",
+      hint: "These lie too deep for many knots. One knot on pink coral pulls as hard as two.",
+      waters: :lagoon,
+      par: 6,
+      crevice: Crevice {
+        pace: 10,
+        lull: 380,
+        grip: 40,
+        rocks: [ledge(1100, 460), ledge(2000, 460), coral(2900, 440)],
+        morsels: [morsel(:crab, 2, 2), morsel(:octopus, 3, 2), morsel(:lobster, 4, 3)],
+      },
+    },
+  ]
+}
+
+fn drop_off() -> List<Level> {
+  [
+    Level {
+      name: "Urchin Alley",
+      hint: "If a knot is on an urchin, the jaws flinch open. Let the glimmer go past them.",
+      waters: :drop_off,
+      par: 5,
+      crevice: Crevice {
+        pace: 11,
+        lull: 350,
+        grip: 35,
+        rocks: [ledge(1100, 420), urchin(1700, 300), ledge(2400, 420), urchin(3000, 300)],
+        morsels: [morsel(:fish, 1, 3), morsel(:crab, 2, 3), morsel(:crab, 2, 2)],
+      },
+    },
+    Level {
+      name: "Out the Far Side",
+      hint: "Only three knots fit between the gap and the urchin. One for the far ledge needs a head start.",
+      waters: :drop_off,
+      par: 9,
+      crevice: Crevice {
+        pace: 11,
+        lull: 500,
+        grip: 35,
+        rocks: [urchin(600, 300), gap(1800), ledge(3000, 440)],
+        morsels: [morsel(:crab, 2, 4), morsel(:octopus, 3, 4), morsel(:lobster, 4, 4)],
+      },
+    },
+    Level {
+      name: "The Staircase",
+      hint: "Four ledges, evenly spaced. Find the beat.",
+      waters: :drop_off,
+      par: 11,
+      crevice: Crevice {
+        pace: 12,
+        lull: 340,
+        grip: 30,
+        rocks: [ledge(950, 380), ledge(1650, 380), ledge(2350, 380), ledge(3050, 380)],
+        morsels: [morsel(:octopus, 3, 4), morsel(:lobster, 4, 5), morsel(:lobster, 4, 4)],
+      },
+    },
+    Level {
+      name: "Thorny Queue",
+      hint: "A third knot in this pile would sit on the urchin. Find it somewhere else to brace.",
+      waters: :drop_off,
+      par: 8,
+      crevice: Crevice {
+        pace: 12,
+        lull: 440,
+        grip: 30,
+        rocks: [ledge(1100, 360), urchin(2000, 300), gap(2800)],
+        morsels: [morsel(:crab, 2, 3), morsel(:octopus, 3, 4), morsel(:octopus, 3, 3)],
+      },
+    },
+  ]
+}
+
+fn night_reef() -> List<Level> {
+  [
+    Level {
+      name: "Nightfall",
+      hint: "The current runs faster after dark.",
+      waters: :night,
+      par: 6,
+      crevice: Crevice {
+        pace: 13,
+        lull: 330,
+        grip: 30,
+        rocks: [ledge(1200, 420), coral(2100, 400), ledge(3000, 420)],
+        morsels: [morsel(:crab, 2, 3), morsel(:octopus, 3, 3), morsel(:lobster, 4, 3)],
+      },
+    },
+    Level {
+      name: "Twin Gaps",
+      hint: "Only four knots fit behind the near gap. For the lobster, send one on to the far gap.",
+      waters: :night,
+      par: 7,
+      crevice: Crevice {
+        pace: 13,
+        lull: 580,
+        grip: 30,
+        rocks: [gap(1700), gap(3100)],
+        morsels: [morsel(:crab, 2, 4), morsel(:lobster, 5, 5)],
+      },
+    },
+    Level {
+      name: "The Millrace",
+      hint: "Fast water and a deep reach. There's no knot to spare, so make for the coral.",
+      waters: :night,
+      par: 7,
+      crevice: Crevice {
+        pace: 15,
+        lull: 300,
+        grip: 25,
+        rocks: [coral(1000, 360), ledge(1750, 360), urchin(2350, 260), coral(3000, 360)],
+        morsels: [morsel(:octopus, 3, 2), morsel(:lobster, 4, 2), morsel(:lobster, 5, 3)],
+      },
+    },
+    Level {
+      name: "The Old Lobster",
+      hint: "Nobody has ever shifted him. It will take every rock here.",
+      waters: :night,
+      par: 10,
+      crevice: Crevice {
+        pace: 14,
+        lull: 440,
+        grip: 25,
+        rocks: [ledge(750, 340), gap(1900), urchin(2500, 240), coral(3100, 360)],
+        morsels: [morsel(:crab, 3, 3), morsel(:octopus, 4, 3), morsel(:lobster, 6, 5)],
+      },
+    },
+  ]
+}
+
+// Clearing a crevice earns one pearl, and there are two more for being thrifty with knots.
+pub type Pearls = Int where 0 <= it <= 3
+
+pub fn Level.pearls_for(self, knots: Int) -> Pearls {
+  if knots <= @par { 3 } else if knots <= 2 * @par { 2 } else { 1 }
+}
