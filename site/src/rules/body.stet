@@ -11,7 +11,7 @@ pub const most_knots = 6
 // A knot's eight segments are coiled into the length of four, which costs the eel the other four.
 pub const knot_length = 4 * segment
 pub const reach_per_knot = segments_per_knot * segment - knot_length
-const half_knot = knot_length / 2
+pub const half_knot = knot_length / 2
 
 // The neck begins here. It's clear of the rocks, and knots slide along it at twice their pace.
 pub const neck = 35 * segment

@@ -1,0 +1,49 @@
+// How the picture is fitted to the window.
+import browser
+import math { pi }
+import ./layout { picture_height }
+import ./shapes { Pen }
+import ./vector { Vector, xy }
+
+// On a tall screen the words and gauges take this many pixels, and can't lie over the picture.
+const upright_margins = 250.0
+
+// The window's size, in the page's pixels, and how many of the screen's go to each of those.
+pub data Camera { width: F64, height: F64, pixel_ratio: F64, picture_width: F64 }
+
+// On a tall screen, the picture is turned so that the eel swims upward.
+pub fn Camera.is_upright(self) -> Bool { @height > @width * 1.15 }
+
+pub fn Camera.turn(self) -> F64 {
+  if @is_upright() { -pi / 2.0 } else { 0.0 }
+}
+
+pub fn Camera.scale(self) -> F64 {
+  if @is_upright() {
+    min(max(@height - upright_margins, @height / 2.0) / @picture_width, @width / picture_height)
+  } else {
+    min(@width / @picture_width, @height / picture_height)
+  }
+}
+
+// The far corner of what shows, in the picture's units. The near corner is its opposite.
+pub fn Camera.corner(self) -> Vector {
+  (if @is_upright() { xy(@height, @width) } else { xy(@width, @height) }) / (2.0 * @scale())
+}
+
+// Gives a canvas the window's size, which also wipes it.
+pub fn Camera.fit(self, canvas: HTMLCanvasElement) {
+  canvas.width = (@width * @pixel_ratio).ceil()
+  canvas.height = (@height * @pixel_ratio).ceil()
+}
+
+pub fn Camera.aim_at_window(self, pen: Pen) {
+  pen.set_transform(@pixel_ratio, 0, 0, @pixel_ratio, 0, 0)
+}
+
+pub fn Camera.aim_at_picture(self, pen: Pen) {
+  @aim_at_window(pen)
+  pen.translate(@width / 2.0, @height / 2.0)
+  pen.rotate(@turn())
+  pen.scale(@scale(), @scale())
+}

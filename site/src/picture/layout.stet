@@ -1,0 +1,44 @@
+// Where a crevice's parts are in the picture, whose middle is at the origin.
+import ../rules/body { neck }
+import ../rules/crevice { Crevice }
+import ./vector { Vector, ease, xy }
+
+pub const picture_height = 720.0
+
+// The length in the picture of one of the rules' places, so a segment is 24 units long.
+pub const units_per_place = 0.24
+
+// Each morsel lies this far above or below the base of the neck.
+const morsel_heights = [-125.0, 135.0, 0.0]
+
+pub data Layout { seed: Int, tail_x: F64, morsels: List<Vector> }
+
+pub fn units(places: Int) -> F64 { F64(places) * units_per_place }
+
+pub fn Layout.new(crevice: Crevice, seed: Int) -> Layout {
+  longest = crevice.morsels.map(morsel => morsel.distance).max() else neck
+  var layout = Layout { seed, tail_x: -units(longest) / 2.0 - 20.0, morsels: [] }
+  for i, morsel in crevice.morsels {
+    (distance, y) = (units(morsel.distance - neck), morsel_heights[i % morsel_heights.size])
+    x = max(distance * distance - y * y, 0.0).sqrt()
+    layout.morsels.push(layout.neck() + xy(x, y))
+  }
+
+  layout
+}
+
+// The picture runs from behind the tail to beyond the deepest morsel.
+pub fn Layout.width(self) -> F64 { 200.0 - 2.0 * @tail_x }
+
+// The line that the body would lie along in still water, at some length from the tip of the tail.
+pub fn Layout.route(self, length: F64) -> Vector {
+  bend = (length / 165.0 + F64(@seed % 100) * 2.4).sin()
+  xy(@tail_x + length, 52.0 * bend * ease(length, units(neck) + 40.0, units(neck) - 330.0))
+}
+
+pub fn Layout.place(self, place: Int) -> Vector { @route(units(place)) }
+pub fn Layout.neck(self) -> Vector { @place(neck) }
+
+pub fn Layout.direction(self, place: Int) -> Vector {
+  (@place(place + 50) - @place(place - 50)).unit()
+}

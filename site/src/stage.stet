@@ -1,0 +1,42 @@
+// The canvas, and the loop that runs the game and draws it.
+import browser
+import ./game
+import ./picture/camera { Camera }
+
+// A hidden tab gets no frames, so a long gap between two counts as a short one.
+const longest_frame_ms = 250.0
+
+fn measure() -> Camera {
+  (width, height) = Window.size()
+  Camera {
+    width: F64(max(width, 1)),
+    height: F64(max(height, 1)),
+    pixel_ratio: min(window.device_pixel_ratio, 2.0),
+    picture_width: game.scene.layout.width(),
+  }
+}
+
+fn animate(canvas: HTMLCanvasElement) {
+  pen = canvas.get_context("2d") else return
+  var fitted: Camera? = none
+  var last_frame = await Window.next_frame()
+  loop {
+    camera = measure()
+    if fitted != camera { camera.fit(canvas) }
+    fitted = camera
+    game.scene.draw(pen, camera, game.hunt, game.tick_share)
+
+    now = await Window.next_frame()
+    game.advance(min(now - last_frame, longest_frame_ms) / 1000.0)
+    last_frame = now
+  }
+}
+
+pub view Stage() {
+  <canvas
+    role="img"
+    aria-label="The eel in its crevice, with {game.hunt.body.knots.size.with_noun("knot", "knots")} in its body"
+    on.pointerdown={if event.button == 0 { game.press() }}
+    on.mount={await animate(element)}
+  ></canvas>
+}
