@@ -4,8 +4,8 @@ import ./rules/crevice { ticks_per_second }
 import ./rules/hunt { Hunt }
 import ./rules/reef { levels }
 
-pub var hunt = Hunt(levels[3].crevice)
-pub var scene = Scene(@hunt, 3)
+pub var hunt = Hunt(levels[11].crevice)
+pub var scene = Scene(@hunt, :lagoon, 11)
 
 // The part of a tick that has passed since the last whole one.
 pub var tick_share = 0.0

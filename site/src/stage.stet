@@ -2,6 +2,8 @@
 import browser
 import ./game
 import ./picture/camera { Camera }
+import ./picture/layout { Layout }
+import ./picture/scene { Layers }
 
 // A hidden tab gets no frames, so a long gap between two counts as a short one.
 const longest_frame_ms = 250.0
@@ -18,13 +20,22 @@ fn measure() -> Camera {
 
 fn animate(canvas: HTMLCanvasElement) {
   pen = canvas.get_context("2d") else return
-  var fitted: Camera? = none
+  layers = Layers {
+    back: document.create_element("canvas"),
+    front: document.create_element("canvas"),
+  }
+
+  var painted: (Camera, Layout)? = none
   var last_frame = await Window.next_frame()
   loop {
     camera = measure()
-    if fitted != camera { camera.fit(canvas) }
-    fitted = camera
-    game.scene.draw(pen, camera, game.hunt, game.tick_share)
+    if painted != (camera, game.scene.layout) {
+      painted = (camera, game.scene.layout)
+      camera.fit(canvas)
+      game.scene.paint(layers, camera, game.hunt)
+    }
+
+    game.scene.draw(pen, layers, camera, game.hunt, game.tick_share)
 
     now = await Window.next_frame()
     game.advance(min(now - last_frame, longest_frame_ms) / 1000.0)

@@ -8,8 +8,9 @@ pub const picture_height = 720.0
 // The length in the picture of one of the rules' places, so a segment is 24 units long.
 pub const units_per_place = 0.24
 
-// Each morsel lies this far above or below the base of the neck.
-const morsel_heights = [-125.0, 135.0, 0.0]
+// How far above or below the neck the morsels lie, from the deepest to the nearest. The nearer ones
+// jut out of the wall, so they're kept out of the eel's way.
+const morsel_heights = [0.0, -142.0, 146.0]
 
 pub data Layout { seed: Int, tail_x: F64, morsels: List<Vector> }
 
@@ -19,7 +20,9 @@ pub fn Layout.new(crevice: Crevice, seed: Int) -> Layout {
   longest = crevice.morsels.map(morsel => morsel.distance).max() else neck
   var layout = Layout { seed, tail_x: -units(longest) / 2.0 - 20.0, morsels: [] }
   for i, morsel in crevice.morsels {
-    (distance, y) = (units(morsel.distance - neck), morsel_heights[i % morsel_heights.size])
+    rank = crevice.morsels[..i].count(other => other.distance == morsel.distance)
+      + crevice.morsels.count(other => other.distance > morsel.distance)
+    (distance, y) = (units(morsel.distance - neck), morsel_heights[rank % morsel_heights.size])
     x = max(distance * distance - y * y, 0.0).sqrt()
     layout.morsels.push(layout.neck() + xy(x, y))
   }

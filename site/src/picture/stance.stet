@@ -66,7 +66,7 @@ fn Stance.snout(self, hunt: Hunt, layout: Layout, reach: F64, time: F64) -> Vect
     ease(F64(hunt.ticks_to_bite), wind_up_ticks, strike_ticks)
   }
 
-  drift = (1.0 - wind_up) * 0.2 * (time * 1.15).sin()
+  drift = (1.0 - wind_up) * 0.15 * (time * 1.15).sin()
   at_rest = heading(line.angle() * 0.6 + drift)
     * max(farthest * 0.85 - 38.0 - 26.0 * wind_up, head_length + 30.0)
   thrash = if hunt.is_holding() {
