@@ -28,7 +28,13 @@ pub data Joint { at: Vector, segment: F64, squeeze: F64, across: Vector = Vector
 
 // Each strand is a range of joints. They're in the order to draw them, so the later ones lie on
 // top.
-pub data Pose { joints: List<Joint>, strands: List<(Int, Int)>, nape: Vector, facing: Vector }
+pub data Pose {
+  spine: Spine,
+  joints: List<Joint>,
+  strands: List<(Int, Int)>,
+  nape: Vector,
+  facing: Vector,
+}
 
 // The loops come from the tail to the head. `slide` moves the whole eel along its spine.
 pub fn Pose.new(spine: Spine, loops: [Loop], slide: F64) -> Pose {
@@ -61,6 +67,7 @@ pub fn Pose.new(spine: Spine, loops: [Loop], slide: F64) -> Pose {
   }
 
   Pose {
+    spine,
     strands: between(over, joints.size - 1) + over,
     joints,
     nape: spine.at(spine.length + slide),
