@@ -1,23 +1,20 @@
 // The state of the page, and the things that change it.
 import ./picture/scene { Scene }
-import ./rules/crevice { ticks_per_second }
-import ./rules/hunt { Hunt }
 import ./rules/reef { levels }
+import ./rules/round { Cue, Round }
 
-pub var hunt = Hunt(levels[11].crevice)
-pub var scene = Scene(@hunt, :lagoon, 11)
+pub live level = levels[1]
+pub var round = Round(@level.crevice)
+pub var scene = Scene(@round.hunt, @level.waters, 1)
 
-// The part of a tick that has passed since the last whole one.
-pub var tick_share = 0.0
-
-pub fn press() { _ = @hunt.tie() }
+pub fn press() { react(@round.press()) }
 
 pub fn advance(seconds: F64) {
-  @tick_share += seconds * F64(ticks_per_second)
-  while @tick_share >= 1.0 {
-    @tick_share -= 1.0
-    _ = @hunt.tick()
-  }
+  cues = @round.advance(seconds)
+  @scene.advance(@round.hunt, seconds)
+  react(cues)
+}
 
-  @scene.advance(@hunt, seconds)
+fn react(cues: [Cue]) {
+  for cue in cues { @scene.react(cue, @round.hunt) }
 }

@@ -32,10 +32,10 @@ fn animate(canvas: HTMLCanvasElement) {
     if painted != (camera, game.scene.layout) {
       painted = (camera, game.scene.layout)
       camera.fit(canvas)
-      game.scene.paint(layers, camera, game.hunt)
+      game.scene.paint(layers, camera, game.round.hunt)
     }
 
-    game.scene.draw(pen, layers, camera, game.hunt, game.tick_share)
+    game.scene.draw(pen, layers, camera, game.round.hunt, game.round.tick_share)
 
     now = await Window.next_frame()
     game.advance(min(now - last_frame, longest_frame_ms) / 1000.0)
@@ -46,7 +46,7 @@ fn animate(canvas: HTMLCanvasElement) {
 pub view Stage() {
   <canvas
     role="img"
-    aria-label="The eel in its crevice, with {game.hunt.body.knots.size.with_noun("knot", "knots")} in its body"
+    aria-label="The eel in its crevice, with {game.round.hunt.body.knots.size.with_noun("knot", "knots")} in its body"
     on.pointerdown={if event.button == 0 { game.press() }}
     on.mount={await animate(element)}
   ></canvas>

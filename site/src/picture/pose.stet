@@ -1,7 +1,7 @@
 // The eel's shape: its spine, with each knot tied into it.
 import ../rules/body { reach_per_knot, segment }
 import ./layout { units }
-import ./spine { Spine }
+import ./spine { Spine, head_length }
 import ./vector { Vector, ease, mix, xy }
 
 // The path of an overhand knot, along and across the spine.
@@ -74,6 +74,8 @@ pub fn Pose.new(spine: Spine, loops: [Loop], slide: F64) -> Pose {
     facing: spine.direction(spine.length + slide),
   }
 }
+
+pub fn Pose.snout(self) -> Vector { @nape + @facing * head_length }
 
 // `coiled` is the length of body that's hidden in the knots behind this point.
 fn straight_joint(spine: Spine, length: F64, coiled: F64, slide: F64) -> Joint {

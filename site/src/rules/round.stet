@@ -1,0 +1,117 @@
+// A hunt as it's played: in real time, by a person or by the pilot, with a word on how each bite
+// went.
+import ./body { Body }
+import ./crevice { Crevice, Prey, ticks_per_second }
+import ./hunt { Event, Hunt }
+import ./pilot { Pilot }
+import ./rocks { Brace }
+
+// A press that comes while the tail is still busy is kept for this long.
+const patience_ticks = 15
+const report_ticks = 350
+
+// Something for the picture and the sound to react to. Each place is that of a knot.
+pub type Cue = tied | refused | braced(place: Int, brace: Brace) | slipped | jaws(Event)
+
+pub type Report = too_weak(pull: Int, needed: Int) | too_short | pricked | pulled_off | ate(Prey)
+
+pub type Round {
+  pub readonly hunt: Hunt,
+  pilot: Pilot?,
+  // The part of a tick that has passed since the last whole one.
+  pub readonly tick_share: F64 = 0.0,
+  patience_left: Int = 0,
+  // The most that the knots have pulled in this grip, or none if there have been no knots in it.
+  best_pull: Int? = none,
+  pub readonly report: Report? = none,
+  report_age: Int = 0,
+}
+
+pub fn Round.new(crevice: Crevice, is_piloted: Bool = false) -> Round {
+  Round { hunt: Hunt(crevice), pilot: if is_piloted { Pilot() } else { none } }
+}
+
+pub fn Round.press(edit self) -> List<Cue> {
+  if @hunt.is_over() or @pilot is not none { return [] }
+  if @hunt.body.has_room() { return @tie() }
+  @patience_left = patience_ticks
+  []
+}
+
+pub fn Round.advance(edit self, seconds: F64) -> List<Cue> {
+  var cues = List<Cue>()
+  @tick_share += seconds * F64(ticks_per_second)
+  while @tick_share >= 1.0 {
+    @tick_share -= 1.0
+    if edit @pilot is some(pilot) and pilot.presses_now(@hunt) { cues.append(@tie()) }
+    cues.append(@tick())
+    cues.append(@retry_press())
+  }
+
+  cues
+}
+
+fn Round.retry_press(edit self) -> List<Cue> {
+  if @patience_left == 0 or @hunt.is_over() { return [] }
+  if @hunt.body.has_room() { return @tie() }
+  @patience_left -= 1
+  if @patience_left == 0 { [:refused] } else { [] }
+}
+
+fn Round.tie(edit self) -> List<Cue> {
+  @patience_left = 0
+  event = @hunt.tie() else return [:tied]
+  @note(event)
+  [:tied, :jaws(event)]
+}
+
+fn Round.tick(edit self) -> List<Cue> {
+  before = copy @hunt.body
+  outcome = @hunt.tick()
+  var cues = knot_cues(before, @hunt)
+
+  @report_age += 1
+  if @report_age >= report_ticks { @report = none }
+  if outcome is some(event) {
+    @note(event)
+    cues.push(:jaws(event))
+  }
+
+  if not @hunt.is_holding() {
+    @best_pull = none
+  } else if not @hunt.body.knots.is_empty() {
+    @best_pull = max(@best_pull else 0, @hunt.pull())
+  }
+
+  cues
+}
+
+fn Round.note(edit self, event: Event) {
+  morsels = @hunt.crevice.morsels
+  report: Report = match event {
+    :gripped => return
+    // An eel that's only been watched hasn't failed at anything.
+    :let_go => :too_weak(@best_pull else return, morsels[@hunt.eaten].pull)
+    :fell_short => :too_short
+    :pricked => :pricked
+    :pulled_off => :pulled_off
+    :pried => :ate(morsels[@hunt.eaten - 1].prey)
+  }
+
+  @report = report
+  @report_age = 0
+}
+
+// What happened to the knots in one tick.
+fn knot_cues(before: Body, hunt: Hunt) -> List<Cue> {
+  slipped = before.knots.size - hunt.body.knots.size
+  var cues: List<Cue> = if slipped > 0 { [:slipped] } else { [] }
+  were = rocks.braces(before, hunt.crevice.rocks)
+  for i, brace in rocks.braces(hunt.body, hunt.crevice.rocks) {
+    if brace != :loose and brace != were[i + slipped] {
+      cues.push(:braced(hunt.body.knots[i].at, brace))
+    }
+  }
+
+  cues
+}

@@ -1,0 +1,50 @@
+import ./crevice { morsel }
+import ./rocks { ledge }
+
+// The first bite comes at four seconds, and a knot that's tied at two will be on the ledge.
+fn round_with(pull: Int) -> Round {
+  Round(Crevice {
+    pace: 10,
+    lull: 340,
+    grip: 30,
+    rocks: [ledge(2200, 400)],
+    morsels: [morsel(:crab, pull, 3)],
+  })
+}
+
+test "a press that's a moment early is kept, and one that's much too early is refused" {
+  var round = round_with(1)
+  expect round.press() == [:tied]
+  expect round.advance(0.125) == [] and round.press() == []
+  expect round.advance(0.25) == [:refused]
+  expect round.press() == [] and round.press() == []
+  expect round.advance(0.75) == [:tied]
+}
+
+test "a knot's whole journey is cued, and there's no tying once the meal is over" {
+  var round = round_with(1)
+  _ = round.advance(2.0)
+  _ = round.press()
+  expect round.advance(5.0) == [:braced(2000, :on_ledge), :jaws(:gripped), :jaws(:pried), :slipped]
+  expect round.report == :ate(:crab)
+  expect round.press() == [] and round.hunt.body.tied_count == 1
+}
+
+test "a failed grip reports the best pull that it had, and the report then fades" {
+  var round = round_with(2)
+  _ = round.advance(2.0)
+  _ = round.press()
+  _ = round.advance(2.5)
+  expect round.hunt.pull() == 0 and round.report == :too_weak(1, 2)
+  _ = round.advance(4.0)
+  expect round.report is none
+}
+
+test "the frame rate makes no difference" {
+  var coarse = round_with(1), fine = round_with(1)
+  _ = coarse.press()
+  _ = fine.press()
+  _ = coarse.advance(3.0)
+  for _ in 0..384 { _ = fine.advance(1.0 / 128.0) }
+  expect coarse.hunt.body.knots == fine.hunt.body.knots
+}
