@@ -1,6 +1,26 @@
 @import "stet/look";
 
-@palette { color: #f5c431 }
+@palette { color: #f5c431; gray: cool }
 
-body { overflow: hidden }
+:root {
+  --radius: 0.8rem;
+  --font-heading: "Iowan Old Style", "Palatino Linotype", Palatino, Georgia, serif;
+  --panel: hsl(215 55% 9% / 0.88);
+  --quiet: hsl(200 35% 78%);
+  --gold: hsl(46 95% 60%);
+  --mint: hsl(140 100% 72%);
+  --alarm: hsl(4 100% 76%);
+}
+
+body { overflow: hidden; background: hsl(215 55% 9%) }
+main { color: white; user-select: none; -webkit-user-select: none; -webkit-tap-highlight-color: transparent }
 canvas { position: fixed; inset: 0; width: 100%; height: 100%; touch-action: none; cursor: pointer }
+
+button.primary { background: var(--gold); border-color: transparent; color: hsl(20 70% 12%); font-weight: 700 }
+button.primary:hover { background: hsl(46 100% 70%) }
+
+@keyframes rise { from { opacity: 0; translate: 0 0.8rem } }
+
+@media (prefers-reduced-motion: reduce) {
+  * { animation: none !important }
+}

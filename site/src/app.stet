@@ -1,8 +1,11 @@
 import ./game
+import ./gauges { Gauges, Report }
 import ./stage { Stage }
 
 view Page() {
-  <main on.keydown.space.prevent={game.press()}>
+  <main class="dark" on.keydown.space.prevent={if not event.repeat { game.press() }}>
     <Stage/>
+    <Report/>
+    <Gauges/>
   </main>
 }

@@ -167,7 +167,7 @@ fn Scene.draw_guides(self, pen: Pen, camera: Camera, hunt: Hunt, spine: Spine, s
     1.0,
     () => marks.draw_pips(pen, morsel.pull, supplied),
   )
-  if not outlook.can_reach {
+  if not outlook.can_reach() {
     marks.draw_shortfall(pen, @layout, at, reach_with(outlook.landings.size))
   }
 

@@ -1,12 +1,20 @@
 // What the next bite will find. Knots take no notice of the jaws, so this is exact.
-import ./body { Body }
+import ./body { Body, reach_per_knot }
 import ./hunt { Hunt }
 import ./rocks { Brace }
 
 // Where a knot will be as the jaws close, and what it will be braced against.
 pub data Landing { at: Int, brace: Brace }
 
-pub data Forecast { landings: List<Landing>, pull: Int, can_reach: Bool, is_pricked: Bool }
+pub data Forecast {
+  landings: List<Landing>,
+  pull: Int,
+  // How many more knots the jaws could bear and still reach the morsel, if there's one left.
+  spare_knots: Int?,
+  is_pricked: Bool,
+}
+
+pub fn Forecast.can_reach(self) -> Bool { (@spare_knots else 0) >= 0 }
 
 // The next bite, if no more knots are tied.
 pub fn forecast(hunt: Hunt) -> Forecast {
@@ -15,7 +23,8 @@ pub fn forecast(hunt: Hunt) -> Forecast {
   Forecast {
     landings: List.filled_by(braces.size, i => Landing { at: body.knots[i].at, brace: braces[i] }),
     pull: rocks.pull(body, hunt.crevice.rocks),
-    can_reach: hunt.morsel().map(morsel => morsel.distance <= body.reach()) else true,
+    spare_knots: hunt.morsel()
+      .map(morsel => (body.reach() - morsel.distance).floor_div(reach_per_knot)),
     is_pricked: braces.has(:pricked),
   }
 }

@@ -55,7 +55,7 @@ test "the bite goes as the glimmer and the forecast said" (
   wait(edit hunt, hunt.ticks_to_bite)
   expect said.landings.map(landing => landing.at) == hunt.body.knots.map(knot => knot.at)
   expect said.pull == hunt.pull()
-  expect hunt.is_holding() == (said.can_reach and not said.is_pricked)
+  expect hunt.is_holding() == (said.can_reach() and not said.is_pricked)
 
   // A later knot may hurry an earlier one off the head, but it moves none that's among the rocks.
   among_rocks = promised.filter(landing => landing.at <= body.neck)

@@ -30,7 +30,7 @@ pub fn Pilot.presses_now(edit self, hunt: Hunt) -> Bool {
 pub fn plan(hunt: Hunt) -> List<Int>? {
   morsel = try hunt.morsel()
   outlook = forecast(hunt)
-  if outlook.is_pricked or not outlook.can_reach { return none }
+  if outlook.is_pricked or not outlook.can_reach() { return none }
   if outlook.pull >= morsel.pull { return [] }
 
   var best: List<Int>? = none, ahead = hunt

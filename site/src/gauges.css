@@ -1,0 +1,61 @@
+footer {
+  position: fixed;
+  inset: auto 0 0;
+  display: grid;
+  grid-template-columns: minmax(0, 40rem) auto;
+  justify-content: center;
+  align-items: center;
+  gap: 0.5rem 2rem;
+  padding: 1.5rem 1rem max(0.9rem, env(safe-area-inset-bottom));
+  background: linear-gradient(transparent, var(--panel) 1.6rem);
+  pointer-events: none;
+}
+
+.hint { grid-column: 1 / -1; margin: 0; text-align: center; font-size: 1.05rem; text-wrap: balance }
+
+dl { display: flex; gap: 2rem; margin: 0 }
+dt { font-size: 0.8rem; color: var(--quiet); white-space: nowrap }
+dd { margin: 0; font-size: 1.4rem; font-weight: 700; line-height: 1.8rem; white-space: nowrap; font-variant-numeric: tabular-nums }
+dd small { font-size: 0.9rem; font-weight: 500; color: var(--quiet) }
+
+.reach { flex: 1; min-width: 0 }
+.reach dt { display: flex; justify-content: space-between; gap: 0.5rem }
+#reach { font-weight: 700 }
+#reach:not(.bad) { color: white }
+
+.segments { display: flex; align-items: center; gap: 1px; height: 1.8rem }
+.segments i { flex: 1; height: 0.45rem; border-radius: 2px; background: hsl(46 45% 48%) }
+.segments .knotted { height: 1.25rem; background: var(--gold) }
+.segments .odd { background: hsl(28 95% 60%) }
+
+.good { color: var(--mint) }
+.bad { color: var(--alarm) }
+
+button { pointer-events: auto; touch-action: none; height: 2.9rem; padding-inline: 1.6rem; font-size: 1.05rem }
+
+.report { position: fixed; inset: 17% 1rem auto; margin: 0; text-align: center; pointer-events: none }
+.report span {
+  display: inline-block;
+  padding: 0.5rem 1.2rem;
+  border-radius: 1.4rem;
+  background: var(--panel);
+  font-size: 1.15rem;
+  font-weight: 700;
+  animation: rise 0.25s ease-out;
+}
+
+@media (max-width: 44rem) {
+  footer { grid-template-columns: minmax(0, 1fr); gap: 0.4rem }
+  dl { gap: 1rem }
+  .hint, .report span { font-size: 0.92rem }
+  .segments { gap: 0 }
+  .segments i { border-radius: 0 }
+  .report { top: 5rem }
+}
+
+@media (max-height: 32rem) {
+  footer { gap: 0 1.5rem; padding-block: 0.9rem 0.3rem; background: linear-gradient(transparent, var(--panel) 1.2rem) }
+  .hint, .report span { font-size: 0.85rem }
+  dd, .segments { height: 1.3rem; font-size: 1.05rem; line-height: 1.3rem }
+  button { height: 2.1rem }
+}

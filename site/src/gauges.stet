@@ -1,0 +1,73 @@
+// The strip along the bottom of the page: a hint, three gauges and the button that ties a knot.
+import ./game
+import ./rules/forecast { forecast }
+import ./words { reach_text, report_text }
+
+live hunt = game.round.hunt
+live outlook = forecast(@hunt)
+
+pub view Gauges() {
+  <footer>
+    <p class="hint">{game.level.hint}</p>
+    <dl>
+      <Pull/>
+      <Reach/>
+      <div>
+        <dt>"Knots tied"</dt>
+        <dd id="knots">"{@hunt.body.tied_count} " <small>"par {game.level.par}"</small></dd>
+      </div>
+    </dl>
+    // A click comes only as the button is let go, which is too late for good timing. So the click
+    // is left to keyboards and screen readers, whose clicks have no count.
+    <button
+      id="tie"
+      class="primary"
+      on.pointerdown={if event.button == 0 { game.press() }}
+      on.click={if event.click_count == 0 { game.press() }}
+    >
+      "Tie a knot"
+    </button>
+  </footer>
+}
+
+view Pull() {
+  live pull = if @hunt.is_holding() { @hunt.pull() } else { @outlook.pull }
+
+  <div>
+    <dt>"Pull at the bite"</dt>
+    if @hunt.morsel() is some(morsel) {
+      <dd id="pull" class.good={@pull >= morsel.pull}>
+        "{@pull} " <small>"of {morsel.pull}"</small>
+      </dd>
+    } else {
+      <dd id="pull">"–"</dd>
+    }
+  </div>
+}
+
+// The body's segments from the tail to the head, with those that are in a knot picked out.
+view Reach() {
+  <div class="reach">
+    <dt>
+      "Reach "
+      if @outlook.spare_knots is some(spare) {
+        <span id="reach" class.bad={spare < 0}>{reach_text(spare)}</span>
+      }
+    </dt>
+    <dd class="segments" aria-hidden="true">
+      for i, knot in @hunt.body.segments() key i {
+        <i class.knotted={knot is not none} class.odd={(knot else 0) % 2 == 1}></i>
+      }
+    </dd>
+  </div>
+}
+
+pub view Report() {
+  <p class="report" role="status">
+    if game.round.report is some(report) {
+      <span key={report_text(report)} class={if report is :ate(_) { "good" } else { "bad" }}>
+        {report_text(report)}
+      </span>
+    }
+  </p>
+}

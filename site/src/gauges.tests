@@ -1,0 +1,54 @@
+import test_tabs { BrowserTab, css, wait }
+import ./player { open_two_ledges, press_after, text_of }
+
+with test_tabs
+
+fn gauges(tab: BrowserTab) -> List<Text> {
+  ["#pull", "#reach", "#knots"].map(id => text_of(tab, id))
+}
+
+test "the gauges follow two well-timed knots, which pry the crab loose" {
+  tab = open_two_ledges()
+  expect gauges(tab) == ["0 of 2", "room for 3 knots", "0 par 5"]
+  press_after(tab, [1800ms])
+  expect gauges(tab) == ["1 of 2", "room for 2 knots", "1 par 5"]
+  press_after(tab, [1300ms])
+  expect gauges(tab) == ["2 of 2", "room for 1 knot", "2 par 5"]
+  expect tab.count(css(".segments i")) == 64 and tab.count(css(".segments .knotted")) == 16
+  wait(1400ms)
+  expect text_of(tab, ".report") == "Crunch! The crab came loose."
+  expect text_of(tab, "#pull") == "0 of 1"
+}
+
+test "one knot isn't enough for the crab, and the page says so" {
+  tab = open_two_ledges()
+  press_after(tab, [1800ms])
+  wait(3200ms)
+  expect text_of(tab, ".report") == "Not enough: the knots pulled 1, and this takes 2."
+}
+
+test "a fourth knot leaves the jaws short, although two are braced" {
+  tab = open_two_ledges()
+  press_after(tab, [1800ms, 600ms, 700ms])
+  expect gauges(tab) == ["2 of 2", "at full stretch", "3 par 5"]
+  press_after(tab, [600ms])
+  expect gauges(tab) == ["2 of 2", "1 knot too many", "4 par 5"]
+  wait(800ms)
+  expect text_of(tab, ".report") == "Too many knots! The jaws fell short."
+}
+
+test "the button and the canvas each tie one knot, and a held key doesn't repeat" {
+  tab = open_two_ledges()
+  tab.point_at("Tie a knot", 20.0, 10.0)
+  tab.pointer_down()
+  wait(1s)
+  tab.pointer_up()
+  expect text_of(tab, "#knots") == "1 par 5"
+  tab.click(css("canvas"))
+  wait(1s)
+  tab.key_down("space")
+  wait(1s)
+  tab.key_repeat("space")
+  tab.key_up("space")
+  expect text_of(tab, "#knots") == "3 par 5"
+}

@@ -1,0 +1,28 @@
+// What the page says about how the hunt is going.
+import ./rules/crevice { Prey }
+import ./rules/round { Report }
+
+pub fn report_text(report: Report) -> Text {
+  match report {
+    :too_weak(0, _) => "No knot was braced while the jaws held on."
+    :too_weak(pull, needed) => "Not enough: the knots pulled {pull}, and this takes {needed}."
+    :too_short => "Too many knots! The jaws fell short."
+    :pricked => "Ouch! A knot was on an urchin."
+    :pulled_off => "That knot dragged the jaws off."
+    :ate(prey) => "{exclamation(prey)} The {prey.name} came loose."
+  }
+}
+
+table exclamation(prey: Prey) -> Str {
+  :shrimp  => "Snap!"
+  :fish    => "Gulp!"
+  :crab    => "Crunch!"
+  :octopus => "Slurp!"
+  :lobster => "Crack!"
+}
+
+// `spare` is how many more knots the eel could have in it and still reach its morsel.
+pub fn reach_text(spare: Int) -> Text {
+  if spare < 0 { return "{(-spare).with_noun("knot", "knots")} too many" }
+  if spare == 0 { "at full stretch" } else { "room for {spare.with_noun("knot", "knots")}" }
+}
