@@ -7,10 +7,12 @@ pub live level = levels[1]
 pub var round = Round(@level.crevice)
 pub var scene = Scene(@round.hunt, @level.waters, 1)
 
-pub fn press() { react(@round.press()) }
+pub fn press() {
+  if @scene.passage == :here { react(@round.press()) }
+}
 
 pub fn advance(seconds: F64) {
-  cues = @round.advance(seconds)
+  cues: List<Cue> = if @scene.passage is :arriving(_) { [] } else { @round.advance(seconds) }
   @scene.advance(@round.hunt, seconds)
   react(cues)
 }

@@ -2,8 +2,8 @@
 import browser
 import ./game
 import ./picture/camera { Camera }
+import ./picture/frame { Layers, Options, draw_frame }
 import ./picture/layout { Layout }
-import ./picture/scene { Layers }
 
 // A hidden tab gets no frames, so a long gap between two counts as a short one.
 const longest_frame_ms = 250.0
@@ -32,10 +32,14 @@ fn animate(canvas: HTMLCanvasElement) {
     if painted != (camera, game.scene.layout) {
       painted = (camera, game.scene.layout)
       camera.fit(canvas)
-      game.scene.paint(layers, camera, game.round.hunt)
+      layers.paint(camera, game.scene, game.round.hunt)
     }
 
-    game.scene.draw(pen, layers, camera, game.round.hunt, game.round.tick_share)
+    is_calm = Window.matches_media("(prefers-reduced-motion: reduce)")
+    draw_frame(pen, layers, camera, game.scene, game.round, Options {
+      shows_glimmer: true,
+      is_calm,
+    })
 
     now = await Window.next_frame()
     game.advance(min(now - last_frame, longest_frame_ms) / 1000.0)

@@ -8,8 +8,15 @@ import ./vector { Vector, xy }
 // On a tall screen the words and gauges take this many pixels, and can't lie over the picture.
 const upright_margins = 250.0
 
-// The window's size, in the page's pixels, and how many of the screen's go to each of those.
-pub data Camera { width: F64, height: F64, pixel_ratio: F64, picture_width: F64 }
+// The window's size is in the page's pixels, and `pixel_ratio` of the screen's go to each of those.
+// `shift` moves the whole picture, by its own units.
+pub data Camera {
+  width: F64,
+  height: F64,
+  pixel_ratio: F64,
+  picture_width: F64,
+  shift: Vector = Vector {},
+}
 
 // On a tall screen, the picture is turned so that the eel swims upward.
 pub fn Camera.is_upright(self) -> Bool { @height > @width * 1.15 }
@@ -38,7 +45,8 @@ pub fn Camera.fit(self, canvas: HTMLCanvasElement) {
 }
 
 pub fn Camera.aim_at_window(self, pen: Pen) {
-  pen.set_transform(@pixel_ratio, 0, 0, @pixel_ratio, 0, 0)
+  shift = (if @is_upright() { -@shift.across() } else { @shift }) * (@scale() * @pixel_ratio)
+  pen.set_transform(@pixel_ratio, 0, 0, @pixel_ratio, shift.x, shift.y)
 }
 
 pub fn Camera.aim_at_picture(self, pen: Pen) {

@@ -5,7 +5,7 @@ import ../rules/rocks
 import ./layout { Layout, units }
 import ./pose { Loop, Pose }
 import ./spine { Spine, head_length }
-import ./vector { Vector, ease, heading, mix, xy }
+import ./vector { Vector, ease, heading, mix }
 
 // A new knot takes this long to draw tight.
 const tightening_seconds = 0.2
@@ -35,7 +35,7 @@ pub fn Stance.follow(edit self, hunt: Hunt, layout: Layout, time: F64, seconds: 
 
   @tied_count = hunt.body.tied_count
 
-  target = layout.morsels.get(hunt.eaten) else layout.neck() + xy(330.0, 0.0)
+  target = layout.morsels[min(hunt.eaten, layout.morsels.size - 1)]
   @aim = @aim.toward(target, min(seconds * 3.0, 1.0))
 
   wait = if hunt.is_over() { 1000.0 } else { F64(hunt.ticks_to_bite) }
@@ -48,6 +48,9 @@ pub fn Stance.follow(edit self, hunt: Hunt, layout: Layout, time: F64, seconds: 
   @gape = mix(@gape, wanted, min(seconds * 30.0, 1.0))
   @squint = mix(@squint, if hunt.is_holding() { 1.0 } else { 0.0 }, min(seconds * 16.0, 1.0))
 }
+
+// The eel leaves by the cleft that its last morsel was in.
+pub fn Stance.dive(edit self, seconds: F64) { @lunge = min(@lunge + 10.0 * seconds, 1.0) }
 
 // `share` is how much of the next tick has already passed.
 pub fn Stance.pose(self, hunt: Hunt, layout: Layout, time: F64, share: F64, slide: F64) -> Pose {
