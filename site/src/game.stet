@@ -1,22 +1,82 @@
 // The state of the page, and the things that change it.
+import storage
 import ./picture/scene { Scene }
-import ./rules/reef { levels }
-import ./rules/round { Cue, Round }
+import ./rules/outing { Outing }
+import ./rules/progress { Progress }
+import ./rules/round { Cue }
 
-pub live level = levels[1]
-pub var round = Round(@level.crevice)
-pub var scene = Scene(@round.hunt, @level.waters, 1)
+// Time slows to a third for a moment as a morsel comes loose, so that the heave can be seen.
+const slow_motion_seconds = 0.3
 
-pub fn press() {
-  if @scene.passage == :here { react(@round.press()) }
+// The result waits this long after the last meal, so that a late press doesn't dismiss it.
+const result_delay_seconds = 0.95
+
+pub live progress = storage.slot("progress", Progress {})
+
+pub var outing = Outing.title(3)
+pub live level = @outing.level()
+pub var round = @outing.new_round()
+pub var scene = Scene(@round.hunt, @level.waters, @outing.seed())
+var slow_motion_left = 0.0
+
+pub live shows_result = @round.hunt.is_over()
+  and @scene.seconds_since_meal > result_delay_seconds
+  and @scene.passage == :here
+
+pub fn begin(outing: Outing) {
+  @outing = outing
+  @round = outing.new_round()
+  @scene = Scene(@round.hunt, @level.waters, outing.seed())
+  @slow_motion_left = 0.0
 }
 
-pub fn advance(seconds: F64) {
+pub fn start_playing() { begin(:crevice(@progress.value.first_uncleared() else 0)) }
+
+pub fn start_over() { begin(@outing) }
+
+pub fn demonstrate() {
+  if @outing is :crevice(index) { begin(:demonstration(index)) }
+}
+
+pub fn slip_on() {
+  if @shows_result { @scene.passage = :leaving(0.0) }
+}
+
+// The game's one button.
+pub fn press() {
+  match @outing {
+    :title(_) => start_playing()
+    :demonstration(index) => begin(:crevice(index))
+    :crevice(_) => if @scene.passage == :here { react(@round.press()) }
+  }
+}
+
+pub fn advance(real_seconds: F64) {
+  slowed = min(real_seconds, @slow_motion_left)
+  @slow_motion_left -= slowed
+  seconds = real_seconds - slowed * 2.0 / 3.0
+
   cues: List<Cue> = if @scene.passage is :arriving(_) { [] } else { @round.advance(seconds) }
   @scene.advance(@round.hunt, seconds)
   react(cues)
+
+  if @outing.is_piloted() { slip_on() }
+  if @scene.passage == :gone { begin(@outing.next()) }
 }
 
 fn react(cues: [Cue]) {
-  for cue in cues { @scene.react(cue, @round.hunt) }
+  for cue in cues {
+    @scene.react(cue, @round.hunt)
+    if cue == :jaws(:pried) {
+      @slow_motion_left = slow_motion_seconds
+      record_progress()
+    }
+  }
+}
+
+fn record_progress() {
+  if @outing is :crevice(index) and @round.hunt.is_over() {
+    pearls = @level.pearls_for(@round.hunt.body.tied_count)
+    @progress.change(it => it.record(index, pearls))
+  }
 }

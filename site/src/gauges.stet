@@ -64,7 +64,7 @@ view Reach() {
 
 pub view Report() {
   <p class="report" role="status">
-    if game.round.report is some(report) {
+    if game.round.report is some(report) and not game.shows_result {
       <span key={report_text(report)} class={if report is :ate(_) { "good" } else { "bad" }}>
         {report_text(report)}
       </span>

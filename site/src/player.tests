@@ -1,11 +1,20 @@
 // Helpers for the page tests, which play as a person would.
-import test_tabs { BrowserTab, css, open_tab, wait }
+import test_tabs { BrowserTab, css, open_blank_tab, wait }
+
+// Opens the page in a small window with few frames, which keeps the tests quick.
+pub fn open_page(progress: Str? = none) -> BrowserTab {
+  tab = open_blank_tab()
+  tab.resize(800, 540)
+  tab.set_frame_rate(10)
+  tab.store(:local, "progress", progress)
+  tab.visit("/")
+  tab
+}
 
 // Opens "Two Ledges" and waits for the eel to swim in. Its first bite comes 4.2 seconds later.
 pub fn open_two_ledges() -> BrowserTab {
-  tab = open_tab("/")
-  tab.resize(800, 450)
-  tab.set_frame_rate(10)
+  tab = open_page(progress: `{"pearls":[1]}`)
+  tab.click("Keep hunting")
   wait(1s)
   tab
 }
@@ -16,6 +25,23 @@ pub fn press_after(tab: BrowserTab, waits: [Duration]) {
     wait(time)
     tab.press("space")
   }
+}
+
+// Clears "First Bite" from the moment that it begins, and waits for the result. Each spare knot is
+// tied too early to brace, and there's time for up to three.
+pub fn clear_first_bite(tab: BrowserTab, spare_knots: Int = 0) {
+  for spare in [min(spare_knots, 2), max(spare_knots - 2, 0)] {
+    wait(1s)
+    for i in 0..2 {
+      wait(500ms)
+      if i < spare { tab.press("space") }
+    }
+
+    press_after(tab, [1300ms])
+    wait(1100ms)
+  }
+
+  wait(2200ms)
 }
 
 pub fn text_of(tab: BrowserTab, selector: Str) -> Text { tab.texts(css(selector)).join("|") }

@@ -1,0 +1,51 @@
+import test_tabs { BrowserTab, css, wait }
+import ./player { clear_first_bite, open_page, text_of }
+
+with test_tabs
+
+fn result(tab: BrowserTab) -> (Text, Text) {
+  (tab.name_of(css(".result .pearls")), text_of(tab, ".result p"))
+}
+
+test "Space alone starts the game, clears a crevice and slips on to the next" {
+  tab = open_page()
+  tab.press("space")
+  clear_first_bite(tab)
+  expect result(tab) == ("3 of 3 pearls", "You tied 2 knots, and kept to par.")
+
+  // A stray click on the water doesn't take the focus from the button.
+  tab.point_at(css("canvas"), 20.0, 250.0)
+  tab.pointer_down()
+  tab.pointer_up()
+  tab.press("space")
+  expect tab.count(css(".result")) == 0
+  tab.press("space")
+  wait(1500ms)
+  expect text_of(tab, "#knots") == "0 par 5"
+}
+
+test "spare knots cost pearls, and a worse try doesn't undo a better one" {
+  tab = open_page()
+  tab.click("Start hunting")
+  clear_first_bite(tab, spare_knots: 1)
+  expect result(tab) == ("2 of 3 pearls", "You tied 3 knots. Do it in 2 for the third pearl.")
+  tab.click("Try again")
+  clear_first_bite(tab, spare_knots: 3)
+  expect result(tab) == ("1 of 3 pearls", "You tied 5 knots. Do it in 4 for a second pearl.")
+  expect tab.stored(:local, "progress") == `{"pearls":[2]}`
+
+  tab.reload()
+  tab.click("Keep hunting")
+  expect text_of(tab, "#knots") == "0 par 5"
+}
+
+test "the pilot behind the title wins nothing for the player" {
+  tab = open_page()
+  tab.set_frame_rate(4)
+  wait(20s)
+  expect tab.is_visible("Start hunting") and tab.stored(:local, "progress") is none
+}
+
+test "saved progress that makes no sense is ignored" {
+  expect open_page(progress: `{"pearls":[7]}`).is_visible("Start hunting")
+}

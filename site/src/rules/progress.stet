@@ -1,0 +1,34 @@
+// What a player has won, which is kept in the browser.
+import json { Json }
+import ./reef { LevelIndex, Pearls, level_count }
+
+// The pearls are in the order of the crevices, and the list ends at the last that's been cleared.
+pub data Progress { pearls: List<Pearls> = [] }
+Progress is Json
+
+pub fn Progress.pearls_at(self, index: LevelIndex) -> Pearls { @pearls.get(index) else 0 }
+
+pub fn Progress.total(self) -> Int {
+  var total = 0
+  for index in 0..level_count { total += @pearls_at(index) }
+  total
+}
+
+pub fn Progress.record(edit self, index: LevelIndex, pearls: Pearls) {
+  claim @pearls_at(index) == max(pearls, old @pearls_at(index))
+
+  // Clearing one crevice never changes what was won in another.
+  claim every other: LevelIndex { other == index or @pearls_at(other) == old @pearls_at(other) }
+
+  if @pearls.size <= index { @pearls.grow_by(index + 1 - @pearls.size, 0) }
+  @pearls[index] = max(pearls, @pearls[index])
+}
+
+// The first crevice that hasn't been cleared, if there is one.
+pub fn Progress.first_uncleared(self) -> LevelIndex? {
+  for index in 0..level_count {
+    if @pearls_at(index) == 0 { return index }
+  }
+
+  none
+}
