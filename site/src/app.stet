@@ -1,16 +1,23 @@
 // The page: the canvas, whatever lies over it, and the keys.
+import widgets/shortcuts
+import widgets/tooltips
 import ./cards { Cleared, Title }
+import ./commands
 import ./game
 import ./gauges { Gauges, Report }
+import ./header { Header }
+import ./sheets { Help, ReefMap }
 import ./stage { Stage }
 
-fn press_key(event: KeyEvent) {
-  if event.key != " " { return }
+var listener = shortcuts.Listener()
 
-  // On the title and on a result, Space belongs to the button that has the focus.
-  is_hunting = not (game.outing is :title(_) or game.shows_result)
-  if is_hunting or event.repeat { event.prevent_default() }
-  if is_hunting and not event.repeat { game.press() }
+fn press_key(event: KeyEvent) {
+  // A held Space would otherwise tie knot after knot, and then dismiss the result.
+  if event.repeat {
+    if event.key == " " { event.prevent_default() }
+  } else if @listener.press(event, commands.available) is some(action) {
+    commands.run(action)
+  }
 }
 
 view Page() {
@@ -23,5 +30,9 @@ view Page() {
       <Gauges/>
     }
     if game.shows_result and game.outing is :crevice(index) { <Cleared index={index}/> }
+    <Header/>
+    if game.sheet == :map { <ReefMap/> }
+    if game.sheet == :help { <Help/> }
+    <tooltips.Tooltips/>
   </main>
 }

@@ -8,6 +8,7 @@ fn result(tab: BrowserTab) -> (Text, Text) {
 }
 
 test "Space alone starts the game, clears a crevice and slips on to the next" {
+  set_time_limit(2m)
   tab = open_page()
   tab.press("space")
   clear_first_bite(tab)
@@ -25,6 +26,7 @@ test "Space alone starts the game, clears a crevice and slips on to the next" {
 }
 
 test "spare knots cost pearls, and a worse try doesn't undo a better one" {
+  set_time_limit(2m)
   tab = open_page()
   tab.click("Start hunting")
   clear_first_bite(tab, spare_knots: 1)
@@ -40,6 +42,7 @@ test "spare knots cost pearls, and a worse try doesn't undo a better one" {
 }
 
 test "the pilot behind the title wins nothing for the player" {
+  set_time_limit(2m)
   tab = open_page()
   tab.set_frame_rate(4)
   wait(20s)

@@ -1,4 +1,5 @@
 // The state of the page, and the things that change it.
+import json { Json }
 import storage
 import ./picture/scene { Scene }
 import ./rules/outing { Outing }
@@ -11,7 +12,14 @@ const slow_motion_seconds = 0.3
 // The result waits this long after the last meal, so that a late press doesn't dismiss it.
 const result_delay_seconds = 0.95
 
+pub data Settings { shows_glimmer: Bool = true }
+Settings is Json
+
+pub type Sheet = map | help
+
 pub live progress = storage.slot("progress", Progress {})
+pub live settings = storage.slot("settings", Settings {})
+pub var sheet: Sheet? = none
 
 pub var outing = Outing.title(3)
 pub live level = @outing.level()
@@ -24,11 +32,17 @@ pub live shows_result = @round.hunt.is_over()
   and @scene.passage == :here
 
 pub fn begin(outing: Outing) {
+  @sheet = none
   @outing = outing
   @round = outing.new_round()
   @scene = Scene(@round.hunt, @level.waters, outing.seed())
   @slow_motion_left = 0.0
 }
+
+pub fn open(sheet: Sheet) { @sheet = sheet }
+pub fn close_sheet() { @sheet = none }
+
+pub fn show_glimmer(is_shown: Bool) { @settings.change(it => it.shows_glimmer = is_shown) }
 
 pub fn start_playing() { begin(:crevice(@progress.value.first_uncleared() else 0)) }
 
@@ -52,6 +66,7 @@ pub fn press() {
 }
 
 pub fn advance(real_seconds: F64) {
+  if @sheet is not none { return }
   slowed = min(real_seconds, @slow_motion_left)
   @slow_motion_left -= slowed
   seconds = real_seconds - slowed * 2.0 / 3.0

@@ -25,7 +25,7 @@ pub view Gauges() {
       on.pointerdown={if event.button == 0 { game.press() }}
       on.click={if event.click_count == 0 { game.press() }}
     >
-      "Tie a knot"
+      if game.outing is :demonstration(_) { "Let me try" } else { "Tie a knot" }
     </button>
   </footer>
 }

@@ -37,7 +37,7 @@ fn animate(canvas: HTMLCanvasElement) {
 
     is_calm = Window.matches_media("(prefers-reduced-motion: reduce)")
     draw_frame(pen, layers, camera, game.scene, game.round, Options {
-      shows_glimmer: true,
+      shows_glimmer: game.settings.value.shows_glimmer,
       is_calm,
     })
 

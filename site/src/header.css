@@ -1,0 +1,17 @@
+header { position: fixed; inset: 0.8rem 0.8rem auto; display: flex; align-items: start; gap: 0.5rem; pointer-events: none }
+hgroup, nav { border-radius: 1rem; background: var(--panel) }
+hgroup { min-width: 0; padding: 0.5rem 1rem; white-space: nowrap }
+hgroup p { margin: 0; font-size: 0.8rem; color: var(--quiet) }
+h1 { margin: 0; font-size: 1.5rem; line-height: 1.25; color: var(--gold) }
+nav { display: flex; margin-left: auto; padding: 0.25rem; pointer-events: auto }
+button { width: 2.6rem; height: 2.6rem; color: white }
+button :global(svg) { width: 1.25rem; height: 1.25rem }
+
+@media (max-width: 44rem), (max-height: 32rem) {
+  header { inset: 0.4rem 0.4rem auto; gap: 0.3rem }
+  hgroup { padding: 0.3rem 0.7rem }
+  hgroup p, h1 { overflow: hidden; text-overflow: ellipsis }
+  hgroup p { font-size: 0.7rem }
+  h1 { font-size: 1.05rem }
+  button { width: 2.2rem; min-width: 0; height: 2.4rem }
+}

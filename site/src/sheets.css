@@ -1,0 +1,28 @@
+.sheet { width: min(44rem, 100% - 1.5rem); max-width: none; background: hsl(215 50% 12%); color: white }
+.top { display: flex; justify-content: space-between; align-items: center }
+h2 { margin: 0; font-size: 1.7rem; color: var(--gold) }
+h3 { margin: 1rem 0 0.4rem; font-size: 1.05rem }
+p { margin: 0.3rem 0 0; color: var(--quiet) }
+ol { display: grid; gap: 0.5rem; margin: 1rem 0; padding-left: 1.3rem }
+b { color: var(--mint) }
+
+.crevices { display: grid; grid-template-columns: repeat(auto-fit, minmax(8.5rem, 1fr)); gap: 0.5rem; margin: 0 }
+.waters-lagoon { --water: hsl(182 70% 27%) }
+.waters-drop_off { --water: hsl(210 72% 33%) }
+.waters-night { --water: hsl(256 45% 33%) }
+
+.crevice {
+  display: grid;
+  justify-items: start;
+  gap: 0.5rem;
+  height: auto;
+  padding: 0.7rem;
+  border-radius: 0.8rem;
+  background: linear-gradient(var(--water), color-mix(in srgb, var(--water) 55%, black));
+  color: white;
+  font-weight: 600;
+  text-align: start;
+}
+
+.crevice:hover { filter: brightness(1.25) }
+.crevice[aria-current=true] { box-shadow: inset 0 0 0 2px var(--gold) }

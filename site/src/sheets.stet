@@ -1,0 +1,79 @@
+// The two dialogs: a map of the reef, and how to play. The game waits while either is open.
+import icons { Icon }
+import widgets/dialog
+import widgets/shortcuts
+import ./cards { PearlRow }
+import ./commands
+import ./game
+import ./rules/reef { Waters, level_count, levels }
+
+view Sheet(title: Str, children: view()) {
+  <dialog.Dialog class="sheet" aria-label={title} on.close={game.close_sheet()}>
+    <div class="top">
+      <h2>{title}</h2>
+      <button class="icon ghost" aria-label="Close" on.click={game.close_sheet()}>
+        <Icon name={icons.x}/>
+      </button>
+    </div>
+    children()
+  </dialog.Dialog>
+}
+
+pub view ReefMap() {
+  live progress = game.progress.value
+
+  <Sheet title="The reef">
+    <p id="total">"You have {@progress.total()} of {3 * level_count} pearls. Dive in anywhere."</p>
+    for waters in Waters.all {
+      <h3>{waters.title}</h3>
+      <div class="crevices waters-{waters.name}">
+        for index in 0..level_count {
+          if levels[index].waters != waters { continue }
+          <button
+            class="plain crevice"
+            aria-current={game.outing == :crevice(index)}
+            on.click={game.begin(:crevice(index))}
+          >
+            <span>"{index + 1}. {levels[index].name}"</span>
+            <PearlRow count={@progress.pearls_at(index)}/>
+          </button>
+        }
+      </div>
+    }
+  </Sheet>
+}
+
+pub view Help() {
+  <Sheet title="How to play">
+    <p>
+      "A moray can tie itself in a knot, and slide the knot forward for leverage. "
+      "This one bites whenever the ring round its morsel fills. You tie the knots."
+    </p>
+    <ol>
+      <li>
+        <b>"Follow the glimmer. "</b>
+        "It shows where a knot that you tie now will be at the next bite. Press while it’s green."
+      </li>
+      <li>
+        <b>"Pull enough. "</b>
+        "The dots over a morsel are the pull that it takes. A knot on a ledge pulls 1, and one on pink "
+        "coral pulls 2. A knot that’s jammed in a gap pulls 1, and so does each that piles up behind it."
+      </li>
+      <li>
+        <b>"Mind your reach. "</b>
+        "Every knot shortens the eel until it slips off over the head. With too many, the jaws fall short."
+      </li>
+      <li><b>"Keep off the urchins. "</b>"The jaws can’t hold on while a knot is touching one."</li>
+    </ol>
+    <label>
+      <input
+        type="checkbox"
+        role="switch"
+        checked={game.settings.value.shows_glimmer}
+        on.change={game.show_glimmer(checked)}
+      />
+      "Show the glimmer"
+    </label>
+    <shortcuts.Sheet class="wide-only" commands={commands.all}/>
+  </Sheet>
+}

@@ -1,0 +1,56 @@
+import test_tabs { css, wait }
+import ./player { open_page, open_two_ledges, press_after, text_of }
+
+with test_tabs
+
+test "the map shows each crevice's pearls, and dives into any of them" {
+  tab = open_page(progress: `{"pearls":[3,0,2,1]}`)
+  tab.click("Reef map")
+  expect text_of(tab, "#total") == "You have 6 of 36 pearls. Dive in anywhere."
+  expect tab.count(css(".crevice")) == 12
+  expect [1, 2, 3, 4].map(n => tab.count(css(".waters-lagoon .crevice:nth-child({n}) .won")))
+    == [3, 0, 2, 1]
+  tab.click(css(".crevice span", text: "7. The Staircase"))
+  expect tab.count(css("dialog")) == 0
+  expect text_of(tab, "header p") == "The Drop-off · 7 of 12"
+    and text_of(tab, "h1") == "The Staircase"
+}
+
+test "the game waits while a dialog is open, and Space doesn't reach the eel" {
+  tab = open_two_ledges()
+  press_after(tab, [1800ms])
+  tab.press("?")
+  tab.focus("Show the glimmer")
+  press_after(tab, [3s])
+  tab.press("escape")
+  press_after(tab, [1300ms])
+  wait(1400ms)
+  expect text_of(tab, ".report") == "Crunch! The crab came loose."
+  expect text_of(tab, "#knots") == "2 par 5"
+}
+
+test "Space ties a knot, and doesn't press the toolbar's button again" {
+  tab = open_two_ledges()
+  press_after(tab, [0s, 500ms])
+  tab.click("Start over")
+  expect text_of(tab, "#knots") == "0 par 5"
+  press_after(tab, [1200ms])
+  expect text_of(tab, "#knots") == "1 par 5"
+}
+
+test "a demonstration plays the crevice, wins no pearls, and hands it back" {
+  set_time_limit(2m)
+  tab = open_page()
+  tab.set_frame_rate(4)
+  tab.click("Start hunting")
+  tab.click("Show me")
+  wait(6s)
+  expect text_of(tab, ".report") == "Snap! The shrimp came loose."
+  wait(7s)
+  expect tab.is_visible("Tie a knot") and text_of(tab, "#knots") == "0 par 2"
+  expect tab.stored(:local, "progress") is none
+
+  tab.press("s")
+  tab.click("Let me try")
+  expect tab.is_visible("Tie a knot") and text_of(tab, "#knots") == "0 par 2"
+}
