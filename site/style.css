@@ -4,6 +4,7 @@
 
 :root {
   --radius: 0.8rem;
+  --font-size: 1rem;
   --font-heading: "Iowan Old Style", "Palatino Linotype", Palatino, Georgia, serif;
   --panel: hsl(215 55% 9% / 0.88);
   --quiet: hsl(200 35% 78%);
@@ -15,6 +16,8 @@
 body { overflow: hidden; background: hsl(215 55% 9%) }
 main { color: white; user-select: none; -webkit-user-select: none; -webkit-tap-highlight-color: transparent }
 canvas { position: fixed; inset: 0; width: 100%; height: 100%; touch-action: none; cursor: pointer }
+
+h2 { font-family: var(--font-heading) }
 
 button.primary { background: var(--gold); border-color: transparent; color: hsl(20 70% 12%); font-weight: 700 }
 button.primary:hover { background: hsl(46 100% 70%) }

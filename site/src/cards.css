@@ -58,6 +58,11 @@ hgroup p { font-size: clamp(0.95rem, 2.7vh, 1.35rem); text-shadow: 0 1px 6px hsl
 .result .won:nth-child(2) { animation-delay: 0.35s }
 .result .won:nth-child(3) { animation-delay: 0.55s }
 
+/* Where there's room, the result stays clear of the eel. */
+@media (min-height: 44rem) and (orientation: landscape) {
+  .result { margin-top: 6vh }
+}
+
 @keyframes pop { from { scale: 0 } 70% { scale: 1.25 } }
 
 @media (max-height: 32rem) {

@@ -22,6 +22,7 @@ pub view Gauges() {
     <button
       id="tie"
       class="primary"
+      disabled={@hunt.is_over()}
       on.pointerdown={if event.button == 0 { game.press() }}
       on.click={if event.click_count == 0 { game.press() }}
     >
@@ -64,7 +65,7 @@ view Reach() {
 
 pub view Report() {
   <p class="report" role="status">
-    if game.round.report is some(report) and not game.shows_result {
+    if game.round.report is some(report) and game.scene.passage == :here and not game.shows_result {
       <span key={report_text(report)} class={if report is :ate(_) { "good" } else { "bad" }}>
         {report_text(report)}
       </span>

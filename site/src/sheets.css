@@ -1,4 +1,7 @@
-.sheet { width: min(44rem, 100% - 1.5rem); max-width: none; background: hsl(215 50% 12%); color: white }
+.sheet { background: hsl(215 50% 12%); color: white }
+@media (min-width: 44rem) {
+  .sheet { width: min(48rem, 100% - 2rem); max-width: none; border-radius: 1.4rem }
+}
 .top { display: flex; justify-content: space-between; align-items: center }
 h2 { margin: 0; font-size: 1.7rem; color: var(--gold) }
 h3 { margin: 1rem 0 0.4rem; font-size: 1.05rem }
@@ -13,13 +16,14 @@ b { color: var(--mint) }
 
 .crevice {
   display: grid;
-  justify-items: start;
+  justify-content: start;
   gap: 0.5rem;
   height: auto;
   padding: 0.7rem;
   border-radius: 0.8rem;
   background: linear-gradient(var(--water), color-mix(in srgb, var(--water) 55%, black));
   color: white;
+  font-size: 0.92rem;
   font-weight: 600;
   text-align: start;
 }

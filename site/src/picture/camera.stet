@@ -5,8 +5,9 @@ import ./layout { picture_height }
 import ./shapes { Pen }
 import ./vector { Vector, xy }
 
-// On a tall screen the words and gauges take this many pixels, and can't lie over the picture.
-const upright_margins = 250.0
+// On a tall screen, the header and the gauges take this many pixels, and the picture goes between.
+const header_height = 50.0
+const gauges_height = 180.0
 
 // The window's size is in the page's pixels, and `pixel_ratio` of the screen's go to each of those.
 // `shift` moves the whole picture, by its own units.
@@ -27,15 +28,24 @@ pub fn Camera.turn(self) -> F64 {
 
 pub fn Camera.scale(self) -> F64 {
   if @is_upright() {
-    min(max(@height - upright_margins, @height / 2.0) / @picture_width, @width / picture_height)
+    min(
+      max(@height - header_height - gauges_height, @height / 2.0) / @picture_width,
+      @width / picture_height,
+    )
   } else {
     min(@width / @picture_width, @height / picture_height)
   }
 }
 
+// How far the middle of the picture is above the middle of the window.
+fn Camera.lift(self) -> F64 {
+  if @is_upright() { (gauges_height - header_height) / 2.0 } else { 0.0 }
+}
+
 // The far corner of what shows, in the picture's units. The near corner is its opposite.
 pub fn Camera.corner(self) -> Vector {
-  (if @is_upright() { xy(@height, @width) } else { xy(@width, @height) }) / (2.0 * @scale())
+  (if @is_upright() { xy(@height + 2.0 * @lift(), @width) } else { xy(@width, @height) })
+    / (2.0 * @scale())
 }
 
 // Gives a canvas the window's size, which also wipes it.
@@ -51,7 +61,7 @@ pub fn Camera.aim_at_window(self, pen: Pen) {
 
 pub fn Camera.aim_at_picture(self, pen: Pen) {
   @aim_at_window(pen)
-  pen.translate(@width / 2.0, @height / 2.0)
+  pen.translate(@width / 2.0, @height / 2.0 - @lift())
   pen.rotate(@turn())
   pen.scale(@scale(), @scale())
 }

@@ -62,15 +62,29 @@ fn ribbon(pen: Pen, joints: [Joint], color: Color, span: fn(Joint) -> (F64, F64)
 
 // Each segment has a large blotch and a small one. This draws those that lie between two joints.
 fn draw_blotches(pen: Pen, joint: Joint, next: Joint) {
+  // Where the neck is drawn short, its blotches shrink so that they don't run together.
+  spacing = (next.at - joint.at).length() / max(next.segment - joint.segment, 0.01)
   var mark = (joint.segment * 2.0).ceil()
   while 0.0 <= mark < next.segment * 2.0 {
     at = joint.at.toward(next.at, (mark / 2.0 - joint.segment) / (next.segment - joint.segment))
     (size, wobble) = (radius(joint), (mark * 12.9898).sin())
     if mark.floor_mod(2.0) == 1.0 {
       center = at + joint.across * (size * (-0.36 + 0.16 * wobble))
-      oval(pen, center, size * 0.44, size * 0.32, blotch, angle: joint.across.angle() + wobble)
+      oval(
+        pen,
+        center,
+        size * 0.44,
+        min(size * 0.32, spacing * 0.3),
+        blotch,
+        angle: joint.across.angle() + wobble * min(spacing / 40.0, 1.0),
+      )
     } else {
-      disc(pen, at + joint.across * (size * (0.32 + 0.2 * wobble)), size * 0.17, blotch.faded(0.8))
+      disc(
+        pen,
+        at + joint.across * (size * (0.32 + 0.2 * wobble)),
+        min(size * 0.17, spacing * 0.2),
+        blotch.faded(0.8),
+      )
     }
 
     mark += 1.0

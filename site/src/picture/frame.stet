@@ -105,7 +105,7 @@ fn draw_layer(pen: Pen, layer: HTMLCanvasElement, camera: Camera) {
 // While the view pans, this keeps the eel from showing in the solid rock beyond the walls.
 fn clip_to_layer(pen: Pen, camera: Camera) {
   pen.begin_path()
-  pen.rect(0, 0, camera.width, camera.height)
+  pen.rect(2, 2, camera.width - 4.0, camera.height - 4.0)
   pen.clip()
 }
 

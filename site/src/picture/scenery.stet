@@ -72,6 +72,18 @@ pub fn paint_front(pen: Pen, camera: Camera, layout: Layout, rocks: [Rock], pale
   paint_wall(pen, edit rng, corner, 1.0, palette, y => face_of_wall(layout, y))
   for morsel in layout.morsels { paint_cleft(pen, edit rng, morsel, palette) }
   paint_floor(pen, edit rng, corner, palette)
+  paint_ends(pen, camera, palette)
+}
+
+// Both ends of the picture darken into solid rock, so that no edge shows when the view pans.
+fn paint_ends(pen: Pen, camera: Camera, palette: Palette) {
+  camera.aim_at_window(pen)
+  length = if camera.is_upright() { xy(0.0, camera.height) } else { xy(camera.width, 0.0) }
+  for (from, to) in [(0.0, 0.035), (1.0, 0.94)] {
+    pen.fill_style =
+      gradient(pen, length * from, length * to, [bedrock(palette), bedrock(palette).faded(0.0)])
+    pen.fill_rect(0, 0, camera.width, camera.height)
+  }
 }
 
 // The far wall passes just behind each morsel, and leans in at the top and the bottom.

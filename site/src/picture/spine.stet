@@ -51,11 +51,12 @@ fn sway(length: F64, rocks: [Rock], slack: F64, time: F64) -> F64 {
 // A wave in the neck takes up its slack, so each knot can be seen to pull it straighter.
 fn coil_of_neck(base: Vector, snout: Vector, slack: F64, time: F64) -> List<Vector> {
   chord = snout - base - (snout - base).unit() * head_length
-  swing = 1.85 * (slack / (slack + 260.0)).sqrt() * ease(chord.length(), 20.0, 170.0)
+  swing = 1.85 * (slack / (slack + 260.0)).sqrt() * ease(chord.length(), 0.0, 250.0)
+  bends = mix(2.0, 3.0, ease(chord.length(), 120.0, 330.0))
   var points: List<Vector> = [Vector {}]
   for i in 0..neck_steps {
     share = (F64(i) + 0.5) / F64(neck_steps)
-    wave = swing * (pi * share).sin().pow(0.8) * (2.7 * pi * share + time * 1.7).sin()
+    wave = swing * (pi * share).sin().pow(0.8) * (bends * pi * (share - 0.5) + time * 1.7).sin()
     points.push(points[i] + heading(wave - chord.angle() * ease(share, 0.25, 0.0)))
   }
 

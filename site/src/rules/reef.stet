@@ -20,7 +20,7 @@ fn lagoon() -> List<Level> {
   [
     Level {
       name: "First Bite",
-      hint: "Press as the glimmer crosses the ledge. Your knot will get there just as the jaws close.",
+      hint: "A glimmer slides down the eel. Press while it’s green, and the knot will meet the ledge at the bite.",
       waters: :lagoon,
       par: 2,
       crevice: Crevice {
@@ -160,7 +160,7 @@ fn night_reef() -> List<Level> {
     },
     Level {
       name: "The Millrace",
-      hint: "Fast water and a deep reach. There's no knot to spare, so make for the coral.",
+      hint: "Fast water and a deep reach. There’s no knot to spare, so make for the coral.",
       waters: :night,
       par: 7,
       crevice: Crevice {
@@ -173,7 +173,7 @@ fn night_reef() -> List<Level> {
     },
     Level {
       name: "The Old Lobster",
-      hint: "Nobody has ever shifted him. It will take every rock here.",
+      hint: "Nobody has ever shifted him. It takes the coral, and a pile at the gap.",
       waters: :night,
       par: 10,
       crevice: Crevice {
