@@ -1,0 +1,109 @@
+// The open reef: crevices without end, which get harder until the eel runs out of knots.
+import random { Rng }
+import ./body { half_knot, ticks_in_a_jam }
+import ./crevice { Crevice, Morsel, Prey, morsel }
+import ./reef { Level, Waters }
+import ./rocks { Rock, RockKind }
+
+pub const morsels_per_crevice = 2
+pub const most_spares = 5
+
+const first_rock = 950
+const last_rock = 3050
+
+// The time that a player gets to look, before the first knot of a bite is due.
+const thinking_ticks = 100
+
+// `depth` counts the crevices that have been cleared. Each gives the eel its par in knots, and any
+// more that it ties come out of `spares`.
+pub data Run { seed: u32, depth: Size = 0, spares: Int = most_spares }
+  where 0 <= spares <= most_spares
+
+// The run goes on, after a crevice that was cleared with this many knots more than par.
+pub fn Run.next(self, over_par: Int) -> Run {
+  require over_par <= @spares
+  claim result.depth == @depth + 1
+  claim if over_par > 0 { result.spares == @spares - over_par }
+
+  // A crevice with no knot wasted wins a spare back.
+  claim if over_par <= 0 { result.spares == min(@spares + 1, most_spares) }
+
+  spares = if over_par > 0 { @spares - over_par } else { min(@spares + 1, most_spares) }
+  Run { seed: @seed, depth: @depth + 1, spares }
+}
+
+pub fn Run.level(self) -> Level {
+  var rng = random.stream(@seed, @depth)
+  pace = min(10 + @depth / 2, 17)
+  rocks = scatter_rocks(edit rng, @depth)
+  has_gap = rocks.any(rock => rock.kind == :gap)
+  longest_trip = (last_rock - half_knot) / pace + if has_gap { ticks_in_a_jam } else { 0 }
+
+  // The first morsel takes a knot on all but one of the rocks, and the second takes them all.
+  // But a pile of three would still be clogging a gap at the next bite, so there it takes two.
+  pulls = rocks.map(rock => pull_of(rock.kind)).filter(pull => pull > 0).sorted().reversed()
+  counts = [(pulls.size - 1).clamp(1, if has_gap { 2 } else { 3 }), pulls.size]
+  Level {
+    name: "Crevice {@depth + 1}",
+    hint: "Each crevice gives you its par in knots, on top of your spares. Waste none to win a spare back.",
+    waters: Waters.all[@depth / 3 % Waters.all.size],
+    par: counts.sum(),
+    crevice: Crevice {
+      pace,
+      lull: longest_trip + thinking_ticks,
+      grip: max(45 - 2 * @depth, 20),
+      rocks,
+      morsels: counts.map(count => morsel_for(pulls[..count], @depth)),
+    },
+  }
+}
+
+fn scatter_rocks(edit rng: Rng, depth: Size) -> List<Rock> {
+  count = min(2 + (depth + 1) / 3, 4)
+  var kinds = List.filled(count, RockKind.ledge)
+  if depth >= 1 and rng.chance(0.6) { kinds[0] = :coral }
+  if depth >= 2 and rng.chance(0.45) { kinds[1] = :gap }
+  if depth >= 3 and rng.chance(0.45) { kinds[2] = :urchin }
+  rng.shuffle(edit kinds)
+
+  // A gap lets knots through too far apart to brace together, so only one rock can be beyond it.
+  if kinds.find(:gap) is some(index) and index < count - 2 { kinds.swap(index, count - 2) }
+
+  var rocks = List<Rock>()
+  for i, kind in kinds {
+    at = first_rock
+      + (last_rock - first_rock) * i / (count - 1)
+      - rng.below(if count == 4 { 60 } else { 250 })
+    width = match kind {
+      :ledge | :coral => max(500 - 16 * depth, 300)
+      :urchin => 260
+      :gap => 0
+    }
+
+    rocks.push(Rock { kind, at, width })
+  }
+
+  rocks
+}
+
+table pull_of(kind: RockKind) -> Int {
+  :ledge or :gap => 1
+  :coral         => 2
+  :urchin        => 0
+}
+
+// Near the start, the jaws have a knot's length to spare.
+fn morsel_for(pulls: [Int], depth: Size) -> Morsel {
+  pull = pulls.sum()
+  most_knots = max(pulls.size + if depth < 6 { 1 } else { 0 }, 2)
+  morsel(prey_for(pull, depth), pull, most_knots)
+}
+
+fn prey_for(pull: Int, depth: Size) -> Prey {
+  match pull {
+    1 => if depth % 2 == 0 { :shrimp } else { :fish }
+    2 => :crab
+    3 => :octopus
+    else => :lobster
+  }
+}
