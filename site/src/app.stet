@@ -1,7 +1,7 @@
 // The page: the canvas, whatever lies over it, and the keys.
 import widgets/shortcuts
 import widgets/tooltips
-import ./cards { Cleared, Title }
+import ./cards { Cleared, Spent, Title }
 import ./commands
 import ./game
 import ./gauges { Gauges, Report }
@@ -30,6 +30,7 @@ view Page() {
       <Gauges/>
     }
     if game.shows_result and game.outing is :crevice(index) { <Cleared index={index}/> }
+    if game.shows_result and game.outing is :open_reef(run) { <Spent run={run}/> }
     <Header/>
     if game.sheet == :map { <ReefMap/> }
     if game.sheet == :help { <Help/> }

@@ -1,5 +1,6 @@
-// The words that lie over the picture: the title, and the result of a crevice.
+// The words that lie over the picture: the title, and the result of a crevice or a run.
 import ./game
+import ./rules/open_reef { Run }
 import ./rules/reef { LevelIndex, Pearls, level_count }
 
 pub view Title() {
@@ -45,7 +46,25 @@ pub view Cleared(index: LevelIndex) {
     </p>
     <div class="choices">
       <button on.click={game.start_over()}>"Try again"</button>
-      <button class="primary" autofocus on.click={game.slip_on()}>"Slip on"</button>
+      <button class="primary" autofocus on.click={game.slip_on()}>
+        if index + 1 == level_count { "On to the open reef" } else { "Slip on" }
+      </button>
+    </div>
+  </section>
+}
+
+pub view Spent(run: Run) {
+  live meals = run.meals(game.round.hunt.eaten)
+
+  <section class="result" aria-label="Result">
+    <h2>"Out of knots"</h2>
+    <p>
+      "You ate {@meals.with_noun("morsel", "morsels")} on the open reef. "
+      "Your best is {game.progress.value.most_meals}."
+    </p>
+    <div class="choices">
+      <button on.click={game.open(:map)}>"See the map"</button>
+      <button class="primary" autofocus on.click={game.start_run()}>"Hunt again"</button>
     </div>
   </section>
 }

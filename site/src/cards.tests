@@ -1,5 +1,5 @@
 import test_tabs { BrowserTab, css, wait }
-import ./player { clear_first_bite, open_page, text_of }
+import ./player { clear_first_bite, open_page, press_after, text_of }
 
 with test_tabs
 
@@ -34,7 +34,7 @@ test "spare knots cost pearls, and a worse try doesn't undo a better one" {
   tab.click("Try again")
   clear_first_bite(tab, spare_knots: 3)
   expect result(tab) == ("1 of 3 pearls", "You tied 5 knots. Do it in 4 for a second pearl.")
-  expect tab.stored(:local, "progress") == `{"pearls":[2]}`
+  expect tab.stored(:local, "progress") == `{"pearls":[2],"most_meals":0}`
 
   tab.reload()
   tab.click("Keep hunting")
@@ -51,4 +51,31 @@ test "the pilot behind the title wins nothing for the player" {
 
 test "saved progress that makes no sense is ignored" {
   expect open_page(progress: `{"pearls":[7]}`).is_visible("Start hunting")
+}
+
+test "a run on the open reef ends when the knots are gone, and its best is kept" {
+  set_time_limit(2m)
+  tab = open_page(progress: `{"pearls":[1,1,1,1,1,1,1,1,1,1,1,1]}`)
+  tab.click("Keep hunting")
+  expect text_of(tab, "#knots") == "8 5 spare"
+
+  // The far ledge is between 2800 and 3050, and the first bite is 5.45 seconds from now.
+  press_after(tab, [2800ms])
+  wait(3s)
+  expect text_of(tab, "header p") == "The Open Reef · 1 eaten"
+  expect text_of(tab, "#knots") == "7 5 spare"
+
+  // Six knots leave the jaws short, and the seventh is no use alone.
+  press_after(tab, [500ms, 500ms, 500ms, 500ms, 500ms, 500ms, 3s])
+  expect text_of(tab, "#knots") == "0 0 spare" and tab.is_disabled("Tie a knot")
+  expect tab.count(css(".result")) == 0
+  wait(5s)
+  expect text_of(tab, ".result p") == "You ate 1 morsel on the open reef. Your best is 1."
+
+  tab.press("space")
+  expect text_of(tab, "#knots") == "8 5 spare"
+    and text_of(tab, "header p") == "The Open Reef · 0 eaten"
+  tab.press("m")
+  expect text_of(tab, ".open-reef small")
+    == "New crevices, until you run out of knots. Your best is 1 morsel."
 }

@@ -2,6 +2,7 @@
 import json { Json }
 import storage
 import ./picture/scene { Scene }
+import ./rules/open_reef { Run }
 import ./rules/outing { Outing }
 import ./rules/progress { Progress }
 import ./rules/round { Cue }
@@ -27,9 +28,11 @@ pub var round = @outing.new_round()
 pub var scene = Scene(@round.hunt, @level.waters, @outing.seed())
 var slow_motion_left = 0.0
 
-pub live shows_result = @round.hunt.is_over()
+live has_finished = @round.hunt.is_over()
   and @scene.seconds_since_meal > result_delay_seconds
   and @scene.passage == :here
+
+pub live shows_result = @round.is_spent() or (@has_finished and @outing is :crevice(_))
 
 pub fn begin(outing: Outing) {
   @sheet = none
@@ -44,16 +47,28 @@ pub fn close_sheet() { @sheet = none }
 
 pub fn show_glimmer(is_shown: Bool) { @settings.change(it => it.shows_glimmer = is_shown) }
 
-pub fn start_playing() { begin(:crevice(@progress.value.first_uncleared() else 0)) }
+pub fn start_playing() {
+  if @progress.value.first_uncleared() is some(index) {
+    begin(:crevice(index))
+  } else {
+    start_run()
+  }
+}
 
-pub fn start_over() { begin(@outing) }
+pub fn start_run() { begin(:open_reef(Run { seed: new_seed() })) }
+
+fn new_seed() -> u32 { u32(Random.below(1_000_000_000)) }
+
+pub fn start_over() {
+  if @outing is :open_reef(_) { start_run() } else { begin(@outing) }
+}
 
 pub fn demonstrate() {
   if @outing is :crevice(index) { begin(:demonstration(index)) }
 }
 
 pub fn slip_on() {
-  if @shows_result { @scene.passage = :leaving(0.0) }
+  if @has_finished { @scene.passage = :leaving(0.0) }
 }
 
 // The game's one button.
@@ -61,7 +76,7 @@ pub fn press() {
   match @outing {
     :title(_) => start_playing()
     :demonstration(index) => begin(:crevice(index))
-    :crevice(_) => if @scene.passage == :here { react(@round.press()) }
+    :crevice(_) | :open_reef(_) => if @scene.passage == :here { react(@round.press()) }
   }
 }
 
@@ -75,8 +90,8 @@ pub fn advance(real_seconds: F64) {
   @scene.advance(@round.hunt, seconds)
   react(cues)
 
-  if @outing.is_piloted() { slip_on() }
-  if @scene.passage == :gone { begin(@outing.next()) }
+  if @outing is not :crevice(_) { slip_on() }
+  if @scene.passage == :gone { begin(@outing.next(@round.hunt.body.tied_count, new_seed())) }
 }
 
 fn react(cues: [Cue]) {
@@ -93,5 +108,8 @@ fn record_progress() {
   if @outing is :crevice(index) and @round.hunt.is_over() {
     pearls = @level.pearls_for(@round.hunt.body.tied_count)
     @progress.change(it => it.record(index, pearls))
+  } else if @outing is :open_reef(run) {
+    meals = run.meals(@round.hunt.eaten)
+    @progress.change(it => it.most_meals = max(it.most_meals, meals))
   }
 }

@@ -12,17 +12,14 @@ pub view Gauges() {
     <dl>
       <Pull/>
       <Reach/>
-      <div>
-        <dt>"Knots tied"</dt>
-        <dd id="knots">"{@hunt.body.tied_count} " <small>"par {game.level.par}"</small></dd>
-      </div>
+      <Knots/>
     </dl>
     // A click comes only as the button is let go, which is too late for good timing. So the click
     // is left to keyboards and screen readers, whose clicks have no count.
     <button
       id="tie"
       class="primary"
-      disabled={@hunt.is_over()}
+      disabled={@hunt.is_over() or game.round.knots_left() == 0}
       on.pointerdown={if event.button == 0 { game.press() }}
       on.click={if event.click_count == 0 { game.press() }}
     >
@@ -60,6 +57,18 @@ view Reach() {
         <i class.knotted={knot is not none} class.odd={(knot else 0) % 2 == 1}></i>
       }
     </dd>
+  </div>
+}
+
+view Knots() {
+  <div>
+    if game.outing is :open_reef(run) and game.round.knots_left() is some(left) {
+      <dt>"Knots left"</dt>
+      <dd id="knots">"{left} " <small>"{min(left, run.spares)} spare"</small></dd>
+    } else {
+      <dt>"Knots tied"</dt>
+      <dd id="knots">"{@hunt.body.tied_count} " <small>"par {game.level.par}"</small></dd>
+    }
   </div>
 }
 

@@ -20,6 +20,12 @@ pub view Header() {
         <h1>{game.level.name}</h1>
       </hgroup>
     }
+    if game.outing is :open_reef(run) {
+      <hgroup>
+        <p>"The Open Reef · {run.meals(game.round.hunt.eaten)} eaten"</p>
+        <h1>{game.level.name}</h1>
+      </hgroup>
+    }
     <nav aria-label="Game">
       for command in commands.available key command.id {
         icon = icon_of(command.id) else continue

@@ -14,7 +14,10 @@ b { color: var(--mint) }
 .waters-drop_off { --water: hsl(210 72% 33%) }
 .waters-night { --water: hsl(256 45% 33%) }
 
-.crevice {
+.open-reef { --water: hsl(334 52% 34%); width: 100%; margin-top: 1rem }
+.open-reef small { color: white; font-weight: 400; white-space: normal }
+
+.crevice, .open-reef {
   display: grid;
   justify-content: start;
   gap: 0.5rem;
@@ -28,5 +31,5 @@ b { color: var(--mint) }
   text-align: start;
 }
 
-.crevice:hover { filter: brightness(1.25) }
-.crevice[aria-current=true] { box-shadow: inset 0 0 0 2px var(--gold) }
+:is(.crevice, .open-reef):hover { filter: brightness(1.25) }
+[aria-current=true] { box-shadow: inset 0 0 0 2px var(--gold) }

@@ -40,6 +40,19 @@ pub view ReefMap() {
         }
       </div>
     }
+    <button
+      class="plain open-reef"
+      aria-current={game.outing is :open_reef(_)}
+      on.click={game.start_run()}
+    >
+      <span>"The Open Reef"</span>
+      <small>
+        "New crevices, until you run out of knots."
+        if @progress.most_meals > 0 {
+          " Your best is {@progress.most_meals.with_noun("morsel", "morsels")}."
+        }
+      </small>
+    </button>
   </Sheet>
 }
 

@@ -27,7 +27,7 @@ pub type Hunt {
   }
 
 pub fn Hunt.new(crevice: Crevice) -> Hunt {
-  claim result.eaten == 0 and result.grip_left == 0 and result.body.knots.is_empty()
+  claim result.eaten == 0 and result.grip_left == 0 and result.body.tied_count == 0
 
   Hunt { crevice, ticks_to_bite: crevice.lull + swallow_ticks }
 }

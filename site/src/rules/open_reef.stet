@@ -32,6 +32,9 @@ pub fn Run.next(self, over_par: Int) -> Run {
   Run { seed: @seed, depth: @depth + 1, spares }
 }
 
+// The morsels of the whole run, when `eaten` of them are from this crevice.
+pub fn Run.meals(self, eaten: Int) -> Int { @depth * morsels_per_crevice + eaten }
+
 pub fn Run.level(self) -> Level {
   var rng = random.stream(@seed, @depth)
   pace = min(10 + @depth / 2, 17)

@@ -1,28 +1,46 @@
 // What the eel is out to do, and where it goes next.
+import ./open_reef { Run }
 import ./reef { Level, LevelIndex, level_count, levels }
 import ./round { Round }
 
 // The pilot plays behind the title, and in a demonstration.
-pub type Outing = title(LevelIndex) | demonstration(LevelIndex) | crevice(LevelIndex)
+pub type Outing =
+  | title(LevelIndex)
+  | demonstration(LevelIndex)
+  | crevice(LevelIndex)
+  | open_reef(Run)
 
-pub fn Outing.level(self) -> Level { levels[@seed()] }
+pub fn Outing.level(self) -> Level {
+  match self {
+    :title(index) | :demonstration(index) | :crevice(index) => levels[index]
+    :open_reef(run) => run.level()
+  }
+}
 
 // The scenery grows from this, so a crevice looks the same at every visit.
 pub fn Outing.seed(self) -> Int {
   match self {
     :title(index) | :demonstration(index) | :crevice(index) => index
+    :open_reef(run) => Int(run.seed) + run.depth
   }
 }
 
 pub fn Outing.is_piloted(self) -> Bool { self is :title(_) | :demonstration(_) }
 
-pub fn Outing.new_round(self) -> Round { Round(@level().crevice, is_piloted: @is_piloted()) }
+pub fn Outing.new_round(self) -> Round {
+  level = @level()
+  allowance = if self is :open_reef(run) { Size.of(level.par + run.spares) } else { none }
+  Round(level.crevice, is_piloted: @is_piloted(), allowance: allowance)
+}
 
-// Where the eel slips on to, once it has eaten everything here.
-pub fn Outing.next(self) -> Outing {
+// Where the eel slips on to, once it has eaten everything here with this many knots. The last
+// crevice leads out to the open reef, which then grows from `seed`.
+pub fn Outing.next(self, knots: Int, seed: u32) -> Outing {
   match self {
     :title(index) => :title((index + 1) % level_count)
     :demonstration(index) => :crevice(index)
-    :crevice(index) => :crevice((index + 1) % level_count)
+    :crevice(index) if index + 1 < level_count => :crevice(index + 1)
+    :crevice(_) => :open_reef(Run { seed })
+    :open_reef(run) => :open_reef(run.next(knots - run.level().par))
   }
 }

@@ -3,7 +3,8 @@ import json { Json }
 import ./reef { LevelIndex, Pearls, level_count }
 
 // The pearls are in the order of the crevices, and the list ends at the last that's been cleared.
-pub data Progress { pearls: List<Pearls> = [] }
+// `most_meals` is the most morsels that have been eaten in one run on the open reef.
+pub data Progress { pearls: List<Pearls> = [], most_meals: Int = 0 }
 Progress is Json
 
 pub fn Progress.pearls_at(self, index: LevelIndex) -> Pearls { @pearls.get(index) else 0 }

@@ -18,6 +18,8 @@ pub type Report = too_weak(pull: Int, needed: Int) | too_short | pricked | pulle
 pub type Round {
   pub readonly hunt: Hunt,
   pilot: Pilot?,
+  // The most knots that may be tied, if there's a limit.
+  allowance: Size?,
   // The part of a tick that has passed since the last whole one.
   pub readonly tick_share: F64 = 0.0,
   patience_left: Int = 0,
@@ -26,9 +28,17 @@ pub type Round {
   pub readonly report: Report? = none,
   report_age: Int = 0,
 }
+  claim if @allowance is some(most) { @hunt.body.tied_count <= most }
 
-pub fn Round.new(crevice: Crevice, is_piloted: Bool = false) -> Round {
-  Round { hunt: Hunt(crevice), pilot: if is_piloted { Pilot() } else { none } }
+pub fn Round.new(crevice: Crevice, is_piloted: Bool = false, allowance: Size? = none) -> Round {
+  Round { hunt: Hunt(crevice), pilot: if is_piloted { Pilot() } else { none }, allowance }
+}
+
+pub fn Round.knots_left(self) -> Int? { @allowance.map(most => most - @hunt.body.tied_count) }
+
+// The eel has no knots left, and the last of them has slipped off with a morsel still to get.
+pub fn Round.is_spent(self) -> Bool {
+  @knots_left() == 0 and @hunt.body.knots.is_empty() and not @hunt.is_over()
 }
 
 pub fn Round.press(edit self) -> List<Cue> {
@@ -60,6 +70,7 @@ fn Round.retry_press(edit self) -> List<Cue> {
 
 fn Round.tie(edit self) -> List<Cue> {
   @patience_left = 0
+  if @knots_left() == 0 { return [:refused] }
   event = @hunt.tie() else return [:tied]
   @note(event)
   [:tied, :jaws(event)]

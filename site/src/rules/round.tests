@@ -48,3 +48,15 @@ test "the frame rate makes no difference" {
   for _ in 0..384 { _ = fine.advance(1.0 / 128.0) }
   expect coarse.hunt.body.knots == fine.hunt.body.knots
 }
+
+test "the last knot can still win, and the eel is spent only once it has slipped off" {
+  for (pull, is_spent) in [(1, false), (2, true)] {
+    var round = Round(round_with(pull).hunt.crevice, allowance: 1)
+    _ = round.advance(2.0)
+    expect round.press() == [:tied]
+    _ = round.advance(1.0)
+    expect round.press() == [:refused] and not round.is_spent()
+    _ = round.advance(4.0)
+    expect round.is_spent() == is_spent
+  }
+}
