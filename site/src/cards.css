@@ -58,6 +58,12 @@ hgroup p { font-size: clamp(0.95rem, 2.7vh, 1.35rem); text-shadow: 0 1px 6px hsl
 .result .won:nth-child(2) { animation-delay: 0.35s }
 .result .won:nth-child(3) { animation-delay: 0.55s }
 
+/* On a tall screen the eel's head is at the top, so the title keeps to the bottom. */
+@media (max-aspect-ratio: 20 / 23) {
+  .title { justify-content: end; gap: 1rem; padding-bottom: 1rem; background: linear-gradient(transparent 58%, var(--panel) 74%) }
+  hgroup p { font-size: 1rem }
+}
+
 /* Where there's room, the result stays clear of the eel. */
 @media (min-height: 44rem) and (orientation: landscape) {
   .result { margin-top: 6vh }

@@ -25,7 +25,7 @@ pub var sheet: Sheet? = none
 pub var outing = Outing.title(3)
 pub live level = @outing.level()
 pub var round = @outing.new_round()
-pub var scene = Scene(@round.hunt, @level.waters, @outing.seed())
+pub var scene = Scene(@level, @outing.seed())
 var slow_motion_left = 0.0
 
 live has_finished = @round.hunt.is_over()
@@ -38,7 +38,7 @@ pub fn begin(outing: Outing) {
   @sheet = none
   @outing = outing
   @round = outing.new_round()
-  @scene = Scene(@round.hunt, @level.waters, outing.seed())
+  @scene = Scene(@level, outing.seed())
   @slow_motion_left = 0.0
 }
 

@@ -50,7 +50,12 @@ button { pointer-events: auto; touch-action: none; height: 2.9rem; padding-inlin
   .hint, .report span { font-size: 0.92rem }
   .segments { gap: 0 }
   .segments i { border-radius: 0 }
-  .report { top: 5rem }
+  }
+
+/* On a tall screen the morsels are at the top, so a report goes over the hint. */
+@media (max-aspect-ratio: 20 / 23) {
+  .report { inset: auto 0.5rem 7.6rem; z-index: 1 }
+  .report span { background: hsl(215 55% 9%); width: 100%; max-width: 40rem; padding-block: 0.7rem }
 }
 
 @media (max-height: 32rem) {

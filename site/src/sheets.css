@@ -1,6 +1,6 @@
-.sheet { background: hsl(215 50% 12%); color: white }
+.sheet { border-radius: 1.2rem; background: hsl(215 50% 12%); color: white }
 @media (min-width: 44rem) {
-  .sheet { width: min(48rem, 100% - 2rem); max-width: none; border-radius: 1.4rem }
+  .sheet { width: min(48rem, 100% - 2rem); max-width: none }
 }
 .top { display: flex; justify-content: space-between; align-items: center }
 h2 { margin: 0; font-size: 1.7rem; color: var(--gold) }
@@ -20,6 +20,7 @@ b { color: var(--mint) }
 .crevice, .open-reef {
   display: grid;
   justify-content: start;
+  align-content: space-between;
   gap: 0.5rem;
   height: auto;
   padding: 0.7rem;

@@ -6,6 +6,7 @@ import ../rules/hunt { Hunt }
 import ../rules/round { Round }
 import ./camera { Camera }
 import ./eel { draw_eel }
+import ./ink
 import ./layout { units }
 import ./marks
 import ./pose { Pose }
@@ -91,6 +92,7 @@ fn draw_crevice(
 
   draw_layer(pen, layers.front, camera)
   camera.aim_at_picture(pen)
+  ink.draw_ink(pen, scene.ink, scene.layout, time)
   water.draw_specks(pen, camera.corner(), time)
   scene.effects.draw(pen)
   marks.draw_rock_lights(pen, hunt, scene.layout)
@@ -157,6 +159,12 @@ fn draw_guides(pen: Pen, camera: Camera, scene: Scene, round: Round, pose: Pose,
 
   marks.draw_landings(pen, outlook, scene.layout, camera.turn())
   if options.shows_glimmer and glimmer(hunt) is some(landing) {
-    marks.draw_glimmer(pen, landing, pose.spine, round.tick_share * units(hunt.crevice.pace), 1.0)
+    marks.draw_glimmer(
+      pen,
+      landing,
+      pose.spine,
+      round.tick_share * units(hunt.crevice.pace),
+      ink.clearness(scene.ink, landing.at),
+    )
   }
 }

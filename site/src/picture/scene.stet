@@ -1,7 +1,7 @@
 // All that the picture keeps from one frame to the next.
 import ../rules/body { half_knot }
 import ../rules/hunt { Event, Hunt }
-import ../rules/reef { Waters }
+import ../rules/reef { Level }
 import ../rules/round { Cue }
 import ./effects { Effects }
 import ./layout { Layout }
@@ -19,6 +19,7 @@ const swallow_seconds = 0.9
 pub data Scene {
   layout: Layout,
   palette: Palette,
+  ink: List<Int>,
   stance: Stance,
   effects: Effects = Effects(),
   passage: Passage = :arriving(0.0),
@@ -26,9 +27,9 @@ pub data Scene {
   seconds_since_meal: F64 = swallow_seconds,
 }
 
-pub fn Scene.new(hunt: Hunt, waters: Waters, seed: Int) -> Scene {
-  layout = Layout(hunt.crevice, seed)
-  Scene { stance: Stance(layout), layout, palette: palette_of(waters) }
+pub fn Scene.new(level: Level, seed: Int) -> Scene {
+  layout = Layout(level.crevice, seed)
+  Scene { stance: Stance(layout), layout, palette: palette_of(level.waters), ink: level.ink }
 }
 
 pub fn Scene.advance(edit self, hunt: Hunt, seconds: F64) {

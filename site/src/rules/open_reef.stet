@@ -50,6 +50,7 @@ pub fn Run.level(self) -> Level {
     name: "Crevice {@depth + 1}",
     hint: "Each crevice gives you its par in knots, on top of your spares. Waste none to win a spare back.",
     waters: Waters.all[@depth / 3 % Waters.all.size],
+    ink: if @depth >= 6 and rng.chance(0.5) { [rocks[rng.below(rocks.size - 1)].at] } else { [] },
     par: counts.sum(),
     crevice: Crevice {
       pace,

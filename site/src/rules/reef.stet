@@ -9,7 +9,15 @@ pub table Waters | title: Str {
 }
 
 // `par` is the number of knots that it takes to clear the crevice with none to spare.
-pub data Level { name: Text, hint: Text, waters: Waters, par: Int, crevice: Crevice }
+// `ink` has the places where a cloud hides the glimmer, which makes no difference to the knots.
+pub data Level {
+  name: Text,
+  hint: Text,
+  waters: Waters,
+  par: Int,
+  crevice: Crevice,
+  ink: List<Int> = [],
+}
 
 pub const level_count = 12
 pub type LevelIndex = Int where 0 <= it < level_count
@@ -89,7 +97,7 @@ fn drop_off() -> List<Level> {
       },
     },
     Level {
-      name: "Out the Far Side",
+      name: "The Far Side",
       hint: "Only three knots fit between the gap and the urchin. One for the far ledge needs a head start.",
       waters: :drop_off,
       par: 9,
@@ -133,8 +141,9 @@ fn drop_off() -> List<Level> {
 fn night_reef() -> List<Level> {
   [
     Level {
-      name: "Nightfall",
-      hint: "The current runs faster after dark.",
+      name: "Octopus Ink",
+      hint: "The glimmer keeps its pace inside the ink, so press where it ought to be.",
+      ink: [2100],
       waters: :night,
       par: 6,
       crevice: Crevice {
@@ -161,6 +170,7 @@ fn night_reef() -> List<Level> {
     Level {
       name: "The Millrace",
       hint: "Fast water and a deep reach. There’s no knot to spare, so make for the coral.",
+      ink: [1000],
       waters: :night,
       par: 7,
       crevice: Crevice {

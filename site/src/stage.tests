@@ -1,0 +1,92 @@
+import test_tabs { BrowserTab, TestColor, css, wait }
+import ./player { open_page, open_two_ledges, press_after }
+
+with test_tabs
+
+// A crevice whose morsels are at 5200 is 1488 units wide, and its tail is 100 units from the left.
+// The window is 800 pixels wide, and a place is 0.24 units.
+fn x_of(place: Int) -> F64 { (100.0 + F64(place) * 0.24) * 800.0 / 1488.0 }
+
+fn is_mint(color: TestColor) -> Bool { color.g > 235 and color.r < 150 and color.b < 190 }
+fn is_gold(color: TestColor) -> Bool { color.r > 200 and color.g > 120 and color.b < color.g - 50 }
+fn is_red(color: TestColor) -> Bool { color.r > 235 and color.g < 110 and color.b < 110 }
+
+// The heights at which the eel's band of the picture has some color, above and below a place.
+fn heights(tab: BrowserTab, place: Int, has_color: fn(TestColor) -> Bool) -> List<Int> {
+  List
+    .filled_by(56, i => 214 + 2 * i)
+    .filter(y => has_color(tab.color_at(css("canvas"), x_of(place), F64(y))))
+}
+
+fn span(heights: [Int]) -> Int { (heights.max() else 0) - (heights.min() else 0) }
+
+// The glimmer's ring is 92 units across, which is 49 pixels.
+fn has_green_ring(tab: BrowserTab, place: Int) -> Bool {
+  44 <= span(heights(tab, place, is_mint)) <= 56
+}
+
+// The body and its fins are about 21 pixels deep, and a knot is about 42.
+test "a knot is drawn where it has rolled to, and nowhere else" {
+  tab = open_two_ledges()
+  press_after(tab, [0s])
+  wait(600ms)
+  expect span(heights(tab, 830, is_gold)) > 32
+  expect 4 < span(heights(tab, 2000, is_gold)) < 26
+  wait(1200ms)
+  expect 4 < span(heights(tab, 830, is_gold)) < 26
+  expect span(heights(tab, 2030, is_gold)) > 32
+}
+
+test "the glimmer is green over each ledge in turn, unless it's been turned off" {
+  tab = open_two_ledges()
+  wait(1700ms)
+  expect has_green_ring(tab, 2700) and not has_green_ring(tab, 1400)
+  wait(700ms)
+  expect not has_green_ring(tab, 2000)
+  wait(600ms)
+  expect has_green_ring(tab, 1400) and not has_green_ring(tab, 2700)
+
+  tab.press("?")
+  tab.click("Show the glimmer")
+  wait(200ms)
+  expect not has_green_ring(tab, 1400)
+}
+
+test "ink hides the glimmer over the coral, but not over the ledge" {
+  tab = open_page(progress: `{"pearls":[1,1,1,1,1,1,1,1]}`)
+  tab.click("Keep hunting")
+  wait(2800ms)
+  expect has_green_ring(tab, 2930)
+  wait(600ms)
+  expect heights(tab, 2150, is_mint).is_empty()
+}
+
+test "the dots over the morsel light up one by one, and a red arc warns of a knot too many" {
+  tab = open_two_ledges()
+  var seen = List<(Bool, Bool, Bool)>()
+  for time in [1700ms, 500ms, 600ms, 500ms] {
+    press_after(tab, [time])
+    wait(100ms)
+    dots = [5208, 5292].map(place => is_mint(tab.color_at(css("canvas"), x_of(place), 237.0)))
+    seen.push((dots[0], dots[1], not heights(tab, 4795, is_red).is_empty()))
+  }
+
+  expect seen
+    == [(true, false, false), (true, false, false), (true, true, false), (true, true, true)]
+}
+
+test "the page fits a phone, and a tap ties a knot" {
+  tab = open_two_ledges()
+  for (width, height) in [(360, 740), (740, 360)] {
+    tab.resize(width, height)
+    wait(500ms)
+    for part in ["header hgroup", "nav", "footer dl", "#knots", "#tie"] {
+      box = tab.bounding_box(css(part))
+      expect box.x >= 0.0 and box.x + box.width <= F64(width) and box.y + box.height <= F64(height)
+    }
+
+    tab.tap(css("canvas"))
+  }
+
+  expect tab.texts(css("#knots")) == ["2 par 5"]
+}
