@@ -7,11 +7,14 @@ import ./game
 import ./gauges { Gauges, Report }
 import ./header { Header }
 import ./sheets { Help, ReefMap }
+import ./sound
 import ./stage { Stage }
 
 var listener = shortcuts.Listener()
 
 fn press_key(event: KeyEvent) {
+  sound.wake()
+
   // A held Space would otherwise tie knot after knot, and then dismiss the result.
   if event.repeat {
     if event.key == " " { event.prevent_default() }
@@ -21,7 +24,7 @@ fn press_key(event: KeyEvent) {
 }
 
 view Page() {
-  <main class="dark" on.keydown={press_key(event)}>
+  <main class="dark" on.keydown={press_key(event)} on.click={sound.wake()}>
     <Stage/>
     if game.outing is :title(_) {
       <Title/>

@@ -2,13 +2,14 @@
 import widgets/shortcuts { Command }
 import ./game
 
-pub type Action = tie | start_over | demonstrate | open_map | open_help
+pub type Action = tie | start_over | demonstrate | open_map | toggle_sound | open_help
 
 pub const all: List<Command<Action>> = [
   Command { id: :tie, label: "Tie a knot", keys: "space" },
   Command { id: :start_over, label: "Start over", keys: "r" },
   Command { id: :demonstrate, label: "Show me", keys: "s" },
   Command { id: :open_map, label: "Reef map", keys: "m" },
+  Command { id: :toggle_sound, label: "Sound", keys: "v" },
   Command { id: :open_help, label: "How to play", keys: "?" },
 ]
 
@@ -21,7 +22,7 @@ fn is_available(action: Action) -> Bool {
     :tie => not is_title and not game.shows_result
     :start_over => not is_title
     :demonstrate => game.outing is :crevice(_)
-    :open_map | :open_help => true
+    :open_map | :toggle_sound | :open_help => true
   }
 }
 
@@ -31,6 +32,7 @@ pub fn run(action: Action) {
     :start_over => game.start_over()
     :demonstrate => game.demonstrate()
     :open_map => game.open(:map)
+    :toggle_sound => game.toggle_sound()
     :open_help => game.open(:help)
   }
 }

@@ -6,6 +6,7 @@ import ./rules/open_reef { Run }
 import ./rules/outing { Outing }
 import ./rules/progress { Progress }
 import ./rules/round { Cue }
+import ./sound
 
 // Time slows to a third for a moment as a morsel comes loose, so that the heave can be seen.
 const slow_motion_seconds = 0.3
@@ -13,7 +14,7 @@ const slow_motion_seconds = 0.3
 // The result waits this long after the last meal, so that a late press doesn't dismiss it.
 const result_delay_seconds = 0.95
 
-pub data Settings { shows_glimmer: Bool = true }
+pub data Settings { shows_glimmer: Bool = true, has_sound: Bool = true }
 Settings is Json
 
 pub type Sheet = map | help
@@ -46,6 +47,8 @@ pub fn open(sheet: Sheet) { @sheet = sheet }
 pub fn close_sheet() { @sheet = none }
 
 pub fn show_glimmer(is_shown: Bool) { @settings.change(it => it.shows_glimmer = is_shown) }
+
+pub fn toggle_sound() { @settings.change(it => it.has_sound = not it.has_sound) }
 
 pub fn start_playing() {
   if @progress.value.first_uncleared() is some(index) {
@@ -97,6 +100,10 @@ pub fn advance(real_seconds: F64) {
 fn react(cues: [Cue]) {
   for cue in cues {
     @scene.react(cue, @round.hunt)
+    if @settings.value.has_sound and @outing is not :title(_) {
+      sound.play(cue, @round.hunt.body.knots.size)
+    }
+
     if cue == :jaws(:pried) {
       @slow_motion_left = slow_motion_seconds
       record_progress()

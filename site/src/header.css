@@ -5,6 +5,7 @@ hgroup p { margin: 0; font-size: 0.8rem; color: var(--quiet) }
 h1 { margin: 0; font-size: 1.5rem; line-height: 1.25; color: var(--gold) }
 nav { display: flex; margin-left: auto; padding: 0.25rem; pointer-events: auto }
 button { width: 2.6rem; height: 2.6rem; color: white }
+button[aria-pressed]:not(:hover) { background: none }
 button :global(svg) { width: 1.25rem; height: 1.25rem }
 
 @media (max-width: 44rem), (max-height: 32rem) {

@@ -4,13 +4,17 @@ import ./commands { Action }
 import ./game
 import ./rules/reef { level_count }
 
-table icon_of(action: Action) -> Drawing? {
-  :tie         => none
-  :start_over  => icons.rotate_ccw
-  :demonstrate => icons.eye
-  :open_map    => icons.map
-  :open_help   => icons.circle_question_mark
+table icon_of(action: Action, has_sound: Bool) -> Drawing? {
+  :tie          | _     => none
+  :start_over   | _     => icons.rotate_ccw
+  :demonstrate  | _     => icons.eye
+  :open_map     | _     => icons.map
+  :toggle_sound | true  => icons.volume_2
+  :toggle_sound | false => icons.volume_x
+  :open_help    | _     => icons.circle_question_mark
 }
+
+live has_sound = game.settings.value.has_sound
 
 pub view Header() {
   <header>
@@ -28,10 +32,11 @@ pub view Header() {
     }
     <nav aria-label="Game">
       for command in commands.available key command.id {
-        icon = icon_of(command.id) else continue
+        icon = icon_of(command.id, @has_sound) else continue
         <button
           class="icon ghost"
           aria-label={command.label}
+          aria-pressed={if command.id == :toggle_sound { some(@has_sound) } else { none }}
           data-tip={command.label}
           data-tip-keys={command.keys.upper_ascii()}
           on.click={commands.run(command.id)}

@@ -1,0 +1,97 @@
+// Short sounds for what the eel does, made up as they're needed.
+import browser
+import ./rules/hunt { Event }
+import ./rules/round { Cue }
+
+// A tone that glides from one pitch to another as it dies away. The times are in seconds.
+data Note {
+  from: F64,
+  to: F64,
+  length: F64,
+  volume: F64,
+  delay: F64 = 0.0,
+  wave: OscillatorType = :sine,
+}
+
+// Each knot in the body is a step higher on this scale.
+const scale = [262.0, 330.0, 392.0, 440.0, 523.0, 659.0]
+
+var audio: AudioContext? = none
+
+// A browser allows sound only after a click or a key press, so call this from those.
+pub action wake() {
+  overlap if running
+
+  if @audio is none and window.supports("AudioContext") { @audio = AudioContext() }
+  context = @audio else return
+
+  // If the browser still refuses, the game is silent until the next press.
+  if context.state != :running {
+    await context.resume() catch _ {}
+  }
+}
+
+pub fn play(cue: Cue, knot_count: Int) {
+  context = @audio else return
+  if context.state != :running { return }
+  for note in notes_for(cue, knot_count) { sound(context, note) }
+}
+
+fn notes_for(cue: Cue, knot_count: Int) -> List<Note> {
+  match cue {
+    :tied => {
+      pitch = scale[(knot_count - 1).clamp(0, scale.size - 1)]
+      [Note { from: pitch * 0.75, to: pitch * 1.25, length: 0.22, volume: 0.25 }]
+    }
+    :refused => [Note { from: 120.0, to: 90.0, length: 0.1, volume: 0.2, wave: :triangle }]
+    :braced(_, :jammed) => [
+      Note { from: 95.0, to: 150.0, length: 0.3, volume: 0.05, wave: :sawtooth },
+    ]
+    :braced(_, _) => [Note { from: 240.0, to: 150.0, length: 0.06, volume: 0.14, wave: :triangle }]
+    :slipped => [Note { from: 500.0, to: 1100.0, length: 0.09, volume: 0.05 }]
+    :jaws(event) => notes_for_jaws(event)
+  }
+}
+
+fn notes_for_jaws(event: Event) -> List<Note> {
+  snap = Note { from: 900.0, to: 110.0, length: 0.07, volume: 0.12, wave: :square }
+  match event {
+    :gripped => [snap]
+    :let_go => []
+    :fell_short | :pulled_off => [
+      snap,
+      Note { from: 260.0, to: 130.0, length: 0.4, volume: 0.2, delay: 0.08, wave: :triangle },
+    ]
+    :pricked => [Note { from: 1300.0, to: 700.0, length: 0.25, volume: 0.08, wave: :sawtooth }]
+    :pried => [
+      Note { from: 150.0, to: 45.0, length: 0.35, volume: 0.5 },
+      chime(523.0, 0.1),
+      chime(659.0, 0.18),
+      chime(784.0, 0.26),
+      chime(1047.0, 0.34),
+    ]
+  }
+}
+
+fn chime(pitch: F64, delay: F64) -> Note {
+  Note { from: pitch, to: pitch, length: 0.6, volume: 0.13, delay, wave: :triangle }
+}
+
+fn sound(context: AudioContext, note: Note) {
+  start = context.current_time + note.delay
+  end = start + note.length
+  tone = OscillatorNode(context, type: note.wave)
+  tone.frequency.set_value_at_time(note.from, start)
+  tone.frequency.exponential_ramp_to_value_at_time(note.to, end)
+
+  // A sound that began at full volume would click.
+  volume = GainNode(context, gain: 0.0)
+  volume.gain.set_value_at_time(0.0, start)
+  volume.gain.linear_ramp_to_value_at_time(note.volume, start + 0.008)
+  volume.gain.exponential_ramp_to_value_at_time(0.001, end)
+
+  tone.connect(volume)
+  volume.connect(context.destination)
+  tone.start(start)
+  tone.stop(end)
+}
