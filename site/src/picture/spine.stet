@@ -40,8 +40,10 @@ pub fn Spine.new(layout: Layout, rocks: [Rock], snout: Vector, reach: F64, time:
 fn sway(length: F64, rocks: [Rock], slack: F64, time: F64) -> F64 {
   var room = ease(length, units(neck), units(neck) - 110.0)
   for rock in rocks {
-    clearance = (length - units(rock.at)).abs() - units(rock.width) / 2.0
-    room *= mix(0.35, 1.0, ease(clearance, -30.0, 120.0))
+    // A gap is at its narrowest just ahead of where a knot jams, and leaves no room at all.
+    (middle, least) = if rock.kind == :gap { (rock.at + 250, 0.0) } else { (rock.at, 0.35) }
+    clearance = (length - units(middle)).abs() - units(rock.width) / 2.0
+    room *= mix(least, 1.0, ease(clearance, -10.0, 130.0))
   }
 
   looseness = mix(6.0, 24.0, ease(slack, 0.0, 300.0)) + 22.0 * ease(length, 170.0, -40.0)
