@@ -79,3 +79,17 @@ test "a run on the open reef ends when the knots are gone, and its best is kept"
   expect text_of(tab, ".open-reef small")
     == "New crevices, until you run out of knots. Your best is 1 morsel."
 }
+
+test "a wasted knot on the open reef costs a spare, and a short run leaves the best alone" {
+  set_time_limit(2m)
+  tab = open_page(progress: `{"pearls":[],"most_meals":9}`)
+  tab.click("Reef map")
+  tab.click(css(".open-reef"))
+
+  // The second press is wasted, and the last two are for the far ledge and the near one.
+  press_after(tab, [2800ms, 3200ms, 1400ms, 2100ms])
+  wait(3500ms)
+  expect text_of(tab, "h1") == "Crevice 2" and text_of(tab, "header p") == "The Open Reef · 2 eaten"
+  expect text_of(tab, "#knots") == "7 4 spare"
+  expect tab.stored(:local, "progress") == `{"pearls":[],"most_meals":9}`
+}

@@ -23,7 +23,12 @@ test "the gauges follow two well-timed knots, which pry the crab loose" {
 test "one knot isn't enough for the crab, and the page says so" {
   tab = open_two_ledges()
   press_after(tab, [1800ms])
-  wait(3200ms)
+  wait(2600ms)
+
+  // During the grip, the gauge shows the pull of the moment and not that of the next bite.
+  expect text_of(tab, "#pull") == "1 of 2"
+  wait(600ms)
+  expect text_of(tab, "#pull") == "0 of 2"
   expect text_of(tab, ".report") == "Not enough: the knots pulled 1, and this takes 2."
 }
 

@@ -9,6 +9,11 @@ fn x_of(place: Int) -> F64 { (100.0 + F64(place) * 0.24) * 800.0 / 1488.0 }
 
 fn is_mint(color: TestColor) -> Bool { color.g > 235 and color.r < 150 and color.b < 190 }
 fn is_gold(color: TestColor) -> Bool { color.r > 200 and color.g > 120 and color.b < color.g - 50 }
+
+fn is_sand(color: TestColor) -> Bool {
+  225 < color.r < 245 and 205 < color.g < 228 and 160 < color.b < 185
+}
+
 fn is_red(color: TestColor) -> Bool { color.r > 235 and color.g < 110 and color.b < 110 }
 
 // The heights at which the eel's band of the picture has some color, above and below a place.
@@ -35,6 +40,23 @@ test "a knot is drawn where it has rolled to, and nowhere else" {
   wait(1200ms)
   expect 4 < span(heights(tab, 830, is_gold)) < 26
   expect span(heights(tab, 2030, is_gold)) > 32
+}
+
+test "a ledge's pale face runs from 1140 to 1660, which is where a knot can brace" {
+  tab = open_two_ledges()
+  seen = [1060, 1220, 1580, 1740].map(place => not heights(tab, place, is_sand).is_empty())
+  expect seen == [false, true, true, false]
+}
+
+test "a press leaves a ring where its knot will be at the bite" {
+  tab = open_two_ledges()
+  press_after(tab, [1700ms])
+  wait(600ms)
+  seen = [2420, 2700, 2980].map(middle => {
+    [-30, 0, 30].any(offset => not heights(tab, middle + offset, is_mint).is_empty())
+  })
+
+  expect seen == [false, true, false]
 }
 
 test "the glimmer is green over each ledge in turn, unless it's been turned off" {

@@ -44,7 +44,12 @@ pub fn Body.new() -> Body { Body {} }
 // The place of the snout, when the body is stretched out with this many knots in it.
 pub fn reach_with(knot_count: Int) -> Int { segment_count * segment - knot_count * reach_per_knot }
 
-pub fn Body.reach(self) -> Int { reach_with(@knots.size) }
+pub fn Body.reach(self) -> Int {
+  // Each knot costs four of the sixty-four segments.
+  claim result == (64 - 4 * @knots.size) * segment
+
+  reach_with(@knots.size)
+}
 
 pub fn Body.has_room(self) -> Bool {
   last = @knots.last() else return true

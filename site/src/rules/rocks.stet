@@ -83,6 +83,8 @@ pub fn braces(body: Body, rocks: [Rock]) -> List<Brace> {
 }
 
 pub fn pull(body: Body, rocks: [Rock]) -> Int {
+  claim result == range_list(0, body.knots.size).sum(i => brace_of(body.knots, i, rocks).pull)
+
   // Knots in open water are no help, however many there are.
   claim if result > 0 {
     any knot in body.knots {
@@ -95,5 +97,9 @@ pub fn pull(body: Body, rocks: [Rock]) -> Int {
 
 // The places at which knots jam.
 pub fn gaps(rocks: [Rock]) -> List<Int> {
+  claim every place: Int {
+    result.has(place) == (any rock in rocks { rock.kind == :gap and rock.at == place })
+  }
+
   rocks.filter(rock => rock.kind == :gap).map(rock => rock.at)
 }
