@@ -24,7 +24,7 @@ fn press_key(event: KeyEvent) {
 }
 
 view Page() {
-  <main class="dark" on.keydown={press_key(event)} on.click={sound.wake()}>
+  <main class="dark" on.keydown={press_key(event)} on.pointerup={sound.wake()}>
     <Stage/>
     if game.outing is :title(_) {
       <Title/>
