@@ -40,11 +40,12 @@ It's written in Stet, whose pages are experimental. It has only been tried in Ch
 These hold for every crevice and any timing of presses. The claims are in site/src/rules.
 
 - There are always 64 segments. Exactly 8 are in each knot, and each knot costs 4 of reach.
+- The body takes a new knot unless it's full, or the last knot is still on the tail.
 - Every knot is on the body, and one that was tied earlier is always a whole knot ahead.
 - A knot never rolls backward or skips a gap, and it stays put while its jam lasts. It leaves the
   body only at the head.
-- Each knot pulls what the rules above say, and knots in open water pull nothing unless they're in
-  a pile.
+- Each knot that's clear of the urchins pulls what the rules above say, so one in open water pulls
+  nothing unless it's in a pile.
 - A morsel is eaten exactly when the jaws are holding it and the knots' total pull is enough.
 - The jaws never hold a morsel that's out of reach, or while a knot is on an urchin. Otherwise every
   bite takes hold, and every grip runs out.

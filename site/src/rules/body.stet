@@ -52,6 +52,10 @@ pub fn Body.reach(self) -> Int {
 }
 
 pub fn Body.has_room(self) -> Bool {
+  // A press is refused only if the body is full, or the new knot would overlap another.
+  claim result
+    == (@knots.size < most_knots and (every knot in @knots { knot.at - half_knot >= knot_length }))
+
   last = @knots.last() else return true
   @knots.size < most_knots and last.at >= half_knot + knot_length
 }
