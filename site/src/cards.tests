@@ -57,23 +57,23 @@ test "a run on the open reef ends when the knots are gone, and its best is kept"
   set_time_limit(2m)
   tab = open_page(progress: `{"pearls":[1,1,1,1,1,1,1,1,1,1,1,1]}`)
   tab.click("Keep hunting")
-  expect text_of(tab, "#knots") == "8 5 spare"
+  expect text_of(tab, "#knots") == "8 (5 spare)"
 
   // The far ledge is between 2800 and 3050, and the first bite is 5.45 seconds from now.
   press_after(tab, [2800ms])
   wait(3s)
   expect text_of(tab, "header p") == "The Open Reef · 1 eaten"
-  expect text_of(tab, "#knots") == "7 5 spare"
+  expect text_of(tab, "#knots") == "7 (5 spare)"
 
   // Six knots leave the jaws short, and the seventh is no use alone.
   press_after(tab, [500ms, 500ms, 500ms, 500ms, 500ms, 500ms, 3s])
-  expect text_of(tab, "#knots") == "0 0 spare" and tab.is_disabled("Tie a knot")
+  expect text_of(tab, "#knots") == "0 (0 spare)" and tab.is_disabled("Tie a knot")
   expect tab.count(css(".result")) == 0
   wait(5s)
   expect text_of(tab, ".result p") == "You ate 1 morsel on the open reef. Your best is 1."
 
   tab.press("space")
-  expect text_of(tab, "#knots") == "8 5 spare"
+  expect text_of(tab, "#knots") == "8 (5 spare)"
     and text_of(tab, "header p") == "The Open Reef · 0 eaten"
   tab.press("m")
   expect text_of(tab, ".open-reef small")
@@ -90,6 +90,6 @@ test "a wasted knot on the open reef costs a spare, and a short run leaves the b
   press_after(tab, [2800ms, 3200ms, 1400ms, 2100ms])
   wait(3500ms)
   expect text_of(tab, "h1") == "Crevice 2" and text_of(tab, "header p") == "The Open Reef · 2 eaten"
-  expect text_of(tab, "#knots") == "7 4 spare"
+  expect text_of(tab, "#knots") == "7 (4 spare)"
   expect tab.stored(:local, "progress") == `{"pearls":[],"most_meals":9}`
 }

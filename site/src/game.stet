@@ -26,7 +26,9 @@ pub var sheet: Sheet? = none
 pub var outing = Outing.title(3)
 pub live level = @outing.level()
 pub var round = @outing.new_round()
-pub var scene = Scene(@level, @outing.seed())
+
+// The page opens with the eel already in its place, and not on the dark between two crevices.
+pub var scene = Scene { ..Scene(@level, @outing.seed()), passage: :here }
 var slow_motion_left = 0.0
 
 live has_finished = @round.hunt.is_over()

@@ -64,7 +64,7 @@ view Knots() {
   <div>
     if game.outing is :open_reef(run) and game.round.knots_left() is some(left) {
       <dt>"Knots left"</dt>
-      <dd id="knots">"{left} " <small>"{min(left, run.spares)} spare"</small></dd>
+      <dd id="knots">"{left} " <small>"({min(left, run.spares)} spare)"</small></dd>
     } else {
       <dt>"Knots tied"</dt>
       <dd id="knots">"{@hunt.body.tied_count} " <small>"par {game.level.par}"</small></dd>
