@@ -91,35 +91,68 @@ fn Body.has_knot_at(self, place: Int) -> Bool {
 
 // Moves the knots on by one tick. One that has reached the snout slips off.
 pub fn Body.roll(edit self, pace: Pace, gaps: [Int]) {
-  spec slipped = if old @knots.any(knot => knot.at + half_knot == @reach()) { 1 } else { 0 }
-  claim @knots.size == old @knots.size - slipped
-  claim every i, knot in @knots { is_a_step((old @knots)[i + slipped], knot, gaps) }
-  claim @tied_count == old @tied_count
+  claim has_rolled(old self, self, pace, gaps)
+
+  // The body never locks up: whatever the gaps, the first knot slips off or comes nearer to it.
+  claim if not old @knots.is_empty() and @knots.size == old @knots.size {
+    way_to_go(@knots[0]) < way_to_go(old @knots[0])
+  }
 
   if @has_knot_at(@reach()) { _ = @knots.remove(0) }
   var limit = reach_with(@knots.size) - half_knot
-  for edit knot in @knots {
+  spec before = @knots
+  for index, edit knot in @knots {
+    invariant limit == end_of_the_way(@knots, index)
+    invariant every i in 0..index {
+      is_a_step(before[i], @knots[i], pace, end_of_the_way(@knots, i), gaps)
+    }
+
     knot.roll(pace, limit, gaps)
     limit = knot.at - knot_length
   }
 }
 
-// A knot never rolls backward. It stops in each gap that it comes to, and stays while it's jammed.
-spec fn is_a_step(before: Knot, after: Knot, gaps: [Int]) -> Bool {
+// All that a tick does to a body. A knot leaves only at the snout, and the rest each take a step.
+pub spec fn has_rolled(before: Body, after: Body, pace: Pace, gaps: [Int]) -> Bool {
+  slipped = if before.knots.any(knot => knot.at + half_knot == before.reach()) { 1 } else { 0 }
+  after.tied_count == before.tied_count
+    and after.knots.size == before.knots.size - slipped
+    and (every i, knot in after.knots {
+      is_a_step(before.knots[i + slipped], knot, pace, end_of_the_way(after.knots, i), gaps)
+    })
+}
+
+// The place at which a knot would touch the one ahead of it, or for the first, the snout.
+spec fn end_of_the_way(knots: [Knot], index: Int) -> Int {
+  if index == 0 { reach_with(knots.size) - half_knot } else { knots[index - 1].at - knot_length }
+}
+
+// A jammed knot stays put. A free one rolls at its pace, or at twice that along the neck, and stops
+// short only at the end of its way or in the first gap that it comes to, where it jams for 1.4
+// seconds.
+spec fn is_a_step(before: Knot, after: Knot, pace: Pace, end: Int, gaps: [Int]) -> Bool {
+  full_step = before.at + if before.at >= 35 * segment { 2 * pace } else { pace }
+  has_jammed = after.at > before.at and gaps.has(after.at)
   after.number == before.number
-    and after.at >= before.at
+    and before.at <= after.at <= min(full_step, end)
     and not (any gap in gaps { before.at < gap < after.at })
     and if before.jam_ticks > 0 {
       after.at == before.at and after.jam_ticks == before.jam_ticks - 1
+    } else if has_jammed {
+      after.jam_ticks == 140
     } else {
-      after.jam_ticks
-        == if after.at > before.at and gaps.has(after.at) { ticks_in_a_jam } else { 0 }
+      after.jam_ticks == 0 and after.at == min(full_step, end)
     }
+}
+
+// The most ticks that a knot could need to reach the snout, if it jammed at every place on the way.
+spec fn way_to_go(knot: Knot) -> Int {
+  (reach_with(0) - knot.at) * (ticks_in_a_jam + 1) + knot.jam_ticks
 }
 
 fn Knot.roll(edit self, pace: Pace, limit: Int, gaps: [Int]) {
   require @at <= limit <= reach_with(0)
-  claim is_a_step(old self, self, gaps) and @at <= limit
+  claim is_a_step(old self, self, pace, limit, gaps)
 
   if @jam_ticks > 0 {
     @jam_ticks -= 1

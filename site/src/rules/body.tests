@@ -17,6 +17,18 @@ test "a knot starts at the tail, and costs four segments of reach until it slips
   expect body.knots.is_empty() and body.reach() == 6400
 }
 
+test "a free knot rolls at its pace, and at twice that from the neck on" (pace: Pace) {
+  var body = Body(), expected = 200
+  expect body.tie()
+  while expected < 5800 {
+    expect body.places() == [expected]
+    body.roll(pace, [])
+    expected += if expected < 3500 { pace } else { 2 * pace }
+  }
+
+  expect body.places() == [5800]
+}
+
 test "a second knot has to wait until the first has left the tail" {
   var body = Body()
   expect body.tie()
