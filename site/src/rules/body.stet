@@ -179,9 +179,23 @@ pub fn Body.length_behind(self, index: Int) -> Int {
 
 // For each segment from the tail to the head, the number of the knot that it's in, if any.
 pub fn Body.segments(self) -> List<Int?> {
-  claim result.size == segment_count
-  claim every knot in @knots { result.count(it => it == knot.number) == segments_per_knot }
-  claim result.count(it => it is none) == segment_count - @knots.size * segments_per_knot
+  claim result.size == 64
+  claim every knot in @knots { result.count(it => it == knot.number) == 8 }
+  claim result.count(it => it is none) == 64 - 8 * @knots.size
+
+  // A knot's eight segments lie together, where it has rolled to.
+  claim every i, knot in @knots {
+    every at, number in result {
+      (number == knot.number) == (0 <= at - first_segment(self, i) < 8)
+    }
+  }
+
+  // The gauge never shows a knot ahead of one that was tied before it.
+  claim every near_head, first in result {
+    every near_tail in 0..near_head {
+      if first is some(earlier) and result[near_tail] is some(later) { earlier <= later }
+    }
+  }
 
   var segments = List<Int?>()
   for index, knot in reverse @knots {
@@ -195,10 +209,32 @@ pub fn Body.segments(self) -> List<Int?> {
     invariant segments.count(it => it is none)
       == segments.size - (@knots.size - index) * segments_per_knot
 
+    invariant every i, other in @knots {
+      every at, number in segments {
+        (number == other.number) == (i >= index and 0 <= at - first_segment(self, i) < 8)
+      }
+    }
+
+    invariant every near_head, first in segments {
+      every near_tail in 0..near_head {
+        if first is some(earlier) and segments[near_tail] is some(later) { earlier <= later }
+      }
+    }
+
+    invariant every number in segments {
+      if number is some(n) { index < @knots.size and n >= @knots[index].number }
+    }
+
     segments.grow_by(@length_behind(index) / segment - segments.size, none)
     segments.grow_by(segments_per_knot, knot.number)
   }
 
   segments.grow_by(segment_count - segments.size, none)
   segments
+}
+
+// Behind a knot lie the whole segments between it and the tail, and four more that are coiled in
+// each later knot.
+spec fn first_segment(body: Body, index: Int) -> Int {
+  (body.knots[index].at - half_knot) / segment + 4 * (body.knots.size - 1 - index)
 }
