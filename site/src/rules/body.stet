@@ -27,7 +27,7 @@ pub data Knot { number: Int, at: Int, jam_ticks: Int = 0 } where 0 <= jam_ticks 
 
 // The knot that's nearest to the head comes first.
 pub type Body { pub readonly knots: List<Knot> = [], pub readonly tied_count: Int = 0 }
-  claim @knots.size <= most_knots
+  claim @knots.size <= 6
   // Every knot is wholly on the body.
   claim every knot in @knots { half_knot <= knot.at <= reach_with(@knots.size) - half_knot }
   // Knots never pass one another: one that was tied earlier is always a whole knot ahead.
@@ -54,7 +54,7 @@ pub fn Body.reach(self) -> Int {
 pub fn Body.has_room(self) -> Bool {
   // A press is refused only if the body is full, or the new knot would overlap another.
   claim result
-    == (@knots.size < most_knots and (every knot in @knots { knot.at - half_knot >= knot_length }))
+    == (@knots.size < 6 and (every knot in @knots { knot.at - half_knot >= knot_length }))
 
   last = @knots.last() else return true
   @knots.size < most_knots and last.at >= half_knot + knot_length
@@ -62,25 +62,26 @@ pub fn Body.has_room(self) -> Bool {
 
 // Starts a knot at the tail, or returns false if there's no room for one.
 pub fn Body.tie(edit self) -> Bool {
-  // The only knot that a new one can cost is one that the head is drawn back through.
-  spec slipped = if old @knots.any(knot => knot.at + half_knot > @reach() - reach_per_knot) {
-    1
-  } else {
-    0
-  }
-
   claim result == old @has_room()
-  claim if not result { identical(self, old self) }
-  claim if result {
-    @knots == (old @knots)[slipped..] + [Knot { number: old @tied_count, at: half_knot }]
-      and @tied_count == old @tied_count + 1
-  }
+  claim if result { has_tied(old self, self) } else { identical(self, old self) }
+
+  // A press never disturbs a knot that's still among the rocks.
+  claim every knot in old @knots { knot.at > neck or @knots.has(knot) }
 
   if not @has_room() { return false }
   if @has_knot_at(@reach() - reach_per_knot + 1) { _ = @knots.remove(0) }
   @knots.push(Knot { number: @tied_count, at: half_knot })
   @tied_count += 1
   true
+}
+
+// All that a new knot does to a body. The only knot that it can cost is one that the head is drawn
+// back through.
+pub spec fn has_tied(before: Body, after: Body) -> Bool {
+  new_reach = before.reach() - reach_per_knot
+  slipped = if before.knots.any(knot => knot.at + half_knot > new_reach) { 1 } else { 0 }
+  after.knots == before.knots[slipped..] + [Knot { number: before.tied_count, at: half_knot }]
+    and after.tied_count == before.tied_count + 1
 }
 
 // Whether the front of the first knot has come as far as `place`.

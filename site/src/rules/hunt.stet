@@ -1,5 +1,5 @@
 // The eel at work in one crevice. It bites in time with the current, and the player ties the knots.
-import ./body { Body }
+import ./body { Body, has_rolled, has_tied }
 import ./crevice { Crevice, Morsel }
 import ./rocks { is_against }
 
@@ -25,9 +25,14 @@ pub type Hunt {
       and @body.reach() >= @crevice.morsels[@eaten].distance
       and not (any knot in @body.knots { is_against(knot, :urchin, @crevice.rocks) })
   }
+  // A knot only ever jams in one of this crevice's gaps.
+  claim every knot in @body.knots {
+    knot.jam_ticks == 0 or (any rock in @crevice.rocks { rock.kind == :gap and rock.at == knot.at })
+  }
 
 pub fn Hunt.new(crevice: Crevice) -> Hunt {
-  claim result.eaten == 0 and result.grip_left == 0 and result.body.tied_count == 0
+  claim result.eaten == 0 and result.grip_left == 0 and identical(result.crevice, crevice)
+  claim result.body.knots.is_empty() and result.body.tied_count == 0
 
   Hunt { crevice, ticks_to_bite: crevice.lull + swallow_ticks }
 }
@@ -43,7 +48,7 @@ pub fn Hunt.pull(self) -> Int { rocks.pull(@body, @crevice.rocks) }
 pub fn Hunt.tie(edit self) -> Event? {
   claim @eaten == old @eaten and @ticks_to_bite == old @ticks_to_bite
   claim @grip_left <= old @grip_left and identical(@crevice, old @crevice)
-  claim @body.tied_count == old @body.tied_count + if old @body.has_room() { 1 } else { 0 }
+  claim if old @body.has_room() { has_tied(old @body, @body) } else { identical(self, old self) }
 
   _ = @body.tie()
   if @grip_left == 0 or slip(@body, @crevice, @eaten) is none { return none }
@@ -53,6 +58,9 @@ pub fn Hunt.tie(edit self) -> Event? {
 
 // Moves everything on by a hundredth of a second.
 pub fn Hunt.tick(edit self) -> Event? {
+  // The knots take no notice of the jaws. They roll at this crevice's pace, and through its gaps.
+  claim has_rolled(old @body, @body, @crevice.pace, rocks.gaps(@crevice.rocks))
+
   // A morsel comes loose when braced knots supply enough pull while the jaws hold it, and only
   // then.
   spec is_pried = old (@grip_left > 0 and @pull() >= @crevice.morsels[@eaten].pull)
@@ -71,7 +79,7 @@ pub fn Hunt.tick(edit self) -> Event? {
 
   // A grip runs out, and only a bite begins a new one.
   claim if old @ticks_to_bite > 1 { @grip_left <= max(old @grip_left - 1, 0) }
-  claim identical(@crevice, old @crevice) and @body.tied_count == old @body.tied_count
+  claim identical(@crevice, old @crevice)
 
   is_loose = @grip_left > 0 and @pull() >= @crevice.morsels[@eaten].pull
   @body.roll(@crevice.pace, rocks.gaps(@crevice.rocks))

@@ -1,3 +1,4 @@
+import ./body { Pace }
 import ./crevice { morsel }
 import ./rocks { Rock, coral, gap, ledge, urchin }
 
@@ -70,4 +71,23 @@ test "the eel stops biting once it has eaten everything" {
   }
 
   expect hunt.is_over() and hunt.morsel() is none and bites == 1
+}
+
+test "knots roll on through bites, a meal and the end of the hunt, as they would alone" (
+  pace: Pace,
+  waits: [u8; 8],
+) {
+  rocks: List<Rock> = [ledge(1000, 400), gap(1800), urchin(2400, 200), gap(3000)]
+  morsels: List<Morsel> = [morsel(:shrimp, 1, 3)]
+  var hunt = Hunt(Crevice { pace, lull: 90, grip: 30, rocks, morsels }), alone = Body()
+  for wait in waits {
+    _ = hunt.tie()
+    _ = alone.tie()
+    for _ in 0..wait {
+      _ = hunt.tick()
+      alone.roll(pace, [1800, 3000])
+    }
+
+    expect hunt.body == alone
+  }
 }
