@@ -20,15 +20,22 @@ pub type Hunt {
   claim 0 <= @eaten <= @crevice.morsels.size
   claim @ticks_to_bite >= 1 and 0 <= @grip_left <= @crevice.grip
   // The jaws only ever hold a morsel that they can reach, and never while a knot is on an urchin.
-  claim if @grip_left > 0 {
-    @eaten < @crevice.morsels.size
-      and @body.reach() >= @crevice.morsels[@eaten].distance
-      and not (any knot in @body.knots { is_against(knot, :urchin, @crevice.rocks) })
-  }
+  claim if @grip_left > 0 { can_hold(@body, @crevice, @eaten) }
   // A knot only ever jams in one of this crevice's gaps.
   claim every knot in @body.knots {
     knot.jam_ticks == 0 or (any rock in @crevice.rocks { rock.kind == :gap and rock.at == knot.at })
   }
+
+// Whether there's a morsel at `index` for the jaws to hold. The claims use these, and the code
+// doesn't.
+pub spec fn can_hold(body: Body, crevice: Crevice, index: Int) -> Bool {
+  is_in_reach(body, crevice, index)
+    and not (any knot in body.knots { is_against(knot, :urchin, crevice.rocks) })
+}
+
+spec fn is_in_reach(body: Body, crevice: Crevice, index: Int) -> Bool {
+  0 <= index < crevice.morsels.size and body.reach() >= crevice.morsels[index].distance
+}
 
 pub fn Hunt.new(crevice: Crevice) -> Hunt {
   claim result.eaten == 0 and result.grip_left == 0 and identical(result.crevice, crevice)
@@ -47,8 +54,12 @@ pub fn Hunt.pull(self) -> Int { rocks.pull(@body, @crevice.rocks) }
 // Starts a knot if there's room for one. A knot too many drags the jaws off the morsel.
 pub fn Hunt.tie(edit self) -> Event? {
   claim @eaten == old @eaten and @ticks_to_bite == old @ticks_to_bite
-  claim @grip_left <= old @grip_left and identical(@crevice, old @crevice)
+  claim identical(@crevice, old @crevice)
   claim if old @body.has_room() { has_tied(old @body, @body) } else { identical(self, old self) }
+
+  // A press takes nothing from a grip, unless the jaws can no longer hold the morsel.
+  claim @grip_left == if can_hold(@body, @crevice, @eaten) { old @grip_left } else { 0 }
+  claim result == if @grip_left < old @grip_left { some(Event.pulled_off) } else { none }
 
   _ = @body.tie()
   if @grip_left == 0 or slip(@body, @crevice, @eaten) is none { return none }
@@ -63,22 +74,38 @@ pub fn Hunt.tick(edit self) -> Event? {
 
   // A morsel comes loose when braced knots supply enough pull while the jaws hold it, and only
   // then.
-  spec is_pried = old (@grip_left > 0 and @pull() >= @crevice.morsels[@eaten].pull)
+  spec pull = old rocks.pull(@body, @crevice.rocks)
+  spec is_pried = old (@grip_left > 0 and pull >= @crevice.morsels[@eaten].pull)
   claim @eaten == old @eaten + if is_pried { 1 } else { 0 }
   claim (result == :pried) == is_pried
 
   // An eel with no knots in it goes hungry.
   claim if old @body.knots.is_empty() { @eaten == old @eaten }
 
-  // Every bite takes hold, unless the morsel is out of reach or a knot is on an urchin.
-  claim if old @ticks_to_bite == 1 and not is_pried and not @is_over() {
-    @grip_left == @crevice.grip
-      or @body.reach() < @crevice.morsels[@eaten].distance
-      or (any knot in @body.knots { is_against(knot, :urchin, @crevice.rocks) })
+  // Every bite takes hold, and its grip lasts for its whole time and no longer. Only a meal, the
+  // reach or an urchin can spoil it.
+  spec is_bite = not is_pried and old (@ticks_to_bite == 1 and @eaten < @crevice.morsels.size)
+  spec is_trying = is_bite or (not is_pried and old @grip_left > 0)
+  spec time_left = if is_bite { old @crevice.grip } else { old @grip_left - 1 }
+  claim @grip_left == if is_trying and can_hold(@body, @crevice, @eaten) { time_left } else { 0 }
+
+  // The player is told just what the jaws did.
+  claim if is_trying {
+    result
+      == if not is_in_reach(@body, @crevice, @eaten) {
+        some(Event.fell_short)
+      } else if not can_hold(@body, @crevice, @eaten) {
+        some(Event.pricked)
+      } else if is_bite {
+        some(Event.gripped)
+      } else if time_left == 0 {
+        some(Event.let_go)
+      } else {
+        none
+      }
   }
 
-  // A grip runs out, and only a bite begins a new one.
-  claim if old @ticks_to_bite > 1 { @grip_left <= max(old @grip_left - 1, 0) }
+  claim is_trying or is_pried or result is none
   claim identical(@crevice, old @crevice)
 
   is_loose = @grip_left > 0 and @pull() >= @crevice.morsels[@eaten].pull

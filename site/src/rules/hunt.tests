@@ -57,6 +57,13 @@ test "a knot too many during the grip drags the jaws off" {
   expect play(hunt, [220, 410]) == [(400, :gripped), (410, :pulled_off)]
 }
 
+test "a press during the grip does no harm while the morsel is still in reach" {
+  hunt = hunt_among([ledge(2200, 100)], 1, most_knots: 2)
+  now = each(400..430)
+  expect play(hunt, [now]) == [(400, :gripped), (430, :let_go)]
+  expect play(hunt, [220, now]) == [(400, :gripped), (416, :pried)]
+}
+
 test "a knot on an urchin spoils a bite, or ends a grip" {
   rocks = [urchin(1200, 100), ledge(2200, 100)]
   expect play(hunt_among(rocks, 1), [200, 300]) == [(400, :pricked)]
