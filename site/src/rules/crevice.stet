@@ -18,6 +18,7 @@ pub fn morsel(prey: Prey, pull: Int, most_knots: Int) -> Morsel {
 
 pub type Ticks = Int where 1 <= it <= 1000
 
+// A grip lasts half a second or less. If it were as long as the lull, the jaws would never let go.
 pub data Crevice {
   pace: Pace,
   // The time from one bite to the next, and how long the jaws can hold on.
@@ -26,4 +27,4 @@ pub data Crevice {
   rocks: List<Rock>,
   // They're eaten in this order.
   morsels: List<Morsel>,
-}
+} where grip <= 50 and grip < lull

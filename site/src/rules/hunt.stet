@@ -19,6 +19,8 @@ pub type Hunt {
 }
   claim 0 <= @eaten <= @crevice.morsels.size
   claim @ticks_to_bite >= 1 and 0 <= @grip_left <= @crevice.grip
+  // The jaws always let go before the next bite.
+  claim @grip_left < @ticks_to_bite
   // The jaws only ever hold a morsel that they can reach, and never while a knot is on an urchin.
   claim if @grip_left > 0 { can_hold(@body, @crevice, @eaten) }
   // A knot only ever jams in one of this crevice's gaps.
@@ -40,6 +42,7 @@ spec fn is_in_reach(body: Body, crevice: Crevice, index: Int) -> Bool {
 pub fn Hunt.new(crevice: Crevice) -> Hunt {
   claim result.eaten == 0 and result.grip_left == 0 and identical(result.crevice, crevice)
   claim result.body.knots.is_empty() and result.body.tied_count == 0
+  claim result.ticks_to_bite == crevice.lull + 60
 
   Hunt { crevice, ticks_to_bite: crevice.lull + swallow_ticks }
 }
@@ -81,6 +84,18 @@ pub fn Hunt.tick(edit self) -> Event? {
 
   // An eel with no knots in it goes hungry.
   claim if old @body.knots.is_empty() { @eaten == old @eaten }
+
+  // The bites keep their beat, however they go. Only a meal breaks it, for 0.6 seconds.
+  claim if @eaten < @crevice.morsels.size {
+    @ticks_to_bite
+      == if is_pried {
+        @crevice.lull + 60
+      } else if old @ticks_to_bite == 1 {
+        @crevice.lull
+      } else {
+        old @ticks_to_bite - 1
+      }
+  }
 
   // Every bite takes hold, and its grip lasts for its whole time and no longer. Only a meal, the
   // reach or an urchin can spoil it.

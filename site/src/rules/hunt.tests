@@ -9,10 +9,10 @@ fn hunt_among(rocks: [Rock], pull: Int, most_knots: Int = 3) -> Hunt {
   Hunt(Crevice { pace: 10, lull: 340, grip: 30, rocks, morsels })
 }
 
-// Plays for five seconds, with a press at each of the given ticks.
-fn play(take hunt: Hunt, presses: [Int]) -> List<(Int, Event)> {
+// Plays with a press at each of the given ticks.
+fn play(take hunt: Hunt, presses: [Int], ticks: Int = 500) -> List<(Int, Event)> {
   var events = List<(Int, Event)>()
-  for now in 0..500 {
+  for now in 0..ticks {
     if presses.has(now) and hunt.tie() is some(event) { events.push((now, event)) }
     if hunt.tick() is some(event) { events.push((now + 1, event)) }
   }
@@ -68,6 +68,27 @@ test "a knot on an urchin spoils a bite, or ends a grip" {
   rocks = [urchin(1200, 100), ledge(2200, 100)]
   expect play(hunt_among(rocks, 1), [200, 300]) == [(400, :pricked)]
   expect play(hunt_among(rocks, 1), [220, 315]) == [(400, :gripped), (410, :pricked)]
+}
+
+test "the bites keep their beat, whichever way the last one failed" {
+  hunt = hunt_among([urchin(1200, 100)], 1, most_knots: 1)
+  expect play(hunt, [560, 600, 980, 1300, 1430, 1665], ticks: 2110) == [
+    (400, :gripped),
+    (430, :let_go),
+    (740, :fell_short),
+    (1080, :pricked),
+    (1420, :gripped),
+    (1430, :pulled_off),
+    (1760, :fell_short),
+    (2100, :gripped),
+  ]
+}
+
+test "a meal puts the next bite off by the 0.6 seconds that it takes to swallow" {
+  crevice = hunt_among([ledge(2200, 400)], 1).crevice
+  hunt = Hunt(Crevice { ..crevice, morsels: crevice.morsels + crevice.morsels })
+  expect play(hunt, [200], ticks: 1150)
+    == [(400, :gripped), (401, :pried), (801, :gripped), (831, :let_go), (1141, :gripped)]
 }
 
 test "the eel stops biting once it has eaten everything" {
