@@ -27,7 +27,7 @@ pub data Knot { number: Int, at: Int, jam_ticks: Int = 0 } where 0 <= jam_ticks 
 
 // The knot that's nearest to the head comes first.
 pub type Body { pub readonly knots: List<Knot> = [], pub readonly tied_count: Int = 0 }
-  claim @knots.size <= 6
+  claim @knots.size <= 6 and @knots.size <= @tied_count
   // Every knot is wholly on the body.
   claim every knot in @knots { half_knot <= knot.at <= reach_with(@knots.size) - half_knot }
   // Knots never pass one another: one that was tied earlier is always a whole knot ahead.

@@ -1,6 +1,6 @@
 // A hunt as it's played: in real time, by a person or by the pilot, with a word on how each bite
 // went.
-import ./body { Body }
+import ./body { Body, has_tied }
 import ./crevice { Crevice, Prey, ticks_per_second }
 import ./hunt { Event, Hunt }
 import ./pilot { Pilot }
@@ -17,9 +17,9 @@ pub type Report = too_weak(pull: Int, needed: Int) | too_short | pricked | pulle
 
 pub type Round {
   pub readonly hunt: Hunt,
-  pilot: Pilot?,
+  pub readonly pilot: Pilot?,
   // The most knots that may be tied, if there's a limit.
-  allowance: Size?,
+  pub readonly allowance: Size?,
   // The part of a tick that has passed since the last whole one.
   pub readonly tick_share: F64 = 0.0,
   patience_left: Int = 0,
@@ -29,8 +29,21 @@ pub type Round {
   report_age: Int = 0,
 }
   claim if @allowance is some(most) { @hunt.body.tied_count <= most }
+  claim 0 <= @patience_left <= 15
+  claim every method {
+    @allowance == old @allowance
+      and (@pilot is none) == (old @pilot is none)
+      and identical(@hunt.crevice, old @hunt.crevice)
+  }
+  // A run is never called over while the eel could still tie a knot or eat.
+  claim every method {
+    if old @is_spent() { @is_spent() and @hunt.eaten == old @hunt.eaten }
+  }
 
 pub fn Round.new(crevice: Crevice, is_piloted: Bool = false, allowance: Size? = none) -> Round {
+  claim result.allowance == allowance and (result.pilot is not none) == is_piloted
+  claim identical(result.hunt, Hunt(crevice)) and result.patience_left == 0
+
   Round { hunt: Hunt(crevice), pilot: if is_piloted { Pilot() } else { none }, allowance }
 }
 
@@ -38,10 +51,24 @@ pub fn Round.knots_left(self) -> Int? { @allowance.map(most => most - @hunt.body
 
 // The eel has no knots left, and the last of them has slipped off with a morsel still to get.
 pub fn Round.is_spent(self) -> Bool {
+  claim result
+    == (has_tied_them_all(self)
+      and @hunt.body.knots.size == 0
+      and @hunt.eaten < @hunt.crevice.morsels.size)
+
   @knots_left() == 0 and @hunt.body.knots.is_empty() and not @hunt.is_over()
 }
 
 pub fn Round.press(edit self) -> List<Cue> {
+  // A press is tried at once if there's room for a knot, and is otherwise kept for 0.15 seconds.
+  claim if old (@hunt.is_over() or @pilot is not none) {
+    identical(self, old self)
+  } else if old @hunt.body.has_room() {
+    has_used_a_press(old self, self)
+  } else {
+    identical(self, Round { ..old self, patience_left: 15 })
+  }
+
   if @hunt.is_over() or @pilot is not none { return [] }
   if @hunt.body.has_room() { return @tie() }
   @patience_left = patience_ticks
@@ -49,6 +76,9 @@ pub fn Round.press(edit self) -> List<Cue> {
 }
 
 pub fn Round.advance(edit self, seconds: F64) -> List<Cue> {
+  // The player never pays for a knot that they didn't ask for.
+  claim if @pilot is none { knots_asked_for(self) <= knots_asked_for(old self) }
+
   var cues = List<Cue>()
   @tick_share += seconds * F64(ticks_per_second)
   while @tick_share >= 1.0 {
@@ -62,6 +92,15 @@ pub fn Round.advance(edit self, seconds: F64) -> List<Cue> {
 }
 
 fn Round.retry_press(edit self) -> List<Cue> {
+  // A kept press is tried as soon as there's room, and otherwise has a tick less to wait.
+  claim if old (@patience_left == 0 or @hunt.is_over()) {
+    identical(self, old self)
+  } else if old @hunt.body.has_room() {
+    has_used_a_press(old self, self)
+  } else {
+    identical(self, Round { ..old self, patience_left: old @patience_left - 1 })
+  }
+
   if @patience_left == 0 or @hunt.is_over() { return [] }
   if @hunt.body.has_room() { return @tie() }
   @patience_left -= 1
@@ -76,7 +115,28 @@ fn Round.tie(edit self) -> List<Cue> {
   [:tied, :jaws(event)]
 }
 
+// A press that finds room ties a knot, unless the whole allowance has been spent.
+spec fn has_used_a_press(before: Round, after: Round) -> Bool {
+  after.patience_left == 0
+    and if has_tied_them_all(before) {
+      identical(after.hunt, before.hunt)
+    } else {
+      has_tied(before.hunt.body, after.hunt.body)
+    }
+}
+
+spec fn has_tied_them_all(round: Round) -> Bool {
+  round.allowance is some(most) and round.hunt.body.tied_count == most
+}
+
+// The knots that have been tied, and the one that a kept press may yet tie.
+spec fn knots_asked_for(round: Round) -> Int {
+  round.hunt.body.tied_count + if round.patience_left > 0 { 1 } else { 0 }
+}
+
 fn Round.tick(edit self) -> List<Cue> {
+  claim @patience_left == old @patience_left
+
   before = copy @hunt.body
   outcome = @hunt.tick()
   var cues = knot_cues(before, @hunt)

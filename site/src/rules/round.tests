@@ -21,6 +21,31 @@ test "a press that's a moment early is kept, and one that's much too early is re
   expect round.advance(0.75) == [:tied]
 }
 
+// The first knot leaves the tail after 40 ticks.
+test "an early press is kept for 0.15 seconds exactly, and ties its knot as soon as there's room" {
+  early = each(1..=40)
+  var round = round_with(1), heard = List<(Int, Cue)>()
+  expect round.press() == [:tied]
+  for now in 0..100 {
+    if now == 40 - early { expect round.press() == [] }
+    for cue in round.advance(0.01) { heard.push((now + 1, cue)) }
+  }
+
+  expect heard == if early <= 15 { [(40, Cue.tied)] } else { [(40 - early + 15, Cue.refused)] }
+  expect round.hunt.body.tied_count == if early <= 15 { 2 } else { 1 }
+}
+
+test "a kept press costs nothing if the last morsel comes loose first" {
+  var round = round_with(1)
+  for seconds in [2.0, 1.6875, 0.25] {
+    _ = round.advance(seconds)
+    _ = round.press()
+  }
+
+  expect round.advance(0.5) == [:jaws(:gripped), :jaws(:pried)]
+  expect round.hunt.body.tied_count == 2
+}
+
 test "a knot's whole journey is cued, and there's no tying once the meal is over" {
   var round = round_with(1)
   _ = round.advance(2.0)
