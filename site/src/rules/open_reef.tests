@@ -1,3 +1,4 @@
+import ./body { knot_length }
 import ./pilot { knots_to_clear }
 
 type Depth = Int where 0 <= it <= 40
@@ -24,4 +25,66 @@ test "the same seed gives the same crevice, and others give others" {
 
 test "a gap that was once put before three ledges no longer blocks them" {
   expect knots_to_clear(Run { seed: 5, depth: 40 }.level().crevice) is not none
+}
+
+// The crevices that 200 runs find at this depth.
+fn levels_at(depth: Size) -> List<Level> {
+  List.filled_by(200, seed => Run { seed: u32(seed), depth }.level())
+}
+
+fn has_rock(level: Level, kind: RockKind) -> Bool {
+  level.crevice.rocks.any(rock => rock.kind == kind)
+}
+
+// None of them before it's due, and from then on between a third and three quarters.
+fn is_a_fair_share(count: Int, is_due: Bool) -> Bool {
+  if is_due { 200 / 3 <= count <= 150 } else { count == 0 }
+}
+
+test "coral, gaps, urchins and ink come in one by one, and then stay" {
+  depth = each(0, 1, 2, 3, 4, 5, 6, 7, 12, 40, 1000)
+  levels = levels_at(depth)
+  expect is_a_fair_share(levels.count(level => has_rock(level, :coral)), depth >= 1)
+  expect is_a_fair_share(levels.count(level => has_rock(level, :gap)), depth >= 2)
+  expect is_a_fair_share(levels.count(level => has_rock(level, :urchin)), depth >= 3)
+  expect is_a_fair_share(levels.count(level => not level.ink.is_empty()), depth >= 6)
+}
+
+// The number of rocks, the pace, the grip and the width of a ledge.
+fn hardness_at(depth: Size) -> (Int, Int, Int, Int?) {
+  crevice = Run { seed: 1, depth }.level().crevice
+  ledge = crevice.rocks.first_where(rock => rock.kind is :ledge | :coral)
+  (crevice.rocks.size, crevice.pace, crevice.grip, ledge?.width)
+}
+
+test hardness_at {
+  0    => (2, 10, 45, 500)
+  1    => (2, 10, 43, 484)
+  2    => (3, 11, 41, 468)
+  4    => (3, 12, 37, 436)
+  5    => (4, 12, 35, 420)
+  14   => (4, 17, 20, 300)
+  1000 => (4, 17, 20, 300)
+}
+
+test "a crevice's rocks lie apart, and its ink is over one of them" (seed: u32, depth: Depth) {
+  level = Run { seed, depth }.level()
+  rocks = level.crevice.rocks
+  for i in 1..rocks.size {
+    expect rocks[i - 1].end() < rocks[i].start() and rocks[i].at - rocks[i - 1].at >= knot_length
+  }
+
+  expect level.ink.all(place => rocks.any(rock => rock.at == place))
+}
+
+test "the last morsel takes every rock, and from the seventh crevice leaves no reach to spare" (
+  seed: u32,
+  depth: Depth,
+) {
+  crevice = Run { seed, depth }.level().crevice
+  knots = crevice.rocks.count(rock => rock.kind != :urchin)
+  last = crevice.morsels[1]
+  expect last.pull == knots + crevice.rocks.count(rock => rock.kind == :coral)
+  expect last.distance == 6400 - 400 * (knots + if depth < 6 { 1 } else { 0 })
+  expect crevice.morsels[0].pull < last.pull
 }
