@@ -119,6 +119,6 @@ fn record_progress() {
     @progress.change(it => it.record(index, pearls))
   } else if @outing is :open_reef(run) {
     meals = run.meals(@round.hunt.eaten)
-    @progress.change(it => it.most_meals = max(it.most_meals, meals))
+    @progress.change(it => it.record_run(meals))
   }
 }

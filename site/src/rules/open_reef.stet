@@ -22,11 +22,11 @@ pub data Run { seed: u32, depth: Size = 0, spares: Int = most_spares }
 // The run goes on, after a crevice that was cleared with this many knots more than par.
 pub fn Run.next(self, over_par: Int) -> Run {
   require over_par <= @spares
-  claim result.depth == @depth + 1
+  claim result.depth == @depth + 1 and result.seed == @seed
   claim if over_par > 0 { result.spares == @spares - over_par }
 
   // A crevice with no knot wasted wins a spare back.
-  claim if over_par <= 0 { result.spares == min(@spares + 1, most_spares) }
+  claim if over_par <= 0 { result.spares == min(@spares + 1, 5) }
 
   spares = if over_par > 0 { @spares - over_par } else { min(@spares + 1, most_spares) }
   Run { seed: @seed, depth: @depth + 1, spares }
@@ -36,6 +36,8 @@ pub fn Run.next(self, over_par: Int) -> Run {
 pub fn Run.meals(self, eaten: Int) -> Int { @depth * morsels_per_crevice + eaten }
 
 pub fn Run.level(self) -> Level {
+  claim result.crevice.morsels.size == morsels_per_crevice and 1 <= result.par <= 7
+
   var rng = random.stream(@seed, @depth)
   pace = min(10 + @depth / 2, 17)
   rocks = scatter_rocks(edit rng, @depth)

@@ -1,4 +1,5 @@
 // What the eel is out to do, and where it goes next.
+import ./hunt { Hunt }
 import ./open_reef { Run }
 import ./reef { Level, LevelIndex, level_count, levels }
 import ./round { Round }
@@ -28,6 +29,15 @@ pub fn Outing.seed(self) -> Int {
 pub fn Outing.is_piloted(self) -> Bool { self is :title(_) | :demonstration(_) }
 
 pub fn Outing.new_round(self) -> Round {
+  claim identical(result.hunt, Hunt(@level().crevice))
+  claim (result.pilot is none) == (self is :crevice(_) | :open_reef(_))
+
+  // Only the open reef limits the knots, and there a crevice gives its par on top of the spares.
+  claim (result.allowance is none) == (self is not :open_reef(_))
+  claim if self is :open_reef(run) and result.allowance is some(most) {
+    most == run.level().par + run.spares
+  }
+
   level = @level()
   allowance = if self is :open_reef(run) { Size.of(level.par + run.spares) } else { none }
   Round(level.crevice, is_piloted: @is_piloted(), allowance: allowance)
@@ -36,6 +46,24 @@ pub fn Outing.new_round(self) -> Round {
 // Where the eel slips on to, once it has eaten everything here with this many knots. The last
 // crevice leads out to the open reef, which then grows from `seed`.
 pub fn Outing.next(self, knots: Int, seed: u32) -> Outing {
+  // A run goes on one crevice deeper. Each knot over par costs a spare, and wasting none wins one.
+  claim if self is :open_reef(run) {
+    wasted = knots - run.level().par
+    result is :open_reef(next)
+      and next.seed == run.seed
+      and next.depth == run.depth + 1
+      and next.spares == if wasted > 0 { run.spares - wasted } else { min(run.spares + 1, 5) }
+  }
+
+  // No crevice is skipped, and the last leads to a new run with all five spares.
+  claim if self is :crevice(index) {
+    if index < 11 {
+      result is :crevice(next) and next == index + 1
+    } else {
+      result is :open_reef(run) and run.depth == 0 and run.spares == 5
+    }
+  }
+
   match self {
     :title(index) => :title((index + 1) % level_count)
     :demonstration(index) => :crevice(index)

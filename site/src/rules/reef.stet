@@ -201,5 +201,11 @@ fn night_reef() -> List<Level> {
 pub type Pearls = Int where 0 <= it <= 3
 
 pub fn Level.pearls_for(self, knots: Int) -> Pearls {
+  claim (result == 3) == (knots <= @par)
+  claim (result == 2) == (@par < knots <= 2 * @par)
+
+  // A cleared crevice never looks uncleared, however many knots it took.
+  claim result >= 1
+
   if knots <= @par { 3 } else if knots <= 2 * @par { 2 } else { 1 }
 }
