@@ -1,5 +1,6 @@
 // What the next bite will find. Knots take no notice of the jaws, so this is exact.
 import ./body { Body, reach_per_knot }
+import ./crevice { Crevice }
 import ./hunt { Hunt }
 import ./rocks { Brace }
 
@@ -47,7 +48,80 @@ fn landing_of_a_new_knot(take body: Body, hunt: Hunt) -> Landing? {
 }
 
 fn at_the_bite(take body: Body, hunt: Hunt) -> Body {
+  claim identical(result, rolled(old body, hunt.crevice, hunt.ticks_to_bite))
+
   gaps = rocks.gaps(hunt.crevice.rocks)
-  for _ in 0..hunt.ticks_to_bite { body.roll(hunt.crevice.pace, gaps) }
+  for ticks in 0..hunt.ticks_to_bite {
+    invariant identical(body, rolled(old body, hunt.crevice, ticks))
+
+    body.roll(hunt.crevice.pace, gaps)
+  }
+
   body
+}
+
+// Between grips, the forecast is just what the next bite finds if no more knots are tied.
+pub proof fn forecast_comes_true(hunt: Hunt) {
+  require not hunt.is_holding() and not hunt.is_over()
+
+  spec said = forecast(hunt)
+  spec bite = after_waiting(hunt, hunt.ticks_to_bite)
+  spec wanted = hunt.crevice.morsels[hunt.eaten]
+  claim said.pull == bite.pull() and said.landings.size == bite.body.knots.size
+  claim every i, landing in said.landings {
+    landing.at == bite.body.knots[i].at
+      and landing.brace == rocks.brace_of(bite.body.knots, i, hunt.crevice.rocks)
+  }
+
+  claim said.spare_knots is some(spare)
+    and 0 <= bite.body.reach() - spare * reach_per_knot - wanted.distance < reach_per_knot
+  claim bite.is_holding() == (said.can_reach() and not said.is_pricked)
+
+  // A player who has been shown a good bite is never cheated of the morsel.
+  claim if said.can_reach() and not said.is_pricked and said.pull >= wanted.pull {
+    after_waiting(hunt, hunt.ticks_to_bite + 1).eaten == hunt.eaten + 1
+  }
+
+  waiting_counts_down(hunt, hunt.ticks_to_bite - 1)
+}
+
+// The glimmer is the forecast for a knot that's tied now, and it's never green while none can be.
+pub proof fn glimmer_is_true(hunt: Hunt) {
+  require not hunt.is_over()
+  claim if hunt.body.has_room() {
+    glimmer(hunt) == forecast(after_a_press(hunt)).landings.last()
+  } else {
+    if glimmer(hunt) is some(landing) { landing.brace == :loose }
+  }
+}
+
+proof fn waiting_counts_down(hunt: Hunt, ticks: Int) {
+  require not hunt.is_holding() and not hunt.is_over() and 0 <= ticks < hunt.ticks_to_bite
+
+  spec later = after_waiting(hunt, ticks)
+  claim identical(later.body, rolled(hunt.body, hunt.crevice, ticks))
+  claim identical(later.crevice, hunt.crevice) and later.eaten == hunt.eaten
+  claim later.grip_left == 0 and later.ticks_to_bite == hunt.ticks_to_bite - ticks
+
+  if ticks > 0 { waiting_counts_down(hunt, ticks - 1) }
+}
+
+spec fn rolled(body: Body, crevice: Crevice, ticks: Int) -> Body {
+  if ticks <= 0 { return body }
+  var later = rolled(body, crevice, ticks - 1)
+  later.roll(crevice.pace, rocks.gaps(crevice.rocks))
+  later
+}
+
+spec fn after_waiting(hunt: Hunt, ticks: Int) -> Hunt {
+  if ticks <= 0 { return hunt }
+  var later = after_waiting(hunt, ticks - 1)
+  _ = later.tick()
+  later
+}
+
+// Only claims call this. It isn't a spec function, since tying has a count that could overflow.
+fn after_a_press(take hunt: Hunt) -> Hunt {
+  _ = hunt.tie()
+  hunt
 }
