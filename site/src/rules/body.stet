@@ -2,6 +2,7 @@
 //
 // A place is a distance from the tip of the tail, in hundredths of a segment, measured straight
 // through any knots. So tying a knot leaves the others where they are, and draws the head back.
+must only panic explicitly
 
 pub const segment = 100
 pub const segment_count = 64
@@ -42,7 +43,11 @@ pub type Body { pub readonly knots: List<Knot> = [], pub readonly tied_count: In
 pub fn Body.new() -> Body { Body {} }
 
 // The place of the snout, when the body is stretched out with this many knots in it.
-pub fn reach_with(knot_count: Int) -> Int { segment_count * segment - knot_count * reach_per_knot }
+pub fn reach_with(knot_count: Int) -> Int {
+  require 0 <= knot_count <= most_knots
+
+  segment_count * segment - knot_count * reach_per_knot
+}
 
 pub fn Body.reach(self) -> Int {
   // Each knot costs four of the sixty-four segments.

@@ -1,4 +1,6 @@
 // What the next bite will find. Knots take no notice of the jaws, so this is exact.
+must only panic explicitly
+
 import ./body { Body, reach_per_knot }
 import ./crevice { Crevice }
 import ./hunt { Hunt }

@@ -1,4 +1,6 @@
 // The eel at work in one crevice. It bites in time with the current, and the player ties the knots.
+must only panic explicitly
+
 import ./body { Body, has_rolled, has_tied }
 import ./crevice { Crevice, Morsel }
 import ./rocks { is_against }

@@ -1,5 +1,7 @@
 // A hunt as it's played: in real time, by a person or by the pilot, with a word on how each bite
 // went.
+must only panic explicitly
+
 import ./body { Body, has_tied }
 import ./crevice { Crevice, Prey, ticks_per_second }
 import ./hunt { Event, Hunt }
@@ -158,6 +160,9 @@ fn Round.tick(edit self) -> List<Cue> {
 }
 
 fn Round.note(edit self, event: Event) {
+  require if event == :let_go { not @hunt.is_over() }
+  require if event == :pried { @hunt.eaten > 0 }
+
   morsels = @hunt.crevice.morsels
   report: Report = match event {
     :gripped => return
@@ -175,6 +180,8 @@ fn Round.note(edit self, event: Event) {
 
 // What happened to the knots in one tick.
 fn knot_cues(before: Body, hunt: Hunt) -> List<Cue> {
+  require hunt.body.knots.size <= before.knots.size
+
   slipped = before.knots.size - hunt.body.knots.size
   var cues: List<Cue> = if slipped > 0 { [:slipped] } else { [] }
   were = rocks.braces(before, hunt.crevice.rocks)
