@@ -3,7 +3,7 @@ must only panic explicitly
 
 import ./body { Body, reach_per_knot }
 import ./crevice { Crevice }
-import ./hunt { Hunt }
+import ./hunt { Hunt, after_waiting }
 import ./rocks { Brace }
 
 // Where a knot will be as the jaws close, and what it will be braced against.
@@ -112,13 +112,6 @@ spec fn rolled(body: Body, crevice: Crevice, ticks: Int) -> Body {
   if ticks <= 0 { return body }
   var later = rolled(body, crevice, ticks - 1)
   later.roll(crevice.pace, rocks.gaps(crevice.rocks))
-  later
-}
-
-spec fn after_waiting(hunt: Hunt, ticks: Int) -> Hunt {
-  if ticks <= 0 { return hunt }
-  var later = after_waiting(hunt, ticks - 1)
-  _ = later.tick()
   later
 }
 

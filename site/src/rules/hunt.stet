@@ -148,6 +148,14 @@ pub fn Hunt.tick(edit self) -> Event? {
   if is_biting { :gripped } else if @grip_left == 0 { :let_go } else { none }
 }
 
+// The hunt after some ticks with no press.
+pub spec fn after_waiting(hunt: Hunt, ticks: Int) -> Hunt {
+  if ticks <= 0 { return hunt }
+  var later = after_waiting(hunt, ticks - 1)
+  _ = later.tick()
+  later
+}
+
 // Why the jaws can't hold the morsel at `index`, or none if they can.
 fn slip(body: Body, crevice: Crevice, index: Int) -> Event? {
   require 0 <= index < crevice.morsels.size

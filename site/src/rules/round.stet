@@ -4,7 +4,7 @@ must only panic explicitly
 
 import ./body { Body, has_tied }
 import ./crevice { Crevice, Prey, ticks_per_second }
-import ./hunt { Event, Hunt }
+import ./hunt { Event, Hunt, after_waiting }
 import ./pilot { Pilot }
 import ./rocks { Brace }
 
@@ -49,7 +49,14 @@ pub fn Round.new(crevice: Crevice, is_piloted: Bool = false, allowance: Size? = 
   Round { hunt: Hunt(crevice), pilot: if is_piloted { Pilot() } else { none }, allowance }
 }
 
-pub fn Round.knots_left(self) -> Int? { @allowance.map(most => most - @hunt.body.tied_count) }
+pub fn Round.knots_left(self) -> Int? {
+  claim (result is none) == (@allowance is none)
+  claim if result is some(left) and @allowance is some(most) {
+    left >= 0 and left + @hunt.body.tied_count == most
+  }
+
+  @allowance.map(most => most - @hunt.body.tied_count)
+}
 
 // The eel has no knots left, and the last of them has slipped off with a morsel still to get.
 pub fn Round.is_spent(self) -> Bool {
@@ -137,7 +144,7 @@ spec fn knots_asked_for(round: Round) -> Int {
 }
 
 fn Round.tick(edit self) -> List<Cue> {
-  claim @patience_left == old @patience_left
+  claim identical(@hunt, after_waiting(old @hunt, 1)) and @patience_left == old @patience_left
 
   before = copy @hunt.body
   outcome = @hunt.tick()

@@ -1,5 +1,6 @@
 import ./crevice { morsel }
-import ./rocks { ledge }
+import ./reef { LevelIndex, levels }
+import ./rocks { ledge, urchin }
 
 // The first bite comes at four seconds, and a knot that's tied at two will be on the ledge.
 fn round_with(pull: Int) -> Round {
@@ -63,6 +64,83 @@ test "a failed grip reports the best pull that it had, and the report then fades
   expect round.hunt.pull() == 0 and round.report == :too_weak(1, 2)
   _ = round.advance(4.0)
   expect round.report is none
+}
+
+// A shrimp and then a lobster, which leave the reach for one knot. Bites come at 4 seconds, and
+// after a meal at 8. Returns the report just after the bite or the grip that ends at `end`.
+fn report_after(presses: [Int], end: Int) -> Report? {
+  var round = Round(Crevice {
+    ..round_with(1).hunt.crevice,
+    rocks: [urchin(1200, 200), ledge(2200, 400)],
+    morsels: [morsel(:shrimp, 1, 1), morsel(:lobster, 4, 1)],
+  })
+
+  for now in 0..=end {
+    if presses.has(now) { _ = round.press() }
+    _ = round.advance(0.01)
+  }
+
+  round.report
+}
+
+test "the report names what went wrong, and the morsel that it went wrong with" {
+  expect report_after([], 430) is none
+  expect report_after([100], 430) == :too_weak(0, 1)
+  expect report_after([100, 200], 400) == :too_short
+  expect report_after([300], 400) == :pricked
+  expect report_after([100, 410], 410) == :pulled_off
+  expect report_after([200], 401) == :ate(:shrimp)
+  expect report_after([200, 600], 831) == :too_weak(1, 4)
+}
+
+test "each meal is reported by its own name" {
+  var round = Round(levels[3].crevice, is_piloted: true), reports = List<Report?>()
+  for _ in 0..1500 {
+    if round.advance(0.01).has(:jaws(:pried)) { reports.push(round.report) }
+  }
+
+  expect reports == [Report.ate(:crab), Report.ate(:octopus), Report.ate(:lobster)]
+}
+
+// A frame lasts for some 64ths of a second, which add up exactly, and may begin with a press.
+type Frame = (Bool, FrameLength)
+type FrameLength = Int where 0 <= it <= 16
+
+test "a round agrees with a plain hunt, for any presses and any frames" (
+  index: LevelIndex,
+  frames: [Frame; 24],
+) {
+  var round = Round(levels[index].crevice), hunt = Hunt(levels[index].crevice)
+  var elapsed = 0, ticks = 0, pressed_at: Int? = none
+  var heard = List<Event>(), happened = List<Event>()
+
+  // The frames come round ten times, so that there's time for several bites.
+  for _ in 0..10 {
+    for (is_pressed, length) in frames {
+      var cues = if is_pressed { round.press() } else { List<Cue>() }
+      cues.append(round.advance(F64(length) / 64.0))
+      for cue in cues {
+        if cue is :jaws(event) { heard.push(event) }
+      }
+
+      if is_pressed { pressed_at = ticks }
+      elapsed += length
+      loop {
+        if pressed_at is some(at) and ticks - at <= 15 and hunt.body.has_room() {
+          if not hunt.is_over() and hunt.tie() is some(event) { happened.push(event) }
+          pressed_at = none
+        }
+
+        if ticks == elapsed * 100 / 64 { break }
+        if hunt.tick() is some(event) { happened.push(event) }
+        ticks += 1
+      }
+
+      expect round.hunt == hunt
+    }
+  }
+
+  expect heard == happened
 }
 
 test "the frame rate makes no difference" {
