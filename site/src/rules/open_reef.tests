@@ -21,6 +21,9 @@ test "the reef goes on past any depth that a person could reach" {
 test "the same seed gives the same crevice, and others give others" {
   expect Run { seed: 1, depth: 6 }.level() == Run { seed: 1, depth: 6, spares: 0 }.level()
   expect Run { seed: 1, depth: 6 }.level() != Run { seed: 2, depth: 6 }.level()
+
+  // These two are as hard as each other, so only the seed's next numbers can tell them apart.
+  expect Run { seed: 1, depth: 40 }.level().crevice != Run { seed: 1, depth: 42 }.level().crevice
 }
 
 test "a gap that was once put before three ledges no longer blocks them" {
@@ -87,4 +90,16 @@ test "the last morsel takes every rock, and from the seventh crevice leaves no r
   expect last.pull == knots + crevice.rocks.count(rock => rock.kind == :coral)
   expect last.distance == 6400 - 400 * (knots + if depth < 6 { 1 } else { 0 })
   expect crevice.morsels[0].pull < last.pull
+}
+
+test "par is the fewest rocks that add up to each morsel's pull" (seed: u32, depth: Depth) {
+  level = Run { seed, depth }.level()
+  corals = level.crevice.rocks.count(rock => rock.kind == :coral)
+  expect level.par == level.crevice.morsels.sum(morsel => morsel.pull - corals)
+}
+
+test "a run counts two meals for each crevice behind it, and changes waters after every third" {
+  expect [0, 1, 5].map(depth => Run { seed: 1, depth }.meals(1)) == [1, 3, 11]
+  expect [2, 3, 6, 9].map(depth => Run { seed: 1, depth }.level().waters)
+    == [Waters.lagoon, Waters.drop_off, Waters.night, Waters.lagoon]
 }

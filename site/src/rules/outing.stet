@@ -12,6 +12,9 @@ pub type Outing =
   | open_reef(Run)
 
 pub fn Outing.level(self) -> Level {
+  claim if self is :crevice(index) | :demonstration(index) { identical(result, levels[index]) }
+  claim if self is :open_reef(run) { identical(result, run.level()) }
+
   match self {
     :title(index) | :demonstration(index) | :crevice(index) => levels[index]
     :open_reef(run) => run.level()
@@ -54,6 +57,9 @@ pub fn Outing.next(self, knots: Int, seed: u32) -> Outing {
       and next.depth == run.depth + 1
       and next.spares == if wasted > 0 { run.spares - wasted } else { min(run.spares + 1, 5) }
   }
+
+  // A demonstration hands back the crevice that it showed.
+  claim if self is :demonstration(index) { result == :crevice(index) }
 
   // No crevice is skipped, and the last leads to a new run with all five spares.
   claim if self is :crevice(index) {
