@@ -11,6 +11,28 @@ test "a press starts a knot, which slips off a few seconds later" {
   expect tab.name_of(css("canvas")) == "The eel in its crevice, with 0 knots in its body"
 }
 
+test "a press while the eel is still swimming in, or with the right button, costs no knot" {
+  tab = open_page()
+  tab.click("Start hunting")
+  press_after(tab, [500ms])
+  wait(1s)
+  tab.right_click(css("canvas"))
+  tab.right_click("Tie a knot")
+  expect text_of(tab, "#knots") == "0 par 2"
+  tab.click(css("canvas"))
+  expect text_of(tab, "#knots") == "1 par 2"
+}
+
+// The first bite is at 4.2 seconds, and the lull is 3.6. Four knots leave the jaws short.
+test "after a meal, the next bite waits for the swallow and for 0.2 seconds of slow motion" {
+  tab = open_two_ledges()
+  press_after(tab, [1800ms, 1300ms, 3s, 500ms, 500ms, 500ms])
+  wait(950ms)
+  expect text_of(tab, ".report") == ""
+  wait(200ms)
+  expect text_of(tab, ".report") == "Too many knots! The jaws fell short."
+}
+
 test "the sound stays off after a reload" {
   tab = open_page()
   expect tab.attribute("Sound", "aria-pressed") == "true"

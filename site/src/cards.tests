@@ -1,5 +1,5 @@
 import test_tabs { BrowserTab, css, wait }
-import ./player { clear_first_bite, open_page, press_after, text_of }
+import ./player { clear_first_bite, open_page, open_two_ledges, press_after, text_of }
 
 with test_tabs
 
@@ -39,6 +39,20 @@ test "spare knots cost pearls, and a worse try doesn't undo a better one" {
   tab.reload()
   tab.click("Keep hunting")
   expect text_of(tab, "#knots") == "0 par 5"
+}
+
+test "pearls go to the crevice that won them, and a late press doesn't dismiss its result" {
+  set_time_limit(2m)
+  tab = open_two_ledges()
+
+  // The three morsels come loose 4.2, 8.6 and 12.8 seconds from now.
+  press_after(tab, [1800ms, 1300ms, 3100ms, 4200ms, 1300ms])
+  expect tab.stored(:local, "progress") == `{"pearls":[1]}`
+  wait(1800ms)
+  expect tab.stored(:local, "progress") == `{"pearls":[1,3],"most_meals":0}`
+  tab.press("space")
+  wait(1s)
+  expect result(tab) == ("3 of 3 pearls", "You tied 5 knots, and kept to par.")
 }
 
 test "the pilot behind the title wins nothing for the player" {
@@ -92,4 +106,17 @@ test "a wasted knot on the open reef costs a spare, and a short run leaves the b
   expect text_of(tab, "h1") == "Crevice 2" and text_of(tab, "header p") == "The Open Reef · 2 eaten"
   expect text_of(tab, "#knots") == "7 (4 spare)"
   expect tab.stored(:local, "progress") == `{"pearls":[],"most_meals":9}`
+}
+
+test "a longer run raises the best, and starting over goes back to the first crevice" {
+  set_time_limit(2m)
+  tab = open_page(progress: `{"pearls":[2],"most_meals":1}`)
+  tab.click("Reef map")
+  tab.click(css(".open-reef"))
+  press_after(tab, [2800ms, 3200ms, 1400ms, 2100ms])
+  wait(3500ms)
+  expect text_of(tab, "h1") == "Crevice 2" and text_of(tab, "#knots") == "7 (4 spare)"
+  tab.press("r")
+  expect text_of(tab, "h1") == "Crevice 1" and text_of(tab, "#knots") == "8 (5 spare)"
+  expect tab.stored(:local, "progress") == `{"pearls":[2],"most_meals":2}`
 }

@@ -57,3 +57,26 @@ test "the button and the canvas each tie one knot, and a held key doesn't repeat
   tab.key_up("space")
   expect text_of(tab, "#knots") == "3 par 5"
 }
+
+test "the tie button works from the keyboard" {
+  tab = open_two_ledges()
+  tab.press_in("Tie a knot", "enter")
+  expect text_of(tab, "#knots") == "1 par 5"
+}
+
+test "the pull turns green only once it's enough, and the reach red only once it's too short" {
+  tab = open_two_ledges()
+  var seen = List<(Int, Int)>()
+  for time in [1800ms, 600ms, 700ms, 600ms] {
+    press_after(tab, [time])
+    seen.push((tab.count(css("#pull.good")), tab.count(css("#reach.bad"))))
+  }
+
+  expect seen == [(0, 0), (0, 0), (1, 0), (1, 1)]
+}
+
+test "the gauge of segments runs from the tail to the head" {
+  tab = open_two_ledges()
+  press_after(tab, [0s])
+  expect tab.count(css(".segments .knotted:nth-child(-n + 8)")) == 8
+}

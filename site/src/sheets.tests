@@ -29,6 +29,17 @@ test "the game waits while a dialog is open, and Space doesn't reach the eel" {
   expect text_of(tab, "#knots") == "2 par 5"
 }
 
+test "the game waits behind the map too" {
+  tab = open_two_ledges()
+  press_after(tab, [1800ms])
+  tab.press("m")
+  wait(3s)
+  tab.press("escape")
+  press_after(tab, [1300ms])
+  wait(1400ms)
+  expect text_of(tab, ".report") == "Crunch! The crab came loose."
+}
+
 test "Space ties a knot, and doesn't press the toolbar's button again" {
   tab = open_two_ledges()
   press_after(tab, [0s, 500ms])
@@ -53,4 +64,10 @@ test "a demonstration plays the crevice, wins no pearls, and hands it back" {
   tab.press("s")
   tab.click("Let me try")
   expect tab.is_visible("Tie a knot") and text_of(tab, "#knots") == "0 par 2"
+}
+
+test "a demonstration is of the crevice that the player is in" {
+  tab = open_two_ledges()
+  tab.press("s")
+  expect tab.is_visible("Let me try") and text_of(tab, "h1") == "Two Ledges"
 }

@@ -112,3 +112,18 @@ test "the page fits a phone, and a tap ties a knot" {
 
   expect tab.texts(css("#knots")) == ["2 par 5"]
 }
+
+// The colors along the bottom of the picture, once the eel has swum in.
+fn seabed(tab: BrowserTab) -> List<TestColor> {
+  wait(1500ms)
+  List.filled_by(12, i => tab.color_at(css("canvas"), 70.0 + 60.0 * F64(i), 330.0))
+}
+
+test "a crevice looks the same at every visit, but each run on the open reef is new" {
+  (pearls, is_same) = each(("[1]", true), ("[1,1,1,1,1,1,1,1,1,1,1,1]", false))
+  tab = open_page(progress: `{"pearls":` + pearls + "}")
+  tab.click("Keep hunting")
+  first = seabed(tab)
+  tab.press("r")
+  expect (seabed(tab) == first) == is_same
+}
