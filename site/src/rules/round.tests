@@ -36,6 +36,14 @@ test "an early press is kept for 0.15 seconds exactly, and ties its knot as soon
   expect round.hunt.body.tied_count == if early <= 15 { 2 } else { 1 }
 }
 
+test "a kept press is tied during a grip too, and is cued if it drags the jaws off" {
+  var round = Round(Crevice { ..round_with(1).hunt.crevice, morsels: [morsel(:crab, 1, 1)] })
+  _ = round.advance(3.75)
+  expect round.press() == [:tied]
+  expect round.advance(0.375) == [:jaws(:gripped)] and round.press() == []
+  expect round.advance(0.125) == [:tied, :jaws(:pulled_off)]
+}
+
 test "a kept press costs nothing if the last morsel comes loose first" {
   var round = round_with(1)
   for seconds in [2.0, 1.6875, 0.25] {
@@ -106,11 +114,24 @@ test "each meal is reported by its own name" {
 type Frame = (Bool, FrameLength)
 type FrameLength = Int where 0 <= it <= 16
 
+// In the reef's own crevices, random presses seldom come during a grip. Here many of them do.
+fn busy_crevice() -> Crevice {
+  Crevice {
+    pace: 14,
+    lull: 70,
+    grip: 50,
+    rocks: [ledge(1500, 200), urchin(2400, 100)],
+    morsels: [morsel(:shrimp, 1, 2), morsel(:crab, 2, 5)],
+  }
+}
+
 test "a round agrees with a plain hunt, for any presses and any frames" (
   index: LevelIndex,
+  is_busy: Bool,
   frames: [Frame; 24],
 ) {
-  var round = Round(levels[index].crevice), hunt = Hunt(levels[index].crevice)
+  crevice = if is_busy { busy_crevice() } else { levels[index].crevice }
+  var round = Round(crevice), hunt = Hunt(crevice)
   var elapsed = 0, ticks = 0, pressed_at: Int? = none
   var heard = List<Event>(), happened = List<Event>()
 
