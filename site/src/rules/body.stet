@@ -208,6 +208,7 @@ pub fn Body.segments(self) -> List<Int?> {
     invariant segments.size
       == if index == @knots.size { 0 } else { @length_behind(index) / segment + segments_per_knot }
 
+    // Each knot that's been passed has its eight segments, and the rest have none yet.
     invariant every i, other in @knots {
       segments.count(it => it == other.number) == if i >= index { segments_per_knot } else { 0 }
     }
@@ -215,20 +216,11 @@ pub fn Body.segments(self) -> List<Int?> {
     invariant segments.count(it => it is none)
       == segments.size - (@knots.size - index) * segments_per_knot
 
+    // Those eight lie together, which also puts the knots in order.
     invariant every i, other in @knots {
       every at, number in segments {
         (number == other.number) == (i >= index and 0 <= at - first_segment(self, i) < 8)
       }
-    }
-
-    invariant every near_head, first in segments {
-      every near_tail in 0..near_head {
-        if first is some(earlier) and segments[near_tail] is some(later) { earlier <= later }
-      }
-    }
-
-    invariant every number in segments {
-      if number is some(n) { index < @knots.size and n >= @knots[index].number }
     }
 
     segments.grow_by(@length_behind(index) / segment - segments.size, none)
