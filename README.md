@@ -28,46 +28,89 @@ It's written in Stet, whose pages are experimental. It has only been tried in Ch
 - A knot pulls 1 on a ledge, in a jam or piled up against a jammed knot, and 2 on coral.
 - The eel bites at a steady beat, and holds on for half a second or less. It can't hold a morsel
   that's out of reach, or while a knot is on an urchin.
+- A meal starts the beat again after 0.6 seconds of swallowing, and the whole game slows to a third
+  for 0.3 seconds as it comes loose.
 - A morsel comes loose only when braced knots supply enough pull while the jaws are holding it.
-- A press that comes while the last knot is still on the tail is kept for 0.15 seconds. A new knot
-  draws the head back, which hurries off a knot that had almost reached it.
+- A press that comes while the last knot is still on the tail, or the body is full, is kept for 0.15
+  seconds. A new knot draws the head back, which hurries off a knot that had almost reached it.
 - Par earns three pearls, twice par earns two, and any other clearance earns one.
 - On the open reef, each crevice gives its par in knots on top of 5 spares. A crevice with no knot
   wasted wins a spare back, up to 5. The run ends when the last knot slips off with a morsel left.
+- The open reef begins with ledges. It may have coral from its second crevice, a gap from its third,
+  an urchin from its fourth and ink from its seventh.
 
 ## What's proved
 
-These hold for every crevice and any timing of presses. The claims are in site/src/rules.
+These hold for every crevice and any timing of presses. The claims are in site/src/rules, and they
+count time in ticks of a hundredth of a second. They stop at that folder: what the page passes to
+the rules, and what it shows and saves of their answers, is only tested.
 
-- There are always 64 segments. Exactly 8 are in each knot, and each knot costs 4 of reach.
-- The body takes a new knot unless it's full, or the last knot is still on the tail.
+The body
+
+- There are always 64 segments. Exactly 8 are in each knot, and they lie together where it has
+  rolled to, in the order of the knots. Each knot costs 4 of reach.
+- The body takes a new knot unless it's full, or the last knot is still on the tail. A press never
+  disturbs a knot that's still short of the neck.
 - Every knot is on the body, and one that was tied earlier is always a whole knot ahead.
-- A knot never rolls backward or skips a gap, and it stays put while its jam lasts. It leaves the
-  body only at the head.
+- In each tick of a hunt, a free knot rolls at just the crevice's pace, or twice that along the neck.
+  It stops short only at a gap, the knot ahead or the snout, and leaves the body only at the head.
+- A knot jams in each of the crevice's gaps and nowhere else, and stays put for 1.4 seconds.
+- The body never locks up: in every tick, the first knot moves, works off its jam or slips off.
+
+The jaws
+
 - Each knot that's clear of the urchins pulls what the rules above say, so one in open water pulls
   nothing unless it's in a pile.
 - A morsel is eaten exactly when the jaws are holding it and the knots' total pull is enough.
 - The jaws never hold a morsel that's out of reach, or while a knot is on an urchin. Otherwise every
-  bite takes hold, and every grip runs out.
-- A round never ties more knots than it was allowed, and the spares change as the rules say. Working
-  out the allowance, and counting the knots that were wasted, are only tested.
-- Recording a crevice's pearls never lowers them, or changes another crevice's. Working out how many
-  were won, and saving them, are only tested.
+  bite takes hold, and its grip lasts its whole time unless the morsel comes loose, whatever is
+  pressed. The jaws always let go before the next bite.
+- The bites keep their beat, through failed bites and presses. Only a meal starts it again.
+- Between grips, the forecast behind the gauges and rings is just what the next bite finds if no more
+  knots are tied. If it shows enough pull and reach, and no urchin, that bite wins the morsel.
+- The glimmer is that forecast for a knot that's tied now, and shows no brace while the body has no
+  room for one.
+
+The knots and the score
+
+- Until the last morsel is eaten, a player's press ties a knot at once if there's room and one is
+  left. With no room, it's kept for 15 tries. That a try follows every tick is only tested.
+- A press ties one knot at most, and none is tied for a player who hasn't pressed.
+- Only the open reef limits the knots. A crevice there allows its par plus the spares and no more,
+  and the spares change as the rules say. That its par is fair is only tested.
+- A run is over exactly when its last knot has slipped off with a morsel left, and it stays over.
+- The twelve crevices come in order, and lead to the open reef with 5 spares.
+- A number of knots earns the pearls that the rules say. Recording them never lowers a crevice's
+  pearls or changes another's, and recording a run never lowers the best.
+
+A claim says nothing about a call that panics. No index or sum in body.stet, hunt.stet, round.stet or
+forecast.stet can panic, unless a count overflows. The other files keep their guards.
+
+## What's checked as it runs
+
+- A crevice is refused as it's made if its grip is over half a second or as long as its lull, or if
+  a rock or a morsel is out of range.
+- Saved progress is ignored if it can't be read, or gives a crevice an impossible number of pearls.
 
 ## What's only tested
 
-- That a hunt rolls its knots at its crevice's pace and through its gaps, that every knot slips off
-  in the end, and that the bites keep their beat.
-- That the glimmer and the gauges foretell the bite.
+- That every knot slips off in the end, and that a later press doesn't move where the glimmer said
+  that a knot would land among the rocks.
+- That a round runs 100 ticks a second at any frame rate, and keeps a press for just 0.15 seconds.
+  It's compared with a plain hunt, on generated presses and frames.
+- The word on each bite, and the cues that the picture and the sound react to.
 - That each of the twelve crevices can be cleared in par, and that none gives in to pressing as fast
   as possible. Some hundreds of the open reef's crevices are cleared in par too. A computer player
   does this, using only chances that last about a tenth of a second or more. No person has tuned the
   difficulty.
-- The page: its controls, words, gauges and saving, its fit on a phone, and where the knots, ledges,
-  glimmer, rings and dots are drawn.
+- What the open reef is made of: when coral, gaps, urchins and ink come in, how it gets harder, and
+  its par.
+- The page: its controls, words, gauges, pauses and saving, its fit on a phone, and where the knots,
+  ledges, glimmer, rings and dots are drawn.
 
-Nobody has listened to the sound, and no test checks how it sounds. The picture isn't to scale in two
-places: a slack neck is drawn shorter than it is, and the body is drawn longer inside a knot.
+Nobody has listened to the sound, and nothing checks how it sounds or that turning it off silences
+it. No test checks where coral, gaps and urchins are drawn. The picture isn't to scale in two places:
+a slack neck is drawn shorter than it is, and the body is drawn longer inside a knot.
 
 ## The code
 
