@@ -74,6 +74,23 @@ test "the glimmer is green over each ledge in turn, unless it's been turned off"
   expect not has_green_ring(tab, 1400)
 }
 
+// The open reef's first crevice is wider, so its far ledge is where place 2700 is in the others.
+// The glimmer crosses that ledge after 2.75 seconds, and then every 3.85.
+test "the glimmer is green only while there's a knot left to tie" {
+  set_time_limit(2m)
+  left = each(1, 0)
+  tab = open_page(progress: `{"pearls":[1,1,1,1,1,1,1,1,1,1,1,1]}`)
+  tab.click("Keep hunting")
+
+  // These leave the jaws short at the first bite, and are off the rocks by the second.
+  press_after(tab, [1100ms, 500ms, 500ms, 500ms, 500ms, 500ms, 1200ms])
+  wait(500ms)
+  if left == 0 { tab.press("space") }
+  wait(5200ms)
+  expect tab.texts(css("#knots")) == ["{left} ({left} spare)"]
+  expect heights(tab, 2700, is_mint).is_empty() == (left == 0)
+}
+
 test "ink hides the glimmer over the coral, but not over the ledge" {
   tab = open_page(progress: `{"pearls":[1,1,1,1,1,1,1,1]}`)
   tab.click("Keep hunting")

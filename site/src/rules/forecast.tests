@@ -1,5 +1,6 @@
 import ./body { Pace }
 import ./crevice { Crevice, morsel }
+import ./reef { levels }
 import ./rocks { coral, gap, ledge, urchin }
 
 fn busy_hunt(pace: Pace, pull: Int) -> Hunt {
@@ -34,6 +35,24 @@ test "the glimmer runs down the body, and rests in a gap for as long as a jam la
 
 test "there's no glimmer while a new knot would slip off before the bite" {
   expect glimmer(busy_hunt(30, 1)) is none
+}
+
+// In The Squeeze, the jaws close at tick 500. The first knot then reaches the gap, and the meal
+// that it wins puts the next bite off.
+test "the glimmer isn't green during a grip for a knot that will miss" {
+  var hunt = Hunt(levels[2].crevice)
+  for ticks in [325, 101] {
+    wait(edit hunt, ticks)
+    _ = hunt.tie()
+  }
+
+  wait(edit hunt, 99)
+  expect hunt.is_holding()
+  shown = glimmer(hunt)
+  _ = hunt.tie()
+  while hunt.tick() != :gripped {}
+  expect hunt.eaten == 1 and hunt.pull() == 0
+  expect shown?.brace == :loose
 }
 
 type Wait = Int where 0 <= it <= 120
