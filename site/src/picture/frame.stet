@@ -1,7 +1,7 @@
 // Draws one frame of a scene.
 import browser
 import ../rules/body { reach_with }
-import ../rules/forecast { forecast, glimmer }
+import ../rules/forecast { forecast }
 import ../rules/hunt { Hunt }
 import ../rules/round { Round }
 import ./camera { Camera }
@@ -158,7 +158,7 @@ fn draw_guides(pen: Pen, camera: Camera, scene: Scene, round: Round, pose: Pose,
   }
 
   marks.draw_landings(pen, outlook, scene.layout, camera.turn())
-  if options.shows_glimmer and glimmer(hunt) is some(landing) {
+  if options.shows_glimmer and round.glimmer() is some(landing) {
     marks.draw_glimmer(
       pen,
       landing,

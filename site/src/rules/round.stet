@@ -4,6 +4,7 @@ must only panic explicitly
 
 import ./body { Body, has_tied }
 import ./crevice { Crevice, Prey, ticks_per_second }
+import ./forecast { Landing }
 import ./hunt { Event, Hunt, after_waiting }
 import ./pilot { Pilot }
 import ./rocks { Brace }
@@ -66,6 +67,30 @@ pub fn Round.is_spent(self) -> Bool {
       and @hunt.eaten < @hunt.crevice.morsels.size)
 
   @knots_left() == 0 and @hunt.body.knots.is_empty() and not @hunt.is_over()
+}
+
+// The glimmer that the player is shown.
+pub fn Round.glimmer(self) -> Landing? { forecast.glimmer(@hunt) }
+
+// A player who presses while the glimmer shows a brace gets a knot, and if they tie no more, the
+// next bite finds that knot braced just where the glimmer was.
+pub proof fn glimmer_keeps_its_promise(round: Round, shown: Landing) {
+  require round.pilot is none and round.glimmer() == shown and shown.brace != :loose
+
+  spec pressed = after_a_press(round).hunt
+  spec bite = after_waiting(pressed, pressed.ticks_to_bite)
+  spec last = bite.body.knots.size - 1
+  claim bite.eaten == round.hunt.eaten and bite.ticks_to_bite == bite.crevice.lull
+  claim last >= 0 and bite.body.knots[last].number == round.hunt.body.tied_count
+  claim last >= 0
+    and bite.body.knots[last].at == shown.at
+    and rocks.brace_of(bite.body.knots, last, bite.crevice.rocks) == shown.brace
+}
+
+// Only claims call this. It isn't a spec function, since tying has a count that could overflow.
+fn after_a_press(take round: Round) -> Round {
+  _ = round.press()
+  round
 }
 
 pub fn Round.press(edit self) -> List<Cue> {
