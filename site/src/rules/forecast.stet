@@ -36,9 +36,12 @@ pub fn forecast(hunt: Hunt) -> Forecast {
 // to the tail. It's none if the knot would have slipped off by then.
 pub fn glimmer(hunt: Hunt) -> Landing? {
   if hunt.is_over() { return none }
-  if hunt.body.has_room() { return landing_of_a_new_knot(hunt.body, hunt) }
+  if hunt.body.has_room() and not hunt.is_holding() {
+    return landing_of_a_new_knot(hunt.body, hunt)
+  }
 
-  // While the tail is busy, the glimmer runs on for the eye to follow, and promises nothing.
+  // No knot can be tied while the tail is busy, and a grip may end in a meal that puts the next
+  // bite off. So the glimmer runs on for the eye to follow, and promises nothing.
   landing_of_a_new_knot(Body(), hunt).map(landing => Landing { at: landing.at, brace: :loose })
 }
 
@@ -87,23 +90,27 @@ pub proof fn forecast_comes_true(hunt: Hunt) {
   waiting_counts_down(hunt, hunt.ticks_to_bite - 1)
 }
 
-// The glimmer is the forecast for a knot that's tied now, and it's never green while none can be.
+// Between grips, the glimmer is the forecast for a knot that's tied now, if the body has room for
+// one. At other times it shows no brace.
 pub proof fn glimmer_is_true(hunt: Hunt) {
   require not hunt.is_over()
-  claim if hunt.body.has_room() {
+  claim if hunt.body.has_room() and not hunt.is_holding() {
     glimmer(hunt) == forecast(after_a_press(hunt)).landings.last()
   } else {
     if glimmer(hunt) is some(landing) { landing.brace == :loose }
   }
 }
 
-proof fn waiting_counts_down(hunt: Hunt, ticks: Int) {
+pub proof fn waiting_counts_down(hunt: Hunt, ticks: Int) {
   require not hunt.is_holding() and not hunt.is_over() and 0 <= ticks < hunt.ticks_to_bite
 
   spec later = after_waiting(hunt, ticks)
   claim identical(later.body, rolled(hunt.body, hunt.crevice, ticks))
   claim identical(later.crevice, hunt.crevice) and later.eaten == hunt.eaten
   claim later.grip_left == 0 and later.ticks_to_bite == hunt.ticks_to_bite - ticks
+
+  // The newest knot is the last to slip off.
+  claim if later.body.knots.last() is some(last) { hunt.body.knots.last()?.number == last.number }
 
   if ticks > 0 { waiting_counts_down(hunt, ticks - 1) }
 }

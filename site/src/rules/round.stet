@@ -69,8 +69,12 @@ pub fn Round.is_spent(self) -> Bool {
   @knots_left() == 0 and @hunt.body.knots.is_empty() and not @hunt.is_over()
 }
 
-// The glimmer that the player is shown.
-pub fn Round.glimmer(self) -> Landing? { forecast.glimmer(@hunt) }
+// The glimmer that the player is shown, for as long as there's a knot left to tie.
+pub fn Round.glimmer(self) -> Landing? {
+  claim result == if has_tied_them_all(self) { none } else { forecast.glimmer(@hunt) }
+
+  if @knots_left() == 0 { none } else { forecast.glimmer(@hunt) }
+}
 
 // A player who presses while the glimmer shows a brace gets a knot, and if they tie no more, the
 // next bite finds that knot braced just where the glimmer was.
@@ -85,6 +89,10 @@ pub proof fn glimmer_keeps_its_promise(round: Round, shown: Landing) {
   claim last >= 0
     and bite.body.knots[last].at == shown.at
     and rocks.brace_of(bite.body.knots, last, bite.crevice.rocks) == shown.brace
+
+  forecast.glimmer_is_true(round.hunt)
+  forecast.forecast_comes_true(pressed)
+  forecast.waiting_counts_down(pressed, pressed.ticks_to_bite - 1)
 }
 
 // Only claims call this. It isn't a spec function, since tying has a count that could overflow.
