@@ -42,6 +42,16 @@ test "a fourth knot leaves the jaws short, although two are braced" {
   expect text_of(tab, ".report") == "Too many knots! The jaws fell short."
 }
 
+test "during a grip, the reach doesn't offer room for a knot that would drag the jaws off" {
+  tab = open_two_ledges()
+  press_after(tab, [1800ms, 700ms, 1300ms])
+  wait(500ms)
+  shown = gauges(tab)
+  tab.press("space")
+  expect text_of(tab, ".report") == "That knot dragged the jaws off."
+  expect shown == ["1 of 2", "at full stretch", "3 par 5"]
+}
+
 test "the button and the canvas each tie one knot, and a held key doesn't repeat" {
   tab = open_two_ledges()
   tab.point_at("Tie a knot", 20.0, 10.0)
