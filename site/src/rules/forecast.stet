@@ -65,12 +65,14 @@ fn at_the_bite(take body: Body, hunt: Hunt) -> Body {
   body
 }
 
-// Between grips, the forecast is just what the next bite finds if no more knots are tied.
+// The forecast is just what the jaws find: now if they're holding on, and otherwise at the next
+// bite, if no more knots are tied.
 pub proof fn forecast_comes_true(hunt: Hunt) {
-  require not hunt.is_holding() and not hunt.is_over()
+  require not hunt.is_over()
 
   spec said = forecast(hunt)
-  spec bite = after_waiting(hunt, hunt.ticks_to_bite)
+  spec wait = if hunt.is_holding() { 0 } else { hunt.ticks_to_bite }
+  spec bite = after_waiting(hunt, wait)
   spec wanted = hunt.crevice.morsels[hunt.eaten]
   claim said.pull == bite.pull() and said.landings.size == bite.body.knots.size
   claim every i, landing in said.landings {
@@ -84,10 +86,15 @@ pub proof fn forecast_comes_true(hunt: Hunt) {
 
   // A player who has been shown a good bite is never cheated of the morsel.
   claim if said.can_reach() and not said.is_pricked and said.pull >= wanted.pull {
-    after_waiting(hunt, hunt.ticks_to_bite + 1).eaten == hunt.eaten + 1
+    after_waiting(hunt, wait + 1).eaten == hunt.eaten + 1
   }
 
-  waiting_counts_down(hunt, hunt.ticks_to_bite - 1)
+  // One who is shown room for a knot during a grip can tie it, and still reach the morsel.
+  claim if hunt.is_holding() and said.spare_knots is some(spare) and spare > 0 {
+    after_a_press(hunt).body.reach() >= wanted.distance
+  }
+
+  if wait > 0 { waiting_counts_down(hunt, wait - 1) }
 }
 
 // Between grips, the glimmer is the forecast for a knot that's tied now, if the body has room for
