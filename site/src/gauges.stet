@@ -29,13 +29,11 @@ pub view Gauges() {
 }
 
 view Pull() {
-  live pull = if @hunt.is_holding() { @hunt.pull() } else { @outlook.pull }
-
   <div>
     <dt>"Pull at the bite"</dt>
     if @hunt.morsel() is some(morsel) {
-      <dd id="pull" class.good={@pull >= morsel.pull}>
-        "{@pull} " <small>"of {morsel.pull}"</small>
+      <dd id="pull" class.good={@outlook.pull >= morsel.pull}>
+        "{@outlook.pull} " <small>"of {morsel.pull}"</small>
       </dd>
     } else {
       <dd id="pull">"–"</dd>

@@ -145,13 +145,12 @@ fn draw_guides(pen: Pen, camera: Camera, scene: Scene, round: Round, pose: Pose,
   morsel = hunt.morsel() else return
   (at, outlook) = (scene.layout.morsels[hunt.eaten], forecast(hunt))
   marks.draw_count(pen, hunt, at + morsel_inset, round.tick_share)
-  supplied = if hunt.is_holding() { hunt.pull() } else { outlook.pull }
   placed(
     pen,
     at + morsel_inset - xy(0.0, 62.0),
     0.0,
     1.0,
-    () => marks.draw_pips(pen, morsel.pull, supplied),
+    () => marks.draw_pips(pen, morsel.pull, outlook.pull),
   )
   if not outlook.can_reach() {
     marks.draw_shortfall(pen, scene.layout, at, reach_with(outlook.landings.size))

@@ -1,4 +1,4 @@
-// What the next bite will find. Knots take no notice of the jaws, so this is exact.
+// What the jaws will find. Knots take no notice of the jaws, so this is exact.
 must only panic explicitly
 
 import ./body { Body, reach_per_knot }
@@ -19,9 +19,10 @@ pub data Forecast {
 
 pub fn Forecast.can_reach(self) -> Bool { (@spare_knots else 0) >= 0 }
 
-// The next bite, if no more knots are tied.
+// The bite that's at stake: this one while the jaws hold on, and otherwise the next, if no more
+// knots are tied.
 pub fn forecast(hunt: Hunt) -> Forecast {
-  body = at_the_bite(hunt.body, hunt)
+  body = if hunt.is_holding() { hunt.body } else { at_the_bite(hunt.body, hunt) }
   braces = rocks.braces(body, hunt.crevice.rocks)
   Forecast {
     landings: List.filled_by(braces.size, i => Landing { at: body.knots[i].at, brace: braces[i] }),
