@@ -25,6 +25,24 @@ test "Space alone starts the game, clears a crevice and slips on to the next" {
   expect text_of(tab, "#knots") == "0 par 5"
 }
 
+test "Space starts the game after the sound has been turned off with the mouse" {
+  tab = open_page()
+  tab.click("Sound")
+  tab.press("space")
+  expect tab.attribute("Sound", "aria-pressed") == "false"
+  expect tab.count(css(".title")) == 0
+}
+
+test "Space slips on after a click on the result's words" {
+  set_time_limit(2m)
+  tab = open_page()
+  tab.click("Start hunting")
+  clear_first_bite(tab)
+  tab.click(css(".result h2"))
+  tab.press("space")
+  expect tab.count(css(".result")) == 0
+}
+
 test "spare knots cost pearls, and a worse try doesn't undo a better one" {
   set_time_limit(2m)
   tab = open_page()
