@@ -1,5 +1,7 @@
 import test_tabs { BrowserTab, css, wait }
-import ./player { clear_first_bite, open_page, open_two_ledges, press_after, text_of }
+import ./player {
+  clear_first_bite, open_page, open_two_ledges, press_after, spend_seven_knots, text_of,
+}
 
 with test_tabs
 
@@ -41,6 +43,64 @@ test "Space slips on after a click on the result's words" {
   tab.click(css(".result h2"))
   tab.press("space")
   expect tab.count(css(".result")) == 0
+}
+
+type Card = title | cleared | spent
+
+fn open_card(card: Card) -> BrowserTab {
+  tab = open_page()
+  match card {
+    :title => {}
+    :cleared => {
+      tab.click("Start hunting")
+      clear_first_bite(tab)
+    }
+    :spent => {
+      tab.press("m")
+      tab.click(css(".open-reef"))
+      spend_seven_knots(tab)
+      press_after(tab, [500ms])
+      wait(5s)
+    }
+  }
+
+  tab
+}
+
+fn click_at(tab: BrowserTab, part: Str, x: F64, y: F64) {
+  tab.point_at(css(part), x, y)
+  tab.pointer_down()
+  tab.pointer_up()
+}
+
+test "on every card, Space stays with the main button whatever else is clicked" {
+  set_time_limit(3m)
+  card = each(Card.title, Card.cleared, Card.spent)
+  tab = open_card(card)
+  main_button = css(":is(.title, .result) .primary")
+  expect tab.is_focused(main_button)
+
+  // These buttons leave the card where it is, once any dialog has been closed.
+  for button in ["Sound", "Reef map", "How to play", "See the map"] {
+    if button == "See the map" and card != :spent { continue }
+    tab.click(button)
+    if button != "Sound" { tab.click("Close") }
+    expect tab.is_focused(main_button)
+  }
+
+  // So do the parts that aren't buttons. On the title, all but the toolbar start the game.
+  click_at(tab, "nav", 1.0, 24.0)
+  expect tab.is_focused(main_button)
+  if card == :title { return }
+  for part in [".result", ".result h2", ".result p"] {
+    click_at(tab, part, 12.0, 12.0)
+    expect tab.is_focused(main_button)
+  }
+
+  // A button that's disabled would take the focus away too, unless the click goes through it.
+  tie = tab.bounding_box(css("#tie"))
+  click_at(tab, "canvas", tie.x + 12.0, tie.y + 12.0)
+  expect tab.is_focused(main_button)
 }
 
 test "spare knots cost pearls, and a worse try doesn't undo a better one" {

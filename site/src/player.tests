@@ -44,4 +44,10 @@ pub fn clear_first_bite(tab: BrowserTab, spare_knots: Int = 0) {
   wait(2200ms)
 }
 
+// Ties all but one of a new run's knots, from the moment that it begins. They leave the jaws short
+// at the first bite, and are off the rocks by the second. It takes 4.8 seconds.
+pub fn spend_seven_knots(tab: BrowserTab) {
+  press_after(tab, [1100ms, 500ms, 500ms, 500ms, 500ms, 500ms, 1200ms])
+}
+
 pub fn text_of(tab: BrowserTab, selector: Str) -> Text { tab.texts(css(selector)).join("|") }

@@ -1,5 +1,5 @@
 import test_tabs { BrowserTab, TestColor, css, wait }
-import ./player { open_page, open_two_ledges, press_after }
+import ./player { open_page, open_two_ledges, press_after, spend_seven_knots }
 
 with test_tabs
 
@@ -81,9 +81,7 @@ test "the glimmer is green only while there's a knot left to tie" {
   left = each(1, 0)
   tab = open_page(progress: `{"pearls":[1,1,1,1,1,1,1,1,1,1,1,1]}`)
   tab.click("Keep hunting")
-
-  // These leave the jaws short at the first bite, and are off the rocks by the second.
-  press_after(tab, [1100ms, 500ms, 500ms, 500ms, 500ms, 500ms, 1200ms])
+  spend_seven_knots(tab)
   wait(500ms)
   if left == 0 { tab.press("space") }
   wait(5200ms)
