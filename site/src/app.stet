@@ -23,8 +23,14 @@ fn press_key(event: KeyEvent) {
   }
 }
 
+// A click never moves the focus, so Space still works on the title and on a result.
 view Page() {
-  <main class="dark" on.keydown={press_key(event)} on.pointerup={sound.wake()}>
+  <main
+    class="dark"
+    on.keydown={press_key(event)}
+    on.mousedown.prevent={}
+    on.pointerup={sound.wake()}
+  >
     <Stage/>
     if game.outing is :title(_) {
       <Title/>

@@ -33,6 +33,9 @@ dd small { font-size: 0.9rem; font-weight: 500; color: var(--quiet) }
 
 button { pointer-events: auto; touch-action: none; height: 2.9rem; padding-inline: 1.6rem; font-size: 1.05rem }
 
+/* A disabled button sends no event to prevent, so a click on it would take the focus from a result. */
+button:disabled { pointer-events: none }
+
 .report { position: fixed; inset: 17% 1rem auto; margin: 0; text-align: center; pointer-events: none }
 .report span {
   display: inline-block;

@@ -43,8 +43,8 @@ test "the game waits behind the map too" {
 test "Space ties a knot, and doesn't press the toolbar's button again" {
   tab = open_two_ledges()
   press_after(tab, [0s, 500ms])
-  tab.click("Start over")
-  expect text_of(tab, "#knots") == "0 par 5"
+  tab.press_in("Start over", "enter")
+  expect tab.is_focused("Start over") and text_of(tab, "#knots") == "0 par 5"
   press_after(tab, [1200ms])
   expect text_of(tab, "#knots") == "1 par 5"
 }

@@ -47,13 +47,11 @@ fn animate(canvas: HTMLCanvasElement) {
   }
 }
 
-// Pressing the canvas leaves the focus where it is, so that Space still works on a result.
 pub view Stage() {
   <canvas
     role="img"
     aria-label="The eel in its crevice, with {game.round.hunt.body.knots.size.with_noun("knot", "knots")} in its body"
     on.pointerdown={if event.button == 0 { game.press() }}
-    on.mousedown.prevent={}
     on.mount={await animate(element)}
   ></canvas>
 }
