@@ -90,3 +90,11 @@ test "the gauge of segments runs from the tail to the head" {
   press_after(tab, [0s])
   expect tab.count(css(".segments .knotted:nth-child(-n + 8)")) == 8
 }
+
+test "the reach doesn't run into the knots' label on a small phone" {
+  tab = open_two_ledges()
+  tab.resize(320, 568)
+  wait(200ms)
+  expect not tab.bounding_box(css("#reach"))
+    .overlaps(tab.bounding_box(css("dt", text: "Knots tied")))
+}
