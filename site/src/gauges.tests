@@ -1,5 +1,5 @@
 import test_tabs { BrowserTab, css, wait }
-import ./player { open_two_ledges, press_after, text_of }
+import ./player { open_page, open_two_ledges, press_after, text_of }
 
 with test_tabs
 
@@ -97,4 +97,27 @@ test "the reach doesn't run into the knots' label on a small phone" {
   wait(200ms)
   expect not tab.bounding_box(css("#reach"))
     .overlaps(tab.bounding_box(css("dt", text: "Knots tied")))
+}
+
+// Six knots on the open reef give the longest words for the reach, beside the widest count of
+// knots.
+test "at any width, each gauge's words stay clear of the next gauge and inside the window" {
+  set_time_limit(2m)
+  tab = open_page()
+  tab.press("m")
+  tab.click(css(".open-reef"))
+  press_after(tab, [2800ms, 500ms, 500ms, 500ms, 500ms, 500ms])
+  expect gauges(tab)[1..] == ["4 knots too many", "2 (2 spare)"]
+
+  // The dialog stops the game, which keeps those words up.
+  tab.press("?")
+  for width in 320..=800 by 5 {
+    tab.resize(width, 568)
+    var edge = 0.0
+    for gauge in 1..=3 {
+      boxes = tab.bounding_boxes(css("footer dl > :nth-child({gauge}) :is(dt, dd, span, small)"))
+      expect boxes.all(box => edge + 4.0 <= box.x and box.x + box.width <= F64(width))
+      edge = boxes.map(box => box.x + box.width).max() else panic("every gauge has words")
+    }
+  }
 }
