@@ -53,7 +53,15 @@ button:disabled { pointer-events: none }
   .hint, .report span { font-size: 0.92rem }
   .segments { gap: 0 }
   .segments i { border-radius: 0 }
-  }
+}
+
+/* A small phone has room for what the reach gauge says, but not for its name as well. */
+@media (max-width: 25rem) {
+  dl { gap: 0.6rem }
+  .reach dt { gap: 0 }
+  .reach .name { width: 0; overflow: hidden }
+  #reach { flex: 1 }
+}
 
 /* On a tall screen the morsels are at the top, so a report goes over the hint. */
 @media (max-aspect-ratio: 20 / 23) {

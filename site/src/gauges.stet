@@ -45,7 +45,7 @@ view Pull() {
 view Reach() {
   <div class="reach">
     <dt>
-      "Reach "
+      <span class="name">"Reach "</span>
       if @outlook.spare_knots is some(spare) {
         <span id="reach" class.bad={spare < 0}>{reach_text(spare)}</span>
       }

@@ -99,7 +99,7 @@ test "the reach doesn't run into the knots' label on a small phone" {
     .overlaps(tab.bounding_box(css("dt", text: "Knots tied")))
 }
 
-// Six knots on the open reef give the longest words for the reach, beside the widest count of
+// Six knots on the open reef give the longest words for the reach, beside a count with its spares.
 // knots.
 test "at any width, each gauge's words stay clear of the next gauge and inside the window" {
   set_time_limit(2m)
