@@ -64,6 +64,13 @@ test "a knot's whole journey is cued, and there's no tying once the meal is over
   expect round.press() == [] and round.hunt.body.tied_count == 1
 }
 
+test "a knot that a press hurries off the head is cued as slipping off" {
+  var round = round_with(1)
+  _ = round.press()
+  _ = round.advance(4.375)
+  expect round.press() == [:tied, :slipped] and round.hunt.body.knots.size == 1
+}
+
 test "a failed grip reports the best pull that it had, and the report then fades" {
   var round = round_with(2)
   _ = round.advance(2.0)
