@@ -171,6 +171,19 @@ test "a round agrees with a plain hunt, for any presses and any frames" (
   expect heard == happened
 }
 
+type Pause = Int where 0 <= it <= 200
+
+test "the cues account for every knot that comes or goes" (index: LevelIndex, pauses: [Pause; 24]) {
+  var round = Round(levels[index].crevice), knots = 0
+  for pause in pauses {
+    for tick in 0..=pause {
+      cues = if tick == 0 { round.press() } else { round.advance(0.01) }
+      knots += cues.count(cue => cue == :tied) - cues.count(cue => cue == :slipped)
+      expect knots == round.hunt.body.knots.size
+    }
+  }
+}
+
 test "the frame rate makes no difference" {
   var coarse = round_with(1), fine = round_with(1)
   _ = coarse.press()
