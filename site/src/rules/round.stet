@@ -152,9 +152,16 @@ fn Round.retry_press(edit self) -> List<Cue> {
 fn Round.tie(edit self) -> List<Cue> {
   @patience_left = 0
   if @knots_left() == 0 { return [:refused] }
-  event = @hunt.tie() else return [:tied]
-  @note(event)
-  [:tied, :jaws(event)]
+  first = copy @hunt.body.knots.first()
+  outcome = @hunt.tie()
+  var cues: List<Cue> = [:tied]
+  if first is some(knot) and not @hunt.body.knots.has(knot) { cues.push(:slipped) }
+  if outcome is some(event) {
+    @note(event)
+    cues.push(:jaws(event))
+  }
+
+  cues
 }
 
 // A press that finds room ties a knot, unless the whole allowance has been spent.
