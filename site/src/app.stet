@@ -7,8 +7,10 @@ import ./game
 import ./gauges { Gauges, Report }
 import ./header { Header }
 import ./sheets { Help, ReefMap }
-import ./sound
+import ./sound { BrowserSpeaker, Speaker }
 import ./stage { Stage }
+
+with Speaker = BrowserSpeaker {}
 
 var listener = shortcuts.Listener()
 

@@ -6,7 +6,7 @@ import ./rules/open_reef { Run }
 import ./rules/outing { Outing }
 import ./rules/progress { Progress }
 import ./rules/round { Cue }
-import ./sound
+import ./sound { Speaker }
 
 // Time slows to a third for a moment as a morsel comes loose, so that the heave can be seen.
 const slow_motion_seconds = 0.3
@@ -103,7 +103,7 @@ fn react(cues: [Cue]) {
   for cue in cues {
     @scene.react(cue, @round.hunt)
     if @settings.value.has_sound and @outing is not :title(_) {
-      sound.play(cue, @round.hunt.body.knots.size)
+      Speaker.play(cue, @round.hunt.body.knots.size)
     }
 
     if cue == :jaws(:pried) {

@@ -31,10 +31,19 @@ pub action wake() {
   }
 }
 
-pub fn play(cue: Cue, knot_count: Int) {
-  context = @audio else return
-  if context.state != :running { return }
-  for note in notes_for(cue, knot_count) { sound(context, note) }
+// Every sound goes through this, so that a test can listen.
+pub port Speaker {
+  play(cue: Cue, knot_count: Int)
+}
+
+pub data BrowserSpeaker {}
+
+pub BrowserSpeaker is Speaker {
+  fn play(self, cue: Cue, knot_count: Int) {
+    context = sound.audio else return
+    if context.state != :running { return }
+    for note in notes_for(cue, knot_count) { play_note(context, note) }
+  }
 }
 
 fn notes_for(cue: Cue, knot_count: Int) -> List<Note> {
@@ -77,7 +86,7 @@ fn chime(pitch: F64, delay: F64) -> Note {
   Note { from: pitch, to: pitch, length: 0.6, volume: 0.13, delay, wave: :triangle }
 }
 
-fn sound(context: AudioContext, note: Note) {
+fn play_note(context: AudioContext, note: Note) {
   start = context.current_time + note.delay
   end = start + note.length
   tone = OscillatorNode(context, type: note.wave)

@@ -1,0 +1,33 @@
+import test_tabs { css, wait }
+import ./player { open_page, open_two_ledges, press_after, text_of }
+
+data SilentSpeaker {}
+
+SilentSpeaker is Speaker {
+  fn play(self, _cue: Cue, _knot_count: Int) {}
+}
+
+with test_tabs, Speaker = SilentSpeaker {}
+
+fn heard() -> List<Cue> { Speaker.play.calls.map(call => call.args.cue) }
+
+test "nothing is heard while the sound is off, and it comes back when it's turned on" {
+  set_time_limit(2m)
+  tab = open_two_ledges()
+  tab.press("v")
+  press_after(tab, [1800ms, 1300ms])
+  wait(1400ms)
+  expect text_of(tab, ".report") == "Crunch! The crab came loose." and heard() == []
+  tab.press("v")
+  tab.press("space")
+  expect heard() == [:tied]
+}
+
+test "the eel behind the title is silent" {
+  set_time_limit(2m)
+  tab = open_page()
+  tab.set_frame_rate(4)
+  wait(5s)
+  expect tab.name_of(css("canvas")) == "The eel in its crevice, with 1 knot in its body"
+  expect heard() == []
+}
