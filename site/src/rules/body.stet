@@ -156,6 +156,46 @@ spec fn way_to_go(knot: Knot) -> Int {
   (reach_with(0) - knot.at) * (ticks_in_a_jam + 1) + knot.jam_ticks
 }
 
+// Every knot slips off in the end, whatever is pressed meanwhile. `presses` has an entry for each
+// tick.
+pub proof fn every_knot_slips_off(
+  body: Body,
+  knot: Knot,
+  presses: [Bool],
+  pace: Pace,
+  gaps: [Int],
+) {
+  require body.knots.has(knot) and presses.size >= ticks_to_shed(body, knot.number)
+  claim every other in after_playing(body, presses, pace, gaps).knots { other.number > knot.number }
+}
+
+// The most ticks that it could take for a knot, and all of those ahead of it, to slip off.
+spec fn ticks_to_shed(body: Body, number: Int) -> Int {
+  first = body.knots.first() else return 0
+  if first.number > number { return 0 }
+  (number - first.number) * reach_with(0) * (ticks_in_a_jam + 1) + way_to_go(first)
+}
+
+// Only claims call this. It isn't a spec function, since tying has a count that could overflow.
+fn after_playing(take body: Body, presses: [Bool], pace: Pace, gaps: [Int]) -> Body {
+  claim every knot in old body.knots {
+    ticks_to_shed(result, knot.number)
+      <= max(ticks_to_shed(old body, knot.number) - presses.size, 0)
+  }
+
+  for ticks, is_pressed in presses {
+    invariant body.tied_count >= old body.tied_count
+    invariant every knot in old body.knots {
+      ticks_to_shed(body, knot.number) <= max(ticks_to_shed(old body, knot.number) - ticks, 0)
+    }
+
+    if is_pressed { _ = body.tie() }
+    body.roll(pace, gaps)
+  }
+
+  body
+}
+
 fn Knot.roll(edit self, pace: Pace, limit: Int, gaps: [Int]) {
   require @at <= limit <= reach_with(0)
   claim is_a_step(old self, self, pace, limit, gaps)
