@@ -16,6 +16,9 @@ fn is_sand(color: TestColor) -> Bool {
 
 fn is_red(color: TestColor) -> Bool { color.r > 235 and color.g < 110 and color.b < 110 }
 
+fn is_spine_tip(color: TestColor) -> Bool { color.r > 150 and color.g < 100 and color.b < 120 }
+fn is_pink(color: TestColor) -> Bool { color.r > 200 and color.g < 150 and color.b > color.g + 20 }
+
 // The heights at which the eel's band of the picture has some color, above and below a place.
 fn heights(tab: BrowserTab, place: Int, has_color: fn(TestColor) -> Bool) -> List<Int> {
   List
@@ -46,6 +49,40 @@ test "a ledge's pale face runs from 1140 to 1660, which is where a knot can brac
   tab = open_two_ledges()
   seen = [1060, 1220, 1580, 1740].map(place => not heights(tab, place, is_sand).is_empty())
   expect seen == [false, true, true, false]
+}
+
+// Its morsels are at 5200 too, and the glimmer is still on the neck.
+fn open_the_old_lobster() -> BrowserTab {
+  tab = open_page(progress: `{"pearls":[1,1,1,1,1,1,1,1,1,1,1]}`)
+  tab.click("Keep hunting")
+  wait(1s)
+  tab
+}
+
+// The dome bulges below its top and leans with the body, which takes it a little further to the
+// left.
+test "pink coral covers 2920 to 3280, which is where a knot pulls 2" {
+  tab = open_the_old_lobster()
+  seen = [2780, 2960, 3240, 3380].map(place => not heights(tab, place, is_pink).is_empty())
+  expect seen == [false, true, true, false]
+}
+
+// The spines are thin, so this looks at three places near each one.
+test "an urchin's red tips reach 2380 and 2620, which is where a knot is pricked" {
+  tab = open_the_old_lobster()
+  seen = [2240, 2380, 2620, 2760].map(middle => {
+    [-15, 0, 15].any(offset => not heights(tab, middle + offset, is_spine_tip).is_empty())
+  })
+
+  expect seen == [false, true, true, false]
+}
+
+// A knot that's jammed at 1900 has its front at 2100. The body is about 21 pixels deep there.
+test "a gap's two pale jaws close in on the body just ahead of where a knot jams" {
+  tab = open_the_old_lobster()
+  expect heights(tab, 1800, is_sand).is_empty() and heights(tab, 2300, is_sand).is_empty()
+  expect span(heights(tab, 1960, is_sand)) > 44
+  expect 20 < span(heights(tab, 2130, is_sand)) < 32
 }
 
 test "a press leaves a ring where its knot will be at the bite" {
