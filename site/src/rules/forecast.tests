@@ -67,7 +67,11 @@ test "the bite goes as the glimmer and the forecast said" (
   for ticks in waits {
     wait(edit hunt, ticks)
     if hunt.body.has_room() and glimmer(hunt) is some(landing) { promised.push(landing) }
+    has_room = forecast(hunt).spare_knots is some(spare) and spare > 0
     _ = hunt.tie()
+
+    // A player who was shown room for a knot still reaches the morsel with it.
+    expect not has_room or forecast(hunt).can_reach()
   }
 
   said = forecast(hunt)
