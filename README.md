@@ -19,6 +19,18 @@ Pearls, the best run and the settings are kept in the browser.
 
 It's written in Stet, whose pages are experimental. It has only been tried in Chromium.
 
+## Open questions
+
+The spec doesn't settle these.
+
+- Should a knot that reaches its rock during the grip be shown as a miss? The glimmer, the rings and
+  the pull gauge look at the moment that the jaws close, so a late knot is marked "miss" and then
+  wins. In First Bite, that's about two in five of the winning moments. They could show the best
+  moment of the grip, which would make the game easier.
+- Should a run on the open reef be harder to lose? R, the map or a reload ends it without asking,
+  and only the best is kept. "Out of knots" takes Space at once, so a late press skips its score.
+- Should the eel rest once a run is over? It goes on biting, and is heard, behind "Out of knots".
+
 ## The rules
 
 - The body has 64 segments. A knot takes up 8 of them until it slips off over the head, and costs 4
@@ -33,6 +45,8 @@ It's written in Stet, whose pages are experimental. It has only been tried in Ch
 - A morsel comes loose only when braced knots supply enough pull while the jaws are holding it.
 - A press that comes while the last knot is still on the tail, or the body is full, is kept for 0.15
   seconds. A new knot draws the head back, which hurries off a knot that had almost reached it.
+- During a grip, the gauges and rings show that grip, and the glimmer is white. The glimmer is also
+  white while the body has no room for a knot, and it goes out when there are no knots left.
 - Par earns three pearls, twice par earns two, and any other clearance earns one.
 - On the open reef, each crevice gives its par in knots on top of 5 spares. A crevice with no knot
   wasted wins a spare back, up to 5. The run ends when the last knot slips off with a morsel left.
@@ -55,7 +69,8 @@ The body
 - In each tick of a hunt, a free knot rolls at just the crevice's pace, or twice that along the neck.
   It stops short only at a gap, the knot ahead or the snout, and leaves the body only at the head.
 - A knot jams in each of the crevice's gaps and nowhere else, and stays put for 1.4 seconds.
-- The body never locks up: in every tick, the first knot moves, works off its jam or slips off.
+- The body never locks up: in every tick, the first knot moves, works off its jam or slips off. Every
+  knot slips off in the end, whatever is pressed meanwhile.
 
 The jaws
 
@@ -66,10 +81,14 @@ The jaws
   bite takes hold, and its grip lasts its whole time unless the morsel comes loose, whatever is
   pressed. The jaws always let go before the next bite.
 - The bites keep their beat, through failed bites and presses. Only a meal starts it again.
-- Between grips, the forecast behind the gauges and rings is just what the next bite finds if no more
-  knots are tied. If it shows enough pull and reach, and no urchin, that bite wins the morsel.
-- The glimmer is that forecast for a knot that's tied now, and shows no brace while the body has no
-  room for one.
+- The forecast behind the gauges and rings is just what the jaws find: now during a grip, and
+  otherwise at the next bite if no more knots are tied. If it shows enough pull and reach, and no
+  urchin, that bite wins the morsel.
+- If it shows room for a knot during a grip, the jaws still reach with that knot. Between grips,
+  that's only tested.
+- Between grips, while a knot can be tied, the glimmer is the forecast for one that's tied now.
+- Whenever the glimmer shows a player a brace, a press ties a knot. If they tie no more, the next
+  bite finds that knot braced just there.
 
 The knots and the score
 
@@ -94,11 +113,11 @@ forecast.stet can panic, unless a count overflows. The other files keep their gu
 
 ## What's only tested
 
-- That every knot slips off in the end, and that a later press doesn't move where the glimmer said
-  that a knot would land among the rocks.
+- That a later press doesn't move where the glimmer said that a knot would land among the rocks.
 - That a round runs 100 ticks a second at any frame rate, and keeps a press for just 0.15 seconds.
   It's compared with a plain hunt, on generated presses and frames.
-- The word on each bite, and the cues that the picture and the sound react to.
+- The word on each bite, and the cues that the picture and the sound react to. The game is silent
+  while the sound is off, and behind the title.
 - That each of the twelve crevices can be cleared in par, and that none gives in to pressing as fast
   as possible. Some hundreds of the open reef's crevices are cleared in par too. A computer player
   does this, using only chances that last about a tenth of a second or more. No person has tuned the
@@ -106,11 +125,11 @@ forecast.stet can panic, unless a count overflows. The other files keep their gu
 - What the open reef is made of: when coral, gaps, urchins and ink come in, how it gets harder, and
   its par.
 - The page: its controls, words, gauges, pauses and saving, its fit on a phone, and where the knots,
-  ledges, glimmer, rings and dots are drawn.
+  rocks, glimmer, rings and dots are drawn. A click never takes Space from a card's main button.
 
-Nobody has listened to the sound, and nothing checks how it sounds or that turning it off silences
-it. No test checks where coral, gaps and urchins are drawn. The picture isn't to scale in two places:
-a slack neck is drawn shorter than it is, and the body is drawn longer inside a knot.
+Nobody has listened to the sound, and no test checks the notes that it plays. The picture isn't to
+scale in two places: a slack neck is drawn shorter than it is, and the body is drawn longer inside a
+knot.
 
 ## The code
 
