@@ -1,10 +1,25 @@
 import test_tabs { BrowserTab, css, wait }
-import ./player { open_page, open_two_ledges, press_after, text_of }
+import ./player { open_crevice, open_page, open_two_ledges, press_after, text_of }
 
 with test_tabs
 
 fn gauges(tab: BrowserTab) -> List<Text> {
   ["#pull", "#reach", "#knots"].map(id => text_of(tab, id))
+}
+
+type Tint = plain | green | red
+
+fn pull_gauge(tab: BrowserTab) -> (Text, Tint) {
+  (
+    text_of(tab, "#pull"),
+    if tab.count(css("#pull.good")) == 1 {
+      :green
+    } else if tab.count(css("#pull.bad")) == 1 {
+      :red
+    } else {
+      :plain
+    },
+  )
 }
 
 test "the gauges follow two well-timed knots, which pry the crab loose" {
@@ -30,6 +45,20 @@ test "one knot isn't enough for the crab, and the page says so" {
   wait(600ms)
   expect text_of(tab, "#pull") == "0 of 2"
   expect text_of(tab, ".report") == "Not enough: the knots pulled 1, and this takes 2."
+}
+
+test "a knot that reaches its ledge during the grip is shown to win, from its press to the meal" {
+  set_time_limit(2m)
+  tab = open_crevice("First Bite")
+  press_after(tab, [2750ms])
+  for _ in 0..33 {
+    expect pull_gauge(tab) == ("1 of 1", :green)
+    wait(50ms)
+  }
+
+  expect text_of(tab, ".report") == ""
+  wait(50ms)
+  expect text_of(tab, ".report") == "Snap! The shrimp came loose."
 }
 
 test "a fourth knot leaves the jaws short, although two are braced" {

@@ -19,6 +19,17 @@ pub fn open_two_ledges() -> BrowserTab {
   tab
 }
 
+// Opens a crevice by its name on the map, and waits for the eel to swim in. There's a frame every
+// twentieth of a second.
+pub fn open_crevice(name: Str) -> BrowserTab {
+  tab = open_page()
+  tab.set_frame_rate(20)
+  tab.press("m")
+  tab.click(css(".crevice", showing: name))
+  wait(1s)
+  tab
+}
+
 // Waits for each of these times in turn, and presses Space after it.
 pub fn press_after(tab: BrowserTab, waits: [Duration]) {
   for time in waits {
