@@ -1,6 +1,7 @@
 // The strip along the bottom of the page: a hint, three gauges and the button that ties a knot.
 import ./game
 import ./rules/forecast { forecast }
+import ./rules/verdict { verdict }
 import ./words { reach_text, report_text }
 
 live hunt = game.round.hunt
@@ -29,11 +30,13 @@ pub view Gauges() {
 }
 
 view Pull() {
+  live bite = verdict(@hunt)
+
   <div>
     <dt>"Pull at the bite"</dt>
-    if @hunt.morsel() is some(morsel) {
-      <dd id="pull" class.good={@outlook.pull >= morsel.pull}>
-        "{@outlook.pull} " <small>"of {morsel.pull}"</small>
+    if @hunt.morsel() is some(morsel) and @bite is some(bite) {
+      <dd id="pull" class.good={bite.pull >= morsel.pull}>
+        "{bite.pull} " <small>"of {morsel.pull}"</small>
       </dd>
     } else {
       <dd id="pull">"–"</dd>

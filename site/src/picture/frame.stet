@@ -4,6 +4,7 @@ import ../rules/body { reach_with }
 import ../rules/forecast { forecast }
 import ../rules/hunt { Hunt }
 import ../rules/round { Round }
+import ../rules/verdict { verdict }
 import ./camera { Camera }
 import ./eel { draw_eel }
 import ./ink
@@ -143,6 +144,7 @@ fn draw_meal(pen: Pen, scene: Scene, hunt: Hunt, pose: Pose) {
 fn draw_guides(pen: Pen, camera: Camera, scene: Scene, round: Round, pose: Pose, options: Options) {
   hunt = round.hunt
   morsel = hunt.morsel() else return
+  bite = verdict(hunt) else return
   (at, outlook) = (scene.layout.morsels[hunt.eaten], forecast(hunt))
   marks.draw_count(pen, hunt, at + morsel_inset, round.tick_share)
   placed(
@@ -150,13 +152,13 @@ fn draw_guides(pen: Pen, camera: Camera, scene: Scene, round: Round, pose: Pose,
     at + morsel_inset - xy(0.0, 62.0),
     0.0,
     1.0,
-    () => marks.draw_pips(pen, morsel.pull, outlook.pull),
+    () => marks.draw_pips(pen, morsel.pull, bite.pull),
   )
   if not outlook.can_reach() {
     marks.draw_shortfall(pen, scene.layout, at, reach_with(outlook.landings.size))
   }
 
-  marks.draw_landings(pen, outlook, scene.layout, camera.turn())
+  marks.draw_landings(pen, bite.landings, scene.layout, camera.turn())
   if options.shows_glimmer and round.glimmer() is some(landing) {
     marks.draw_glimmer(
       pen,

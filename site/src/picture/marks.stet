@@ -2,7 +2,7 @@
 import browser
 import math { pi, tau }
 import ../rules/body { neck }
-import ../rules/forecast { Forecast, Landing }
+import ../rules/forecast { Landing }
 import ../rules/hunt { Hunt }
 import ../rules/rocks { Brace }
 import ./layout { Layout, units }
@@ -58,8 +58,8 @@ pub fn draw_glimmer(pen: Pen, glimmer: Landing, spine: Spine, lag: F64, strength
 }
 
 // A dashed ring shows where each knot will be at the bite. `turn` is how far the picture is turned.
-pub fn draw_landings(pen: Pen, outlook: Forecast, layout: Layout, turn: F64) {
-  for landing in outlook.landings {
+pub fn draw_landings(pen: Pen, landings: [Landing], layout: Layout, turn: F64) {
+  for landing in landings {
     if landing.at > neck { continue }
     (at, color) = (layout.place(landing.at), color_of(landing.brace))
     pen.set_line_dash([9.0, 9.0])
