@@ -23,10 +23,6 @@ It's written in Stet, whose pages are experimental. It has only been tried in Ch
 
 The spec doesn't settle these.
 
-- Should a knot that reaches its rock during the grip be shown as a miss? The glimmer, the rings and
-  the pull gauge look at the moment that the jaws close, so a late knot is marked "miss" and then
-  wins. In First Bite, that's about two in five of the winning moments. They could show the best
-  moment of the grip, which would make the game easier.
 - Should a run on the open reef be harder to lose? R, the map or a reload ends it without asking,
   and only the best is kept. "Out of knots" takes Space at once, so a late press skips its score.
 - Should the eel rest once a run is over? It goes on biting, and is heard, behind "Out of knots".
@@ -45,8 +41,14 @@ The spec doesn't settle these.
 - A morsel comes loose only when braced knots supply enough pull while the jaws are holding it.
 - A press that comes while the last knot is still on the tail, or the body is full, is kept for 0.15
   seconds. A new knot draws the head back, which hurries off a knot that had almost reached it.
-- During a grip, the gauges and rings show that grip, and the glimmer is white. The glimmer is also
-  white while the body has no room for a knot, and it goes out when there are no knots left.
+- The rings, the pull gauge and the dots show the moment that decides the bite, if no more knots are
+  tied. That's the moment that frees the morsel, if one does. Otherwise it's the moment that the jaws
+  fall short or flinch at an urchin, if they do. Otherwise it's the grip's moment of most pull, the
+  earliest on a tie. During a grip, they look at what's left of it. A kept press counts once its knot
+  is tied.
+- The reach gauge and its red arc show the moment that the jaws close, or the present during a grip.
+- The glimmer is white during a grip, and while the body has no room for a knot. It goes out when
+  there are no knots left.
 - Par earns three pearls, twice par earns two, and any other clearance earns one.
 - On the open reef, each crevice gives its par in knots on top of 5 spares. A crevice with no knot
   wasted wins a spare back, up to 5. The run ends when the last knot slips off with a morsel left.
@@ -81,9 +83,12 @@ The jaws
   bite takes hold, and its grip lasts its whole time unless the morsel comes loose, whatever is
   pressed. The jaws always let go before the next bite.
 - The bites keep their beat, through failed bites and presses. Only a meal starts it again.
-- The forecast behind the gauges and rings is just what the jaws find: now during a grip, and
-  otherwise at the next bite if no more knots are tied. If it shows enough pull and reach, and no
-  urchin, that bite wins the morsel.
+- The verdict behind the rings, the pull gauge and the dots is of the moment that decides the bite,
+  as the rules above define it. It has each knot's place and brace, and their pull, just as they will
+  be then.
+- The forecast behind the reach gauge is just what the jaws find: now during a grip, and otherwise
+  as they next close, if no more knots are tied. If it shows enough pull and reach, and no urchin,
+  that bite wins the morsel.
 - If it shows room for a knot during a grip, the jaws still reach with that knot. Between grips,
   that's only tested.
 - Between grips, while a knot can be tied, the glimmer is the forecast for one that's tied now.
@@ -102,8 +107,8 @@ The knots and the score
 - A number of knots earns the pearls that the rules say. Recording them never lowers a crevice's
   pearls or changes another's, and recording a run never lowers the best.
 
-A claim says nothing about a call that panics. No index or sum in body.stet, hunt.stet, round.stet or
-forecast.stet can panic, unless a count overflows. The other files keep their guards.
+A claim says nothing about a call that panics. No index or sum in body.stet, hunt.stet, round.stet,
+forecast.stet or verdict.stet can panic, unless a count overflows. The other files keep their guards.
 
 ## What's checked as it runs
 

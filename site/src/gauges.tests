@@ -61,6 +61,22 @@ test "a knot that reaches its ledge during the grip is shown to win, from its pr
   expect text_of(tab, ".report") == "Snap! The shrimp came loose."
 }
 
+test "a knot that's too late for the whole grip is shown to miss" {
+  tab = open_crevice("First Bite")
+  press_after(tab, [3200ms])
+  expect pull_gauge(tab) == ("0 of 1", :plain)
+}
+
+test "two knots turn the gauge green only if they brace at the same moment" {
+  set_time_limit(2m)
+  (first, shown) = each((1700ms, ("2 of 2", Tint.green)), (1500ms, ("1 of 2", Tint.plain)))
+  tab = open_crevice("Two Ledges")
+  press_after(tab, [first, 3450ms - first])
+  expect pull_gauge(tab) == shown
+  wait(850ms)
+  expect pull_gauge(tab) == shown
+}
+
 test "a fourth knot leaves the jaws short, although two are braced" {
   tab = open_two_ledges()
   press_after(tab, [1800ms, 600ms, 700ms])

@@ -1,5 +1,5 @@
 import test_tabs { BrowserTab, TestColor, css, wait }
-import ./player { open_page, open_two_ledges, press_after, spend_seven_knots }
+import ./player { open_crevice, open_page, open_two_ledges, press_after, spend_seven_knots }
 
 with test_tabs
 
@@ -89,11 +89,32 @@ test "a press leaves a ring where its knot will be at the bite" {
   tab = open_two_ledges()
   press_after(tab, [1700ms])
   wait(600ms)
-  seen = [2420, 2700, 2980].map(middle => {
-    [-30, 0, 30].any(offset => not heights(tab, middle + offset, is_mint).is_empty())
-  })
-
+  seen = [2420, 2700, 2980].map(place => has_landing(tab, place, is_mint))
   expect seen == [false, true, false]
+}
+
+// A ring's dashes are thin, so this looks at three places near its middle.
+fn has_landing(tab: BrowserTab, place: Int, has_color: fn(TestColor) -> Bool) -> Bool {
+  [-30, 0, 30].any(offset => not heights(tab, place + offset, has_color).is_empty())
+}
+
+// The jaws close with the knot at 1505, and it reaches the ledge at 1700.
+test "a late knot's ring is on the ledge, and its dot is lit" {
+  tab = open_crevice("First Bite")
+  press_after(tab, [2750ms])
+  wait(700ms)
+  expect has_landing(tab, 1700, is_mint) and not has_landing(tab, 1440, is_mint)
+  expect is_mint(tab.color_at(css("canvas"), x_of(5250), 237.0))
+}
+
+// The first knot is on its ledge as the jaws close at 4.2 seconds, and the second is at 4.39.
+test "during a grip, the rings look at what's left of it" {
+  tab = open_crevice("Two Ledges")
+  press_after(tab, [1500ms, 1950ms])
+  wait(100ms)
+  expect has_landing(tab, 2900, is_mint) and not has_landing(tab, 1140, is_mint)
+  wait(750ms)
+  expect has_landing(tab, 1140, is_mint) and not has_landing(tab, 3090, is_mint)
 }
 
 test "the glimmer is green over each ledge in turn, unless it's been turned off" {

@@ -57,7 +57,8 @@ pub fn draw_glimmer(pen: Pen, glimmer: Landing, spine: Spine, lag: F64, strength
   disc(pen, at, 7.0, white.faded(color.alpha))
 }
 
-// A dashed ring shows where each knot will be at the bite. `turn` is how far the picture is turned.
+// A dashed ring shows where each knot will be at the moment that decides the bite. `turn` is how
+// far the picture is turned.
 pub fn draw_landings(pen: Pen, landings: [Landing], layout: Layout, turn: F64) {
   for landing in landings {
     if landing.at > neck { continue }

@@ -1,4 +1,4 @@
-// What the jaws will find. Knots take no notice of the jaws, so this is exact.
+// What the jaws will find as they close. Knots take no notice of the jaws, so this is exact.
 must only panic explicitly
 
 import ./body { Body, reach_per_knot }
@@ -6,7 +6,7 @@ import ./crevice { Crevice }
 import ./hunt { Hunt, after_waiting }
 import ./rocks { Brace }
 
-// Where a knot will be as the jaws close, and what it will be braced against.
+// Where a knot will be, and what it will be braced against.
 pub data Landing { at: Int, brace: Brace }
 
 pub data Forecast {
@@ -23,14 +23,18 @@ pub fn Forecast.can_reach(self) -> Bool { (@spare_knots else 0) >= 0 }
 // knots are tied.
 pub fn forecast(hunt: Hunt) -> Forecast {
   body = if hunt.is_holding() { hunt.body } else { at_the_bite(hunt.body, hunt) }
-  braces = rocks.braces(body, hunt.crevice.rocks)
   Forecast {
-    landings: List.filled_by(braces.size, i => Landing { at: body.knots[i].at, brace: braces[i] }),
+    landings: landings(body, hunt.crevice),
     pull: rocks.pull(body, hunt.crevice.rocks),
     spare_knots: hunt.morsel()
       .map(morsel => (body.reach() - morsel.distance).floor_div(reach_per_knot)),
-    is_pricked: braces.has(:pricked),
+    is_pricked: rocks.braces(body, hunt.crevice.rocks).has(:pricked),
   }
+}
+
+pub fn landings(body: Body, crevice: Crevice) -> List<Landing> {
+  braces = rocks.braces(body, crevice.rocks)
+  List.filled_by(braces.size, i => Landing { at: body.knots[i].at, brace: braces[i] })
 }
 
 // Where a knot that's tied now would land. As the bite comes nearer, this runs from the head down

@@ -1,8 +1,8 @@
 // The moment that decides a bite, which the rings, the pull gauge and the dots show.
 must only panic explicitly
 
-import ./forecast { Landing, forecast }
-import ./hunt { Hunt, after_waiting, can_hold }
+import ./forecast { Landing }
+import ./hunt { Event, Hunt, after_waiting, can_hold }
 import ./rocks
 
 // The moment is `wait` ticks from now.
@@ -16,10 +16,50 @@ pub fn verdict(hunt: Hunt) -> Verdict? {
   claim if result is some(said) { is_the_deciding_moment(hunt, said.wait) }
 
   if hunt.is_over() { return none }
-  proof forecast.forecast_comes_true(hunt)
-  closing = forecast(hunt)
-  wait = if hunt.is_holding() { 0 } else { hunt.ticks_to_bite }
-  Verdict { wait, landings: closing.landings, pull: closing.pull }
+  var later = hunt, event: Event? = none
+  var wait = if hunt.is_holding() { 0 } else { hunt.ticks_to_bite }
+  for ticks in 0..wait {
+    invariant identical(later, after_waiting(hunt, ticks))
+      and identical(later.crevice, hunt.crevice)
+    invariant if ticks < wait {
+      later.eaten == hunt.eaten and not later.is_holding() and later.ticks_to_bite == wait - ticks
+    } else {
+      is_in_the_bite(hunt, wait, event)
+    }
+
+    event = later.tick()
+  }
+
+  // A pull that frees the morsel is the strongest so far, and it ends the grip.
+  var strongest = moment(later, wait)
+  while later.is_holding() {
+    invariant identical(later, after_waiting(hunt, wait)) and identical(later.crevice, hunt.crevice)
+    invariant grip_start(hunt) <= strongest.wait <= wait <= grip_end(hunt)
+    invariant strongest.wait < wait or wait == grip_start(hunt)
+    invariant is_true_to_its_moment(strongest, hunt)
+    invariant every t in grip_start(hunt)..wait { can_hold_after(hunt, t) }
+    invariant every t in grip_start(hunt)..strongest.wait { pull_after(hunt, t) < strongest.pull }
+    invariant every t in strongest.wait..wait { pull_after(hunt, t) <= strongest.pull }
+    invariant if event == :pried {
+      not later.is_holding()
+        and frees_the_morsel(hunt, strongest.wait)
+        and strongest.wait == wait - 1
+    } else {
+      is_in_the_bite(hunt, wait, event)
+        and (strongest.wait == wait or strongest.pull < hunt.crevice.morsels[hunt.eaten].pull)
+    }
+
+    if later.pull() > strongest.pull { strongest = moment(later, wait) }
+    event = later.tick()
+    wait += 1
+  }
+
+  proof nothing_is_eaten_between_bites(hunt, wait, grip_end(hunt))
+  if event is some(:fell_short | :pricked) { moment(later, wait) } else { strongest }
+}
+
+fn moment(hunt: Hunt, wait: Int) -> Verdict {
+  Verdict { wait, landings: forecast.landings(hunt.body, hunt.crevice), pull: hunt.pull() }
 }
 
 // The knots are shown just as they will be.
@@ -39,8 +79,7 @@ spec fn is_the_deciding_moment(hunt: Hunt, wait: Int) -> Bool {
   (start, end) = (grip_start(hunt), grip_end(hunt))
   start <= wait <= end
     and if wins(hunt) {
-      after_waiting(hunt, wait).eaten == hunt.eaten
-        and after_waiting(hunt, wait + 1).eaten == hunt.eaten + 1
+      frees_the_morsel(hunt, wait)
     } else if any t in start..=end { not can_hold_after(hunt, t) } {
       not can_hold_after(hunt, wait) and (every t in start..wait { can_hold_after(hunt, t) })
     } else {
@@ -65,4 +104,34 @@ spec fn pull_after(hunt: Hunt, ticks: Int) -> Int { after_waiting(hunt, ticks).p
 
 spec fn can_hold_after(hunt: Hunt, ticks: Int) -> Bool {
   can_hold(after_waiting(hunt, ticks).body, hunt.crevice, hunt.eaten)
+}
+
+spec fn frees_the_morsel(hunt: Hunt, wait: Int) -> Bool {
+  after_waiting(hunt, wait).eaten == hunt.eaten
+    and after_waiting(hunt, wait + 1).eaten == hunt.eaten + 1
+}
+
+// The jaws have closed, the morsel is still there, and `event` is what they've just done.
+spec fn is_in_the_bite(hunt: Hunt, wait: Int, event: Event?) -> Bool {
+  (then, time_left) = (after_waiting(hunt, wait), grip_end(hunt) - wait)
+  then.eaten == hunt.eaten
+    and then.ticks_to_bite > time_left
+    and then.grip_left == (if can_hold_after(hunt, wait) { time_left } else { 0 })
+    and (event is some(:fell_short | :pricked)) == not can_hold_after(hunt, wait)
+    and event != :pried
+}
+
+proof fn nothing_is_eaten_between_bites(hunt: Hunt, from: Int, to: Int) {
+  spec first = after_waiting(hunt, from)
+  spec last = after_waiting(hunt, to)
+
+  require 0 <= from <= to and not first.is_holding()
+  require first.is_over() or to - from < first.ticks_to_bite
+
+  claim last.eaten == first.eaten
+    and identical(last.crevice, first.crevice)
+    and not last.is_holding()
+  claim last.is_over() or last.ticks_to_bite == first.ticks_to_bite - (to - from)
+
+  if from < to { nothing_is_eaten_between_bites(hunt, from, to - 1) }
 }

@@ -1,5 +1,55 @@
 import ./hunt { Event }
 import ./reef { LevelIndex, levels }
+import ./rocks { Brace }
+
+// A crevice's hunt at tick `now`, after a press at each of the given ticks.
+fn hunt_at(index: LevelIndex, presses: [Int], now: Int) -> Hunt {
+  var hunt = Hunt(levels[index].crevice)
+  for tick in 0..=now {
+    if presses.has(tick) { _ = hunt.tie() }
+    if tick < now { _ = hunt.tick() }
+  }
+
+  hunt
+}
+
+// The tick that the guides look at, and how they show each knot then.
+fn shown(index: LevelIndex, presses: [Int], now: Int) -> (Int, List<Brace>) {
+  said = verdict(hunt_at(index, presses, now)) else panic("there's a morsel")
+  (now + said.wait, said.landings.map(landing => landing.brace))
+}
+
+test "in First Bite, a late knot is shown on the ledge, and one that's too late as the jaws close" {
+  expect every now in 275..=442 { shown(0, [275], now) == (442, [:on_ledge]) }
+  expect hunt_at(0, [275], 442).eaten == 0 and hunt_at(0, [275], 443).eaten == 1
+  expect shown(0, [320], 320) == (420, [:loose])
+  expect play_out(hunt_at(0, [320], 320)) == (:let_go, 150)
+}
+
+test "in Two Ledges, two knots are shown together only if they brace together" {
+  expect shown(1, [170, 345], 345) == (439, [:on_ledge, :on_ledge])
+  expect shown(1, [150, 345], 345) == (420, [:on_ledge, :loose])
+  expect shown(1, [150, 345], 433) == (439, [:loose, :on_ledge])
+  expect play_out(hunt_at(1, [150, 345], 433)) == (:let_go, 32)
+}
+
+test "in Urchin Alley, a flinch during the grip is shown, unless the morsel comes loose first" {
+  expect shown(4, [300], 300) == (423, [:pricked])
+  expect hunt_at(4, [300], 410).is_holding()
+  expect shown(4, [210, 300], 300) == (410, [:on_ledge, :loose])
+}
+
+// The grip runs from tick 420 to 470, and the knot reaches the ledge 167 ticks after its press.
+test "a knot that reaches its ledge just as the jaws let go is too late" {
+  expect shown(0, [302], 302) == (469, [:on_ledge])
+  expect shown(0, [303], 303) == (420, [:loose])
+}
+
+// The grip runs from tick 500 to 530, and the knot reaches the urchin 138 ticks after its press.
+test "a knot that reaches an urchin just as the jaws let go still makes them flinch" {
+  expect shown(7, [392], 392) == (530, [:pricked])
+  expect shown(7, [393], 393) == (500, [:loose])
+}
 
 // Plays on to the end of the bite that's at stake. Returns how it ended, and how many ticks that
 // took.
