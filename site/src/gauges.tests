@@ -77,6 +77,17 @@ test "two knots turn the gauge green only if they brace at the same moment" {
   expect pull_gauge(tab) == shown
 }
 
+test "the gauge is red, and says ouch, when there's pull enough but the jaws will flinch" {
+  set_time_limit(2m)
+  tab = open_crevice("Thorny Queue")
+  press_after(tab, [1800ms, 400ms, 400ms])
+  wait(1900ms)
+  shown = pull_gauge(tab)
+  wait(550ms)
+  expect text_of(tab, ".report") == "Ouch! A knot was on an urchin."
+  expect shown == ("2 of 2 ouch", :red)
+}
+
 test "a fourth knot leaves the jaws short, although two are braced" {
   tab = open_two_ledges()
   press_after(tab, [1800ms, 600ms, 700ms])
