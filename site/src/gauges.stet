@@ -35,7 +35,7 @@ view Pull() {
   <div>
     <dt>"Pull at the bite"</dt>
     if @hunt.morsel() is some(morsel) and @bite is some(bite) {
-      <dd id="pull" class.good={bite.pull >= morsel.pull}>
+      <dd id="pull" class.good={bite.ending == :wins}>
         "{bite.pull} " <small>"of {morsel.pull}"</small>
       </dd>
     } else {

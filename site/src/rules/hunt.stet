@@ -37,7 +37,7 @@ pub spec fn can_hold(body: Body, crevice: Crevice, index: Int) -> Bool {
     and not (any knot in body.knots { is_against(knot, :urchin, crevice.rocks) })
 }
 
-spec fn is_in_reach(body: Body, crevice: Crevice, index: Int) -> Bool {
+pub spec fn is_in_reach(body: Body, crevice: Crevice, index: Int) -> Bool {
   0 <= index < crevice.morsels.size and body.reach() >= crevice.morsels[index].distance
 }
 

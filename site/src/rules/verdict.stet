@@ -2,11 +2,13 @@
 must only panic explicitly
 
 import ./forecast { Landing }
-import ./hunt { Event, Hunt, after_waiting, can_hold }
+import ./hunt { Event, Hunt, after_waiting, can_hold, is_in_reach }
 import ./rocks
 
+pub type Ending = wins | too_weak | falls_short | flinches
+
 // The moment is `wait` ticks from now.
-pub data Verdict { wait: Int, landings: List<Landing>, pull: Int }
+pub data Verdict { ending: Ending, wait: Int, landings: List<Landing>, pull: Int }
 
 // The bite that's at stake, if no more knots are tied: what's left of this one while the jaws hold
 // on, and otherwise the next.
@@ -14,6 +16,16 @@ pub fn verdict(hunt: Hunt) -> Verdict? {
   claim (result is none) == hunt.is_over()
   claim if result is some(said) { is_true_to_its_moment(said, hunt) }
   claim if result is some(said) { is_the_deciding_moment(hunt, said.wait) }
+
+  // The player is promised the morsel exactly when this bite wins it.
+  claim if result is some(said) { (said.ending == :wins) == wins(hunt) }
+
+  // They're warned exactly when the jaws will lose it, and of the reach before an urchin.
+  claim if result is some(said) {
+    can_reach = is_in_reach(after_waiting(hunt, said.wait).body, hunt.crevice, hunt.eaten)
+    (said.ending == :falls_short) == not can_reach
+      and (said.ending == :flinches) == (can_reach and not can_hold_after(hunt, said.wait))
+  }
 
   if hunt.is_over() { return none }
   var later = hunt, event: Event? = none
@@ -55,11 +67,18 @@ pub fn verdict(hunt: Hunt) -> Verdict? {
   }
 
   proof nothing_is_eaten_between_bites(hunt, wait, grip_end(hunt))
-  if event is some(:fell_short | :pricked) { moment(later, wait) } else { strongest }
+  said = if event is some(:fell_short | :pricked) { moment(later, wait) } else { strongest }
+  is_enough = said.pull >= hunt.crevice.morsels[hunt.eaten].pull
+  Verdict { ..said, ending: if is_enough { :wins } else { :too_weak } }
 }
 
 fn moment(hunt: Hunt, wait: Int) -> Verdict {
-  Verdict { wait, landings: forecast.landings(hunt.body, hunt.crevice), pull: hunt.pull() }
+  Verdict {
+    ending: :too_weak,
+    wait,
+    landings: forecast.landings(hunt.body, hunt.crevice),
+    pull: hunt.pull(),
+  }
 }
 
 // The knots are shown just as they will be.

@@ -63,7 +63,7 @@ fn play_out(take hunt: Hunt) -> (Event, Int) {
 
 type Pause = Int where 0 <= it <= 160
 
-test "a bite that wins or slips is shown at that moment, in every crevice and for any presses" (
+test "each bite ends as and when its verdict says, in every crevice and for any presses" (
   index: LevelIndex,
   pauses: [Pause; 12],
 ) {
@@ -78,6 +78,13 @@ test "a bite that wins or slips is shown at that moment, in every crevice and fo
       :pried => expect said.wait == ticks - 1 and said.pull >= morsel.pull
       :let_go => expect said.wait < ticks and said.pull < morsel.pull
       else => expect said.wait == ticks
+    }
+
+    expect said.ending == match ending {
+      :pried => :wins
+      :fell_short => :falls_short
+      :pricked => :flinches
+      else => :too_weak
     }
   }
 }
