@@ -46,6 +46,9 @@ The spec doesn't settle these.
   fall short or flinch at an urchin, if they do. Otherwise it's the grip's moment of most pull, the
   earliest on a tie. During a grip, they look at what's left of it. A kept press counts once its knot
   is tied.
+- The pull gauge is green exactly when the bite that it shows will win the morsel. When the jaws will
+  fall short or flinch, the gauge and any lit dots are red, and the gauge adds "short" or "ouch". If
+  both are so, it says "short".
 - The reach gauge and its red arc show the moment that the jaws close, or the present during a grip.
 - The glimmer is white during a grip, and while the body has no room for a knot. It goes out when
   there are no knots left.
@@ -86,6 +89,9 @@ The jaws
 - The verdict behind the rings, the pull gauge and the dots is of the moment that decides the bite,
   as the rules above define it. It has each knot's place and brace, and their pull, just as they will
   be then.
+- The verdict says that a bite wins exactly when it will, if no more knots are tied. It says that the
+  jaws fall short, or else that they flinch, exactly when they will. That the gauge and the dots take
+  their colors and words from it is only tested.
 - The forecast behind the reach gauge is just what the jaws find: now during a grip, and otherwise
   as they next close, if no more knots are tied. If it shows enough pull and reach, and no urchin,
   that bite wins the morsel.

@@ -17,6 +17,7 @@ dl { display: flex; gap: 2rem; margin: 0 }
 dt { font-size: 0.8rem; color: var(--quiet); white-space: nowrap }
 dd { margin: 0; font-size: 1.4rem; font-weight: 700; line-height: 1.8rem; white-space: nowrap; font-variant-numeric: tabular-nums }
 dd small { font-size: 0.9rem; font-weight: 500; color: var(--quiet) }
+#pull span { font-size: 0.9rem }
 
 .reach { flex: 1; min-width: 0 }
 .reach dt { display: flex; justify-content: space-between; gap: 0.5rem }

@@ -88,12 +88,22 @@ test "the gauge is red, and says ouch, when there's pull enough but the jaws wil
   expect shown == ("2 of 2 ouch", :red)
 }
 
+test "an urchin during the grip turns the gauge red, unless the meal comes first" {
+  set_time_limit(2m)
+  is_helped = each(false, true)
+  tab = open_crevice("Urchin Alley")
+  wait(2100ms)
+  if is_helped { tab.press("space") }
+  press_after(tab, [900ms])
+  expect pull_gauge(tab) == if is_helped { ("1 of 1", :green) } else { ("0 of 1 ouch", :red) }
+}
+
 test "a fourth knot leaves the jaws short, although two are braced" {
   tab = open_two_ledges()
   press_after(tab, [1800ms, 600ms, 700ms])
   expect gauges(tab) == ["2 of 2", "at full stretch", "3 par 5"]
   press_after(tab, [600ms])
-  expect gauges(tab) == ["2 of 2", "1 knot too many", "4 par 5"]
+  expect gauges(tab) == ["2 of 2 short", "1 knot too many", "4 par 5"]
   wait(800ms)
   expect text_of(tab, ".report") == "Too many knots! The jaws fell short."
 }
@@ -130,15 +140,15 @@ test "the tie button works from the keyboard" {
   expect text_of(tab, "#knots") == "1 par 5"
 }
 
-test "the pull turns green only once it's enough, and the reach red only once it's too short" {
+test "the pull is green only while the bite will win, and both gauges go red once it's too short" {
   tab = open_two_ledges()
-  var seen = List<(Int, Int)>()
+  var seen = List<(Tint, Int)>()
   for time in [1800ms, 600ms, 700ms, 600ms] {
     press_after(tab, [time])
-    seen.push((tab.count(css("#pull.good")), tab.count(css("#reach.bad"))))
+    seen.push((pull_gauge(tab).1, tab.count(css("#reach.bad"))))
   }
 
-  expect seen == [(0, 0), (0, 0), (1, 0), (1, 1)]
+  expect seen == [(:plain, 0), (:plain, 0), (:green, 0), (:red, 1)]
 }
 
 test "the gauge of segments runs from the tail to the head" {
@@ -155,25 +165,35 @@ test "the reach doesn't run into the knots' label on a small phone" {
     .overlaps(tab.bounding_box(css("dt", text: "Knots tied")))
 }
 
-// Six knots on the open reef give the longest words for the reach, beside a count with its spares.
-// knots.
+fn expect_gauges_apart(tab: BrowserTab, width: Int) {
+  tab.resize(width, 568)
+  var edge = 0.0
+  for gauge in 1..=3 {
+    boxes = tab.bounding_boxes(css("footer dl > :nth-child({gauge}) :is(dt, dd, span, small)"))
+    expect boxes.all(box => edge + 4.0 <= box.x and box.x + box.width <= F64(width))
+    edge = boxes.map(box => box.x + box.width).max() else panic("every gauge has words")
+  }
+}
+
+// Six knots on the open reef give the longest words for the pull and the reach, beside a count with
+// its spares.
 test "at any width, each gauge's words stay clear of the next gauge and inside the window" {
   set_time_limit(2m)
   tab = open_page()
   tab.press("m")
   tab.click(css(".open-reef"))
   press_after(tab, [2800ms, 500ms, 500ms, 500ms, 500ms, 500ms])
-  expect gauges(tab)[1..] == ["4 knots too many", "2 (2 spare)"]
+  expect gauges(tab) == ["2 of 1 short", "4 knots too many", "2 (2 spare)"]
 
   // The dialog stops the game, which keeps those words up.
   tab.press("?")
-  for width in 320..=800 by 5 {
-    tab.resize(width, 568)
-    var edge = 0.0
-    for gauge in 1..=3 {
-      boxes = tab.bounding_boxes(css("footer dl > :nth-child({gauge}) :is(dt, dd, span, small)"))
-      expect boxes.all(box => edge + 4.0 <= box.x and box.x + box.width <= F64(width))
-      edge = boxes.map(box => box.x + box.width).max() else panic("every gauge has words")
-    }
-  }
+  for width in 320..=800 by 5 { expect_gauges_apart(tab, width) }
+}
+
+test "the gauges' words stay apart on a small phone when the pull says ouch" {
+  set_time_limit(2m)
+  tab = open_crevice("Thorny Queue")
+  press_after(tab, [1800ms, 400ms, 400ms])
+  expect text_of(tab, "#pull") == "2 of 2 ouch"
+  expect_gauges_apart(tab, 320)
 }

@@ -93,9 +93,9 @@ test "a press leaves a ring where its knot will be at the bite" {
   expect seen == [false, true, false]
 }
 
-// A ring's dashes are thin, so this looks at three places near its middle.
+// A ring's dashes are thin, so this looks at five places near its middle.
 fn has_landing(tab: BrowserTab, place: Int, has_color: fn(TestColor) -> Bool) -> Bool {
-  [-30, 0, 30].any(offset => not heights(tab, place + offset, has_color).is_empty())
+  [-30, -15, 0, 15, 30].any(offset => not heights(tab, place + offset, has_color).is_empty())
 }
 
 // The jaws close with the knot at 1505, and it reaches the ledge at 1700.
@@ -156,18 +156,39 @@ test "ink hides the glimmer over the coral, but not over the ledge" {
   expect heights(tab, 2150, is_mint).is_empty()
 }
 
-test "the dots over the morsel light up one by one, and a red arc warns of a knot too many" {
+// The colors of the two dots over a first morsel that's at 5200.
+fn dots(tab: BrowserTab) -> List<Text> {
+  [5208, 5292].map(place => {
+    color = tab.color_at(css("canvas"), x_of(place), 237.0)
+    if is_mint(color) { "green" } else if is_red(color) { "red" } else { "unlit" }
+  })
+}
+
+test "both dots are red when the knots pull enough, but one is on an urchin" {
+  set_time_limit(2m)
+  tab = open_crevice("Thorny Queue")
+  press_after(tab, [1800ms, 400ms, 400ms])
+  wait(1900ms)
+  expect dots(tab) == ["red", "red"]
+  expect has_landing(tab, 2800, is_mint) and has_landing(tab, 2400, is_mint)
+  expect has_landing(tab, 2000, is_red) and not has_landing(tab, 2400, is_red)
+}
+
+test "the dots light up one by one, and turn red beside a red arc for a knot too many" {
   tab = open_two_ledges()
-  var seen = List<(Bool, Bool, Bool)>()
+  var seen = List<(List<Text>, Bool)>()
   for time in [1700ms, 500ms, 600ms, 500ms] {
     press_after(tab, [time])
     wait(100ms)
-    dots = [5208, 5292].map(place => is_mint(tab.color_at(css("canvas"), x_of(place), 237.0)))
-    seen.push((dots[0], dots[1], not heights(tab, 4795, is_red).is_empty()))
+    seen.push((dots(tab), not heights(tab, 4795, is_red).is_empty()))
   }
 
-  expect seen
-    == [(true, false, false), (true, false, false), (true, true, false), (true, true, true)]
+  expect seen == [
+    (["green", "unlit"], false),
+    (["green", "unlit"], false),
+    (["green", "green"], false),
+    (["red", "red"], true),
+  ]
 }
 
 test "the page fits a phone, and a tap ties a knot" {

@@ -1,6 +1,7 @@
 // What the page says about how the hunt is going.
 import ./rules/crevice { Prey }
 import ./rules/round { Report }
+import ./rules/verdict { Ending }
 
 pub fn report_text(report: Report) -> Text {
   match report {
@@ -19,6 +20,13 @@ table exclamation(prey: Prey) -> Str {
   :crab    => "Crunch!"
   :octopus => "Slurp!"
   :lobster => "Crack!"
+}
+
+// What the pull gauge adds, so that its color isn't the only sign of a spoiled bite.
+pub table warning_text(ending: Ending) -> Str? {
+  :wins or :too_weak => none
+  :falls_short       => "short"
+  :flinches          => "ouch"
 }
 
 // `spare` is how many more knots the eel could have in it and still reach its morsel.

@@ -152,7 +152,7 @@ fn draw_guides(pen: Pen, camera: Camera, scene: Scene, round: Round, pose: Pose,
     at + morsel_inset - xy(0.0, 62.0),
     0.0,
     1.0,
-    () => marks.draw_pips(pen, morsel.pull, bite.pull),
+    () => marks.draw_pips(pen, morsel.pull, bite),
   )
   if not outlook.can_reach() {
     marks.draw_shortfall(pen, scene.layout, at, reach_with(outlook.landings.size))

@@ -5,6 +5,7 @@ import ../rules/body { neck }
 import ../rules/forecast { Landing }
 import ../rules/hunt { Hunt }
 import ../rules/rocks { Brace }
+import ../rules/verdict { Verdict }
 import ./layout { Layout, units }
 import ./outcrops { face_of, jaw_of, side_of }
 import ./shapes { Color, Pen, curve, disc, glow, hsl, placed, ring, shadow, stroke, white }
@@ -96,12 +97,13 @@ pub fn draw_count(pen: Pen, hunt: Hunt, at: Vector, share: F64) {
 }
 
 // A row of pips for the pull that a morsel takes, lit for as much as the knots supply.
-pub fn draw_pips(pen: Pen, needed: Int, supplied: Int) {
+pub fn draw_pips(pen: Pen, needed: Int, bite: Verdict) {
+  color = if bite.ending.is_spoiled() { alarm } else { mint }
   half_width = 10.0 * F64(needed - 1)
   curve(pen, [xy(-half_width - 1.0, 0.0), xy(half_width + 1.0, 0.0)], 26.0, shadow.faded(0.85))
   for i in 0..needed {
     at = xy(20.0 * F64(i) - half_width, 0.0)
-    if i < supplied { disc(pen, at, 7.5, mint) } else { ring(pen, at, 6.0, 2.2, white) }
+    if i < bite.pull { disc(pen, at, 7.5, color) } else { ring(pen, at, 6.0, 2.2, white) }
   }
 }
 

@@ -7,6 +7,8 @@ import ./rocks
 
 pub type Ending = wins | too_weak | falls_short | flinches
 
+pub fn Ending.is_spoiled(self) -> Bool { self is :falls_short | :flinches }
+
 // The moment is `wait` ticks from now.
 pub data Verdict { ending: Ending, wait: Int, landings: List<Landing>, pull: Int }
 
@@ -22,7 +24,7 @@ pub fn verdict(hunt: Hunt) -> Verdict? {
 
   // They're warned exactly when the jaws will lose it, and of the reach before an urchin.
   claim if result is some(said) {
-    can_reach = is_in_reach(after_waiting(hunt, said.wait).body, hunt.crevice, hunt.eaten)
+    can_reach = can_reach_after(hunt, said.wait)
     (said.ending == :falls_short) == not can_reach
       and (said.ending == :flinches) == (can_reach and not can_hold_after(hunt, said.wait))
   }
@@ -43,12 +45,12 @@ pub fn verdict(hunt: Hunt) -> Verdict? {
   }
 
   // A pull that frees the morsel is the strongest so far, and it ends the grip.
-  var strongest = moment(later, wait)
+  var strongest = moment(later, wait, :too_weak)
   while later.is_holding() {
     invariant identical(later, after_waiting(hunt, wait)) and identical(later.crevice, hunt.crevice)
     invariant grip_start(hunt) <= strongest.wait <= wait <= grip_end(hunt)
     invariant strongest.wait < wait or wait == grip_start(hunt)
-    invariant is_true_to_its_moment(strongest, hunt)
+    invariant is_true_to_its_moment(strongest, hunt) and strongest.ending == :too_weak
     invariant every t in grip_start(hunt)..wait { can_hold_after(hunt, t) }
     invariant every t in grip_start(hunt)..strongest.wait { pull_after(hunt, t) < strongest.pull }
     invariant every t in strongest.wait..wait { pull_after(hunt, t) <= strongest.pull }
@@ -61,24 +63,22 @@ pub fn verdict(hunt: Hunt) -> Verdict? {
         and (strongest.wait == wait or strongest.pull < hunt.crevice.morsels[hunt.eaten].pull)
     }
 
-    if later.pull() > strongest.pull { strongest = moment(later, wait) }
+    if later.pull() > strongest.pull { strongest = moment(later, wait, :too_weak) }
     event = later.tick()
     wait += 1
   }
 
   proof nothing_is_eaten_between_bites(hunt, wait, grip_end(hunt))
-  said = if event is some(:fell_short | :pricked) { moment(later, wait) } else { strongest }
-  is_enough = said.pull >= hunt.crevice.morsels[hunt.eaten].pull
-  Verdict { ..said, ending: if is_enough { :wins } else { :too_weak } }
+  match event {
+    some(:pried) => Verdict { ..strongest, ending: :wins }
+    some(:fell_short) => moment(later, wait, :falls_short)
+    some(:pricked) => moment(later, wait, :flinches)
+    else => strongest
+  }
 }
 
-fn moment(hunt: Hunt, wait: Int) -> Verdict {
-  Verdict {
-    ending: :too_weak,
-    wait,
-    landings: forecast.landings(hunt.body, hunt.crevice),
-    pull: hunt.pull(),
-  }
+fn moment(hunt: Hunt, wait: Int, ending: Ending) -> Verdict {
+  Verdict { ending, wait, landings: forecast.landings(hunt.body, hunt.crevice), pull: hunt.pull() }
 }
 
 // The knots are shown just as they will be.
@@ -121,6 +121,10 @@ spec fn wins(hunt: Hunt) -> Bool { after_waiting(hunt, grip_end(hunt)).eaten > h
 
 spec fn pull_after(hunt: Hunt, ticks: Int) -> Int { after_waiting(hunt, ticks).pull() }
 
+spec fn can_reach_after(hunt: Hunt, ticks: Int) -> Bool {
+  is_in_reach(after_waiting(hunt, ticks).body, hunt.crevice, hunt.eaten)
+}
+
 spec fn can_hold_after(hunt: Hunt, ticks: Int) -> Bool {
   can_hold(after_waiting(hunt, ticks).body, hunt.crevice, hunt.eaten)
 }
@@ -137,6 +141,7 @@ spec fn is_in_the_bite(hunt: Hunt, wait: Int, event: Event?) -> Bool {
     and then.ticks_to_bite > time_left
     and then.grip_left == (if can_hold_after(hunt, wait) { time_left } else { 0 })
     and (event is some(:fell_short | :pricked)) == not can_hold_after(hunt, wait)
+    and (event == :fell_short) == not can_reach_after(hunt, wait)
     and event != :pried
 }
 

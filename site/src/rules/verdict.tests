@@ -39,6 +39,13 @@ test "in Urchin Alley, a flinch during the grip is shown, unless the morsel come
   expect shown(4, [210, 300], 300) == (410, [:on_ledge, :loose])
 }
 
+test "in Thorny Queue, a pile of three is a flinch, but with a fourth knot it's short" {
+  expect shown(7, [180, 220, 260], 450) == (500, [:jammed, :piled, :pricked])
+  expect verdict(hunt_at(7, [180, 220, 260], 450))?.ending == :flinches
+  expect shown(7, [180, 220, 260, 450], 450) == (500, [:jammed, :piled, :pricked, :loose])
+  expect verdict(hunt_at(7, [180, 220, 260, 450], 450))?.ending == :falls_short
+}
+
 // The grip runs from tick 420 to 470, and the knot reaches the ledge 167 ticks after its press.
 test "a knot that reaches its ledge just as the jaws let go is too late" {
   expect shown(0, [302], 302) == (469, [:on_ledge])
