@@ -132,6 +132,24 @@ test "the glimmer is green over each ledge in turn, unless it's been turned off"
   expect not has_green_ring(tab, 1400)
 }
 
+// Long Reach is 1584 units wide, so its ledges at 2000 and 1100 are where places 1854 and 1008 are
+// in the others.
+test "the glimmer is red on a ledge when its knot would leave the jaws short" {
+  set_time_limit(2m)
+  tab = open_crevice("Long Reach")
+  press_after(tab, [1700ms])
+  wait(900ms)
+  expect has_green_ring(tab, 1854)
+  tab.press("space")
+  wait(900ms)
+  seen = (has_green_ring(tab, 1008), 44 <= span(heights(tab, 1008, is_red)) <= 56)
+  expect tab.texts(css("#pull.good")) == ["3 of 2"]
+  tab.press("space")
+  wait(950ms)
+  expect tab.texts(css(".report")) == ["Too many knots! The jaws fell short."]
+  expect seen == (false, true)
+}
+
 // The open reef's first crevice is wider, so its far ledge is where place 2700 is in the others.
 // The glimmer crosses that ledge after 2.75 seconds, and then every 3.85.
 test "the glimmer is green only while there's a knot left to tie" {
