@@ -159,13 +159,13 @@ fn draw_guides(pen: Pen, camera: Camera, scene: Scene, round: Round, pose: Pose,
   }
 
   marks.draw_landings(pen, bite.landings, scene.layout, camera.turn())
-  if options.shows_glimmer and round.glimmer() is some(landing) {
+  if options.shows_glimmer and round.glimmer() is some(glimmer) {
     marks.draw_glimmer(
       pen,
-      landing,
+      glimmer,
       pose.spine,
       round.tick_share * units(hunt.crevice.pace),
-      ink.clearness(scene.ink, landing.at),
+      ink.clearness(scene.ink, glimmer.landing.at),
     )
   }
 }

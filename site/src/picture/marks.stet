@@ -5,6 +5,7 @@ import ../rules/body { neck }
 import ../rules/forecast { Landing }
 import ../rules/hunt { Hunt }
 import ../rules/rocks { Brace }
+import ../rules/round { Glimmer, Light }
 import ../rules/verdict { Verdict }
 import ./layout { Layout, units }
 import ./outcrops { face_of, jaw_of, side_of }
@@ -46,15 +47,21 @@ pub fn draw_rock_lights(pen: Pen, hunt: Hunt, layout: Layout) {
   }
 }
 
+table color_of_light(light: Light) -> Color {
+  :white => white
+  :green => mint
+  :red   => alarm
+}
+
 // `lag` is how far the glimmer has run since the last tick.
-pub fn draw_glimmer(pen: Pen, glimmer: Landing, spine: Spine, lag: F64, strength: F64) {
-  is_resting = glimmer.brace is :jammed | :piled
-  length = spine.drawn_length(units(glimmer.at) - if is_resting { 0.0 } else { lag })
+pub fn draw_glimmer(pen: Pen, glimmer: Glimmer, spine: Spine, lag: F64, strength: F64) {
+  is_resting = glimmer.landing.brace is :jammed | :piled
+  length = spine.drawn_length(units(glimmer.landing.at) - if is_resting { 0.0 } else { lag })
   at = spine.at(length)
-  color = color_of(glimmer.brace).faded(strength * ease(spine.length - length, -30.0, 50.0))
-  glow(pen, at, if glimmer.brace == :loose { 52.0 } else { 84.0 }, color.faded(0.85))
+  color = color_of_light(glimmer.light).faded(strength * ease(spine.length - length, -30.0, 50.0))
+  glow(pen, at, if glimmer.light == :white { 52.0 } else { 84.0 }, color.faded(0.85))
   ring(pen, at, ring_radius, 9.0, shadow.faded(0.25 * color.alpha))
-  ring(pen, at, ring_radius, if glimmer.brace == :loose { 3.0 } else { 7.0 }, color)
+  ring(pen, at, ring_radius, if glimmer.light == :white { 3.0 } else { 7.0 }, color)
   disc(pen, at, 7.0, white.faded(color.alpha))
 }
 

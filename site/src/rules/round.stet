@@ -18,6 +18,10 @@ pub type Cue = tied | refused | braced(place: Int, brace: Brace) | slipped | jaw
 
 pub type Report = too_weak(pull: Int, needed: Int) | too_short | pricked | pulled_off | ate(Prey)
 
+// Green invites a press, red warns against one, and white promises nothing.
+pub type Light = white | green | red
+pub data Glimmer { landing: Landing, light: Light }
+
 pub type Round {
   pub readonly hunt: Hunt,
   pub readonly pilot: Pilot?,
@@ -70,16 +74,20 @@ pub fn Round.is_spent(self) -> Bool {
 }
 
 // The glimmer that the player is shown, for as long as there's a knot left to tie.
-pub fn Round.glimmer(self) -> Landing? {
-  claim result == if has_tied_them_all(self) { none } else { forecast.glimmer(@hunt) }
+pub fn Round.glimmer(self) -> Glimmer? {
+  claim result?.landing == if has_tied_them_all(self) { none } else { forecast.glimmer(@hunt) }
+  claim if result is some(shown) { (shown.light == :white) == (shown.landing.brace == :loose) }
 
-  if @knots_left() == 0 { none } else { forecast.glimmer(@hunt) }
+  if @knots_left() == 0 { return none }
+  landing = try forecast.glimmer(@hunt)
+  if landing.brace == :loose { return Glimmer { landing, light: :white } }
+  Glimmer { landing, light: if landing.brace == :pricked { :red } else { :green } }
 }
 
 // A player who presses while the glimmer shows a brace gets a knot, and if they tie no more, the
 // next bite finds that knot braced just where the glimmer was.
-pub proof fn glimmer_keeps_its_promise(round: Round, shown: Landing) {
-  require round.pilot is none and round.glimmer() == shown and shown.brace != :loose
+pub proof fn glimmer_keeps_its_promise(round: Round, shown: Glimmer) {
+  require round.pilot is none and round.glimmer() == shown and shown.light != :white
 
   spec pressed = after_a_press(round).hunt
   spec bite = after_waiting(pressed, pressed.ticks_to_bite)
@@ -87,8 +95,12 @@ pub proof fn glimmer_keeps_its_promise(round: Round, shown: Landing) {
   claim bite.eaten == round.hunt.eaten and bite.ticks_to_bite == bite.crevice.lull
   claim last >= 0 and bite.body.knots[last].number == round.hunt.body.tied_count
   claim last >= 0
-    and bite.body.knots[last].at == shown.at
-    and rocks.brace_of(bite.body.knots, last, bite.crevice.rocks) == shown.brace
+    and bite.body.knots[last].at == shown.landing.at
+    and rocks.brace_of(bite.body.knots, last, bite.crevice.rocks) == shown.landing.brace
+
+  // On green, that knot pulls and the jaws take hold. On red, they don't take hold.
+  claim if shown.light == :green { shown.landing.brace.pull > 0 }
+  claim bite.is_holding() == (shown.light == :green)
 
   forecast.glimmer_is_true(round.hunt)
   forecast.forecast_comes_true(pressed)
