@@ -4,8 +4,8 @@ A one-button game on a 2D canvas. A moray snaps at morsels that are wedged in a 
 knots up its body so that they brace against the rocks just as its jaws get a grip.
 
 **Press Space, click or tap** to start a knot at the tail. A glimmer slides down the eel, and shows
-where a knot that's tied now will be at the next bite, so press while it's green. The dots over a
-morsel are the pull that it takes.
+where a knot that's tied now will be at the next bite, so press while it's green. Red means that the
+jaws wouldn't take hold. The dots over a morsel are the pull that it takes.
 
 There are twelve crevices, each with three pearls to win for thrift with knots. After them comes the
 open reef, which makes new crevices until you run out of knots. The toolbar can start over (R), play
@@ -50,6 +50,9 @@ The spec doesn't settle these.
   fall short or flinch, the gauge and any lit dots are red, and the gauge adds "short" or "ouch". If
   both are so, it says "short".
 - The reach gauge and its red arc show the moment that the jaws close, or the present during a grip.
+- The glimmer is where a knot that's tied now will be as the jaws close, and is white in open water.
+  Elsewhere it's green if the jaws would take hold with that knot tied, and red if they'd fall short
+  or flinch as they close, whichever knot is to blame.
 - The glimmer is white during a grip, and while the body has no room for a knot. It goes out when
   there are no knots left.
 - Par earns three pearls, twice par earns two, and any other clearance earns one.
@@ -98,8 +101,9 @@ The jaws
 - If it shows room for a knot during a grip, the jaws still reach with that knot. Between grips,
   that's only tested.
 - Between grips, while a knot can be tied, the glimmer is the forecast for one that's tied now.
-- Whenever the glimmer shows a player a brace, a press ties a knot. If they tie no more, the next
-  bite finds that knot braced just there.
+- Whenever a player's glimmer is green or red, a press ties a knot. If they tie no more, the next
+  bite finds that knot just there. On green, the knot is braced and the jaws take hold. On red, they
+  don't take hold.
 
 The knots and the score
 

@@ -65,7 +65,8 @@ pub view Help() {
     <ol>
       <li>
         <b>"Follow the glimmer. "</b>
-        "It shows where a knot that you tie now will be at the next bite. Press while it’s green."
+        "It shows where a knot that you tie now will be at the next bite. Press while it’s green. "
+        "Red means that the jaws wouldn’t take hold with that knot: they’d fall short, or flinch at an urchin."
       </li>
       <li>
         <b>"Pull enough. "</b>

@@ -71,3 +71,9 @@ test "a demonstration is of the crevice that the player is in" {
   tab.press("s")
   expect tab.is_visible("Let me try") and text_of(tab, "h1") == "Two Ledges"
 }
+
+test "the help says what a red glimmer means" {
+  tab = open_page()
+  tab.press("?")
+  expect tab.has_text(css("dialog li"), "Red means that the jaws wouldn’t take hold with that knot")
+}

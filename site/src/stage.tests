@@ -145,6 +145,7 @@ test "the glimmer is red on a ledge when its knot would leave the jaws short" {
   seen = (has_green_ring(tab, 1008), 44 <= span(heights(tab, 1008, is_red)) <= 56)
   expect tab.texts(css("#pull.good")) == ["3 of 2"]
   tab.press("space")
+  expect tab.texts(css("#pull.bad")) == ["4 of 2 short"]
   wait(950ms)
   expect tab.texts(css(".report")) == ["Too many knots! The jaws fell short."]
   expect seen == (false, true)

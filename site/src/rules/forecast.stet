@@ -50,6 +50,13 @@ pub fn glimmer(hunt: Hunt) -> Landing? {
   landing_of_a_new_knot(Body(), hunt).map(landing => Landing { at: landing.at, brace: :loose })
 }
 
+// Whether the next bite would take hold, with a knot that's tied now and no more.
+pub fn takes_hold_with_a_new_knot(take hunt: Hunt) -> Bool {
+  _ = hunt.tie()
+  closing = forecast(hunt)
+  closing.can_reach() and not closing.is_pricked
+}
+
 fn landing_of_a_new_knot(take body: Body, hunt: Hunt) -> Landing? {
   _ = body.tie()
   knots = at_the_bite(body, hunt).knots

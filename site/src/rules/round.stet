@@ -81,7 +81,7 @@ pub fn Round.glimmer(self) -> Glimmer? {
   if @knots_left() == 0 { return none }
   landing = try forecast.glimmer(@hunt)
   if landing.brace == :loose { return Glimmer { landing, light: :white } }
-  Glimmer { landing, light: if landing.brace == :pricked { :red } else { :green } }
+  Glimmer { landing, light: if forecast.takes_hold_with_a_new_knot(@hunt) { :green } else { :red } }
 }
 
 // A player who presses while the glimmer shows a brace gets a knot, and if they tie no more, the

@@ -204,3 +204,33 @@ test "the last knot can still win, and the eel is spent only once it has slipped
     expect round.is_spent() == is_spent
   }
 }
+
+// The glimmer in one of the reef's crevices at tick `now`, after a press at each of the given
+// ticks.
+fn glimmer_at(index: LevelIndex, presses: [Int], now: Int) -> (Int, Brace, Light) {
+  var round = Round(levels[index].crevice)
+  for tick in 0..now {
+    if presses.has(tick) { _ = round.press() }
+    _ = round.advance(0.01)
+  }
+
+  shown = round.glimmer() else panic("the knot would still be on the body")
+  (shown.landing.at, shown.landing.brace, shown.light)
+}
+
+test "a knot too many turns the glimmer red on a ledge, and leaves it white in open water" {
+  expect glimmer_at(3, [170], 260) == (2000, :on_ledge, :green)
+  expect glimmer_at(3, [170, 260], 310) == (1500, :loose, :white)
+  expect glimmer_at(3, [170, 260], 350) == (1100, :on_ledge, :red)
+}
+
+test "an urchin turns the glimmer red, whether it's this knot or an earlier one that meets it" {
+  expect glimmer_at(4, [], 274) == (1696, :pricked, :red)
+  expect glimmer_at(4, [], 330) == (1080, :on_ledge, :green)
+  expect glimmer_at(4, [274], 330) == (1080, :on_ledge, :red)
+}
+
+// The earlier knot reaches Thorny Queue's urchin 0.28 seconds into the grip.
+test "the glimmer stays green if the jaws will take hold, and only flinch later" {
+  expect glimmer_at(7, [390], 430) == (1040, :on_ledge, :green)
+}

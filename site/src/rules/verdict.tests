@@ -33,6 +33,12 @@ test "in Two Ledges, two knots are shown together only if they brace together" {
   expect play_out(hunt_at(1, [150, 345], 433)) == (:let_go, 32)
 }
 
+test "in Long Reach, two knots win the crab, and a third leaves the jaws short" {
+  expect play_out(hunt_at(3, [170, 260], 350)) == (:pried, 91)
+  expect play_out(hunt_at(3, [170, 260, 350], 350)) == (:fell_short, 90)
+  expect shown(3, [170, 260, 350], 350) == (440, [:on_coral, :on_ledge, :on_ledge])
+}
+
 test "in Urchin Alley, a flinch during the grip is shown, unless the morsel comes loose first" {
   expect shown(4, [300], 300) == (423, [:pricked])
   expect hunt_at(4, [300], 410).is_holding()
