@@ -55,6 +55,16 @@ pub fn clear_first_bite(tab: BrowserTab, spare_knots: Int = 0) {
   wait(2200ms)
 }
 
+// Starts a run on the open reef, and eats its first morsel with one of its eight knots.
+pub fn open_run_with_a_meal() -> BrowserTab {
+  tab = open_page()
+  tab.press("m")
+  tab.click(css(".open-reef"))
+  press_after(tab, [2800ms])
+  wait(3s)
+  tab
+}
+
 // Ties all but one of a new run's knots, from the moment that it begins. They leave the jaws short
 // at the first bite, and are off the rocks by the second. It takes 4.8 seconds.
 pub fn spend_seven_knots(tab: BrowserTab) {

@@ -1,5 +1,5 @@
-import test_tabs { css, wait }
-import ./player { open_page, open_two_ledges, press_after, text_of }
+import test_tabs { BrowserTab, css, wait }
+import ./player { open_page, open_run_with_a_meal, open_two_ledges, press_after, text_of }
 
 with test_tabs
 
@@ -76,4 +76,29 @@ test "the help says what a red glimmer means" {
   tab = open_page()
   tab.press("?")
   expect tab.has_text(css("dialog li"), "Red means that the jaws wouldn’t take hold with that knot")
+}
+
+fn standing(tab: BrowserTab) -> (Text, Text) { (text_of(tab, "header p"), text_of(tab, "#knots")) }
+fn is_asking(tab: BrowserTab) -> Bool { text_of(tab, "dialog h2") == "End this run?" }
+
+test "R asks before it ends a run that has eaten, and Space keeps that run" {
+  set_time_limit(2m)
+  tab = open_run_with_a_meal()
+  tab.press("space")
+  tab.press("r")
+  expect standing(tab) == ("The Open Reef · 1 eaten", "6 (5 spare)")
+  expect is_asking(tab) and tab.is_focused("Keep hunting")
+  expect text_of(tab, "dialog p") == "You’ve eaten 1 morsel on this run."
+
+  // In five seconds, the new knot would have rolled right off the eel.
+  tab.press("r")
+  wait(5s)
+  expect is_asking(tab) and tab.count(css(".segments .knotted:nth-child(-n + 8)")) == 8
+  tab.press("space")
+  expect tab.count(css("dialog")) == 0
+  wait(1s)
+  expect standing(tab) == ("The Open Reef · 1 eaten", "6 (5 spare)")
+  expect tab.count(css(".segments .knotted:nth-child(-n + 8)")) == 0
+  tab.press("space")
+  expect text_of(tab, "#knots") == "5 (5 spare)"
 }
