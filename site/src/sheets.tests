@@ -102,3 +102,35 @@ test "R asks before it ends a run that has eaten, and Space keeps that run" {
   tab.press("space")
   expect text_of(tab, "#knots") == "5 (5 spare)"
 }
+
+// This finds the keys, the buttons and the map's choices on the page, so it covers any that are
+// added.
+test "no key, button or choice on the map loses a run that has eaten, if the player backs out" {
+  set_time_limit(2m)
+  tab = open_run_with_a_meal()
+  before = standing(tab)
+  keys = commands.all.map(command => Text(command.keys)).filter(key => key != "space")
+  for first in keys {
+    for second in keys {
+      tab.press(first)
+      tab.press(second)
+      tab.press("escape")
+      expect standing(tab) == before
+    }
+  }
+
+  for button in 1..=tab.count(css("nav button")) {
+    tab.click(css("nav button:nth-of-type({button})"))
+    tab.press("escape")
+    expect standing(tab) == before and tab.count(css("dialog")) == 0
+  }
+
+  tab.press("m")
+  for choice in tab.texts(css("dialog button > span:first-child")) {
+    tab.click(css("dialog button", showing: choice))
+    expect is_asking(tab) and tab.is_focused("Keep hunting")
+    tab.press("escape")
+    expect standing(tab) == before and tab.count(css("dialog")) == 0
+    tab.press("m")
+  }
+}
