@@ -23,8 +23,7 @@ It's written in Stet, whose pages are experimental. It has only been tried in Ch
 
 The spec doesn't settle these.
 
-- Should a run on the open reef be harder to lose? R, the map or a reload ends it without asking,
-  and only the best is kept. "Out of knots" takes Space at once, so a late press skips its score.
+- Should "Out of knots" wait? It takes Space at once, so a late press skips its score.
 - Should the eel rest once a run is over? It goes on biting, and is heard, behind "Out of knots".
 
 ## The rules
@@ -58,6 +57,11 @@ The spec doesn't settle these.
 - Par earns three pearls, twice par earns two, and any other clearance earns one.
 - On the open reef, each crevice gives its par in knots on top of 5 spares. A crevice with no knot
   wasted wins a spare back, up to 5. The run ends when the last knot slips off with a morsel left.
+- Once a run has eaten a morsel, and until it's over, Start over and any choice on the map first ask
+  "End this run?", with its count of morsels. The game waits, and the shortcuts do nothing. "Keep
+  hunting", which has the focus, or Escape goes back to the run just as it was. "End the run" does
+  what was chosen, but ignores the second half of a double click. Nothing asks at other times.
+- A run isn't saved, so a reload ends it without asking. Only the best count is kept.
 - The open reef begins with ledges. It may have coral from its second crevice, a gap from its third,
   an urchin from its fourth and ink from its seventh.
 
@@ -113,6 +117,8 @@ The knots and the score
 - Only the open reef limits the knots. A crevice there allows its par plus the spares and no more,
   and the spares change as the rules say. That its par is fair is only tested.
 - A run is over exactly when its last knot has slipped off with a morsel left, and it stays over.
+- A run counts as having something to lose exactly when it has eaten and isn't over. That the page
+  then asks before it ends the run is only tested.
 - The twelve crevices come in order, and lead to the open reef with 5 spares.
 - A number of knots earns the pearls that the rules say. Recording them never lowers a crevice's
   pearls or changes another's, and recording a run never lowers the best.

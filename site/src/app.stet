@@ -6,7 +6,7 @@ import ./commands
 import ./game
 import ./gauges { Gauges, Report }
 import ./header { Header }
-import ./sheets { Help, ReefMap }
+import ./sheets { Help, Question, ReefMap }
 import ./sound { BrowserSpeaker, Speaker }
 import ./stage { Stage }
 
@@ -16,6 +16,7 @@ var listener = shortcuts.Listener()
 
 fn press_key(event: KeyEvent) {
   sound.wake()
+  if game.is_asking { return }
 
   // A held Space would otherwise tie knot after knot, and then dismiss the result.
   if event.repeat {
@@ -45,6 +46,7 @@ view Page() {
     <Header/>
     if game.sheet == :map { <ReefMap/> }
     if game.sheet == :help { <Help/> }
+    if game.is_asking { <Question/> }
     <tooltips.Tooltips/>
   </main>
 }

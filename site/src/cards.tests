@@ -195,6 +195,8 @@ test "a longer run raises the best, and starting over goes back to the first cre
   wait(3500ms)
   expect text_of(tab, "h1") == "Crevice 2" and text_of(tab, "#knots") == "7 (4 spare)"
   tab.press("r")
+  expect text_of(tab, "dialog p") == "You’ve eaten 2 morsels on this run."
+  tab.click("End the run")
   expect text_of(tab, "h1") == "Crevice 1" and text_of(tab, "#knots") == "8 (5 spare)"
   expect tab.stored(:local, "progress") == `{"pearls":[2],"most_meals":2}`
 }

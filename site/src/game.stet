@@ -17,7 +17,8 @@ const result_delay_seconds = 0.95
 pub data Settings { shows_glimmer: Bool = true, has_sound: Bool = true }
 Settings is Json
 
-pub type Sheet = map | help
+// The question asks whether to end a run, for the outing that the player has chosen instead.
+pub type Sheet = map | help | question(instead: Outing)
 
 pub live progress = storage.slot("progress", Progress {})
 pub live settings = storage.slot("settings", Settings {})
@@ -37,7 +38,19 @@ live has_finished = @round.hunt.is_over()
 
 pub live shows_result = @round.is_spent() or (@has_finished and @outing is :crevice(_))
 
-pub fn begin(outing: Outing) {
+pub live morsels_at_stake = @outing.morsels_at_stake(@round)
+pub live is_asking = @sheet is some(:question(_))
+
+// Goes where the player asks, but asks them first if that would end a run.
+pub fn choose(outing: Outing) {
+  if @morsels_at_stake > 0 { @sheet = :question(outing) } else { begin(outing) }
+}
+
+pub fn end_run() {
+  if @sheet is some(:question(instead)) { begin(instead) }
+}
+
+fn begin(outing: Outing) {
   @sheet = none
   @outing = outing
   @round = outing.new_round()
@@ -60,7 +73,7 @@ pub fn start_playing() {
   }
 }
 
-pub fn start_run() { begin(:open_reef(Run { seed: new_seed() })) }
+pub fn start_run() { choose(:open_reef(Run { seed: new_seed() })) }
 
 fn new_seed() -> u32 { u32(Random.below(1_000_000_000)) }
 

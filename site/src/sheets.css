@@ -34,3 +34,7 @@ b { color: var(--mint) }
 
 :is(.crevice, .open-reef):hover { filter: brightness(1.25) }
 [aria-current=true] { box-shadow: inset 0 0 0 2px var(--gold) }
+
+.question { width: min(24rem, 100% - 2rem); text-align: center }
+.answers { display: flex; flex-wrap: wrap; justify-content: center; gap: 0.7rem; margin-top: 1.2rem }
+.answers button { height: 2.8rem; font-size: 1rem }

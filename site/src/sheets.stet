@@ -1,4 +1,5 @@
-// The two dialogs: a map of the reef, and how to play. The game waits while either is open.
+// The dialogs: a map of the reef, how to play, and whether to end a run. The game waits while one
+// is open.
 import icons { Icon }
 import widgets/dialog
 import widgets/shortcuts
@@ -32,7 +33,7 @@ pub view ReefMap() {
           <button
             class="plain crevice"
             aria-current={game.outing == :crevice(index)}
-            on.click={game.begin(:crevice(index))}
+            on.click={game.choose(:crevice(index))}
           >
             <span>"{index + 1}. {levels[index].name}"</span>
             <PearlRow count={@progress.pearls_at(index)}/>
@@ -90,4 +91,25 @@ pub view Help() {
     </label>
     <shortcuts.Sheet class="wide-only" commands={commands.all}/>
   </Sheet>
+}
+
+pub view Question() {
+  <dialog.AlertDialog
+    class="sheet question"
+    aria-label="End this run?"
+    aria-describedby="at-stake"
+    on.close={game.close_sheet()}
+  >
+    <h2>"End this run?"</h2>
+    <p id="at-stake">
+      "You’ve eaten {game.morsels_at_stake.with_noun("morsel", "morsels")} on this run."
+    </p>
+    <div class="answers">
+      // This can appear under the pointer, halfway through a double click on the map.
+      <button on.click={if event.click_count < 2 { game.end_run() }}>
+        "End the run"
+      </button>
+      <button class="primary" autofocus on.click={game.close_sheet()}>"Keep hunting"</button>
+    </div>
+  </dialog.AlertDialog>
 }

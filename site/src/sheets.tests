@@ -134,3 +134,57 @@ test "no key, button or choice on the map loses a run that has eaten, if the pla
     tab.press("m")
   }
 }
+
+test "a choice on the map is taken once the run has been ended, and nothing asks in a crevice" {
+  set_time_limit(2m)
+  tab = open_run_with_a_meal()
+  tab.press("m")
+  tab.click(css(".crevice", showing: "Two Ledges"))
+  tab.click("End the run")
+  expect text_of(tab, "h1") == "Two Ledges" and tab.count(css("dialog")) == 0
+  expect tab.stored(:local, "progress") == `{"pearls":[],"most_meals":1}`
+
+  press_after(tab, [2800ms, 1300ms])
+  wait(1400ms)
+  expect text_of(tab, ".report") == "Crunch! The crab came loose."
+  tab.press("r")
+  expect text_of(tab, "#knots") == "0 par 5" and tab.count(css("dialog")) == 0
+}
+
+test "a run that has eaten nothing starts over at once" {
+  tab = open_page()
+  tab.press("m")
+  tab.click(css(".open-reef"))
+  press_after(tab, [1100ms])
+  expect text_of(tab, "#knots") == "7 (5 spare)"
+  tab.press("r")
+  expect text_of(tab, "#knots") == "8 (5 spare)" and tab.count(css("dialog")) == 0
+}
+
+test "only an answer closes the question, and a click on Keep hunting ties no knot" {
+  set_time_limit(2m)
+  tab = open_run_with_a_meal()
+  tab.click("Start over")
+  tab.point_at(css("dialog"), -100.0, 20.0)
+  tab.pointer_down()
+  tab.pointer_up()
+  for key in ["r", "s", "m", "v", "?"] { tab.press(key) }
+  expect is_asking(tab) and tab.is_focused("Keep hunting")
+  tab.click("Keep hunting")
+  wait(500ms)
+  expect standing(tab) == ("The Open Reef · 1 eaten", "7 (5 spare)")
+  expect tab.count(css("dialog")) == 0 and tab.attribute("Sound", "aria-pressed") == "true"
+}
+
+test "the second half of a double click doesn't end the run" {
+  set_time_limit(2m)
+  tab = open_run_with_a_meal()
+  tab.press("r")
+  button = tab.bounding_box("End the run")
+  tab.press("escape")
+  tab.press("m")
+  map = tab.bounding_box(css("dialog"))
+  tab.point_at(css("dialog"), button.x + 20.0 - map.x, button.y + 8.0 - map.y)
+  tab.double_click(css("dialog"))
+  expect is_asking(tab) and text_of(tab, "header p") == "The Open Reef · 1 eaten"
+}

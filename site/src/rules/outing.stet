@@ -46,6 +46,17 @@ pub fn Outing.new_round(self) -> Round {
   Round(level.crevice, is_piloted: @is_piloted(), allowance: allowance)
 }
 
+// The morsels of the run that would end if the player left this round now, or 0 if none would.
+pub fn Outing.morsels_at_stake(self, round: Round) -> Int {
+  // Only a run that has eaten, and isn't over, has anything to lose.
+  claim (result > 0)
+    == (self is :open_reef(run)
+      and (run.depth > 0 or round.hunt.eaten > 0)
+      and not round.is_spent())
+
+  if self is :open_reef(run) and not round.is_spent() { run.meals(round.hunt.eaten) } else { 0 }
+}
+
 // Where the eel slips on to, once it has eaten everything here with this many knots. The last
 // crevice leads out to the open reef, which then grows from `seed`.
 pub fn Outing.next(self, knots: Int, seed: u32) -> Outing {
