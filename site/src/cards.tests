@@ -1,6 +1,7 @@
 import test_tabs { BrowserTab, css, wait }
 import ./player {
-  clear_first_bite, open_page, open_two_ledges, press_after, spend_seven_knots, text_of,
+  clear_first_bite, open_page, open_two_ledges, press_after, run_out_of_knots, spend_seven_knots,
+  text_of,
 }
 
 with test_tabs
@@ -199,4 +200,14 @@ test "a longer run raises the best, and starting over goes back to the first cre
   tab.click("End the run")
   expect text_of(tab, "h1") == "Crevice 1" and text_of(tab, "#knots") == "8 (5 spare)"
   expect tab.stored(:local, "progress") == `{"pearls":[2],"most_meals":2}`
+}
+
+test "a late Space doesn't skip the score of a run, and isn't kept for later" {
+  set_time_limit(2m)
+  tab = run_out_of_knots()
+  press_after(tab, [500ms])
+  wait(10s)
+  expect tab.is_visible("Out of knots")
+  tab.press("space")
+  expect text_of(tab, "#knots") == "8 (5 spare)" and tab.count(css("dialog")) == 0
 }

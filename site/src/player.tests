@@ -1,5 +1,5 @@
 // Helpers for the page tests, which play as a person would.
-import test_tabs { BrowserTab, css, open_blank_tab, wait }
+import test_tabs { BrowserTab, css, becomes_true, open_blank_tab, wait }
 
 // Opens the page in a small window with few frames, which keeps the tests quick.
 pub fn open_page(progress: Str? = none) -> BrowserTab {
@@ -69,6 +69,17 @@ pub fn open_run_with_a_meal() -> BrowserTab {
 // at the first bite, and are off the rocks by the second. It takes 4.8 seconds.
 pub fn spend_seven_knots(tab: BrowserTab) {
   press_after(tab, [1100ms, 500ms, 500ms, 500ms, 500ms, 500ms, 1200ms])
+}
+
+// Starts a run and wastes its knots, the last of them after `pause`. Returns as "Out of knots" shows.
+pub fn run_out_of_knots(pause: Duration = 500ms) -> BrowserTab {
+  tab = open_page()
+  tab.press("m")
+  tab.click(css(".open-reef"))
+  spend_seven_knots(tab)
+  press_after(tab, [pause])
+  expect becomes_true(6s, () => tab.is_visible("Out of knots"))
+  tab
 }
 
 pub fn text_of(tab: BrowserTab, selector: Str) -> Text { tab.texts(css(selector)).join("|") }
