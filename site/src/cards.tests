@@ -211,3 +211,27 @@ test "a late Space doesn't skip the score of a run, and isn't kept for later" {
   tab.press("space")
   expect text_of(tab, "#knots") == "8 (5 spare)" and tab.count(css("dialog")) == 0
 }
+
+// The key is pressed all through the card's first second on each of its buttons. Then it's held
+// down from inside that second until well after it.
+test "no Space or Enter that begins in the first second of Out of knots ever acts" {
+  set_time_limit(2m)
+  key = each("space", "enter")
+  tab = run_out_of_knots()
+  for _ in 0..9 {
+    for button in ["See the map", "Hunt again"] {
+      tab.press_in(button, key)
+      expect tab.is_visible("Out of knots") and tab.count(css("dialog")) == 0
+    }
+
+    wait(100ms)
+  }
+
+  tab.key_down(key)
+  wait(200ms)
+  tab.key_repeat(key)
+  tab.key_up(key)
+  expect tab.is_visible("Out of knots")
+  tab.press(key)
+  expect text_of(tab, "#knots") == "8 (5 spare)"
+}
