@@ -60,7 +60,7 @@ The spec doesn't settle these.
 - Once a run has eaten a morsel, and until it's over, Start over and any choice on the map first ask
   "End this run?", with its count of morsels. The game waits, and the shortcuts do nothing. "Keep
   hunting", which has the focus, or Escape goes back to the run just as it was. "End the run" does
-  what was chosen, but ignores the second half of a double click. Nothing asks at other times.
+  what was chosen. Nothing asks at other times.
 - A run isn't saved, so a reload ends it without asking. Only the best count is kept.
 - The open reef begins with ledges. It may have coral from its second crevice, a gap from its third,
   an urchin from its fourth and ink from its seventh.

@@ -105,10 +105,7 @@ pub view Question() {
       "You’ve eaten {game.morsels_at_stake.with_noun("morsel", "morsels")} on this run."
     </p>
     <div class="answers">
-      // This can appear under the pointer, halfway through a double click on the map.
-      <button on.click={if event.click_count < 2 { game.end_run() }}>
-        "End the run"
-      </button>
+      <button on.click={game.end_run()}>"End the run"</button>
       <button class="primary" autofocus on.click={game.close_sheet()}>"Keep hunting"</button>
     </div>
   </dialog.AlertDialog>

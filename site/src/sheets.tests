@@ -176,7 +176,8 @@ test "only an answer closes the question, and a click on Keep hunting ties no kn
   expect tab.count(css("dialog")) == 0 and tab.attribute("Sound", "aria-pressed") == "true"
 }
 
-test "the second half of a double click doesn't end the run" {
+// "End the run" appears under the pointer, where a crevice was.
+test "a double click on the map doesn't end the run" {
   set_time_limit(2m)
   tab = open_run_with_a_meal()
   tab.press("r")
