@@ -23,7 +23,6 @@ It's written in Stet, whose pages are experimental. It has only been tried in Ch
 
 The spec doesn't settle these.
 
-- Should "Out of knots" wait? It takes Space at once, so a late press skips its score.
 - Should the eel rest once a run is over? It goes on biting, and is heard, behind "Out of knots".
 
 ## The rules
@@ -61,6 +60,8 @@ The spec doesn't settle these.
   "End this run?", with its count of morsels. The game waits, and the shortcuts do nothing. "Keep
   hunting", which has the focus, or Escape goes back to the run just as it was. "End the run" does
   what was chosen. Nothing asks at other times.
+- For the first second of "Out of knots", Space and Enter do nothing, and aren't kept for later, even
+  if they're held down. A click on its buttons works at once, and so do the other shortcuts.
 - A run isn't saved, so a reload ends it without asking. Only the best count is kept.
 - The open reef begins with ledges. It may have coral from its second crevice, a gap from its third,
   an urchin from its fourth and ink from its seventh.

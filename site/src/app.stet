@@ -18,6 +18,13 @@ fn press_key(event: KeyEvent) {
   sound.wake()
   if game.is_asking { return }
 
+  // A press that was meant for the eel doesn't skip a run's score, however long it's held.
+  if event.key is " " | "Enter"
+      and (game.is_score_new or (event.repeat and game.round.is_spent())) {
+    event.prevent_default()
+    return
+  }
+
   // A held Space would otherwise tie knot after knot, and then dismiss the result.
   if event.repeat {
     if event.key == " " { event.prevent_default() }

@@ -1,7 +1,7 @@
-import test_tabs { BrowserTab, css, wait }
+import test_tabs { BrowserTab, becomes_true, css, wait }
 import ./player {
-  clear_first_bite, open_page, open_two_ledges, press_after, run_out_of_knots, spend_seven_knots,
-  text_of,
+  clear_first_bite, open_page, open_run_with_a_meal, open_two_ledges, press_after, run_out_of_knots,
+  spend_seven_knots, text_of,
 }
 
 with test_tabs
@@ -162,7 +162,7 @@ test "a run on the open reef ends when the knots are gone, and its best is kept"
   press_after(tab, [500ms, 500ms, 500ms, 500ms, 500ms, 500ms, 3s])
   expect text_of(tab, "#knots") == "0 (0 spare)" and tab.is_disabled("Tie a knot")
   expect tab.count(css(".result")) == 0
-  wait(5s)
+  wait(6s)
   expect text_of(tab, ".result p") == "You ate 1 morsel on the open reef. Your best is 1."
 
   tab.press("space")
@@ -234,4 +234,32 @@ test "no Space or Enter that begins in the first second of Out of knots ever act
   expect tab.is_visible("Out of knots")
   tab.press(key)
   expect text_of(tab, "#knots") == "8 (5 spare)"
+}
+
+test "a click on Out of knots works at once, and the next run's card waits its own second" {
+  set_time_limit(2m)
+  tab = run_out_of_knots()
+  tab.click("See the map")
+  tab.press("enter")
+  expect tab.count(css("dialog")) == 0
+  wait(2s)
+  tab.click("Hunt again")
+  spend_seven_knots(tab)
+  press_after(tab, [500ms])
+  expect becomes_true(6s, () => tab.is_visible("Out of knots"))
+  tab.press("space")
+  tab.click("Hunt again")
+  expect text_of(tab, "#knots") == "8 (5 spare)"
+}
+
+test "once a run that has eaten is over, neither R nor the map asks about it" {
+  set_time_limit(2m)
+  uses_map = each(false, true)
+  tab = open_run_with_a_meal()
+  press_after(tab, [500ms, 500ms, 500ms, 500ms, 500ms, 500ms, 3s])
+  wait(6s)
+  expect text_of(tab, ".result p") == "You ate 1 morsel on the open reef. Your best is 1."
+  tab.press(if uses_map { "m" } else { "r" })
+  if uses_map { tab.click(css(".open-reef")) }
+  expect text_of(tab, "#knots") == "8 (5 spare)" and tab.count(css("dialog")) == 0
 }

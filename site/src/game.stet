@@ -14,6 +14,9 @@ const slow_motion_seconds = 0.3
 // The result waits this long after the last meal, so that a late press doesn't dismiss it.
 const result_delay_seconds = 0.95
 
+// The end of a run shows at once, so there it's Space and Enter that wait.
+const score_reading_time = 1s
+
 pub data Settings { shows_glimmer: Bool = true, has_sound: Bool = true }
 Settings is Json
 
@@ -38,6 +41,16 @@ live has_finished = @round.hunt.is_over()
 
 pub live shows_result = @round.is_spent() or (@has_finished and @outing is :crevice(_))
 
+var has_shown_score = false
+pub live is_score_new = @round.is_spent() and not @has_shown_score
+
+task show_score {
+  run while @round.is_spent()
+
+  await sleep(score_reading_time)
+  @has_shown_score = true
+}
+
 pub live morsels_at_stake = @outing.morsels_at_stake(@round)
 pub live is_asking = @sheet is some(:question(_))
 
@@ -56,6 +69,7 @@ fn begin(outing: Outing) {
   @round = outing.new_round()
   @scene = Scene(@level, outing.seed())
   @slow_motion_left = 0.0
+  @has_shown_score = false
 }
 
 pub fn open(sheet: Sheet) { @sheet = sheet }

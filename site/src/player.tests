@@ -71,7 +71,8 @@ pub fn spend_seven_knots(tab: BrowserTab) {
   press_after(tab, [1100ms, 500ms, 500ms, 500ms, 500ms, 500ms, 1200ms])
 }
 
-// Starts a run and wastes its knots, the last of them after `pause`. Returns as "Out of knots" shows.
+// Starts a run and wastes its knots, the last of them after `pause`. Returns as "Out of knots"
+// shows.
 pub fn run_out_of_knots(pause: Duration = 500ms) -> BrowserTab {
   tab = open_page()
   tab.press("m")
