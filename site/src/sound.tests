@@ -1,5 +1,5 @@
 import test_tabs { css, wait }
-import ./player { open_page, open_two_ledges, press_after, text_of }
+import ./player { open_page, open_two_ledges, press_after, run_out_of_knots, text_of }
 
 data SilentSpeaker {}
 
@@ -30,4 +30,13 @@ test "the eel behind the title is silent" {
   wait(5s)
   expect tab.name_of(css("canvas")) == "The eel in its crevice, with 1 knot in its body"
   expect heard() == []
+}
+
+test "the eel isn't heard biting behind Out of knots" {
+  set_time_limit(2m)
+  tab = run_out_of_knots()
+  before = heard()
+  wait(10s)
+  expect tab.is_visible("Out of knots") and before.has(:jaws(:gripped))
+  expect heard()[before.size..] == []
 }
