@@ -46,6 +46,10 @@ pub type Round {
   claim every method {
     if old @is_spent() { @is_spent() and @hunt.eaten == old @hunt.eaten }
   }
+  // Once a run is over the eel rests. Its jaws are open, and no bite ever draws nearer.
+  claim if @is_spent() {
+    not @hunt.is_holding() and @hunt.ticks_to_bite > @hunt.crevice.lull
+  }
 
 pub fn Round.new(crevice: Crevice, is_piloted: Bool = false, allowance: Size? = none) -> Round {
   claim result.allowance == allowance and (result.pilot is not none) == is_piloted
@@ -132,6 +136,9 @@ pub fn Round.press(edit self) -> List<Cue> {
 pub fn Round.advance(edit self, seconds: F64) -> List<Cue> {
   // The player never pays for a knot that they didn't ask for.
   claim if @pilot is none { knots_asked_for(self) <= knots_asked_for(old self) }
+
+  // There's nothing to see or hear of the jaws once a run is over.
+  claim if old @is_spent() { not result.any(cue => cue is :jaws(_)) }
 
   var cues = List<Cue>()
   @tick_share += seconds * F64(ticks_per_second)
