@@ -19,12 +19,6 @@ Pearls, the best run and the settings are kept in the browser.
 
 It's written in Stet, whose pages are experimental. It has only been tried in Chromium.
 
-## Open questions
-
-The spec doesn't settle these.
-
-- Should the eel rest once a run is over? It goes on biting, and is heard, behind "Out of knots".
-
 ## The rules
 
 - The body has 64 segments. A knot takes up 8 of them until it slips off over the head, and costs 4
@@ -62,6 +56,8 @@ The spec doesn't settle these.
   what was chosen. Nothing asks at other times.
 - For the first second of "Out of knots", Space and Enter do nothing, and aren't kept for later, even
   if they're held down. A click on its buttons works at once, and so do the other shortcuts.
+- Behind that card the eel rests. It lets go and sways, but makes no bites and no sound of them, and
+  no ring counts to a bite.
 - A run isn't saved, so a reload ends it without asking. Only the best count is kept.
 - The open reef begins with ledges. It may have coral from its second crevice, a gap from its third,
   an urchin from its fourth and ink from its seventh.
@@ -93,7 +89,8 @@ The jaws
 - The jaws never hold a morsel that's out of reach, or while a knot is on an urchin. Otherwise every
   bite takes hold, and its grip lasts its whole time unless the morsel comes loose, whatever is
   pressed. The jaws always let go before the next bite.
-- The bites keep their beat, through failed bites and presses. Only a meal starts it again.
+- The bites keep their beat, through failed bites and presses. Until a run is over, only a meal
+  starts it again.
 - The verdict behind the rings, the pull gauge and the dots is of the moment that decides the bite,
   as the rules above define it. It has each knot's place and brace, and their pull, just as they will
   be then.
@@ -118,6 +115,7 @@ The knots and the score
 - Only the open reef limits the knots. A crevice there allows its par plus the spares and no more,
   and the spares change as the rules say. That its par is fair is only tested.
 - A run is over exactly when its last knot has slipped off with a morsel left, and it stays over.
+  From then on the jaws are open, no bite draws nearer, and none is cued for the picture or the sound.
 - A run counts as having something to lose exactly when it has eaten and isn't over. That the page
   then asks before it ends the run is only tested.
 - The twelve crevices come in order, and lead to the open reef with 5 spares.

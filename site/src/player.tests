@@ -71,14 +71,13 @@ pub fn spend_seven_knots(tab: BrowserTab) {
   press_after(tab, [1100ms, 500ms, 500ms, 500ms, 500ms, 500ms, 1200ms])
 }
 
-// Starts a run and wastes its knots, the last of them after `pause`. Returns as "Out of knots"
-// shows.
-pub fn run_out_of_knots(pause: Duration = 500ms) -> BrowserTab {
+// Starts a run and wastes its knots. Returns as soon as "Out of knots" shows.
+pub fn run_out_of_knots() -> BrowserTab {
   tab = open_page()
   tab.press("m")
   tab.click(css(".open-reef"))
   spend_seven_knots(tab)
-  press_after(tab, [pause])
+  press_after(tab, [500ms])
   expect becomes_true(6s, () => tab.is_visible("Out of knots"))
   tab
 }

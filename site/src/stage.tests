@@ -1,5 +1,7 @@
 import test_tabs { BrowserTab, TestColor, css, wait }
-import ./player { open_crevice, open_page, open_two_ledges, press_after, spend_seven_knots }
+import ./player {
+  open_crevice, open_page, open_two_ledges, press_after, run_out_of_knots, spend_seven_knots,
+}
 
 with test_tabs
 
@@ -164,6 +166,28 @@ test "the glimmer is green only while there's a knot left to tie" {
   wait(5200ms)
   expect tab.texts(css("#knots")) == ["{left} ({left} spare)"]
   expect heights(tab, 2700, is_mint).is_empty() == (left == 0)
+}
+
+fn is_white(color: TestColor) -> Bool { color.r > 190 and color.g > 190 and color.b > 190 }
+
+// The ring round a run's first morsel passes this point a quarter of the way to each bite.
+fn sees_a_count(tab: BrowserTab) -> Bool {
+  List
+    .filled_by(8, _ => {
+      wait(500ms)
+      is_white(tab.color_at(css("canvas"), 764.5, 270.0))
+    })
+    .has(true)
+}
+
+test "behind Out of knots, the eel sways and no ring counts to a bite" {
+  set_time_limit(2m)
+  tab = run_out_of_knots()
+  tail = heights(tab, 300, is_gold)
+  expect not sees_a_count(tab)
+  expect not tail.is_empty() and heights(tab, 300, is_gold) != tail
+  tab.press("space")
+  expect sees_a_count(tab)
 }
 
 test "ink hides the glimmer over the coral, but not over the ledge" {

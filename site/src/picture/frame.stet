@@ -146,7 +146,10 @@ fn draw_guides(pen: Pen, camera: Camera, scene: Scene, round: Round, pose: Pose,
   morsel = hunt.morsel() else return
   bite = verdict(hunt) else return
   (at, outlook) = (scene.layout.morsels[hunt.eaten], forecast(hunt))
-  marks.draw_count(pen, hunt, at + morsel_inset, round.tick_share)
+  if not round.is_spent() {
+    marks.draw_count(pen, hunt, at + morsel_inset, round.tick_share)
+  }
+
   placed(
     pen,
     at + morsel_inset - xy(0.0, 62.0),

@@ -148,6 +148,12 @@ pub fn Hunt.tick(edit self) -> Event? {
   if is_biting { :gripped } else if @grip_left == 0 { :let_go } else { none }
 }
 
+// The jaws let go, and the count to the next bite goes back to its start.
+pub fn Hunt.rest(edit self) {
+  @grip_left = 0
+  @ticks_to_bite = @crevice.lull + swallow_ticks
+}
+
 // The hunt after some ticks with no press.
 pub spec fn after_waiting(hunt: Hunt, ticks: Int) -> Hunt {
   if ticks <= 0 { return hunt }

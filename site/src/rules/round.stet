@@ -74,7 +74,14 @@ pub fn Round.is_spent(self) -> Bool {
       and @hunt.body.knots.size == 0
       and @hunt.eaten < @hunt.crevice.morsels.size)
 
-  @knots_left() == 0 and @hunt.body.knots.is_empty() and not @hunt.is_over()
+  has_run_out(@hunt, @allowance)
+}
+
+fn has_run_out(hunt: Hunt, allowance: Size?) -> Bool {
+  allowance is some(most)
+    and hunt.body.tied_count == most
+    and hunt.body.knots.is_empty()
+    and not hunt.is_over()
 }
 
 // The glimmer that the player is shown, for as long as there's a knot left to tie.
@@ -203,11 +210,21 @@ spec fn knots_asked_for(round: Round) -> Int {
 }
 
 fn Round.tick(edit self) -> List<Cue> {
-  claim identical(@hunt, after_waiting(old @hunt, 1)) and @patience_left == old @patience_left
+  spec ticked = after_waiting(old @hunt, 1)
+  claim @patience_left == old @patience_left
+  claim if not @is_spent() { identical(@hunt, ticked) }
+
+  // Resting never costs the player a knot or a morsel, and is silent from its first tick.
+  claim identical(@hunt.body, ticked.body) and @hunt.eaten == ticked.eaten
+  claim if @is_spent() { not result.any(cue => cue is :jaws(_)) }
 
   before = copy @hunt.body
   outcome = @hunt.tick()
   var cues = knot_cues(before, @hunt)
+  if has_run_out(@hunt, @allowance) {
+    @hunt.rest()
+    return cues
+  }
 
   @report_age += 1
   if @report_age >= report_ticks { @report = none }

@@ -234,3 +234,14 @@ test "an urchin turns the glimmer red, whether it's this knot or an earlier one 
 test "the glimmer stays green if the jaws will take hold, and only flinch later" {
   expect glimmer_at(7, [390], 430) == (1040, :on_ledge, :green)
 }
+
+// A knot slips off 446 ticks after its press, and the second grip runs from tick 740 to 770.
+test "the eel rests from the tick that its run ends, even in the middle of a bite" {
+  pressed_at = each(280..=330)
+  var round = Round(round_with(2).hunt.crevice, allowance: 1), cues = List<Cue>()
+  for _ in 0..pressed_at { _ = round.advance(0.01) }
+  _ = round.press()
+  while not round.is_spent() { cues = round.advance(0.01) }
+  expect cues == [:slipped] and not round.hunt.is_holding()
+  expect round.advance(10.0) == [] and round.hunt.ticks_to_bite == 400
+}
