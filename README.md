@@ -87,8 +87,8 @@ The jaws
   nothing unless it's in a pile.
 - A morsel is eaten exactly when the jaws are holding it and the knots' total pull is enough.
 - The jaws never hold a morsel that's out of reach, or while a knot is on an urchin. Otherwise every
-  bite takes hold, and its grip lasts its whole time unless the morsel comes loose, whatever is
-  pressed. The jaws always let go before the next bite.
+  bite takes hold, and its grip lasts its whole time unless the morsel comes loose or the run ends,
+  whatever is pressed. The jaws always let go before the next bite.
 - The bites keep their beat, through failed bites and presses. Until a run is over, only a meal
   starts it again.
 - The verdict behind the rings, the pull gauge and the dots is of the moment that decides the bite,
@@ -145,7 +145,10 @@ forecast.stet or verdict.stet can panic, unless a count overflows. The other fil
 - What the open reef is made of: when coral, gaps, urchins and ink come in, how it gets harder, and
   its par.
 - The page: its controls, words, gauges, pauses and saving, its fit on a phone, and where the knots,
-  rocks, glimmer, rings and dots are drawn. A click never takes Space from a card's main button.
+  rocks, glimmer, rings and dots are drawn, and in what color. A click never takes Space from a
+  card's main button. The words over the rings have only been checked by eye.
+- That no key, button or choice on the map ends a run unasked, and that "Out of knots" ignores Space
+  and Enter for its first second.
 
 Nobody has listened to the sound, and no test checks the notes that it plays. The picture isn't to
 scale in two places: a slack neck is drawn shorter than it is, and the body is drawn longer inside a
