@@ -42,9 +42,9 @@ It's written in Stet, whose pages are experimental. It has only been tried in Ch
   fall short or flinch, the gauge and any lit dots are red, and the gauge adds "short" or "ouch". If
   both are so, it says "short".
 - The reach gauge and its red arc show the moment that the jaws close, or the present during a grip.
-- The glimmer is where a knot that's tied now will be as the jaws close, and is white in open water.
-  Elsewhere it's green if the jaws would take hold with that knot tied, and red if they'd fall short
-  or flinch as they close, whichever knot is to blame.
+- The glimmer is where a knot that's tied now will be as the jaws close, and is white if that
+  knot would be loose. Otherwise it's green if the jaws would take hold with that knot tied, and red
+  if they'd fall short or flinch as they close, whichever knot is to blame.
 - The glimmer is white during a grip, and while the body has no room for a knot. It goes out when
   there are no knots left.
 - Par earns three pearls, twice par earns two, and any other clearance earns one.

@@ -18,9 +18,8 @@ fn press_key(event: KeyEvent) {
   sound.wake()
   if game.is_asking { return }
 
-  // A press that was meant for the eel doesn't skip a run's score, however long it's held.
-  if event.key is " " | "Enter"
-      and (game.is_score_new or (event.repeat and game.round.is_spent())) {
+  // A press that was meant for the eel doesn't skip a run's score.
+  if game.is_score_new and event.key is " " | "Enter" {
     event.prevent_default()
     return
   }

@@ -95,8 +95,8 @@ pub fn Round.glimmer(self) -> Glimmer? {
   Glimmer { landing, light: if forecast.takes_hold_with_a_new_knot(@hunt) { :green } else { :red } }
 }
 
-// A player who presses while the glimmer shows a brace gets a knot, and if they tie no more, the
-// next bite finds that knot braced just where the glimmer was.
+// A player who presses while the glimmer is green or red gets a knot, and if they tie no more, the
+// next bite finds that knot just where the glimmer was.
 pub proof fn glimmer_keeps_its_promise(round: Round, shown: Glimmer) {
   require round.pilot is none and round.glimmer() == shown and shown.light != :white
 
