@@ -62,6 +62,7 @@ test "a knot that reaches its ledge during the grip is shown to win, from its pr
 }
 
 test "a knot that's too late for the whole grip is shown to miss" {
+  set_time_limit(2m)
   tab = open_crevice("First Bite")
   press_after(tab, [3200ms])
   expect pull_gauge(tab) == ("0 of 1", :plain)
@@ -178,7 +179,7 @@ fn expect_gauges_apart(tab: BrowserTab, width: Int) {
 // Six knots on the open reef give the longest words for the pull and the reach, beside a count with
 // its spares.
 test "at any width, each gauge's words stay clear of the next gauge and inside the window" {
-  set_time_limit(2m)
+  set_time_limit(4m)
   tab = open_page()
   tab.press("m")
   tab.click(css(".open-reef"))

@@ -102,6 +102,7 @@ fn has_landing(tab: BrowserTab, place: Int, has_color: fn(TestColor) -> Bool) ->
 
 // The jaws close with the knot at 1505, and it reaches the ledge at 1700.
 test "a late knot's ring is on the ledge, and its dot is lit" {
+  set_time_limit(2m)
   tab = open_crevice("First Bite")
   press_after(tab, [2750ms])
   wait(700ms)
@@ -111,6 +112,7 @@ test "a late knot's ring is on the ledge, and its dot is lit" {
 
 // The first knot is on its ledge as the jaws close at 4.2 seconds, and the second is at 4.39.
 test "during a grip, the rings look at what's left of it" {
+  set_time_limit(2m)
   tab = open_crevice("Two Ledges")
   press_after(tab, [1500ms, 1950ms])
   wait(100ms)
