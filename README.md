@@ -7,7 +7,8 @@ knots up its body so that they brace against the rocks just as its jaws get a gr
 where a knot that's tied now will be at the next bite, so press while it's green. Red means that the
 jaws wouldn't take hold. The dots over a morsel are the pull that it takes.
 
-There are twelve crevices, each with three pearls to win for thrift with knots. After them comes the
+There are eighteen crevices, each with three pearls to win for thrift with knots. The last six are in
+the Tide Race, where tides change the knots' pace and clams take two bites. After them comes the
 open reef, which makes new crevices until you run out of knots. The toolbar can start over (R), play
 a crevice for you to watch (S), open the map (M), turn off the sound (V) and explain the game (?).
 Pearls, the best run and the settings are kept in the browser.
@@ -24,6 +25,10 @@ It's written in Stet, whose pages are experimental. It has only been tried in Ch
 - The body has 64 segments. A knot takes up 8 of them until it slips off over the head, and costs 4
   segments of reach. The body holds 6 knots at most.
 - Knots never pass one another. They roll at the crevice's pace, and at twice that along the neck.
+- A crevice may have a tide. It floods for the hunt's first 2 seconds, ebbs for 2, and so on, whatever
+  the bites and meals do. The pace is 4 segments a second faster in the flood and 4 slower in the ebb,
+  and the neck doubles the result. Jams and bites keep their times. A sign says "flood" or "ebb", with
+  a bar that runs down to the turn. Every guide allows for the turns that come before its moment.
 - A knot jams in a narrow gap for 1.4 seconds, and the others queue behind it.
 - A knot pulls 1 on a ledge, in a jam or piled up against a jammed knot, and 2 on coral.
 - The eel bites at a steady beat, and holds on for half a second or less. It can't hold a morsel
@@ -31,16 +36,22 @@ It's written in Stet, whose pages are experimental. It has only been tried in Ch
 - A meal starts the beat again after 0.6 seconds of swallowing, and the whole game slows to a third
   for 0.3 seconds as it comes loose.
 - A morsel comes loose only when braced knots supply enough pull while the jaws are holding it.
+- A bite that would free any other morsel only cracks a shut clam. The jaws let go at once, and the
+  beat carries on with no swallowing or slow motion. A crack counts for nothing in a score.
+- If the very next bite would free any other morsel, the clam comes loose, as one meal. If that bite
+  fails in any way, even through a press, the clam shuts then, and takes two bites again.
 - A press that comes while the last knot is still on the tail, or the body is full, is kept for 0.15
   seconds. A new knot draws the head back, which hurries off a knot that had almost reached it.
 - The rings, the pull gauge and the dots show the moment that decides the bite, if no more knots are
-  tied. That's the moment that frees the morsel, if one does. Otherwise it's the moment that the jaws
-  fall short or flinch at an urchin, if they do. Otherwise it's the grip's moment of most pull, the
-  earliest on a tie. During a grip, they look at what's left of it. A kept press counts once its knot
-  is tied.
-- The pull gauge is green exactly when the bite that it shows will win the morsel. When the jaws will
-  fall short or flinch, the gauge and any lit dots are red, and the gauge adds "short" or "ouch". If
-  both are so, it says "short".
+  tied. That's the moment that frees the morsel or cracks the clam, if one does. Otherwise it's the
+  moment that the jaws fall short or flinch at an urchin, if they do. Otherwise it's the grip's moment
+  of most pull, the earliest on a tie. During a grip, they look at what's left of it. A kept press
+  counts once its knot is tied.
+- The pull gauge is green exactly when the bite that it shows will win the morsel or crack the clam.
+  When the jaws will fall short or flinch, the gauge and any lit dots are red, and the gauge adds
+  "short" or "ouch". If both are so, it says "short".
+- For a crack, the gauge adds "crack", and also gives the following bite, as in "then 1 of 2", with
+  the same colors and warnings. The glimmer is for the next bite alone.
 - The reach gauge and its red arc show the moment that the jaws close, or the present during a grip.
 - The glimmer is where a knot that's tied now will be as the jaws close, and is white if that
   knot would be loose. Otherwise it's green if the jaws would take hold with that knot tied, and red
@@ -57,10 +68,12 @@ It's written in Stet, whose pages are experimental. It has only been tried in Ch
 - For the first second of "Out of knots", Space and Enter do nothing, and aren't kept for later, even
   if they're held down. A click on its buttons works at once, and so do the other shortcuts.
 - Behind that card the eel rests. It lets go and sways, but makes no bites and no sound of them, and
-  no ring counts to a bite.
+  no ring counts to a bite. A cracked clam stays as it is, unless the eel was holding it, when it
+  shuts in silence.
 - A run isn't saved, so a reload ends it without asking. Only the best count is kept.
 - The open reef begins with ledges. It may have coral from its second crevice, a gap from its third,
-  an urchin from its fourth and ink from its seventh.
+  an urchin from its fourth, ink from its seventh, a tide from its ninth and a clam from its eleventh.
+  It keeps to the looks of the first three waters.
 
 ## What's proved
 
