@@ -1,5 +1,6 @@
 import ./body { knot_length }
 import ./pilot { knots_to_clear }
+import ./reef { fingerprint }
 
 type Depth = Int where 0 <= it <= 40
 
@@ -33,6 +34,18 @@ test "a gap that was once put before three ledges no longer blocks them" {
 // The crevices that 200 runs find at this depth.
 fn levels_at(depth: Size) -> List<Level> {
   List.filled_by(200, seed => Run { seed: u32(seed), depth }.level())
+}
+
+fn description(level: Level) -> Text {
+  crevice = level.crevice
+  "{level.name} {level.hint} {level.waters} {level.par} {level.ink} "
+    + "{crevice.pace} {crevice.lull} {crevice.grip} {crevice.rocks} {crevice.morsels}"
+}
+
+// This was recorded before there were tides or clams.
+test "a run's first eight crevices are made as they always have been" {
+  levels = List.filled_by(8, depth => levels_at(depth)).flat_map(it => it)
+  expect fingerprint(levels.map(description)) == 284_873_979
 }
 
 fn has_rock(level: Level, kind: RockKind) -> Bool {

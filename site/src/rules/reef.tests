@@ -1,5 +1,8 @@
+import random
 import ./hunt { Hunt }
 import ./pilot { Pilot, knots_to_clear }
+import ./round { Round }
+import ./verdict { verdict }
 
 test "every crevice can be cleared in par, with a meal at every bite" {
   expect levels.size == level_count
@@ -56,4 +59,34 @@ const demonstrations: List<(List<Int>, List<Int>)> = [
 
 test "each crevice's demonstration presses and eats at its usual moments" {
   expect levels.map(demonstration) == demonstrations
+}
+
+// A short stand-in for a long record.
+pub fn fingerprint(lines: [Text]) -> Int {
+  var sum = 0
+  for line in lines {
+    for byte in line.bytes { sum = (sum * 257 + byte) % 1_000_000_007 }
+  }
+
+  sum
+}
+
+// Two minutes of presses at uneven times, with all that's cued and what the guides show.
+fn long_play(level: Level) -> List<Text> {
+  var round = Round(level.crevice), rng = random.new(1), lines = List<Text>()
+  for _ in 0..120 {
+    if round.hunt.is_over() { round = Round(level.crevice) }
+    lines.push(
+      "{round.press()} {round.advance(F64(rng.below(200)) / 100.0)} {round.report is none}"
+    )
+    if verdict(round.hunt) is some(bite) { lines.push("{bite.ending} {bite.wait} {bite.landings}") }
+    if round.glimmer() is some(glimmer) { lines.push("{glimmer}") }
+  }
+
+  lines
+}
+
+// This was recorded before there were tides or clams.
+test "the first twelve crevices play as they always have" {
+  expect fingerprint(levels[..12].flat_map(long_play)) == 945_726_519
 }
