@@ -167,7 +167,7 @@ fn draw_guides(pen: Pen, camera: Camera, scene: Scene, round: Round, pose: Pose,
       pen,
       glimmer,
       pose.spine,
-      round.tick_share * units(hunt.crevice.pace),
+      round.tick_share * units(hunt.pace()),
       ink.clearness(scene.ink, glimmer.landing.at),
     )
   }

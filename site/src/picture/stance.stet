@@ -84,7 +84,7 @@ fn Stance.snout(self, hunt: Hunt, layout: Layout, reach: F64, time: F64) -> Vect
 // The knots from the tail to the head. One draws tight as it's tied, and loosens as it slips off.
 fn Stance.loops(self, hunt: Hunt, share: F64) -> List<Loop> {
   var next = copy hunt.body, loops = List<Loop>()
-  next.roll(hunt.crevice.pace, rocks.gaps(hunt.crevice.rocks))
+  next.roll(hunt.pace(), rocks.gaps(hunt.crevice.rocks))
   growth = ease(@seconds_since_tie, 0.0, tightening_seconds)
   snout = units(hunt.body.reach()) + (1.0 - growth) * units(reach_per_knot)
   for knot in reverse hunt.body.knots {

@@ -5,6 +5,7 @@ import ./body { Body, reach_per_knot }
 import ./crevice { Crevice }
 import ./hunt { Hunt, after_waiting }
 import ./rocks { Brace }
+import ./tide { TideTime, a_tick_after }
 
 // Where a knot will be, and what it will be braced against.
 pub data Landing { at: Int, brace: Brace }
@@ -65,13 +66,15 @@ fn landing_of_a_new_knot(take body: Body, hunt: Hunt) -> Landing? {
 }
 
 fn at_the_bite(take body: Body, hunt: Hunt) -> Body {
-  claim identical(result, rolled(old body, hunt.crevice, hunt.ticks_to_bite))
+  claim identical(result, rolled(old body, hunt.crevice, hunt.tide_time, hunt.ticks_to_bite).0)
 
   gaps = rocks.gaps(hunt.crevice.rocks)
+  var time = hunt.tide_time
   for ticks in 0..hunt.ticks_to_bite {
-    invariant identical(body, rolled(old body, hunt.crevice, ticks))
+    invariant identical((body, time), rolled(old body, hunt.crevice, hunt.tide_time, ticks))
 
-    body.roll(hunt.crevice.pace, gaps)
+    body.roll(hunt.crevice.pace_at(time), gaps)
+    time = a_tick_after(time)
   }
 
   body
@@ -124,7 +127,10 @@ pub proof fn waiting_counts_down(hunt: Hunt, ticks: Int) {
   require not hunt.is_holding() and not hunt.is_over() and 0 <= ticks < hunt.ticks_to_bite
 
   spec later = after_waiting(hunt, ticks)
-  claim identical(later.body, rolled(hunt.body, hunt.crevice, ticks))
+  claim identical(
+    (later.body, later.tide_time),
+    rolled(hunt.body, hunt.crevice, hunt.tide_time, ticks),
+  )
   claim identical(later.crevice, hunt.crevice) and later.eaten == hunt.eaten
   claim later.grip_left == 0 and later.ticks_to_bite == hunt.ticks_to_bite - ticks
 
@@ -134,11 +140,13 @@ pub proof fn waiting_counts_down(hunt: Hunt, ticks: Int) {
   if ticks > 0 { waiting_counts_down(hunt, ticks - 1) }
 }
 
-spec fn rolled(body: Body, crevice: Crevice, ticks: Int) -> Body {
-  if ticks <= 0 { return body }
-  var later = rolled(body, crevice, ticks - 1)
-  later.roll(crevice.pace, rocks.gaps(crevice.rocks))
-  later
+// The body and the tide after some ticks.
+spec fn rolled(body: Body, crevice: Crevice, time: TideTime, ticks: Int) -> (Body, TideTime) {
+  if ticks <= 0 { return (body, time) }
+  before = rolled(body, crevice, time, ticks - 1)
+  var later = before.0
+  later.roll(crevice.pace_at(before.1), rocks.gaps(crevice.rocks))
+  (later, a_tick_after(before.1))
 }
 
 // Only claims call this. It isn't a spec function, since tying has a count that could overflow.

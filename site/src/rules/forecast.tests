@@ -3,9 +3,10 @@ import ./crevice { Crevice, morsel }
 import ./reef { levels }
 import ./rocks { coral, gap, ledge, urchin }
 
-fn busy_hunt(pace: Pace, pull: Int) -> Hunt {
+fn busy_hunt(pace: Pace, pull: Int, has_tide: Bool = false) -> Hunt {
   Hunt(Crevice {
     pace,
+    has_tide,
     lull: 440,
     grip: 30,
     rocks: [ledge(800, 400), urchin(1300, 200), gap(2200), coral(3000, 400)],
@@ -63,7 +64,21 @@ test "the bite goes as the glimmer and the forecast said" (
   pull: Pull,
   waits: [Wait; 4],
 ) {
-  var hunt = busy_hunt(pace, pull), promised = List<Landing>()
+  expect_a_true_forecast(busy_hunt(pace, pull), waits)
+}
+
+type TidalPace = Int where 5 <= it <= 26
+
+test "the bite goes as they said in a tide too, which turns twice before it" (
+  pace: TidalPace,
+  pull: Pull,
+  waits: [Wait; 4],
+) {
+  expect_a_true_forecast(busy_hunt(pace, pull, has_tide: true), waits)
+}
+
+fn expect_a_true_forecast(take hunt: Hunt, waits: [Wait]) {
+  var promised = List<Landing>()
   for ticks in waits {
     wait(edit hunt, ticks)
     if hunt.body.has_room() and glimmer(hunt) is some(landing) { promised.push(landing) }

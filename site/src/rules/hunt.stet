@@ -1,9 +1,10 @@
 // The eel at work in one crevice. It bites in time with the current, and the player ties the knots.
 must only panic explicitly
 
-import ./body { Body, has_rolled, has_tied }
+import ./body { Body, Pace, has_rolled, has_tied }
 import ./crevice { Crevice, Morsel }
 import ./rocks { is_against }
+import ./tide { Tide, TideTime, a_tick_after, tide_at }
 
 // The eel takes this long to swallow, before it begins to count to the next bite.
 pub const swallow_ticks = 60
@@ -18,6 +19,7 @@ pub type Hunt {
   pub readonly ticks_to_bite: Int,
   // The jaws are holding the morsel for as long as this is above zero.
   pub readonly grip_left: Int = 0,
+  pub readonly tide_time: TideTime = 0,
 }
   claim 0 <= @eaten <= @crevice.morsels.size
   claim @ticks_to_bite >= 1 and 0 <= @grip_left <= @crevice.grip
@@ -44,7 +46,7 @@ pub spec fn is_in_reach(body: Body, crevice: Crevice, index: Int) -> Bool {
 pub fn Hunt.new(crevice: Crevice) -> Hunt {
   claim result.eaten == 0 and result.grip_left == 0 and identical(result.crevice, crevice)
   claim result.body.knots.is_empty() and result.body.tied_count == 0
-  claim result.ticks_to_bite == crevice.lull + 60
+  claim result.ticks_to_bite == crevice.lull + 60 and result.tide_time == 0
 
   Hunt { crevice, ticks_to_bite: crevice.lull + swallow_ticks }
 }
@@ -55,10 +57,22 @@ pub fn Hunt.morsel(self) -> Morsel? { @crevice.morsels.get(@eaten) }
 pub fn Hunt.is_over(self) -> Bool { @eaten == @crevice.morsels.size }
 pub fn Hunt.is_holding(self) -> Bool { @grip_left > 0 }
 pub fn Hunt.pull(self) -> Int { rocks.pull(@body, @crevice.rocks) }
+pub fn Hunt.pace(self) -> Pace { @crevice.pace_at(@tide_time) }
+
+pub fn Hunt.tide(self) -> Tide? {
+  // The sign names the tide that the knots are rolling in.
+  claim (result is none) == not @crevice.has_tide
+  claim (result == :flood) == (@pace() > @crevice.pace)
+  claim (result == :ebb) == (@pace() < @crevice.pace)
+
+  if @crevice.has_tide { tide_at(@tide_time) } else { none }
+}
 
 // Starts a knot if there's room for one. A knot too many drags the jaws off the morsel.
 pub fn Hunt.tie(edit self) -> Event? {
-  claim @eaten == old @eaten and @ticks_to_bite == old @ticks_to_bite
+  claim @eaten == old @eaten
+    and @ticks_to_bite == old @ticks_to_bite
+    and @tide_time == old @tide_time
   claim identical(@crevice, old @crevice)
   claim if old @body.has_room() { has_tied(old @body, @body) } else { identical(self, old self) }
 
@@ -74,8 +88,12 @@ pub fn Hunt.tie(edit self) -> Event? {
 
 // Moves everything on by a hundredth of a second.
 pub fn Hunt.tick(edit self) -> Event? {
-  // The knots take no notice of the jaws. They roll at this crevice's pace, and through its gaps.
-  claim has_rolled(old @body, @body, @crevice.pace, rocks.gaps(@crevice.rocks))
+  // The knots take no notice of the jaws. They roll at this crevice's pace in the tide, and through
+  // its gaps.
+  claim has_rolled(old @body, @body, old @pace(), rocks.gaps(@crevice.rocks))
+
+  // The tide keeps its own time, whatever the bites and meals do.
+  claim @tide_time == (old @tide_time + 1) % 400
 
   // A morsel comes loose when braced knots supply enough pull while the jaws hold it, and only
   // then.
@@ -126,7 +144,8 @@ pub fn Hunt.tick(edit self) -> Event? {
   claim identical(@crevice, old @crevice)
 
   is_loose = @grip_left > 0 and @pull() >= @crevice.morsels[@eaten].pull
-  @body.roll(@crevice.pace, rocks.gaps(@crevice.rocks))
+  @body.roll(@pace(), rocks.gaps(@crevice.rocks))
+  @tide_time = a_tick_after(@tide_time)
   if is_loose {
     @eaten += 1
     @grip_left = 0

@@ -1,5 +1,6 @@
 import ./body { Pace }
 import ./crevice { morsel }
+import ./reef { levels }
 import ./rocks { Rock, coral, gap, ledge, urchin }
 
 // The first bite comes at tick 400, and the jaws hold on for 30. A knot that's tied at tick t is
@@ -114,6 +115,60 @@ test "knots roll on through bites, a meal and the end of the hunt, as they would
     for _ in 0..wait {
       _ = hunt.tick()
       alone.roll(pace, [1800, 3000])
+    }
+
+    expect hunt.body == alone
+  }
+}
+
+// Two Ledges, with a tide.
+fn tidal_hunt() -> Hunt { Hunt(Crevice { ..levels[1].crevice, has_tide: true }) }
+
+test "a knot rolls at 14 segments a second in the flood, 6 in the ebb and 12 on the neck" {
+  var hunt = tidal_hunt(), places = List<Int>()
+  _ = hunt.tie()
+  for _ in 0..4 {
+    places.push(hunt.body.knots[0].at)
+    for _ in 0..100 { _ = hunt.tick() }
+  }
+
+  expect places == [200, 1600, 3000, 3696]
+}
+
+test "two presses that win the crab in a tide are both too early in still water" {
+  expect play(tidal_hunt(), [130, 250, 550], ticks: 850)
+    == [(420, :gripped), (421, :pried), (841, :gripped), (842, :pried)]
+  expect play(Hunt(levels[1].crevice), [130, 250]) == [(420, :gripped), (465, :let_go)]
+}
+
+test "a jam lasts for 1.4 seconds in any tide" {
+  pressed_at = each(0, 100, 200, 300)
+  var hunt = Hunt(Crevice { ..levels[2].crevice, has_tide: true }), jammed = 0
+  for now in 0..1000 {
+    if now == pressed_at { _ = hunt.tie() }
+    _ = hunt.tick()
+    jammed += hunt.body.knots.count(knot => knot.jam_ticks > 0)
+  }
+
+  expect jammed == 140
+}
+
+test "the tide turns every 2 seconds, through bites, a meal and the end of the hunt" (
+  waits: [u8; 8],
+) {
+  rocks: List<Rock> = [ledge(1000, 400), gap(1800), urchin(2400, 200)]
+  morsels: List<Morsel> = [morsel(:shrimp, 1, 3)]
+  var hunt = Hunt(Crevice { pace: 12, has_tide: true, lull: 90, grip: 30, rocks, morsels })
+  var alone = Body(), now = 0
+  for wait in waits {
+    _ = hunt.tie()
+    _ = alone.tie()
+    for _ in 0..wait {
+      is_flood = now / 200 % 2 == 0
+      expect hunt.tide() == if is_flood { Tide.flood } else { Tide.ebb }
+      _ = hunt.tick()
+      alone.roll(if is_flood { 16 } else { 8 }, [1800])
+      now += 1
     }
 
     expect hunt.body == alone
