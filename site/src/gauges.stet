@@ -77,7 +77,10 @@ view Knots() {
 pub view Report() {
   <p class="report" role="status">
     if game.round.report is some(report) and game.scene.passage == :here and not game.shows_result {
-      <span key={report_text(report)} class={if report is :ate(_) { "good" } else { "bad" }}>
+      <span
+        key={report_text(report)}
+        class={if report is :ate(_) | :cracked { "good" } else { "bad" }}
+      >
         {report_text(report)}
       </span>
     }

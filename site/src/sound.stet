@@ -59,6 +59,11 @@ fn notes_for(cue: Cue, knot_count: Int) -> List<Note> {
     :braced(_, _) => [Note { from: 240.0, to: 150.0, length: 0.06, volume: 0.14, wave: :triangle }]
     :slipped => [Note { from: 500.0, to: 1100.0, length: 0.09, volume: 0.05 }]
     :jaws(event) => notes_for_jaws(event)
+    // Two hollow knocks, which wait for the sound of the bite that failed.
+    :clam_shut => [
+      Note { from: 330.0, to: 200.0, length: 0.08, volume: 0.3, delay: 0.1, wave: :triangle },
+      Note { from: 200.0, to: 70.0, length: 0.2, volume: 0.4, delay: 0.2, wave: :triangle },
+    ]
   }
 }
 
@@ -72,6 +77,11 @@ fn notes_for_jaws(event: Event) -> List<Note> {
       Note { from: 260.0, to: 130.0, length: 0.4, volume: 0.2, delay: 0.08, wave: :triangle },
     ]
     :pricked => [Note { from: 1300.0, to: 700.0, length: 0.25, volume: 0.08, wave: :sawtooth }]
+    :cracked => [
+      Note { from: 2400.0, to: 500.0, length: 0.05, volume: 0.12, delay: 0.03, wave: :square },
+      Note { from: 1800.0, to: 300.0, length: 0.08, volume: 0.12, delay: 0.09, wave: :sawtooth },
+      chime(523.0, 0.16),
+    ]
     :pried => [
       Note { from: 150.0, to: 45.0, length: 0.35, volume: 0.5 },
       chime(523.0, 0.1),

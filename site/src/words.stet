@@ -10,6 +10,8 @@ pub fn report_text(report: Report) -> Text {
     :too_short => "Too many knots! The jaws fell short."
     :pricked => "Ouch! A knot was on an urchin."
     :pulled_off => "That knot dragged the jaws off."
+    :cracked => "The clam cracked! Pull as hard on the very next bite."
+    :clam_shut(why) => "{report_text(why)} The clam shut."
     :ate(prey) => "{exclamation(prey)} The {prey.name} came loose."
   }
 }
@@ -20,6 +22,7 @@ table exclamation(prey: Prey) -> Str {
   :crab    => "Crunch!"
   :octopus => "Slurp!"
   :lobster => "Crack!"
+  :clam    => "Pop!"
 }
 
 // What the pull gauge adds, so that its color isn't the only sign of a spoiled bite.

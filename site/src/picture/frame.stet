@@ -122,7 +122,12 @@ fn draw_morsels(pen: Pen, scene: Scene, hunt: Hunt) {
       at,
       0.04 * wriggle,
       1.05,
-      () => draw_prey(pen, hunt.crevice.morsels[i].prey, wriggle),
+      () => draw_prey(
+        pen,
+        hunt.crevice.morsels[i].prey,
+        wriggle,
+        i == hunt.eaten and hunt.is_cracked,
+      ),
     )
   }
 }
@@ -137,7 +142,7 @@ fn draw_meal(pen: Pen, scene: Scene, hunt: Hunt, pose: Pose) {
     at,
     pose.facing.angle(),
     left,
-    () => draw_prey(pen, meal.prey, (scene.time * 30.0).sin()),
+    () => draw_prey(pen, meal.prey, (scene.time * 30.0).sin(), is_cracked: true),
   )
 }
 

@@ -1,7 +1,7 @@
 // The morsels. Each is drawn facing left, about 64 units long, with its middle at the origin.
 import browser
 import ../rules/crevice { Prey }
-import ./shapes { Color, Pen, blob, curve, disc, hsl, oval, placed, polygon, shadow, white }
+import ./shapes { Color, Pen, blob, curve, disc, glow, hsl, oval, placed, polygon, shadow, white }
 import ./vector { Vector, heading, xy }
 
 pub fn color_of(prey: Prey) -> Color {
@@ -11,11 +11,12 @@ pub fn color_of(prey: Prey) -> Color {
     :crab => hsl(14.0, 90.0, 57.0)
     :octopus => hsl(300.0, 62.0, 68.0)
     :lobster => hsl(354.0, 78.0, 54.0)
+    :clam => hsl(250.0, 45.0, 76.0)
   }
 }
 
-// `wriggle` swings between -1 and 1.
-pub fn draw_prey(pen: Pen, prey: Prey, wriggle: F64) {
+// `wriggle` swings between -1 and 1. Only a clam can be cracked.
+pub fn draw_prey(pen: Pen, prey: Prey, wriggle: F64, is_cracked: Bool) {
   color = color_of(prey)
   match prey {
     :shrimp => draw_shrimp(pen, color, wriggle)
@@ -23,6 +24,7 @@ pub fn draw_prey(pen: Pen, prey: Prey, wriggle: F64) {
     :crab => draw_crab(pen, color, wriggle)
     :octopus => draw_octopus(pen, color, wriggle)
     :lobster => draw_lobster(pen, color, wriggle)
+    :clam => draw_clam(pen, color, wriggle, is_cracked)
   }
 }
 
@@ -158,4 +160,38 @@ fn draw_lobster(pen: Pen, color: Color, wriggle: F64) {
   oval(pen, xy(7.0, 0.0), 22.0, 14.0, color)
   oval(pen, xy(10.0, -4.0), 13.0, 5.0, color.lit(1.22))
   for y in [-6.0, 6.0] { draw_eye(pen, xy(-10.0, y), 4.4) }
+}
+
+// A cracked clam gapes, and its flesh glows, which shows even where it's only a few pixels long.
+fn draw_clam(pen: Pen, color: Color, wriggle: F64, is_cracked: Bool) {
+  hinge = xy(30.0, 0.0)
+  gape = if is_cracked { 0.42 + 0.04 * wriggle } else { 0.0 }
+  if is_cracked {
+    flesh = hsl(28.0, 100.0, 58.0)
+    glow(pen, xy(-8.0, 0.0), 70.0, flesh.faded(0.8))
+    oval(pen, xy(-2.0, 0.0), 29.0, 19.0, flesh)
+    for y in [-6.0, 6.0] { draw_eye(pen, xy(-18.0, y), 4.8) }
+  }
+
+  for side in [-1.0, 1.0] {
+    placed(pen, hinge, -side * gape, 1.0, () => draw_shell(pen, color, side, is_cracked))
+  }
+}
+
+// One half of a clam, with its hinge at the origin. `side` is -1 for the upper half.
+fn draw_shell(pen: Pen, color: Color, side: F64, is_cracked: Bool) {
+  rim = [
+    (6.0, 0.0), (6.0, 0.0), (-62.0, 0.0), (-66.0, 0.0), (-60.0, 21.0), (-32.0, 31.0), (-4.0, 16.0),
+  ]
+  blob(pen, rim.map(((x, y)) => xy(x, side * y)), color.lit(0.95 - 0.1 * side))
+  for (x, y) in [(-57.0, 10.0), (-48.0, 20.0), (-33.0, 25.0)] {
+    curve(pen, [xy(-2.0, side * 3.0), xy(x, side * y)], 1.8, color.lit(0.68))
+  }
+
+  curve(pen, [xy(2.0, 0.0), xy(-62.0, 0.0)], 3.0, color.lit(0.35))
+  if is_cracked {
+    crack = [(-40.0, 0.0), (-32.0, 9.0), (-40.0, 15.0), (-30.0, 26.0)]
+    shapes.trace_line(pen, crack.map(((x, y)) => xy(x, side * y)))
+    shapes.stroke(pen, 3.5, shadow)
+  }
 }

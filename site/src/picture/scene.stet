@@ -61,6 +61,7 @@ pub fn Scene.react(edit self, cue: Cue, hunt: Hunt) {
     :braced(place, brace) => @effects.add_chips(@layout.place(place), 4, marks.color_of(brace))
     :slipped => @effects.add_bubbles(@pose(hunt, 0.0).snout(), 4)
     :jaws(event) => @react_to_jaws(event, hunt)
+    :clam_shut => @effects.add_ripple(@layout.morsels[hunt.eaten], 110.0, marks.alarm)
   }
 }
 
@@ -72,6 +73,11 @@ fn Scene.react_to_jaws(edit self, event: Event, hunt: Hunt) {
       @effects.add_ripple(snout, 70.0, marks.alarm)
       @effects.add_bubbles(snout, 10)
       @effects.jolt(3.0)
+    }
+    :cracked => {
+      @effects.add_ripple(@layout.morsels[hunt.eaten], 110.0, marks.mint)
+      @effects.add_chips(@layout.morsels[hunt.eaten], 12, color_of(:clam))
+      @effects.jolt(5.0)
     }
     :pried => {
       morsel = @layout.morsels[hunt.eaten - 1]

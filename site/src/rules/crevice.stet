@@ -5,7 +5,7 @@ import ./tide { TideTime, tide_at }
 
 pub const ticks_per_second = 100
 
-pub type Prey = shrimp | fish | crab | octopus | lobster
+pub type Prey = shrimp | fish | crab | octopus | lobster | clam
 
 // A morsel takes `pull` to come loose, and the jaws have to reach as far as `distance` to get at
 // it.

@@ -10,7 +10,7 @@ import ./tide { Tide, TideTime, a_tick_after, tide_at }
 pub const swallow_ticks = 60
 
 // What the jaws did.
-pub type Event = gripped | fell_short | pricked | let_go | pulled_off | pried
+pub type Event = gripped | fell_short | pricked | let_go | pulled_off | cracked | pried
 
 pub type Hunt {
   pub readonly crevice: Crevice,
@@ -20,6 +20,8 @@ pub type Hunt {
   // The jaws are holding the morsel for as long as this is above zero.
   pub readonly grip_left: Int = 0,
   pub readonly tide_time: TideTime = 0,
+  // The morsel is a clam, and the last bite cracked it.
+  pub readonly is_cracked: Bool = false,
 }
   claim 0 <= @eaten <= @crevice.morsels.size
   claim @ticks_to_bite >= 1 and 0 <= @grip_left <= @crevice.grip
@@ -27,6 +29,8 @@ pub type Hunt {
   claim @grip_left < @ticks_to_bite
   // The jaws only ever hold a morsel that they can reach, and never while a knot is on an urchin.
   claim if @grip_left > 0 { can_hold(@body, @crevice, @eaten) }
+  // Only a clam is ever cracked.
+  claim if @is_cracked { is_a_clam(@crevice, @eaten) }
   // A knot only ever jams in one of this crevice's gaps.
   claim every knot in @body.knots {
     knot.jam_ticks == 0 or (any rock in @crevice.rocks { rock.kind == :gap and rock.at == knot.at })
@@ -43,10 +47,16 @@ pub spec fn is_in_reach(body: Body, crevice: Crevice, index: Int) -> Bool {
   0 <= index < crevice.morsels.size and body.reach() >= crevice.morsels[index].distance
 }
 
+pub spec fn is_a_clam(crevice: Crevice, index: Int) -> Bool {
+  0 <= index < crevice.morsels.size and crevice.morsels[index].prey == :clam
+}
+
 pub fn Hunt.new(crevice: Crevice) -> Hunt {
   claim result.eaten == 0 and result.grip_left == 0 and identical(result.crevice, crevice)
   claim result.body.knots.is_empty() and result.body.tied_count == 0
-  claim result.ticks_to_bite == crevice.lull + 60 and result.tide_time == 0
+  claim result.ticks_to_bite == crevice.lull + 60
+    and result.tide_time == 0
+    and not result.is_cracked
 
   Hunt { crevice, ticks_to_bite: crevice.lull + swallow_ticks }
 }
@@ -56,6 +66,7 @@ pub fn Hunt.morsel(self) -> Morsel? { @crevice.morsels.get(@eaten) }
 
 pub fn Hunt.is_over(self) -> Bool { @eaten == @crevice.morsels.size }
 pub fn Hunt.is_holding(self) -> Bool { @grip_left > 0 }
+pub fn Hunt.is_at_a_shut_clam(self) -> Bool { @morsel()?.prey == :clam and not @is_cracked }
 pub fn Hunt.pull(self) -> Int { rocks.pull(@body, @crevice.rocks) }
 pub fn Hunt.pace(self) -> Pace { @crevice.pace_at(@tide_time) }
 
@@ -80,9 +91,13 @@ pub fn Hunt.tie(edit self) -> Event? {
   claim @grip_left == if can_hold(@body, @crevice, @eaten) { old @grip_left } else { 0 }
   claim result == if @grip_left < old @grip_left { some(Event.pulled_off) } else { none }
 
+  // A press that spoils a bite shuts a cracked clam, and no other press does anything to one.
+  claim @is_cracked == (old @is_cracked and result is none)
+
   _ = @body.tie()
   if @grip_left == 0 or slip(@body, @crevice, @eaten) is none { return none }
   @grip_left = 0
+  @is_cracked = false
   :pulled_off
 }
 
@@ -96,11 +111,13 @@ pub fn Hunt.tick(edit self) -> Event? {
   claim @tide_time == (old @tide_time + 1) % 400
 
   // A morsel comes loose when braced knots supply enough pull while the jaws hold it, and only
-  // then.
+  // then. But a shut clam only cracks.
   spec pull = old rocks.pull(@body, @crevice.rocks)
-  spec is_pried = old (@grip_left > 0 and pull >= @crevice.morsels[@eaten].pull)
+  spec is_enough = old (@grip_left > 0 and pull >= @crevice.morsels[@eaten].pull)
+  spec is_crack = is_enough and old (is_a_clam(@crevice, @eaten) and not @is_cracked)
+  spec is_pried = is_enough and not is_crack
   claim @eaten == old @eaten + if is_pried { 1 } else { 0 }
-  claim (result == :pried) == is_pried
+  claim (result == :pried) == is_pried and (result == :cracked) == is_crack
 
   // An eel with no knots in it goes hungry.
   claim if old @body.knots.is_empty() { @eaten == old @eaten }
@@ -117,10 +134,10 @@ pub fn Hunt.tick(edit self) -> Event? {
       }
   }
 
-  // Every bite takes hold, and its grip lasts for its whole time and no longer. Only a meal, the
-  // reach or an urchin can spoil it.
-  spec is_bite = not is_pried and old (@ticks_to_bite == 1 and @eaten < @crevice.morsels.size)
-  spec is_trying = is_bite or (not is_pried and old @grip_left > 0)
+  // Every bite takes hold, and its grip lasts for its whole time and no longer. Only a meal, a
+  // crack, the reach or an urchin can end it early.
+  spec is_bite = not is_enough and old (@ticks_to_bite == 1 and @eaten < @crevice.morsels.size)
+  spec is_trying = is_bite or (not is_enough and old @grip_left > 0)
   spec time_left = if is_bite { old @crevice.grip } else { old @grip_left - 1 }
   claim @grip_left == if is_trying and can_hold(@body, @crevice, @eaten) { time_left } else { 0 }
 
@@ -140,15 +157,21 @@ pub fn Hunt.tick(edit self) -> Event? {
       }
   }
 
-  claim is_trying or is_pried or result is none
+  // A clam stays cracked until the next bite ends, however that ends.
+  claim @is_cracked
+    == (is_crack or (old @is_cracked and not is_pried and not (is_trying and @grip_left == 0)))
+
+  claim is_trying or is_enough or result is none
   claim identical(@crevice, old @crevice)
 
-  is_loose = @grip_left > 0 and @pull() >= @crevice.morsels[@eaten].pull
+  has_pull = @grip_left > 0 and @pull() >= @crevice.morsels[@eaten].pull
+  is_loose = has_pull and not @is_at_a_shut_clam()
   @body.roll(@pace(), rocks.gaps(@crevice.rocks))
   @tide_time = a_tick_after(@tide_time)
   if is_loose {
     @eaten += 1
     @grip_left = 0
+    @is_cracked = false
     @ticks_to_bite = @crevice.lull + swallow_ticks
     return :pried
   }
@@ -156,19 +179,33 @@ pub fn Hunt.tick(edit self) -> Event? {
   if @eaten == @crevice.morsels.size { return none }
   is_biting = @ticks_to_bite == 1
   @ticks_to_bite = if is_biting { @crevice.lull } else { @ticks_to_bite - 1 }
+  if has_pull {
+    @grip_left = 0
+    @is_cracked = true
+    return :cracked
+  }
+
   if not is_biting and @grip_left == 0 { return none }
 
   if slip(@body, @crevice, @eaten) is some(event) {
     @grip_left = 0
+    @is_cracked = false
     return event
   }
 
   @grip_left = if is_biting { @crevice.grip } else { @grip_left - 1 }
-  if is_biting { :gripped } else if @grip_left == 0 { :let_go } else { none }
+  if @grip_left > 0 {
+    return if is_biting { :gripped } else { none }
+  }
+
+  @is_cracked = false
+  :let_go
 }
 
-// The jaws let go, and the count to the next bite goes back to its start.
+// The jaws let go, which shuts a clam that they held, and the count to the next bite goes back to
+// its start.
 pub fn Hunt.rest(edit self) {
+  if @is_holding() { @is_cracked = false }
   @grip_left = 0
   @ticks_to_bite = @crevice.lull + swallow_ticks
 }

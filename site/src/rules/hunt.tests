@@ -174,3 +174,86 @@ test "the tide turns every 2 seconds, through bites, a meal and the end of the h
     expect hunt.body == alone
   }
 }
+
+// Bites come at ticks 280, 500, 720 and 940 until there's a meal, and a grip lasts for 40.
+pub fn clam_bed() -> Crevice {
+  Crevice {
+    pace: 10,
+    lull: 220,
+    grip: 40,
+    rocks: [ledge(900, 400), ledge(2000, 400), ledge(3100, 400)],
+    morsels: [morsel(:clam, 1, 3), morsel(:clam, 2, 3)],
+  }
+}
+
+test "a clam cracks with no break in the beat, and the next good bite frees it" {
+  expect play(Hunt(clam_bed()), [200, 600, 710, 930], ticks: 1100) == [
+    (280, :gripped), (281, :cracked), (500, :gripped), (501, :pried),
+    (781, :gripped), (782, :cracked), (1001, :gripped), (1002, :pried),
+  ]
+}
+
+test "a clam takes two bites again after one that's too weak" {
+  expect play(Hunt(clam_bed()), [100, 430], ticks: 510).last() == (501, :pried)
+  expect play(Hunt(clam_bed()), [100, 650], ticks: 950) == [
+    (280, :gripped), (281, :cracked), (500, :gripped), (540, :let_go),
+    (720, :gripped), (721, :cracked), (940, :gripped), (941, :pried),
+  ]
+}
+
+// One knot cracks the clam at tick 401, and the next bite is at 740. Returns the tick at which it
+// shut, and what shut it.
+fn shutting(presses: [Int]) -> (Int, Event?) {
+  crevice = hunt_among([urchin(1200, 100), ledge(2200, 100)], 1).crevice
+  var hunt = Hunt(Crevice { ..crevice, morsels: [morsel(:clam, 1, 1)] }), now = 0
+  loop {
+    was_cracked = hunt.is_cracked
+    if now == 200 or presses.has(now) {
+      event = hunt.tie()
+      if was_cracked and not hunt.is_cracked { return (now, event) }
+    }
+
+    event = hunt.tick()
+    now += 1
+    if was_cracked and not hunt.is_cracked { return (now, event) }
+  }
+}
+
+test "a cracked clam shuts at the moment that the next bite fails, in whichever way" {
+  expect shutting([]) == (770, :let_go)
+  expect shutting([540, 600]) == (740, :fell_short)
+  expect shutting([640]) == (740, :pricked)
+  expect shutting([655]) == (750, :pricked)
+  expect shutting([560, 750]) == (750, :pulled_off)
+  expect shutting([750]) == (770, :let_go)
+}
+
+type Pause = Int where 20 <= it <= 120
+
+// This keeps its own list of the bites, and never asks whether a clam is cracked.
+test "a clam comes loose exactly when two bites in a row each hold it with enough pull" (
+  has_tide: Bool,
+  pauses: [Pause; 30],
+) {
+  rocks: List<Rock> = [ledge(900, 600), urchin(1500, 100), ledge(2200, 800), gap(3000)]
+  morsels: List<Morsel> = [morsel(:clam, 1, 5), morsel(:crab, 2, 5), morsel(:clam, 2, 4)]
+  var hunt = Hunt(Crevice { pace: 12, has_tide, lull: 90, grip: 40, rocks, morsels })
+  var bites = List<Bool>(), eaten = 0
+  for pause in pauses {
+    _ = hunt.tie()
+    for _ in 0..pause {
+      wanted = morsels.get(eaten) else return
+      if hunt.is_holding() and hunt.pull() >= wanted.pull {
+        bites[bites.size - 1] = true
+        if wanted.prey != :clam or bites.get(bites.size - 2) == true {
+          eaten += 1
+          bites.clear()
+        }
+      }
+
+      if hunt.ticks_to_bite == 1 { bites.push(false) }
+      _ = hunt.tick()
+      expect hunt.eaten == eaten
+    }
+  }
+}

@@ -14,9 +14,16 @@ const patience_ticks = 15
 const report_ticks = 350
 
 // Something for the picture and the sound to react to. Each place is that of a knot.
-pub type Cue = tied | refused | braced(place: Int, brace: Brace) | slipped | jaws(Event)
+pub type Cue = tied | refused | braced(place: Int, brace: Brace) | slipped | jaws(Event) | clam_shut
 
-pub type Report = too_weak(pull: Int, needed: Int) | too_short | pricked | pulled_off | ate(Prey)
+pub type Report =
+  | too_weak(pull: Int, needed: Int)
+  | too_short
+  | pricked
+  | pulled_off
+  | cracked
+  | clam_shut(why: Report)
+  | ate(Prey)
 
 // Green invites a press, red warns against one, and white promises nothing.
 pub type Light = white | green | red
@@ -145,7 +152,7 @@ pub fn Round.advance(edit self, seconds: F64) -> List<Cue> {
   claim if @pilot is none { knots_asked_for(self) <= knots_asked_for(old self) }
 
   // There's nothing to see or hear of the jaws once a run is over.
-  claim if old @is_spent() { not result.any(cue => cue is :jaws(_)) }
+  claim if old @is_spent() { not result.any(cue => cue is :jaws(_) | :clam_shut) }
 
   var cues = List<Cue>()
   @tick_share += seconds * F64(ticks_per_second)
@@ -179,14 +186,11 @@ fn Round.tie(edit self) -> List<Cue> {
   @patience_left = 0
   if @knots_left() == 0 { return [:refused] }
   first = copy @hunt.body.knots.first()
+  was_cracked = @hunt.is_cracked
   outcome = @hunt.tie()
   var cues: List<Cue> = [:tied]
   if first is some(knot) and not @hunt.body.knots.has(knot) { cues.push(:slipped) }
-  if outcome is some(event) {
-    @note(event)
-    cues.push(:jaws(event))
-  }
-
+  if outcome is some(event) { cues.append(@announce(event, was_cracked)) }
   cues
 }
 
@@ -216,9 +220,10 @@ fn Round.tick(edit self) -> List<Cue> {
 
   // Resting never costs the player a knot or a morsel, and is silent from its first tick.
   claim identical(@hunt.body, ticked.body) and @hunt.eaten == ticked.eaten
-  claim if @is_spent() { not result.any(cue => cue is :jaws(_)) }
+  claim if @is_spent() { not result.any(cue => cue is :jaws(_) | :clam_shut) }
 
   before = copy @hunt.body
+  was_cracked = @hunt.is_cracked
   outcome = @hunt.tick()
   var cues = knot_cues(before, @hunt)
   if has_run_out(@hunt, @allowance) {
@@ -228,10 +233,7 @@ fn Round.tick(edit self) -> List<Cue> {
 
   @report_age += 1
   if @report_age >= report_ticks { @report = none }
-  if outcome is some(event) {
-    @note(event)
-    cues.push(:jaws(event))
-  }
+  if outcome is some(event) { cues.append(@announce(event, was_cracked)) }
 
   if not @hunt.is_holding() {
     @best_pull = none
@@ -242,22 +244,33 @@ fn Round.tick(edit self) -> List<Cue> {
   cues
 }
 
-fn Round.note(edit self, event: Event) {
+fn Round.announce(edit self, event: Event, was_cracked: Bool) -> List<Cue> {
+  require if event == :let_go { not @hunt.is_over() }
+  require if event == :pried { @hunt.eaten > 0 }
+
+  has_shut = was_cracked and not @hunt.is_cracked and event != :pried
+  @note(event, has_shut)
+  if has_shut { [:jaws(event), :clam_shut] } else { [:jaws(event)] }
+}
+
+fn Round.note(edit self, event: Event, has_shut: Bool) {
   require if event == :let_go { not @hunt.is_over() }
   require if event == :pried { @hunt.eaten > 0 }
 
   morsels = @hunt.crevice.morsels
   report: Report = match event {
     :gripped => return
-    // An eel that's only been watched hasn't failed at anything.
-    :let_go => :too_weak(@best_pull else return, morsels[@hunt.eaten].pull)
+    // An eel that's only been watched hasn't failed at anything, unless that shuts a clam.
+    :let_go if @best_pull is none and not has_shut => return
+    :let_go => :too_weak(@best_pull else 0, morsels[@hunt.eaten].pull)
     :fell_short => :too_short
     :pricked => :pricked
     :pulled_off => :pulled_off
+    :cracked => :cracked
     :pried => :ate(morsels[@hunt.eaten - 1].prey)
   }
 
-  @report = report
+  @report = if has_shut { Report.clam_shut(report) } else { report }
   @report_age = 0
 }
 

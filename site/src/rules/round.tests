@@ -1,4 +1,5 @@
 import ./crevice { morsel }
+import ./hunt { clam_bed }
 import ./reef { LevelIndex, levels }
 import ./rocks { ledge, urchin }
 
@@ -244,4 +245,47 @@ test "the eel rests from the tick that its run ends, even in the middle of a bit
   while not round.is_spent() { cues = round.advance(0.01) }
   expect cues == [:slipped] and not round.hunt.is_holding()
   expect round.advance(10.0) == [] and round.hunt.ticks_to_bite == 400
+}
+
+// Plays up to tick `end`. Returns what was cued of the bites and the clam, and the last report.
+fn clam_news(take round: Round, presses: [Int], end: Int) -> (List<Cue>, Report?) {
+  var cues = List<Cue>()
+  for now in 0..end {
+    if presses.has(now) { cues.append(round.press()) }
+    cues.append(round.advance(0.01))
+  }
+
+  (cues.filter(cue => cue is :jaws(_) | :clam_shut and cue != :jaws(:gripped)), round.report)
+}
+
+test "a crack is cued and reported, and a meal isn't taken for a shutting" {
+  expect clam_news(Round(clam_bed()), [200], 281) == ([:jaws(:cracked)], :cracked)
+  expect clam_news(Round(clam_bed()), [200], 501) == ([:jaws(:cracked), :jaws(:pried)], :ate(:clam))
+}
+
+test "a shutting is cued and reported with its cause, even with no knots in the body" {
+  round = Round(clam_bed())
+  expect clam_news(round, [0], 540)
+    == ([:jaws(:cracked), :jaws(:let_go), :clam_shut], :clam_shut(:too_weak(0, 1)))
+  expect clam_news(round, [200, 320, 375, 430], 500)
+    == ([:jaws(:cracked), :jaws(:fell_short), :clam_shut], :clam_shut(:too_short))
+  expect clam_news(round, [100, 270, 390, 470, 510], 511)
+    == ([:jaws(:cracked), :jaws(:pulled_off), :clam_shut], :clam_shut(:pulled_off))
+}
+
+test "a bite that fails on a shut clam doesn't shut it again" {
+  expect clam_news(Round(clam_bed()), [50], 320) == ([:jaws(:let_go)], :too_weak(0, 1))
+}
+
+// The knot slips off 446 ticks after its press, and the second grip runs from tick 500 to 540.
+test "a run whose last knot only cracks a clam ends in silence, with nothing eaten" {
+  (pressed_at, is_cracked) = each((0, true), (90, false))
+  var round = Round(clam_bed(), allowance: 1)
+  expect clam_news(round, [pressed_at], 1500).0 == [:jaws(:cracked)]
+  for now in 0..1500 {
+    if now == pressed_at { _ = round.press() }
+    _ = round.advance(0.01)
+  }
+
+  expect round.is_spent() and round.hunt.eaten == 0 and round.hunt.is_cracked == is_cracked
 }
