@@ -2,7 +2,7 @@
 import ./game
 import ./rules/forecast { forecast }
 import ./rules/verdict { verdict }
-import ./words { reach_text, report_text, warning_text }
+import ./words { ending_text, reach_text, report_text }
 
 live hunt = game.round.hunt
 live outlook = forecast(@hunt)
@@ -35,9 +35,9 @@ view Pull() {
   <div>
     <dt>"Pull at the bite"</dt>
     if @hunt.morsel() is some(morsel) and @bite is some(bite) {
-      <dd id="pull" class.good={bite.ending == :wins} class.bad={bite.ending.is_spoiled()}>
+      <dd id="pull" class.good={bite.ending.is_good()} class.bad={bite.ending.is_spoiled()}>
         "{bite.pull} " <small>"of {morsel.pull}"</small>
-        if warning_text(bite.ending) is some(warning) { <span>" {warning}"</span> }
+        if ending_text(bite.ending) is some(word) { <span>" {word}"</span> }
       </dd>
     } else {
       <dd id="pull">"–"</dd>

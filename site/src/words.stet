@@ -25,9 +25,10 @@ table exclamation(prey: Prey) -> Str {
   :clam    => "Pop!"
 }
 
-// What the pull gauge adds, so that its color isn't the only sign of a spoiled bite.
-pub table warning_text(ending: Ending) -> Str? {
+// What the pull gauge adds, so that its color isn't the only sign of a crack or a spoiled bite.
+pub table ending_text(ending: Ending) -> Str? {
   :wins or :too_weak => none
+  :cracks            => "crack"
   :falls_short       => "short"
   :flinches          => "ouch"
 }

@@ -99,9 +99,13 @@ pub proof fn forecast_comes_true(hunt: Hunt) {
     and 0 <= bite.body.reach() - spare * reach_per_knot - wanted.distance < reach_per_knot
   claim bite.is_holding() == (said.can_reach() and not said.is_pricked)
 
-  // A player who has been shown a good bite is never cheated of the morsel.
+  // A player who has been shown a good bite is never cheated of the morsel, or of the crack.
   claim if said.can_reach() and not said.is_pricked and said.pull >= wanted.pull {
-    after_waiting(hunt, wait + 1).eaten == hunt.eaten + 1
+    if wanted.prey == :clam and not hunt.is_cracked {
+      after_waiting(hunt, wait + 1).is_cracked
+    } else {
+      after_waiting(hunt, wait + 1).eaten == hunt.eaten + 1
+    }
   }
 
   // One who is shown room for a knot during a grip can tie it, and still reach the morsel.
@@ -132,6 +136,7 @@ pub proof fn waiting_counts_down(hunt: Hunt, ticks: Int) {
     rolled(hunt.body, hunt.crevice, hunt.tide_time, ticks),
   )
   claim identical(later.crevice, hunt.crevice) and later.eaten == hunt.eaten
+  claim later.is_cracked == hunt.is_cracked
   claim later.grip_left == 0 and later.ticks_to_bite == hunt.ticks_to_bite - ticks
 
   // The newest knot is the last to slip off.

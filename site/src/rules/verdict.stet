@@ -5,8 +5,9 @@ import ./forecast { Landing }
 import ./hunt { Event, Hunt, after_waiting, can_hold, is_in_reach }
 import ./rocks
 
-pub type Ending = wins | too_weak | falls_short | flinches
+pub type Ending = wins | cracks | too_weak | falls_short | flinches
 
+pub fn Ending.is_good(self) -> Bool { self is :wins | :cracks }
 pub fn Ending.is_spoiled(self) -> Bool { self is :falls_short | :flinches }
 
 // The moment is `wait` ticks from now.
@@ -22,6 +23,10 @@ pub fn verdict(hunt: Hunt) -> Verdict? {
   // The player is promised the morsel exactly when this bite wins it.
   claim if result is some(said) { (said.ending == :wins) == wins(hunt) }
 
+  // They're promised a crack exactly when it cracks a clam, and green is for those two alone.
+  claim if result is some(said) { (said.ending == :cracks) == cracks(hunt) }
+  claim if result is some(said) { said.ending.is_good() == (wins(hunt) or cracks(hunt)) }
+
   // They're warned exactly when the jaws will lose it, and of the reach before an urchin.
   claim if result is some(said) {
     can_reach = can_reach_after(hunt, said.wait)
@@ -36,7 +41,10 @@ pub fn verdict(hunt: Hunt) -> Verdict? {
     invariant identical(later, after_waiting(hunt, ticks))
       and identical(later.crevice, hunt.crevice)
     invariant if ticks < wait {
-      later.eaten == hunt.eaten and not later.is_holding() and later.ticks_to_bite == wait - ticks
+      later.eaten == hunt.eaten
+        and not later.is_holding()
+        and later.ticks_to_bite == wait - ticks
+        and later.is_cracked == hunt.is_cracked
     } else {
       is_in_the_bite(hunt, wait, event)
     }
@@ -44,7 +52,7 @@ pub fn verdict(hunt: Hunt) -> Verdict? {
     event = later.tick()
   }
 
-  // A pull that frees the morsel is the strongest so far, and it ends the grip.
+  // A pull that frees the morsel or cracks it is the strongest so far, and it ends the grip.
   var strongest = moment(later, wait, :too_weak)
   while later.is_holding() {
     invariant identical(later, after_waiting(hunt, wait)) and identical(later.crevice, hunt.crevice)
@@ -58,6 +66,13 @@ pub fn verdict(hunt: Hunt) -> Verdict? {
       not later.is_holding()
         and frees_the_morsel(hunt, strongest.wait)
         and strongest.wait == wait - 1
+        and not later.is_cracked
+    } else if event == :cracked {
+      not later.is_holding()
+        and cracks_the_clam(hunt, strongest.wait)
+        and strongest.wait == wait - 1
+        and later.eaten == hunt.eaten
+        and later.ticks_to_bite > grip_end(hunt) - wait
     } else {
       is_in_the_bite(hunt, wait, event)
         and (strongest.wait == wait or strongest.pull < hunt.crevice.morsels[hunt.eaten].pull)
@@ -71,10 +86,38 @@ pub fn verdict(hunt: Hunt) -> Verdict? {
   proof nothing_is_eaten_between_bites(hunt, wait, grip_end(hunt))
   match event {
     some(:pried) => Verdict { ..strongest, ending: :wins }
+    some(:cracked) => Verdict { ..strongest, ending: :cracks }
     some(:fell_short) => moment(later, wait, :falls_short)
     some(:pricked) => moment(later, wait, :flinches)
     else => strongest
   }
+}
+
+// The bite that follows a crack, if no more knots are tied. Its moment is `wait` ticks from the
+// crack.
+pub fn verdict_after_a_crack(hunt: Hunt) -> Verdict? {
+  claim (result is none) == (hunt.is_over() or not cracks(hunt))
+
+  // It's the verdict that the player will be shown once the clam has cracked.
+  claim if result is some(said) and verdict(hunt) is some(first) {
+    verdict(after_waiting(hunt, first.wait + 1)) == said
+  }
+
+  // It's green exactly when the clam will have come loose by the end of that bite.
+  claim if result is some(said) {
+    said.ending.is_good() == (after_waiting(hunt, following_grip_end(hunt)).eaten > hunt.eaten)
+  }
+
+  first = try verdict(hunt)
+  if first.ending != :cracks { return none }
+  var later = hunt
+  for ticks in 0..=first.wait {
+    invariant identical(later, after_waiting(hunt, ticks))
+
+    _ = later.tick()
+  }
+
+  verdict(later)
 }
 
 fn moment(hunt: Hunt, wait: Int, ending: Ending) -> Verdict {
@@ -92,13 +135,16 @@ spec fn is_true_to_its_moment(said: Verdict, hunt: Hunt) -> Bool {
     })
 }
 
-// That's the moment that frees the morsel, if one does. Otherwise it's the one at which the jaws
-// fall short or flinch, if they do. Otherwise it's the grip's earliest moment of most pull.
+// That's the moment that frees the morsel or cracks the clam, if one does. Otherwise it's the one
+// at which the jaws fall short or flinch, if they do. Otherwise it's the grip's earliest moment of
+// most pull.
 spec fn is_the_deciding_moment(hunt: Hunt, wait: Int) -> Bool {
   (start, end) = (grip_start(hunt), grip_end(hunt))
   start <= wait <= end
     and if wins(hunt) {
       frees_the_morsel(hunt, wait)
+    } else if cracks(hunt) {
+      cracks_the_clam(hunt, wait)
     } else if any t in start..=end { not can_hold_after(hunt, t) } {
       not can_hold_after(hunt, wait) and (every t in start..wait { can_hold_after(hunt, t) })
     } else {
@@ -117,7 +163,16 @@ spec fn grip_end(hunt: Hunt) -> Int {
   if hunt.is_holding() { hunt.grip_left } else { hunt.ticks_to_bite + hunt.crevice.grip }
 }
 
+// A crack leaves the beat as it was.
+spec fn following_grip_end(hunt: Hunt) -> Int {
+  hunt.ticks_to_bite + hunt.crevice.grip + if hunt.is_holding() { 0 } else { hunt.crevice.lull }
+}
+
 spec fn wins(hunt: Hunt) -> Bool { after_waiting(hunt, grip_end(hunt)).eaten > hunt.eaten }
+
+spec fn cracks(hunt: Hunt) -> Bool {
+  not hunt.is_cracked and after_waiting(hunt, grip_end(hunt)).is_cracked
+}
 
 spec fn pull_after(hunt: Hunt, ticks: Int) -> Int { after_waiting(hunt, ticks).pull() }
 
@@ -134,6 +189,12 @@ spec fn frees_the_morsel(hunt: Hunt, wait: Int) -> Bool {
     and after_waiting(hunt, wait + 1).eaten == hunt.eaten + 1
 }
 
+spec fn cracks_the_clam(hunt: Hunt, wait: Int) -> Bool {
+  not hunt.is_cracked
+    and not after_waiting(hunt, wait).is_cracked
+    and after_waiting(hunt, wait + 1).is_cracked
+}
+
 // The jaws have closed, the morsel is still there, and `event` is what they've just done.
 spec fn is_in_the_bite(hunt: Hunt, wait: Int, event: Event?) -> Bool {
   (then, time_left) = (after_waiting(hunt, wait), grip_end(hunt) - wait)
@@ -142,7 +203,8 @@ spec fn is_in_the_bite(hunt: Hunt, wait: Int, event: Event?) -> Bool {
     and then.grip_left == (if can_hold_after(hunt, wait) { time_left } else { 0 })
     and (event is some(:fell_short | :pricked)) == not can_hold_after(hunt, wait)
     and (event == :fell_short) == not can_reach_after(hunt, wait)
-    and event != :pried
+    and then.is_cracked == (hunt.is_cracked and then.is_holding())
+    and event is not some(:pried | :cracked)
 }
 
 proof fn nothing_is_eaten_between_bites(hunt: Hunt, from: Int, to: Int) {
@@ -155,6 +217,7 @@ proof fn nothing_is_eaten_between_bites(hunt: Hunt, from: Int, to: Int) {
   claim last.eaten == first.eaten
     and identical(last.crevice, first.crevice)
     and not last.is_holding()
+    and last.is_cracked == first.is_cracked
   claim last.is_over() or last.ticks_to_bite == first.ticks_to_bite - (to - from)
 
   if from < to { nothing_is_eaten_between_bites(hunt, from, to - 1) }

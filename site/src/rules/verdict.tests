@@ -1,10 +1,15 @@
-import ./hunt { Event }
+import ./crevice { Crevice, morsel }
+import ./hunt { Event, clam_bed }
 import ./reef { LevelIndex, levels }
-import ./rocks { Brace }
+import ./rocks { Brace, gap, ledge, urchin }
 
 // A crevice's hunt at tick `now`, after a press at each of the given ticks.
 fn hunt_at(index: LevelIndex, presses: [Int], now: Int) -> Hunt {
-  var hunt = Hunt(levels[index].crevice)
+  played(levels[index].crevice, presses, now)
+}
+
+fn played(crevice: Crevice, presses: [Int], now: Int) -> Hunt {
+  var hunt = Hunt(crevice)
   for tick in 0..=now {
     if presses.has(tick) { _ = hunt.tie() }
     if tick < now { _ = hunt.tick() }
@@ -80,24 +85,80 @@ test "each bite ends as and when its verdict says, in every crevice and for any 
   index: LevelIndex,
   pauses: [Pause; 12],
 ) {
-  var hunt = Hunt(levels[index].crevice)
+  expect_true_verdicts(Hunt(levels[index].crevice), pauses)
+}
+
+// Random presses seldom crack the reef's own clams. Here they often do.
+test "so does the bite after a crack, in any tide" (has_tide: Bool, pauses: [Pause; 24]) {
+  crevice = Crevice {
+    pace: 12,
+    has_tide,
+    lull: 130,
+    grip: 40,
+    rocks: [ledge(900, 600), urchin(1500, 100), ledge(2200, 800), gap(3000)],
+    morsels: [morsel(:clam, 1, 5), morsel(:clam, 2, 4), morsel(:clam, 3, 5)],
+  }
+
+  expect_true_verdicts(Hunt(crevice), pauses)
+}
+
+fn expect_true_verdicts(take hunt: Hunt, pauses: [Pause]) {
   for pause in pauses {
     _ = hunt.tie()
     for _ in 0..pause { _ = hunt.tick() }
-    morsel = hunt.morsel() else return
-    said = verdict(hunt) else panic("there's a morsel")
-    (ending, ticks) = play_out(hunt)
-    match ending {
-      :pried => expect said.wait == ticks - 1 and said.pull >= morsel.pull
-      :let_go => expect said.wait < ticks and said.pull < morsel.pull
-      else => expect said.wait == ticks
+    said = verdict(hunt) else return
+    expect_to_come_true(said, hunt)
+    expect (verdict_after_a_crack(hunt) is none) == (said.ending != :cracks)
+    if verdict_after_a_crack(hunt) is some(following) {
+      var cracked = copy hunt
+      while cracked.tick() != :cracked {}
+      expect_to_come_true(following, cracked)
     }
+  }
+}
 
-    expect said.ending == match ending {
-      :pried => :wins
-      :fell_short => :falls_short
-      :pricked => :flinches
-      else => :too_weak
-    }
+fn expect_to_come_true(said: Verdict, hunt: Hunt) {
+  needed = hunt.crevice.morsels[hunt.eaten].pull
+  (ending, ticks) = play_out(hunt)
+  match ending {
+    :pried | :cracked => expect said.wait == ticks - 1 and said.pull >= needed
+    :let_go => expect said.wait < ticks and said.pull < needed
+    else => expect said.wait == ticks
+  }
+
+  expect said.ending == match ending {
+    :pried => :wins
+    :cracked => :cracks
+    :fell_short => :falls_short
+    :pricked => :flinches
+    else => :too_weak
+  }
+}
+
+// The ending and the pull of the bite that's at stake in The Clam Bed, and of any that's given
+// after it.
+fn both_bites(presses: [Int], now: Int) -> List<(Ending, Int)> {
+  hunt = played(clam_bed(), presses, now)
+  [verdict(hunt), verdict_after_a_crack(hunt)].filter_map(
+    it => it.map(bite => (bite.ending, bite.pull))
+  )
+}
+
+test "a crack is given with the bite that follows it, until the clam has cracked" {
+  expect every now in 200..=280 { both_bites([200], now) == [(:cracks, 1), (:wins, 1)] }
+  expect both_bites([200], 281) == [(:wins, 1)]
+  expect both_bites([100], 100) == [(:cracks, 1), (:too_weak, 0)]
+  expect both_bites([200, 600, 710], 710) == [(:cracks, 2), (:too_weak, 1)]
+  expect both_bites([200, 320, 375, 430], 430) == [(:falls_short, 3)]
+  expect both_bites([50], 50) == [(:too_weak, 0)]
+}
+
+test "the rings show the moment of a crack that comes late in the grip" {
+  said = verdict(played(clam_bed(), [250], 250))
+  expect said == Verdict {
+    ending: :cracks,
+    wait: 50,
+    landings: [Landing { at: 700, brace: :on_ledge }],
+    pull: 1,
   }
 }
