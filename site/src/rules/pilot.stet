@@ -22,27 +22,41 @@ pub fn Pilot.presses_now(edit self, hunt: Hunt) -> Bool {
     return false
   }
 
-  if @presses is none { @presses = plan(hunt) else [] }
+  if @presses is none { @presses = plan(hunt)?.presses else [] }
   @presses.map(presses => presses.has(hunt.ticks_to_bite)) else false
 }
 
-// The fewest presses that it can find which win the morsel at the next bite.
-pub fn plan(hunt: Hunt) -> List<Int>? {
+// The presses are for the next bite. `knots` counts them, and any that a clam will take after it.
+pub data Plan { presses: List<Int>, knots: Int }
+
+// The fewest knots that it can find which win the morsel at the next bite, or for a shut clam, at
+// the next two.
+pub fn plan(hunt: Hunt) -> Plan? {
   morsel = try hunt.morsel()
   outlook = forecast(hunt)
   if outlook.is_pricked or not outlook.can_reach() { return none }
-  if outlook.pull >= morsel.pull { return [] }
+  if outlook.pull >= morsel.pull {
+    return Plan { presses: [], knots: try knots_after_a_good_bite(hunt) }
+  }
 
-  var best: List<Int>? = none, ahead = hunt
+  var best: Plan? = none, ahead = hunt
   for press in chances(hunt) {
     while ahead.ticks_to_bite > press { _ = ahead.tick() }
     var tried = copy ahead
     _ = tried.tie()
     rest = plan(tried) else continue
-    if best.map(presses => rest.size + 1 < presses.size) else true { best = [press] + rest }
+    if best.map(other => rest.knots + 1 < other.knots) else true {
+      best = Plan { presses: [press] + rest.presses, knots: rest.knots + 1 }
+    }
   }
 
   best
+}
+
+fn knots_after_a_good_bite(take hunt: Hunt) -> Int? {
+  if not hunt.is_at_a_shut_clam() { return 0 }
+  for _ in 0..=hunt.ticks_to_bite { _ = hunt.tick() }
+  plan(hunt)?.knots
 }
 
 // One moment to press for each rock that the glimmer has yet to cross.

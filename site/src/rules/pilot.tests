@@ -1,5 +1,6 @@
 import ./crevice { Crevice, morsel }
-import ./rocks { Rock, coral, ledge }
+import ./hunt { clam_bed }
+import ./rocks { Rock, coral, ledge, urchin }
 
 // Lets the pilot play a crevice. Returns the knots that it tied, or none if any bite was wasted.
 pub fn knots_to_clear(crevice: Crevice) -> Int? {
@@ -27,4 +28,15 @@ test "the pilot gives up on a morsel that takes more than the rocks can give" {
 
 test "the pilot won't use a rock that's too small for a person to hit" {
   expect plan(Hunt(crevice_with([ledge(2000, 60)], 1))) is none
+}
+
+test "the pilot cracks a clam with a knot that will brace again for the next bite" {
+  expect plan(Hunt(clam_bed())) == Plan { presses: [68], knots: 1 }
+  expect knots_to_clear(clam_bed()) == 4
+}
+
+test "the pilot won't crack a clam with a knot that would spoil the next bite" {
+  crevice = Crevice { ..clam_bed(), rocks: [ledge(900, 400), urchin(3100, 400)] }
+  expect plan(Hunt(crevice)) is none
+  expect plan(Hunt(Crevice { ..crevice, rocks: [ledge(900, 400)] }))?.knots == 2
 }
