@@ -1,7 +1,7 @@
 // The words that lie over the picture: the title, and the result of a crevice or a run.
 import ./game
 import ./rules/open_reef { Run }
-import ./rules/reef { LevelIndex, Pearls, level_count }
+import ./rules/reef { LevelIndex, Pearls, level_count, the_old_lobster }
 
 pub view Title() {
   <div class="title">
@@ -34,7 +34,7 @@ pub view Cleared(index: LevelIndex) {
   <section class="result" aria-label="Result">
     <PearlRow count={@pearls}/>
     <h2>
-      if index + 1 == level_count { "The old lobster is beaten!" } else { "Picked clean!" }
+      if index == the_old_lobster { "The old lobster is beaten!" } else { "Picked clean!" }
     </h2>
     <p>
       "You tied {@knots.with_noun("knot", "knots")}"

@@ -1,7 +1,7 @@
 import test_tabs { BrowserTab, becomes_true, css, wait }
 import ./player {
-  clear_first_bite, open_page, open_run_with_a_meal, open_two_ledges, press_after, run_out_of_knots,
-  spend_seven_knots, text_of,
+  clear_first_bite, cleared, open_crevice, open_page, open_run_with_a_meal, open_two_ledges,
+  press_after, run_out_of_knots, spend_seven_knots, text_of,
 }
 
 with test_tabs
@@ -148,7 +148,7 @@ test "saved progress that makes no sense is ignored" {
 
 test "a run on the open reef ends when the knots are gone, and its best is kept" {
   set_time_limit(2m)
-  tab = open_page(progress: `{"pearls":[1,1,1,1,1,1,1,1,1,1,1,1]}`)
+  tab = open_page(progress: cleared(level_count))
   tab.click("Keep hunting")
   expect text_of(tab, "#knots") == "8 (5 spare)"
 
@@ -262,4 +262,31 @@ test "once a run that has eaten is over, neither R nor the map asks about it" {
   tab.press(if uses_map { "m" } else { "r" })
   if uses_map { tab.click(css(".open-reef")) }
   expect text_of(tab, "#knots") == "8 (5 spare)" and tab.count(css("dialog")) == 0
+}
+
+test "what was saved before the Tide Race is kept, and the hunt goes on from there" {
+  saved = `{"pearls":[3,3,3,3,3,3,3,3,3,3,3,3],"most_meals":9}`
+  tab = open_page(progress: saved)
+  tab.store(:local, "settings", `{"shows_glimmer":true,"has_sound":false}`)
+  tab.reload()
+  expect tab.attribute("Sound", "aria-pressed") == "false"
+  tab.press("m")
+  expect text_of(tab, "#total") == "You have 36 of 42 pearls. Dive in anywhere."
+  expect tab.has_text(css(".open-reef"), "Your best is 9 morsels.")
+  tab.press("escape")
+  tab.click("Keep hunting")
+  expect text_of(tab, "h1") == "Turn of the Tide" and tab.stored(:local, "progress") == saved
+}
+
+// These are the pilot's presses, with 0.2 seconds more for each meal.
+test "the old lobster is still beaten, and the eel slips on to the Tide Race" {
+  set_time_limit(2m)
+  tab = open_crevice("The Old Lobster")
+  press_after(tab, [1550ms, 550ms, 4650ms, 550ms, 550ms, 2600ms, 750ms, 550ms, 550ms, 1100ms])
+  wait(3500ms)
+  expect text_of(tab, ".result h2") == "The old lobster is beaten!"
+  tab.click("Slip on")
+  wait(1500ms)
+  expect text_of(tab, "h1") == "Turn of the Tide"
+    and text_of(tab, "header p") == "The Tide Race · 13 of 14"
 }

@@ -83,3 +83,6 @@ pub fn run_out_of_knots() -> BrowserTab {
 }
 
 pub fn text_of(tab: BrowserTab, selector: Str) -> Text { tab.texts(css(selector)).join("|") }
+
+// Saved progress with a pearl in each of the first `count` crevices.
+pub fn cleared(count: Int) -> Text { `{"pearls":[` + List.filled(count, "1").join(",") + "]}" }

@@ -13,6 +13,7 @@ b { color: var(--mint) }
 .waters-lagoon { --water: hsl(182 70% 27%) }
 .waters-drop_off { --water: hsl(210 72% 33%) }
 .waters-night { --water: hsl(256 45% 33%) }
+.waters-tide_race { --water: hsl(200 24% 34%) }
 
 .open-reef { --water: hsl(334 52% 34%); width: 100%; margin-top: 1rem }
 .open-reef small { color: white; font-weight: 400; white-space: normal }

@@ -1,7 +1,9 @@
 import test_tabs { BrowserTab, TestColor, css, wait }
 import ./player {
-  open_crevice, open_page, open_two_ledges, press_after, run_out_of_knots, spend_seven_knots,
+  cleared, open_crevice, open_page, open_two_ledges, press_after, run_out_of_knots,
+  spend_seven_knots,
 }
+import ./rules/reef { level_count }
 
 with test_tabs
 
@@ -160,7 +162,7 @@ test "the glimmer is red on a ledge when its knot would leave the jaws short" {
 test "the glimmer is green only while there's a knot left to tie" {
   set_time_limit(2m)
   left = each(1, 0)
-  tab = open_page(progress: `{"pearls":[1,1,1,1,1,1,1,1,1,1,1,1]}`)
+  tab = open_page(progress: cleared(level_count))
   tab.click("Keep hunting")
   spend_seven_knots(tab)
   wait(500ms)
@@ -259,8 +261,8 @@ fn seabed(tab: BrowserTab) -> List<TestColor> {
 }
 
 test "a crevice looks the same at every visit, but each run on the open reef is new" {
-  (pearls, is_same) = each(("[1]", true), ("[1,1,1,1,1,1,1,1,1,1,1,1]", false))
-  tab = open_page(progress: `{"pearls":` + pearls + "}")
+  (count, is_same) = each((1, true), (level_count, false))
+  tab = open_page(progress: cleared(count))
   tab.click("Keep hunting")
   first = seabed(tab)
   tab.press("r")

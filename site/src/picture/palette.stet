@@ -46,5 +46,16 @@ pub fn palette_of(waters: Waters) -> Palette {
       ],
       sunlight: 0.06,
     }
+    :tide_race => Palette {
+      shallows: hsl(198.0, 26.0, 47.0),
+      depths: hsl(204.0, 44.0, 13.0),
+      rock: hsl(18.0, 17.0, 34.0),
+      weed: hsl(62.0, 48.0, 33.0),
+      growth: [
+        hsl(24.0, 72.0, 56.0), hsl(218.0, 46.0, 64.0), hsl(70.0, 48.0, 52.0),
+        hsl(186.0, 34.0, 72.0),
+      ],
+      sunlight: 0.09,
+    }
   }
 }

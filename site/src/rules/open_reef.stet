@@ -8,6 +8,8 @@ import ./rocks { Rock, RockKind }
 pub const morsels_per_crevice = 2
 pub const most_spares = 5
 
+const looks: List<Waters> = [:lagoon, :drop_off, :night]
+
 const first_rock = 950
 const last_rock = 3050
 
@@ -51,7 +53,7 @@ pub fn Run.level(self) -> Level {
   Level {
     name: "Crevice {@depth + 1}",
     hint: "Each crevice gives you its par in knots, on top of your spares. Waste none to win a spare back.",
-    waters: Waters.all[@depth / 3 % Waters.all.size],
+    waters: looks[@depth / 3 % looks.size],
     ink: if @depth >= 6 and rng.chance(0.5) { [rocks[rng.below(rocks.size - 1)].at] } else { [] },
     par: counts.sum(),
     crevice: Crevice {

@@ -1,4 +1,4 @@
-// The twelve crevices of the reef, in the order that the eel comes to them.
+// The crevices of the reef, in the order that the eel comes to them.
 import ./crevice { Crevice, morsel }
 import ./rocks { coral, gap, ledge, urchin }
 
@@ -6,6 +6,7 @@ pub table Waters | title: Str {
   lagoon         | "The Lagoon"
   drop_off       | "The Drop-off"
   night          | "The Night Reef"
+  tide_race      | "The Tide Race"
 }
 
 // `par` is the number of knots that it takes to clear the crevice with none to spare.
@@ -19,10 +20,11 @@ pub data Level {
   ink: List<Int> = [],
 }
 
-pub const level_count = 12
+pub const level_count = 14
 pub type LevelIndex = Int where 0 <= it < level_count
 
-pub const levels: List<Level> = lagoon() + drop_off() + night_reef()
+pub const levels: List<Level> = lagoon() + drop_off() + night_reef() + tide_race()
+pub const the_old_lobster: LevelIndex = 11
 
 fn lagoon() -> List<Level> {
   [
@@ -192,6 +194,31 @@ fn night_reef() -> List<Level> {
         grip: 25,
         rocks: [ledge(750, 340), gap(1900), urchin(2500, 240), coral(3100, 360)],
         morsels: [morsel(:crab, 3, 3), morsel(:octopus, 4, 3), morsel(:lobster, 6, 5)],
+      },
+    },
+  ]
+}
+
+fn tide_race() -> List<Level> {
+  [
+    Level {
+      name: "Turn of the Tide",
+      hint: "Knots race in the flood and crawl in the ebb. So does the glimmer, so watch for the turn.",
+      waters: :tide_race,
+      par: 5,
+      crevice: Crevice { ..lagoon()[1].crevice, has_tide: true },
+    },
+    Level {
+      name: "The Clam Bed",
+      hint: "A clam takes two good bites in a row. A knot on the near ledge can brace for both.",
+      waters: :tide_race,
+      par: 4,
+      crevice: Crevice {
+        pace: 10,
+        lull: 220,
+        grip: 40,
+        rocks: [ledge(900, 400), ledge(2000, 400), ledge(3100, 400)],
+        morsels: [morsel(:clam, 1, 3), morsel(:clam, 2, 3)],
       },
     },
   ]

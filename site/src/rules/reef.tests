@@ -1,10 +1,10 @@
 import random
-import ./hunt { Hunt }
+import ./hunt { Hunt, clam_bed }
 import ./pilot { Pilot, knots_to_clear }
 import ./round { Round }
 import ./verdict { verdict }
 
-test "every crevice can be cleared in par, with a meal at every bite" {
+test "every crevice can be cleared in par, with a meal or a crack at every bite" {
   expect levels.size == level_count
   expect levels.map(level => knots_to_clear(level.crevice)) == levels.map(level => some(level.par))
 }
@@ -19,6 +19,11 @@ test "pressing as fast as possible wins nothing" {
 
     expect hunt.eaten == 0
   }
+}
+
+test "the Tide Race begins with Two Ledges in a tide, and then The Clam Bed" {
+  expect levels[12].crevice == Crevice { ..levels[1].crevice, has_tide: true }
+  expect levels[13].crevice == clam_bed() and levels[13].par == 4
 }
 
 test "par earns three pearls, and twice par earns two" {
@@ -57,8 +62,8 @@ const demonstrations: List<(List<Int>, List<Int>)> = [
   ([154, 210, 655, 711, 767, 1026, 1082, 1138, 1194, 1302], [501, 1002, 1503]),
 ]
 
-test "each crevice's demonstration presses and eats at its usual moments" {
-  expect levels.map(demonstration) == demonstrations
+test "each of the first twelve demonstrations presses and eats at its usual moments" {
+  expect levels[..12].map(demonstration) == demonstrations
 }
 
 // A short stand-in for a long record.
