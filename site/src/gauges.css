@@ -19,6 +19,10 @@ dd { margin: 0; font-size: 1.4rem; font-weight: 700; line-height: 1.8rem; white-
 dd small { font-size: 0.9rem; font-weight: 500; color: var(--quiet) }
 #pull span { font-size: 0.9rem }
 
+/* Where there's a clam, a line is kept for the following bite, so that nothing jumps as it comes and goes. */
+.two-bites { position: relative; padding-bottom: 1.2rem }
+#then { position: absolute; bottom: 0; height: 1.2rem; font-size: 0.9rem; line-height: 1.2rem }
+
 .reach { flex: 1; min-width: 0 }
 .reach dt { display: flex; justify-content: space-between; gap: 0.5rem }
 #reach { font-weight: 700 }

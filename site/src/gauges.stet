@@ -1,7 +1,7 @@
 // The strip along the bottom of the page: a hint, three gauges and the button that ties a knot.
 import ./game
 import ./rules/forecast { forecast }
-import ./rules/verdict { verdict }
+import ./rules/verdict { Verdict, verdict, verdict_after_a_crack }
 import ./words { ending_text, reach_text, report_text }
 
 live hunt = game.round.hunt
@@ -31,18 +31,26 @@ pub view Gauges() {
 
 view Pull() {
   live bite = verdict(@hunt)
+  live following = verdict_after_a_crack(@hunt)
 
-  <div>
+  <div class.two-bites={@hunt.crevice.morsels.any(morsel => morsel.prey == :clam)}>
     <dt>"Pull at the bite"</dt>
     if @hunt.morsel() is some(morsel) and @bite is some(bite) {
-      <dd id="pull" class.good={bite.ending.is_good()} class.bad={bite.ending.is_spoiled()}>
-        "{bite.pull} " <small>"of {morsel.pull}"</small>
-        if ending_text(bite.ending) is some(word) { <span>" {word}"</span> }
-      </dd>
+      <Bite id="pull" bite={bite} needed={morsel.pull}/>
+      if @following is some(following) {
+        <Bite id="then" lead="then " bite={following} needed={morsel.pull}/>
+      }
     } else {
       <dd id="pull">"–"</dd>
     }
   </div>
+}
+
+view Bite(bite: Verdict, needed: Int, lead: Str = "", ...dd) {
+  <dd class.good={bite.ending.is_good()} class.bad={bite.ending.is_spoiled()} ...>
+    "{lead}{bite.pull} " <small>"of {needed}"</small>
+    if ending_text(bite.ending) is some(word) { <span>" {word}"</span> }
+  </dd>
 }
 
 // The body's segments from the tail to the head, with those that are in a knot picked out.

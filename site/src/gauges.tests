@@ -9,12 +9,14 @@ fn gauges(tab: BrowserTab) -> List<Text> {
 
 type Tint = plain | green | red
 
-fn pull_gauge(tab: BrowserTab) -> (Text, Tint) {
+fn pull_gauge(tab: BrowserTab) -> (Text, Tint) { tinted_text(tab, "#pull") }
+
+fn tinted_text(tab: BrowserTab, id: Str) -> (Text, Tint) {
   (
-    text_of(tab, "#pull"),
-    if tab.count(css("#pull.good")) == 1 {
+    text_of(tab, id),
+    if tab.count(css("{id}.good")) == 1 {
       :green
-    } else if tab.count(css("#pull.bad")) == 1 {
+    } else if tab.count(css("{id}.bad")) == 1 {
       :red
     } else {
       :plain
@@ -197,4 +199,69 @@ test "the gauges' words stay apart on a small phone when the pull says ouch" {
   press_after(tab, [1800ms, 400ms, 400ms])
   expect text_of(tab, "#pull") == "2 of 2 ouch"
   expect_gauges_apart(tab, 320)
+}
+
+fn both_bites(tab: BrowserTab) -> List<(Text, Tint)> {
+  [pull_gauge(tab), tinted_text(tab, "#then")].filter(((text, _)) => text != "")
+}
+
+const cracked = "The clam cracked! Pull as hard on the very next bite."
+const freed = "Pop! The clam came loose."
+const shut_by_no_pull = "No knot was braced while the jaws held on. The clam shut."
+
+// Waits for the last frame before a report, and then for the frame that brings it.
+fn expect_report_after(tab: BrowserTab, time: Duration, report: Str) {
+  wait(time - 50ms)
+  expect text_of(tab, ".report") != report
+  wait(50ms)
+  expect text_of(tab, ".report") == report
+}
+
+// The page's clock is 0.2 seconds ahead of the hunt's after the first meal, but not after a crack.
+test "in The Clam Bed, one knot frees the first clam, and three more the second" {
+  set_time_limit(2m)
+  tab = open_crevice("The Clam Bed")
+  press_after(tab, [2s])
+  expect both_bites(tab) == [("1 of 1 crack", :green), ("then 1 of 1", :green)]
+  expect_report_after(tab, 850ms, cracked)
+  expect both_bites(tab) == [("1 of 1", :green)] and tab.count(css(".report .good")) == 1
+  expect_report_after(tab, 2200ms, freed)
+
+  press_after(tab, [1150ms, 1100ms])
+  expect both_bites(tab) == [("2 of 2 crack", :green), ("then 1 of 2", :plain)]
+  expect_report_after(tab, 750ms, cracked)
+  expect tab.stored(:local, "progress") is none
+  press_after(tab, [1450ms])
+  expect_report_after(tab, 750ms, freed)
+  wait(1500ms)
+  expect text_of(tab, ".result p") == "You tied 4 knots, and kept to par."
+  expect tab.name_of(css(".result .pearls")) == "3 of 3 pearls"
+}
+
+test "a clam that's cracked from the middle ledge takes a second knot, or else it shuts" {
+  set_time_limit(2m)
+  is_followed = each(true, false)
+  tab = open_crevice("The Clam Bed")
+  press_after(tab, [1s])
+  expect both_bites(tab) == [("1 of 1 crack", :green), ("then 0 of 1", :plain)]
+  expect_report_after(tab, 1850ms, cracked)
+  if is_followed {
+    press_after(tab, [1450ms])
+    expect_report_after(tab, 750ms, freed)
+  } else {
+    expect_report_after(tab, 2550ms, shut_by_no_pull)
+    press_after(tab, [1100ms])
+    expect_report_after(tab, 750ms, cracked)
+    expect_report_after(tab, 2200ms, freed)
+  }
+}
+
+test "a clam shuts when the jaws fall short, and when they hold it with no knots" {
+  set_time_limit(2m)
+  tab = open_crevice("The Clam Bed")
+  press_after(tab, [2s, 1200ms, 550ms, 550ms])
+  expect text_of(tab, ".report") == cracked and both_bites(tab) == [("3 of 1 short", :red)]
+  expect_report_after(tab, 700ms, "Too many knots! The jaws fell short. The clam shut.")
+  expect_report_after(tab, 2250ms, cracked)
+  expect_report_after(tab, 2550ms, shut_by_no_pull)
 }

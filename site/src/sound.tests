@@ -1,5 +1,5 @@
 import test_tabs { css, wait }
-import ./player { open_page, open_two_ledges, press_after, run_out_of_knots, text_of }
+import ./player { open_crevice, open_page, open_two_ledges, press_after, run_out_of_knots, text_of }
 
 data SilentSpeaker {}
 
@@ -39,4 +39,15 @@ test "the eel isn't heard biting behind Out of knots" {
   wait(10s)
   expect tab.is_visible("Out of knots") and before.has(:jaws(:gripped))
   expect heard()[before.size..] == []
+}
+
+test "a clam is heard to crack and to shut, each with a sound of its own" {
+  set_time_limit(2m)
+  tab = open_crevice("The Clam Bed")
+  press_after(tab, [1s])
+  wait(4500ms)
+  cues: List<Cue> = [:jaws(:cracked), :clam_shut]
+  expect heard().filter(cue => cues.has(cue)) == cues
+  sounds = (cues + [:jaws(:gripped), :jaws(:pried)]).map(cue => notes_for(cue, 1))
+  expect sounds.all(notes => not notes.is_empty() and sounds.count(other => other == notes) == 1)
 }

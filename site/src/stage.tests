@@ -268,3 +268,23 @@ test "a crevice looks the same at every visit, but each run on the open reef is 
   tab.press("r")
   expect (seabed(tab) == first) == is_same
 }
+
+fn is_shell(color: TestColor) -> Bool { color.b > 160 and color.b > color.r + 20 > color.g + 20 }
+fn is_flesh(color: TestColor) -> Bool { color.r > 235 and 110 < color.g < 170 and color.b < 70 }
+
+// The eel has drawn back from the clam at each of these times.
+test "a clam shows its flesh only while it's cracked, and its dot and ring show the crack" {
+  set_time_limit(2m)
+  tab = open_crevice("The Clam Bed")
+  press_after(tab, [1s])
+  wait(500ms)
+  expect is_mint(tab.color_at(css("canvas"), x_of(5250), 237.0))
+  expect has_landing(tab, 2000, is_mint)
+  seen = [0s, 2800ms, 2200ms].map(time => {
+    wait(time)
+    expect not heights(tab, 5250, is_shell).is_empty()
+    not heights(tab, 5250, is_flesh).is_empty()
+  })
+
+  expect seen == [false, true, false]
+}

@@ -108,6 +108,7 @@ pub fn verdict_after_a_crack(hunt: Hunt) -> Verdict? {
     said.ending.is_good() == (after_waiting(hunt, following_grip_end(hunt)).eaten > hunt.eaten)
   }
 
+  if not hunt.is_at_a_shut_clam() { return none }
   first = try verdict(hunt)
   if first.ending != :cracks { return none }
   var later = hunt
