@@ -9,6 +9,7 @@ import ./header { Header }
 import ./sheets { Help, Question, ReefMap }
 import ./sound { BrowserSpeaker, Speaker }
 import ./stage { Stage }
+import ./tide_sign { TideSign }
 
 with Speaker = BrowserSpeaker {}
 
@@ -44,6 +45,7 @@ view Page() {
     if game.outing is :title(_) {
       <Title/>
     } else {
+      <TideSign/>
       <Report/>
       <Gauges/>
     }

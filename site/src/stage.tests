@@ -288,3 +288,25 @@ test "a clam shows its flesh only while it's cracked, and its dot and ring show 
 
   expect seen == [false, true, false]
 }
+
+fn is_kelp(color: TestColor) -> Bool {
+  color.g > 70 and (color.r - color.g).abs() < 25 and color.b < color.g - 25
+}
+
+// A tall weed is rooted 520 pixels from the left. This looks for its tip on either side.
+fn sides_with_weed(tab: BrowserTab) -> List<Bool> {
+  [460, 524].map(left => {
+    List.filled_by(28, i => tab.color_at(css("canvas"), F64(left + 2 * i), 365.0)).any(is_kelp)
+  })
+}
+
+test "the weeds stream toward the head in the flood, and toward the tail in the ebb" {
+  set_time_limit(2m)
+  tab = open_crevice("Turn of the Tide")
+  seen = [1500ms, 2s, 2s].map(time => {
+    wait(time)
+    sides_with_weed(tab)
+  })
+
+  expect seen == [[false, true], [true, false], [false, true]]
+}

@@ -83,8 +83,9 @@ fn draw_crevice(
   clip_to_layer(pen, camera)
   water.draw_sunbeams(pen, camera, scene.palette, time)
   camera.aim_at_picture(pen)
-  water.draw_shoal(pen, camera.corner(), scene.palette, time)
-  water.draw_weed(pen, camera.corner(), scene.palette, time)
+  water.draw_shoal(pen, camera.corner(), scene.palette, scene.flow, time)
+  water.draw_streaks(pen, camera.corner(), scene.flow)
+  water.draw_weed(pen, camera.corner(), scene.palette, scene.flow, time)
   marks.draw_knot_lights(pen, hunt, scene.layout)
   draw_morsels(pen, scene, hunt)
   draw_meal(pen, scene, hunt, pose)
@@ -94,7 +95,7 @@ fn draw_crevice(
   draw_layer(pen, layers.front, camera)
   camera.aim_at_picture(pen)
   ink.draw_ink(pen, scene.ink, scene.layout, time)
-  water.draw_specks(pen, camera.corner(), time)
+  water.draw_specks(pen, camera.corner(), scene.flow, time)
   scene.effects.draw(pen)
   marks.draw_rock_lights(pen, hunt, scene.layout)
   if scene.passage == :here { draw_guides(pen, camera, scene, round, pose, options) }

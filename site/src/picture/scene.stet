@@ -4,6 +4,7 @@ import ../rules/hunt { Event, Hunt }
 import ../rules/reef { Level }
 import ../rules/round { Cue }
 import ./effects { Effects }
+import ./flow { Flow }
 import ./layout { Layout }
 import ./marks
 import ./palette { Palette, palette_of }
@@ -22,6 +23,7 @@ pub data Scene {
   ink: List<Int>,
   stance: Stance,
   effects: Effects = Effects(),
+  flow: Flow = Flow {},
   passage: Passage = :arriving(0.0),
   time: F64 = 0.0,
   seconds_since_meal: F64 = swallow_seconds,
@@ -36,6 +38,7 @@ pub fn Scene.advance(edit self, hunt: Hunt, seconds: F64) {
   @time += seconds
   @seconds_since_meal += seconds
   @effects.advance(seconds)
+  @flow.follow(hunt.tide(), seconds)
   @passage = @passage.after(seconds)
   @stance.follow(hunt, @layout, @time, seconds)
   if @passage is :leaving(_) { @stance.dive(seconds) }

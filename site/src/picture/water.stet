@@ -1,9 +1,10 @@
 // What the current moves: sunlight, weed, far-off fish and drifting specks.
 import browser
 import ./camera { Camera }
+import ./flow { Flow }
 import ./palette { Palette }
 import ./scenery { floor_height }
-import ./shapes { Pen, disc, gradient, oval, polygon, white }
+import ./shapes { Pen, curve, disc, gradient, oval, polygon, white }
 import ./vector { Vector, xy }
 
 // A number from 0 to 1 that looks random, and is always the same for the same arguments.
@@ -30,12 +31,13 @@ pub fn draw_sunbeams(pen: Pen, camera: Camera, palette: Palette, time: F64) {
   }
 }
 
-pub fn draw_shoal(pen: Pen, corner: Vector, palette: Palette, time: F64) {
+pub fn draw_shoal(pen: Pen, corner: Vector, palette: Palette, flow: Flow, time: F64) {
+  swum = time * 30.0 - 0.25 * flow.travel
   color = palette.depths.faded(0.4)
   for i in 0..16 {
     x = corner.x
       + 200.0
-      - (time * 30.0 + 700.0 + 260.0 * scatter(i, 2.0)).floor_mod(2.0 * corner.x + 400.0)
+      - (swum + 700.0 + 260.0 * scatter(i, 2.0)).floor_mod(2.0 * corner.x + 400.0)
     at = xy(x, -250.0 + 90.0 * scatter(i, 3.0) + 22.0 * (x / 120.0).sin())
     flick = 2.0 * (time * 9.0 + F64(i)).sin()
     oval(pen, at, 9.0, 3.6, color)
@@ -43,17 +45,16 @@ pub fn draw_shoal(pen: Pen, corner: Vector, palette: Palette, time: F64) {
   }
 }
 
-pub fn draw_weed(pen: Pen, corner: Vector, palette: Palette, time: F64) {
+pub fn draw_weed(pen: Pen, corner: Vector, palette: Palette, flow: Flow, time: F64) {
   for i in 0..26 {
     root = xy((2.0 * scatter(i / 2, 4.0) - 1.0) * corner.x + 16.0 * F64(i % 2), floor_height + 20.0)
     height = 110.0 + 130.0 * scatter(i, 5.0)
     var left = List<Vector>(), right = List<Vector>()
     for joint in 0..=8 {
       share = F64(joint) / 8.0
-      at = root + xy(
-        share * (20.0 * (time * 1.15 - share * 4.0 + F64(i)).sin() - 26.0 * share),
-        -share * height,
-      )
+      sway = share * (20.0 * (time * 1.15 - share * 4.0 + F64(i)).sin() - 26.0 * share)
+      lean = 0.7 * flow.strength * share * share * height
+      at = root + xy(sway + lean, -share * height)
       width = 9.0 * (share * 2.6 + 0.54).sin()
       left.push(at - xy(width, 0.0))
       right.insert(0, at + xy(width, 0.0))
@@ -63,10 +64,27 @@ pub fn draw_weed(pen: Pen, corner: Vector, palette: Palette, time: F64) {
   }
 }
 
-pub fn draw_specks(pen: Pen, corner: Vector, time: F64) {
+// Streaks of foam, each with a bright head that points the way that the tide is running.
+pub fn draw_streaks(pen: Pen, corner: Vector, flow: Flow) {
+  if flow.strength == 0.0 { return }
+  span = 2.0 * corner.x + 400.0
+  for i in 0..44 {
+    nearness = scatter(i, 10.0)
+    x = (span * scatter(i, 11.0) + flow.travel * (0.7 + 0.8 * nearness)).floor_mod(span)
+      - span / 2.0
+    head = xy(x, (2.0 * scatter(i, 12.0) - 1.0) * corner.y + 9.0 * (x / 110.0).sin())
+    trail = xy(flow.strength * (70.0 + 110.0 * nearness), 0.0)
+    foam = white.faded(flow.strength.abs() * (0.1 + 0.1 * nearness))
+    for share in [1.0, 0.35] {
+      curve(pen, [head, head - trail * share], 2.0 + 2.5 * nearness, foam)
+    }
+  }
+}
+
+pub fn draw_specks(pen: Pen, corner: Vector, flow: Flow, time: F64) {
   for i in 0..46 {
     nearness = scatter(i, 7.0)
-    travel = (time * 14.0 + 16.0 * (time * 1.15).sin()) * (0.6 + 2.0 * nearness)
+    travel = (time * 14.0 + 16.0 * (time * 1.15).sin() - 0.5 * flow.travel) * (0.6 + 2.0 * nearness)
     x = corner.x - (2.0 * corner.x * scatter(i, 8.0) + travel).floor_mod(2.0 * corner.x)
     y = (2.0 * scatter(i, 9.0) - 1.0) * corner.y + 12.0 * (time * 0.7 + F64(i)).sin()
     disc(pen, xy(x, y), 0.9 + 1.5 * nearness, white.faded(0.14 + 0.2 * nearness))

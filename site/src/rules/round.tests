@@ -289,3 +289,16 @@ test "a run whose last knot only cracks a clam ends in silence, with nothing eat
 
   expect round.is_spent() and round.hunt.eaten == 0 and round.hunt.is_cracked == is_cracked
 }
+
+test "the glimmer allows for the tide, and is green where still water leaves it white" {
+  expect glimmer_at(12, [], 130) == (2660, :on_ledge, :green)
+  expect glimmer_at(12, [130], 250) == (1380, :on_ledge, :green)
+  expect glimmer_at(12, [130, 250], 550).2 == :green
+  expect glimmer_at(1, [], 130).2 == :white and glimmer_at(1, [130], 250).2 == :white
+}
+
+test "in The Clam Bed, the glimmer is for the next bite alone" {
+  expect glimmer_at(13, [], 200) == (1000, :on_ledge, :green)
+  expect glimmer_at(13, [200], 260) == (400, :loose, :white)
+  expect glimmer_at(13, [200, 320, 375], 430) == (900, :on_ledge, :red)
+}

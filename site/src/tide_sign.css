@@ -1,0 +1,46 @@
+#tide {
+  position: fixed;
+  inset: 0.8rem 0 auto;
+  display: grid;
+  grid-template-columns: auto minmax(0, 1fr);
+  align-items: center;
+  gap: 0.2rem 0;
+  width: 5.6em;
+  margin: 0 auto;
+  padding: 0.35em 0.5em 0.6em;
+  border-radius: 0.8em;
+  background: var(--panel);
+  color: var(--tide);
+  font-size: 1.15rem;
+  font-weight: 700;
+  text-align: center;
+  pointer-events: none;
+}
+
+.tide-flood { --tide: hsl(190 100% 76%) }
+.tide-ebb { --tide: hsl(36 90% 78%) }
+
+#tide :global(svg) { width: 1.1em; height: 1.1em }
+.tide-ebb :global(svg) { scale: -1 }
+
+progress { grid-column: 1 / -1; width: 100%; height: 0.35em }
+progress::-webkit-progress-value { background: var(--tide); transition: none }
+progress::-moz-progress-bar { background: var(--tide) }
+
+@media (max-width: 44rem), (max-height: 32rem) {
+  #tide { top: 0.4rem; font-size: 0.8rem }
+}
+
+/* On a tall screen the flood runs upward. */
+@media (max-aspect-ratio: 20 / 23) {
+  #tide :global(svg) { rotate: -90deg }
+}
+
+/* A narrow header has no room for the sign, so it goes below, to one side of the morsels. */
+@media (max-width: 32rem) {
+  #tide { top: 3.6rem; margin: 0 0.4rem }
+}
+
+@media (max-width: 32rem) and (max-aspect-ratio: 20 / 23) {
+  #tide { margin-left: auto }
+}
