@@ -271,7 +271,7 @@ test "what was saved before the Tide Race is kept, and the hunt goes on from the
   tab.reload()
   expect tab.attribute("Sound", "aria-pressed") == "false"
   tab.press("m")
-  expect text_of(tab, "#total") == "You have 36 of 42 pearls. Dive in anywhere."
+  expect text_of(tab, "#total") == "You have 36 of 54 pearls. Dive in anywhere."
   expect tab.has_text(css(".open-reef"), "Your best is 9 morsels.")
   tab.press("escape")
   tab.click("Keep hunting")
@@ -288,5 +288,18 @@ test "the old lobster is still beaten, and the eel slips on to the Tide Race" {
   tab.click("Slip on")
   wait(1500ms)
   expect text_of(tab, "h1") == "Turn of the Tide"
-    and text_of(tab, "header p") == "The Tide Race · 13 of 14"
+    and text_of(tab, "header p") == "The Tide Race · 13 of 18"
+}
+
+// These are the pilot's presses, with 0.2 seconds more for each meal.
+test "the last crevice leads to a new run with five spares" {
+  set_time_limit(2m)
+  tab = open_crevice("Mother of Pearl")
+  press_after(tab, [3100ms, 1150ms, 3600ms, 700ms, 2150ms, 1350ms, 750ms, 2150ms, 3500ms])
+  wait(2500ms)
+  expect result(tab) == ("3 of 3 pearls", "You tied 9 knots, and kept to par.")
+  expect text_of(tab, ".result h2") == "Picked clean!"
+  tab.click("On to the open reef")
+  wait(1500ms)
+  expect text_of(tab, "h1") == "Crevice 1" and text_of(tab, "#knots") == "8 (5 spare)"
 }

@@ -6,13 +6,13 @@ with test_tabs
 test "the map shows each crevice's pearls, and dives into any of them" {
   tab = open_page(progress: `{"pearls":[3,0,2,1]}`)
   tab.click("Reef map")
-  expect text_of(tab, "#total") == "You have 6 of 42 pearls. Dive in anywhere."
-  expect tab.count(css(".crevice")) == 14
+  expect text_of(tab, "#total") == "You have 6 of 54 pearls. Dive in anywhere."
+  expect tab.count(css(".crevice")) == 18
   expect [1, 2, 3, 4].map(n => tab.count(css(".waters-lagoon .crevice:nth-child({n}) .won")))
     == [3, 0, 2, 1]
   tab.click(css(".crevice span", text: "7. The Staircase"))
   expect tab.count(css("dialog")) == 0
-  expect text_of(tab, "header p") == "The Drop-off · 7 of 14"
+  expect text_of(tab, "header p") == "The Drop-off · 7 of 18"
     and text_of(tab, "h1") == "The Staircase"
 }
 

@@ -74,7 +74,7 @@ pub fn Outing.next(self, knots: Int, seed: u32) -> Outing {
 
   // No crevice is skipped, and the last leads to a new run with all five spares.
   claim if self is :crevice(index) {
-    if index < 13 {
+    if index < 17 {
       result is :crevice(next) and next == index + 1
     } else {
       result is :open_reef(run) and run.depth == 0 and run.spares == 5

@@ -1,8 +1,8 @@
 test "the crevices come in order, and the last leads to the open reef" {
   expect Outing.crevice(10).next(7, 99) == :crevice(11)
   expect Outing.crevice(11).next(10, 99) == :crevice(12)
-  expect Outing.crevice(13).next(10, 99) == :open_reef(Run { seed: 99 })
-  expect Outing.title(13).next(10, 99) == :title(0)
+  expect Outing.crevice(17).next(10, 99) == :open_reef(Run { seed: 99 })
+  expect Outing.title(17).next(10, 99) == :title(0)
 }
 
 test "the open reef takes wasted knots from the spares, and gives one back for a clean crevice" {

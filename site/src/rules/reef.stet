@@ -20,7 +20,7 @@ pub data Level {
   ink: List<Int> = [],
 }
 
-pub const level_count = 14
+pub const level_count = 18
 pub type LevelIndex = Int where 0 <= it < level_count
 
 pub const levels: List<Level> = lagoon() + drop_off() + night_reef() + tide_race()
@@ -219,6 +219,61 @@ fn tide_race() -> List<Level> {
         grip: 40,
         rocks: [ledge(900, 400), ledge(2000, 400), ledge(3100, 400)],
         morsels: [morsel(:clam, 1, 3), morsel(:clam, 2, 3)],
+      },
+    },
+    Level {
+      name: "The Waiting Room",
+      hint: "Crack each clam from the ledges, and the same knots will wait in the gap for the next bite.",
+      waters: :tide_race,
+      par: 5,
+      crevice: Crevice {
+        pace: 13,
+        has_tide: true,
+        lull: 200,
+        grip: 40,
+        rocks: [ledge(700, 440), ledge(1750, 440), gap(2850)],
+        morsels: [morsel(:clam, 1, 4), morsel(:clam, 2, 4), morsel(:clam, 2, 4)],
+      },
+    },
+    Level {
+      name: "Second Thoughts",
+      hint: "A knot that cracks a clam from the near ledge rolls on to the urchin. Wait for the coral.",
+      waters: :tide_race,
+      par: 5,
+      crevice: Crevice {
+        pace: 8,
+        lull: 210,
+        grip: 35,
+        rocks: [coral(750, 360), ledge(1450, 360), ledge(2500, 400), urchin(3250, 400)],
+        morsels: [morsel(:clam, 1, 3), morsel(:octopus, 3, 3), morsel(:clam, 2, 3)],
+      },
+    },
+    Level {
+      name: "Ebb and Flow",
+      hint: "One knot can free each clam. The more flood between its two bites, the further back it must start.",
+      waters: :tide_race,
+      par: 4,
+      crevice: Crevice {
+        pace: 11,
+        has_tide: true,
+        lull: 200,
+        grip: 35,
+        rocks: [ledge(750, 400), ledge(1400, 400), ledge(2250, 400), ledge(3250, 400)],
+        morsels: [morsel(:clam, 1, 3), morsel(:clam, 1, 3), morsel(:crab, 2, 3)],
+      },
+    },
+    Level {
+      name: "Mother of Pearl",
+      hint: "Waste nothing. A knot that leaves the coral can pass the gap, and pull again at the next bite.",
+      waters: :tide_race,
+      par: 9,
+      crevice: Crevice {
+        pace: 11,
+        has_tide: true,
+        lull: 340,
+        grip: 30,
+        rocks: [coral(800, 400), urchin(1450, 240), gap(2350), ledge(3000, 400)],
+        morsels: [morsel(:clam, 2, 4), morsel(:lobster, 4, 4), morsel(:clam, 4, 4)],
       },
     },
   ]

@@ -95,3 +95,107 @@ fn long_play(level: Level) -> List<Text> {
 test "the first twelve crevices play as they always have" {
   expect fingerprint(levels[..12].flat_map(long_play)) == 945_726_519
 }
+
+const race = levels[12..]
+
+test "in the Tide Race, clams meet tides, a gap and an urchin" {
+  with_clams = race[2..].filter(level => level.crevice.morsels.any(it => it.prey == :clam))
+  expect with_clams.count(level => level.crevice.has_tide) >= 2
+  kinds = with_clams.flat_map(level => level.crevice.rocks.map(rock => rock.kind))
+  expect kinds.has(:gap) and kinds.has(:urchin)
+}
+
+type Slip = Int where -6 <= it <= 6
+
+test "a person who copies Show me in the Tide Race can be 0.06 seconds out on every press" (
+  slips: [Slip; 9],
+) {
+  set_time_limit(2m)
+  for level in race {
+    shown = demonstration(level).0
+    presses = List.filled_by(shown.size, i => shown[i] + slips[i])
+    var hunt = Hunt(level.crevice)
+    for now in 0..2200 {
+      if presses.has(now) { _ = hunt.tie() }
+      _ = hunt.tick()
+    }
+
+    expect hunt.is_over() and hunt.body.tied_count == level.par
+  }
+}
+
+// The player presses once the glimmer has been green for `delay` ticks, unless the gauge is green.
+fn keeps_to_par_on_every_green(level: Level, delay: Int) -> Bool {
+  var round = Round(level.crevice), green_ticks = 0
+  while not round.hunt.is_over() and round.hunt.body.tied_count <= level.par {
+    is_wanted =
+      round.glimmer()?.light == :green and verdict(round.hunt)?.ending is not some(:wins | :cracks)
+    green_ticks = if is_wanted { green_ticks + 1 } else { 0 }
+    if green_ticks > delay { _ = round.press() }
+    _ = round.advance(0.01)
+  }
+
+  round.hunt.body.tied_count <= level.par
+}
+
+test "taking every green until the gauge is green misses par wherever there's a clam" {
+  delay = each(0, 8, 16)
+  expect race.map(level => keeps_to_par_on_every_green(level, delay))
+    == [true, false, false, false, false, false]
+}
+
+fn pilot_can_finish(take hunt: Hunt) -> Bool {
+  var pilot = Pilot()
+  for _ in 0..6000 {
+    if hunt.is_over() { return true }
+    if pilot.presses_now(hunt) { _ = hunt.tie() }
+    _ = hunt.tick()
+  }
+
+  false
+}
+
+// Every knot slips off and every clam shuts if the player waits. So all that presses can change
+// for good is which morsel is next, and where in the tide its bites come.
+test "no timing of the bites against the tide leaves a morsel in the Tide Race out of reach" {
+  set_time_limit(4m)
+  crevice = race[each(0..6)].crevice
+  for wanted in crevice.morsels {
+    var hunt = Hunt(Crevice { ..crevice, morsels: [wanted] })
+    for _ in 0..timings_of(crevice) {
+      hunt.rest()
+      expect pilot_can_finish(after_a_bite(hunt))
+      _ = hunt.tick()
+    }
+  }
+}
+
+// Waiting moves the bites through the tide in steps of the lull, which leaves this many timings
+// that it can't turn into one another.
+fn timings_of(crevice: Crevice) -> Int {
+  if not crevice.has_tide { return 1 }
+  var count = 400
+  while 400 % count != 0 or crevice.lull % count != 0 { count -= 1 }
+  count
+}
+
+fn after_a_bite(take hunt: Hunt) -> Hunt {
+  while hunt.tick() != :let_go {}
+  hunt
+}
+
+type RaceIndex = Int where 0 <= it < 6
+
+test "the pilot can finish a crevice of the Tide Race after any presses" (
+  index: RaceIndex,
+  pauses: [u8; 10],
+) {
+  set_time_limit(2m)
+  var hunt = Hunt(race[index].crevice)
+  for pause in pauses {
+    _ = hunt.tie()
+    for _ in 0..pause { _ = hunt.tick() }
+  }
+
+  expect pilot_can_finish(hunt)
+}
