@@ -2,8 +2,10 @@
 import random { Rng }
 import ./body { half_knot, ticks_in_a_jam }
 import ./crevice { Crevice, Morsel, Prey, morsel }
+import ./hunt { swallow_ticks }
 import ./reef { Level, Waters }
 import ./rocks { Rock, RockKind }
+import ./tide { Tide, ticks_between_turns }
 
 pub const morsels_per_crevice = 2
 pub const most_spares = 5
@@ -15,6 +17,8 @@ const last_rock = 3050
 
 // The time that a player gets to look, before the first knot of a bite is due.
 const thinking_ticks = 100
+
+const lost_in_an_ebb = -Tide.ebb.push * ticks_between_turns
 
 // `depth` counts the crevices that have been cleared. Each gives the eel its par in knots, and any
 // more that it ties come out of `spares`.
@@ -38,30 +42,55 @@ pub fn Run.next(self, over_par: Int) -> Run {
 pub fn Run.meals(self, eaten: Int) -> Int { @depth * morsels_per_crevice + eaten }
 
 pub fn Run.level(self) -> Level {
-  claim result.crevice.morsels.size == morsels_per_crevice and 1 <= result.par <= 7
+  claim result.crevice.morsels.size == morsels_per_crevice and 1 <= result.par <= 10
+
+  // Tides wait for the ninth crevice and clams for the eleventh. Only a clam takes par over 7.
+  claim if result.crevice.has_tide { @depth >= 8 }
+  claim if result.crevice.morsels.any(it => it.prey == :clam) {
+    @depth >= 10
+  } else {
+    result.par <= 7
+  }
 
   var rng = random.stream(@seed, @depth)
   pace = min(10 + @depth / 2, 17)
   rocks = scatter_rocks(edit rng, @depth)
+  ink: List<Int> = if @depth >= 6 and rng.chance(0.5) {
+    [rocks[rng.below(rocks.size - 1)].at]
+  } else {
+    []
+  }
+
+  // A turn of the tide during a jam can leave too brief a chance at a rock that's beyond the gap.
+  has_rock_past_a_gap = rocks[..rocks.size - 1].any(rock => rock.kind == :gap)
+  has_tide = @depth >= 8 and rng.chance(0.65) and not has_rock_past_a_gap
+  has_clam = @depth >= 10 and rng.chance(0.5)
   has_gap = rocks.any(rock => rock.kind == :gap)
-  longest_trip = (last_rock - half_knot) / pace + if has_gap { ticks_in_a_jam } else { 0 }
+  way = last_rock - half_knot + if has_tide { lost_in_an_ebb } else { 0 }
+  longest_trip = way / pace + if has_gap { ticks_in_a_jam } else { 0 }
 
   // The first morsel takes a knot on all but one of the rocks, and the second takes them all.
   // But a pile of three would still be clogging a gap at the next bite, so there it takes two.
   pulls = rocks.map(rock => pull_of(rock.kind)).filter(pull => pull > 0).sorted().reversed()
   counts = [(pulls.size - 1).clamp(1, if has_gap { 2 } else { 3 }), pulls.size]
+  var morsels = counts.map(count => morsel_for(pulls[..count], @depth))
+
+  // A clam is the first morsel, and par pays for both of its bites. There's no swallowing between
+  // them, so the lull makes up that time.
+  if has_clam { morsels[0].prey = :clam }
   Level {
     name: "Crevice {@depth + 1}",
     hint: "Each crevice gives you its par in knots, on top of your spares. Waste none to win a spare back.",
     waters: looks[@depth / 3 % looks.size],
-    ink: if @depth >= 6 and rng.chance(0.5) { [rocks[rng.below(rocks.size - 1)].at] } else { [] },
-    par: counts.sum(),
+    ink,
+    par: counts.sum() + if has_clam { counts[0] } else { 0 },
     crevice: Crevice {
       pace,
-      lull: longest_trip + thinking_ticks,
+      has_tide,
+      lull: longest_trip + thinking_ticks + if has_clam { swallow_ticks } else { 0 },
       grip: max(45 - 2 * @depth, 20),
       rocks,
-      morsels: counts.map(count => morsel_for(pulls[..count], @depth)),
+      morsels,
     },
   }
 }

@@ -1,6 +1,8 @@
 import ./body { knot_length }
-import ./pilot { knots_to_clear }
+import ./hunt { Hunt }
+import ./pilot { knots_to_clear, knots_to_finish }
 import ./reef { fingerprint }
+import ./tide { TideTime }
 
 type Depth = Int where 0 <= it <= 40
 
@@ -12,6 +14,25 @@ test "a crevice of the open reef can be cleared without touching the spares" (
   level = Run { seed, depth }.level()
   expect level.crevice.morsels.size == morsels_per_crevice
   expect knots_to_clear(level.crevice) is some(knots) and knots <= level.par
+}
+
+// The pilot's knots, when it begins `time` ticks into the tide.
+fn knots_from(time: TideTime, crevice: Crevice) -> Int? {
+  var hunt = Hunt(crevice)
+  for _ in 0..time { _ = hunt.tick() }
+  hunt.rest()
+  knots_to_finish(hunt)
+}
+
+test "that holds wherever in the tide the bites come" (seed: u32, depth: Depth, time: TideTime) {
+  set_time_limit(2m)
+  level = Run { seed, depth: 8 + depth }.level()
+  expect knots_from(time, level.crevice) is some(knots) and knots <= level.par
+}
+
+test "a tide that once left too brief a chance beyond a gap is gone" {
+  level = Run { seed: 300_187, depth: 9 }.level()
+  expect not level.crevice.has_tide and knots_to_clear(level.crevice) is not none
 }
 
 test "the reef goes on past any depth that a person could reach" {
@@ -48,6 +69,8 @@ test "a run's first eight crevices are made as they always have been" {
   expect fingerprint(levels.map(description)) == 284_873_979
 }
 
+fn is_clam(morsel: Morsel) -> Bool { morsel.prey == :clam }
+
 fn has_rock(level: Level, kind: RockKind) -> Bool {
   level.crevice.rocks.any(rock => rock.kind == kind)
 }
@@ -57,13 +80,15 @@ fn is_a_fair_share(count: Int, is_due: Bool) -> Bool {
   if is_due { 200 / 3 <= count <= 150 } else { count == 0 }
 }
 
-test "coral, gaps, urchins and ink come in one by one, and then stay" {
-  depth = each(0, 1, 2, 3, 4, 5, 6, 7, 12, 40, 1000)
+test "coral, gaps, urchins, ink, tides and clams come in one by one, and then stay" {
+  depth = each(0, 1, 2, 3, 4, 5, 6, 7, 8, 9, 10, 12, 40, 1000)
   levels = levels_at(depth)
   expect is_a_fair_share(levels.count(level => has_rock(level, :coral)), depth >= 1)
   expect is_a_fair_share(levels.count(level => has_rock(level, :gap)), depth >= 2)
   expect is_a_fair_share(levels.count(level => has_rock(level, :urchin)), depth >= 3)
   expect is_a_fair_share(levels.count(level => not level.ink.is_empty()), depth >= 6)
+  expect is_a_fair_share(levels.count(level => level.crevice.has_tide), depth >= 8)
+  expect is_a_fair_share(levels.count(level => level.crevice.morsels.any(is_clam)), depth >= 10)
 }
 
 // The number of rocks, the pace, the grip and the width of a ledge.
@@ -105,10 +130,15 @@ test "the last morsel takes every rock, and from the seventh crevice leaves no r
   expect crevice.morsels[0].pull < last.pull
 }
 
-test "par is the fewest rocks that add up to each morsel's pull" (seed: u32, depth: Depth) {
+test "par is the fewest rocks that add up to each morsel's pull, twice for a clam" (
+  seed: u32,
+  depth: Depth,
+) {
   level = Run { seed, depth }.level()
   corals = level.crevice.rocks.count(rock => rock.kind == :coral)
-  expect level.par == level.crevice.morsels.sum(morsel => morsel.pull - corals)
+  expect level.par == level.crevice.morsels.sum(
+    morsel => (morsel.pull - corals) * if is_clam(morsel) { 2 } else { 1 }
+  )
 }
 
 test "a run counts two meals for each crevice behind it, and changes waters after every third" {

@@ -3,8 +3,10 @@ import ./hunt { clam_bed }
 import ./rocks { Rock, coral, ledge, urchin }
 
 // Lets the pilot play a crevice. Returns the knots that it tied, or none if any bite was wasted.
-pub fn knots_to_clear(crevice: Crevice) -> Int? {
-  var hunt = Hunt(crevice), pilot = Pilot()
+pub fn knots_to_clear(crevice: Crevice) -> Int? { knots_to_finish(Hunt(crevice)) }
+
+pub fn knots_to_finish(take hunt: Hunt) -> Int? {
+  var pilot = Pilot()
   while not hunt.is_over() {
     if pilot.presses_now(hunt) { _ = hunt.tie() }
     if hunt.tick() is some(:fell_short | :pricked | :let_go) { return none }
