@@ -20,8 +20,9 @@ dd small { font-size: 0.9rem; font-weight: 500; color: var(--quiet) }
 #pull span { font-size: 0.9rem }
 
 /* Where there's a clam, a line is kept for the following bite, so that nothing jumps as it comes and goes. */
-.two-bites { position: relative; padding-bottom: 1.2rem }
-#then { position: absolute; bottom: 0; height: 1.2rem; font-size: 0.9rem; line-height: 1.2rem }
+.two-bites { min-height: 4.2rem }
+#then { height: 1.2rem; font-size: 0.9rem; line-height: 1.2rem }
+#then small { font-size: inherit }
 
 .reach { flex: 1; min-width: 0 }
 .reach dt { display: flex; justify-content: space-between; gap: 0.5rem }
@@ -60,9 +61,17 @@ button:disabled { pointer-events: none }
   .segments i { border-radius: 0 }
 }
 
+/* A small screen has no line to spare, so the pull gauge's name makes way for the following bite. */
+@media (max-width: 44rem), (max-height: 32rem) {
+  .two-bites { min-height: 0 }
+  .two-bites:has(#then) dt { height: 0; overflow: hidden }
+}
+
 /* A small phone has room for what the reach gauge says, but not for its name as well. */
 @media (max-width: 25rem) {
+  footer { padding-inline: 0.5rem }
   dl { gap: 0.6rem }
+  #then { font-size: 0.75rem }
   .reach dt { gap: 0 }
   .reach .name { width: 0; overflow: hidden }
   #reach { flex: 1 }
@@ -72,6 +81,11 @@ button:disabled { pointer-events: none }
 @media (max-aspect-ratio: 20 / 23) {
   .report { inset: auto 0.5rem 7.6rem; z-index: 1 }
   .report span { background: hsl(215 55% 9%); width: 100%; max-width: 40rem; padding-block: 0.7rem }
+  .report:has(span) + footer .hint { visibility: hidden }
+}
+
+@media (max-aspect-ratio: 20 / 23) and (max-height: 32rem) {
+  .report { bottom: 5.2rem }
 }
 
 @media (max-height: 32rem) {

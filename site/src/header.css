@@ -11,8 +11,17 @@ button :global(svg) { width: 1.25rem; height: 1.25rem }
 @media (max-width: 44rem), (max-height: 32rem) {
   header { inset: 0.4rem 0.4rem auto; gap: 0.3rem }
   hgroup { padding: 0.3rem 0.7rem }
-  hgroup p, h1 { overflow: hidden; text-overflow: ellipsis }
+  hgroup p, h1 { overflow: hidden; text-overflow: ellipsis; white-space: nowrap }
   hgroup p { font-size: 0.7rem }
   h1 { font-size: 1.05rem }
   button { width: 2.2rem; min-width: 0; height: 2.4rem }
+}
+
+/* A small phone's buttons give up some width, so that both lines of words fit beside them. */
+@media (max-width: 25rem) {
+  header { inset: 0.25rem 0.25rem auto; gap: 0.2rem }
+  hgroup { padding-inline: 0.5rem }
+  nav { padding-inline: 0.15rem }
+  h1 { font-size: 1rem }
+  button { width: 8.75vw }
 }

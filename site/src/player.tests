@@ -1,5 +1,8 @@
 // Helpers for the page tests, which play as a person would.
-import test_tabs { BrowserTab, css, becomes_true, open_blank_tab, wait }
+import test_tabs { BoundingBox, BrowserTab, css, becomes_true, open_blank_tab, wait }
+import ./picture/camera { Camera }
+import ./picture/layout { Layout }
+import ./rules/crevice { Crevice }
 
 // Opens the page in a small window with few frames, which keeps the tests quick.
 pub fn open_page(progress: Str? = none) -> BrowserTab {
@@ -86,3 +89,35 @@ pub fn text_of(tab: BrowserTab, selector: Str) -> Text { tab.texts(css(selector)
 
 // Saved progress with a pearl in each of the first `count` crevices.
 pub fn cleared(count: Int) -> Text { `{"pearls":[` + List.filled(count, "1").join(",") + "]}" }
+
+// Where a crevice's morsels are at 320 by 480, each with its ring and its dots. The picture is
+// turned to point upward there, and its middle is 175 pixels down.
+fn morsel_boxes(crevice: Crevice) -> List<BoundingBox> {
+  layout = Layout(crevice, 0)
+  scale = Camera { width: 320.0, height: 480.0, pixel_ratio: 1.0, picture_width: layout.width() }.scale()
+  layout.morsels.map(at => BoundingBox {
+    x: 160.0 + (at.y - 76.0) * scale,
+    y: 175.0 - (at.x + 86.0) * scale,
+    width: 138.0 * scale,
+    height: 148.0 * scale,
+  })
+}
+
+// At 320 by 480, the header is two whole lines, no words overlap, and nothing covers a morsel.
+pub fn expect_a_tidy_small_screen(tab: BrowserTab, crevice: Crevice) {
+  for line in ["header p", "header h1"] {
+    expect tab.bounding_box(css(line)).height < 24.0 and not tab.overflows_horizontally(css(line))
+  }
+
+  words = if tab.count(css(".report span")) > 0 { ".report span" } else { ".hint" }
+  expect tab.is_visible(css(".hint")) == (words == ".hint")
+  gauges = "footer :is(dt:not(.reach dt), #reach, dd)"
+  boxes = tab.bounding_boxes(css("header hgroup, nav, #tide, #tie, {words}, {gauges}"))
+    .filter(box => box.height > 0.0)
+  for i, box in boxes {
+    expect 0.0 <= box.x <= 320.0 - box.width and 0.0 <= box.y <= 480.0 - box.height
+    expect not (boxes[..i] + morsel_boxes(crevice)).any(other => other.overlaps(box))
+  }
+
+  expect not tab.overflows_horizontally(css(".reach dt"))
+}
