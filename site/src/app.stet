@@ -3,7 +3,7 @@ import widgets/shortcuts
 import widgets/tooltips
 import ./cards { Cleared, Spent, Title }
 import ./commands
-import ./game
+import ./game { RandomSeeds, Seeds }
 import ./gauges { Gauges, Report }
 import ./header { Header }
 import ./sheets { Help, Question, ReefMap }
@@ -11,7 +11,7 @@ import ./sound { BrowserSpeaker, Speaker }
 import ./stage { Stage }
 import ./tide_sign { TideSign }
 
-with Speaker = BrowserSpeaker {}
+with Speaker = BrowserSpeaker {}, Seeds = RandomSeeds {}
 
 var listener = shortcuts.Listener()
 

@@ -87,9 +87,18 @@ pub fn start_playing() {
   }
 }
 
-pub fn start_run() { choose(:open_reef(Run { seed: new_seed() })) }
+pub fn start_run() { choose(:open_reef(Run { seed: Seeds.next() })) }
 
-fn new_seed() -> u32 { u32(Random.below(1_000_000_000)) }
+// Every run's seed comes through this, so that a test can know its crevices.
+pub port Seeds {
+  next() -> u32
+}
+
+pub data RandomSeeds {}
+
+pub RandomSeeds is Seeds {
+  fn next(self) -> u32 { u32(Random.below(1_000_000_000)) }
+}
 
 pub fn start_over() {
   if @outing is :open_reef(_) { start_run() } else { begin(@outing) }
@@ -123,7 +132,9 @@ pub fn advance(real_seconds: F64) {
   react(cues)
 
   if @outing is not :crevice(_) { slip_on() }
-  if @scene.passage == :gone { begin(@outing.next(@round.hunt.body.tied_count, new_seed())) }
+  if @scene.passage == :gone {
+    begin(@outing.next(@round.hunt.body.tied_count, Seeds.next()))
+  }
 }
 
 fn react(cues: [Cue]) {

@@ -1,0 +1,77 @@
+import test_tabs { BrowserTab, becomes_true, css, wait }
+import ./player { expect_a_tidy_small_screen, open_page, press_after, text_of }
+import ./rules/hunt { Hunt }
+import ./rules/pilot { Pilot }
+
+// This run's eleventh crevice has a tide, and a clam that takes two knots.
+const seed = 1
+
+data FixedSeeds {}
+
+FixedSeeds is Seeds {
+  fn next(self) -> u32 { seed }
+}
+
+data SilentSpeaker {}
+
+SilentSpeaker is Speaker {
+  fn play(self, _cue: Cue, _knot_count: Int) {}
+}
+
+with test_tabs, Seeds = FixedSeeds {}, Speaker = SilentSpeaker {}
+
+fn heard() -> List<Cue> { Speaker.play.calls.map(call => call.args.cue) }
+
+// The waits before each of the pilot's presses, to the nearest frame. A meal adds 0.2 seconds.
+fn pilots_waits(take hunt: Hunt) -> List<Duration> {
+  var pilot = Pilot(), waits = List<Duration>(), now = 0, last = 0
+  while not hunt.is_over() {
+    if pilot.presses_now(hunt) {
+      _ = hunt.tie()
+      frame = (now + 5) / 10 + 2 * hunt.eaten
+      waits.push(100ms * (frame - last))
+      last = frame
+    }
+
+    _ = hunt.tick()
+    now += 1
+  }
+
+  waits
+}
+
+fn clear_crevice(tab: BrowserTab, depth: Size) {
+  press_after(tab, pilots_waits(Hunt(Run { seed, depth }.level().crevice)))
+  expect becomes_true(10s, () => text_of(tab, "h1") == "Crevice {depth + 2}")
+  wait(1s)
+}
+
+test "a run whose last knot cracks a clam ends in silence, and the clam isn't in its count" {
+  set_time_limit(10m)
+  tab = open_page()
+  tab.resize(320, 480)
+  tab.press("m")
+  tab.click(css(".open-reef"))
+  wait(1s)
+  for depth in 0..10 { clear_crevice(tab, depth) }
+  expect text_of(tab, "#knots") == "12 (5 spare)"
+
+  // Ten knots are wasted, and have slipped off by the end of the second bite, at 9 seconds.
+  crevice = Run { seed, depth: 10 }.level().crevice
+  press_after(tab, List.filled(10, 500ms))
+  wait(4s)
+  var hunt = Hunt(crevice)
+  for _ in 0..900 { _ = hunt.tick() }
+  press_after(tab, pilots_waits(hunt)[..2])
+  expect ["#pull", "#then", "#knots"].map(id => text_of(tab, id))
+    == ["3 of 3 crack", "then 0 of 3", "0 (0 spare)"]
+  expect tab.is_visible(css("#tide"))
+  expect_a_tidy_small_screen(tab, crevice)
+
+  expect becomes_true(10s, () => tab.is_visible("Out of knots"))
+  before = heard()
+  expect before.last_where(cue => cue is :jaws(_) | :clam_shut) == :jaws(:cracked)
+  wait(5s)
+  expect heard() == before
+  expect text_of(tab, ".result p") == "You ate 20 morsels on the open reef. Your best is 20."
+}
