@@ -43,7 +43,7 @@ hgroup p { font-size: clamp(0.95rem, 2.7vh, 1.35rem); text-shadow: 0 1px 6px hsl
 
 .result h2 { margin: 0; font-size: 1.8rem; color: var(--gold) }
 .result p { margin: 0; text-wrap: balance }
-.choices { display: flex; gap: 0.7rem; margin-top: 0.5rem }
+.choices { display: flex; flex-wrap: wrap; justify-content: center; gap: 0.7rem; margin-top: 0.5rem }
 .choices button { height: 2.8rem; padding-inline: 1.4rem; font-size: 1rem }
 
 .pearls { display: inline-flex; gap: 0.3em }
@@ -57,6 +57,11 @@ hgroup p { font-size: clamp(0.95rem, 2.7vh, 1.35rem); text-shadow: 0 1px 6px hsl
 .result .won { animation: pop 0.4s 0.15s backwards }
 .result .won:nth-child(2) { animation-delay: 0.35s }
 .result .won:nth-child(3) { animation-delay: 0.55s }
+
+@media (max-width: 25rem) {
+  .result { padding-inline: 1rem }
+  .choices button { padding-inline: 0.8rem }
+}
 
 /* On a tall screen the eel's head is at the top, so the title keeps to the bottom. */
 @media (max-aspect-ratio: 20 / 23) {

@@ -303,3 +303,12 @@ test "the last crevice leads to a new run with five spares" {
   wait(1500ms)
   expect text_of(tab, "h1") == "Crevice 1" and text_of(tab, "#knots") == "8 (5 spare)"
 }
+
+test "at 320 by 480, a card's buttons are inside it" {
+  set_time_limit(2m)
+  tab = open_card(each(Card.cleared, Card.spent))
+  tab.resize(320, 480)
+  card = tab.bounding_box(css(".result"))
+  buttons = tab.bounding_boxes(css(".result button"))
+  expect buttons.size == 2 and buttons.all(box => card.x < box.x < card.x + card.width - box.width)
+}

@@ -94,7 +94,8 @@ pub fn cleared(count: Int) -> Text { `{"pearls":[` + List.filled(count, "1").joi
 // turned to point upward there, and its middle is 175 pixels down.
 fn morsel_boxes(crevice: Crevice) -> List<BoundingBox> {
   layout = Layout(crevice, 0)
-  scale = Camera { width: 320.0, height: 480.0, pixel_ratio: 1.0, picture_width: layout.width() }.scale()
+  scale =
+    Camera { width: 320.0, height: 480.0, pixel_ratio: 1.0, picture_width: layout.width() }.scale()
   layout.morsels.map(at => BoundingBox {
     x: 160.0 + (at.y - 76.0) * scale,
     y: 175.0 - (at.x + 86.0) * scale,
