@@ -79,6 +79,16 @@ pub view Help() {
         "Every knot shortens the eel until it slips off over the head. With too many, the jaws fall short."
       </li>
       <li><b>"Keep off the urchins. "</b>"The jaws can’t hold on while a knot is touching one."</li>
+      <li>
+        <b>"Watch the tide. "</b>
+        "Where there’s a tide, knots roll faster for two seconds of flood, and slower for two of ebb. "
+        "The sign’s bar runs down to the turn. The glimmer and the gauges allow for it."
+      </li>
+      <li>
+        <b>"Bite a clam twice. "</b>
+        "One good bite only cracks it. If the very next is good too, it comes loose, and otherwise it "
+        "shuts again. Before a crack, the gauge’s “then” shows what your knots will pull at that second bite."
+      </li>
     </ol>
     <label>
       <input

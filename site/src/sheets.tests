@@ -1,5 +1,5 @@
 import test_tabs { BrowserTab, css, wait }
-import ./player { open_page, open_run_with_a_meal, open_two_ledges, press_after, text_of }
+import ./player { cleared, open_page, open_run_with_a_meal, open_two_ledges, press_after, text_of }
 
 with test_tabs
 
@@ -76,6 +76,27 @@ test "the help says what a red glimmer means" {
   tab = open_page()
   tab.press("?")
   expect tab.has_text(css("dialog li"), "Red means that the jaws wouldn’t take hold with that knot")
+}
+
+test "the help explains tides and clams" {
+  tab = open_page()
+  tab.press("?")
+  expect tab.has_text(
+    css("dialog ol"),
+    "faster for two seconds of flood, and slower for two of ebb",
+  )
+  expect tab.has_text(css("dialog ol"), "One good bite only cracks it")
+}
+
+test "Show me cracks and frees a clam in a tide" {
+  set_time_limit(2m)
+  tab = open_page(progress: cleared(14))
+  tab.set_frame_rate(4)
+  tab.click("Keep hunting")
+  tab.click("Show me")
+  wait(6s)
+  expect text_of(tab, ".report") == "Pop! The clam came loose."
+    and text_of(tab, "#knots") == "1 par 5"
 }
 
 fn standing(tab: BrowserTab) -> (Text, Text) { (text_of(tab, "header p"), text_of(tab, "#knots")) }
