@@ -218,6 +218,42 @@ pub spec fn after_waiting(hunt: Hunt, ticks: Int) -> Hunt {
   later
 }
 
+// A clam comes loose exactly when two bites in a row each hold it with enough pull, and any other
+// morsel when one does, whatever is pressed. `presses` has an entry for each tick.
+pub proof fn a_clam_takes_two_bites_in_a_row(crevice: Crevice, presses: [Bool]) {
+  spec counts = meals_eaten_and_earned(crevice, presses)
+  claim counts.0 == counts.1
+}
+
+// This counts the meals that are earned from the bites alone, and never asks whether a clam is
+// cracked. Only claims call it. It isn't a spec function, since tying has a count that could
+// overflow.
+fn meals_eaten_and_earned(crevice: Crevice, presses: [Bool]) -> (Int, Int) {
+  claim result.0 == result.1
+
+  var hunt = Hunt(crevice), earned = 0, is_good = false, was_good = false
+  for is_pressed in presses {
+    invariant identical(hunt.crevice, crevice) and hunt.eaten == earned
+    invariant hunt.is_cracked == if hunt.is_holding() { was_good } else { is_good }
+    invariant not (is_good and hunt.is_holding())
+
+    if is_pressed { _ = hunt.tie() }
+    if hunt.is_holding() and hunt.pull() >= crevice.morsels[earned].pull {
+      if was_good or crevice.morsels[earned].prey != :clam { earned += 1 } else { is_good = true }
+    }
+
+    // A new bite begins.
+    if hunt.ticks_to_bite == 1 {
+      was_good = is_good
+      is_good = false
+    }
+
+    _ = hunt.tick()
+  }
+
+  (hunt.eaten, earned)
+}
+
 // Why the jaws can't hold the morsel at `index`, or none if they can.
 fn slip(body: Body, crevice: Crevice, index: Int) -> Event? {
   require 0 <= index < crevice.morsels.size

@@ -27,6 +27,12 @@ pub fn verdict(hunt: Hunt) -> Verdict? {
   claim if result is some(said) { (said.ending == :cracks) == cracks(hunt) }
   claim if result is some(said) { said.ending.is_good() == (wins(hunt) or cracks(hunt)) }
 
+  // Only a shut clam is said to crack. The jaws then let go, and nothing is eaten.
+  claim if result is some(said) and said.ending == :cracks {
+    cracked = after_waiting(hunt, said.wait + 1)
+    hunt.is_at_a_shut_clam() and cracked.eaten == hunt.eaten and not cracked.is_holding()
+  }
+
   // They're warned exactly when the jaws will lose it, and of the reach before an urchin.
   claim if result is some(said) {
     can_reach = can_reach_after(hunt, said.wait)
@@ -108,6 +114,7 @@ pub fn verdict_after_a_crack(hunt: Hunt) -> Verdict? {
     said.ending.is_good() == (after_waiting(hunt, following_grip_end(hunt)).eaten > hunt.eaten)
   }
 
+  proof the_beat_is_kept(hunt, grip_end(hunt))
   if not hunt.is_at_a_shut_clam() { return none }
   first = try verdict(hunt)
   if first.ending != :cracks { return none }
@@ -118,6 +125,10 @@ pub fn verdict_after_a_crack(hunt: Hunt) -> Verdict? {
     _ = later.tick()
   }
 
+  proof the_beat_is_kept(hunt, first.wait + 1)
+  prove first.wait + 1 + grip_end(later) == following_grip_end(hunt)
+  prove later.is_cracked and later.eaten == hunt.eaten
+  proof waits_add_up(hunt, first.wait + 1, grip_end(later))
   verdict(later)
 }
 
@@ -222,4 +233,35 @@ proof fn nothing_is_eaten_between_bites(hunt: Hunt, from: Int, to: Int) {
   claim last.is_over() or last.ticks_to_bite == first.ticks_to_bite - (to - from)
 
   if from < to { nothing_is_eaten_between_bites(hunt, from, to - 1) }
+}
+
+// Until there's a meal, the count runs down to the bite that follows the one at stake.
+proof fn the_beat_is_kept(hunt: Hunt, ticks: Int) {
+  spec later = after_waiting(hunt, ticks)
+
+  require 0 <= ticks <= grip_end(hunt)
+
+  claim identical(later.crevice, hunt.crevice) and later.eaten >= hunt.eaten
+  claim if later.eaten == hunt.eaten and not hunt.is_over() {
+    next_grip_end = if ticks < grip_start(hunt) { grip_end(hunt) } else { following_grip_end(hunt) }
+    ticks + later.ticks_to_bite + hunt.crevice.grip == next_grip_end
+  }
+
+  // A meal puts off the next bite, so no later morsel is cracked in that time.
+  claim if ticks < grip_start(hunt) { later.eaten == hunt.eaten and not later.is_holding() }
+  claim if later.eaten > hunt.eaten {
+    not later.is_cracked and not later.is_holding() and later.ticks_to_bite > grip_end(hunt) - ticks
+  }
+
+  if ticks > 0 { the_beat_is_kept(hunt, ticks - 1) }
+}
+
+proof fn waits_add_up(hunt: Hunt, first: Int, second: Int) {
+  require first >= 0 and second >= 0
+  claim identical(
+    after_waiting(after_waiting(hunt, first), second),
+    after_waiting(hunt, first + second),
+  )
+
+  if second > 0 { waits_add_up(hunt, first, second - 1) }
 }
