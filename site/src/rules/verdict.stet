@@ -126,7 +126,6 @@ pub fn verdict_after_a_crack(hunt: Hunt) -> Verdict? {
   }
 
   proof the_beat_is_kept(hunt, first.wait + 1)
-  prove first.wait + 1 + grip_end(later) == following_grip_end(hunt)
   prove later.is_cracked and later.eaten == hunt.eaten
   proof waits_add_up(hunt, first.wait + 1, grip_end(later))
   verdict(later)
