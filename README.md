@@ -51,7 +51,8 @@ It's written in Stet, whose pages are experimental. It has only been tried in Ch
   When the jaws will fall short or flinch, the gauge and any lit dots are red, and the gauge adds
   "short" or "ouch". If both are so, it says "short".
 - For a crack, the gauge adds "crack", and also gives the following bite, as in "then 1 of 2", with
-  the same colors and warnings. The glimmer is for the next bite alone.
+  the same colors and warnings. On a small screen, that takes the place of the gauge's name. The
+  glimmer is for the next bite alone.
 - The reach gauge and its red arc show the moment that the jaws close, or the present during a grip.
 - The glimmer is where a knot that's tied now will be as the jaws close, and is white if that
   knot would be loose. Otherwise it's green if the jaws would take hold with that knot tied, and red
@@ -74,6 +75,9 @@ It's written in Stet, whose pages are experimental. It has only been tried in Ch
 - The open reef begins with ledges. It may have coral from its second crevice, a gap from its third,
   an urchin from its fourth, ink from its seventh, a tide from its ninth and a clam from its eleventh.
   It keeps to the looks of the first three waters.
+- There, a clam is the first of a crevice's two morsels, and par pays for both of its bites. A tide or
+  a clam makes the lull a little longer. A crevice with a rock beyond a gap has no tide, since a turn
+  during the jam could leave too brief a chance at that rock.
 
 ## What's proved
 
@@ -88,8 +92,12 @@ The body
 - The body takes a new knot unless it's full, or the last knot is still on the tail. A press never
   disturbs a knot that's still short of the neck.
 - Every knot is on the body, and one that was tied earlier is always a whole knot ahead.
-- In each tick of a hunt, a free knot rolls at just the crevice's pace, or twice that along the neck.
-  It stops short only at a gap, the knot ahead or the snout, and leaves the body only at the head.
+- In each tick of a hunt, a free knot rolls at just the crevice's pace, with 4 more in a flood and 4
+  less in an ebb, or twice that along the neck. It stops short only at a gap, the knot ahead or the
+  snout, and leaves the body only at the head.
+- A hunt begins with a whole flood, and its tide turns every 2 seconds, whatever the presses, bites
+  and meals do. The tide that's named for the sign is the one that the knots roll in, and it turns
+  just when the count for the sign's bar runs out.
 - A knot jams in each of the crevice's gaps and nowhere else, and stays put for 1.4 seconds.
 - The body never locks up: in every tick, the first knot moves, works off its jam or slips off. Every
   knot slips off in the end, whatever is pressed meanwhile.
@@ -98,21 +106,27 @@ The jaws
 
 - Each knot that's clear of the urchins pulls what the rules above say, so one in open water pulls
   nothing unless it's in a pile.
-- A morsel is eaten exactly when the jaws are holding it and the knots' total pull is enough.
+- A morsel is eaten exactly when the jaws are holding it and the knots' total pull is enough, unless
+  it's a shut clam. That cracks instead, and the jaws let go.
+- A clam comes loose exactly when two bites in a row each hold it with enough pull, and counts as one
+  meal. It stays cracked until the next bite ends, and shuts then if that fails, even through a press.
 - The jaws never hold a morsel that's out of reach, or while a knot is on an urchin. Otherwise every
-  bite takes hold, and its grip lasts its whole time unless the morsel comes loose or the run ends,
-  whatever is pressed. The jaws always let go before the next bite.
-- The bites keep their beat, through failed bites and presses. Until a run is over, only a meal
-  starts it again.
+  bite takes hold, and its grip lasts its whole time unless the morsel comes loose, a clam cracks or
+  the run ends, whatever is pressed. The jaws always let go before the next bite.
+- The bites keep their beat, through failed bites, cracks and presses. Until a run is over, only a
+  meal starts it again.
 - The verdict behind the rings, the pull gauge and the dots is of the moment that decides the bite,
   as the rules above define it. It has each knot's place and brace, and their pull, just as they will
   be then.
-- The verdict says that a bite wins exactly when it will, if no more knots are tied. It says that the
-  jaws fall short, or else that they flinch, exactly when they will. That the gauge and the dots take
-  their colors and words from it is only tested.
+- In any tide, the verdict says that a bite wins or cracks exactly when it will, if no more knots are
+  tied, and calls just those two good. It says that the jaws fall short, or else that they flinch,
+  exactly when they will. That the gauge and the dots take their colors and words from it is only
+  tested.
+- There's a verdict on the following bite exactly when this one will crack a clam. It's the one that
+  will be given once the clam has cracked, and it's good exactly when that bite wins.
 - The forecast behind the reach gauge is just what the jaws find: now during a grip, and otherwise
   as they next close, if no more knots are tied. If it shows enough pull and reach, and no urchin,
-  that bite wins the morsel.
+  that bite wins the morsel, or cracks a shut clam.
 - If it shows room for a knot during a grip, the jaws still reach with that knot. Between grips,
   that's only tested.
 - Between grips, while a knot can be tied, the glimmer is the forecast for one that's tied now.
@@ -131,17 +145,19 @@ The knots and the score
   From then on the jaws are open, no bite draws nearer, and none is cued for the picture or the sound.
 - A run counts as having something to lose exactly when it has eaten and isn't over. That the page
   then asks before it ends the run is only tested.
-- The twelve crevices come in order, and lead to the open reef with 5 spares.
+- The eighteen crevices come in order, and lead to the open reef with 5 spares. That has no tide
+  before its ninth crevice, and no clam before its eleventh.
 - A number of knots earns the pearls that the rules say. Recording them never lowers a crevice's
   pearls or changes another's, and recording a run never lowers the best.
 
-A claim says nothing about a call that panics. No index or sum in body.stet, hunt.stet, round.stet,
-forecast.stet or verdict.stet can panic, unless a count overflows. The other files keep their guards.
+A claim says nothing about a call that panics. No index or sum in body.stet, tide.stet, hunt.stet,
+round.stet, forecast.stet or verdict.stet can panic, unless a count overflows. The other files keep
+their guards.
 
 ## What's checked as it runs
 
 - A crevice is refused as it's made if its grip is over half a second or as long as its lull, or if
-  a rock or a morsel is out of range.
+  a rock, a morsel or its pace in a tide is out of range.
 - Saved progress is ignored if it can't be read, or gives a crevice an impossible number of pearls.
 
 ## What's only tested
@@ -151,21 +167,27 @@ forecast.stet or verdict.stet can panic, unless a count overflows. The other fil
   It's compared with a plain hunt, on generated presses and frames.
 - The word on each bite, and the cues that the picture and the sound react to. The game is silent
   while the sound is off, and behind the title.
-- That each of the twelve crevices can be cleared in par, and that none gives in to pressing as fast
+- That each of the eighteen crevices can be cleared in par, and that none gives in to pressing as fast
   as possible. Some hundreds of the open reef's crevices are cleared in par too. A computer player
   does this, using only chances that last about a tenth of a second or more. No person has tuned the
   difficulty.
-- What the open reef is made of: when coral, gaps, urchins and ink come in, how it gets harder, and
-  its par.
-- The page: its controls, words, gauges, pauses and saving, its fit on a phone, and where the knots,
-  rocks, glimmer, rings and dots are drawn, and in what color. A click never takes Space from a
-  card's main button. The words over the rings have only been checked by eye.
+- That in the Tide Race, each of that player's presses can be 0.06 seconds out, and that taking every
+  green misses par in crevices 14 to 18. Each morsel there can be won wherever in the tide its bites
+  come, if need be by waiting, so no presses leave a crevice impossible.
+- That the first twelve crevices play, and a run's first eight are made, as they were before the Tide
+  Race. They're compared with a record of that, and old saved progress is read back.
+- What the open reef is made of: how often coral, gaps, urchins, ink, tides and clams come in, how it
+  gets harder, and its par.
+- The page: its controls, words, gauges, tide sign, pauses and saving, its fit on a phone down to 320
+  by 480, and where the knots, rocks, clams, weeds, glimmer, rings and dots are drawn, and in what
+  color. A click never takes Space from a card's main button. The words over the rings, and the
+  streaks in a tide, have only been checked by eye.
 - That no key, button or choice on the map ends a run unasked, and that "Out of knots" ignores Space
   and Enter for its first second.
 
-Nobody has listened to the sound, and no test checks the notes that it plays. The picture isn't to
-scale in two places: a slack neck is drawn shorter than it is, and the body is drawn longer inside a
-knot.
+Nobody has listened to the sound, and the only test of its notes is that a crack and a shutting
+each have their own. The picture isn't to scale in two places: a slack neck is drawn shorter than it
+is, and the body is drawn longer inside a knot.
 
 ## The code
 
