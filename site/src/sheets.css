@@ -14,6 +14,9 @@ b { color: var(--mint) }
 .waters-drop_off { --water: hsl(210 72% 33%) }
 .waters-night { --water: hsl(256 45% 33%) }
 .waters-tide_race { --water: hsl(200 24% 34%) }
+@media (min-width: 44rem) {
+  .waters-tide_race { grid-template-columns: repeat(3, 1fr) }
+}
 
 .open-reef { --water: hsl(334 52% 34%); width: 100%; margin-top: 1rem }
 .open-reef small { color: white; font-weight: 400; white-space: normal }
