@@ -1,11 +1,14 @@
 # The Eel's Knot
 
-A one-button game on a 2D canvas. A moray snaps at morsels that are wedged in a reef, and you roll
+A game of timing on a 2D canvas. A moray snaps at morsels that are wedged in a reef, and you roll
 knots up its body so that they brace against the rocks just as its jaws get a grip.
 
 **Press Space, click or tap** to start a knot at the tail. A glimmer slides down the eel, and shows
 where a knot that's tied now will be at the next bite, so press while it's green. Red means that the
 jaws wouldn't take hold. The dots over a morsel are the pull that it takes.
+
+**Press F, or the Flick button,** if you were a little late. It sends the newest knot 5 segments
+toward the head, once for each knot, and costs nothing.
 
 There are eighteen crevices, each with three pearls to win for thrift with knots. The last six are in
 the Tide Race, where tides change the knots' pace and clams take two bites. After them comes the
@@ -42,6 +45,19 @@ It's written in Stet, whose pages are experimental. It has only been tried in Ch
   fails in any way, even through a press, the clam shuts then, and takes two bites again.
 - A press that comes while the last knot is still on the tail, or the body is full, is kept for 0.15
   seconds. A new knot draws the head back, which hurries off a knot that had almost reached it.
+- A flick moves the newest knot 5 segments toward the head, at once and in any tide, and it then rolls
+  on as usual. Each knot gets one flick, which counts for nothing in par, pearls or spares.
+- A flicked knot stops in a gap on its way, and jams as usual. It skips any other rock, so only where
+  it lands counts. It also stops against the knot ahead, since knots never pass one another. That uses
+  up its flick, even if the two were touching already.
+- A flick works during a grip too, so it can win that bite, crack a clam, lose a brace or make the
+  jaws flinch. It never ties a knot, though it can make room for a press that's being kept.
+- A flick does nothing if the body has no knot, or the newest is jammed, on the neck or already
+  flicked. Nor does it on the title, in "Show me", behind a dialog or once the last morsel is eaten.
+  The button is then disabled, a click on it ties no knot, and the try is neither used up nor kept.
+  Holding F down flicks once.
+- Every guide allows for a flick as soon as it's made, and assumes that no more follow. "Show me" never
+  flicks, so par never needs one.
 - The rings, the pull gauge and the dots show the moment that decides the bite, if no more knots are
   tied. That's the moment that frees the morsel or cracks the clam, if one does. Otherwise it's the
   moment that the jaws fall short or flinch at an urchin, if they do. Otherwise it's the grip's moment
