@@ -96,6 +96,26 @@ test "the first twelve crevices play as they always have" {
   expect fingerprint(levels[..12].flat_map(long_play)) == 945_726_519
 }
 
+// Two minutes of presses, with the hunt's whole course: each knot's place, and each report in full.
+fn course(level: Level) -> List<Text> {
+  var round = Round(level.crevice), rng = random.new(2), lines = List<Text>()
+  for _ in 0..1200 {
+    if round.hunt.is_over() { round = Round(level.crevice) }
+    if rng.chance(0.07) { _ = round.press() }
+    _ = round.advance(0.1)
+    lines.push("{round.hunt.body.knots.map(knot => (knot.at, knot.jam_ticks))}")
+    if round.report is some(report) { lines.push("{report}") }
+  }
+
+  lines
+}
+
+// These were recorded before there were flicks.
+test "with no flicks, all eighteen crevices play as they always have" {
+  expect fingerprint(levels.flat_map(course)) == 225_417_937
+  expect fingerprint(race.flat_map(long_play)) == 872_453_539
+}
+
 const race = levels[12..]
 
 test "in the Tide Race, clams meet tides, a gap and an urchin" {
