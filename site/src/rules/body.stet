@@ -23,8 +23,11 @@ pub type Pace = Int where 1 <= it <= 30
 // How long a knot takes to squeeze through a narrow gap.
 pub const ticks_in_a_jam = 140
 
+pub const flick_length = 5 * segment
+
 // Knots are numbered in the order that they're tied, and `at` is the place of a knot's middle.
-pub data Knot { number: Int, at: Int, jam_ticks: Int = 0 } where 0 <= jam_ticks <= ticks_in_a_jam
+pub data Knot { number: Int, at: Int, jam_ticks: Int = 0, is_flicked: Bool = false }
+  where 0 <= jam_ticks <= ticks_in_a_jam
 
 // The knot that's nearest to the head comes first.
 pub type Body { pub readonly knots: List<Knot> = [], pub readonly tied_count: Int = 0 }
@@ -95,6 +98,54 @@ fn Body.has_knot_at(self, place: Int) -> Bool {
   first.at + half_knot >= place
 }
 
+pub fn Body.can_flick(self) -> Bool {
+  // A flick is refused only if there's no knot, or the newest is jammed, on the neck or flicked.
+  claim result == (any newest in @knots {
+    (every knot in @knots { knot.number <= newest.number })
+      and not (newest.jam_ticks > 0 or newest.at >= 35 * segment or newest.is_flicked)
+  })
+
+  last = @knots.last() else return false
+  last.jam_ticks == 0 and last.at < neck and not last.is_flicked
+}
+
+// Sends the newest knot forward, if it can be flicked.
+pub fn Body.flick(edit self, gaps: [Int]) {
+  claim if old @can_flick() { has_flicked(old self, self, gaps) } else { identical(self, old self) }
+
+  if not @can_flick() { return }
+  last = @knots.size - 1
+  var stop = @knots[last].at + flick_length
+  if last > 0 { stop = min(stop, @knots[last - 1].at - knot_length) }
+  @knots[last].move_to(stop, gaps)
+  @knots[last].is_flicked = true
+}
+
+// All that a flick does to a body. It ties no knot and costs none. The newest moves 5 segments, and
+// stops short only at the knot ahead or in the first gap that it comes to, where it jams as usual.
+pub spec fn has_flicked(before: Body, after: Body, gaps: [Int]) -> Bool {
+  last = before.knots.size - 1
+  if last < 0 or after.knots.size != before.knots.size { return false }
+  (was, now) = (before.knots[last], after.knots[last])
+  full_way = if last == 0 {
+    was.at + 5 * segment
+  } else {
+    min(was.at + 5 * segment, before.knots[last - 1].at - knot_length)
+  }
+
+  after.tied_count == before.tied_count
+    and (every i in 0..last { after.knots[i] == before.knots[i] })
+    and now.number == was.number
+    and now.is_flicked
+    and was.at <= now.at <= full_way
+    and not (any gap in gaps { was.at < gap < now.at })
+    and if now.at > was.at and gaps.has(now.at) {
+      now.jam_ticks == 140
+    } else {
+      now.jam_ticks == 0 and now.at == full_way
+    }
+}
+
 // Moves the knots on by one tick. One that has reached the snout slips off.
 pub fn Body.roll(edit self, pace: Pace, gaps: [Int]) {
   claim has_rolled(old self, self, pace, gaps)
@@ -140,6 +191,7 @@ spec fn is_a_step(before: Knot, after: Knot, pace: Pace, end: Int, gaps: [Int]) 
   full_step = before.at + if before.at >= 35 * segment { 2 * pace } else { pace }
   has_jammed = after.at > before.at and gaps.has(after.at)
   after.number == before.number
+    and after.is_flicked == before.is_flicked
     and before.at <= after.at <= min(full_step, end)
     and not (any gap in gaps { before.at < gap < after.at })
     and if before.jam_ticks > 0 {
@@ -205,7 +257,12 @@ fn Knot.roll(edit self, pace: Pace, limit: Int, gaps: [Int]) {
     return
   }
 
-  var stop = min(@at + if @at < neck { pace } else { 2 * pace }, limit)
+  @move_to(min(@at + if @at < neck { pace } else { 2 * pace }, limit), gaps)
+}
+
+// A gap on the way stops the knot short, and jams it.
+fn Knot.move_to(edit self, place: Int, gaps: [Int]) {
+  var stop = place
   for gap in gaps {
     if @at < gap <= stop {
       stop = gap
