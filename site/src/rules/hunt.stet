@@ -1,7 +1,7 @@
 // The eel at work in one crevice. It bites in time with the current, and the player ties the knots.
 must only panic explicitly
 
-import ./body { Body, Pace, has_rolled, has_tied }
+import ./body { Body, Pace, has_flicked, has_rolled, has_tied }
 import ./crevice { Crevice, Morsel }
 import ./rocks { is_against }
 import ./tide { Tide, TideTime, a_tick_after, tide_at }
@@ -99,6 +99,38 @@ pub fn Hunt.tie(edit self) -> Event? {
   @grip_left = 0
   @is_cracked = false
   :pulled_off
+}
+
+// Flicks the newest knot, if it can be flicked. The jaws flinch if it lands on an urchin.
+pub fn Hunt.flick(edit self) -> Event? {
+  claim @eaten == old @eaten
+    and @ticks_to_bite == old @ticks_to_bite
+    and @tide_time == old @tide_time
+  claim identical(@crevice, old @crevice)
+  claim if old @body.can_flick() {
+    has_flicked(old @body, @body, rocks.gaps(@crevice.rocks))
+  } else {
+    identical(self, old self)
+  }
+
+  // A flick takes nothing from a grip, unless its knot lands on an urchin.
+  claim if any knot in @body.knots { is_against(knot, :urchin, @crevice.rocks) } {
+    @grip_left == 0
+  } else {
+    @grip_left == old @grip_left
+  }
+
+  claim result == if @grip_left < old @grip_left { some(Event.pricked) } else { none }
+
+  // A flick that spoils a bite shuts a cracked clam, and no other flick does anything to one.
+  claim @is_cracked == (old @is_cracked and result is none)
+
+  @body.flick(rocks.gaps(@crevice.rocks))
+  if @grip_left == 0 { return none }
+  event = try slip(@body, @crevice, @eaten)
+  @grip_left = 0
+  @is_cracked = false
+  event
 }
 
 // Moves everything on by a hundredth of a second.

@@ -10,11 +10,17 @@ fn hunt_among(rocks: [Rock], pull: Int, most_knots: Int = 3) -> Hunt {
   Hunt(Crevice { pace: 10, lull: 340, grip: 30, rocks, morsels })
 }
 
-// Plays with a press at each of the given ticks.
-fn play(take hunt: Hunt, presses: [Int], ticks: Int = 500) -> List<(Int, Event)> {
+// Plays with a press or a flick at each of the given ticks.
+fn play(
+  take hunt: Hunt,
+  presses: [Int],
+  ticks: Int = 500,
+  flicks: [Int] = [],
+) -> List<(Int, Event)> {
   var events = List<(Int, Event)>()
   for now in 0..ticks {
     if presses.has(now) and hunt.tie() is some(event) { events.push((now, event)) }
+    if flicks.has(now) and hunt.flick() is some(event) { events.push((now, event)) }
     if hunt.tick() is some(event) { events.push((now + 1, event)) }
   }
 
@@ -203,13 +209,18 @@ test "a clam takes two bites again after one that's too weak" {
 
 // One knot cracks the clam at tick 401, and the next bite is at 740. Returns the tick at which it
 // shut, and what shut it.
-fn shutting(presses: [Int]) -> (Int, Event?) {
+fn shutting(presses: [Int], flicks: [Int] = []) -> (Int, Event?) {
   crevice = hunt_among([urchin(1200, 100), ledge(2200, 100)], 1).crevice
   var hunt = Hunt(Crevice { ..crevice, morsels: [morsel(:clam, 1, 1)] }), now = 0
   loop {
     was_cracked = hunt.is_cracked
     if now == 200 or presses.has(now) {
       event = hunt.tie()
+      if was_cracked and not hunt.is_cracked { return (now, event) }
+    }
+
+    if flicks.has(now) {
+      event = hunt.flick()
       if was_cracked and not hunt.is_cracked { return (now, event) }
     }
 
@@ -226,6 +237,14 @@ test "a cracked clam shuts at the moment that the next bite fails, in whichever 
   expect shutting([655]) == (750, :pricked)
   expect shutting([560, 750]) == (750, :pulled_off)
   expect shutting([750]) == (770, :let_go)
+}
+
+test "a flick shuts a cracked clam only by landing on an urchin during the grip" {
+  expect shutting([700], flicks: [750]) == (750, :pricked)
+  expect shutting([700], flicks: [760]) == (770, :let_go)
+
+  // This knot lands on the urchin between the bites, and rolls on to the ledge.
+  expect shutting([600], flicks: [650]) == (746, :pried)
 }
 
 type Pause = Int where 20 <= it <= 120
@@ -256,4 +275,71 @@ test "a clam comes loose exactly when two bites in a row each hold it with enoug
       expect hunt.eaten == eaten
     }
   }
+}
+
+// The places of the knots just before a flick at tick `now`, and just after it.
+fn flick_at(crevice: Crevice, presses: [Int], now: Int, flicks: [Int] = []) -> [List<Int>; 2] {
+  var hunt = Hunt(crevice)
+  for tick in 0..now {
+    if presses.has(tick) { _ = hunt.tie() }
+    if flicks.has(tick) { _ = hunt.flick() }
+    _ = hunt.tick()
+  }
+
+  before = hunt.body.knots.map(knot => knot.at)
+  _ = hunt.flick()
+  [before, hunt.body.knots.map(knot => knot.at)]
+}
+
+test "in First Bite, a flick saves a late knot, and a second does nothing" {
+  crevice = levels[0].crevice
+  expect flick_at(crevice, [320], 360) == [[560], [1060]]
+  expect flick_at(crevice, [320], 380, flicks: [360]) == [[1240], [1240]]
+  expect play(Hunt(crevice), [320], flicks: [360, 380]) == [(420, :gripped), (433, :pried)]
+  expect play(Hunt(crevice), [320]) == [(420, :gripped), (470, :let_go)]
+}
+
+test "in Two Ledges, each of two knots has its own flick" {
+  crevice = levels[1].crevice
+  expect flick_at(crevice, [220], 240) == [[400], [900]]
+  expect flick_at(crevice, [220, 390], 400, flicks: [240]) == [[2500, 300], [2500, 800]]
+  expect play(Hunt(crevice), [220, 390], flicks: [240, 400]) == [(420, :gripped), (435, :pried)]
+}
+
+test "in The Squeeze, a flick into the gap wins the grip, and a jammed knot's flick waits" {
+  crevice = levels[2].crevice
+  expect flick_at(crevice, [350], 520) == [[1900], [2200]]
+  expect play(Hunt(crevice), [350], ticks: 600, flicks: [520]) == [(500, :gripped), (521, :pried)]
+  expect flick_at(crevice, [100], 350) == [[2200], [2200]]
+  expect flick_at(crevice, [100], 460, flicks: [350]) == [[2400], [2900]]
+}
+
+test "in Thorny Queue, a flick onto the urchin makes the jaws flinch at once" {
+  crevice = levels[7].crevice
+  expect flick_at(crevice, [400], 510) == [[1520], [2020]]
+  expect play(Hunt(crevice), [400], ticks: 600, flicks: [510]) == [(500, :gripped), (510, :pricked)]
+}
+
+test "in The Clam Bed, a flick cracks the clam, and its knot goes on to free it" {
+  expect flick_at(clam_bed(), [275], 290) == [[350], [850]]
+  expect play(Hunt(clam_bed()), [275], ticks: 600, flicks: [290])
+    == [(280, :gripped), (291, :cracked), (500, :gripped), (501, :pried)]
+}
+
+test "a flick is five segments in the flood and in the ebb, and nothing on the neck" {
+  expect flick_at(levels[12].crevice, [0], 100) == [[1600], [2100]]
+  expect flick_at(levels[12].crevice, [200], 300) == [[800], [1300]]
+  expect flick_at(levels[1].crevice, [0], 350) == [[3900], [3900]]
+}
+
+// The knot is at 1000 as it's flicked, and the grip goes on for ten ticks more.
+test "a flick during a grip skips an urchin, a ledge or coral" {
+  rock = each(urchin(1250, 300), ledge(1250, 300), coral(1250, 300))
+  expect play(hunt_among([rock], 1), [340], flicks: [420]) == [(400, :gripped), (430, :let_go)]
+}
+
+test "a flick in the last tick of a grip still wins it, and one a tick later doesn't" {
+  hunt = hunt_among([ledge(1500, 200)], 1)
+  expect play(hunt, [350], flicks: [429]).last() == (430, :pried)
+  expect play(hunt, [350], flicks: [430]).last() == (430, :let_go)
 }

@@ -100,12 +100,18 @@ test "so does the bite after a crack, in any tide" (has_tide: Bool, pauses: [Pau
   }
 
   expect_true_verdicts(Hunt(crevice), pauses)
+  expect_true_verdicts(Hunt(crevice), pauses, flicks: true)
 }
 
-fn expect_true_verdicts(take hunt: Hunt, pauses: [Pause]) {
+test "so does each bite after a flick" (index: LevelIndex, pauses: [Pause; 12]) {
+  expect_true_verdicts(Hunt(levels[index].crevice), pauses, flicks: true)
+}
+
+fn expect_true_verdicts(take hunt: Hunt, pauses: [Pause], flicks: Bool = false) {
   for pause in pauses {
     _ = hunt.tie()
     for _ in 0..pause { _ = hunt.tick() }
+    if flicks { _ = hunt.flick() }
     said = verdict(hunt) else return
     expect_to_come_true(said, hunt)
     expect (verdict_after_a_crack(hunt) is none) == (said.ending != :cracks)
