@@ -53,6 +53,11 @@ fn notes_for(cue: Cue, knot_count: Int) -> List<Note> {
       [Note { from: pitch * 0.75, to: pitch * 1.25, length: 0.22, volume: 0.25 }]
     }
     :refused => [Note { from: 120.0, to: 90.0, length: 0.1, volume: 0.2, wave: :triangle }]
+    // The swish of the tail, and a crack like a whip's.
+    :flicked(_, _) => [
+      Note { from: 300.0, to: 1500.0, length: 0.12, volume: 0.18, wave: :triangle },
+      Note { from: 2000.0, to: 1200.0, length: 0.04, volume: 0.06, delay: 0.08, wave: :square },
+    ]
     :braced(_, :jammed) => [
       Note { from: 95.0, to: 150.0, length: 0.3, volume: 0.05, wave: :sawtooth },
     ]

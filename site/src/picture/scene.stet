@@ -1,5 +1,5 @@
 // All that the picture keeps from one frame to the next.
-import ../rules/body { half_knot }
+import ../rules/body { half_knot, segment }
 import ../rules/hunt { Event, Hunt }
 import ../rules/reef { Level }
 import ../rules/round { Cue }
@@ -61,6 +61,10 @@ pub fn Scene.react(edit self, cue: Cue, hunt: Hunt) {
       @effects.add_bubbles(@layout.place(half_knot), 6)
     }
     :refused => @effects.add_ripple(@layout.place(half_knot), 50.0, marks.alarm)
+    :flicked(from, to) => {
+      for place in from..to by segment { @effects.add_bubbles(@layout.place(place), 2) }
+      @effects.add_ripple(@layout.place(to), 70.0, white)
+    }
     :braced(place, brace) => @effects.add_chips(@layout.place(place), 4, marks.color_of(brace))
     :slipped => @effects.add_bubbles(@pose(hunt, 0.0).snout(), 4)
     :jaws(event) => @react_to_jaws(event, hunt)

@@ -2,7 +2,7 @@
 // went.
 must only panic explicitly
 
-import ./body { Body, has_tied }
+import ./body { Body, has_flicked, has_tied }
 import ./crevice { Crevice, Prey, ticks_per_second }
 import ./forecast { Landing }
 import ./hunt { Event, Hunt, after_waiting }
@@ -14,7 +14,14 @@ const patience_ticks = 15
 const report_ticks = 350
 
 // Something for the picture and the sound to react to. Each place is that of a knot.
-pub type Cue = tied | refused | braced(place: Int, brace: Brace) | slipped | jaws(Event) | clam_shut
+pub type Cue =
+  | tied
+  | refused
+  | flicked(from: Int, to: Int)
+  | braced(place: Int, brace: Brace)
+  | slipped
+  | jaws(Event)
+  | clam_shut
 
 pub type Report =
   | too_weak(pull: Int, needed: Int)
@@ -44,6 +51,8 @@ pub type Round {
 }
   claim if @allowance is some(most) { @hunt.body.tied_count <= most }
   claim 0 <= @patience_left <= 15
+  // The pilot never flicks, and nobody can flick for it.
+  claim @pilot is none or not (any knot in @hunt.body.knots { knot.is_flicked })
   claim every method {
     @allowance == old @allowance
       and (@pilot is none) == (old @pilot is none)
@@ -147,6 +156,38 @@ pub fn Round.press(edit self) -> List<Cue> {
   []
 }
 
+pub fn Round.can_flick(self) -> Bool {
+  @pilot is none and not @hunt.is_over() and @hunt.body.can_flick()
+}
+
+pub fn Round.flick(edit self) -> List<Cue> {
+  // A player's flick is made at once, until the last morsel is eaten. One that can't be made
+  // changes nothing, so it's neither used up nor kept.
+  spec is_made = old (@pilot is none and not @hunt.is_over() and @hunt.body.can_flick())
+  claim is_made == old @can_flick()
+  claim if is_made {
+    has_flicked(old @hunt.body, @hunt.body, rocks.gaps(@hunt.crevice.rocks))
+  } else {
+    identical(self, old self) and result.is_empty()
+  }
+
+  // A flick is free. It never ties a knot or asks for one, and never costs one.
+  claim @knots_left() == old @knots_left() and knots_asked_for(self) == old knots_asked_for(self)
+  claim @hunt.body.tied_count == old @hunt.body.tied_count
+    and @hunt.body.knots.size == old @hunt.body.knots.size
+
+  if not @can_flick() { return [] }
+  before = copy @hunt.body
+  was_cracked = @hunt.is_cracked
+  outcome = @hunt.flick()
+  last = before.knots.size - 1
+  var cues: List<Cue> = [:flicked(before.knots[last].at, @hunt.body.knots[last].at)]
+  cues.append(knot_cues(before, @hunt))
+  if outcome is some(event) { cues.append(@announce(event, was_cracked)) }
+  @note_pull()
+  cues
+}
+
 pub fn Round.advance(edit self, seconds: F64) -> List<Cue> {
   // The player never pays for a knot that they didn't ask for.
   claim if @pilot is none { knots_asked_for(self) <= knots_asked_for(old self) }
@@ -235,13 +276,19 @@ fn Round.tick(edit self) -> List<Cue> {
   if @report_age >= report_ticks { @report = none }
   if outcome is some(event) { cues.append(@announce(event, was_cracked)) }
 
+  @note_pull()
+  cues
+}
+
+fn Round.note_pull(edit self) {
   if not @hunt.is_holding() {
     @best_pull = none
   } else if not @hunt.body.knots.is_empty() {
-    @best_pull = max(@best_pull else 0, @hunt.pull())
+    // Enough pull ends the grip at the next tick. If a flick comes first, it was never put to use.
+    pull = @hunt.pull()
+    is_enough = pull >= @hunt.crevice.morsels[@hunt.eaten].pull
+    @best_pull = max(@best_pull else 0, if is_enough { 0 } else { pull })
   }
-
-  cues
 }
 
 fn Round.announce(edit self, event: Event, was_cracked: Bool) -> List<Cue> {
@@ -274,7 +321,7 @@ fn Round.note(edit self, event: Event, has_shut: Bool) {
   @report_age = 0
 }
 
-// What happened to the knots in one tick.
+// What happened to the knots in one tick, or in a flick.
 fn knot_cues(before: Body, hunt: Hunt) -> List<Cue> {
   require hunt.body.knots.size <= before.knots.size
 

@@ -118,8 +118,9 @@ test "each meal is reported by its own name" {
   expect reports == [Report.ate(:crab), Report.ate(:octopus), Report.ate(:lobster)]
 }
 
-// A frame lasts for some 64ths of a second, which add up exactly, and may begin with a press.
-type Frame = (Bool, FrameLength)
+// A frame lasts for some 64ths of a second, which add up exactly, and may begin with a press and a
+// flick.
+type Frame = (Bool, Bool, FrameLength)
 type FrameLength = Int where 0 <= it <= 16
 
 // In the reef's own crevices, random presses seldom come during a grip. Here many of them do.
@@ -133,9 +134,17 @@ fn busy_crevice() -> Crevice {
   }
 }
 
-test "a round agrees with a plain hunt, for any presses and any frames" (
+fn try_press(edit hunt: Hunt, edit pressed_at: Int?, now: Int) -> List<Event> {
+  at = pressed_at else return []
+  if now - at > 15 or not hunt.body.has_room() { return [] }
+  pressed_at = none
+  if not hunt.is_over() and hunt.tie() is some(event) { [event] } else { [] }
+}
+
+test "a round agrees with a plain hunt, for any presses, flicks and frames" (
   index: LevelIndex,
   is_busy: Bool,
+  has_flicks: Bool,
   frames: [Frame; 24],
 ) {
   crevice = if is_busy { busy_crevice() } else { levels[index].crevice }
@@ -145,27 +154,31 @@ test "a round agrees with a plain hunt, for any presses and any frames" (
 
   // The frames come round ten times, so that there's time for several bites.
   for _ in 0..10 {
-    for (is_pressed, length) in frames {
+    for (is_pressed, is_flicked, length) in frames {
       var cues = if is_pressed { round.press() } else { List<Cue>() }
+      flicks = has_flicks and is_flicked
+      if flicks { cues.append(round.flick()) }
       cues.append(round.advance(F64(length) / 64.0))
       for cue in cues {
         if cue is :jaws(event) { heard.push(event) }
       }
 
-      if is_pressed { pressed_at = ticks }
-      elapsed += length
-      loop {
-        if pressed_at is some(at) and ticks - at <= 15 and hunt.body.has_room() {
-          if not hunt.is_over() and hunt.tie() is some(event) { happened.push(event) }
-          pressed_at = none
-        }
+      // A press is tried as it's made, and then after each tick.
+      if is_pressed {
+        pressed_at = ticks
+        happened.append(try_press(edit hunt, edit pressed_at, ticks))
+      }
 
-        if ticks == elapsed * 100 / 64 { break }
+      if flicks and not hunt.is_over() and hunt.flick() is some(event) { happened.push(event) }
+      elapsed += length
+      while ticks < elapsed * 100 / 64 {
         if hunt.tick() is some(event) { happened.push(event) }
         ticks += 1
+        happened.append(try_press(edit hunt, edit pressed_at, ticks))
       }
 
       expect round.hunt == hunt
+      if round.report is some(:too_weak(pull, needed)) { expect pull < needed }
     }
   }
 
@@ -301,4 +314,78 @@ test "in The Clam Bed, the glimmer is for the next bite alone" {
   expect glimmer_at(13, [], 200) == (1000, :on_ledge, :green)
   expect glimmer_at(13, [200], 260) == (400, :loose, :white)
   expect glimmer_at(13, [200, 320, 375], 430) == (900, :on_ledge, :red)
+}
+
+// A round at tick `now`, after a press or a flick at each of the given ticks.
+fn Round.played(take self, presses: [Int], now: Int, flicks: [Int] = []) -> Round {
+  for tick in 0..=now {
+    if presses.has(tick) { _ = @press() }
+    if flicks.has(tick) { _ = @flick() }
+    if tick < now { _ = @advance(0.01) }
+  }
+
+  self
+}
+
+test "a flick is cued, and so is what its knot lands on, but not what it skips" {
+  var squeeze = Round(levels[2].crevice).played([350], 520)
+  expect squeeze.flick() == [:flicked(1900, 2200), :braced(2200, :jammed)]
+  var thorny = Round(levels[7].crevice).played([400], 510)
+  expect thorny.flick() == [:flicked(1520, 2020), :braced(2020, :pricked), :jaws(:pricked)]
+  expect thorny.report == :pricked
+  var skipping = Round(levels[7].crevice).played([0], 135)
+  expect skipping.flick() == [:flicked(1820, 2320)]
+}
+
+// In Second Thoughts, this knot cracks the clam from the near ledge. The next grip begins at
+// tick 480.
+test "a flick that shuts a clam is cued and reported as that" {
+  var round = Round(levels[15].crevice).played([160], 485)
+  expect round.flick()
+    == [:flicked(2800, 3300), :braced(3300, :pricked), :jaws(:pricked), :clam_shut]
+  expect round.report == :clam_shut(:pricked)
+}
+
+test "a flick that can't be made is silent, and isn't kept for the next knot" {
+  var round = round_with(1)
+  expect not round.can_flick() and round.flick() == []
+  expect round.played([0], 10).hunt.body.knots[0].at == 300
+}
+
+test "nobody can flick the pilot's knots, or a knot after the last meal" {
+  piloted = Round(levels[0].crevice, is_piloted: true).played([], 300)
+  for before in [piloted, round_with(1).played([200, 390], 410)] {
+    var round = copy before
+    expect round.hunt.body.can_flick() and not round.can_flick()
+    expect round.flick() == [] and round == before
+  }
+}
+
+test "a run's last knot can be flicked, and the flick costs nothing" {
+  var round = Round(round_with(1).hunt.crevice, allowance: 1).played([260], 260)
+  expect round.knots_left() == 0 and round.flick() == [:flicked(200, 700)]
+  expect round.knots_left() == 0 and round.advance(2.0).has(:jaws(:pried))
+}
+
+test "a flick ties no knot itself, but makes room for a press that's being kept" {
+  var round = round_with(1).played([0, 10], 10)
+  expect round.flick() == [:flicked(300, 800)] and round.hunt.body.tied_count == 1
+  expect round.advance(0.5) == [:tied]
+}
+
+// The Squeeze's gap is at 2200, and a knot that's jammed there stays for 1.4 seconds.
+test "the glimmer allows for a flick as soon as it's made" {
+  round = Round(levels[2].crevice)
+  expect round.played([320], 330).glimmer()?.light == :white
+  expect round.played([320], 330, flicks: [330]).glimmer()
+    == Glimmer { landing: Landing { at: 1800, brace: :piled }, light: :green }
+}
+
+// The ledge runs from 2000 to 2400, and the grip from tick 400 to 430.
+test "a failed grip's report counts a flicked knot that was braced for just one tick" {
+  expect round_with(2).played([240], 430, flicks: [410]).report == :too_weak(1, 2)
+}
+
+test "a failed grip's report never says that the knots pulled enough" {
+  expect round_with(1).played([230], 430, flicks: [410]).report == :too_weak(0, 1)
 }
