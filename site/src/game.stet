@@ -112,13 +112,19 @@ pub fn slip_on() {
   if @has_finished { @scene.passage = :leaving(0.0) }
 }
 
-// The game's one button.
+// The game's main button.
 pub fn press() {
   match @outing {
     :title(_) => start_playing()
     :demonstration(index) => begin(:crevice(index))
     :crevice(_) | :open_reef(_) => if @scene.passage == :here { react(@round.press()) }
   }
+}
+
+pub live can_flick = @sheet is none and @round.can_flick()
+
+pub fn flick() {
+  if @can_flick { react(@round.flick()) }
 }
 
 pub fn advance(real_seconds: F64) {

@@ -37,10 +37,17 @@ dd small { font-size: 0.9rem; font-weight: 500; color: var(--quiet) }
 .good { color: var(--mint) }
 .bad { color: var(--alarm) }
 
-button { pointer-events: auto; touch-action: none; height: 2.9rem; padding-inline: 1.6rem; font-size: 1.05rem }
+.buttons { display: grid; grid-template-columns: 3fr 2fr }
+button { width: 100%; pointer-events: auto; touch-action: none; height: 2.9rem; padding-inline: 1.6rem; font-size: 1.05rem }
+
+#flick:enabled { box-shadow: inset 0 0 0 2px var(--gold); color: var(--gold) }
+#flick { font-weight: 700 }
 
 /* A disabled button sends no event to prevent, so a click on it would take the focus from a result. */
 button:disabled { pointer-events: none }
+
+/* That click would go through to the canvas and tie a knot, so this catches one that's meant for Flick. */
+.shield { display: grid; padding-left: 0.5rem; pointer-events: auto; touch-action: none }
 
 .report { position: fixed; inset: 17% 1rem auto; margin: 0; text-align: center; pointer-events: none }
 .report span {

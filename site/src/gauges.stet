@@ -1,4 +1,4 @@
-// The strip along the bottom of the page: a hint, three gauges and the button that ties a knot.
+// The strip along the bottom of the page: a hint, three gauges and the buttons that tie and flick.
 import ./game
 import ./rules/forecast { forecast }
 import ./rules/verdict { Verdict, verdict, verdict_after_a_crack }
@@ -15,18 +15,34 @@ pub view Gauges() {
       <Reach/>
       <Knots/>
     </dl>
-    // A click comes only as the button is let go, which is too late for good timing. So the click
-    // is left to keyboards and screen readers, whose clicks have no count.
-    <button
-      id="tie"
-      class="primary"
-      disabled={@hunt.is_over() or game.round.knots_left() == 0}
-      on.pointerdown={if event.button == 0 { game.press() }}
-      on.click={if event.click_count == 0 { game.press() }}
-    >
-      if game.outing is :demonstration(_) { "Let me try" } else { "Tie a knot" }
-    </button>
+    <div class="buttons">
+      <QuickButton
+        id="tie"
+        class="primary"
+        disabled={@hunt.is_over() or game.round.knots_left() == 0}
+        on.press={game.press()}
+      >
+        if game.outing is :demonstration(_) { "Let me try" } else { "Tie a knot" }
+      </QuickButton>
+      <div class="shield">
+        <QuickButton id="flick" disabled={not game.can_flick} on.press={game.flick()}>
+          "Flick"
+        </QuickButton>
+      </div>
+    </div>
   </footer>
+}
+
+// A click comes only as the button is let go, which is too late for good timing. So the click is
+// left to keyboards and screen readers, whose clicks have no count.
+view QuickButton(children: view(), on.press, ...button) {
+  <button
+    on.pointerdown={if event.button == 0 { on.press() }}
+    on.click={if event.click_count == 0 { on.press() }}
+    ...
+  >
+    children()
+  </button>
 }
 
 view Pull() {

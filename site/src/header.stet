@@ -6,6 +6,7 @@ import ./rules/reef { level_count }
 
 table icon_of(action: Action, has_sound: Bool) -> Drawing? {
   :tie          | _     => none
+  :flick        | _     => none
   :start_over   | _     => icons.rotate_ccw
   :demonstrate  | _     => icons.eye
   :open_map     | _     => icons.map

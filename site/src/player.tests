@@ -104,7 +104,8 @@ fn morsel_boxes(crevice: Crevice) -> List<BoundingBox> {
   })
 }
 
-// At 320 by 480, the header is two whole lines, no words overlap, and nothing covers a morsel.
+// At 320 by 480, the header is two whole lines, the buttons share one, no words overlap, and
+// nothing covers a morsel.
 pub fn expect_a_tidy_small_screen(tab: BrowserTab, crevice: Crevice) {
   for line in ["header p", "header h1"] {
     expect tab.bounding_box(css(line)).height < 24.0 and not tab.overflows_horizontally(css(line))
@@ -113,7 +114,7 @@ pub fn expect_a_tidy_small_screen(tab: BrowserTab, crevice: Crevice) {
   words = if tab.count(css(".report span")) > 0 { ".report span" } else { ".hint" }
   expect tab.is_visible(css(".hint")) == (words == ".hint")
   gauges = "footer :is(dt:not(.reach dt), #reach, dd)"
-  boxes = tab.bounding_boxes(css("header hgroup, nav, #tide, #tie, {words}, {gauges}"))
+  boxes = tab.bounding_boxes(css("header hgroup, nav, #tide, #tie, #flick, {words}, {gauges}"))
     .filter(box => box.height > 0.0)
   for i, box in boxes {
     expect 0.0 <= box.x <= 320.0 - box.width and 0.0 <= box.y <= 480.0 - box.height
@@ -121,4 +122,6 @@ pub fn expect_a_tidy_small_screen(tab: BrowserTab, crevice: Crevice) {
   }
 
   expect not tab.overflows_horizontally(css(".reach dt"))
+  expect tab.bounding_box(css("#tie")).y == tab.bounding_box(css("#flick")).y
+  expect ["#tie", "#flick"].all(button => not tab.overflows_horizontally(css(button)))
 }

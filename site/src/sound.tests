@@ -51,3 +51,12 @@ test "a clam is heard to crack and to shut, each with a sound of its own" {
   sounds = (cues + [:jaws(:gripped), :jaws(:pried)]).map(cue => notes_for(cue, 1))
   expect sounds.all(notes => not notes.is_empty() and sounds.count(other => other == notes) == 1)
 }
+
+test "a flick has a sound of its own, which is silent while the sound is off" {
+  tab = open_two_ledges()
+  for key in ["v", "space", "f", "v", "space", "f"] { tab.press(key) }
+  expect heard() == [:tied, :flicked(200, 300)]
+  others: List<Cue> = [:tied, :refused, :slipped, :braced(0, :on_ledge), :braced(0, :jammed)]
+  notes = notes_for(:flicked(200, 300), 1)
+  expect not notes.is_empty() and others.all(cue => notes_for(cue, 1) != notes)
+}

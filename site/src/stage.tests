@@ -243,7 +243,7 @@ test "the page fits a phone, and a tap ties a knot" {
   for (width, height) in [(360, 740), (740, 360)] {
     tab.resize(width, height)
     wait(500ms)
-    for part in ["header hgroup", "nav", "footer dl", "#knots", "#tie"] {
+    for part in ["header hgroup", "nav", "footer dl", "#knots", "#tie", "#flick"] {
       box = tab.bounding_box(css(part))
       expect box.x >= 0.0 and box.x + box.width <= F64(width) and box.y + box.height <= F64(height)
     }
