@@ -49,6 +49,33 @@ test "a knot is drawn where it has rolled to, and nowhere else" {
   expect span(heights(tab, 2030, is_gold)) > 32
 }
 
+// The flick takes the knot from 1600 to 2100. That's between the ledges, whose faces look gold too.
+test "a flicked knot is drawn on its way, and then where it has landed" {
+  set_time_limit(2m)
+  tab = open_crevice("Two Ledges")
+  press_after(tab, [0s])
+  wait(1400ms)
+  tab.set_frame_rate(100)
+  tab.press("f")
+  wait(50ms)
+  expect span(heights(tab, 1910, is_gold)) > 32 and span(heights(tab, 2200, is_gold)) < 26
+  wait(150ms)
+  expect span(heights(tab, 1910, is_gold)) < 26 and span(heights(tab, 2300, is_gold)) > 32
+}
+
+// Unflicked, the knot would be at 1100 as the jaws close, and never reach the ledge.
+test "a flick moves the knot's ring onto the ledge, and lights its dot" {
+  set_time_limit(2m)
+  tab = open_crevice("First Bite")
+  press_after(tab, [3200ms])
+  wait(400ms)
+  expect not has_landing(tab, 1700, is_mint)
+    and not is_mint(tab.color_at(css("canvas"), x_of(5250), 237.0))
+  tab.press("f")
+  wait(50ms)
+  expect has_landing(tab, 1700, is_mint) and is_mint(tab.color_at(css("canvas"), x_of(5250), 237.0))
+}
+
 test "a ledge's pale face runs from 1140 to 1660, which is where a knot can brace" {
   tab = open_two_ledges()
   seen = [1060, 1220, 1580, 1740].map(place => not heights(tab, place, is_sand).is_empty())

@@ -62,6 +62,7 @@ pub fn Scene.react(edit self, cue: Cue, hunt: Hunt) {
     }
     :refused => @effects.add_ripple(@layout.place(half_knot), 50.0, marks.alarm)
     :flicked(from, to) => {
+      @stance.flick(hunt, to - from)
       for place in from..to by segment { @effects.add_bubbles(@layout.place(place), 2) }
       @effects.add_ripple(@layout.place(to), 70.0, white)
     }

@@ -10,9 +10,15 @@ import ./vector { Vector, ease, heading, mix }
 // A new knot takes this long to draw tight.
 const tightening_seconds = 0.2
 
+// A flicked knot is drawn darting to its new place for this long.
+const dart_seconds = 0.16
+
 // The eel draws its head back for this many ticks before a bite, and then strikes in the last few.
 const wind_up_ticks = 75.0
 const strike_ticks = 13.0
+
+// The knot with this number was flicked `length` along the body, `age` seconds ago.
+pub data Dart { number: Int, length: F64, age: F64 = 0.0 }
 
 pub data Stance {
   // The spot that the eel has its eye on, and how far it has lunged there, from 0 to 1.
@@ -22,6 +28,7 @@ pub data Stance {
   squint: F64 = 0.0,
   tied_count: Int = 0,
   seconds_since_tie: F64 = 1.0,
+  dart: Dart? = none,
 }
 
 pub fn Stance.new(layout: Layout) -> Stance { Stance { aim: layout.morsels[0] } }
@@ -34,6 +41,7 @@ pub fn Stance.follow(edit self, hunt: Hunt, layout: Layout, time: F64, seconds: 
   }
 
   @tied_count = hunt.body.tied_count
+  if edit @dart is some(dart) { dart.age += seconds }
 
   target = layout.morsels[min(hunt.eaten, layout.morsels.size - 1)]
   @aim = @aim.toward(target, min(seconds * 3.0, 1.0))
@@ -47,6 +55,18 @@ pub fn Stance.follow(edit self, hunt: Hunt, layout: Layout, time: F64, seconds: 
   wanted = if hunt.is_holding() { 0.2 } else { mix(breath, 1.0, ease(wait, wind_up_ticks, 25.0)) }
   @gape = mix(@gape, wanted, min(seconds * 30.0, 1.0))
   @squint = mix(@squint, if hunt.is_holding() { 1.0 } else { 0.0 }, min(seconds * 16.0, 1.0))
+}
+
+// The newest knot has just been flicked by this many places.
+pub fn Stance.flick(edit self, hunt: Hunt, places: Int) {
+  @dart = Dart { number: hunt.body.tied_count - 1, length: units(places) }
+}
+
+// How far a knot is drawn behind its place. It sets off at full speed, and slows as it lands.
+fn Stance.lag(self, number: Int) -> F64 {
+  dart = @dart else return 0.0
+  left = max(1.0 - dart.age / dart_seconds, 0.0)
+  if dart.number == number { dart.length * left * left } else { 0.0 }
 }
 
 // The eel leaves by the cleft that its last morsel was in.
@@ -89,7 +109,7 @@ fn Stance.loops(self, hunt: Hunt, share: F64) -> List<Loop> {
   snout = units(hunt.body.reach()) + (1.0 - growth) * units(reach_per_knot)
   for knot in reverse hunt.body.knots {
     moved = next.knots.first_where(other => other.number == knot.number) else continue
-    length = mix(units(knot.at), units(moved.at), share)
+    length = mix(units(knot.at), units(moved.at), share) - @lag(knot.number)
     room = ease(snout - length, units(half_knot), units(half_knot) + 130.0)
     is_newest = knot.number + 1 == hunt.body.tied_count
     loops.push(Loop { length, tightness: if is_newest { min(growth, room) } else { room } })
