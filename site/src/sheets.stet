@@ -75,6 +75,12 @@ pub view Help() {
         "coral pulls 2. A knot that’s jammed in a gap pulls 1, and so does each that piles up behind it."
       </li>
       <li>
+        <b>"Flick a late knot. "</b>
+        "F or the Flick button sends your newest knot 5 segments forward, for free, even during a grip. "
+        "It skips the rocks, but stops at a gap or the knot ahead. Each knot gets one flick, though not "
+        "while it’s jammed or on the neck."
+      </li>
+      <li>
         <b>"Mind your reach. "</b>
         "Every knot shortens the eel until it slips off over the head. With too many, the jaws fall short."
       </li>

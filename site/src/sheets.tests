@@ -88,6 +88,13 @@ test "the help explains tides and clams" {
   expect tab.has_text(css("dialog ol"), "One good bite only cracks it")
 }
 
+test "the help explains the flick, and lists its key" {
+  tab = open_page()
+  tab.press("?")
+  expect tab.has_text(css("dialog ol"), "F or the Flick button sends your newest knot 5 segments")
+  expect tab.has_text(css("dialog dl"), "Flick")
+}
+
 test "Show me cracks and frees a clam in a tide" {
   set_time_limit(2m)
   tab = open_page(progress: cleared(14))
