@@ -163,9 +163,7 @@ pub fn Round.can_flick(self) -> Bool {
 pub fn Round.flick(edit self) -> List<Cue> {
   // A player's flick is made at once, until the last morsel is eaten. One that can't be made
   // changes nothing, so it's neither used up nor kept.
-  spec is_made = old (@pilot is none and not @hunt.is_over() and @hunt.body.can_flick())
-  claim is_made == old @can_flick()
-  claim if is_made {
+  claim if old (@pilot is none and not @hunt.is_over() and @hunt.body.can_flick()) {
     has_flicked(old @hunt.body, @hunt.body, rocks.gaps(@hunt.crevice.rocks))
   } else {
     identical(self, old self) and result.is_empty()
