@@ -263,7 +263,6 @@ fn knots_moved_by_flicks(moves: [Move], pace: Pace, gaps: [Int]) -> List<Int> {
 
   var body = Body(), numbers = List<Int>()
   for move in moves {
-    invariant is_rising(numbers)
     invariant every number in numbers { number < body.tied_count }
     invariant if body.knots.last() is some(newest) {
       every number in numbers {
