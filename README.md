@@ -97,9 +97,10 @@ It's written in Stet, whose pages are experimental. It has only been tried in Ch
 
 ## What's proved
 
-These hold for every crevice and any timing of presses. The claims are in site/src/rules, and they
-count time in ticks of a hundredth of a second. They stop at that folder: what the page passes to
-the rules, and what it shows and saves of their answers, is only tested.
+These hold for every crevice and any timing of presses and flicks. The claims are in site/src/rules,
+and they count time in ticks of a hundredth of a second. They stop at that folder: what the page
+passes to the rules, and what it shows and saves of their answers, is only tested. Below, "if no more
+knots are tied" also means that no more are flicked, whatever flicks came before.
 
 The body
 
@@ -116,7 +117,18 @@ The body
   just when the count for the sign's bar runs out.
 - A knot jams in each of the crevice's gaps and nowhere else, and stays put for 1.4 seconds.
 - The body never locks up: in every tick, the first knot moves, works off its jam or slips off. Every
-  knot slips off in the end, whatever is pressed meanwhile.
+  knot slips off in the end, whatever is pressed or flicked meanwhile.
+
+The flick
+
+- Until the last morsel is eaten, a player's flick is made at once, unless the body has no knot or the
+  newest is jammed, on the neck or already flicked. Any other try changes nothing.
+- It moves the newest knot 5 segments, and no other. That stops short only at the knot ahead or in the
+  first gap on its way, where it jams for 1.4 seconds.
+- No knot is flicked twice. A flick never ties a knot or costs one, and leaves the knots left, the
+  beat and the tide as they were.
+- It ends a grip exactly when its knot lands on an urchin, and only then shuts a cracked clam.
+- No knot is ever flicked while the computer plays. That a dialog stops a flick is only tested.
 
 The jaws
 
@@ -125,12 +137,13 @@ The jaws
 - A morsel is eaten exactly when the jaws are holding it and the knots' total pull is enough, unless
   it's a shut clam. That cracks instead, and the jaws let go.
 - A clam comes loose exactly when two bites in a row each hold it with enough pull, and counts as one
-  meal. It stays cracked until the next bite ends, and shuts then if that fails, even through a press.
+  meal. It stays cracked until the next bite ends, and shuts then if that fails, even through a press
+  or a flick.
 - The jaws never hold a morsel that's out of reach, or while a knot is on an urchin. Otherwise every
   bite takes hold, and its grip lasts its whole time unless the morsel comes loose, a clam cracks or
   the run ends, whatever is pressed. The jaws always let go before the next bite.
-- The bites keep their beat, through failed bites, cracks and presses. Until a run is over, only a
-  meal starts it again.
+- The bites keep their beat, through failed bites, cracks, presses and flicks. Until a run is over,
+  only a meal starts it again.
 - The verdict behind the rings, the pull gauge and the dots is of the moment that decides the bite,
   as the rules above define it. It has each knot's place and brace, and their pull, just as they will
   be then.
@@ -146,9 +159,9 @@ The jaws
 - If it shows room for a knot during a grip, the jaws still reach with that knot. Between grips,
   that's only tested.
 - Between grips, while a knot can be tied, the glimmer is the forecast for one that's tied now.
-- Whenever a player's glimmer is green or red, a press ties a knot. If they tie no more, the next
-  bite finds that knot just there. On green, the knot is braced and the jaws take hold. On red, they
-  don't take hold.
+- Whenever a player's glimmer is green or red, a press ties a knot. If they neither tie nor flick
+  again, the next bite finds that knot just there. On green, the knot is braced and the jaws take
+  hold. On red, they don't take hold.
 
 The knots and the score
 
@@ -180,7 +193,7 @@ their guards.
 
 - That a later press doesn't move where the glimmer said that a knot would land among the rocks.
 - That a round runs 100 ticks a second at any frame rate, and keeps a press for just 0.15 seconds.
-  It's compared with a plain hunt, on generated presses and frames.
+  It's compared with a plain hunt, on generated presses, flicks and frames.
 - The word on each bite, and the cues that the picture and the sound react to. The game is silent
   while the sound is off, and behind the title.
 - That each of the eighteen crevices can be cleared in par, and that none gives in to pressing as fast
@@ -192,6 +205,11 @@ their guards.
   come, if need be by waiting, so no presses leave a crevice impossible.
 - That the first twelve crevices play, and a run's first eight are made, as they were before the Tide
   Race. They're compared with a record of that, and old saved progress is read back.
+- That with no flicks, all eighteen crevices play as they did before there were flicks. They're compared
+  with a record of that too. What's said above of par and of taking every green is for play with no
+  flicks.
+- The F key and the Flick button: when they work, that a held key flicks once, that a click on the
+  disabled button ties no knot, and the knot's dart forward.
 - What the open reef is made of: how often coral, gaps, urchins, ink, tides and clams come in, how it
   gets harder, and its par.
 - The page: its controls, words, gauges, tide sign, pauses and saving, its fit on a phone down to 320
@@ -201,9 +219,10 @@ their guards.
 - That no key, button or choice on the map ends a run unasked, and that "Out of knots" ignores Space
   and Enter for its first second.
 
-Nobody has listened to the sound, and the only test of its notes is that a crack and a shutting
-each have their own. The picture isn't to scale in two places: a slack neck is drawn shorter than it
-is, and the body is drawn longer inside a knot.
+Nobody has listened to the sound, and the only test of its notes is that a crack, a shutting and a
+flick each have their own. The picture isn't to scale in two places: a slack neck is drawn shorter
+than it is, and the body is drawn longer inside a knot. A flicked knot counts in its new place at
+once, but takes 0.16 seconds to dart there in the picture.
 
 ## The code
 
