@@ -97,10 +97,15 @@ It's written in Stet, whose pages are experimental. It has only been tried in Ch
 
 ## What's proved
 
-These hold for every crevice and any timing of presses and flicks. The claims are in site/src/rules,
-and they count time in ticks of a hundredth of a second. They stop at that folder: what the page
-passes to the rules, and what it shows and saves of their answers, is only tested. Below, "if no more
-knots are tied" also means that no more are flicked, whatever flicks came before.
+These hold for every crevice and any timing of presses and flicks. A hunt is one try at a crevice, and
+a tick is a hundredth of a second. The claims are in site/src/rules, and they share three gaps:
+
+- The page is only tested. That covers which keys and clicks count as a press or a flick, what's drawn
+  and in what words and colors, and what's saved.
+- The jaws, clams, beat and tide are proved for a hunt that's given its ticks, presses and flicks
+  directly. That playing in real time (round.stet) does just the same to them is only tested.
+- The guides are proved right only if no knot is tied or flicked afterward. An early press that's being
+  kept can still tie one, so a green gauge can fail though the player does nothing more.
 
 The body
 
@@ -113,8 +118,7 @@ The body
   less in an ebb, or twice that along the neck. It stops short only at a gap, the knot ahead or the
   snout, and leaves the body only at the head.
 - A hunt begins with a whole flood, and its tide turns every 2 seconds, whatever the presses, bites
-  and meals do. The tide that's named for the sign is the one that the knots roll in, and it turns
-  just when the count for the sign's bar runs out.
+  and meals do. The sign is given the tide that the knots roll in, and the exact time until it turns.
 - A knot jams in each of the crevice's gaps and nowhere else, and stays put for 1.4 seconds.
 - The body never locks up: in every tick, the first knot moves, works off its jam or slips off. Every
   knot slips off in the end, whatever is pressed or flicked meanwhile.
@@ -125,10 +129,11 @@ The flick
   newest is jammed, on the neck or already flicked. Any other try changes nothing.
 - It moves the newest knot 5 segments, and no other. That stops short only at the knot ahead or in the
   first gap on its way, where it jams for 1.4 seconds.
-- No knot is flicked twice. A flick never ties a knot or costs one, and leaves the knots left, the
-  beat and the tide as they were.
-- It ends a grip exactly when its knot lands on an urchin, and only then shuts a cracked clam.
-- No knot is ever flicked while the computer plays. That a dialog stops a flick is only tested.
+- No knot is flicked twice, and a flick leaves the beat and the tide as they were.
+- A flick itself never ties a knot or costs one. But it can make room for a press that's being kept,
+  and so let in a knot that would have been refused.
+- A flick ends a grip exactly when its knot lands on an urchin, and only then shuts a cracked clam.
+- No knot is ever flicked while the computer plays.
 
 The jaws
 
@@ -144,34 +149,33 @@ The jaws
   the run ends, whatever is pressed. The jaws always let go before the next bite.
 - The bites keep their beat, through failed bites, cracks, presses and flicks. Until a run is over,
   only a meal starts it again.
-- The verdict behind the rings, the pull gauge and the dots is of the moment that decides the bite,
-  as the rules above define it. It has each knot's place and brace, and their pull, just as they will
-  be then.
-- In any tide, the verdict says that a bite wins or cracks exactly when it will, if no more knots are
-  tied, and calls just those two good. It says that the jaws fall short, or else that they flinch,
-  exactly when they will. That the gauge and the dots take their colors and words from it is only
-  tested.
-- There's a verdict on the following bite exactly when this one will crack a clam. It's the one that
-  will be given once the clam has cracked, and it's good exactly when that bite wins.
-- The forecast behind the reach gauge is just what the jaws find: now during a grip, and otherwise
-  as they next close, if no more knots are tied. If it shows enough pull and reach, and no urchin,
-  that bite wins the morsel, or cracks a shut clam.
-- If it shows room for a knot during a grip, the jaws still reach with that knot. Between grips,
-  that's only tested.
-- Between grips, while a knot can be tied, the glimmer is the forecast for one that's tied now.
-- Whenever a player's glimmer is green or red, a press ties a knot. If they neither tie nor flick
-  again, the next bite finds that knot just there. On green, the knot is braced and the jaws take
-  hold. On red, they don't take hold.
+
+The guides
+
+- The rings, the pull gauge and the dots are given the moment that decides the bite, as the rules above
+  define it. Each knot's place and brace, and their pull, are just as they will be then.
+- In any tide, a bite is called good exactly when it will win the morsel or crack the clam. It's called
+  short exactly when the jaws will fall short, and otherwise a flinch exactly when they'll flinch.
+- The following bite is foretold exactly when this one will crack a clam. It's called good exactly when
+  it will win, and the gauge is given the same answer once the clam has cracked.
+- The reach gauge is given just what the jaws find: now during a grip, and otherwise as they next close.
+  If they find enough pull and reach, and no urchin, that bite wins the morsel or cracks a shut clam.
+- If there's said to be room for a knot during a grip, the jaws still reach with that knot. Between
+  grips, that's only tested.
+- Between grips, while a knot can be tied, the glimmer is where one that's tied now will be at the bite.
+- Whenever a player's glimmer is green or red, a press ties a knot, and the next bite finds it just
+  there. On green, the knot is braced and the jaws take hold. On red, they don't take hold.
 
 The knots and the score
 
 - Until the last morsel is eaten, a player's press ties a knot at once if there's room and one is
-  left. With no room, it's kept for 15 tries. That a try follows every tick is only tested.
+  left. With no room, it's kept and tried again up to 15 times. That this takes 0.15 seconds is only
+  tested.
 - A press ties one knot at most, and none is tied for a player who hasn't pressed.
 - Only the open reef limits the knots. A crevice there allows its par plus the spares and no more,
   and the spares change as the rules say. That its par is fair is only tested.
 - A run is over exactly when its last knot has slipped off with a morsel left, and it stays over.
-  From then on the jaws are open, no bite draws nearer, and none is cued for the picture or the sound.
+  From then on the jaws are open, no bite draws nearer, and the picture and the sound are told of none.
 - A run counts as having something to lose exactly when it has eaten and isn't over. That the page
   then asks before it ends the run is only tested.
 - The eighteen crevices come in order, and lead to the open reef with 5 spares. That has no tide
@@ -180,8 +184,8 @@ The knots and the score
   pearls or changes another's, and recording a run never lowers the best.
 
 A claim says nothing about a call that panics. No index or sum in body.stet, tide.stet, hunt.stet,
-round.stet, forecast.stet or verdict.stet can panic, unless a count overflows. The other files keep
-their guards.
+round.stet, forecast.stet or verdict.stet can panic, unless a count overflows. In the other files,
+they're checked as the game runs.
 
 ## What's checked as it runs
 
