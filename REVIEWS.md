@@ -57,3 +57,62 @@ Each of these looks deliberate, and each can hurt or mislead a player.
 - Saved progress that's cut short, out of range or too long, and storage that's full or refused.
 
 Nobody listened to the sound, and no other browser was tried.
+
+## 2027-01-09, a second look, at 6cd654b
+
+The code is the same as above, so those two bugs stand. Everything here was seen in the released page,
+in Chromium, with phones and touch emulated.
+
+### Bugs, worst first
+
+**1. When the browser resets its graphics, every rock vanishes and stays gone.**
+
+- Input: with a GPU-drawn canvas, open Urchin Alley and restart the browser's GPU process, as a driver
+  reset does. This used `--enable-gpu --use-angle=swiftshader --ignore-gpu-blocklist`, and DevTools'
+  `Browser.crashGpuProcess`. The canvas gets `contextlost`, and then `contextrestored`.
+- Right: the whole picture comes back. The game is played by timing knots against rocks that can be seen.
+- Seen: the eel, morsels, weeds and glimmer come back, on a dark ground with no ledges, urchins or walls.
+  The hunt goes on with no warning. Neither waiting 12 seconds nor Start over brings the rocks back.
+  Another crevice does, or resizing the window.
+
+**2. On a small phone, the word on a bite covers the dots or the gauges.**
+
+- Input, sideways: at 480 by 320, in The Clam Bed, press at 2.0, 6.0 and 7.1, and wait until 10.4.
+- Seen: "Not enough: the knots pulled 1, and this takes 2. The clam shut." hides the second clam's
+  dots and the top of its ring, while the player lines up the next bite. At 568 by 320 it hides half a dot.
+- Input, upright: at 320 by 480 **on a touch screen**, in The Clam Bed, press at 1.0 and 6.5.
+- Seen: the report's panel cuts the tops off "of 1", "room for 2 knots" and "Knots tied". They can still
+  be read. With a mouse, the same size has room for them.
+- Right: nothing is covered. README.md says that the page fits a phone down to 320 by 480, and the
+  owner asked there that no words overlap and nothing cover a morsel's dots (b1cbc4e).
+
+**3. A tap on the title can start "Show me" in place of the game.**
+
+- Input: at 390 by 664 on a touch screen, with nothing saved, tap the picture once at (260, 30), which
+  is about 20 pixels left of the toolbar.
+- Right: the player's own hunt begins, as it does for a mouse click there or a tap at (245, 30).
+- Seen: the computer plays First Bite, and the main button says "Let me try".
+
+### For the owner to decide
+
+- **Should pearls show in a high-contrast theme?** With forced colors, the result's card has none, and the
+  map has them only for the current crevice. A cleared crevice looks like one that's never been tried.
+- **Should Space press a button that was reached by Tab?** In a hunt, Space on Flick, Start over, Reef map,
+  Sound or How to play ties a knot instead, so a keyboard player can waste one.
+- **Should the keys work in any layout?** With a Russian one, the F key doesn't flick. Shift and Space
+  together tie no knot.
+- **Are the words over the rings big enough on a phone?** At 320 by 480, they're drawn at under 4 pixels.
+
+### What else was tried, with nothing found
+
+- 23 whole runs on the open reef in the page, as deep as its eighteenth crevice, by a player that takes the
+  greens. The card's count, the header and the saved best agreed.
+- 28,500 frames of mashed presses and flicks, with six knots in the body, in every crevice and the open reef,
+  and in windows from 1 by 1 to 2000 by 200. Nothing panicked or stalled.
+- The title for 650 seconds of game time, after which the heap held 4 MB. With the processor slowed six
+  times, a bite still came on time.
+- The sound, by measuring the browser's output through Mother of Pearl. It peaks at 0.59, so it doesn't
+  clip, and there's none behind the title or with the sound off. Still nobody has listened to it.
+- Two tabs clearing the same crevice with different scores, and leaving the page mid-hunt and coming Back.
+- The title, the result and the map at seven sizes from 320 by 480 to 844 by 340. The only flaw was that
+  the map scrolls 8 pixels sideways, as it does at 1280 by 720 too.
