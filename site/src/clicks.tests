@@ -1,6 +1,8 @@
 // One click or tap does one thing, and the rest of a double click on a dialog does nothing.
+import math { tau }
+import random { Rng }
 import test_tabs { BrowserTab, css, wait }
-import ./picture/vector { Vector, xy }
+import ./picture/vector { Vector, heading, xy }
 import ./player { open_crevice, open_run_with_a_meal, text_of }
 
 with test_tabs
@@ -93,4 +95,91 @@ test "with no dialog, two quick clicks or taps on one spot tie two knots" {
   double_click(tab, pointer, css("canvas"), 300ms)
   wait(200ms)
   expect text_of(tab, "#knots") == "2 par 5"
+}
+
+// All that a stray click could change.
+fn standing(tab: BrowserTab) -> List<Text> {
+  ["header hgroup", "dialog h2", "#tie", "#knots"].map(it => text_of(tab, it))
+    + [tab.stored(:local, "settings") else ""]
+}
+
+// Closes the dialog with a click at `at`, and then clicks twice more, within half a second and 30
+// pixels. The last click is held until that time is well over.
+fn expect_no_echo(tab: BrowserTab, pointer: Pointer, at: Vector, edit rng: Rng) {
+  asked = text_of(tab, "dialog h2")
+  click_at(tab, pointer, at)
+  expect text_of(tab, "dialog h2") != asked
+  before = standing(tab)
+  for held in [0s, 600ms] {
+    wait(1ms * rng.below(245))
+    put_down(tab, pointer, at + heading(rng.float() * tau) * (rng.float() * 29.0))
+    wait(held)
+    lift(tab, pointer)
+    expect standing(tab) == before
+  }
+}
+
+test "however a click or tap closes a dialog, those that follow it closely do nothing" {
+  set_time_limit(3m)
+  (pointer, width, height) = each((Pointer.mouse, 1280, 720), (Pointer.finger, 800, 540))
+  var rng = random.new(width)
+  tab = open_run_with_a_meal()
+  tab.resize(width, height)
+  for (key, button) in [
+    ("m", "Close"),
+    ("?", "Close"),
+    ("m", css(".crevice", showing: "Long Reach")),
+    ("m", css(".crevice", showing: "The Far Side")),
+    ("r", "Keep hunting"),
+    ("r", "End the run"),
+    ("m", css(".crevice", showing: "Two Ledges")),
+  ] {
+    tab.press(key)
+    expect_no_echo(tab, pointer, middle_of(tab, button), edit rng)
+    tab.press("escape")
+  }
+
+  // A click outside closes a dialog too. It's tried over the water, and over each button that the
+  // dialog leaves in sight.
+  tab.resize(1280, 900)
+  wait(1s)
+  tab.press("space")
+  for box in [tab.bounding_box(css("header h1"))] + tab.bounding_boxes(css("button")) {
+    tab.press("m")
+    expect not tab.bounding_box(css("dialog")).overlaps(box)
+    expect_no_echo(tab, pointer, xy(box.x + box.width / 2.0, box.y + box.height / 2.0), edit rng)
+  }
+}
+
+test "a click just past either limit ties a knot, and a dropped click doesn't extend the time" {
+  set_time_limit(2m)
+  pointer = each(Pointer.mouse, Pointer.finger)
+  tab = open_run_with_a_meal()
+  var left = 7
+  for (shift, gap, cost) in [
+    (xy(0.0, 30.0), 0ms, 0), (xy(0.0, 31.0), 0ms, 1), (xy(-22.0, -22.0), 0ms, 1),
+    (xy(0.0, 0.0), 190ms, 0), (xy(0.0, 0.0), 210ms, 1),
+  ] {
+    tab.press("r")
+    middle = middle_of(tab, "Keep hunting")
+    at = xy(middle.x.round(), middle.y.round())
+    click_at(tab, pointer, at)
+    wait(300ms)
+    click_at(tab, pointer, at)
+    wait(gap)
+    click_at(tab, pointer, at + shift)
+    wait(600ms)
+    left -= cost
+    expect text_of(tab, "#knots") == "{left} ({min(left, 5)} spare)"
+  }
+}
+
+test "a click that leaves a dialog open holds back no other, even if Escape then closes it" {
+  tab = open_crevice("Two Ledges")
+  tab.press("m")
+  at = middle_of(tab, css("#total"))
+  click_at(tab, :mouse, at)
+  tab.press("escape")
+  click_at(tab, :mouse, at)
+  expect text_of(tab, "#knots") == "1 par 5"
 }
