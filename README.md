@@ -82,6 +82,8 @@ It's written in Stet, whose pages are experimental. It has only been tried in Ch
   "End this run?", with its count of morsels. The game waits, and the shortcuts do nothing. "Keep
   hunting", which has the focus, or Escape goes back to the run just as it was. "End the run" does
   what was chosen. Nothing asks at other times.
+- When a click or a tap closes a dialog, another that begins within half a second and 30 pixels of it
+  does nothing, and isn't kept. Keys, and clicks elsewhere, work at once. Quick taps in a hunt all count.
 - For the first second of "Out of knots", Space and Enter do nothing, and aren't kept for later, even
   if they're held down. A click on its buttons works at once, and so do the other shortcuts.
 - Behind that card the eel rests. It lets go and sways, but makes no bites and no sound of them, and

@@ -2,6 +2,7 @@
 import widgets/shortcuts
 import widgets/tooltips
 import ./cards { Cleared, Spent, Title }
+import ./clicks
 import ./commands
 import ./game { RandomSeeds, Seeds }
 import ./gauges { Gauges, Report }
@@ -37,6 +38,7 @@ fn press_key(event: KeyEvent) {
 view Page() {
   <main
     class="dark"
+    on.mount={clicks.guard()}
     on.keydown={press_key(event)}
     on.mousedown.prevent={}
     on.pointerup={sound.wake()}

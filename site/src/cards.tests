@@ -87,6 +87,9 @@ test "on every card, Space stays with the main button whatever else is clicked" 
     tab.click(button)
     if button != "Sound" { tab.click("Close") }
     expect tab.is_focused(main_button)
+
+    // Every Close is in the same spot, so the next mustn't look like a double click.
+    wait(600ms)
   }
 
   // So do the parts that aren't buttons. On the title, all but the toolbar start the game.

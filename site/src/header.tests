@@ -17,6 +17,9 @@ test "at 320 by 480, the map scrolls to every crevice, and each has room for its
     tab.click(choice)
     expect text_of(tab, "h1") == level.name
     expect_a_tidy_small_screen(tab, level.crevice)
+
+    // The next choice is scrolled to the same spot, so it mustn't look like a double click.
+    wait(600ms)
   }
 }
 
