@@ -3,7 +3,7 @@ import math { tau }
 import random { Rng }
 import test_tabs { BrowserTab, css, wait }
 import ./picture/vector { Vector, heading, xy }
-import ./player { open_crevice, open_run_with_a_meal, text_of }
+import ./player { open_crevice, open_page, open_run_with_a_meal, text_of }
 
 with test_tabs
 
@@ -182,4 +182,24 @@ test "a click that leaves a dialog open holds back no other, even if Escape then
   tab.press("escape")
   click_at(tab, :mouse, at)
   expect text_of(tab, "#knots") == "1 par 5"
+}
+
+fn open_title_on_a_phone() -> BrowserTab {
+  tab = open_page(is_touch_screen: true)
+  tab.resize(390, 664)
+  tab
+}
+
+test "a tap on the title, just left of the toolbar, begins the player's own hunt" {
+  x = each(260.0, 245.0)
+  tab = open_title_on_a_phone()
+  click_at(tab, :finger, xy(x, 30.0))
+  expect ["h1", "#tie", "#knots"].map(it => text_of(tab, it))
+    == ["First Bite", "Tie a knot", "0 par 2"]
+}
+
+test "a tap on the title's Reef map button opens the map" {
+  tab = open_title_on_a_phone()
+  tab.tap("Reef map")
+  expect text_of(tab, "dialog h2") == "The reef" and tab.count(css(".title")) == 1
 }

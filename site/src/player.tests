@@ -5,8 +5,9 @@ import ./picture/layout { Layout }
 import ./rules/crevice { Crevice }
 
 // Opens the page in a small window with few frames, which keeps the tests quick.
-pub fn open_page(progress: Str? = none) -> BrowserTab {
+pub fn open_page(progress: Str? = none, is_touch_screen: Bool = false) -> BrowserTab {
   tab = open_blank_tab()
+  if is_touch_screen { tab.add_touch_screen() }
   tab.resize(800, 540)
   tab.set_frame_rate(10)
   tab.store(:local, "progress", progress)
