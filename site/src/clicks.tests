@@ -1,9 +1,9 @@
 // One click or tap does one thing, and the rest of a double click on a dialog does nothing.
 import math { tau }
 import random { Rng }
-import test_tabs { BrowserTab, css, wait }
+import test_tabs { BrowserTab, becomes_true, css, wait }
 import ./picture/vector { Vector, heading, xy }
-import ./player { open_crevice, open_page, open_run_with_a_meal, text_of }
+import ./player { open_crevice, open_page, open_run_with_a_meal, press_after, text_of }
 
 with test_tabs
 
@@ -202,4 +202,39 @@ test "a tap on the title's Reef map button opens the map" {
   tab = open_title_on_a_phone()
   tab.tap("Reef map")
   expect text_of(tab, "dialog h2") == "The reef" and tab.count(css(".title")) == 1
+}
+
+// The hunt's buttons are found on the page, so this covers any that are added. The eel takes a
+// second to swim in, so Space ties a knot only if the hunt wasn't begun again as the finger lifted.
+test "a tap on the title only begins the hunt, whichever button then appears under the finger" {
+  set_time_limit(2m)
+  tab = open_title_on_a_phone()
+  taken = tab.bounding_boxes(css("button"))
+  tab.press("space")
+  for box in tab.bounding_boxes(css("button")) {
+    if taken.any(other => other.overlaps(box)) { continue }
+    tab.reload()
+    put_down(tab, :finger, xy(box.x + 4.0, box.y + box.height / 2.0))
+    wait(300ms)
+    lift(tab, :finger)
+    press_after(tab, [800ms])
+    expect standing(tab) == ["The Lagoon · 1 of 18 First Bite", "", "Tie a knot", "1 par 2", ""]
+  }
+}
+
+test "a tap on the water doesn't also press the button of a result that appears under the finger" {
+  set_time_limit(2m)
+  (x, button) = each((150.0, "Try again"), (250.0, "Slip on"))
+  tab = open_title_on_a_phone()
+  tab.press("space")
+  press_after(tab, [3300ms, 4400ms])
+  wait(2200ms)
+  put_down(tab, :finger, xy(x, 400.0))
+  expect becomes_true(2s, () => tab.is_visible(button))
+  wait(500ms)
+  expect (middle_of(tab, button) - xy(x, 400.0)).length() < 20.0
+  lift(tab, :finger)
+  expect tab.is_visible(button)
+  tab.tap(button)
+  expect not tab.is_visible(button)
 }
