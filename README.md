@@ -82,6 +82,8 @@ It's written in Stet, whose pages are experimental. It has only been tried in Ch
   "End this run?", with its count of morsels. The game waits, and the shortcuts do nothing. "Keep
   hunting", which has the focus, or Escape goes back to the run just as it was. "End the run" does
   what was chosen. Nothing asks at other times.
+- One click or tap does one thing. The picture, Tie a knot and Flick act as it goes down, and it then
+  presses no button that has appeared under the finger.
 - When a click or a tap closes a dialog, another that begins within half a second and 30 pixels of it
   does nothing, and isn't kept. Keys, and clicks elsewhere, work at once. Quick taps in a hunt all count.
 - For the first second of "Out of knots", Space and Enter do nothing, and aren't kept for later, even

@@ -38,6 +38,13 @@ pub fn guard() {
   window.on_keydown(_ => @dialog_click = none, capture: true)
 }
 
+// Says whether a press is of the main button, for a control that acts as it goes down. That uses it
+// up, since a finger's click goes to whatever is under it as it lifts, which may be new.
+pub fn take_press(button: Int) -> Bool {
+  if button == 0 { @drops_click = true }
+  button == 0
+}
+
 fn hear_press(event: browser.PointerEvent) {
   @dialog_click = none
   @drops_click = @closing_click is some(first) and click_of(event).repeats(first)

@@ -1,4 +1,5 @@
 // The strip along the bottom of the page: a hint, three gauges and the buttons that tie and flick.
+import ./clicks
 import ./game
 import ./rules/forecast { forecast }
 import ./rules/verdict { Verdict, verdict, verdict_after_a_crack }
@@ -37,7 +38,7 @@ pub view Gauges() {
 // left to keyboards and screen readers, whose clicks have no count.
 view QuickButton(children: view(), on.press, ...button) {
   <button
-    on.pointerdown={if event.button == 0 { on.press() }}
+    on.pointerdown={if clicks.take_press(event.button) { on.press() }}
     on.click={if event.click_count == 0 { on.press() }}
     ...
   >

@@ -1,5 +1,6 @@
 // The canvas, and the loop that runs the game and draws it.
 import browser
+import ./clicks
 import ./game
 import ./picture/camera { Camera }
 import ./picture/frame { Layers, Options, draw_frame }
@@ -51,7 +52,7 @@ pub view Stage() {
   <canvas
     role="img"
     aria-label="The eel in its crevice, with {game.round.hunt.body.knots.size.with_noun("knot", "knots")} in its body"
-    on.pointerdown={if event.button == 0 { game.press() }}
+    on.pointerdown={if clicks.take_press(event.button) { game.press() }}
     on.mount={await animate(element)}
   ></canvas>
 }
