@@ -2,6 +2,7 @@
 import test_tabs { BoundingBox, BrowserTab, css, becomes_true, open_blank_tab, wait }
 import ./picture/camera { Camera }
 import ./picture/layout { Layout }
+import ./picture/vector { Vector, xy }
 import ./rules/crevice { Crevice }
 
 // Opens the page in a small window with few frames, which keeps the tests quick.
@@ -25,8 +26,8 @@ pub fn open_two_ledges() -> BrowserTab {
 
 // Opens a crevice by its name on the map, and waits for the eel to swim in. There's a frame every
 // twentieth of a second.
-pub fn open_crevice(name: Str) -> BrowserTab {
-  tab = open_page()
+pub fn open_crevice(name: Str, is_touch_screen: Bool = false) -> BrowserTab {
+  tab = open_page(is_touch_screen: is_touch_screen)
   tab.set_frame_rate(20)
   tab.press("m")
   tab.click(css(".crevice", showing: name))
@@ -91,37 +92,77 @@ pub fn text_of(tab: BrowserTab, selector: Str) -> Text { tab.texts(css(selector)
 // Saved progress with a pearl in each of the first `count` crevices.
 pub fn cleared(count: Int) -> Text { `{"pearls":[` + List.filled(count, "1").join(",") + "]}" }
 
-// Where a crevice's morsels are at 320 by 480, each with its ring and its dots. The picture is
-// turned to point upward there, and its middle is 175 pixels down.
-fn morsel_boxes(crevice: Crevice) -> List<BoundingBox> {
-  layout = Layout(crevice, 0)
-  scale =
-    Camera { width: 320.0, height: 480.0, pixel_ratio: 1.0, picture_width: layout.width() }.scale()
-  layout.morsels.map(at => BoundingBox {
-    x: 160.0 + (at.y - 76.0) * scale,
-    y: 175.0 - (at.x + 86.0) * scale,
-    width: 138.0 * scale,
-    height: 148.0 * scale,
-  })
+// The camera that the page is using for this crevice.
+pub fn camera_of(tab: BrowserTab, layout: Layout) -> Camera {
+  window = tab.bounding_box(css("canvas"))
+  Camera {
+    width: window.width,
+    height: window.height,
+    pixel_ratio: 1.0,
+    picture_width: layout.width(),
+  }
 }
 
-// At 320 by 480, the header is two whole lines, the buttons share one, no words overlap, and
-// nothing covers a morsel.
+// Where a point of the picture is in the window.
+pub fn on_screen(camera: Camera, at: Vector) -> Vector {
+  if camera.is_upright() {
+    xy(camera.width / 2.0, camera.height / 2.0 - 65.0) + xy(at.y, -at.x) * camera.scale()
+  } else {
+    xy(camera.width, camera.height) / 2.0 + at * camera.scale()
+  }
+}
+
+fn box_on_screen(camera: Camera, corner: Vector, opposite: Vector) -> BoundingBox {
+  (a, b) = (on_screen(camera, corner), on_screen(camera, opposite))
+  BoundingBox {
+    x: min(a.x, b.x),
+    y: min(a.y, b.y),
+    width: (a.x - b.x).abs(),
+    height: (a.y - b.y).abs(),
+  }
+}
+
+// The eel with the rocks beside it, and then each morsel with its ring and its dots.
+fn boxes_to_see(camera: Camera, layout: Layout) -> List<BoundingBox> {
+  [box_on_screen(camera, xy(layout.tail_x - 34.0, -150.0), xy(-layout.tail_x - 40.0, 150.0))]
+    + layout.morsels.map(at => box_on_screen(camera, at - xy(62.0, 76.0), at + xy(86.0, 62.0)))
+}
+
+// All of the hunt is in the window, no panel covers the eel or a morsel, and no words overlap.
+pub fn expect_nothing_covered(tab: BrowserTab, crevice: Crevice) {
+  layout = Layout(crevice, 0)
+  camera = camera_of(tab, layout)
+  above = "header hgroup, nav, #tide, [role=tooltip], .report span"
+  panels = tab.bounding_boxes(css("{above}, footer"))
+  to_see = boxes_to_see(camera, layout)
+  covered = to_see.filter(box => panels.any(panel => panel.overlaps(box)))
+
+  gauges = "footer :is(dt:not(.reach dt), .name, #reach, dd)"
+  words = tab.bounding_boxes(css("{above}, .hint, {gauges}, #tie, #flick"))
+    .filter(box => box.width > 0.0 and box.height > 0.0)
+  var overlaps = List<(BoundingBox, BoundingBox)>()
+  for i, box in words {
+    for other in words[..i] {
+      if other.overlaps(box) { overlaps.push((other, box)) }
+    }
+  }
+
+  outside = (to_see + words).filter(box => {
+    not (0.0 <= box.x <= camera.width - box.width and 0.0 <= box.y <= camera.height - box.height)
+  })
+
+  size = (camera.width, camera.height)
+  expect (size, covered, overlaps, outside) == (size, [], [], [])
+}
+
+// At 320 by 480, the header is two whole lines, the buttons share one, and nothing is covered.
 pub fn expect_a_tidy_small_screen(tab: BrowserTab, crevice: Crevice) {
   for line in ["header p", "header h1"] {
     expect tab.bounding_box(css(line)).height < 24.0 and not tab.overflows_horizontally(css(line))
   }
 
-  words = if tab.count(css(".report span")) > 0 { ".report span" } else { ".hint" }
-  expect tab.is_visible(css(".hint")) == (words == ".hint")
-  gauges = "footer :is(dt:not(.reach dt), #reach, dd)"
-  boxes = tab.bounding_boxes(css("header hgroup, nav, #tide, #tie, #flick, {words}, {gauges}"))
-    .filter(box => box.height > 0.0)
-  for i, box in boxes {
-    expect 0.0 <= box.x <= 320.0 - box.width and 0.0 <= box.y <= 480.0 - box.height
-    expect not (boxes[..i] + morsel_boxes(crevice)).any(other => other.overlaps(box))
-  }
-
+  expect tab.is_visible(css(".hint")) == (tab.count(css(".report span")) == 0)
+  expect_nothing_covered(tab, crevice)
   expect not tab.overflows_horizontally(css(".reach dt"))
   expect tab.bounding_box(css("#tie")).y == tab.bounding_box(css("#flick")).y
   expect ["#tie", "#flick"].all(button => not tab.overflows_horizontally(css(button)))
