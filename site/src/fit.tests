@@ -1,9 +1,13 @@
 // In any window, the words and panels keep clear of the hunt and of each other.
+import random { Rng }
 import test_tabs { BrowserTab, becomes_true, css, wait }
 import ./picture/layout { Layout }
 import ./picture/vector { xy }
-import ./player { camera_of, expect_nothing_covered, on_screen, open_crevice, press_after, text_of }
+import ./player {
+  camera_of, expect_nothing_covered, on_screen, open_crevice, open_page, press_after, text_of,
+}
 import ./rules/crevice { Crevice }
+import ./rules/open_reef { Run }
 import ./rules/reef { levels }
 
 with test_tabs
@@ -67,4 +71,80 @@ test "at 320 by 480 on a touch screen, the word on a bite is clear of the gauges
 
   expect_a_clam(tab, the_clam_bed, 0)
   expect_nothing_covered(tab, the_clam_bed)
+}
+
+// The two smallest windows, and then some that are drawn, with more of them small than large.
+fn windows(edit rng: Rng, drawn: Int) -> List<(Int, Int)> {
+  var sizes: List<(Int, Int)> = [(320, 480), (480, 320)]
+  for _ in 0..drawn {
+    (width, height) = sizes[rng.below(2)]
+    most = [120, 400, 900][rng.below(3)]
+    sizes.push((width + rng.below(most), height + rng.below(most)))
+  }
+
+  sizes
+}
+
+// This lets no time pass, so the page shows the same words in every window.
+fn expect_a_fit(tab: BrowserTab, crevice: Crevice, sizes: [(Int, Int)]) {
+  for (width, height) in sizes {
+    tab.resize(width, height)
+    expect_nothing_covered(tab, crevice)
+  }
+
+  tab.resize(480, 320)
+}
+
+// The knot is tied too late to brace, so the first bite fails.
+fn expect_a_fit_before_and_after_a_bite(tab: BrowserTab, crevice: Crevice, edit rng: Rng) {
+  sizes = windows(edit rng, 4)
+  expect_a_fit(tab, crevice, sizes)
+  press_after(tab, [1500ms + 10ms * crevice.lull])
+  expect becomes_true(2s, () => text_of(tab, ".report") != "")
+  expect_a_fit(tab, crevice, sizes)
+}
+
+test "nothing is covered in any crevice, in any window, with its hint or the word on a bite" {
+  set_time_limit(10m)
+  is_touch_screen = each(false, true)
+  var rng = random.new(if is_touch_screen { 1 } else { 2 })
+  tab = open_page(is_touch_screen: is_touch_screen)
+  tab.set_frame_rate(4)
+  for level in levels {
+    tab.press("m")
+    tab.press_in(css(".crevice", showing: level.name), "enter")
+    expect_a_fit_before_and_after_a_bite(tab, level.crevice, edit rng)
+  }
+
+  // A run's first morsels are in the same places, whatever its seed.
+  tab.press("m")
+  tab.press_in(css(".open-reef"), "enter")
+  expect_a_fit_before_and_after_a_bite(tab, Run { seed: 0 }.level().crevice, edit rng)
+}
+
+test "nothing is covered in any window by the longest word on a bite, or by the following bite" {
+  set_time_limit(5m)
+  var rng = random.new(3)
+  tab = open_crevice("The Clam Bed", is_touch_screen: each(false, true))
+  press_after(tab, [2s, 4200ms, 1100ms, 3350ms])
+  expect tab.has_text(css(".report"), "Not enough: the knots pulled 1, and this takes 2. The clam")
+  expect_a_fit(tab, the_clam_bed, windows(edit rng, 30))
+  press_after(tab, [1100ms])
+  expect tab.is_visible(css("#then")) and tab.is_visible(css(".report span"))
+  expect_a_fit(tab, the_clam_bed, windows(edit rng, 30))
+}
+
+test "a toolbar button's tip covers nothing either" {
+  set_time_limit(3m)
+  var rng = random.new(4)
+  tab = open_crevice("Mother of Pearl")
+  tab.set_frame_rate(4)
+  for (width, height) in windows(edit rng, 4) {
+    tab.resize(width, height)
+    for button in ["Start over", "How to play"] {
+      tab.hover(button)
+      expect becomes_true(1s, () => tab.has_text(css("[role=tooltip]"), button))
+      expect_nothing_covered(tab, mother_of_pearl)
+    }
+  }
 }

@@ -1,5 +1,7 @@
 import test_tabs { BrowserTab, becomes_true, css, wait }
-import ./player { expect_a_tidy_small_screen, open_page, press_after, text_of }
+import ./player {
+  expect_a_tidy_small_screen, expect_nothing_covered, open_page, press_after, text_of,
+}
 import ./rules/hunt { Hunt }
 import ./rules/pilot { Pilot }
 
@@ -67,6 +69,8 @@ test "a run whose last knot cracks a clam ends in silence, and the clam isn't in
     == ["3 of 3 crack", "then 0 of 3", "0 (0 spare)"]
   expect tab.is_visible(css("#tide"))
   expect_a_tidy_small_screen(tab, crevice)
+  tab.resize(480, 320)
+  expect_nothing_covered(tab, crevice)
 
   expect becomes_true(10s, () => tab.is_visible("Out of knots"))
   before = heard()
