@@ -82,6 +82,11 @@ It's written in Stet, whose pages are experimental. It has only been tried in Ch
   "End this run?", with its count of morsels. The game waits, and the shortcuts do nothing. "Keep
   hunting", which has the focus, or Escape goes back to the run just as it was. "End the run" does
   what was chosen. Nothing asks at other times.
+- In any window of at least 320 by 480 or 480 by 320, by touch or mouse, no words or panel of the hunt
+  cover an uneaten morsel, its ring, its dots or other words. The picture moves and shrinks as far as
+  that takes, with the whole eel and its rocks in view. Dialogs and results may cover it.
+- The word on a bite takes the hint's place, unless the window is at least 896 by 704 and wider than
+  it's tall. There it goes above the eel. The toolbar has tips, except on a touch screen.
 - One click or tap does one thing. The picture, Tie a knot and Flick act as it goes down, and it then
   presses no button that has appeared under the finger.
 - When a click or a tap closes a dialog, another that begins within half a second and 30 pixels of it

@@ -14,7 +14,19 @@
 }
 
 body { overflow: hidden; background: hsl(215 55% 9%) }
-main { color: white; user-select: none; -webkit-user-select: none; -webkit-tap-highlight-color: transparent }
+
+/* The canvas lies behind all of this. Each panel of a hunt has a cell, and the eel keeps to "room". */
+main {
+  position: fixed;
+  inset: 0;
+  display: grid;
+  grid-template: "head head" "below below" "room beside" 1fr "foot foot" / minmax(0, 1fr) auto;
+  color: white;
+  user-select: none;
+  -webkit-user-select: none;
+  -webkit-tap-highlight-color: transparent;
+}
+
 canvas { position: fixed; inset: 0; width: 100%; height: 100%; touch-action: none; cursor: pointer }
 
 h2 { font-family: var(--font-heading) }

@@ -1,11 +1,12 @@
 // The page: the canvas, whatever lies over it, and the keys.
+import widgets/floating
 import widgets/shortcuts
 import widgets/tooltips
 import ./cards { Cleared, Spent, Title }
 import ./clicks
 import ./commands
 import ./game { RandomSeeds, Seeds }
-import ./gauges { Gauges, Report }
+import ./gauges { Gauges }
 import ./header { Header }
 import ./sheets { Help, Question, ReefMap }
 import ./sound { BrowserSpeaker, Speaker }
@@ -48,7 +49,6 @@ view Page() {
       <Title/>
     } else {
       <TideSign/>
-      <Report/>
       <Gauges/>
     }
     if game.shows_result and game.outing is :crevice(index) { <Cleared index={index}/> }
@@ -57,6 +57,6 @@ view Page() {
     if game.sheet == :map { <ReefMap/> }
     if game.sheet == :help { <Help/> }
     if game.is_asking { <Question/> }
-    <tooltips.Tooltips/>
+    <tooltips.Tooltips placement={floating.Placement { align: :center, gap: 8 }}/>
   </main>
 }

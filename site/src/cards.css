@@ -67,6 +67,7 @@ hgroup p { font-size: clamp(0.95rem, 2.7vh, 1.35rem); text-shadow: 0 1px 6px hsl
 @media (max-aspect-ratio: 20 / 23) {
   .title { justify-content: end; gap: 1rem; padding-bottom: 1rem; background: linear-gradient(transparent 58%, var(--panel) 74%) }
   hgroup p { font-size: 1rem }
+  :global(main):has(.title) { padding-bottom: 12rem }
 }
 
 /* Where there's room, the result stays clear of the eel. */

@@ -1,6 +1,6 @@
 // In any window, the words and panels keep clear of the hunt and of each other.
 import random { Rng }
-import test_tabs { BrowserTab, becomes_true, css, wait }
+import test_tabs { BoundingBox, BrowserTab, becomes_true, css, wait }
 import ./picture/layout { Layout }
 import ./picture/vector { xy }
 import ./player {
@@ -85,23 +85,27 @@ fn windows(edit rng: Rng, drawn: Int) -> List<(Int, Int)> {
   sizes
 }
 
-// This lets no time pass, so the page shows the same words in every window.
-fn expect_a_fit(tab: BrowserTab, crevice: Crevice, sizes: [(Int, Int)]) {
-  for (width, height) in sizes {
+// Gives the room that's left for the picture in each window. It lets no time pass, so the page
+// shows the same words in all of them.
+fn expect_a_fit(tab: BrowserTab, crevice: Crevice, sizes: [(Int, Int)]) -> List<BoundingBox> {
+  sizes.map(((width, height)) => {
     tab.resize(width, height)
     expect_nothing_covered(tab, crevice)
-  }
-
-  tab.resize(480, 320)
+    tab.bounding_box(css("#room"))
+  })
 }
 
-// The knot is tied too late to brace, so the first bite fails.
+// The knot is tied too late to brace, so the first bite fails. The word on it mustn't move the
+// picture.
 fn expect_a_fit_before_and_after_a_bite(tab: BrowserTab, crevice: Crevice, edit rng: Rng) {
-  sizes = windows(edit rng, 4)
-  expect_a_fit(tab, crevice, sizes)
+  var sizes = windows(edit rng, 2)
+  rng.shuffle(edit sizes)
+  room = expect_a_fit(tab, crevice, sizes[..1])[0]
   press_after(tab, [1500ms + 10ms * crevice.lull])
   expect becomes_true(2s, () => text_of(tab, ".report") != "")
-  expect_a_fit(tab, crevice, sizes)
+  expect tab.bounding_box(css("#room")) == room
+  expect_nothing_covered(tab, crevice)
+  _ = expect_a_fit(tab, crevice, sizes[1..])
 }
 
 test "nothing is covered in any crevice, in any window, with its hint or the word on a bite" {
@@ -128,10 +132,12 @@ test "nothing is covered in any window by the longest word on a bite, or by the 
   tab = open_crevice("The Clam Bed", is_touch_screen: each(false, true))
   press_after(tab, [2s, 4200ms, 1100ms, 3350ms])
   expect tab.has_text(css(".report"), "Not enough: the knots pulled 1, and this takes 2. The clam")
-  expect_a_fit(tab, the_clam_bed, windows(edit rng, 30))
+  sizes = windows(edit rng, 15)
+  rooms = expect_a_fit(tab, the_clam_bed, sizes)
+  tab.resize(480, 320)
   press_after(tab, [1100ms])
   expect tab.is_visible(css("#then")) and tab.is_visible(css(".report span"))
-  expect_a_fit(tab, the_clam_bed, windows(edit rng, 30))
+  expect expect_a_fit(tab, the_clam_bed, sizes) == rooms
 }
 
 test "a toolbar button's tip covers nothing either" {
@@ -146,5 +152,28 @@ test "a toolbar button's tip covers nothing either" {
       expect becomes_true(1s, () => tab.has_text(css("[role=tooltip]"), button))
       expect_nothing_covered(tab, mother_of_pearl)
     }
+  }
+}
+
+test "a touch screen has no room for tips, so it shows none for the keyboard's focus" {
+  is_touch_screen = each(false, true)
+  tab = open_crevice("Mother of Pearl", is_touch_screen: is_touch_screen)
+  tab.press_in("Sound", "tab")
+  wait(500ms)
+  expect tab.is_visible(css("[role=tooltip]")) == not is_touch_screen
+}
+
+// The buttons move beside the gauges at 480 pixels, and the words grow at 577 and 705.
+test "the gauges' longest words fit beside the buttons, on a phone that's held sideways" {
+  set_time_limit(2m)
+  tab = open_page(is_touch_screen: each(false, true))
+  tab.press("m")
+  tab.click(css(".open-reef"))
+  press_after(tab, [2800ms, 500ms, 500ms, 500ms, 500ms, 500ms])
+  expect ["#pull", "#reach", "#knots"].map(it => text_of(tab, it))
+    == ["2 of 1 short", "4 knots too many", "2 (2 spare)"]
+  for width in [480, 576, 577, 704, 705] {
+    _ = expect_a_fit(tab, Run { seed: 0 }.level().crevice, [(width, 320)])
+    expect [".reach dt", "#tie", "#flick"].all(it => not tab.overflows_horizontally(css(it)))
   }
 }

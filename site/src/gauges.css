@@ -1,6 +1,6 @@
 footer {
-  position: fixed;
-  inset: auto 0 0;
+  position: relative;
+  grid-area: foot;
   display: grid;
   grid-template-columns: minmax(0, 40rem) auto;
   justify-content: center;
@@ -11,11 +11,16 @@ footer {
   pointer-events: none;
 }
 
-.hint { grid-column: 1 / -1; margin: 0; text-align: center; font-size: 1.05rem; text-wrap: balance }
+/* The word on a bite takes the hint's place. The hint keeps its size, so that the picture stays still. */
+.hint, .report { grid-area: 1 / 1 / 2 / -1; margin: 0; text-align: center; font-size: 1.05rem; text-wrap: balance }
+.report span { display: block; font-weight: 700; animation: appear 0.25s ease-out }
+.report:has(span) + .hint { visibility: hidden }
+
+@keyframes appear { from { opacity: 0 } }
 
 dl { display: flex; gap: 2rem; margin: 0 }
-dt { font-size: 0.8rem; color: var(--quiet); white-space: nowrap }
-dd { margin: 0; font-size: 1.4rem; font-weight: 700; line-height: 1.8rem; white-space: nowrap; font-variant-numeric: tabular-nums }
+dt { font-size: 0.8rem; line-height: 1.2rem; color: var(--quiet); white-space: nowrap }
+dd { height: 1.8rem; margin: 0; font-size: 1.4rem; font-weight: 700; line-height: 1.8rem; white-space: nowrap; font-variant-numeric: tabular-nums }
 dd small { font-size: 0.9rem; font-weight: 500; color: var(--quiet) }
 #pull span { font-size: 0.9rem }
 
@@ -49,21 +54,18 @@ button:disabled { pointer-events: none }
 /* That click would go through to the canvas and tie a knot, so this catches one that's meant for Flick. */
 .shield { display: grid; padding-left: 0.5rem; pointer-events: auto; touch-action: none }
 
-.report { position: fixed; inset: 17% 1rem auto; margin: 0; text-align: center; pointer-events: none }
-.report span {
-  display: inline-block;
-  padding: 0.5rem 1.2rem;
-  border-radius: 1.4rem;
-  background: var(--panel);
-  font-size: 1.15rem;
-  font-weight: 700;
-  animation: rise 0.25s ease-out;
+/* A large window has a line to spare above the eel, so there the hint stays. */
+@media (min-width: 56rem) and (min-height: 44rem) and (orientation: landscape) {
+  :global(main):has(.report) { grid-template-rows: calc(17% + 3.5rem) auto 1fr auto }
+  .report { position: fixed; inset: 17% 1rem auto; font-size: 1.15rem }
+  .report span { display: inline-block; padding: 0.5rem 1.2rem; border-radius: 1.4rem; background: var(--panel); animation-name: rise }
+  .report:has(span) + .hint { visibility: visible }
 }
 
 @media (max-width: 44rem) {
   footer { grid-template-columns: minmax(0, 1fr); gap: 0.4rem }
   dl { gap: 1rem }
-  .hint, .report span { font-size: 0.92rem }
+  .hint, .report { font-size: 0.92rem }
   .segments { gap: 0 }
   .segments i { border-radius: 0 }
 }
@@ -75,7 +77,7 @@ button:disabled { pointer-events: none }
 }
 
 /* A small phone has room for what the reach gauge says, but not for its name as well. */
-@media (max-width: 25rem) {
+@media (max-width: 25rem), (30rem <= width <= 36rem) and (max-height: 32rem) {
   footer { padding-inline: 0.5rem }
   dl { gap: 0.6rem }
   #then { font-size: 0.75rem }
@@ -84,20 +86,21 @@ button:disabled { pointer-events: none }
   #reach { flex: 1 }
 }
 
-/* On a tall screen the morsels are at the top, so a report goes over the hint. */
-@media (max-aspect-ratio: 20 / 23) {
-  .report { inset: auto 0.5rem 7.6rem; z-index: 1 }
-  .report span { background: hsl(215 55% 9%); width: 100%; max-width: 40rem; padding-block: 0.7rem }
-  .report:has(span) + footer .hint { visibility: hidden }
-}
-
-@media (max-aspect-ratio: 20 / 23) and (max-height: 32rem) {
-  .report { bottom: 5.2rem }
+/* Here the word on a bite may take two lines, where a short hint takes one. */
+@media (width < 30rem) {
+  .hint { min-height: 2lh; align-content: center }
 }
 
 @media (max-height: 32rem) {
   footer { gap: 0 1.5rem; padding-block: 0.9rem 0.3rem; background: linear-gradient(transparent, var(--panel) 1.2rem) }
-  .hint, .report span { font-size: 0.85rem }
+  .hint, .report { font-size: 0.85rem }
   dd, .segments { height: 1.3rem; font-size: 1.05rem; line-height: 1.3rem }
   button { height: 2.1rem }
+}
+
+/* A phone that's held sideways has its buttons beside the gauges, which leaves the picture more room. */
+@media (30rem <= width <= 44rem) and (max-height: 32rem) {
+  footer { grid-template-columns: minmax(0, 1fr) 31%; column-gap: 0.6rem }
+  button { padding-inline: 0; font-size: 0.9rem }
+  .shield { padding-left: 0.3rem }
 }

@@ -1,4 +1,5 @@
-// The strip along the bottom of the page: a hint, three gauges and the buttons that tie and flick.
+// The strip along the bottom of the page: a hint or the word on a bite, three gauges and the
+// buttons that tie and flick.
 import ./clicks
 import ./game
 import ./rules/forecast { forecast }
@@ -10,6 +11,7 @@ live outlook = forecast(@hunt)
 
 pub view Gauges() {
   <footer>
+    <Report/>
     <p class="hint">{game.level.hint}</p>
     <dl>
       <Pull/>
@@ -99,7 +101,7 @@ view Knots() {
   </div>
 }
 
-pub view Report() {
+view Report() {
   <p class="report" role="status">
     if game.round.report is some(report) and game.scene.passage == :here and not game.shows_result {
       <span

@@ -1,4 +1,4 @@
-header { position: fixed; inset: 0.8rem 0.8rem auto; display: flex; align-items: start; gap: 0.5rem; pointer-events: none }
+header { position: relative; grid-area: head; margin: 0.8rem 0.8rem 0; display: flex; align-items: start; gap: 0.5rem; pointer-events: none }
 hgroup, nav { border-radius: 1rem; background: var(--panel) }
 hgroup { min-width: 0; padding: 0.5rem 1rem; white-space: nowrap }
 hgroup p { margin: 0; font-size: 0.8rem; color: var(--quiet) }
@@ -8,8 +8,15 @@ button { width: 2.6rem; height: 2.6rem; color: white }
 button[aria-pressed]:not(:hover) { background: none }
 button :global(svg) { width: 1.25rem; height: 1.25rem }
 
+/* A line under the toolbar is kept free for its tips. A touch screen has none to spare, and no tips. */
+nav { margin-bottom: 2.25rem }
+@media (pointer: coarse) {
+  nav { margin-bottom: 0 }
+  :global([role=tooltip]) { display: none }
+}
+
 @media (max-width: 44rem), (max-height: 32rem) {
-  header { inset: 0.4rem 0.4rem auto; gap: 0.3rem }
+  header { margin: 0.4rem 0.4rem 0; gap: 0.3rem }
   hgroup { padding: 0.3rem 0.7rem }
   hgroup p, h1 { overflow: hidden; text-overflow: ellipsis; white-space: nowrap }
   hgroup p { font-size: 0.7rem }
@@ -19,7 +26,7 @@ button :global(svg) { width: 1.25rem; height: 1.25rem }
 
 /* A small phone's buttons give up some width, so that both lines of words fit beside them. */
 @media (max-width: 25rem) {
-  header { inset: 0.25rem 0.25rem auto; gap: 0.2rem }
+  header { margin: 0.25rem 0.25rem 0; gap: 0.2rem }
   hgroup { padding-inline: 0.5rem }
   nav { padding-inline: 0.15rem }
   h1 { font-size: 1rem }

@@ -2,7 +2,7 @@
 import test_tabs { BoundingBox, BrowserTab, css, becomes_true, open_blank_tab, wait }
 import ./picture/camera { Camera }
 import ./picture/layout { Layout }
-import ./picture/vector { Vector, xy }
+import ./picture/vector { Area, Vector, xy }
 import ./rules/crevice { Crevice }
 
 // Opens the page in a small window with few frames, which keeps the tests quick.
@@ -95,21 +95,14 @@ pub fn cleared(count: Int) -> Text { `{"pearls":[` + List.filled(count, "1").joi
 // The camera that the page is using for this crevice.
 pub fn camera_of(tab: BrowserTab, layout: Layout) -> Camera {
   window = tab.bounding_box(css("canvas"))
-  Camera {
-    width: window.width,
-    height: window.height,
-    pixel_ratio: 1.0,
-    picture_width: layout.width(),
-  }
+  room = tab.bounding_box(css("#room"))
+  area = Area { least: xy(room.x, room.y), most: xy(room.x + room.width, room.y + room.height) }
+  Camera(window.width, window.height, 1.0, area, layout)
 }
 
 // Where a point of the picture is in the window.
 pub fn on_screen(camera: Camera, at: Vector) -> Vector {
-  if camera.is_upright() {
-    xy(camera.width / 2.0, camera.height / 2.0 - 65.0) + xy(at.y, -at.x) * camera.scale()
-  } else {
-    xy(camera.width, camera.height) / 2.0 + at * camera.scale()
-  }
+  camera.middle + (if camera.is_upright() { xy(at.y, -at.x) } else { at }) * camera.scale
 }
 
 fn box_on_screen(camera: Camera, corner: Vector, opposite: Vector) -> BoundingBox {

@@ -1,22 +1,26 @@
 // The canvas, and the loop that runs the game and draws it.
 import browser
+import page
 import ./clicks
 import ./game
 import ./picture/camera { Camera }
 import ./picture/frame { Layers, Options, draw_frame }
 import ./picture/layout { Layout }
+import ./picture/vector { Area, xy }
 
 // A hidden tab gets no frames, so a long gap between two counts as a short one.
 const longest_frame_ms = 250.0
 
 fn measure() -> Camera {
   (width, height) = Window.size()
-  Camera {
-    width: F64(max(width, 1)),
-    height: F64(max(height, 1)),
-    pixel_ratio: min(window.device_pixel_ratio, 2.0),
-    picture_width: game.scene.layout.width(),
-  }
+  room = page.rect("#room") else panic("the stage draws it")
+  Camera(
+    F64(max(width, 1)),
+    F64(max(height, 1)),
+    min(window.device_pixel_ratio, 2.0),
+    Area { least: xy(room.x, room.y), most: xy(room.x + room.width, room.y + room.height) },
+    game.scene.layout,
+  )
 }
 
 fn animate(canvas: HTMLCanvasElement) {
@@ -48,6 +52,7 @@ fn animate(canvas: HTMLCanvasElement) {
   }
 }
 
+// The page's grid gives #room whatever its words and panels leave free.
 pub view Stage() {
   <canvas
     role="img"
@@ -55,4 +60,5 @@ pub view Stage() {
     on.pointerdown={if clicks.take_press(event.button) { game.press() }}
     on.mount={await animate(element)}
   ></canvas>
+  <div id="room"></div>
 }

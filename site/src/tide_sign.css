@@ -1,12 +1,13 @@
 #tide {
-  position: fixed;
-  inset: 0.8rem 0 auto;
+  position: relative;
+  grid-area: head;
+  align-self: start;
   display: grid;
   grid-template-columns: auto minmax(0, 1fr);
   align-items: center;
   gap: 0.2rem 0;
   width: 5.6em;
-  margin: 0 auto;
+  margin: 0.8rem auto 0;
   padding: 0.35em 0.5em 0.6em;
   border-radius: 0.8em;
   background: var(--panel);
@@ -28,7 +29,7 @@ progress::-webkit-progress-value { background: var(--tide); transition: none }
 progress::-moz-progress-bar { background: var(--tide) }
 
 @media (max-width: 44rem), (max-height: 32rem) {
-  #tide { top: 0.4rem; font-size: 0.8rem }
+  #tide { margin-top: 0.4rem; font-size: 0.8rem }
 }
 
 /* On a tall screen the flood runs upward. */
@@ -36,11 +37,11 @@ progress::-moz-progress-bar { background: var(--tide) }
   #tide :global(svg) { rotate: -90deg }
 }
 
-/* A narrow header has no room for the sign, so it goes below, to one side of the morsels. */
-@media (max-width: 32rem) {
-  #tide { top: 3.6rem; margin: 0 0.4rem }
+/* A narrow header has no room for the sign, so it goes above the eel, or beside one that's upright. */
+@media (width < 30rem) {
+  #tide { grid-area: below; margin: 0.4rem }
 }
 
-@media (max-width: 32rem) and (max-aspect-ratio: 20 / 23) {
-  #tide { margin-left: auto }
+@media (width < 30rem) and (max-aspect-ratio: 20 / 23) {
+  #tide { grid-area: beside }
 }

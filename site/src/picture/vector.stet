@@ -19,6 +19,16 @@ pub fn Vector.across(self) -> Vector { xy(-@y, @x) }
 
 pub fn Vector.toward(self, other: Vector, share: F64) -> Vector { self + (other - self) * share }
 
+// An upright rectangle, from its top left corner to its bottom right.
+pub data Area { least: Vector, most: Vector }
+
+pub fn Area.size(self) -> Vector { @most - @least }
+
+// A quarter turn counterclockwise about the origin.
+pub fn Area.turned_upright(self) -> Area {
+  Area { least: xy(@least.y, -@most.x), most: xy(@most.y, -@least.x) }
+}
+
 pub fn mix(from: F64, to: F64, share: F64) -> F64 { from + (to - from) * share }
 
 // Rises smoothly from 0, where `value` is at `from`, to 1, where it's at `to`.
