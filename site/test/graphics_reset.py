@@ -1,5 +1,7 @@
 #!/usr/bin/env -S python3 -B
 """The whole picture comes back by itself after the browser has lost its graphics."""
+from itertools import permutations
+
 from chromium import Chromium, distance
 
 WIDTH, HEIGHT = 800, 540
@@ -52,4 +54,23 @@ def test_a_real_reset():
         expect_the_same(tab, before, "after the GPU's process has restarted")
 
 
+def test_any_canvases_in_any_order():
+    """A browser gives each canvas back on its own, blank, whatever was drawn while it was lost."""
+    with Chromium() as tab:
+        open_urchin_alley(tab)
+        before = picture(tab)
+        count = tab.run("canvases.size")
+        for order in [*permutations(range(count), 1), *permutations(range(count))]:
+            for index in order:
+                tab.run(f"[...canvases][{index}].dispatchEvent(new Event('contextlost'))")
+            for index in order:
+                tab.run(f"""passFrames(1, 0).then(() => {{
+                  const canvas = [...canvases][{index}];
+                  canvas.getContext("2d").reset();
+                  canvas.dispatchEvent(new Event("contextrestored"));
+                }})""")
+            expect_the_same(tab, before, f"after canvases {order} have come back")
+
+
 test_a_real_reset()
+test_any_canvases_in_any_order()
