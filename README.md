@@ -87,6 +87,7 @@ It's written in Stet, whose pages are experimental. It has only been tried in Ch
   that takes, with the whole eel and its rocks in view. Dialogs and results may cover it.
 - The word on a bite takes the hint's place, unless the window is at least 896 by 704 and wider than
   it's tall. There it goes above the eel. The toolbar has tips, except on a touch screen.
+- If the browser resets its graphics, the whole picture comes back with them, and the hunt is untouched.
 - One click or tap does one thing. The picture, Tie a knot and Flick act as it goes down, and it then
   presses no button that has appeared under the finger.
 - When a click or a tap closes a dialog, another that begins within half a second and 30 pixels of it

@@ -11,6 +11,9 @@ import ./picture/vector { Area, xy }
 // A hidden tab gets no frames, so a long gap between two counts as a short one.
 const longest_frame_ms = 250.0
 
+// What the layers were painted for, as long as they still hold it.
+var painted: (Camera, Layout)? = none
+
 fn measure() -> Camera {
   (width, height) = Window.size()
   room = page.rect("#room") else panic("the stage draws it")
@@ -30,12 +33,16 @@ fn animate(canvas: HTMLCanvasElement) {
     front: document.create_element("canvas"),
   }
 
-  var painted: (Camera, Layout)? = none
+  // The browser gives each canvas back blank, in its own time, after it has lost its graphics.
+  for surface in [canvas, layers.back, layers.front] {
+    surface.on_contextrestored(_ => @painted = none)
+  }
+
   var last_frame = await Window.next_frame()
   loop {
     camera = measure()
-    if painted != (camera, game.scene.layout) {
-      painted = (camera, game.scene.layout)
+    if @painted != (camera, game.scene.layout) {
+      @painted = (camera, game.scene.layout)
       camera.fit(canvas)
       layers.paint(camera, game.scene, game.round.hunt)
     }
