@@ -129,8 +129,9 @@ class Chromium:
     def text(self, selector):
         return self.run(f"document.querySelector({json.dumps(selector)}).textContent")
 
-    def box(self, selector):
-        return self.run(f"document.querySelector({json.dumps(selector)}).getBoundingClientRect().toJSON()")
+    def boxes(self, selector):
+        matches = f"[...document.querySelectorAll({json.dumps(selector)})]"
+        return self.run(f"{matches}.map(element => element.getBoundingClientRect().toJSON())")
 
     def pixels(self, x, y, width, height):
         """The rows of a part of the screen, with each pixel as its red, green and blue."""
