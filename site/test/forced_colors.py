@@ -2,7 +2,7 @@
 """What the page shows can be seen in a high-contrast theme, whether that's light or dark."""
 from chromium import Chromium, distance
 
-WIDTH, HEIGHT = 800, 760
+WIDTH, HEIGHT = 800, 900
 
 # Two colors are easy to tell apart if their red, green or blue differs by this much.
 CONTRAST = 110
@@ -71,8 +71,41 @@ def test_sound(tab):
     assert icons[0] != icons[1]
 
 
+def unseen_parts(tab, within):
+    """Every icon, mark and field has to change the screen clearly, compared with when it's hidden."""
+    parts = f"{within} :is(i, svg, progress, input)"
+    shown = screen(tab)
+    tab.run(f"document.querySelectorAll('{parts}').forEach(it => it.style.opacity = 0)")
+    hidden = screen(tab)
+    tab.run(f"document.querySelectorAll('{parts}').forEach(it => it.style.opacity = '')")
+    names = tab.run(f"""[...document.querySelectorAll('{parts}')]
+      .map(it => `${{it.tagName}} in ${{it.parentElement.closest("[aria-label], [class]").className}}`)""")
+    assert names
+    return {name for name, box in zip(names, tab.boxes(parts))
+            if max(map(distance, colors_in(shown, box), colors_in(hidden, box))) <= CONTRAST}
+
+
+def test_every_screen(tab):
+    unseen = unseen_parts(tab, "main")
+    open_crevice(tab, 13)
+    tab.press(" ")
+    tab.wait(1)
+    unseen |= unseen_parts(tab, "main")
+    for key in ["m", "?"]:
+        tab.press(key)
+        unseen |= unseen_parts(tab, "dialog")
+        tab.click("[aria-label=Close]")
+    assert not unseen, f"these can't be seen: {sorted(unseen)}"
+
+    # The tide's bar has run half way down.
+    [bar] = tab.boxes("progress")
+    row = screen(tab)[round(bar["y"] + bar["height"] / 2)]
+    assert distance(*(row[round(bar["x"] + bar["width"] * share)] for share in [0.25, 0.75])) > CONTRAST
+
+
 for theme in ["light", "dark"]:
     with Chromium() as tab:
         open_page(tab, theme)
+        test_every_screen(tab)
         test_pearls(tab)
         test_sound(tab)
