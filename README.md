@@ -88,6 +88,8 @@ It's written in Stet, whose pages are experimental. It has only been tried in Ch
 - The word on a bite takes the hint's place, unless the window is at least 896 by 704 and wider than
   it's tall. There it goes above the eel. The toolbar has tips, except on a touch screen.
 - If the browser resets its graphics, the whole picture comes back with them, and the hunt is untouched.
+- With forced colors, light or dark, a pearl that's won is filled in and one that isn't is a ring. The
+  Sound button, the tide's bar and the reach gauge's segments take the theme's colors too.
 - One click or tap does one thing. The picture, Tie a knot and Flick act as it goes down, and it then
   presses no button that has appeared under the finger.
 - When a click or a tap closes a dialog, another that begins within half a second and 30 pixels of it

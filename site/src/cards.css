@@ -82,3 +82,9 @@ hgroup p { font-size: clamp(0.95rem, 2.7vh, 1.35rem); text-shadow: 0 1px 6px hsl
   .start button { height: 2.5rem; font-size: 1rem }
   .start p { display: none }
 }
+
+/* Forced colors take away gradients and shadows, but keep borders and their own colors. */
+@media (forced-colors: active) {
+  .pearls i { border: max(0.08em, 1.5px) solid }
+  .pearls .won { background-color: CanvasText }
+}

@@ -104,3 +104,8 @@ button:disabled { pointer-events: none }
   button { padding-inline: 0; font-size: 0.9rem }
   .shield { padding-left: 0.3rem }
 }
+
+@media (forced-colors: active) {
+  footer { background: Canvas }
+  .segments :is(i, .knotted) { background: CanvasText }
+}

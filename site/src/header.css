@@ -32,3 +32,8 @@ nav { margin-bottom: 2.25rem }
   h1 { font-size: 1rem }
   button { width: 8.75vw }
 }
+
+/* Stet's look keeps forced colors off a pressed button. Sound needs them, and its icon says if it's on. */
+@media (forced-colors: active) {
+  button[aria-pressed] { forced-color-adjust: auto }
+}

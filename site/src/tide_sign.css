@@ -45,3 +45,8 @@ progress::-moz-progress-bar { background: var(--tide) }
 @media (width < 30rem) and (max-aspect-ratio: 20 / 23) {
   #tide { grid-area: beside }
 }
+
+@media (forced-colors: active) {
+  #tide { --tide: CanvasText }
+  progress { forced-color-adjust: none; appearance: none; background: Canvas; outline: 1px solid CanvasText }
+}
