@@ -14,12 +14,13 @@ There are eighteen crevices, each with three pearls to win for thrift with knots
 the Tide Race, where tides change the knots' pace and clams take two bites. After them comes the
 open reef, which makes new crevices until you run out of knots. The toolbar can start over (R), play
 a crevice for you to watch (S), open the map (M), turn off the sound (V) and explain the game (?).
-Pearls, the best run and the settings are kept in the browser.
+In a hunt, Space ties a knot wherever the focus is, and Enter presses the focused button. Pearls, the
+best run and the settings are kept in the browser.
 
-    stet run --watch    # serves it at http://127.0.0.1:8080
-    stet test           # the page tests need Chromium
+    stet run --watch       # serves it at http://127.0.0.1:8080
+    stet test --scripts    # the page tests need Chromium, and the scripts Python 3.10 too
     stet prove
-    stet release        # writes the site to site/dist
+    stet release           # writes the site to site/dist
 
 It's written in Stet, whose pages are experimental. It has only been tried in Chromium.
 
@@ -228,10 +229,15 @@ they're checked as the game runs.
   disabled button ties no knot, and the knot's dart forward.
 - What the open reef is made of: how often coral, gaps, urchins, ink, tides and clams come in, how it
   gets harder, and its par.
-- The page: its controls, words, gauges, tide sign, pauses and saving, its fit on a phone down to 320
-  by 480, and where the knots, rocks, clams, weeds, glimmer, rings and dots are drawn, and in what
-  color. A click never takes Space from a card's main button. The words over the rings, and the
-  streaks in a tide, have only been checked by eye.
+- The page: its controls, words, gauges, tide sign, pauses and saving, and where the knots, rocks,
+  clams, weeds, glimmer, rings and dots are drawn, and in what color. A click never takes Space from
+  a card's main button. The words over the rings, and the streaks in a tide, have only been checked
+  by eye.
+- That one click or tap does one thing, and that a double click on a dialog does no more than a single one.
+- That nothing covers the eel, a morsel or other words. Every crevice and the open reef is tried in the
+  two smallest windows and in some of drawn sizes, with a mouse and an emulated touch screen, at the
+  browser's usual size of text. The camera alone is tried in thousands of windows.
+- That the picture comes back after a graphics reset, and that every icon and mark shows in forced colors.
 - That no key, button or choice on the map ends a run unasked, and that "Out of knots" ignores Space
   and Enter for its first second.
 
@@ -246,6 +252,10 @@ once, but takes 0.16 seconds to dart there in the picture.
   rocks.stet and hunt.stet.
 - site/src/picture draws it. frame.stet draws a frame, and pose.stet ties the knots into the spine.
 - site/src/game.stet has the page's state, and the other files beside it have the views and the sound.
+  clicks.stet hears every click first, and drops those that weren't meant.
+- site/style.css lays the page out as a grid. A new panel needs a cell there, since the camera fits the
+  eel and the morsels into the one that's left free.
+- site/test has scripts for what Stet's page tests can't do: reset the graphics, and force colors.
 
 The page uses Stet's look, icons, dialog, tooltips and shortcuts. It leaves out toasts: the word on
 each bite has to replace the last one, wait while the game is paused and stay clear of the eel, and
