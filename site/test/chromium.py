@@ -54,7 +54,7 @@ class Chromium:
         self.process = subprocess.Popen(
             ["sh", "-c", 'exec "$@" 3<&0 4>&1 </dev/null >/dev/null 2>&1', "sh", program, "--headless",
              "--remote-debugging-pipe", f"--user-data-dir={self.profile.name}", "--mute-audio",
-             *(["--no-sandbox"] if os.geteuid() == 0 else []), *self.flags],
+             "--disable-background-networking", *(["--no-sandbox"] if os.geteuid() == 0 else []), *self.flags],
             stdin=subprocess.PIPE, stdout=subprocess.PIPE)
         self.unread = b""
         target = self.ask_browser("Target.createTarget", url="about:blank")["targetId"]
@@ -100,12 +100,10 @@ class Chromium:
     def before_load(self, script):
         self.ask("Page.addScriptToEvaluateOnNewDocument", source="{" + script + "}")
 
-    def resize(self, width, height):
-        self.ask("Emulation.setDeviceMetricsOverride", width=width, height=height, deviceScaleFactor=1, mobile=False)
-
     def open(self, width, height):
+        self.width = width
         self.before_load(CLOCK)
-        self.resize(width, height)
+        self.ask("Emulation.setDeviceMetricsOverride", width=width, height=height, deviceScaleFactor=1, mobile=False)
         self.ask("Page.navigate", url=f"http://127.0.0.1:{self.server.server_port}/")
         self.until("document.querySelector('canvas')")
 
@@ -133,13 +131,12 @@ class Chromium:
         matches = f"[...document.querySelectorAll({json.dumps(selector)})]"
         return self.run(f"{matches}.map(element => element.getBoundingClientRect().toJSON())")
 
-    def pixels(self, x, y, width, height):
-        """The rows of a part of the screen, with each pixel as its red, green and blue."""
-        clip = {"x": round(x), "y": round(y), "width": round(width), "height": round(height), "scale": 1}
-        png = self.ask("Page.captureScreenshot", clip=clip)["data"]
+    def pixels(self):
+        """The rows of the screen, with each pixel as its red, green and blue."""
+        png = self.ask("Page.captureScreenshot")["data"]
         values = base64.b64decode(self.run(f"({READ_PIXELS})({json.dumps(png)})"))
-        colors = [tuple(values[i:i + 3]) for i in range(0, len(values), 4)]
-        return [colors[i:i + clip["width"]] for i in range(0, len(colors), clip["width"])]
+        colors = list(zip(values[0::4], values[1::4], values[2::4]))
+        return [colors[i:i + self.width] for i in range(0, len(colors), self.width)]
 
 
 def distance(color, other):

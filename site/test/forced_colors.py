@@ -2,8 +2,6 @@
 """What the page shows can be seen in a high-contrast theme, whether that's light or dark."""
 from chromium import Chromium, distance
 
-WIDTH, HEIGHT = 800, 900
-
 # Two colors are easy to tell apart if their red, green or blue differs by this much.
 CONTRAST = 110
 
@@ -12,7 +10,7 @@ def open_page(tab, theme):
     tab.before_load("""localStorage.setItem("progress", '{"pearls":[3,2,1]}')""")
     features = {"forced-colors": "active", "prefers-color-scheme": theme, "prefers-reduced-motion": "reduce"}
     tab.ask("Emulation.setEmulatedMedia", features=[{"name": k, "value": v} for k, v in features.items()])
-    tab.open(WIDTH, HEIGHT)
+    tab.open(800, 900)
 
 
 def open_crevice(tab, number):
@@ -23,7 +21,7 @@ def open_crevice(tab, number):
 
 def screen(tab):
     tab.until("document.getAnimations().length == 0")
-    return tab.pixels(0, 0, WIDTH, HEIGHT)
+    return tab.pixels()
 
 
 def colors_in(rows, box):

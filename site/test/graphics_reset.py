@@ -4,8 +4,6 @@ from itertools import permutations
 
 from chromium import Chromium, distance
 
-WIDTH, HEIGHT = 800, 540
-
 # This keeps every canvas that the page draws on, and those that the browser has given back.
 WATCH = """
 window.canvases = new Set();
@@ -21,7 +19,7 @@ HTMLCanvasElement.prototype.getContext = function (...options) {
 
 def open_urchin_alley(tab):
     tab.before_load(WATCH)
-    tab.open(WIDTH, HEIGHT)
+    tab.open(800, 540)
     tab.press("m")
     tab.click(".waters-drop_off .crevice")
     tab.wait(1.5)
@@ -33,7 +31,7 @@ def open_urchin_alley(tab):
 def picture(tab):
     """The screen after two more frames. They take no time, so nothing has moved."""
     tab.run("passFrames(2, 0)")
-    return [color for row in tab.pixels(0, 0, WIDTH, HEIGHT) for color in row]
+    return [color for row in tab.pixels() for color in row]
 
 
 def expect_the_same(tab, before, when):
