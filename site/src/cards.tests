@@ -145,6 +145,12 @@ test "the pilot behind the title wins nothing for the player" {
   expect tab.is_visible("Start hunting") and tab.stored(:local, "progress") is none
 }
 
+test "Keep hunting opens the first crevice that has no pearls, though a later one has some" {
+  tab = open_page(progress: `{"pearls":[3,0,2]}`)
+  tab.click("Keep hunting")
+  expect text_of(tab, "h1") == "Two Ledges"
+}
+
 test "saved progress that makes no sense is ignored" {
   expect open_page(progress: `{"pearls":[7]}`).is_visible("Start hunting")
 }

@@ -177,3 +177,23 @@ test "the gauges' longest words fit beside the buttons, on a phone that's held s
     expect [".reach dt", "#tie", "#flick"].all(it => not tab.overflows_horizontally(css(it)))
   }
 }
+
+// The page's clock is 0.2 seconds ahead of the hunt's after the meal.
+test "the word on a bite is above the eel from 896 by 704, and else in the hint's place" {
+  set_time_limit(2m)
+  (width, height, is_above) = each((896, 704, true), (895, 704, false), (896, 703, false))
+  tab = open_crevice("First Bite")
+  press_after(tab, [2100ms])
+  wait(3s)
+  tab.resize(width, height)
+  for time in [100ms, 2600ms] {
+    wait(time)
+    expect text_of(tab, ".report") == "Snap! The shrimp came loose."
+    (words, room) = (tab.bounding_box(css(".report span")), tab.bounding_box(css("#room")))
+    expect if is_above { words.y + words.height <= room.y } else { words.y >= room.y + room.height }
+    expect tab.is_visible(css(".hint")) == is_above
+  }
+
+  wait(200ms)
+  expect text_of(tab, ".report") == "" and text_of(tab, ".hint").starts_with("A glimmer slides")
+}

@@ -265,3 +265,36 @@ test "a clam shuts when the jaws fall short, and when they hold it with no knots
   expect_report_after(tab, 2250ms, cracked)
   expect_report_after(tab, 2550ms, shut_by_no_pull)
 }
+
+test "in Twin Gaps, a knot in each gap wins the crab" {
+  set_time_limit(2m)
+  tab = open_crevice("Twin Gaps")
+  press_after(tab, [1650ms, 2450ms])
+  expect pull_gauge(tab) == ("2 of 2", :green)
+  expect_report_after(tab, 2350ms, "Crunch! The crab came loose.")
+  expect text_of(tab, "#knots") == "2 par 7"
+}
+
+test "six knots take 48 of the 64 segments, and a seventh press finds the body full" {
+  set_time_limit(2m)
+  tab = open_crevice("Two Ledges")
+  press_after(tab, [0s, 500ms, 500ms, 500ms, 500ms, 500ms])
+  expect text_of(tab, "#knots") == "6 par 5"
+  expect tab.count(css(".segments i")) == 64 and tab.count(css(".segments .knotted")) == 48
+  press_after(tab, [500ms])
+  wait(1s)
+  expect text_of(tab, "#knots") == "6 par 5"
+}
+
+test "a press at full stretch drags the jaws off a cracked clam, which shuts" {
+  set_time_limit(2m)
+  tab = open_crevice("The Clam Bed")
+  press_after(tab, [1s, 1700ms])
+  expect_report_after(tab, 150ms, cracked)
+  press_after(tab, [1050ms, 800ms])
+  wait(400ms)
+  expect pull_gauge(tab) == ("1 of 1", :green) and text_of(tab, "#reach") == "at full stretch"
+  tab.press("space")
+  expect text_of(tab, ".report") == "That knot dragged the jaws off. The clam shut."
+  expect text_of(tab, "#knots") == "5 par 4"
+}

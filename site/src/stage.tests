@@ -1,9 +1,11 @@
 import test_tabs { BrowserTab, TestColor, css, wait }
+import ./picture/layout { Layout }
+import ./picture/vector { xy }
 import ./player {
-  cleared, open_crevice, open_page, open_two_ledges, press_after, run_out_of_knots,
+  camera_of, cleared, open_crevice, open_page, open_two_ledges, press_after, run_out_of_knots,
   spend_seven_knots,
 }
-import ./rules/reef { level_count }
+import ./rules/reef { level_count, levels }
 
 with test_tabs
 
@@ -336,4 +338,54 @@ test "the weeds stream toward the head in the flood, and toward the tail in the 
   })
 
   expect seen == [[false, true], [true, false], [false, true]]
+}
+
+// These points are on the pillar under First Bite's ledge, which nothing swims in front of.
+fn pillar(tab: BrowserTab) -> List<TestColor> {
+  List.filled_by(8, i => tab.color_at(css("canvas"), 320.0, 350.0 + 8.0 * F64(i)))
+}
+
+test "the rocks shake as a morsel comes loose, unless the player has asked for less motion" {
+  set_time_limit(2m)
+  is_calm = each(false, true)
+  tab = open_crevice("First Bite")
+  tab.set_reduced_motion(is_calm)
+  press_after(tab, [2100ms])
+  wait(2050ms)
+  still = pillar(tab)
+  wait(50ms)
+  expect pillar(tab) == still and tab.texts(css(".report span")) == []
+  wait(50ms)
+  expect tab.texts(css(".report span")) == ["Snap! The shrimp came loose."]
+  expect (pillar(tab) == still) == is_calm
+}
+
+test "the glimmer stays off after a reload, and the rings, the dots and the gauge still work" {
+  set_time_limit(2m)
+  is_shown = each(true, false)
+  tab = open_page()
+  tab.press("?")
+  if not is_shown { tab.click("Show the glimmer") }
+  tab.reload()
+  tab.click("Start hunting")
+  wait(3100ms)
+  expect has_green_ring(tab, 2090) == is_shown
+  tab.press("space")
+  wait(700ms)
+  expect has_landing(tab, 2090, is_mint) and is_mint(tab.color_at(css("canvas"), x_of(5250), 237.0))
+  expect tab.texts(css("#pull.good")) == ["1 of 1"]
+}
+
+fn is_crab(color: TestColor) -> Bool { color.r > 200 and color.g < 130 and color.b < 90 }
+
+// site/test/tide_arrows.py sees that the tide's sign turns between the same two windows.
+test "the eel swims to the right at 500 by 570, and upward at 500 by 580" {
+  (height, way) = each((570, xy(1.0, 0.0)), (580, xy(0.0, -1.0)))
+  tab = open_crevice("Turn of the Tide")
+  tab.resize(500, height)
+  wait(100ms)
+  layout = Layout(levels[12].crevice, 12)
+  camera = camera_of(tab, layout)
+  crab = camera.middle + way * ((layout.morsels[0].x + 12.0) * camera.scale)
+  expect is_crab(tab.color_at(css("canvas"), crab.x, crab.y))
 }

@@ -168,3 +168,9 @@ test "the rings show the moment of a crack that comes late in the grip" {
     pull: 1,
   }
 }
+
+test "in Twin Gaps, a knot is jammed in each gap as the jaws close" {
+  expect shown(9, [165, 410], 410) == (640, [:jammed, :jammed])
+  expect hunt_at(9, [165, 410], 640).body.knots.map(knot => knot.at) == [3100, 1700]
+  expect play_out(hunt_at(9, [165, 410], 640)) == (:pried, 1)
+}
