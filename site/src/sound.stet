@@ -81,7 +81,7 @@ fn notes_for_jaws(event: Event) -> List<Note> {
       snap,
       Note { from: 260.0, to: 130.0, length: 0.4, volume: 0.2, delay: 0.08, wave: :triangle },
     ]
-    :pricked => [Note { from: 1300.0, to: 700.0, length: 0.25, volume: 0.08, wave: :sawtooth }]
+    :flinched => [Note { from: 1300.0, to: 700.0, length: 0.25, volume: 0.08, wave: :sawtooth }]
     :cracked => [
       Note { from: 2400.0, to: 500.0, length: 0.05, volume: 0.12, delay: 0.03, wave: :square },
       Note { from: 1800.0, to: 300.0, length: 0.08, volume: 0.12, delay: 0.09, wave: :sawtooth },

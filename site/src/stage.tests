@@ -101,7 +101,7 @@ test "pink coral covers 2920 to 3280, which is where a knot pulls 2" {
 }
 
 // The spines are thin, so this looks at three places near each one.
-test "an urchin's red tips reach 2380 and 2620, which is where a knot is pricked" {
+test "an urchin's red tips reach 2380 and 2620, which is where a knot makes the jaws flinch" {
   tab = open_the_old_lobster()
   seen = [2240, 2380, 2620, 2760].map(middle => {
     [-15, 0, 15].any(offset => not heights(tab, middle + offset, is_spine_tip).is_empty())

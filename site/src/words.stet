@@ -7,8 +7,8 @@ pub fn report_text(report: Report) -> Text {
   match report {
     :too_weak(0, _) => "No knot was braced while the jaws held on."
     :too_weak(pull, needed) => "Not enough: the knots pulled {pull}, and this takes {needed}."
-    :too_short => "Too many knots! The jaws fell short."
-    :pricked => "Ouch! A knot was on an urchin."
+    :fell_short => "Too many knots! The jaws fell short."
+    :flinched => "Ouch! A knot was on an urchin."
     :pulled_off => "That knot dragged the jaws off."
     :cracked => "The clam cracked! Pull as hard on the very next bite."
     :clam_shut(why) => "{report_text(why)} The clam shut."
@@ -27,10 +27,10 @@ table exclamation(prey: Prey) -> Str {
 
 // What the pull gauge adds, so that its color isn't the only sign of a crack or a spoiled bite.
 pub table ending_text(ending: Ending) -> Str? {
-  :wins or :too_weak => none
-  :cracks            => "crack"
-  :falls_short       => "short"
-  :flinches          => "ouch"
+  :pried or :too_weak => none
+  :cracked            => "crack"
+  :fell_short         => "short"
+  :flinched           => "ouch"
 }
 
 // `spare` is how many more knots the eel could have in it and still reach its morsel.

@@ -19,7 +19,7 @@ pub const alarm = hsl(2.0, 100.0, 66.0)
 const ring_radius = 46.0
 
 pub fn color_of(brace: Brace) -> Color {
-  if brace == :pricked { alarm } else if brace.pull > 0 { mint } else { white }
+  if brace == :on_urchin { alarm } else if brace.pull > 0 { mint } else { white }
 }
 
 // The eel's own knots shine while they're braced, and so do the rocks that they're pushing on.
@@ -76,7 +76,7 @@ pub fn draw_landings(pen: Pen, landings: [Landing], layout: Layout, turn: F64) {
     pen.set_line_dash([0.0; 0])
     label = match landing.brace {
       :loose => "miss"
-      :pricked => "ouch"
+      :on_urchin => "ouch"
       else => "+{landing.brace.pull}"
     }
 

@@ -77,7 +77,7 @@ fn Scene.react_to_jaws(edit self, event: Event, hunt: Hunt) {
   snout = @pose(hunt, 0.0).snout()
   match event {
     :gripped | :let_go => @effects.add_bubbles(snout, 5)
-    :fell_short | :pulled_off | :pricked => {
+    :fell_short | :pulled_off | :flinched => {
       @effects.add_ripple(snout, 70.0, marks.alarm)
       @effects.add_bubbles(snout, 10)
       @effects.jolt(3.0)

@@ -15,7 +15,7 @@ pub data Forecast {
   pull: Int,
   // How many more knots the jaws could bear and still reach the morsel, if there's one left.
   spare_knots: Int?,
-  is_pricked: Bool,
+  flinches: Bool,
 }
 
 pub fn Forecast.can_reach(self) -> Bool { (@spare_knots else 0) >= 0 }
@@ -29,7 +29,7 @@ pub fn forecast(hunt: Hunt) -> Forecast {
     pull: rocks.pull(body, hunt.crevice.rocks),
     spare_knots: hunt.morsel()
       .map(morsel => (body.reach() - morsel.distance).floor_div(reach_per_knot)),
-    is_pricked: rocks.braces(body, hunt.crevice.rocks).has(:pricked),
+    flinches: rocks.braces(body, hunt.crevice.rocks).has(:on_urchin),
   }
 }
 
@@ -55,7 +55,7 @@ pub fn glimmer(hunt: Hunt) -> Landing? {
 pub fn takes_hold_with_a_new_knot(take hunt: Hunt) -> Bool {
   _ = hunt.tie()
   closing = forecast(hunt)
-  closing.can_reach() and not closing.is_pricked
+  closing.can_reach() and not closing.flinches
 }
 
 fn landing_of_a_new_knot(take body: Body, hunt: Hunt) -> Landing? {
@@ -97,10 +97,10 @@ pub proof fn forecast_comes_true(hunt: Hunt) {
 
   claim said.spare_knots is some(spare)
     and 0 <= bite.body.reach() - spare * reach_per_knot - wanted.distance < reach_per_knot
-  claim bite.is_holding() == (said.can_reach() and not said.is_pricked)
+  claim bite.is_holding() == (said.can_reach() and not said.flinches)
 
   // A player who has been shown a good bite is never cheated of the morsel, or of the crack.
-  claim if said.can_reach() and not said.is_pricked and said.pull >= wanted.pull {
+  claim if said.can_reach() and not said.flinches and said.pull >= wanted.pull {
     if wanted.prey == :clam and not hunt.is_cracked {
       after_waiting(hunt, wait + 1).is_cracked
     } else {

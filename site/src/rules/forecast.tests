@@ -29,7 +29,7 @@ test "the glimmer runs down the body, and rests in a gap for as long as a jam la
     Landing { at: 3000, brace: :on_coral },
     Landing { at: 2200, brace: :loose },
     Landing { at: 2200, brace: :jammed },
-    Landing { at: 1300, brace: :pricked },
+    Landing { at: 1300, brace: :on_urchin },
     Landing { at: 800, brace: :on_ledge },
   ]
 }
@@ -93,7 +93,7 @@ fn expect_a_true_forecast(take hunt: Hunt, waits: [Wait]) {
   wait(edit hunt, hunt.ticks_to_bite)
   expect said.landings.map(landing => landing.at) == hunt.body.knots.map(knot => knot.at)
   expect said.pull == hunt.pull()
-  expect hunt.is_holding() == (said.can_reach() and not said.is_pricked)
+  expect hunt.is_holding() == (said.can_reach() and not said.flinches)
 
   // A later knot may hurry an earlier one off the head, but it moves none that's among the rocks.
   among_rocks = promised.filter(landing => landing.at <= body.neck)

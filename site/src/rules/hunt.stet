@@ -10,7 +10,7 @@ import ./tide { Tide, TideTime, a_tick_after, tide_at }
 pub const swallow_ticks = 60
 
 // What the jaws did.
-pub type Event = gripped | fell_short | pricked | let_go | pulled_off | cracked | pried
+pub type Event = gripped | fell_short | flinched | let_go | pulled_off | cracked | pried
 
 pub type Hunt {
   pub readonly crevice: Crevice,
@@ -120,7 +120,7 @@ pub fn Hunt.flick(edit self) -> Event? {
     @grip_left == old @grip_left
   }
 
-  claim result == if @grip_left < old @grip_left { some(Event.pricked) } else { none }
+  claim result == if @grip_left < old @grip_left { some(Event.flinched) } else { none }
 
   // A flick that spoils a bite shuts a cracked clam, and no other flick does anything to one.
   claim @is_cracked == (old @is_cracked and result is none)
@@ -179,7 +179,7 @@ pub fn Hunt.tick(edit self) -> Event? {
       == if not is_in_reach(@body, @crevice, @eaten) {
         some(Event.fell_short)
       } else if not can_hold(@body, @crevice, @eaten) {
-        some(Event.pricked)
+        some(Event.flinched)
       } else if is_bite {
         some(Event.gripped)
       } else if time_left == 0 {
@@ -293,6 +293,6 @@ fn slip(body: Body, crevice: Crevice, index: Int) -> Event? {
   require 0 <= index < crevice.morsels.size
 
   if body.reach() < crevice.morsels[index].distance { return :fell_short }
-  if rocks.braces(body, crevice.rocks).has(:pricked) { return :pricked }
+  if rocks.braces(body, crevice.rocks).has(:on_urchin) { return :flinched }
   none
 }

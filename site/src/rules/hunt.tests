@@ -73,8 +73,8 @@ test "a press during the grip does no harm while the morsel is still in reach" {
 
 test "a knot on an urchin spoils a bite, or ends a grip" {
   rocks = [urchin(1200, 100), ledge(2200, 100)]
-  expect play(hunt_among(rocks, 1), [200, 300]) == [(400, :pricked)]
-  expect play(hunt_among(rocks, 1), [220, 315]) == [(400, :gripped), (410, :pricked)]
+  expect play(hunt_among(rocks, 1), [200, 300]) == [(400, :flinched)]
+  expect play(hunt_among(rocks, 1), [220, 315]) == [(400, :gripped), (410, :flinched)]
 }
 
 test "the bites keep their beat, whichever way the last one failed" {
@@ -83,7 +83,7 @@ test "the bites keep their beat, whichever way the last one failed" {
     (400, :gripped),
     (430, :let_go),
     (740, :fell_short),
-    (1080, :pricked),
+    (1080, :flinched),
     (1420, :gripped),
     (1430, :pulled_off),
     (1760, :fell_short),
@@ -233,14 +233,14 @@ fn shutting(presses: [Int], flicks: [Int] = []) -> (Int, Event?) {
 test "a cracked clam shuts at the moment that the next bite fails, in whichever way" {
   expect shutting([]) == (770, :let_go)
   expect shutting([540, 600]) == (740, :fell_short)
-  expect shutting([640]) == (740, :pricked)
-  expect shutting([655]) == (750, :pricked)
+  expect shutting([640]) == (740, :flinched)
+  expect shutting([655]) == (750, :flinched)
   expect shutting([560, 750]) == (750, :pulled_off)
   expect shutting([750]) == (770, :let_go)
 }
 
 test "a flick shuts a cracked clam only by landing on an urchin during the grip" {
-  expect shutting([700], flicks: [750]) == (750, :pricked)
+  expect shutting([700], flicks: [750]) == (750, :flinched)
   expect shutting([700], flicks: [760]) == (770, :let_go)
 
   // This knot lands on the urchin between the bites, and rolls on to the ledge.
@@ -317,7 +317,8 @@ test "in The Squeeze, a flick into the gap wins the grip, and a jammed knot's fl
 test "in Thorny Queue, a flick onto the urchin makes the jaws flinch at once" {
   crevice = levels[7].crevice
   expect flick_at(crevice, [400], 510) == [[1520], [2020]]
-  expect play(Hunt(crevice), [400], ticks: 600, flicks: [510]) == [(500, :gripped), (510, :pricked)]
+  expect play(Hunt(crevice), [400], ticks: 600, flicks: [510])
+    == [(500, :gripped), (510, :flinched)]
 }
 
 test "in The Clam Bed, a flick cracks the clam, and its knot goes on to free it" {

@@ -34,7 +34,7 @@ pub data Plan { presses: List<Int>, knots: Int }
 pub fn plan(hunt: Hunt) -> Plan? {
   morsel = try hunt.morsel()
   outlook = forecast(hunt)
-  if outlook.is_pricked or not outlook.can_reach() { return none }
+  if outlook.flinches or not outlook.can_reach() { return none }
   if outlook.pull >= morsel.pull {
     return Plan { presses: [], knots: try knots_after_a_good_bite(hunt) }
   }

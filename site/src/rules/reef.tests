@@ -2,7 +2,7 @@ import random
 import ./hunt { Hunt, clam_bed }
 import ./pilot { Pilot, knots_to_clear }
 import ./round { Round }
-import ./verdict { verdict }
+import ./verdict { Ending, verdict }
 
 test "every crevice can be cleared in par, with a meal or a crack at every bite" {
   expect levels.size == level_count
@@ -76,6 +76,19 @@ pub fn fingerprint(lines: [Text]) -> Int {
   sum
 }
 
+// The records keep their old spelling, so that a new name never changes a fingerprint.
+fn as_recorded(line: Text) -> Text {
+  line.replace("flinched", "pricked").replace("on_urchin", "pricked")
+}
+
+table recorded_ending(ending: Ending) -> Str {
+  :pried      => "wins"
+  :cracked    => "cracks"
+  :too_weak   => "too_weak"
+  :fell_short => "falls_short"
+  :flinched   => "flinches"
+}
+
 // Two minutes of presses at uneven times, with all that's cued and what the guides show.
 fn long_play(level: Level) -> List<Text> {
   var round = Round(level.crevice), rng = random.new(1), lines = List<Text>()
@@ -84,11 +97,14 @@ fn long_play(level: Level) -> List<Text> {
     lines.push(
       "{round.press()} {round.advance(F64(rng.below(200)) / 100.0)} {round.report is none}"
     )
-    if verdict(round.hunt) is some(bite) { lines.push("{bite.ending} {bite.wait} {bite.landings}") }
+    if verdict(round.hunt) is some(bite) {
+      lines.push("{recorded_ending(bite.ending)} {bite.wait} {bite.landings}")
+    }
+
     if round.glimmer() is some(glimmer) { lines.push("{glimmer}") }
   }
 
-  lines
+  lines.map(as_recorded)
 }
 
 // This was recorded before there were tides or clams.
@@ -104,10 +120,10 @@ fn course(level: Level) -> List<Text> {
     if rng.chance(0.07) { _ = round.press() }
     _ = round.advance(0.1)
     lines.push("{round.hunt.body.knots.map(knot => (knot.at, knot.jam_ticks))}")
-    if round.report is some(report) { lines.push("{report}") }
+    if round.report is some(report) { lines.push("{report}".replace("fell_short", "too_short")) }
   }
 
-  lines
+  lines.map(as_recorded)
 }
 
 // These were recorded before there were flicks.
@@ -148,8 +164,8 @@ test "a person who copies Show me in the Tide Race can be 0.06 seconds out on ev
 fn keeps_to_par_on_every_green(level: Level, delay: Int) -> Bool {
   var round = Round(level.crevice), green_ticks = 0
   while not round.hunt.is_over() and round.hunt.body.tied_count <= level.par {
-    is_wanted =
-      round.glimmer()?.light == :green and verdict(round.hunt)?.ending is not some(:wins | :cracks)
+    is_wanted = round.glimmer()?.light == :green
+      and verdict(round.hunt)?.ending is not some(:pried | :cracked)
     green_ticks = if is_wanted { green_ticks + 1 } else { 0 }
     if green_ticks > delay { _ = round.press() }
     _ = round.advance(0.01)

@@ -24,7 +24,7 @@ pub table Brace | pull: Int {
   on_coral      | 2
   jammed        | 1
   piled         | 1
-  pricked       | 0
+  on_urchin     | 0
 }
 
 // The ways in which a knot can be placed, in the words of the rules. The claims use these, and the
@@ -45,8 +45,8 @@ pub spec fn is_in_a_pile(knots: [Knot], index: Int) -> Bool {
 pub fn brace_of(knots: [Knot], index: Int, rocks: [Rock]) -> Brace {
   require 0 <= index < knots.size
   spec own = knots[index]
-  claim (result == :pricked) == is_against(own, :urchin, rocks)
-  claim if result != :pricked {
+  claim (result == :on_urchin) == is_against(own, :urchin, rocks)
+  claim if result != :on_urchin {
     result.pull
       == if is_against(own, :coral, rocks) {
         2
@@ -58,7 +58,7 @@ pub fn brace_of(knots: [Knot], index: Int, rocks: [Rock]) -> Brace {
   }
 
   knot = knots[index]
-  if touches(knot, :urchin, rocks) { return :pricked }
+  if touches(knot, :urchin, rocks) { return :on_urchin }
   if touches(knot, :coral, rocks) { return :on_coral }
   if knot.jam_ticks > 0 { return :jammed }
   if touches(knot, :ledge, rocks) { return :on_ledge }

@@ -18,7 +18,7 @@ test "a knot braces from one end of a rock to the other" {
     (1210, :loose, 0),
     (1900, :on_coral, 2),
     (2110, :loose, 0),
-    (2900, :pricked, 0),
+    (2900, :on_urchin, 0),
     (3110, :loose, 0),
   ]
 }

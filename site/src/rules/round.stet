@@ -25,8 +25,8 @@ pub type Cue =
 
 pub type Report =
   | too_weak(pull: Int, needed: Int)
-  | too_short
-  | pricked
+  | fell_short
+  | flinched
   | pulled_off
   | cracked
   | clam_shut(why: Report)
@@ -308,8 +308,8 @@ fn Round.note(edit self, event: Event, has_shut: Bool) {
     // An eel that's only been watched hasn't failed at anything, unless that shuts a clam.
     :let_go if @best_pull is none and not has_shut => return
     :let_go => :too_weak(@best_pull else 0, morsels[@hunt.eaten].pull)
-    :fell_short => :too_short
-    :pricked => :pricked
+    :fell_short => :fell_short
+    :flinched => :flinched
     :pulled_off => :pulled_off
     :cracked => :cracked
     :pried => :ate(morsels[@hunt.eaten - 1].prey)

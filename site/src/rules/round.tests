@@ -102,8 +102,8 @@ fn report_after(presses: [Int], end: Int) -> Report? {
 test "the report names what went wrong, and the morsel that it went wrong with" {
   expect report_after([], 430) is none
   expect report_after([100], 430) == :too_weak(0, 1)
-  expect report_after([100, 200], 400) == :too_short
-  expect report_after([300], 400) == :pricked
+  expect report_after([100, 200], 400) == :fell_short
+  expect report_after([300], 400) == :flinched
   expect report_after([100, 410], 410) == :pulled_off
   expect report_after([200], 401) == :ate(:shrimp)
   expect report_after([200, 600], 831) == :too_weak(1, 4)
@@ -239,7 +239,7 @@ test "a knot too many turns the glimmer red on a ledge, and leaves it white in o
 }
 
 test "an urchin turns the glimmer red, whether it's this knot or an earlier one that meets it" {
-  expect glimmer_at(4, [], 274) == (1696, :pricked, :red)
+  expect glimmer_at(4, [], 274) == (1696, :on_urchin, :red)
   expect glimmer_at(4, [], 330) == (1080, :on_ledge, :green)
   expect glimmer_at(4, [274], 330) == (1080, :on_ledge, :red)
 }
@@ -281,7 +281,7 @@ test "a shutting is cued and reported with its cause, even with no knots in the 
   expect clam_news(round, [0], 540)
     == ([:jaws(:cracked), :jaws(:let_go), :clam_shut], :clam_shut(:too_weak(0, 1)))
   expect clam_news(round, [200, 320, 375, 430], 500)
-    == ([:jaws(:cracked), :jaws(:fell_short), :clam_shut], :clam_shut(:too_short))
+    == ([:jaws(:cracked), :jaws(:fell_short), :clam_shut], :clam_shut(:fell_short))
   expect clam_news(round, [100, 270, 390, 470, 510], 511)
     == ([:jaws(:cracked), :jaws(:pulled_off), :clam_shut], :clam_shut(:pulled_off))
 }
@@ -331,8 +331,8 @@ test "a flick is cued, and so is what its knot lands on, but not what it skips" 
   var squeeze = Round(levels[2].crevice).played([350], 520)
   expect squeeze.flick() == [:flicked(1900, 2200), :braced(2200, :jammed)]
   var thorny = Round(levels[7].crevice).played([400], 510)
-  expect thorny.flick() == [:flicked(1520, 2020), :braced(2020, :pricked), :jaws(:pricked)]
-  expect thorny.report == :pricked
+  expect thorny.flick() == [:flicked(1520, 2020), :braced(2020, :on_urchin), :jaws(:flinched)]
+  expect thorny.report == :flinched
   var skipping = Round(levels[7].crevice).played([0], 135)
   expect skipping.flick() == [:flicked(1820, 2320)]
 }
@@ -342,8 +342,8 @@ test "a flick is cued, and so is what its knot lands on, but not what it skips" 
 test "a flick that shuts a clam is cued and reported as that" {
   var round = Round(levels[15].crevice).played([160], 485)
   expect round.flick()
-    == [:flicked(2800, 3300), :braced(3300, :pricked), :jaws(:pricked), :clam_shut]
-  expect round.report == :clam_shut(:pricked)
+    == [:flicked(2800, 3300), :braced(3300, :on_urchin), :jaws(:flinched), :clam_shut]
+  expect round.report == :clam_shut(:flinched)
 }
 
 test "a flick that can't be made is silent, and isn't kept for the next knot" {

@@ -5,10 +5,11 @@ import ./forecast { Landing }
 import ./hunt { Event, Hunt, after_waiting, can_hold, is_in_reach }
 import ./rocks
 
-pub type Ending = wins | cracks | too_weak | falls_short | flinches
+// How a bite will end. Each but `too_weak` is named after the hunt's Event that ends it.
+pub type Ending = pried | cracked | too_weak | fell_short | flinched
 
-pub fn Ending.is_good(self) -> Bool { self is :wins | :cracks }
-pub fn Ending.is_spoiled(self) -> Bool { self is :falls_short | :flinches }
+pub fn Ending.is_good(self) -> Bool { self is :pried | :cracked }
+pub fn Ending.is_spoiled(self) -> Bool { self is :fell_short | :flinched }
 
 // The moment is `wait` ticks from now.
 pub data Verdict { ending: Ending, wait: Int, landings: List<Landing>, pull: Int }
@@ -21,14 +22,14 @@ pub fn verdict(hunt: Hunt) -> Verdict? {
   claim if result is some(said) { is_the_deciding_moment(hunt, said.wait) }
 
   // The player is promised the morsel exactly when this bite wins it.
-  claim if result is some(said) { (said.ending == :wins) == wins(hunt) }
+  claim if result is some(said) { (said.ending == :pried) == wins(hunt) }
 
   // They're promised a crack exactly when it cracks a clam, and green is for those two alone.
-  claim if result is some(said) { (said.ending == :cracks) == cracks(hunt) }
+  claim if result is some(said) { (said.ending == :cracked) == cracks(hunt) }
   claim if result is some(said) { said.ending.is_good() == (wins(hunt) or cracks(hunt)) }
 
   // Only a shut clam is said to crack. The jaws then let go, and nothing is eaten.
-  claim if result is some(said) and said.ending == :cracks {
+  claim if result is some(said) and said.ending == :cracked {
     cracked = after_waiting(hunt, said.wait + 1)
     hunt.is_at_a_shut_clam() and cracked.eaten == hunt.eaten and not cracked.is_holding()
   }
@@ -36,8 +37,8 @@ pub fn verdict(hunt: Hunt) -> Verdict? {
   // They're warned exactly when the jaws will lose it, and of the reach before an urchin.
   claim if result is some(said) {
     can_reach = can_reach_after(hunt, said.wait)
-    (said.ending == :falls_short) == not can_reach
-      and (said.ending == :flinches) == (can_reach and not can_hold_after(hunt, said.wait))
+    (said.ending == :fell_short) == not can_reach
+      and (said.ending == :flinched) == (can_reach and not can_hold_after(hunt, said.wait))
   }
 
   if hunt.is_over() { return none }
@@ -91,10 +92,10 @@ pub fn verdict(hunt: Hunt) -> Verdict? {
 
   proof nothing_is_eaten_between_bites(hunt, wait, grip_end(hunt))
   match event {
-    some(:pried) => Verdict { ..strongest, ending: :wins }
-    some(:cracked) => Verdict { ..strongest, ending: :cracks }
-    some(:fell_short) => moment(later, wait, :falls_short)
-    some(:pricked) => moment(later, wait, :flinches)
+    some(:pried) => Verdict { ..strongest, ending: :pried }
+    some(:cracked) => Verdict { ..strongest, ending: :cracked }
+    some(:fell_short) => moment(later, wait, :fell_short)
+    some(:flinched) => moment(later, wait, :flinched)
     else => strongest
   }
 }
@@ -117,7 +118,7 @@ pub fn verdict_after_a_crack(hunt: Hunt) -> Verdict? {
   proof the_beat_is_kept(hunt, grip_end(hunt))
   if not hunt.is_at_a_shut_clam() { return none }
   first = try verdict(hunt)
-  if first.ending != :cracks { return none }
+  if first.ending != :cracked { return none }
   var later = hunt
   for ticks in 0..=first.wait {
     invariant identical(later, after_waiting(hunt, ticks))
@@ -212,7 +213,7 @@ spec fn is_in_the_bite(hunt: Hunt, wait: Int, event: Event?) -> Bool {
   then.eaten == hunt.eaten
     and then.ticks_to_bite > time_left
     and then.grip_left == (if can_hold_after(hunt, wait) { time_left } else { 0 })
-    and (event is some(:fell_short | :pricked)) == not can_hold_after(hunt, wait)
+    and (event is some(:fell_short | :flinched)) == not can_hold_after(hunt, wait)
     and (event == :fell_short) == not can_reach_after(hunt, wait)
     and then.is_cracked == (hunt.is_cracked and then.is_holding())
     and event is not some(:pried | :cracked)

@@ -45,16 +45,16 @@ test "in Long Reach, two knots win the crab, and a third leaves the jaws short" 
 }
 
 test "in Urchin Alley, a flinch during the grip is shown, unless the morsel comes loose first" {
-  expect shown(4, [300], 300) == (423, [:pricked])
+  expect shown(4, [300], 300) == (423, [:on_urchin])
   expect hunt_at(4, [300], 410).is_holding()
   expect shown(4, [210, 300], 300) == (410, [:on_ledge, :loose])
 }
 
 test "in Thorny Queue, a pile of three is a flinch, but with a fourth knot it's short" {
-  expect shown(7, [180, 220, 260], 450) == (500, [:jammed, :piled, :pricked])
-  expect verdict(hunt_at(7, [180, 220, 260], 450))?.ending == :flinches
-  expect shown(7, [180, 220, 260, 450], 450) == (500, [:jammed, :piled, :pricked, :loose])
-  expect verdict(hunt_at(7, [180, 220, 260, 450], 450))?.ending == :falls_short
+  expect shown(7, [180, 220, 260], 450) == (500, [:jammed, :piled, :on_urchin])
+  expect verdict(hunt_at(7, [180, 220, 260], 450))?.ending == :flinched
+  expect shown(7, [180, 220, 260, 450], 450) == (500, [:jammed, :piled, :on_urchin, :loose])
+  expect verdict(hunt_at(7, [180, 220, 260, 450], 450))?.ending == :fell_short
 }
 
 // The grip runs from tick 420 to 470, and the knot reaches the ledge 167 ticks after its press.
@@ -65,7 +65,7 @@ test "a knot that reaches its ledge just as the jaws let go is too late" {
 
 // The grip runs from tick 500 to 530, and the knot reaches the urchin 138 ticks after its press.
 test "a knot that reaches an urchin just as the jaws let go still makes them flinch" {
-  expect shown(7, [392], 392) == (530, [:pricked])
+  expect shown(7, [392], 392) == (530, [:on_urchin])
   expect shown(7, [393], 393) == (500, [:loose])
 }
 
@@ -114,7 +114,7 @@ fn expect_true_verdicts(take hunt: Hunt, pauses: [Pause], flicks: Bool = false) 
     if flicks { _ = hunt.flick() }
     said = verdict(hunt) else return
     expect_to_come_true(said, hunt)
-    expect (verdict_after_a_crack(hunt) is none) == (said.ending != :cracks)
+    expect (verdict_after_a_crack(hunt) is none) == (said.ending != :cracked)
     if verdict_after_a_crack(hunt) is some(following) {
       var cracked = copy hunt
       while cracked.tick() != :cracked {}
@@ -133,10 +133,10 @@ fn expect_to_come_true(said: Verdict, hunt: Hunt) {
   }
 
   expect said.ending == match ending {
-    :pried => :wins
-    :cracked => :cracks
-    :fell_short => :falls_short
-    :pricked => :flinches
+    :pried => :pried
+    :cracked => :cracked
+    :fell_short => :fell_short
+    :flinched => :flinched
     else => :too_weak
   }
 }
@@ -151,18 +151,18 @@ fn both_bites(presses: [Int], now: Int) -> List<(Ending, Int)> {
 }
 
 test "a crack is given with the bite that follows it, until the clam has cracked" {
-  expect every now in 200..=280 { both_bites([200], now) == [(:cracks, 1), (:wins, 1)] }
-  expect both_bites([200], 281) == [(:wins, 1)]
-  expect both_bites([100], 100) == [(:cracks, 1), (:too_weak, 0)]
-  expect both_bites([200, 600, 710], 710) == [(:cracks, 2), (:too_weak, 1)]
-  expect both_bites([200, 320, 375, 430], 430) == [(:falls_short, 3)]
+  expect every now in 200..=280 { both_bites([200], now) == [(:cracked, 1), (:pried, 1)] }
+  expect both_bites([200], 281) == [(:pried, 1)]
+  expect both_bites([100], 100) == [(:cracked, 1), (:too_weak, 0)]
+  expect both_bites([200, 600, 710], 710) == [(:cracked, 2), (:too_weak, 1)]
+  expect both_bites([200, 320, 375, 430], 430) == [(:fell_short, 3)]
   expect both_bites([50], 50) == [(:too_weak, 0)]
 }
 
 test "the rings show the moment of a crack that comes late in the grip" {
   said = verdict(played(clam_bed(), [250], 250))
   expect said == Verdict {
-    ending: :cracks,
+    ending: :cracked,
     wait: 50,
     landings: [Landing { at: 700, brace: :on_ledge }],
     pull: 1,
