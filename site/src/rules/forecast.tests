@@ -51,7 +51,7 @@ test "the glimmer isn't green during a grip for a knot that will miss" {
   expect hunt.is_holding()
   shown = glimmer(hunt)
   _ = hunt.tie()
-  while hunt.tick() != :gripped {}
+  while hunt.tick()?.event != :gripped {}
   expect hunt.eaten == 1 and hunt.pull() == 0
   expect shown?.brace == :loose
 }

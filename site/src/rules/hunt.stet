@@ -9,8 +9,11 @@ import ./tide { Tide, TideTime, a_tick_after, tide_at }
 // The eel takes this long to swallow, before it begins to count to the next bite.
 pub const swallow_ticks = 60
 
-// What the jaws did.
-pub type Event = gripped | fell_short | flinched | let_go | pulled_off | cracked | pried
+// What the jaws did. `gripped` begins a grip, and each of the others ends a bite.
+pub type Event = gripped | pried | cracked | let_go | fell_short | flinched | pulled_off
+
+// `shut_a_clam` says that the clam was cracked, and has shut again because this bite failed.
+pub data Outcome { event: Event, shut_a_clam: Bool = false }
 
 pub type Hunt {
   pub readonly crevice: Crevice,
@@ -80,7 +83,7 @@ pub fn Hunt.tide(self) -> Tide? {
 }
 
 // Starts a knot if there's room for one. A knot too many drags the jaws off the morsel.
-pub fn Hunt.tie(edit self) -> Event? {
+pub fn Hunt.tie(edit self) -> Outcome? {
   claim @eaten == old @eaten
     and @ticks_to_bite == old @ticks_to_bite
     and @tide_time == old @tide_time
@@ -89,20 +92,19 @@ pub fn Hunt.tie(edit self) -> Event? {
 
   // A press takes nothing from a grip, unless the jaws can no longer hold the morsel.
   claim @grip_left == if can_hold(@body, @crevice, @eaten) { old @grip_left } else { 0 }
-  claim result == if @grip_left < old @grip_left { some(Event.pulled_off) } else { none }
+  claim result?.event == if @grip_left < old @grip_left { some(Event.pulled_off) } else { none }
 
   // A press that spoils a bite shuts a cracked clam, and no other press does anything to one.
   claim @is_cracked == (old @is_cracked and result is none)
+  claim if result is some(outcome) { outcome.shut_a_clam == old @is_cracked }
 
   _ = @body.tie()
   if @grip_left == 0 or slip(@body, @crevice, @eaten) is none { return none }
-  @grip_left = 0
-  @is_cracked = false
-  :pulled_off
+  end_bite(:pulled_off, edit @grip_left, edit @is_cracked)
 }
 
 // Flicks the newest knot, if it can be flicked. The jaws flinch if it lands on an urchin.
-pub fn Hunt.flick(edit self) -> Event? {
+pub fn Hunt.flick(edit self) -> Outcome? {
   claim @eaten == old @eaten
     and @ticks_to_bite == old @ticks_to_bite
     and @tide_time == old @tide_time
@@ -120,21 +122,20 @@ pub fn Hunt.flick(edit self) -> Event? {
     @grip_left == old @grip_left
   }
 
-  claim result == if @grip_left < old @grip_left { some(Event.flinched) } else { none }
+  claim result?.event == if @grip_left < old @grip_left { some(Event.flinched) } else { none }
 
   // A flick that spoils a bite shuts a cracked clam, and no other flick does anything to one.
   claim @is_cracked == (old @is_cracked and result is none)
+  claim if result is some(outcome) { outcome.shut_a_clam == old @is_cracked }
 
   @body.flick(rocks.gaps(@crevice.rocks))
   if @grip_left == 0 { return none }
-  event = try slip(@body, @crevice, @eaten)
-  @grip_left = 0
-  @is_cracked = false
-  event
+  ending = try slip(@body, @crevice, @eaten)
+  end_bite(ending, edit @grip_left, edit @is_cracked)
 }
 
 // Moves everything on by a hundredth of a second.
-pub fn Hunt.tick(edit self) -> Event? {
+pub fn Hunt.tick(edit self) -> Outcome? {
   // The knots take no notice of the jaws. They roll at this crevice's pace in the tide, and through
   // its gaps.
   claim has_rolled(old @body, @body, old @pace(), rocks.gaps(@crevice.rocks))
@@ -149,7 +150,7 @@ pub fn Hunt.tick(edit self) -> Event? {
   spec is_crack = is_enough and old (is_a_clam(@crevice, @eaten) and not @is_cracked)
   spec is_pried = is_enough and not is_crack
   claim @eaten == old @eaten + if is_pried { 1 } else { 0 }
-  claim (result == :pried) == is_pried and (result == :cracked) == is_crack
+  claim (result?.event == :pried) == is_pried and (result?.event == :cracked) == is_crack
 
   // An eel with no knots in it goes hungry.
   claim if old @body.knots.is_empty() { @eaten == old @eaten }
@@ -175,7 +176,7 @@ pub fn Hunt.tick(edit self) -> Event? {
 
   // The player is told just what the jaws did.
   claim if is_trying {
-    result
+    result?.event
       == if not is_in_reach(@body, @crevice, @eaten) {
         some(Event.fell_short)
       } else if not can_hold(@body, @crevice, @eaten) {
@@ -192,54 +193,72 @@ pub fn Hunt.tick(edit self) -> Event? {
   // A clam stays cracked until the next bite ends, however that ends.
   claim @is_cracked
     == (is_crack or (old @is_cracked and not is_pried and not (is_trying and @grip_left == 0)))
+  claim if result is some(outcome) {
+    outcome.shut_a_clam == (old @is_cracked and not @is_cracked and not is_pried)
+  }
 
   claim is_trying or is_enough or result is none
   claim identical(@crevice, old @crevice)
 
-  has_pull = @grip_left > 0 and @pull() >= @crevice.morsels[@eaten].pull
-  is_loose = has_pull and not @is_at_a_shut_clam()
+  // The pull counts before the knots roll on, and the reach and the urchins after.
+  good_ending = @ending_by_pull()
   @body.roll(@pace(), rocks.gaps(@crevice.rocks))
   @tide_time = a_tick_after(@tide_time)
-  if is_loose {
-    @eaten += 1
-    @grip_left = 0
-    @is_cracked = false
-    @ticks_to_bite = @crevice.lull + swallow_ticks
-    return :pried
-  }
-
   if @eaten == @crevice.morsels.size { return none }
+
   is_biting = @ticks_to_bite == 1
   @ticks_to_bite = if is_biting { @crevice.lull } else { @ticks_to_bite - 1 }
-  if has_pull {
-    @grip_left = 0
-    @is_cracked = true
-    return :cracked
-  }
-
   if not is_biting and @grip_left == 0 { return none }
-
-  if slip(@body, @crevice, @eaten) is some(event) {
-    @grip_left = 0
-    @is_cracked = false
-    return event
-  }
-
   @grip_left = if is_biting { @crevice.grip } else { @grip_left - 1 }
-  if @grip_left > 0 {
-    return if is_biting { :gripped } else { none }
+
+  ending: Event = if good_ending is some(good) {
+    good
+  } else if slip(@body, @crevice, @eaten) is some(bad) {
+    bad
+  } else if @grip_left == 0 {
+    :let_go
+  } else {
+    return if is_biting { Outcome { event: :gripped } } else { none }
   }
 
-  @is_cracked = false
-  :let_go
+  if ending == :pried {
+    @eaten += 1
+    @ticks_to_bite = @crevice.lull + swallow_ticks
+  }
+
+  end_bite(ending, edit @grip_left, edit @is_cracked)
 }
 
-// The jaws let go, which shuts a clam that they held, and the count to the next bite goes back to
-// its start.
+// The jaws let go, and the count to the next bite goes back to its start.
 pub fn Hunt.rest(edit self) {
-  if @is_holding() { @is_cracked = false }
-  @grip_left = 0
+  if @is_holding() { _ = end_bite(:let_go, edit @grip_left, edit @is_cracked) }
   @ticks_to_bite = @crevice.lull + swallow_ticks
+}
+
+// How the knots' pull ends this bite, if the jaws are holding and it's enough.
+fn Hunt.ending_by_pull(self) -> Event? {
+  if not @is_holding() or @pull() < @crevice.morsels[@eaten].pull { return none }
+  if @is_at_a_shut_clam() { :cracked } else { :pried }
+}
+
+// `slip` and `end_bite` take fields, and not a Hunt, since they're called partway through a change,
+// while its claims may not hold.
+
+// Why the jaws can't hold the morsel at `index`, or none if they can.
+fn slip(body: Body, crevice: Crevice, index: Int) -> Event? {
+  require 0 <= index < crevice.morsels.size
+
+  if body.reach() < crevice.morsels[index].distance { return :fell_short }
+  if rocks.braces(body, crevice.rocks).has(:on_urchin) { return :flinched }
+  none
+}
+
+// Every bite ends here. The jaws open, and a clam is left cracked only if this bite cracked it.
+fn end_bite(event: Event, edit grip_left: Int, edit is_cracked: Bool) -> Outcome {
+  outcome = Outcome { event, shut_a_clam: is_cracked and event != :pried }
+  grip_left = 0
+  is_cracked = event == :cracked
+  outcome
 }
 
 // The hunt after some ticks with no press or flick.
@@ -286,13 +305,4 @@ fn meals_eaten_and_earned(crevice: Crevice, moves: [Move]) -> (Int, Int) {
   }
 
   (hunt.eaten, earned)
-}
-
-// Why the jaws can't hold the morsel at `index`, or none if they can.
-fn slip(body: Body, crevice: Crevice, index: Int) -> Event? {
-  require 0 <= index < crevice.morsels.size
-
-  if body.reach() < crevice.morsels[index].distance { return :fell_short }
-  if rocks.braces(body, crevice.rocks).has(:on_urchin) { return :flinched }
-  none
 }

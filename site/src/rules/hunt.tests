@@ -19,9 +19,9 @@ fn play(
 ) -> List<(Int, Event)> {
   var events = List<(Int, Event)>()
   for now in 0..ticks {
-    if presses.has(now) and hunt.tie() is some(event) { events.push((now, event)) }
-    if flicks.has(now) and hunt.flick() is some(event) { events.push((now, event)) }
-    if hunt.tick() is some(event) { events.push((now + 1, event)) }
+    if presses.has(now) and hunt.tie()?.event is some(event) { events.push((now, event)) }
+    if flicks.has(now) and hunt.flick()?.event is some(event) { events.push((now, event)) }
+    if hunt.tick()?.event is some(event) { events.push((now + 1, event)) }
   }
 
   events
@@ -102,7 +102,7 @@ test "the eel stops biting once it has eaten everything" {
   var hunt = hunt_among([gap(1800)], 1), bites = 0
   for now in 0..2000 {
     if now == 200 { _ = hunt.tie() }
-    if hunt.tick() == :gripped { bites += 1 }
+    if hunt.tick()?.event == :gripped { bites += 1 }
   }
 
   expect hunt.is_over() and hunt.morsel() is none and bites == 1
@@ -215,16 +215,16 @@ fn shutting(presses: [Int], flicks: [Int] = []) -> (Int, Event?) {
   loop {
     was_cracked = hunt.is_cracked
     if now == 200 or presses.has(now) {
-      event = hunt.tie()
+      event = hunt.tie()?.event
       if was_cracked and not hunt.is_cracked { return (now, event) }
     }
 
     if flicks.has(now) {
-      event = hunt.flick()
+      event = hunt.flick()?.event
       if was_cracked and not hunt.is_cracked { return (now, event) }
     }
 
-    event = hunt.tick()
+    event = hunt.tick()?.event
     now += 1
     if was_cracked and not hunt.is_cracked { return (now, event) }
   }

@@ -9,7 +9,7 @@ pub fn knots_to_finish(take hunt: Hunt) -> Int? {
   var pilot = Pilot()
   while not hunt.is_over() {
     if pilot.presses_now(hunt) { _ = hunt.tie() }
-    if hunt.tick() is some(:fell_short | :flinched | :let_go) { return none }
+    if hunt.tick()?.event is some(:fell_short | :flinched | :let_go) { return none }
   }
 
   hunt.body.tied_count

@@ -41,7 +41,7 @@ fn demonstration(level: Level) -> (List<Int>, List<Int>) {
     }
 
     now += 1
-    if hunt.tick() == :pried { meals.push(now) }
+    if hunt.tick()?.event == :pried { meals.push(now) }
   }
 
   (presses, meals)
@@ -216,7 +216,7 @@ fn timings_of(crevice: Crevice) -> Int {
 }
 
 fn after_a_bite(take hunt: Hunt) -> Hunt {
-  while hunt.tick() != :let_go {}
+  while hunt.tick()?.event != :let_go {}
   hunt
 }
 

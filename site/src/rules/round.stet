@@ -5,7 +5,7 @@ must only panic explicitly
 import ./body { Body, has_flicked, has_tied }
 import ./crevice { Crevice, Prey, ticks_per_second }
 import ./forecast { Landing }
-import ./hunt { Event, Hunt, after_waiting }
+import ./hunt { Event, Hunt, Outcome, after_waiting }
 import ./pilot { Pilot }
 import ./rocks { Brace }
 
@@ -93,6 +93,7 @@ pub fn Round.is_spent(self) -> Bool {
   has_run_out(@hunt, @allowance)
 }
 
+// Round.tick can't ask `is_spent`, since a Round's claims don't hold until it has rested the eel.
 fn has_run_out(hunt: Hunt, allowance: Size?) -> Bool {
   allowance is some(most)
     and hunt.body.tied_count == most
@@ -176,12 +177,11 @@ pub fn Round.flick(edit self) -> List<Cue> {
 
   if not @can_flick() { return [] }
   before = copy @hunt.body
-  was_cracked = @hunt.is_cracked
   outcome = @hunt.flick()
   last = before.knots.size - 1
   var cues: List<Cue> = [:flicked(before.knots[last].at, @hunt.body.knots[last].at)]
   cues.append(knot_cues(before, @hunt))
-  if outcome is some(event) { cues.append(@announce(event, was_cracked)) }
+  if outcome is some(news) { cues.append(@announce(news)) }
   @note_pull()
   cues
 }
@@ -225,11 +225,10 @@ fn Round.tie(edit self) -> List<Cue> {
   @patience_left = 0
   if @knots_left() == 0 { return [:refused] }
   first = copy @hunt.body.knots.first()
-  was_cracked = @hunt.is_cracked
   outcome = @hunt.tie()
   var cues: List<Cue> = [:tied]
   if first is some(knot) and not @hunt.body.knots.has(knot) { cues.push(:slipped) }
-  if outcome is some(event) { cues.append(@announce(event, was_cracked)) }
+  if outcome is some(news) { cues.append(@announce(news)) }
   cues
 }
 
@@ -262,7 +261,6 @@ fn Round.tick(edit self) -> List<Cue> {
   claim if @is_spent() { not result.any(cue => cue is :jaws(_) | :clam_shut) }
 
   before = copy @hunt.body
-  was_cracked = @hunt.is_cracked
   outcome = @hunt.tick()
   var cues = knot_cues(before, @hunt)
   if has_run_out(@hunt, @allowance) {
@@ -272,7 +270,7 @@ fn Round.tick(edit self) -> List<Cue> {
 
   @report_age += 1
   if @report_age >= report_ticks { @report = none }
-  if outcome is some(event) { cues.append(@announce(event, was_cracked)) }
+  if outcome is some(news) { cues.append(@announce(news)) }
 
   @note_pull()
   cues
@@ -289,13 +287,12 @@ fn Round.note_pull(edit self) {
   }
 }
 
-fn Round.announce(edit self, event: Event, was_cracked: Bool) -> List<Cue> {
-  require if event == :let_go { not @hunt.is_over() }
-  require if event == :pried { @hunt.eaten > 0 }
+fn Round.announce(edit self, outcome: Outcome) -> List<Cue> {
+  require if outcome.event == :let_go { not @hunt.is_over() }
+  require if outcome.event == :pried { @hunt.eaten > 0 }
 
-  has_shut = was_cracked and not @hunt.is_cracked and event != :pried
-  @note(event, has_shut)
-  if has_shut { [:jaws(event), :clam_shut] } else { [:jaws(event)] }
+  @note(outcome.event, outcome.shut_a_clam)
+  if outcome.shut_a_clam { [:jaws(outcome.event), :clam_shut] } else { [:jaws(outcome.event)] }
 }
 
 fn Round.note(edit self, event: Event, has_shut: Bool) {

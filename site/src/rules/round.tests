@@ -138,7 +138,7 @@ fn try_press(edit hunt: Hunt, edit pressed_at: Int?, now: Int) -> List<Event> {
   at = pressed_at else return []
   if now - at > 15 or not hunt.body.has_room() { return [] }
   pressed_at = none
-  if not hunt.is_over() and hunt.tie() is some(event) { [event] } else { [] }
+  if not hunt.is_over() and hunt.tie()?.event is some(event) { [event] } else { [] }
 }
 
 test "a round agrees with a plain hunt, for any presses, flicks and frames" (
@@ -169,10 +169,13 @@ test "a round agrees with a plain hunt, for any presses, flicks and frames" (
         happened.append(try_press(edit hunt, edit pressed_at, ticks))
       }
 
-      if flicks and not hunt.is_over() and hunt.flick() is some(event) { happened.push(event) }
+      if flicks and not hunt.is_over() and hunt.flick()?.event is some(event) {
+        happened.push(event)
+      }
+
       elapsed += length
       while ticks < elapsed * 100 / 64 {
-        if hunt.tick() is some(event) { happened.push(event) }
+        if hunt.tick()?.event is some(event) { happened.push(event) }
         ticks += 1
         happened.append(try_press(edit hunt, edit pressed_at, ticks))
       }

@@ -56,7 +56,7 @@ pub fn verdict(hunt: Hunt) -> Verdict? {
       is_in_the_bite(hunt, wait, event)
     }
 
-    event = later.tick()
+    event = later.tick()?.event
   }
 
   // A pull that frees the morsel or cracks it is the strongest so far, and it ends the grip.
@@ -86,7 +86,7 @@ pub fn verdict(hunt: Hunt) -> Verdict? {
     }
 
     if later.pull() > strongest.pull { strongest = moment(later, wait, :too_weak) }
-    event = later.tick()
+    event = later.tick()?.event
     wait += 1
   }
 

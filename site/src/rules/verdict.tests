@@ -75,7 +75,7 @@ fn play_out(take hunt: Hunt) -> (Event, Int) {
   var ticks = 0
   loop {
     ticks += 1
-    if hunt.tick() is some(event) and event != :gripped { return (event, ticks) }
+    if hunt.tick()?.event is some(event) and event != :gripped { return (event, ticks) }
   }
 }
 
@@ -117,7 +117,7 @@ fn expect_true_verdicts(take hunt: Hunt, pauses: [Pause], flicks: Bool = false) 
     expect (verdict_after_a_crack(hunt) is none) == (said.ending != :cracked)
     if verdict_after_a_crack(hunt) is some(following) {
       var cracked = copy hunt
-      while cracked.tick() != :cracked {}
+      while cracked.tick()?.event != :cracked {}
       expect_to_come_true(following, cracked)
     }
   }
