@@ -5,7 +5,7 @@ import ./player {
   spend_seven_knots, text_of,
 }
 import ./rules/reef { levels }
-import ./rules/round { Cue }
+import ./rules/cue { Cue }
 import ./sound { Speaker }
 
 data SilentSpeaker {}

@@ -5,7 +5,7 @@ import ./picture/scene { Scene }
 import ./rules/open_reef { Run }
 import ./rules/outing { Outing }
 import ./rules/progress { Progress }
-import ./rules/round { Cue }
+import ./rules/cue { Cue }
 import ./sound { Speaker }
 
 // Time slows to a third for a moment as a morsel comes loose, so that the heave can be seen.

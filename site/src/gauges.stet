@@ -103,7 +103,9 @@ view Knots() {
 
 view Report() {
   <p class="report" role="status">
-    if game.round.report is some(report) and game.scene.passage == :here and not game.shows_result {
+    if game.round.report() is some(report)
+        and game.scene.passage == :here
+        and not game.shows_result {
       <span
         key={report_text(report)}
         class={if report is :ate(_) | :cracked { "good" } else { "bad" }}

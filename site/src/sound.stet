@@ -1,7 +1,7 @@
 // Short sounds for what the eel does, made up as they're needed.
 import browser
 import ./rules/hunt { Event }
-import ./rules/round { Cue }
+import ./rules/cue { Cue }
 
 // A tone that glides from one pitch to another as it dies away. The times are in seconds.
 data Note {

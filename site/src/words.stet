@@ -1,6 +1,6 @@
 // What the page says about how the hunt is going.
 import ./rules/crevice { Prey }
-import ./rules/round { Report }
+import ./rules/report { Report }
 import ./rules/verdict { Ending }
 
 pub fn report_text(report: Report) -> Text {

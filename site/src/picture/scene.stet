@@ -2,7 +2,7 @@
 import ../rules/body { half_knot, segment }
 import ../rules/hunt { Event, Hunt }
 import ../rules/reef { Level }
-import ../rules/round { Cue }
+import ../rules/cue { Cue }
 import ./effects { Effects }
 import ./flow { Flow }
 import ./layout { Layout }

@@ -95,7 +95,7 @@ fn long_play(level: Level) -> List<Text> {
   for _ in 0..120 {
     if round.hunt.is_over() { round = Round(level.crevice) }
     lines.push(
-      "{round.press()} {round.advance(F64(rng.below(200)) / 100.0)} {round.report is none}"
+      "{round.press()} {round.advance(F64(rng.below(200)) / 100.0)} {round.report() is none}"
     )
     if verdict(round.hunt) is some(bite) {
       lines.push("{recorded_ending(bite.ending)} {bite.wait} {bite.landings}")
@@ -120,7 +120,7 @@ fn course(level: Level) -> List<Text> {
     if rng.chance(0.07) { _ = round.press() }
     _ = round.advance(0.1)
     lines.push("{round.hunt.body.knots.map(knot => (knot.at, knot.jam_ticks))}")
-    if round.report is some(report) { lines.push("{report}".replace("fell_short", "too_short")) }
+    if round.report() is some(report) { lines.push("{report}".replace("fell_short", "too_short")) }
   }
 
   lines.map(as_recorded)

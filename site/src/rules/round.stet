@@ -1,36 +1,18 @@
-// A hunt as it's played: in real time, by a person or by the pilot, with a word on how each bite
-// went.
+// A hunt as it's played, by a person or by the pilot. This adds the clock, the press that's kept
+// and the allowance of knots. cue.stet and report.stet say what the player is told of it.
 must only panic explicitly
 
-import ./body { Body, has_flicked, has_tied }
-import ./crevice { Crevice, Prey, ticks_per_second }
+import ./body { has_flicked, has_tied }
+import ./crevice { Crevice, ticks_per_second }
+import ./cue { Cue, flick_cues, move_cues, tie_cues }
 import ./forecast { Landing }
-import ./hunt { Event, Hunt, Outcome, after_waiting }
+import ./hunt { Hunt, after_waiting }
 import ./pilot { Pilot }
-import ./rocks { Brace }
+import ./report { Report, Reporter }
+import ./rocks
 
 // A press that comes while the tail is still busy is kept for this long.
 const patience_ticks = 15
-const report_ticks = 350
-
-// Something for the picture and the sound to react to. Each place is that of a knot.
-pub type Cue =
-  | tied
-  | refused
-  | flicked(from: Int, to: Int)
-  | braced(place: Int, brace: Brace)
-  | slipped
-  | jaws(Event)
-  | clam_shut
-
-pub type Report =
-  | too_weak(pull: Int, needed: Int)
-  | fell_short
-  | flinched
-  | pulled_off
-  | cracked
-  | clam_shut(why: Report)
-  | ate(Prey)
 
 // Green invites a press, red warns against one, and white promises nothing.
 pub type Light = white | green | red
@@ -44,10 +26,7 @@ pub type Round {
   // The part of a tick that has passed since the last whole one.
   pub readonly tick_share: F64 = 0.0,
   patience_left: Int = 0,
-  // The most that the knots have pulled in this grip, or none if there have been no knots in it.
-  best_pull: Int? = none,
-  pub readonly report: Report? = none,
-  report_age: Int = 0,
+  reporter: Reporter = Reporter(),
 }
   claim if @allowance is some(most) { @hunt.body.tied_count <= most }
   claim 0 <= @patience_left <= 15
@@ -73,6 +52,8 @@ pub fn Round.new(crevice: Crevice, is_piloted: Bool = false, allowance: Size? = 
 
   Round { hunt: Hunt(crevice), pilot: if is_piloted { Pilot() } else { none }, allowance }
 }
+
+pub fn Round.report(self) -> Report? { @reporter.latest }
 
 pub fn Round.knots_left(self) -> Int? {
   claim (result is none) == (@allowance is none)
@@ -178,12 +159,9 @@ pub fn Round.flick(edit self) -> List<Cue> {
   if not @can_flick() { return [] }
   before = copy @hunt.body
   outcome = @hunt.flick()
-  last = before.knots.size - 1
-  var cues: List<Cue> = [:flicked(before.knots[last].at, @hunt.body.knots[last].at)]
-  cues.append(knot_cues(before, @hunt))
-  if outcome is some(news) { cues.append(@announce(news)) }
-  @note_pull()
-  cues
+  if outcome is some(news) { @reporter.note_outcome(news, @hunt) }
+  @reporter.note_pull(@hunt)
+  flick_cues(before, @hunt, outcome)
 }
 
 pub fn Round.advance(edit self, seconds: F64) -> List<Cue> {
@@ -226,10 +204,30 @@ fn Round.tie(edit self) -> List<Cue> {
   if @knots_left() == 0 { return [:refused] }
   first = copy @hunt.body.knots.first()
   outcome = @hunt.tie()
-  var cues: List<Cue> = [:tied]
-  if first is some(knot) and not @hunt.body.knots.has(knot) { cues.push(:slipped) }
-  if outcome is some(news) { cues.append(@announce(news)) }
-  cues
+  if outcome is some(news) { @reporter.note_outcome(news, @hunt) }
+  tie_cues(first, @hunt, outcome)
+}
+
+fn Round.tick(edit self) -> List<Cue> {
+  spec ticked = after_waiting(old @hunt, 1)
+  claim @patience_left == old @patience_left
+  claim if not @is_spent() { identical(@hunt, ticked) }
+
+  // Resting never costs the player a knot or a morsel, and is silent from its first tick.
+  claim identical(@hunt.body, ticked.body) and @hunt.eaten == ticked.eaten
+  claim if @is_spent() { not result.any(cue => cue is :jaws(_) | :clam_shut) }
+
+  before = copy @hunt.body
+  outcome = @hunt.tick()
+  if has_run_out(@hunt, @allowance) {
+    @hunt.rest()
+    return move_cues(before, @hunt, none)
+  }
+
+  @reporter.tick()
+  if outcome is some(news) { @reporter.note_outcome(news, @hunt) }
+  @reporter.note_pull(@hunt)
+  move_cues(before, @hunt, outcome)
 }
 
 // A press that finds room ties a knot, unless the whole allowance has been spent.
@@ -249,85 +247,4 @@ spec fn has_tied_them_all(round: Round) -> Bool {
 // The knots that have been tied, and the one that a kept press may yet tie.
 spec fn knots_asked_for(round: Round) -> Int {
   round.hunt.body.tied_count + if round.patience_left > 0 { 1 } else { 0 }
-}
-
-fn Round.tick(edit self) -> List<Cue> {
-  spec ticked = after_waiting(old @hunt, 1)
-  claim @patience_left == old @patience_left
-  claim if not @is_spent() { identical(@hunt, ticked) }
-
-  // Resting never costs the player a knot or a morsel, and is silent from its first tick.
-  claim identical(@hunt.body, ticked.body) and @hunt.eaten == ticked.eaten
-  claim if @is_spent() { not result.any(cue => cue is :jaws(_) | :clam_shut) }
-
-  before = copy @hunt.body
-  outcome = @hunt.tick()
-  var cues = knot_cues(before, @hunt)
-  if has_run_out(@hunt, @allowance) {
-    @hunt.rest()
-    return cues
-  }
-
-  @report_age += 1
-  if @report_age >= report_ticks { @report = none }
-  if outcome is some(news) { cues.append(@announce(news)) }
-
-  @note_pull()
-  cues
-}
-
-fn Round.note_pull(edit self) {
-  if not @hunt.is_holding() {
-    @best_pull = none
-  } else if not @hunt.body.knots.is_empty() {
-    // Enough pull ends the grip at the next tick. If a flick comes first, it was never put to use.
-    pull = @hunt.pull()
-    is_enough = pull >= @hunt.crevice.morsels[@hunt.eaten].pull
-    @best_pull = max(@best_pull else 0, if is_enough { 0 } else { pull })
-  }
-}
-
-fn Round.announce(edit self, outcome: Outcome) -> List<Cue> {
-  require if outcome.event == :let_go { not @hunt.is_over() }
-  require if outcome.event == :pried { @hunt.eaten > 0 }
-
-  @note(outcome.event, outcome.shut_a_clam)
-  if outcome.shut_a_clam { [:jaws(outcome.event), :clam_shut] } else { [:jaws(outcome.event)] }
-}
-
-fn Round.note(edit self, event: Event, has_shut: Bool) {
-  require if event == :let_go { not @hunt.is_over() }
-  require if event == :pried { @hunt.eaten > 0 }
-
-  morsels = @hunt.crevice.morsels
-  report: Report = match event {
-    :gripped => return
-    // An eel that's only been watched hasn't failed at anything, unless that shuts a clam.
-    :let_go if @best_pull is none and not has_shut => return
-    :let_go => :too_weak(@best_pull else 0, morsels[@hunt.eaten].pull)
-    :fell_short => :fell_short
-    :flinched => :flinched
-    :pulled_off => :pulled_off
-    :cracked => :cracked
-    :pried => :ate(morsels[@hunt.eaten - 1].prey)
-  }
-
-  @report = if has_shut { Report.clam_shut(report) } else { report }
-  @report_age = 0
-}
-
-// What happened to the knots in one tick, or in a flick.
-fn knot_cues(before: Body, hunt: Hunt) -> List<Cue> {
-  require hunt.body.knots.size <= before.knots.size
-
-  slipped = before.knots.size - hunt.body.knots.size
-  var cues: List<Cue> = if slipped > 0 { [:slipped] } else { [] }
-  were = rocks.braces(before, hunt.crevice.rocks)
-  for i, brace in rocks.braces(hunt.body, hunt.crevice.rocks) {
-    if brace != :loose and brace != were[i + slipped] {
-      cues.push(:braced(hunt.body.knots[i].at, brace))
-    }
-  }
-
-  cues
 }

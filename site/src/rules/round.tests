@@ -1,7 +1,7 @@
 import ./crevice { morsel }
-import ./hunt { clam_bed }
+import ./hunt { Event, clam_bed }
 import ./reef { LevelIndex, levels }
-import ./rocks { ledge, urchin }
+import ./rocks { Brace, ledge, urchin }
 
 // The first bite comes at four seconds, and a knot that's tied at two will be on the ledge.
 fn round_with(pull: Int) -> Round {
@@ -61,7 +61,7 @@ test "a knot's whole journey is cued, and there's no tying once the meal is over
   _ = round.advance(2.0)
   _ = round.press()
   expect round.advance(5.0) == [:braced(2000, :on_ledge), :jaws(:gripped), :jaws(:pried), :slipped]
-  expect round.report == :ate(:crab)
+  expect round.report() == :ate(:crab)
   expect round.press() == [] and round.hunt.body.tied_count == 1
 }
 
@@ -77,9 +77,9 @@ test "a failed grip reports the best pull that it had, and the report then fades
   _ = round.advance(2.0)
   _ = round.press()
   _ = round.advance(2.5)
-  expect round.hunt.pull() == 0 and round.report == :too_weak(1, 2)
+  expect round.hunt.pull() == 0 and round.report() == :too_weak(1, 2)
   _ = round.advance(4.0)
-  expect round.report is none
+  expect round.report() is none
 }
 
 // A shrimp and then a lobster, which leave the reach for one knot. Bites come at 4 seconds, and
@@ -96,7 +96,7 @@ fn report_after(presses: [Int], end: Int) -> Report? {
     _ = round.advance(0.01)
   }
 
-  round.report
+  round.report()
 }
 
 test "the report names what went wrong, and the morsel that it went wrong with" {
@@ -112,7 +112,7 @@ test "the report names what went wrong, and the morsel that it went wrong with" 
 test "each meal is reported by its own name" {
   var round = Round(levels[3].crevice, is_piloted: true), reports = List<Report?>()
   for _ in 0..1500 {
-    if round.advance(0.01).has(:jaws(:pried)) { reports.push(round.report) }
+    if round.advance(0.01).has(:jaws(:pried)) { reports.push(round.report()) }
   }
 
   expect reports == [Report.ate(:crab), Report.ate(:octopus), Report.ate(:lobster)]
@@ -181,7 +181,7 @@ test "a round agrees with a plain hunt, for any presses, flicks and frames" (
       }
 
       expect round.hunt == hunt
-      if round.report is some(:too_weak(pull, needed)) { expect pull < needed }
+      if round.report() is some(:too_weak(pull, needed)) { expect pull < needed }
     }
   }
 
@@ -271,7 +271,7 @@ fn clam_news(take round: Round, presses: [Int], end: Int) -> (List<Cue>, Report?
     cues.append(round.advance(0.01))
   }
 
-  (cues.filter(cue => cue is :jaws(_) | :clam_shut and cue != :jaws(:gripped)), round.report)
+  (cues.filter(cue => cue is :jaws(_) | :clam_shut and cue != :jaws(:gripped)), round.report())
 }
 
 test "a crack is cued and reported, and a meal isn't taken for a shutting" {
@@ -335,7 +335,7 @@ test "a flick is cued, and so is what its knot lands on, but not what it skips" 
   expect squeeze.flick() == [:flicked(1900, 2200), :braced(2200, :jammed)]
   var thorny = Round(levels[7].crevice).played([400], 510)
   expect thorny.flick() == [:flicked(1520, 2020), :braced(2020, :on_urchin), :jaws(:flinched)]
-  expect thorny.report == :flinched
+  expect thorny.report() == :flinched
   var skipping = Round(levels[7].crevice).played([0], 135)
   expect skipping.flick() == [:flicked(1820, 2320)]
 }
@@ -346,7 +346,7 @@ test "a flick that shuts a clam is cued and reported as that" {
   var round = Round(levels[15].crevice).played([160], 485)
   expect round.flick()
     == [:flicked(2800, 3300), :braced(3300, :on_urchin), :jaws(:flinched), :clam_shut]
-  expect round.report == :clam_shut(:flinched)
+  expect round.report() == :clam_shut(:flinched)
 }
 
 test "a flick that can't be made is silent, and isn't kept for the next knot" {
@@ -386,9 +386,9 @@ test "the glimmer allows for a flick as soon as it's made" {
 
 // The ledge runs from 2000 to 2400, and the grip from tick 400 to 430.
 test "a failed grip's report counts a flicked knot that was braced for just one tick" {
-  expect round_with(2).played([240], 430, flicks: [410]).report == :too_weak(1, 2)
+  expect round_with(2).played([240], 430, flicks: [410]).report() == :too_weak(1, 2)
 }
 
 test "a failed grip's report never says that the knots pulled enough" {
-  expect round_with(1).played([230], 430, flicks: [410]).report == :too_weak(0, 1)
+  expect round_with(1).played([230], 430, flicks: [410]).report() == :too_weak(0, 1)
 }
