@@ -1,5 +1,6 @@
 import ../rules/hunt { Hunt }
 import ../rules/open_reef { Run }
+import ../rules/playing { crevice_named }
 import ../rules/reef { Level, LevelIndex, levels }
 import ./outcrops { face_of, jaw_of, side_of }
 import ./stance { Stance }
@@ -89,7 +90,7 @@ test "in any window, the eel, its rocks and each morsel with its ring and dots a
 // Two Ledges is 1488 units wide, and what has to be seen runs from 230 above its middle to 220
 // below.
 test "the picture fills the window if there's room, then moves, and only then shrinks" {
-  layout = Layout(levels[1].crevice, 1)
+  layout = Layout(crevice_named("Two Ledges"), 1)
   (bottom, scale, middle) = each((400.0, 0.5, 250.0), (340.0, 0.5, 230.0), (230.0, 0.4, 142.0))
   room = Area { least: xy(0.0, 50.0), most: xy(744.0, bottom) }
   camera = Camera(744.0, 500.0, 1.0, room, layout)

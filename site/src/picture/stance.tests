@@ -1,3 +1,4 @@
+import ../rules/playing { crevice_named }
 import ../rules/reef { LevelIndex, levels }
 
 type Wait = Int where 1 <= it <= 150
@@ -61,7 +62,7 @@ test "it's in one piece while a knot darts too, even with another tied right beh
 
 // The knots are at 1200 and 200, and a place is 0.24 units.
 test "a flicked knot is drawn darting from its old place to its new one, and no other knot is" {
-  var hunt = Hunt(levels[1].crevice)
+  var hunt = Hunt(crevice_named("Two Ledges"))
   layout = Layout(hunt.crevice, 1)
   var stance = Stance(layout)
   _ = hunt.tie()

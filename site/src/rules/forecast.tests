@@ -1,6 +1,6 @@
 import ./body { Pace }
 import ./crevice { Crevice, morsel }
-import ./reef { levels }
+import ./playing { crevice_named, play_hunt }
 import ./rocks { coral, gap, ledge, urchin }
 
 fn busy_hunt(pace: Pace, pull: Int, has_tide: Bool = false) -> Hunt {
@@ -41,13 +41,7 @@ test "there's no glimmer while a new knot would slip off before the bite" {
 // In The Squeeze, the jaws close at tick 500. The first knot then reaches the gap, and the meal
 // that it wins puts the next bite off.
 test "the glimmer isn't green during a grip for a knot that will miss" {
-  var hunt = Hunt(levels[2].crevice)
-  for ticks in [325, 101] {
-    wait(edit hunt, ticks)
-    _ = hunt.tie()
-  }
-
-  wait(edit hunt, 99)
+  var hunt = play_hunt(crevice_named("The Squeeze"), [325, 426], 525).hunt
   expect hunt.is_holding()
   shown = glimmer(hunt)
   _ = hunt.tie()

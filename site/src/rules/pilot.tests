@@ -1,6 +1,6 @@
-import ./crevice { Crevice, morsel }
-import ./hunt { clam_bed }
-import ./rocks { Rock, coral, ledge, urchin }
+import ./crevice { Crevice }
+import ./playing { crevice_among, crevice_named }
+import ./rocks { coral, ledge, urchin }
 
 // Lets the pilot play a crevice. Returns the knots that it tied, or none if any bite was wasted.
 pub fn knots_to_clear(crevice: Crevice) -> Int? { knots_to_finish(Hunt(crevice)) }
@@ -15,30 +15,26 @@ pub fn knots_to_finish(take hunt: Hunt) -> Int? {
   hunt.body.tied_count
 }
 
-fn crevice_with(rocks: [Rock], pull: Int) -> Crevice {
-  Crevice { pace: 10, lull: 340, grip: 30, rocks, morsels: [morsel(:crab, pull, 3)] }
-}
-
 test "the pilot uses coral to save a knot" {
   rocks = [coral(1000, 300), ledge(2000, 300), ledge(3000, 300)]
-  expect [1, 2, 3, 4].map(pull => knots_to_clear(crevice_with(rocks, pull))) == [1, 1, 2, 3]
+  expect [1, 2, 3, 4].map(pull => knots_to_clear(crevice_among(rocks, pull))) == [1, 1, 2, 3]
 }
 
 test "the pilot gives up on a morsel that takes more than the rocks can give" {
-  expect plan(Hunt(crevice_with([ledge(2000, 300)], 2))) is none
+  expect plan(Hunt(crevice_among([ledge(2000, 300)], 2))) is none
 }
 
 test "the pilot won't use a rock that's too small for a person to hit" {
-  expect plan(Hunt(crevice_with([ledge(2000, 60)], 1))) is none
+  expect plan(Hunt(crevice_among([ledge(2000, 60)], 1))) is none
 }
 
 test "the pilot cracks a clam with a knot that will brace again for the next bite" {
-  expect plan(Hunt(clam_bed())) == Plan { presses: [68], knots: 1 }
-  expect knots_to_clear(clam_bed()) == 4
+  expect plan(Hunt(crevice_named("The Clam Bed"))) == Plan { presses: [68], knots: 1 }
+  expect knots_to_clear(crevice_named("The Clam Bed")) == 4
 }
 
 test "the pilot won't crack a clam with a knot that would spoil the next bite" {
-  crevice = Crevice { ..clam_bed(), rocks: [ledge(900, 400), urchin(3100, 400)] }
+  crevice = Crevice { ..crevice_named("The Clam Bed"), rocks: [ledge(900, 400), urchin(3100, 400)] }
   expect plan(Hunt(crevice)) is none
   expect plan(Hunt(Crevice { ..crevice, rocks: [ledge(900, 400)] }))?.knots == 2
 }

@@ -1,8 +1,12 @@
 import random
-import ./hunt { Hunt, clam_bed }
+import ./hunt { Hunt }
 import ./pilot { Pilot, knots_to_clear }
+import ./playing { crevice_named, level_named, play_hunt }
 import ./round { Round }
 import ./verdict { Ending, verdict }
+
+const first_twelve = levels[..12]
+const race = levels[12..]
 
 test "every crevice can be cleared in par, with a meal or a crack at every bite" {
   expect levels.size == level_count
@@ -22,12 +26,20 @@ test "pressing as fast as possible wins nothing" {
 }
 
 test "the Tide Race begins with Two Ledges in a tide, and then The Clam Bed" {
-  expect levels[12].crevice == Crevice { ..levels[1].crevice, has_tide: true }
-  expect levels[13].crevice == clam_bed() and levels[13].par == 4
+  expect race[0].crevice == Crevice { ..crevice_named("Two Ledges"), has_tide: true }
+  expect race[1].par == 4
+  expect race[1].crevice == Crevice {
+    pace: 10,
+    lull: 220,
+    grip: 40,
+    rocks: [ledge(900, 400), ledge(2000, 400), ledge(3100, 400)],
+    morsels: [morsel(:clam, 1, 3), morsel(:clam, 2, 3)],
+  }
 }
 
 test "par earns three pearls, and twice par earns two" {
-  expect [4, 5, 6, 10, 11].map(knots => levels[1].pearls_for(knots)) == [3, 3, 2, 2, 1]
+  expect [4, 5, 6, 10, 11].map(knots => level_named("Two Ledges").pearls_for(knots))
+    == [3, 3, 2, 2, 1]
 }
 
 // The ticks at which the pilot presses, and then those at which the morsels come loose.
@@ -63,7 +75,7 @@ const demonstrations: List<(List<Int>, List<Int>)> = [
 ]
 
 test "each of the first twelve demonstrations presses and eats at its usual moments" {
-  expect levels[..12].map(demonstration) == demonstrations
+  expect first_twelve.map(demonstration) == demonstrations
 }
 
 // A short stand-in for a long record.
@@ -109,7 +121,7 @@ fn long_play(level: Level) -> List<Text> {
 
 // This was recorded before there were tides or clams.
 test "the first twelve crevices play as they always have" {
-  expect fingerprint(levels[..12].flat_map(long_play)) == 945_726_519
+  expect fingerprint(first_twelve.flat_map(long_play)) == 945_726_519
 }
 
 // Two minutes of presses, with the hunt's whole course: each knot's place, and each report in full.
@@ -132,8 +144,6 @@ test "with no flicks, all eighteen crevices play as they always have" {
   expect fingerprint(race.flat_map(long_play)) == 872_453_539
 }
 
-const race = levels[12..]
-
 test "in the Tide Race, clams meet tides, a gap and an urchin" {
   with_clams = race[2..].filter(level => level.crevice.morsels.any(it => it.prey == :clam))
   expect with_clams.count(level => level.crevice.has_tide) >= 2
@@ -150,12 +160,7 @@ test "a person who copies Show me in the Tide Race can be 0.06 seconds out on ev
   for level in race {
     shown = demonstration(level).0
     presses = List.filled_by(shown.size, i => shown[i] + slips[i])
-    var hunt = Hunt(level.crevice)
-    for now in 0..2200 {
-      if presses.has(now) { _ = hunt.tie() }
-      _ = hunt.tick()
-    }
-
+    hunt = play_hunt(level.crevice, presses, 2200).hunt
     expect hunt.is_over() and hunt.body.tied_count == level.par
   }
 }

@@ -1,21 +1,14 @@
 import ./crevice { morsel }
-import ./hunt { Event, clam_bed }
+import ./hunt { Event }
+import ./playing { crevice_among, crevice_named, play_round }
 import ./reef { LevelIndex, levels }
 import ./rocks { Brace, ledge, urchin }
 
-// The first bite comes at four seconds, and a knot that's tied at two will be on the ledge.
-fn round_with(pull: Int) -> Round {
-  Round(Crevice {
-    pace: 10,
-    lull: 340,
-    grip: 30,
-    rocks: [ledge(2200, 400)],
-    morsels: [morsel(:crab, pull, 3)],
-  })
-}
+// A knot that's tied at two seconds is on the ledge at the first bite, at four.
+fn one_ledge(pull: Int) -> Crevice { crevice_among([ledge(2200, 400)], pull) }
 
 test "a press that's a moment early is kept, and one that's much too early is refused" {
-  var round = round_with(1)
+  var round = Round(one_ledge(1))
   expect round.press() == [:tied]
   expect round.advance(0.125) == [] and round.press() == []
   expect round.advance(0.25) == [:refused]
@@ -26,19 +19,16 @@ test "a press that's a moment early is kept, and one that's much too early is re
 // The first knot leaves the tail after 40 ticks.
 test "an early press is kept for 0.15 seconds exactly, and ties its knot as soon as there's room" {
   early = each(1..=40)
-  var round = round_with(1), heard = List<(Int, Cue)>()
+  var round = Round(one_ledge(1))
   expect round.press() == [:tied]
-  for now in 0..100 {
-    if now == 40 - early { expect round.press() == [] }
-    for cue in round.advance(0.01) { heard.push((now + 1, cue)) }
-  }
-
-  expect heard == if early <= 15 { [(40, Cue.tied)] } else { [(40 - early + 15, Cue.refused)] }
-  expect round.hunt.body.tied_count == if early <= 15 { 2 } else { 1 }
+  played = play_round(round, [40 - early], 100)
+  answer = if early <= 15 { (40, Cue.tied) } else { (40 - early + 15, Cue.refused) }
+  expect played.cues == [answer]
+  expect played.round.hunt.body.tied_count == if early <= 15 { 2 } else { 1 }
 }
 
 test "a kept press is tied during a grip too, and is cued if it drags the jaws off" {
-  var round = Round(Crevice { ..round_with(1).hunt.crevice, morsels: [morsel(:crab, 1, 1)] })
+  var round = Round(crevice_among([ledge(2200, 400)], 1, most_knots: 1))
   _ = round.advance(3.75)
   expect round.press() == [:tied]
   expect round.advance(0.375) == [:jaws(:gripped)] and round.press() == []
@@ -46,7 +36,7 @@ test "a kept press is tied during a grip too, and is cued if it drags the jaws o
 }
 
 test "a kept press costs nothing if the last morsel comes loose first" {
-  var round = round_with(1)
+  var round = Round(one_ledge(1))
   for seconds in [2.0, 1.6875, 0.25] {
     _ = round.advance(seconds)
     _ = round.press()
@@ -57,7 +47,7 @@ test "a kept press costs nothing if the last morsel comes loose first" {
 }
 
 test "a knot's whole journey is cued, and there's no tying once the meal is over" {
-  var round = round_with(1)
+  var round = Round(one_ledge(1))
   _ = round.advance(2.0)
   _ = round.press()
   expect round.advance(5.0) == [:braced(2000, :on_ledge), :jaws(:gripped), :jaws(:pried), :slipped]
@@ -66,14 +56,14 @@ test "a knot's whole journey is cued, and there's no tying once the meal is over
 }
 
 test "a knot that a press hurries off the head is cued as slipping off" {
-  var round = round_with(1)
+  var round = Round(one_ledge(1))
   _ = round.press()
   _ = round.advance(4.375)
   expect round.press() == [:tied, :slipped] and round.hunt.body.knots.size == 1
 }
 
 test "a failed grip reports the best pull that it had, and the report then fades" {
-  var round = round_with(2)
+  var round = Round(one_ledge(2))
   _ = round.advance(2.0)
   _ = round.press()
   _ = round.advance(2.5)
@@ -85,18 +75,12 @@ test "a failed grip reports the best pull that it had, and the report then fades
 // A shrimp and then a lobster, which leave the reach for one knot. Bites come at 4 seconds, and
 // after a meal at 8. Returns the report just after the bite or the grip that ends at `end`.
 fn report_after(presses: [Int], end: Int) -> Report? {
-  var round = Round(Crevice {
-    ..round_with(1).hunt.crevice,
-    rocks: [urchin(1200, 200), ledge(2200, 400)],
+  crevice = Crevice {
+    ..crevice_among([urchin(1200, 200), ledge(2200, 400)], 1),
     morsels: [morsel(:shrimp, 1, 1), morsel(:lobster, 4, 1)],
-  })
-
-  for now in 0..=end {
-    if presses.has(now) { _ = round.press() }
-    _ = round.advance(0.01)
   }
 
-  round.report()
+  play_round(Round(crevice), presses, end).round.report()
 }
 
 test "the report names what went wrong, and the morsel that it went wrong with" {
@@ -110,7 +94,7 @@ test "the report names what went wrong, and the morsel that it went wrong with" 
 }
 
 test "each meal is reported by its own name" {
-  var round = Round(levels[3].crevice, is_piloted: true), reports = List<Report?>()
+  var round = Round(crevice_named("Long Reach"), is_piloted: true), reports = List<Report?>()
   for _ in 0..1500 {
     if round.advance(0.01).has(:jaws(:pried)) { reports.push(round.report()) }
   }
@@ -202,7 +186,7 @@ test "the cues account for every knot that comes or goes" (index: LevelIndex, pa
 }
 
 test "the frame rate makes no difference" {
-  var coarse = round_with(1), fine = round_with(1)
+  var coarse = Round(one_ledge(1)), fine = Round(one_ledge(1))
   _ = coarse.press()
   _ = fine.press()
   _ = coarse.advance(3.0)
@@ -212,7 +196,7 @@ test "the frame rate makes no difference" {
 
 test "the last knot can still win, and the eel is spent only once it has slipped off" {
   for (pull, is_spent) in [(1, false), (2, true)] {
-    var round = Round(round_with(pull).hunt.crevice, allowance: 1)
+    var round = Round(one_ledge(pull), allowance: 1)
     _ = round.advance(2.0)
     expect round.press() == [:tied]
     _ = round.advance(1.0)
@@ -222,65 +206,55 @@ test "the last knot can still win, and the eel is spent only once it has slipped
   }
 }
 
-// The glimmer in one of the reef's crevices at tick `now`, after a press at each of the given
-// ticks.
-fn glimmer_at(index: LevelIndex, presses: [Int], now: Int) -> (Int, Brace, Light) {
-  var round = Round(levels[index].crevice)
-  for tick in 0..now {
-    if presses.has(tick) { _ = round.press() }
-    _ = round.advance(0.01)
-  }
-
+fn glimmer_at(name: Str, presses: [Int], now: Int) -> (Int, Brace, Light) {
+  round = play_round(Round(crevice_named(name)), presses, now).round
   shown = round.glimmer() else panic("the knot would still be on the body")
   (shown.landing.at, shown.landing.brace, shown.light)
 }
 
 test "a knot too many turns the glimmer red on a ledge, and leaves it white in open water" {
-  expect glimmer_at(3, [170], 260) == (2000, :on_ledge, :green)
-  expect glimmer_at(3, [170, 260], 310) == (1500, :loose, :white)
-  expect glimmer_at(3, [170, 260], 350) == (1100, :on_ledge, :red)
+  expect glimmer_at("Long Reach", [170], 260) == (2000, :on_ledge, :green)
+  expect glimmer_at("Long Reach", [170, 260], 310) == (1500, :loose, :white)
+  expect glimmer_at("Long Reach", [170, 260], 350) == (1100, :on_ledge, :red)
 }
 
 test "an urchin turns the glimmer red, whether it's this knot or an earlier one that meets it" {
-  expect glimmer_at(4, [], 274) == (1696, :on_urchin, :red)
-  expect glimmer_at(4, [], 330) == (1080, :on_ledge, :green)
-  expect glimmer_at(4, [274], 330) == (1080, :on_ledge, :red)
+  expect glimmer_at("Urchin Alley", [], 274) == (1696, :on_urchin, :red)
+  expect glimmer_at("Urchin Alley", [], 330) == (1080, :on_ledge, :green)
+  expect glimmer_at("Urchin Alley", [274], 330) == (1080, :on_ledge, :red)
 }
 
 // The earlier knot reaches Thorny Queue's urchin 0.28 seconds into the grip.
 test "the glimmer stays green if the jaws will take hold, and only flinch later" {
-  expect glimmer_at(7, [390], 430) == (1040, :on_ledge, :green)
+  expect glimmer_at("Thorny Queue", [390], 430) == (1040, :on_ledge, :green)
 }
 
 // A knot slips off 446 ticks after its press, and the second grip runs from tick 740 to 770.
 test "the eel rests from the tick that its run ends, even in the middle of a bite" {
   pressed_at = each(280..=330)
-  var round = Round(round_with(2).hunt.crevice, allowance: 1), cues = List<Cue>()
-  for _ in 0..pressed_at { _ = round.advance(0.01) }
-  _ = round.press()
+  var round = play_round(Round(one_ledge(2), allowance: 1), [pressed_at], pressed_at).round
+  var cues = List<Cue>()
   while not round.is_spent() { cues = round.advance(0.01) }
   expect cues == [:slipped] and not round.hunt.is_holding()
   expect round.advance(10.0) == [] and round.hunt.ticks_to_bite == 400
 }
 
-// Plays up to tick `end`. Returns what was cued of the bites and the clam, and the last report.
-fn clam_news(take round: Round, presses: [Int], end: Int) -> (List<Cue>, Report?) {
-  var cues = List<Cue>()
-  for now in 0..end {
-    if presses.has(now) { cues.append(round.press()) }
-    cues.append(round.advance(0.01))
-  }
+const clam_bed = crevice_named("The Clam Bed")
 
-  (cues.filter(cue => cue is :jaws(_) | :clam_shut and cue != :jaws(:gripped)), round.report())
+// What has been cued of the bites' ends and the clam by tick `now`, and the report then.
+fn clam_news(round: Round, presses: [Int], now: Int) -> (List<Cue>, Report?) {
+  played = play_round(round, presses, now)
+  cues = played.cues.map(((_, cue)) => cue).filter(cue => cue != :jaws(:gripped))
+  (cues.filter(cue => cue is :jaws(_) | :clam_shut), played.round.report())
 }
 
 test "a crack is cued and reported, and a meal isn't taken for a shutting" {
-  expect clam_news(Round(clam_bed()), [200], 281) == ([:jaws(:cracked)], :cracked)
-  expect clam_news(Round(clam_bed()), [200], 501) == ([:jaws(:cracked), :jaws(:pried)], :ate(:clam))
+  expect clam_news(Round(clam_bed), [200], 281) == ([:jaws(:cracked)], :cracked)
+  expect clam_news(Round(clam_bed), [200], 501) == ([:jaws(:cracked), :jaws(:pried)], :ate(:clam))
 }
 
 test "a shutting is cued and reported with its cause, even with no knots in the body" {
-  round = Round(clam_bed())
+  round = Round(clam_bed)
   expect clam_news(round, [0], 540)
     == ([:jaws(:cracked), :jaws(:let_go), :clam_shut], :clam_shut(:too_weak(0, 1)))
   expect clam_news(round, [200, 320, 375, 430], 500)
@@ -290,74 +264,60 @@ test "a shutting is cued and reported with its cause, even with no knots in the 
 }
 
 test "a bite that fails on a shut clam doesn't shut it again" {
-  expect clam_news(Round(clam_bed()), [50], 320) == ([:jaws(:let_go)], :too_weak(0, 1))
+  expect clam_news(Round(clam_bed), [50], 320) == ([:jaws(:let_go)], :too_weak(0, 1))
 }
 
 // The knot slips off 446 ticks after its press, and the second grip runs from tick 500 to 540.
 test "a run whose last knot only cracks a clam ends in silence, with nothing eaten" {
   (pressed_at, is_cracked) = each((0, true), (90, false))
-  var round = Round(clam_bed(), allowance: 1)
-  expect clam_news(round, [pressed_at], 1500).0 == [:jaws(:cracked)]
-  for now in 0..1500 {
-    if now == pressed_at { _ = round.press() }
-    _ = round.advance(0.01)
-  }
-
+  start = Round(clam_bed, allowance: 1)
+  expect clam_news(start, [pressed_at], 1500).0 == [:jaws(:cracked)]
+  round = play_round(start, [pressed_at], 1500).round
   expect round.is_spent() and round.hunt.eaten == 0 and round.hunt.is_cracked == is_cracked
 }
 
 test "the glimmer allows for the tide, and is green where still water leaves it white" {
-  expect glimmer_at(12, [], 130) == (2660, :on_ledge, :green)
-  expect glimmer_at(12, [130], 250) == (1380, :on_ledge, :green)
-  expect glimmer_at(12, [130, 250], 550).2 == :green
-  expect glimmer_at(1, [], 130).2 == :white and glimmer_at(1, [130], 250).2 == :white
+  expect glimmer_at("Turn of the Tide", [], 130) == (2660, :on_ledge, :green)
+  expect glimmer_at("Turn of the Tide", [130], 250) == (1380, :on_ledge, :green)
+  expect glimmer_at("Turn of the Tide", [130, 250], 550).2 == :green
+  expect glimmer_at("Two Ledges", [], 130).2 == :white
+    and glimmer_at("Two Ledges", [130], 250).2 == :white
 }
 
 test "in The Clam Bed, the glimmer is for the next bite alone" {
-  expect glimmer_at(13, [], 200) == (1000, :on_ledge, :green)
-  expect glimmer_at(13, [200], 260) == (400, :loose, :white)
-  expect glimmer_at(13, [200, 320, 375], 430) == (900, :on_ledge, :red)
-}
-
-// A round at tick `now`, after a press or a flick at each of the given ticks.
-fn Round.played(take self, presses: [Int], now: Int, flicks: [Int] = []) -> Round {
-  for tick in 0..=now {
-    if presses.has(tick) { _ = @press() }
-    if flicks.has(tick) { _ = @flick() }
-    if tick < now { _ = @advance(0.01) }
-  }
-
-  self
+  expect glimmer_at("The Clam Bed", [], 200) == (1000, :on_ledge, :green)
+  expect glimmer_at("The Clam Bed", [200], 260) == (400, :loose, :white)
+  expect glimmer_at("The Clam Bed", [200, 320, 375], 430) == (900, :on_ledge, :red)
 }
 
 test "a flick is cued, and so is what its knot lands on, but not what it skips" {
-  var squeeze = Round(levels[2].crevice).played([350], 520)
+  var squeeze = play_round(Round(crevice_named("The Squeeze")), [350], 520).round
   expect squeeze.flick() == [:flicked(1900, 2200), :braced(2200, :jammed)]
-  var thorny = Round(levels[7].crevice).played([400], 510)
+  var thorny = play_round(Round(crevice_named("Thorny Queue")), [400], 510).round
   expect thorny.flick() == [:flicked(1520, 2020), :braced(2020, :on_urchin), :jaws(:flinched)]
   expect thorny.report() == :flinched
-  var skipping = Round(levels[7].crevice).played([0], 135)
+  var skipping = play_round(Round(crevice_named("Thorny Queue")), [0], 135).round
   expect skipping.flick() == [:flicked(1820, 2320)]
 }
 
 // In Second Thoughts, this knot cracks the clam from the near ledge. The next grip begins at
 // tick 480.
 test "a flick that shuts a clam is cued and reported as that" {
-  var round = Round(levels[15].crevice).played([160], 485)
+  var round = play_round(Round(crevice_named("Second Thoughts")), [160], 485).round
   expect round.flick()
     == [:flicked(2800, 3300), :braced(3300, :on_urchin), :jaws(:flinched), :clam_shut]
   expect round.report() == :clam_shut(:flinched)
 }
 
 test "a flick that can't be made is silent, and isn't kept for the next knot" {
-  var round = round_with(1)
+  var round = Round(one_ledge(1))
   expect not round.can_flick() and round.flick() == []
-  expect round.played([0], 10).hunt.body.knots[0].at == 300
+  expect play_round(round, [0], 10).round.hunt.body.knots[0].at == 300
 }
 
 test "nobody can flick the pilot's knots, or a knot after the last meal" {
-  piloted = Round(levels[0].crevice, is_piloted: true).played([], 300)
-  for before in [piloted, round_with(1).played([200, 390], 410)] {
+  piloted = play_round(Round(crevice_named("First Bite"), is_piloted: true), [], 300).round
+  for before in [piloted, play_round(Round(one_ledge(1)), [200, 390], 410).round] {
     var round = copy before
     expect round.hunt.body.can_flick() and not round.can_flick()
     expect round.flick() == [] and round == before
@@ -365,30 +325,32 @@ test "nobody can flick the pilot's knots, or a knot after the last meal" {
 }
 
 test "a run's last knot can be flicked, and the flick costs nothing" {
-  var round = Round(round_with(1).hunt.crevice, allowance: 1).played([260], 260)
+  var round = play_round(Round(one_ledge(1), allowance: 1), [260], 260).round
   expect round.knots_left() == 0 and round.flick() == [:flicked(200, 700)]
   expect round.knots_left() == 0 and round.advance(2.0).has(:jaws(:pried))
 }
 
 test "a flick ties no knot itself, but makes room for a press that's being kept" {
-  var round = round_with(1).played([0, 10], 10)
+  var round = play_round(Round(one_ledge(1)), [0, 10], 10).round
   expect round.flick() == [:flicked(300, 800)] and round.hunt.body.tied_count == 1
   expect round.advance(0.5) == [:tied]
 }
 
 // The Squeeze's gap is at 2200, and a knot that's jammed there stays for 1.4 seconds.
 test "the glimmer allows for a flick as soon as it's made" {
-  round = Round(levels[2].crevice)
-  expect round.played([320], 330).glimmer()?.light == :white
-  expect round.played([320], 330, flicks: [330]).glimmer()
+  round = Round(crevice_named("The Squeeze"))
+  expect play_round(round, [320], 330).round.glimmer()?.light == :white
+  expect play_round(round, [320], 330, flicks: [330]).round.glimmer()
     == Glimmer { landing: Landing { at: 1800, brace: :piled }, light: :green }
 }
 
 // The ledge runs from 2000 to 2400, and the grip from tick 400 to 430.
 test "a failed grip's report counts a flicked knot that was braced for just one tick" {
-  expect round_with(2).played([240], 430, flicks: [410]).report() == :too_weak(1, 2)
+  expect play_round(Round(one_ledge(2)), [240], 430, flicks: [410]).round.report()
+    == :too_weak(1, 2)
 }
 
 test "a failed grip's report never says that the knots pulled enough" {
-  expect round_with(1).played([230], 430, flicks: [410]).report() == :too_weak(0, 1)
+  expect play_round(Round(one_ledge(1)), [230], 430, flicks: [410]).round.report()
+    == :too_weak(0, 1)
 }

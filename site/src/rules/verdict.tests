@@ -1,72 +1,64 @@
 import ./crevice { Crevice, morsel }
-import ./hunt { Event, clam_bed }
+import ./hunt { Event }
+import ./playing { crevice_named, play_hunt }
 import ./reef { LevelIndex, levels }
 import ./rocks { Brace, gap, ledge, urchin }
 
-// A crevice's hunt at tick `now`, after a press at each of the given ticks.
-fn hunt_at(index: LevelIndex, presses: [Int], now: Int) -> Hunt {
-  played(levels[index].crevice, presses, now)
-}
-
-fn played(crevice: Crevice, presses: [Int], now: Int) -> Hunt {
-  var hunt = Hunt(crevice)
-  for tick in 0..=now {
-    if presses.has(tick) { _ = hunt.tie() }
-    if tick < now { _ = hunt.tick() }
-  }
-
-  hunt
+fn hunt_at(name: Str, presses: [Int], now: Int) -> Hunt {
+  play_hunt(crevice_named(name), presses, now).hunt
 }
 
 // The tick that the guides look at, and how they show each knot then.
-fn shown(index: LevelIndex, presses: [Int], now: Int) -> (Int, List<Brace>) {
-  said = verdict(hunt_at(index, presses, now)) else panic("there's a morsel")
+fn shown(name: Str, presses: [Int], now: Int) -> (Int, List<Brace>) {
+  said = verdict(hunt_at(name, presses, now)) else panic("there's a morsel")
   (now + said.wait, said.landings.map(landing => landing.brace))
 }
 
 test "in First Bite, a late knot is shown on the ledge, and one that's too late as the jaws close" {
-  expect every now in 275..=442 { shown(0, [275], now) == (442, [:on_ledge]) }
-  expect hunt_at(0, [275], 442).eaten == 0 and hunt_at(0, [275], 443).eaten == 1
-  expect shown(0, [320], 320) == (420, [:loose])
-  expect play_out(hunt_at(0, [320], 320)) == (:let_go, 150)
+  expect every now in 275..=442 { shown("First Bite", [275], now) == (442, [:on_ledge]) }
+  expect hunt_at("First Bite", [275], 442).eaten == 0
+    and hunt_at("First Bite", [275], 443).eaten == 1
+  expect shown("First Bite", [320], 320) == (420, [:loose])
+  expect play_out(hunt_at("First Bite", [320], 320)) == (:let_go, 150)
 }
 
 test "in Two Ledges, two knots are shown together only if they brace together" {
-  expect shown(1, [170, 345], 345) == (439, [:on_ledge, :on_ledge])
-  expect shown(1, [150, 345], 345) == (420, [:on_ledge, :loose])
-  expect shown(1, [150, 345], 433) == (439, [:loose, :on_ledge])
-  expect play_out(hunt_at(1, [150, 345], 433)) == (:let_go, 32)
+  expect shown("Two Ledges", [170, 345], 345) == (439, [:on_ledge, :on_ledge])
+  expect shown("Two Ledges", [150, 345], 345) == (420, [:on_ledge, :loose])
+  expect shown("Two Ledges", [150, 345], 433) == (439, [:loose, :on_ledge])
+  expect play_out(hunt_at("Two Ledges", [150, 345], 433)) == (:let_go, 32)
 }
 
 test "in Long Reach, two knots win the crab, and a third leaves the jaws short" {
-  expect play_out(hunt_at(3, [170, 260], 350)) == (:pried, 91)
-  expect play_out(hunt_at(3, [170, 260, 350], 350)) == (:fell_short, 90)
-  expect shown(3, [170, 260, 350], 350) == (440, [:on_coral, :on_ledge, :on_ledge])
+  expect play_out(hunt_at("Long Reach", [170, 260], 350)) == (:pried, 91)
+  expect play_out(hunt_at("Long Reach", [170, 260, 350], 350)) == (:fell_short, 90)
+  expect shown("Long Reach", [170, 260, 350], 350) == (440, [:on_coral, :on_ledge, :on_ledge])
 }
 
 test "in Urchin Alley, a flinch during the grip is shown, unless the morsel comes loose first" {
-  expect shown(4, [300], 300) == (423, [:on_urchin])
-  expect hunt_at(4, [300], 410).is_holding()
-  expect shown(4, [210, 300], 300) == (410, [:on_ledge, :loose])
+  expect shown("Urchin Alley", [300], 300) == (423, [:on_urchin])
+  expect hunt_at("Urchin Alley", [300], 410).is_holding()
+  expect shown("Urchin Alley", [210, 300], 300) == (410, [:on_ledge, :loose])
 }
 
 test "in Thorny Queue, a pile of three is a flinch, but with a fourth knot it's short" {
-  expect shown(7, [180, 220, 260], 450) == (500, [:jammed, :piled, :on_urchin])
-  expect verdict(hunt_at(7, [180, 220, 260], 450))?.ending == :flinched
-  expect shown(7, [180, 220, 260, 450], 450) == (500, [:jammed, :piled, :on_urchin, :loose])
-  expect verdict(hunt_at(7, [180, 220, 260, 450], 450))?.ending == :fell_short
+  expect shown("Thorny Queue", [180, 220, 260], 450) == (500, [:jammed, :piled, :on_urchin])
+  expect verdict(hunt_at("Thorny Queue", [180, 220, 260], 450))?.ending == :flinched
+  expect shown("Thorny Queue", [180, 220, 260, 450], 450)
+    == (500, [:jammed, :piled, :on_urchin, :loose])
+  expect verdict(hunt_at("Thorny Queue", [180, 220, 260, 450], 450))?.ending == :fell_short
 }
 
 // The grip runs from tick 420 to 470, and the knot reaches the ledge 167 ticks after its press.
 test "a knot that reaches its ledge just as the jaws let go is too late" {
-  expect shown(0, [302], 302) == (469, [:on_ledge])
-  expect shown(0, [303], 303) == (420, [:loose])
+  expect shown("First Bite", [302], 302) == (469, [:on_ledge])
+  expect shown("First Bite", [303], 303) == (420, [:loose])
 }
 
 // The grip runs from tick 500 to 530, and the knot reaches the urchin 138 ticks after its press.
 test "a knot that reaches an urchin just as the jaws let go still makes them flinch" {
-  expect shown(7, [392], 392) == (530, [:on_urchin])
-  expect shown(7, [393], 393) == (500, [:loose])
+  expect shown("Thorny Queue", [392], 392) == (530, [:on_urchin])
+  expect shown("Thorny Queue", [393], 393) == (500, [:loose])
 }
 
 // Plays on to the end of the bite that's at stake. Returns how it ended, and how many ticks that
@@ -144,7 +136,7 @@ fn expect_to_come_true(said: Verdict, hunt: Hunt) {
 // The ending and the pull of the bite that's at stake in The Clam Bed, and of any that's given
 // after it.
 fn both_bites(presses: [Int], now: Int) -> List<(Ending, Int)> {
-  hunt = played(clam_bed(), presses, now)
+  hunt = hunt_at("The Clam Bed", presses, now)
   [verdict(hunt), verdict_after_a_crack(hunt)].filter_map(
     it => it.map(bite => (bite.ending, bite.pull))
   )
@@ -160,7 +152,7 @@ test "a crack is given with the bite that follows it, until the clam has cracked
 }
 
 test "the rings show the moment of a crack that comes late in the grip" {
-  said = verdict(played(clam_bed(), [250], 250))
+  said = verdict(hunt_at("The Clam Bed", [250], 250))
   expect said == Verdict {
     ending: :cracked,
     wait: 50,
@@ -170,7 +162,7 @@ test "the rings show the moment of a crack that comes late in the grip" {
 }
 
 test "in Twin Gaps, a knot is jammed in each gap as the jaws close" {
-  expect shown(9, [165, 410], 410) == (640, [:jammed, :jammed])
-  expect hunt_at(9, [165, 410], 640).body.knots.map(knot => knot.at) == [3100, 1700]
-  expect play_out(hunt_at(9, [165, 410], 640)) == (:pried, 1)
+  expect shown("Twin Gaps", [165, 410], 410) == (640, [:jammed, :jammed])
+  expect hunt_at("Twin Gaps", [165, 410], 640).body.knots.map(knot => knot.at) == [3100, 1700]
+  expect play_out(hunt_at("Twin Gaps", [165, 410], 640)) == (:pried, 1)
 }
