@@ -3,7 +3,8 @@ import ./player {
   expect_a_tidy_small_screen, expect_nothing_covered, open_page, press_after, text_of,
 }
 import ./rules/hunt { Hunt }
-import ./rules/pilot { Pilot }
+import ./rules/pilot { let_the_pilot_play }
+import ./rules/playing { play_hunt }
 
 // This run's eleventh crevice has a tide, and a clam that takes two knots.
 const seed = 1
@@ -25,21 +26,11 @@ with test_tabs, Seeds = FixedSeeds {}, Speaker = SilentSpeaker {}
 fn heard() -> List<Cue> { Speaker.play.calls.map(call => call.args.cue) }
 
 // The waits before each of the pilot's presses, to the nearest frame. A meal adds 0.2 seconds.
-fn pilots_waits(take hunt: Hunt) -> List<Duration> {
-  var pilot = Pilot(), waits = List<Duration>(), now = 0, last = 0
-  while not hunt.is_over() {
-    if pilot.presses_now(hunt) {
-      _ = hunt.tie()
-      frame = (now + 5) / 10 + 2 * hunt.eaten
-      waits.push(100ms * (frame - last))
-      last = frame
-    }
-
-    _ = hunt.tick()
-    now += 1
-  }
-
-  waits
+fn pilots_waits(hunt: Hunt) -> List<Duration> {
+  played = let_the_pilot_play(hunt)
+  frames =
+    [0] + played.presses.map(now => (now + 5) / 10 + 2 * played.meals.count(meal => meal <= now))
+  List.filled_by(played.presses.size, i => 100ms * (frames[i + 1] - frames[i]))
 }
 
 fn clear_crevice(tab: BrowserTab, depth: Size) {
@@ -62,9 +53,7 @@ test "a run whose last knot cracks a clam ends in silence, and the clam isn't in
   crevice = Run { seed, depth: 10 }.level().crevice
   press_after(tab, List.filled(10, 500ms))
   wait(4s)
-  var hunt = Hunt(crevice)
-  for _ in 0..900 { _ = hunt.tick() }
-  press_after(tab, pilots_waits(hunt)[..2])
+  press_after(tab, pilots_waits(play_hunt(crevice, [], 900).hunt)[..2])
   expect ["#pull", "#then", "#knots"].map(id => text_of(tab, id))
     == ["3 of 3 crack", "then 0 of 3", "0 (0 spare)"]
   expect tab.is_visible(css("#tide"))

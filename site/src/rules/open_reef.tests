@@ -1,6 +1,6 @@
 import ./body { knot_length }
 import ./hunt { Hunt }
-import ./pilot { knots_to_clear, knots_to_finish }
+import ./pilot { knots_to_clear, let_the_pilot_play }
 import ./reef { fingerprint }
 import ./tide { TideTime }
 
@@ -21,7 +21,7 @@ fn knots_from(time: TideTime, crevice: Crevice) -> Int? {
   var hunt = Hunt(crevice)
   for _ in 0..time { _ = hunt.tick() }
   hunt.rest()
-  knots_to_finish(hunt)
+  let_the_pilot_play(hunt).knots()
 }
 
 test "that holds wherever in the tide the bites come" (seed: u32, depth: Depth, time: TideTime) {

@@ -2,18 +2,38 @@ import ./crevice { Crevice }
 import ./playing { crevice_among, crevice_named }
 import ./rocks { coral, ledge, urchin }
 
-// Lets the pilot play a crevice. Returns the knots that it tied, or none if any bite was wasted.
-pub fn knots_to_clear(crevice: Crevice) -> Int? { knots_to_finish(Hunt(crevice)) }
+// `presses` and `meals` are ticks from the start of the pilot's play.
+pub data PilotedHunt {
+  hunt: Hunt,
+  presses: List<Int> = [],
+  meals: List<Int> = [],
+  has_wasted_a_bite: Bool = false,
+}
 
-pub fn knots_to_finish(take hunt: Hunt) -> Int? {
-  var pilot = Pilot()
-  while not hunt.is_over() {
-    if pilot.presses_now(hunt) { _ = hunt.tie() }
-    if hunt.tick()?.event is some(:fell_short | :flinched | :let_go) { return none }
+// The pilot plays until it has eaten everything, or for a minute.
+pub fn let_the_pilot_play(hunt: Hunt) -> PilotedHunt {
+  var played = PilotedHunt { hunt }, pilot = Pilot(), now = 0
+  while not played.hunt.is_over() and now < 6000 {
+    if pilot.presses_now(played.hunt) {
+      _ = played.hunt.tie()
+      played.presses.push(now)
+    }
+
+    event = played.hunt.tick()?.event
+    now += 1
+    if event == :pried { played.meals.push(now) }
+    if event is some(:fell_short | :flinched | :let_go) { played.has_wasted_a_bite = true }
   }
 
-  hunt.body.tied_count
+  played
 }
+
+// The knots that it took to eat everything, or none if it didn't, or wasted a bite.
+pub fn PilotedHunt.knots(self) -> Int? {
+  if @hunt.is_over() and not @has_wasted_a_bite { @hunt.body.tied_count } else { none }
+}
+
+pub fn knots_to_clear(crevice: Crevice) -> Int? { let_the_pilot_play(Hunt(crevice)).knots() }
 
 test "the pilot uses coral to save a knot" {
   rocks = [coral(1000, 300), ledge(2000, 300), ledge(3000, 300)]

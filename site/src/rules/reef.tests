@@ -1,6 +1,6 @@
 import random
 import ./hunt { Hunt }
-import ./pilot { Pilot, knots_to_clear }
+import ./pilot { knots_to_clear, let_the_pilot_play }
 import ./playing { crevice_named, level_named, play_hunt }
 import ./round { Round }
 import ./verdict { Ending, verdict }
@@ -43,22 +43,6 @@ test "par earns three pearls, and twice par earns two" {
 }
 
 // The ticks at which the pilot presses, and then those at which the morsels come loose.
-fn demonstration(level: Level) -> (List<Int>, List<Int>) {
-  var hunt = Hunt(level.crevice), pilot = Pilot(), now = 0
-  var presses = List<Int>(), meals = List<Int>()
-  while not hunt.is_over() {
-    if pilot.presses_now(hunt) {
-      _ = hunt.tie()
-      presses.push(now)
-    }
-
-    now += 1
-    if hunt.tick()?.event == :pried { meals.push(now) }
-  }
-
-  (presses, meals)
-}
-
 const demonstrations: List<(List<Int>, List<Int>)> = [
   ([212, 633], [421, 842]),
   ([168, 300, 589, 1010, 1142], [421, 842, 1263]),
@@ -75,7 +59,8 @@ const demonstrations: List<(List<Int>, List<Int>)> = [
 ]
 
 test "each of the first twelve demonstrations presses and eats at its usual moments" {
-  expect first_twelve.map(demonstration) == demonstrations
+  shown = first_twelve.map(level => let_the_pilot_play(Hunt(level.crevice)))
+  expect shown.map(played => (played.presses, played.meals)) == demonstrations
 }
 
 // A short stand-in for a long record.
@@ -158,7 +143,7 @@ test "a person who copies Show me in the Tide Race can be 0.06 seconds out on ev
 ) {
   set_time_limit(2m)
   for level in race {
-    shown = demonstration(level).0
+    shown = let_the_pilot_play(Hunt(level.crevice)).presses
     presses = List.filled_by(shown.size, i => shown[i] + slips[i])
     hunt = play_hunt(level.crevice, presses, 2200).hunt
     expect hunt.is_over() and hunt.body.tied_count == level.par
@@ -185,17 +170,6 @@ test "taking every green until the gauge is green misses par wherever there's a 
     == [true, false, false, false, false, false]
 }
 
-fn pilot_can_finish(take hunt: Hunt) -> Bool {
-  var pilot = Pilot()
-  for _ in 0..6000 {
-    if hunt.is_over() { return true }
-    if pilot.presses_now(hunt) { _ = hunt.tie() }
-    _ = hunt.tick()
-  }
-
-  false
-}
-
 // Every knot slips off and every clam shuts if the player waits. So all that presses can change
 // for good is which morsel is next, and where in the tide its bites come.
 test "no timing of the bites against the tide leaves a morsel in the Tide Race out of reach" {
@@ -205,7 +179,7 @@ test "no timing of the bites against the tide leaves a morsel in the Tide Race o
     var hunt = Hunt(Crevice { ..crevice, morsels: [wanted] })
     for _ in 0..timings_of(crevice) {
       hunt.rest()
-      expect pilot_can_finish(after_a_bite(hunt))
+      expect let_the_pilot_play(after_a_bite(hunt)).hunt.is_over()
       _ = hunt.tick()
     }
   }
@@ -238,5 +212,5 @@ test "the pilot can finish a crevice of the Tide Race after any presses" (
     for _ in 0..pause { _ = hunt.tick() }
   }
 
-  expect pilot_can_finish(hunt)
+  expect let_the_pilot_play(hunt).hunt.is_over()
 }
