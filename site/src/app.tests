@@ -1,10 +1,11 @@
 import test_tabs { css, wait }
-import ./player { clear_first_bite, open_page, open_two_ledges, press_after, text_of }
+import ./player { clear_first_bite, open_crevice, open_page, press_after, text_of }
 
 with test_tabs
 
 test "a press starts a knot, which slips off a few seconds later" {
-  tab = open_two_ledges()
+  set_time_limit(2m)
+  tab = open_crevice("Two Ledges")
   tab.press("space")
   expect tab.name_of(css("canvas")) == "The eel in its crevice, with 1 knot in its body"
   wait(5s)
@@ -25,7 +26,8 @@ test "a press while the eel is still swimming in, or with the right button, cost
 
 // The first bite is at 4.2 seconds, and the lull is 3.6. Four knots leave the jaws short.
 test "after a meal, the next bite waits for the swallow and for 0.2 seconds of slow motion" {
-  tab = open_two_ledges()
+  set_time_limit(2m)
+  tab = open_crevice("Two Ledges")
   press_after(tab, [1800ms, 1300ms, 3s, 500ms, 500ms, 500ms])
   wait(950ms)
   expect text_of(tab, ".report") == ""
@@ -42,7 +44,7 @@ test "the sound stays off after a reload" {
 }
 
 test "a tab that's been hidden goes on from where it was" {
-  tab = open_two_ledges()
+  tab = open_crevice("Two Ledges")
   press_after(tab, [1800ms])
   tab.hide()
   wait(1m)
@@ -74,7 +76,7 @@ test "starting over as the eel leaves keeps it in the same crevice" {
 
 test "the page survives someone who presses everything" {
   set_time_limit(2m)
-  tab = open_two_ledges()
+  tab = open_crevice("Two Ledges")
   tab.set_frame_rate(4)
   tab.run_random_steps(60)
 }

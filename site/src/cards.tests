@@ -1,7 +1,7 @@
 import test_tabs { BrowserTab, becomes_true, css, wait }
 import ./player {
-  clear_first_bite, cleared, open_crevice, open_page, open_run_with_a_meal, open_two_ledges,
-  press_after, run_out_of_knots, spend_seven_knots, text_of,
+  clear_first_bite, cleared, click_from, open_crevice, open_page, open_run, open_run_with_a_meal,
+  press_after, run_out_of_knots, text_of,
 }
 
 with test_tabs
@@ -18,9 +18,7 @@ test "Space alone starts the game, clears a crevice and slips on to the next" {
   expect result(tab) == ("3 of 3 pearls", "You tied 2 knots, and kept to par.")
 
   // A stray click on the water doesn't take the focus from the button.
-  tab.point_at(css("canvas"), 20.0, 250.0)
-  tab.pointer_down()
-  tab.pointer_up()
+  click_from(tab, "canvas", 20.0, 250.0)
   tab.press("space")
   expect tab.count(css(".result")) == 0
   tab.press("space")
@@ -49,7 +47,7 @@ test "Space slips on after a click on the result's words" {
 type Card = title | cleared | spent
 
 fn open_card(card: Card) -> BrowserTab {
-  tab = open_page()
+  tab = if card == :spent { open_run() } else { open_page() }
   match card {
     :title => {}
     :cleared => {
@@ -57,21 +55,12 @@ fn open_card(card: Card) -> BrowserTab {
       clear_first_bite(tab)
     }
     :spent => {
-      tab.press("m")
-      tab.click(css(".open-reef"))
-      spend_seven_knots(tab)
-      press_after(tab, [500ms])
-      wait(5s)
+      run_out_of_knots(tab)
+      wait(1s)
     }
   }
 
   tab
-}
-
-fn click_at(tab: BrowserTab, part: Str, x: F64, y: F64) {
-  tab.point_at(css(part), x, y)
-  tab.pointer_down()
-  tab.pointer_up()
 }
 
 test "on every card, Space stays with the main button whatever else is clicked" {
@@ -93,17 +82,17 @@ test "on every card, Space stays with the main button whatever else is clicked" 
   }
 
   // So do the parts that aren't buttons. On the title, all but the toolbar start the game.
-  click_at(tab, "nav", 1.0, 24.0)
+  click_from(tab, "nav", 1.0, 24.0)
   expect tab.is_focused(main_button)
   if card == :title { return }
   for part in [".result", ".result h2", ".result p"] {
-    click_at(tab, part, 12.0, 12.0)
+    click_from(tab, part, 12.0, 12.0)
     expect tab.is_focused(main_button)
   }
 
   // A button that's disabled would take the focus away too, unless the click goes through it.
   tie = tab.bounding_box(css("#tie"))
-  click_at(tab, "canvas", tie.x + 12.0, tie.y + 12.0)
+  click_from(tab, "canvas", tie.x + 12.0, tie.y + 12.0)
   expect tab.is_focused(main_button)
 }
 
@@ -125,7 +114,7 @@ test "spare knots cost pearls, and a worse try doesn't undo a better one" {
 
 test "pearls go to the crevice that won them, and a late press doesn't dismiss its result" {
   set_time_limit(2m)
-  tab = open_two_ledges()
+  tab = open_crevice("Two Ledges", progress: `{"pearls":[1]}`)
 
   // The three morsels come loose 4.2, 8.6 and 12.8 seconds from now.
   press_after(tab, [1800ms, 1300ms, 3100ms, 4200ms, 1300ms])
@@ -184,9 +173,7 @@ test "a run on the open reef ends when the knots are gone, and its best is kept"
 
 test "a wasted knot on the open reef costs a spare, and a short run leaves the best alone" {
   set_time_limit(2m)
-  tab = open_page(progress: `{"pearls":[],"most_meals":9}`)
-  tab.click("Reef map")
-  tab.click(css(".open-reef"))
+  tab = open_run(progress: `{"pearls":[],"most_meals":9}`)
 
   // The second press is wasted, and the last two are for the far ledge and the near one.
   press_after(tab, [2800ms, 3200ms, 1400ms, 2100ms])
@@ -198,9 +185,7 @@ test "a wasted knot on the open reef costs a spare, and a short run leaves the b
 
 test "a longer run raises the best, and starting over goes back to the first crevice" {
   set_time_limit(2m)
-  tab = open_page(progress: `{"pearls":[2],"most_meals":1}`)
-  tab.click("Reef map")
-  tab.click(css(".open-reef"))
+  tab = open_run(progress: `{"pearls":[2],"most_meals":1}`)
   press_after(tab, [2800ms, 3200ms, 1400ms, 2100ms])
   wait(3500ms)
   expect text_of(tab, "h1") == "Crevice 2" and text_of(tab, "#knots") == "7 (4 spare)"
@@ -213,7 +198,8 @@ test "a longer run raises the best, and starting over goes back to the first cre
 
 test "a late Space doesn't skip the score of a run, and isn't kept for later" {
   set_time_limit(2m)
-  tab = run_out_of_knots()
+  tab = open_run()
+  run_out_of_knots(tab)
   press_after(tab, [500ms])
   wait(10s)
   expect tab.is_visible("Out of knots")
@@ -226,7 +212,8 @@ test "a late Space doesn't skip the score of a run, and isn't kept for later" {
 test "no Space or Enter that begins in the first second of Out of knots ever acts" {
   set_time_limit(2m)
   key = each("space", "enter")
-  tab = run_out_of_knots()
+  tab = open_run()
+  run_out_of_knots(tab)
   for _ in 0..9 {
     for button in ["See the map", "Hunt again"] {
       tab.press_in(button, key)
@@ -247,15 +234,14 @@ test "no Space or Enter that begins in the first second of Out of knots ever act
 
 test "a click on Out of knots works at once, and the next run's card waits its own second" {
   set_time_limit(2m)
-  tab = run_out_of_knots()
+  tab = open_run()
+  run_out_of_knots(tab)
   tab.click("See the map")
   tab.press("enter")
   expect tab.count(css("dialog")) == 0
   wait(2s)
   tab.click("Hunt again")
-  spend_seven_knots(tab)
-  press_after(tab, [500ms])
-  expect becomes_true(6s, () => tab.is_visible("Out of knots"))
+  run_out_of_knots(tab)
   tab.press("space")
   tab.click("Hunt again")
   expect text_of(tab, "#knots") == "8 (5 spare)"

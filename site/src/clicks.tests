@@ -97,8 +97,7 @@ test "with no dialog, two quick clicks or taps on one spot tie two knots" {
   expect text_of(tab, "#knots") == "2 par 5"
 }
 
-// All that a stray click could change.
-fn standing(tab: BrowserTab) -> List<Text> {
+fn all_a_click_could_change(tab: BrowserTab) -> List<Text> {
   ["header hgroup", "dialog h2", "#tie", "#knots"].map(it => text_of(tab, it))
     + [tab.stored(:local, "settings") else ""]
 }
@@ -109,13 +108,13 @@ fn expect_no_echo(tab: BrowserTab, pointer: Pointer, at: Vector, edit rng: Rng) 
   asked = text_of(tab, "dialog h2")
   click_at(tab, pointer, at)
   expect text_of(tab, "dialog h2") != asked
-  before = standing(tab)
+  before = all_a_click_could_change(tab)
   for held in [0s, 600ms] {
     wait(1ms * rng.below(245))
     put_down(tab, pointer, at + heading(rng.float() * tau) * (rng.float() * 29.0))
     wait(held)
     lift(tab, pointer)
-    expect standing(tab) == before
+    expect all_a_click_could_change(tab) == before
   }
 }
 
@@ -218,7 +217,8 @@ test "a tap on the title only begins the hunt, whichever button then appears und
     wait(300ms)
     lift(tab, :finger)
     press_after(tab, [800ms])
-    expect standing(tab) == ["The Lagoon · 1 of 18 First Bite", "", "Tie a knot", "1 par 2", ""]
+    expect all_a_click_could_change(tab)
+      == ["The Lagoon · 1 of 18 First Bite", "", "Tie a knot", "1 par 2", ""]
   }
 }
 

@@ -4,7 +4,8 @@ import test_tabs { BoundingBox, BrowserTab, becomes_true, css, wait }
 import ./picture/layout { Layout }
 import ./picture/vector { xy }
 import ./player {
-  camera_of, expect_nothing_covered, on_screen, open_crevice, open_page, press_after, text_of,
+  camera_of, expect_nothing_covered, on_screen, open_crevice, open_page, open_run, press_after,
+  text_of,
 }
 import ./rules/crevice { Crevice }
 import ./rules/open_reef { Run }
@@ -166,9 +167,7 @@ test "a touch screen has no room for tips, so it shows none for the keyboard's f
 // The buttons move beside the gauges at 480 pixels, and the words grow at 577 and 705.
 test "the gauges' longest words fit beside the buttons, on a phone that's held sideways" {
   set_time_limit(2m)
-  tab = open_page(is_touch_screen: each(false, true))
-  tab.press("m")
-  tab.click(css(".open-reef"))
+  tab = open_run(is_touch_screen: each(false, true))
   press_after(tab, [2800ms, 500ms, 500ms, 500ms, 500ms, 500ms])
   expect ["#pull", "#reach", "#knots"].map(it => text_of(tab, it))
     == ["2 of 1 short", "4 knots too many", "2 (2 spare)"]

@@ -1,26 +1,18 @@
 // The flick, as it's played on the page.
 import test_tabs { BrowserTab, becomes_true, css, wait }
+import ./listener { SilentSpeaker, heard }
 import ./player {
-  expect_a_tidy_small_screen, open_crevice, open_page, press_after, run_out_of_knots,
-  spend_seven_knots, text_of,
+  click_from, expect_a_tidy_small_screen, open_crevice, open_page, open_run, press_after,
+  pull_gauge, run_out_of_knots, spend_seven_knots, text_of,
 }
 import ./rules/reef { levels }
-import ./rules/cue { Cue }
 import ./sound { Speaker }
-
-data SilentSpeaker {}
-
-SilentSpeaker is Speaker {
-  fn play(self, _cue: Cue, _knot_count: Int) {}
-}
 
 with test_tabs, Speaker = SilentSpeaker {}
 
 // Where each flick so far has moved its knot from, and to.
 fn flicks() -> List<(Int, Int)> {
-  Speaker.play.calls.filter_map(call => {
-    if call.args.cue is :flicked(from, to) { (from, to) } else { none }
-  })
+  heard().filter_map(cue => if cue is :flicked(from, to) { (from, to) } else { none })
 }
 
 fn flick_after(tab: BrowserTab, time: Duration) {
@@ -28,26 +20,17 @@ fn flick_after(tab: BrowserTab, time: Duration) {
   tab.press("f")
 }
 
-fn is_plain(tab: BrowserTab, pull: Str) -> Bool { text_of(tab, "#pull:not(.good, .bad)") == pull }
-fn is_green(tab: BrowserTab, pull: Str) -> Bool { text_of(tab, "#pull.good") == pull }
-
 // This aims at the button through what's round it, which works while it's disabled too.
-fn point_at_flick(tab: BrowserTab) { tab.point_at(css(".shield"), 40.0, 15.0) }
-
-fn click_on_flick(tab: BrowserTab) {
-  point_at_flick(tab)
-  tab.pointer_down()
-  tab.pointer_up()
-}
+fn click_on_flick(tab: BrowserTab) { click_from(tab, ".shield", 40.0, 15.0) }
 
 test "in First Bite, a flick turns the gauge green at once, and wins the shrimp with one knot" {
   set_time_limit(2m)
   tab = open_crevice("First Bite")
   expect tab.is_disabled("Flick")
   press_after(tab, [3200ms])
-  expect is_plain(tab, "0 of 1") and tab.is_enabled("Flick")
+  expect pull_gauge(tab) == ("0 of 1", :plain) and tab.is_enabled("Flick")
   flick_after(tab, 400ms)
-  expect is_green(tab, "1 of 1") and tab.is_disabled("Flick")
+  expect pull_gauge(tab) == ("1 of 1", :green) and tab.is_disabled("Flick")
   flick_after(tab, 200ms)
   expect flicks() == [(560, 1060)]
   wait(500ms)
@@ -64,7 +47,7 @@ test "in Two Ledges, two flicked knots win the crab" {
   flick_after(tab, 200ms)
   press_after(tab, [1500ms])
   flick_after(tab, 100ms)
-  expect flicks() == [(400, 900), (300, 800)] and is_green(tab, "2 of 2")
+  expect flicks() == [(400, 900), (300, 800)] and pull_gauge(tab) == ("2 of 2", :green)
   wait(400ms)
   expect text_of(tab, ".report") == "Crunch! The crab came loose."
 }
@@ -97,10 +80,10 @@ test "in The Clam Bed, one flicked knot cracks the clam and frees it" {
   set_time_limit(2m)
   tab = open_crevice("The Clam Bed")
   press_after(tab, [2750ms])
-  expect is_plain(tab, "0 of 1")
+  expect pull_gauge(tab) == ("0 of 1", :plain)
   flick_after(tab, 150ms)
   expect flicks() == [(350, 850)]
-  expect is_green(tab, "1 of 1 crack") and text_of(tab, "#then.good") == "then 1 of 1"
+  expect pull_gauge(tab) == ("1 of 1 crack", :green) and text_of(tab, "#then.good") == "then 1 of 1"
   wait(50ms)
   expect text_of(tab, ".report") == "The clam cracked! Pull as hard on the very next bite."
   wait(2100ms)
@@ -129,9 +112,7 @@ test "F does nothing once the knot is on the neck" {
 
 test "a run's last knot can be flicked, though no more can be tied" {
   set_time_limit(2m)
-  tab = open_page()
-  tab.press("m")
-  tab.click(css(".open-reef"))
+  tab = open_run()
   spend_seven_knots(tab)
   expect becomes_true(8s, () => tab.count(css(".segments .knotted")) == 0)
   tab.press("space")
@@ -188,7 +169,7 @@ test "the button flicks as it goes down, and not again as it comes up" {
   tab.press("space")
   tab.right_click("Flick")
   expect flicks() == []
-  point_at_flick(tab)
+  tab.point_at("Flick", 32.0, 15.0)
   tab.pointer_down()
   expect flicks() == [(200, 700)]
   press_after(tab, [500ms])
@@ -208,7 +189,8 @@ test "a click or a tap on the disabled button doesn't go through and tie a knot"
 
 test "a click on the disabled button leaves the focus on a result" {
   set_time_limit(2m)
-  tab = run_out_of_knots()
+  tab = open_run()
+  run_out_of_knots(tab)
   click_on_flick(tab)
   expect tab.is_focused("Hunt again")
 }

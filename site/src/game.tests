@@ -1,6 +1,7 @@
 import test_tabs { BrowserTab, becomes_true, css, wait }
+import ./listener { SilentSpeaker, heard }
 import ./player {
-  expect_a_tidy_small_screen, expect_nothing_covered, open_page, press_after, text_of,
+  expect_a_tidy_small_screen, expect_nothing_covered, open_run, press_after, text_of,
 }
 import ./rules/hunt { Hunt }
 import ./rules/pilot { let_the_pilot_play }
@@ -15,15 +16,7 @@ FixedSeeds is Seeds {
   fn next(self) -> u32 { seed }
 }
 
-data SilentSpeaker {}
-
-SilentSpeaker is Speaker {
-  fn play(self, _cue: Cue, _knot_count: Int) {}
-}
-
 with test_tabs, Seeds = FixedSeeds {}, Speaker = SilentSpeaker {}
-
-fn heard() -> List<Cue> { Speaker.play.calls.map(call => call.args.cue) }
 
 // The waits before each of the pilot's presses, to the nearest frame. A meal adds 0.2 seconds.
 fn pilots_waits(hunt: Hunt) -> List<Duration> {
@@ -41,10 +34,8 @@ fn clear_crevice(tab: BrowserTab, depth: Size) {
 
 test "a run whose last knot cracks a clam ends in silence, and the clam isn't in its count" {
   set_time_limit(10m)
-  tab = open_page()
+  tab = open_run()
   tab.resize(320, 480)
-  tab.press("m")
-  tab.click(css(".open-reef"))
   wait(1s)
   for depth in 0..10 { clear_crevice(tab, depth) }
   expect text_of(tab, "#knots") == "12 (5 spare)"

@@ -1,5 +1,5 @@
 import test_tabs { BrowserTab, css, wait }
-import ./player { open_crevice, open_page, open_two_ledges, press_after, text_of }
+import ./player { Tint, open_crevice, open_run, press_after, pull_gauge, text_of, tinted_text }
 
 with test_tabs
 
@@ -7,25 +7,9 @@ fn gauges(tab: BrowserTab) -> List<Text> {
   ["#pull", "#reach", "#knots"].map(id => text_of(tab, id))
 }
 
-type Tint = plain | green | red
-
-fn pull_gauge(tab: BrowserTab) -> (Text, Tint) { tinted_text(tab, "#pull") }
-
-fn tinted_text(tab: BrowserTab, id: Str) -> (Text, Tint) {
-  (
-    text_of(tab, id),
-    if tab.count(css("{id}.good")) == 1 {
-      :green
-    } else if tab.count(css("{id}.bad")) == 1 {
-      :red
-    } else {
-      :plain
-    },
-  )
-}
-
 test "the gauges follow two well-timed knots, which pry the crab loose" {
-  tab = open_two_ledges()
+  set_time_limit(2m)
+  tab = open_crevice("Two Ledges")
   expect gauges(tab) == ["0 of 2", "room for 3 knots", "0 par 5"]
   press_after(tab, [1800ms])
   expect gauges(tab) == ["1 of 2", "room for 2 knots", "1 par 5"]
@@ -38,7 +22,8 @@ test "the gauges follow two well-timed knots, which pry the crab loose" {
 }
 
 test "one knot isn't enough for the crab, and the page says so" {
-  tab = open_two_ledges()
+  set_time_limit(2m)
+  tab = open_crevice("Two Ledges")
   press_after(tab, [1800ms])
   wait(2600ms)
 
@@ -102,7 +87,8 @@ test "an urchin during the grip turns the gauge red, unless the meal comes first
 }
 
 test "a fourth knot leaves the jaws short, although two are braced" {
-  tab = open_two_ledges()
+  set_time_limit(2m)
+  tab = open_crevice("Two Ledges")
   press_after(tab, [1800ms, 600ms, 700ms])
   expect gauges(tab) == ["2 of 2", "at full stretch", "3 par 5"]
   press_after(tab, [600ms])
@@ -112,7 +98,8 @@ test "a fourth knot leaves the jaws short, although two are braced" {
 }
 
 test "during a grip, the reach doesn't offer room for a knot that would drag the jaws off" {
-  tab = open_two_ledges()
+  set_time_limit(2m)
+  tab = open_crevice("Two Ledges")
   press_after(tab, [1800ms, 700ms, 1300ms])
   wait(500ms)
   shown = gauges(tab)
@@ -122,7 +109,8 @@ test "during a grip, the reach doesn't offer room for a knot that would drag the
 }
 
 test "the button and the canvas each tie one knot, and a held key doesn't repeat" {
-  tab = open_two_ledges()
+  set_time_limit(2m)
+  tab = open_crevice("Two Ledges")
   tab.point_at("Tie a knot", 20.0, 10.0)
   tab.pointer_down()
   wait(1s)
@@ -138,13 +126,14 @@ test "the button and the canvas each tie one knot, and a held key doesn't repeat
 }
 
 test "the tie button works from the keyboard" {
-  tab = open_two_ledges()
+  tab = open_crevice("Two Ledges")
   tab.press_in("Tie a knot", "enter")
   expect text_of(tab, "#knots") == "1 par 5"
 }
 
 test "the pull is green only while the bite will win, and both gauges go red once it's too short" {
-  tab = open_two_ledges()
+  set_time_limit(2m)
+  tab = open_crevice("Two Ledges")
   var seen = List<(Tint, Int)>()
   for time in [1800ms, 600ms, 700ms, 600ms] {
     press_after(tab, [time])
@@ -155,13 +144,13 @@ test "the pull is green only while the bite will win, and both gauges go red onc
 }
 
 test "the gauge of segments runs from the tail to the head" {
-  tab = open_two_ledges()
+  tab = open_crevice("Two Ledges")
   press_after(tab, [0s])
   expect tab.count(css(".segments .knotted:nth-child(-n + 8)")) == 8
 }
 
 test "the reach doesn't run into the knots' label on a small phone" {
-  tab = open_two_ledges()
+  tab = open_crevice("Two Ledges")
   tab.resize(320, 568)
   wait(200ms)
   expect not tab.bounding_box(css("#reach"))
@@ -182,9 +171,7 @@ fn expect_gauges_apart(tab: BrowserTab, width: Int) {
 // its spares.
 test "at any width, each gauge's words stay clear of the next gauge and inside the window" {
   set_time_limit(4m)
-  tab = open_page()
-  tab.press("m")
-  tab.click(css(".open-reef"))
+  tab = open_run()
   press_after(tab, [2800ms, 500ms, 500ms, 500ms, 500ms, 500ms])
   expect gauges(tab) == ["2 of 1 short", "4 knots too many", "2 (2 spare)"]
 

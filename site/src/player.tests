@@ -16,23 +16,30 @@ pub fn open_page(progress: Str? = none, is_touch_screen: Bool = false) -> Browse
   tab
 }
 
-// Opens "Two Ledges" and waits for the eel to swim in. Its first bite comes 4.2 seconds later.
-pub fn open_two_ledges() -> BrowserTab {
-  tab = open_page(progress: `{"pearls":[1]}`)
-  tab.click("Keep hunting")
-  wait(1s)
-  tab
-}
-
 // Opens a crevice by its name on the map, and waits for the eel to swim in. There's a frame every
 // twentieth of a second.
-pub fn open_crevice(name: Str, is_touch_screen: Bool = false) -> BrowserTab {
-  tab = open_page(is_touch_screen: is_touch_screen)
+pub fn open_crevice(name: Str, progress: Str? = none, is_touch_screen: Bool = false) -> BrowserTab {
+  tab = open_page(progress: progress, is_touch_screen: is_touch_screen)
   tab.set_frame_rate(20)
   tab.press("m")
   tab.click(css(".crevice", showing: name))
   wait(1s)
   tab
+}
+
+// Starts a run from the map, and returns at once. The eel takes a second to swim in.
+pub fn open_run(progress: Str? = none, is_touch_screen: Bool = false) -> BrowserTab {
+  tab = open_page(progress: progress, is_touch_screen: is_touch_screen)
+  tab.press("m")
+  tab.click(css(".open-reef"))
+  tab
+}
+
+// Clicks at a point that's measured from an element's top left corner.
+pub fn click_from(tab: BrowserTab, selector: Str, x: F64, y: F64) {
+  tab.point_at(css(selector), x, y)
+  tab.pointer_down()
+  tab.pointer_up()
 }
 
 // Waits for each of these times in turn, and presses Space after it.
@@ -62,9 +69,7 @@ pub fn clear_first_bite(tab: BrowserTab, spare_knots: Int = 0) {
 
 // Starts a run on the open reef, and eats its first morsel with one of its eight knots.
 pub fn open_run_with_a_meal() -> BrowserTab {
-  tab = open_page()
-  tab.press("m")
-  tab.click(css(".open-reef"))
+  tab = open_run()
   press_after(tab, [2800ms])
   wait(3s)
   tab
@@ -76,18 +81,32 @@ pub fn spend_seven_knots(tab: BrowserTab) {
   press_after(tab, [1100ms, 500ms, 500ms, 500ms, 500ms, 500ms, 1200ms])
 }
 
-// Starts a run and wastes its knots. Returns as soon as "Out of knots" shows.
-pub fn run_out_of_knots() -> BrowserTab {
-  tab = open_page()
-  tab.press("m")
-  tab.click(css(".open-reef"))
+// Wastes all of a new run's knots, from the moment that it begins. Returns as soon as "Out of
+// knots" shows.
+pub fn run_out_of_knots(tab: BrowserTab) {
   spend_seven_knots(tab)
   press_after(tab, [500ms])
   expect becomes_true(6s, () => tab.is_visible("Out of knots"))
-  tab
 }
 
 pub fn text_of(tab: BrowserTab, selector: Str) -> Text { tab.texts(css(selector)).join("|") }
+
+pub type Tint = plain | green | red
+
+pub fn tinted_text(tab: BrowserTab, selector: Str) -> (Text, Tint) {
+  (
+    text_of(tab, selector),
+    if tab.count(css("{selector}.good")) == 1 {
+      :green
+    } else if tab.count(css("{selector}.bad")) == 1 {
+      :red
+    } else {
+      :plain
+    },
+  )
+}
+
+pub fn pull_gauge(tab: BrowserTab) -> (Text, Tint) { tinted_text(tab, "#pull") }
 
 // Saved progress with a pearl in each of the first `count` crevices.
 pub fn cleared(count: Int) -> Text { `{"pearls":[` + List.filled(count, "1").join(",") + "]}" }

@@ -1,5 +1,7 @@
 import test_tabs { BrowserTab, css, wait }
-import ./player { cleared, open_page, open_run_with_a_meal, open_two_ledges, press_after, text_of }
+import ./player {
+  click_from, open_crevice, open_page, open_run, open_run_with_a_meal, press_after, text_of,
+}
 
 with test_tabs
 
@@ -17,7 +19,8 @@ test "the map shows each crevice's pearls, and dives into any of them" {
 }
 
 test "the game waits while a dialog is open, and Space doesn't reach the eel" {
-  tab = open_two_ledges()
+  set_time_limit(2m)
+  tab = open_crevice("Two Ledges")
   press_after(tab, [1800ms])
   tab.press("?")
   tab.focus("Show the glimmer")
@@ -30,7 +33,8 @@ test "the game waits while a dialog is open, and Space doesn't reach the eel" {
 }
 
 test "the game waits behind the map too" {
-  tab = open_two_ledges()
+  set_time_limit(2m)
+  tab = open_crevice("Two Ledges")
   press_after(tab, [1800ms])
   tab.press("m")
   wait(3s)
@@ -41,7 +45,7 @@ test "the game waits behind the map too" {
 }
 
 test "Space ties a knot, and doesn't press the toolbar's button again" {
-  tab = open_two_ledges()
+  tab = open_crevice("Two Ledges")
   press_after(tab, [0s, 500ms])
   tab.press_in("Start over", "enter")
   expect tab.is_focused("Start over") and text_of(tab, "#knots") == "0 par 5"
@@ -67,7 +71,7 @@ test "a demonstration plays the crevice, wins no pearls, and hands it back" {
 }
 
 test "a demonstration is of the crevice that the player is in" {
-  tab = open_two_ledges()
+  tab = open_crevice("Two Ledges")
   tab.press("s")
   expect tab.is_visible("Let me try") and text_of(tab, "h1") == "Two Ledges"
 }
@@ -97,16 +101,18 @@ test "the help explains the flick, and lists its key" {
 
 test "Show me cracks and frees a clam in a tide" {
   set_time_limit(2m)
-  tab = open_page(progress: cleared(14))
+  tab = open_crevice("The Waiting Room")
   tab.set_frame_rate(4)
-  tab.click("Keep hunting")
   tab.click("Show me")
   wait(6s)
   expect text_of(tab, ".report") == "Pop! The clam came loose."
     and text_of(tab, "#knots") == "1 par 5"
 }
 
-fn standing(tab: BrowserTab) -> (Text, Text) { (text_of(tab, "header p"), text_of(tab, "#knots")) }
+fn run_so_far(tab: BrowserTab) -> (Text, Text) {
+  (text_of(tab, "header p"), text_of(tab, "#knots"))
+}
+
 fn is_asking(tab: BrowserTab) -> Bool { text_of(tab, "dialog h2") == "End this run?" }
 
 test "R asks before it ends a run that has eaten, and Space keeps that run" {
@@ -114,7 +120,7 @@ test "R asks before it ends a run that has eaten, and Space keeps that run" {
   tab = open_run_with_a_meal()
   tab.press("space")
   tab.press("r")
-  expect standing(tab) == ("The Open Reef · 1 eaten", "6 (5 spare)")
+  expect run_so_far(tab) == ("The Open Reef · 1 eaten", "6 (5 spare)")
   expect is_asking(tab) and tab.is_focused("Keep hunting")
   expect text_of(tab, "dialog p") == "You’ve eaten 1 morsel on this run."
 
@@ -125,7 +131,7 @@ test "R asks before it ends a run that has eaten, and Space keeps that run" {
   tab.press("space")
   expect tab.count(css("dialog")) == 0
   wait(1s)
-  expect standing(tab) == ("The Open Reef · 1 eaten", "6 (5 spare)")
+  expect run_so_far(tab) == ("The Open Reef · 1 eaten", "6 (5 spare)")
   expect tab.count(css(".segments .knotted:nth-child(-n + 8)")) == 0
   tab.press("space")
   expect text_of(tab, "#knots") == "5 (5 spare)"
@@ -136,21 +142,21 @@ test "R asks before it ends a run that has eaten, and Space keeps that run" {
 test "no key, button or choice on the map loses a run that has eaten, if the player backs out" {
   set_time_limit(2m)
   tab = open_run_with_a_meal()
-  before = standing(tab)
+  before = run_so_far(tab)
   keys = commands.all.map(command => Text(command.keys)).filter(key => key != "space")
   for first in keys {
     for second in keys {
       tab.press(first)
       tab.press(second)
       tab.press("escape")
-      expect standing(tab) == before
+      expect run_so_far(tab) == before
     }
   }
 
   for button in 1..=tab.count(css("nav button")) {
     tab.click(css("nav button:nth-of-type({button})"))
     tab.press("escape")
-    expect standing(tab) == before and tab.count(css("dialog")) == 0
+    expect run_so_far(tab) == before and tab.count(css("dialog")) == 0
   }
 
   tab.press("m")
@@ -158,7 +164,7 @@ test "no key, button or choice on the map loses a run that has eaten, if the pla
     tab.click(css("dialog button", showing: choice))
     expect is_asking(tab) and tab.is_focused("Keep hunting")
     tab.press("escape")
-    expect standing(tab) == before and tab.count(css("dialog")) == 0
+    expect run_so_far(tab) == before and tab.count(css("dialog")) == 0
     tab.press("m")
   }
 }
@@ -180,9 +186,7 @@ test "a choice on the map is taken once the run has been ended, and nothing asks
 }
 
 test "a run that has eaten nothing starts over at once" {
-  tab = open_page()
-  tab.press("m")
-  tab.click(css(".open-reef"))
+  tab = open_run()
   press_after(tab, [1100ms])
   expect text_of(tab, "#knots") == "7 (5 spare)"
   tab.press("r")
@@ -193,14 +197,12 @@ test "only an answer closes the question, and a click on Keep hunting ties no kn
   set_time_limit(2m)
   tab = open_run_with_a_meal()
   tab.click("Start over")
-  tab.point_at(css("dialog"), -100.0, 20.0)
-  tab.pointer_down()
-  tab.pointer_up()
+  click_from(tab, "dialog", -100.0, 20.0)
   for key in ["r", "s", "m", "v", "?"] { tab.press(key) }
   expect is_asking(tab) and tab.is_focused("Keep hunting")
   tab.click("Keep hunting")
   wait(500ms)
-  expect standing(tab) == ("The Open Reef · 1 eaten", "7 (5 spare)")
+  expect run_so_far(tab) == ("The Open Reef · 1 eaten", "7 (5 spare)")
   expect tab.count(css("dialog")) == 0 and tab.attribute("Sound", "aria-pressed") == "true"
 }
 

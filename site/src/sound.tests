@@ -1,19 +1,12 @@
 import test_tabs { css, wait }
-import ./player { open_crevice, open_page, open_two_ledges, press_after, run_out_of_knots, text_of }
-
-data SilentSpeaker {}
-
-SilentSpeaker is Speaker {
-  fn play(self, _cue: Cue, _knot_count: Int) {}
-}
+import ./listener { SilentSpeaker, heard }
+import ./player { open_crevice, open_page, open_run, press_after, run_out_of_knots, text_of }
 
 with test_tabs, Speaker = SilentSpeaker {}
 
-fn heard() -> List<Cue> { Speaker.play.calls.map(call => call.args.cue) }
-
 test "nothing is heard while the sound is off, and it comes back when it's turned on" {
   set_time_limit(2m)
-  tab = open_two_ledges()
+  tab = open_crevice("Two Ledges")
   tab.press("v")
   press_after(tab, [1800ms, 1300ms])
   wait(1400ms)
@@ -34,7 +27,8 @@ test "the eel behind the title is silent" {
 
 test "the eel isn't heard biting behind Out of knots" {
   set_time_limit(2m)
-  tab = run_out_of_knots()
+  tab = open_run()
+  run_out_of_knots(tab)
   before = heard()
   wait(10s)
   expect tab.is_visible("Out of knots") and before.has(:jaws(:gripped))
@@ -53,7 +47,7 @@ test "a clam is heard to crack and to shut, each with a sound of its own" {
 }
 
 test "a flick has a sound of its own, which is silent while the sound is off" {
-  tab = open_two_ledges()
+  tab = open_crevice("Two Ledges")
   for key in ["v", "space", "f", "v", "space", "f"] { tab.press(key) }
   expect heard() == [:tied, :flicked(200, 300)]
   others: List<Cue> = [:tied, :refused, :slipped, :braced(0, :on_ledge), :braced(0, :jammed)]

@@ -2,15 +2,17 @@ import test_tabs { BrowserTab, TestColor, css, wait }
 import ./picture/layout { Layout }
 import ./picture/vector { xy }
 import ./player {
-  camera_of, cleared, open_crevice, open_page, open_two_ledges, press_after, run_out_of_knots,
+  camera_of, cleared, open_crevice, open_page, open_run, press_after, run_out_of_knots,
   spend_seven_knots,
 }
-import ./rules/reef { level_count, levels }
+import ./rules/playing { crevice_named }
+import ./rules/reef { level_count }
 
 with test_tabs
 
-// A crevice whose morsels are at 5200 is 1488 units wide, and its tail is 100 units from the left.
-// The window is 800 pixels wide, and a place is 0.24 units.
+// A crevice whose morsels are at 5200, as in Two Ledges and The Old Lobster, is 1488 units wide,
+// and its tail is 100 units from the left. The window is 800 pixels wide, and a place is 0.24
+// units.
 fn x_of(place: Int) -> F64 { (100.0 + F64(place) * 0.24) * 800.0 / 1488.0 }
 
 fn is_mint(color: TestColor) -> Bool { color.g > 235 and color.r < 150 and color.b < 190 }
@@ -41,7 +43,7 @@ fn has_green_ring(tab: BrowserTab, place: Int) -> Bool {
 
 // The body and its fins are about 21 pixels deep, and a knot is about 42.
 test "a knot is drawn where it has rolled to, and nowhere else" {
-  tab = open_two_ledges()
+  tab = open_crevice("Two Ledges")
   press_after(tab, [0s])
   wait(600ms)
   expect span(heights(tab, 830, is_gold)) > 32
@@ -79,30 +81,22 @@ test "a flick moves the knot's ring onto the ledge, and lights its dot" {
 }
 
 test "a ledge's pale face runs from 1140 to 1660, which is where a knot can brace" {
-  tab = open_two_ledges()
+  tab = open_crevice("Two Ledges")
   seen = [1060, 1220, 1580, 1740].map(place => not heights(tab, place, is_sand).is_empty())
   expect seen == [false, true, true, false]
-}
-
-// Its morsels are at 5200 too, and the glimmer is still on the neck.
-fn open_the_old_lobster() -> BrowserTab {
-  tab = open_page(progress: `{"pearls":[1,1,1,1,1,1,1,1,1,1,1]}`)
-  tab.click("Keep hunting")
-  wait(1s)
-  tab
 }
 
 // The dome bulges below its top and leans with the body, which takes it a little further to the
 // left.
 test "pink coral covers 2920 to 3280, which is where a knot pulls 2" {
-  tab = open_the_old_lobster()
+  tab = open_crevice("The Old Lobster")
   seen = [2780, 2960, 3240, 3380].map(place => not heights(tab, place, is_pink).is_empty())
   expect seen == [false, true, true, false]
 }
 
 // The spines are thin, so this looks at three places near each one.
 test "an urchin's red tips reach 2380 and 2620, which is where a knot makes the jaws flinch" {
-  tab = open_the_old_lobster()
+  tab = open_crevice("The Old Lobster")
   seen = [2240, 2380, 2620, 2760].map(middle => {
     [-15, 0, 15].any(offset => not heights(tab, middle + offset, is_spine_tip).is_empty())
   })
@@ -112,14 +106,14 @@ test "an urchin's red tips reach 2380 and 2620, which is where a knot makes the 
 
 // A knot that's jammed at 1900 has its front at 2100. The body is about 21 pixels deep there.
 test "a gap's two pale jaws close in on the body just ahead of where a knot jams" {
-  tab = open_the_old_lobster()
+  tab = open_crevice("The Old Lobster")
   expect heights(tab, 1800, is_sand).is_empty() and heights(tab, 2300, is_sand).is_empty()
   expect span(heights(tab, 1960, is_sand)) > 44
   expect 20 < span(heights(tab, 2130, is_sand)) < 32
 }
 
 test "a press leaves a ring where its knot will be at the bite" {
-  tab = open_two_ledges()
+  tab = open_crevice("Two Ledges")
   press_after(tab, [1700ms])
   wait(600ms)
   seen = [2420, 2700, 2980].map(place => has_landing(tab, place, is_mint))
@@ -153,7 +147,8 @@ test "during a grip, the rings look at what's left of it" {
 }
 
 test "the glimmer is green over each ledge in turn, unless it's been turned off" {
-  tab = open_two_ledges()
+  set_time_limit(2m)
+  tab = open_crevice("Two Ledges")
   wait(1700ms)
   expect has_green_ring(tab, 2700) and not has_green_ring(tab, 1400)
   wait(700ms)
@@ -191,8 +186,7 @@ test "the glimmer is red on a ledge when its knot would leave the jaws short" {
 test "the glimmer is green only while there's a knot left to tie" {
   set_time_limit(2m)
   left = each(1, 0)
-  tab = open_page(progress: cleared(level_count))
-  tab.click("Keep hunting")
+  tab = open_run()
   spend_seven_knots(tab)
   wait(500ms)
   if left == 0 { tab.press("space") }
@@ -215,7 +209,8 @@ fn sees_a_count(tab: BrowserTab) -> Bool {
 
 test "behind Out of knots, the eel sways and no ring counts to a bite" {
   set_time_limit(2m)
-  tab = run_out_of_knots()
+  tab = open_run()
+  run_out_of_knots(tab)
   tail = heights(tab, 300, is_gold)
   expect not sees_a_count(tab)
   expect not tail.is_empty() and heights(tab, 300, is_gold) != tail
@@ -224,9 +219,8 @@ test "behind Out of knots, the eel sways and no ring counts to a bite" {
 }
 
 test "ink hides the glimmer over the coral, but not over the ledge" {
-  tab = open_page(progress: `{"pearls":[1,1,1,1,1,1,1,1]}`)
-  tab.click("Keep hunting")
-  wait(2800ms)
+  tab = open_crevice("Octopus Ink")
+  wait(1800ms)
   expect has_green_ring(tab, 2930)
   wait(600ms)
   expect heights(tab, 2150, is_mint).is_empty()
@@ -251,7 +245,8 @@ test "both dots are red when the knots pull enough, but one is on an urchin" {
 }
 
 test "the dots light up one by one, and turn red beside a red arc for a knot too many" {
-  tab = open_two_ledges()
+  set_time_limit(2m)
+  tab = open_crevice("Two Ledges")
   var seen = List<(List<Text>, Bool)>()
   for time in [1700ms, 500ms, 600ms, 500ms] {
     press_after(tab, [time])
@@ -268,7 +263,7 @@ test "the dots light up one by one, and turn red beside a red arc for a knot too
 }
 
 test "the page fits a phone, and a tap ties a knot" {
-  tab = open_two_ledges()
+  tab = open_crevice("Two Ledges")
   for (width, height) in [(360, 740), (740, 360)] {
     tab.resize(width, height)
     wait(500ms)
@@ -384,7 +379,7 @@ test "the eel swims to the right at 500 by 570, and upward at 500 by 580" {
   tab = open_crevice("Turn of the Tide")
   tab.resize(500, height)
   wait(100ms)
-  layout = Layout(levels[12].crevice, 12)
+  layout = Layout(crevice_named("Turn of the Tide"), 0)
   camera = camera_of(tab, layout)
   crab = camera.middle + way * ((layout.morsels[0].x + 12.0) * camera.scale)
   expect is_crab(tab.color_at(css("canvas"), crab.x, crab.y))
