@@ -1,7 +1,7 @@
 import test_tabs { BrowserTab, becomes_true, css, wait }
 import ./player {
-  clear_first_bite, cleared, click_from, open_crevice, open_page, open_run, open_run_with_a_meal,
-  press_after, run_out_of_knots, text_of,
+  Card, clear_first_bite, cleared, click_from, open_card, open_crevice, open_page, open_run,
+  open_run_with_a_meal, press_after, run_out_of_knots, text_of,
 }
 
 with test_tabs
@@ -42,25 +42,6 @@ test "Space slips on after a click on the result's words" {
   tab.click(css(".result h2"))
   tab.press("space")
   expect tab.count(css(".result")) == 0
-}
-
-type Card = title | cleared | spent
-
-fn open_card(card: Card) -> BrowserTab {
-  tab = if card == :spent { open_run() } else { open_page() }
-  match card {
-    :title => {}
-    :cleared => {
-      tab.click("Start hunting")
-      clear_first_bite(tab)
-    }
-    :spent => {
-      run_out_of_knots(tab)
-      wait(1s)
-    }
-  }
-
-  tab
 }
 
 test "on every card, Space stays with the main button whatever else is clicked" {
@@ -297,13 +278,4 @@ test "the last crevice leads to a new run with five spares" {
   tab.click("On to the open reef")
   wait(1500ms)
   expect text_of(tab, "h1") == "Crevice 1" and text_of(tab, "#knots") == "8 (5 spare)"
-}
-
-test "at 320 by 480, a card's buttons are inside it" {
-  set_time_limit(2m)
-  tab = open_card(each(Card.cleared, Card.spent))
-  tab.resize(320, 480)
-  card = tab.bounding_box(css(".result"))
-  buttons = tab.bounding_boxes(css(".result button"))
-  expect buttons.size == 2 and buttons.all(box => card.x < box.x < card.x + card.width - box.width)
 }

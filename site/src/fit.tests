@@ -1,20 +1,21 @@
 // In any window, the words and panels keep clear of the hunt and of each other.
 import random { Rng }
 import test_tabs { BoundingBox, BrowserTab, becomes_true, css, wait }
+import ./fit_checks {
+  camera_of, expect_a_tidy_small_screen, expect_gauges_apart, expect_nothing_covered, on_screen,
+}
 import ./picture/layout { Layout }
 import ./picture/vector { xy }
-import ./player {
-  camera_of, expect_nothing_covered, on_screen, open_crevice, open_page, open_run, press_after,
-  text_of,
-}
+import ./player { Card, open_card, open_crevice, open_page, open_run, press_after, text_of }
 import ./rules/crevice { Crevice }
 import ./rules/open_reef { Run }
+import ./rules/playing { crevice_named }
 import ./rules/reef { levels }
 
 with test_tabs
 
-const the_clam_bed = levels[13].crevice
-const mother_of_pearl = levels[17].crevice
+const the_clam_bed = crevice_named("The Clam Bed")
+const mother_of_pearl = crevice_named("Mother of Pearl")
 
 // The other checks work out where a morsel is. This one sees a clam's pale purple shell there.
 fn expect_a_clam(tab: BrowserTab, crevice: Crevice, index: Int) {
@@ -164,13 +165,39 @@ test "a touch screen has no room for tips, so it shows none for the keyboard's f
   expect tab.is_visible(css("[role=tooltip]")) == not is_touch_screen
 }
 
-// The buttons move beside the gauges at 480 pixels, and the words grow at 577 and 705.
-test "the gauges' longest words fit beside the buttons, on a phone that's held sideways" {
-  set_time_limit(2m)
-  tab = open_run(is_touch_screen: each(false, true))
+// Six knots on the open reef give the longest words for the pull and the reach, beside a count with
+// its spares.
+fn open_the_gauges_longest_words(is_touch_screen: Bool = false) -> BrowserTab {
+  tab = open_run(is_touch_screen: is_touch_screen)
   press_after(tab, [2800ms, 500ms, 500ms, 500ms, 500ms, 500ms])
   expect ["#pull", "#reach", "#knots"].map(it => text_of(tab, it))
     == ["2 of 1 short", "4 knots too many", "2 (2 spare)"]
+  tab
+}
+
+test "at any width, each gauge's words stay clear of the next gauge and inside the window" {
+  set_time_limit(4m)
+  tab = open_the_gauges_longest_words()
+
+  // The dialog stops the game, which keeps those words up.
+  tab.press("?")
+  for width in 320..=800 by 5 { expect_gauges_apart(tab, width) }
+}
+
+test "the gauges' words stay apart on a small phone, with room for knots and with an ouch" {
+  set_time_limit(2m)
+  tab = open_crevice("Thorny Queue")
+  expect text_of(tab, "#reach") == "room for 3 knots"
+  expect_gauges_apart(tab, 320)
+  press_after(tab, [1800ms, 400ms, 400ms])
+  expect text_of(tab, "#pull") == "2 of 2 ouch"
+  expect_gauges_apart(tab, 320)
+}
+
+// The buttons move beside the gauges at 480 pixels, and the words grow at 577 and 705.
+test "the gauges' longest words fit beside the buttons, on a phone that's held sideways" {
+  set_time_limit(2m)
+  tab = open_the_gauges_longest_words(is_touch_screen: each(false, true))
   for width in [480, 576, 577, 704, 705] {
     _ = expect_a_fit(tab, Run { seed: 0 }.level().crevice, [(width, 320)])
     expect [".reach dt", "#tie", "#flick"].all(it => not tab.overflows_horizontally(css(it)))
@@ -195,4 +222,82 @@ test "the word on a bite is above the eel from 896 by 704, and else in the hint'
 
   wait(200ms)
   expect text_of(tab, ".report") == "" and text_of(tab, ".hint").starts_with("A glimmer slides")
+}
+
+test "at 320 by 480, the map scrolls to every crevice, and each has room for its morsels" {
+  set_time_limit(3m)
+  tab = open_page()
+  tab.resize(320, 480)
+  for level in levels {
+    tab.press("m")
+    choice = css(".crevice", showing: level.name)
+    tab.scroll_by(css("dialog"), 0.0, tab.bounding_box(choice).y - 200.0)
+    box = tab.bounding_box(choice)
+    expect 0.0 < box.y < 480.0 - box.height
+    tab.click(choice)
+    expect text_of(tab, "h1") == level.name
+    expect_a_tidy_small_screen(tab, level.crevice)
+
+    // The next choice is scrolled to the same spot, so it mustn't look like a double click.
+    wait(600ms)
+  }
+}
+
+test "at 320 by 480, there's room for the tide's sign, a crack, the following bite and a report" {
+  set_time_limit(2m)
+  tab = open_crevice("The Waiting Room")
+  crevice = crevice_named("The Waiting Room")
+  tab.resize(320, 480)
+  press_after(tab, [1400ms])
+  expect ["#tide", "#pull", "#then"].map(id => text_of(tab, id))
+    == ["flood", "1 of 1 crack", "then 1 of 1"]
+  expect_a_tidy_small_screen(tab, crevice)
+  press_after(tab, [4550ms, 900ms])
+  expect ["#tide", "#pull", "#then"].map(id => text_of(tab, id))
+    == ["ebb", "2 of 2 crack", "then 2 of 2"]
+  expect text_of(tab, ".report") == "Pop! The clam came loose."
+  expect_a_tidy_small_screen(tab, crevice)
+}
+
+test "at 320 by 480, there's room for an ouch at the following bite, and for the word on it" {
+  set_time_limit(2m)
+  tab = open_crevice("Second Thoughts")
+  crevice = crevice_named("Second Thoughts")
+  tab.resize(320, 480)
+  press_after(tab, [1200ms])
+  expect text_of(tab, "#then") == "then 0 of 1 ouch"
+  expect_a_tidy_small_screen(tab, crevice)
+  wait(3700ms)
+  expect text_of(tab, ".report") == "Ouch! A knot was on an urchin. The clam shut."
+  expect_a_tidy_small_screen(tab, crevice)
+}
+
+test "at 320 by 480, there's room for Let me try" {
+  tab = open_crevice("First Bite")
+  tab.resize(320, 480)
+  tab.press("s")
+  wait(3500ms)
+  expect tab.is_visible("Let me try")
+  expect_a_tidy_small_screen(tab, crevice_named("First Bite"))
+}
+
+test "at 320 by 480, a card's buttons are inside it" {
+  set_time_limit(2m)
+  tab = open_card(each(Card.cleared, Card.spent))
+  tab.resize(320, 480)
+  card = tab.bounding_box(css(".result"))
+  buttons = tab.bounding_boxes(css(".result button"))
+  expect buttons.size == 2 and buttons.all(box => card.x < box.x < card.x + card.width - box.width)
+}
+
+test "the page fits a phone either way up, and a tap ties a knot" {
+  tab = open_crevice("Two Ledges")
+  for (width, height) in [(360, 740), (740, 360)] {
+    tab.resize(width, height)
+    wait(500ms)
+    expect_nothing_covered(tab, crevice_named("Two Ledges"))
+    tab.tap(css("canvas"))
+  }
+
+  expect text_of(tab, "#knots") == "2 par 5"
 }

@@ -2,10 +2,9 @@
 import test_tabs { BrowserTab, becomes_true, css, wait }
 import ./listener { SilentSpeaker, heard }
 import ./player {
-  click_from, expect_a_tidy_small_screen, open_crevice, open_page, open_run, press_after,
-  pull_gauge, run_out_of_knots, spend_seven_knots, text_of,
+  click_from, open_crevice, open_page, open_run, press_after, pull_gauge, run_out_of_knots,
+  spend_seven_knots, text_of,
 }
-import ./rules/reef { levels }
 import ./sound { Speaker }
 
 with test_tabs, Speaker = SilentSpeaker {}
@@ -124,12 +123,10 @@ test "a run's last knot can be flicked, though no more can be tied" {
 test "F and the button do nothing in Show me, which plays on" {
   set_time_limit(2m)
   tab = open_crevice("First Bite")
-  tab.resize(320, 480)
   tab.press("s")
   flick_after(tab, 3500ms)
   click_on_flick(tab)
   expect tab.is_disabled("Flick") and text_of(tab, "#knots") == "1 par 2"
-  expect_a_tidy_small_screen(tab, levels[0].crevice)
   wait(2s)
   expect flicks() == [] and tab.is_visible("Let me try")
   expect text_of(tab, ".report") == "Snap! The shrimp came loose."

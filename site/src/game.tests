@@ -1,8 +1,7 @@
 import test_tabs { BrowserTab, becomes_true, css, wait }
+import ./fit_checks { expect_a_tidy_small_screen, expect_nothing_covered }
 import ./listener { SilentSpeaker, heard }
-import ./player {
-  expect_a_tidy_small_screen, expect_nothing_covered, open_run, press_after, text_of,
-}
+import ./player { open_run, press_after, text_of }
 import ./rules/hunt { Hunt }
 import ./rules/pilot { let_the_pilot_play }
 import ./rules/playing { play_hunt }
@@ -47,6 +46,8 @@ test "a run whose last knot cracks a clam ends in silence, and the clam isn't in
   press_after(tab, pilots_waits(play_hunt(crevice, [], 900).hunt)[..2])
   expect ["#pull", "#then", "#knots"].map(id => text_of(tab, id))
     == ["3 of 3 crack", "then 0 of 3", "0 (0 spare)"]
+
+  // It takes ten crevices to reach these words, so their fit is checked here and not in fit.tests.
   expect tab.is_visible(css("#tide"))
   expect_a_tidy_small_screen(tab, crevice)
   tab.resize(480, 320)

@@ -1,5 +1,5 @@
 import test_tabs { BrowserTab, css, wait }
-import ./player { Tint, open_crevice, open_run, press_after, pull_gauge, text_of, tinted_text }
+import ./player { Tint, open_crevice, press_after, pull_gauge, text_of, tinted_text }
 
 with test_tabs
 
@@ -149,45 +149,6 @@ test "the gauge of segments runs from the tail to the head" {
   expect tab.count(css(".segments .knotted:nth-child(-n + 8)")) == 8
 }
 
-test "the reach doesn't run into the knots' label on a small phone" {
-  tab = open_crevice("Two Ledges")
-  tab.resize(320, 568)
-  wait(200ms)
-  expect not tab.bounding_box(css("#reach"))
-    .overlaps(tab.bounding_box(css("dt", text: "Knots tied")))
-}
-
-fn expect_gauges_apart(tab: BrowserTab, width: Int) {
-  tab.resize(width, 568)
-  var edge = 0.0
-  for gauge in 1..=3 {
-    boxes = tab.bounding_boxes(css("footer dl > :nth-child({gauge}) :is(dt, dd, span, small)"))
-    expect boxes.all(box => edge + 4.0 <= box.x and box.x + box.width <= F64(width))
-    edge = boxes.map(box => box.x + box.width).max() else panic("every gauge has words")
-  }
-}
-
-// Six knots on the open reef give the longest words for the pull and the reach, beside a count with
-// its spares.
-test "at any width, each gauge's words stay clear of the next gauge and inside the window" {
-  set_time_limit(4m)
-  tab = open_run()
-  press_after(tab, [2800ms, 500ms, 500ms, 500ms, 500ms, 500ms])
-  expect gauges(tab) == ["2 of 1 short", "4 knots too many", "2 (2 spare)"]
-
-  // The dialog stops the game, which keeps those words up.
-  tab.press("?")
-  for width in 320..=800 by 5 { expect_gauges_apart(tab, width) }
-}
-
-test "the gauges' words stay apart on a small phone when the pull says ouch" {
-  set_time_limit(2m)
-  tab = open_crevice("Thorny Queue")
-  press_after(tab, [1800ms, 400ms, 400ms])
-  expect text_of(tab, "#pull") == "2 of 2 ouch"
-  expect_gauges_apart(tab, 320)
-}
-
 fn both_bites(tab: BrowserTab) -> List<(Text, Tint)> {
   [pull_gauge(tab), tinted_text(tab, "#then")].filter(((text, _)) => text != "")
 }
@@ -241,6 +202,15 @@ test "a clam that's cracked from the middle ledge takes a second knot, or else i
     expect_report_after(tab, 750ms, cracked)
     expect_report_after(tab, 2200ms, freed)
   }
+}
+
+test "the following bite is red, and says ouch, when the cracking knot will meet an urchin" {
+  set_time_limit(2m)
+  tab = open_crevice("Second Thoughts")
+  press_after(tab, [1200ms])
+  expect both_bites(tab) == [("1 of 1 crack", :green), ("then 0 of 1 ouch", :red)]
+  wait(3700ms)
+  expect text_of(tab, ".report") == "Ouch! A knot was on an urchin. The clam shut."
 }
 
 test "a clam shuts when the jaws fall short, and when they hold it with no knots" {

@@ -1,9 +1,9 @@
 import test_tabs { BrowserTab, TestColor, css, wait }
+import ./fit_checks { camera_of }
 import ./picture/layout { Layout }
 import ./picture/vector { xy }
 import ./player {
-  camera_of, cleared, open_crevice, open_page, open_run, press_after, run_out_of_knots,
-  spend_seven_knots,
+  cleared, open_crevice, open_page, open_run, press_after, run_out_of_knots, spend_seven_knots,
 }
 import ./rules/playing { crevice_named }
 import ./rules/reef { level_count }
@@ -260,22 +260,6 @@ test "the dots light up one by one, and turn red beside a red arc for a knot too
     (["green", "green"], false),
     (["red", "red"], true),
   ]
-}
-
-test "the page fits a phone, and a tap ties a knot" {
-  tab = open_crevice("Two Ledges")
-  for (width, height) in [(360, 740), (740, 360)] {
-    tab.resize(width, height)
-    wait(500ms)
-    for part in ["header hgroup", "nav", "footer dl", "#knots", "#tie", "#flick"] {
-      box = tab.bounding_box(css(part))
-      expect box.x >= 0.0 and box.x + box.width <= F64(width) and box.y + box.height <= F64(height)
-    }
-
-    tab.tap(css("canvas"))
-  }
-
-  expect tab.texts(css("#knots")) == ["2 par 5"]
 }
 
 // The colors along the bottom of the picture, once the eel has swum in.
