@@ -197,7 +197,7 @@ The knots and the score
   pearls or changes another's, and recording a run never lowers the best.
 
 A claim says nothing about a call that panics. No index or sum in body.stet, tide.stet, hunt.stet,
-round.stet, forecast.stet or verdict.stet can panic, unless a count overflows. In the other files,
+round.stet, closing.stet or verdict.stet can panic, unless a count overflows. In the other files,
 they're checked as the game runs.
 
 ## What's checked as it runs

@@ -2,12 +2,11 @@
 // buttons that tie and flick.
 import ./clicks
 import ./game
-import ./rules/forecast { forecast }
+import ./rules/closing { closing }
 import ./rules/verdict { Verdict, verdict, verdict_after_a_crack }
 import ./words { ending_text, reach_text, report_text }
 
 live hunt = game.round.hunt
-live outlook = forecast(@hunt)
 
 pub view Gauges() {
   <footer>
@@ -74,10 +73,12 @@ view Bite(bite: Verdict, needed: Int, lead: Str = "", ...dd) {
 
 // The body's segments from the tail to the head, with those that are in a knot picked out.
 view Reach() {
+  live spare_knots = closing(@hunt).spare_knots
+
   <div class="reach">
     <dt>
       <span class="name">"Reach "</span>
-      if @outlook.spare_knots is some(spare) {
+      if @spare_knots is some(spare) {
         <span id="reach" class.bad={spare < 0}>{reach_text(spare)}</span>
       }
     </dt>

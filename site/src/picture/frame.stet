@@ -1,7 +1,6 @@
 // Draws one frame of a scene.
 import browser
-import ../rules/body { reach_with }
-import ../rules/forecast { forecast }
+import ../rules/closing { closing }
 import ../rules/hunt { Hunt }
 import ../rules/round { Round }
 import ../rules/verdict { verdict }
@@ -151,7 +150,7 @@ fn draw_guides(pen: Pen, camera: Camera, scene: Scene, round: Round, pose: Pose,
   hunt = round.hunt
   morsel = hunt.morsel() else return
   bite = verdict(hunt) else return
-  (at, outlook) = (scene.layout.morsels[hunt.eaten], forecast(hunt))
+  (at, found) = (scene.layout.morsels[hunt.eaten], closing(hunt))
   if not round.is_spent() {
     marks.draw_count(pen, hunt, at + morsel_inset, round.tick_share)
   }
@@ -163,8 +162,8 @@ fn draw_guides(pen: Pen, camera: Camera, scene: Scene, round: Round, pose: Pose,
     1.0,
     () => marks.draw_pips(pen, morsel.pull, bite),
   )
-  if not outlook.can_reach() {
-    marks.draw_shortfall(pen, scene.layout, at, reach_with(outlook.landings.size))
+  if not found.can_reach() {
+    marks.draw_shortfall(pen, scene.layout, at, found.body.reach())
   }
 
   marks.draw_landings(pen, bite.landings, scene.layout, camera.turn())

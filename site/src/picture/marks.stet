@@ -2,9 +2,8 @@
 import browser
 import math { pi, tau }
 import ../rules/body { neck }
-import ../rules/forecast { Landing }
 import ../rules/hunt { Hunt }
-import ../rules/rocks { Brace }
+import ../rules/rocks { Brace, Landing }
 import ../rules/round { Glimmer, Light }
 import ../rules/verdict { Verdict }
 import ./layout { Layout, units }

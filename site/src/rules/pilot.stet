@@ -1,7 +1,8 @@
 // A player that works out when to press. It plays the demonstrations, and the tests use it to
 // check that a crevice can be cleared.
-import ./forecast { forecast, glimmer }
+import ./closing { closing, glimmer }
 import ./hunt { Hunt }
+import ./rocks
 
 // The pilot looks at the glimmer this often, and ignores a chance that's too brief for a person.
 const ticks_between_looks = 4
@@ -33,9 +34,9 @@ pub data Plan { presses: List<Int>, knots: Int }
 // the next two.
 pub fn plan(hunt: Hunt) -> Plan? {
   morsel = try hunt.morsel()
-  outlook = forecast(hunt)
-  if outlook.flinches or not outlook.can_reach() { return none }
-  if outlook.pull >= morsel.pull {
+  found = closing(hunt)
+  if not found.takes_hold() { return none }
+  if rocks.pull(found.body, hunt.crevice.rocks) >= morsel.pull {
     return Plan { presses: [], knots: try knots_after_a_good_bite(hunt) }
   }
 

@@ -27,6 +27,9 @@ pub table Brace | pull: Int {
   on_urchin     | 0
 }
 
+// Where a knot will be, and what it will be braced against.
+pub data Landing { at: Int, brace: Brace }
+
 // The ways in which a knot can be placed, in the words of the rules. The claims use these, and the
 // code doesn't.
 pub spec fn is_against(knot: Knot, kind: RockKind, rocks: [Rock]) -> Bool {

@@ -5,11 +5,11 @@ must only panic explicitly
 import ./body { has_flicked, has_tied }
 import ./crevice { Crevice, ticks_per_second }
 import ./cue { Cue, flick_cues, move_cues, tie_cues }
-import ./forecast { Landing }
+import ./closing
 import ./hunt { Hunt, after_waiting }
 import ./pilot { Pilot }
 import ./report { Report, Reporter }
-import ./rocks
+import ./rocks { Landing }
 
 // A press that comes while the tail is still busy is kept for this long.
 const patience_ticks = 15
@@ -84,13 +84,13 @@ fn has_run_out(hunt: Hunt, allowance: Size?) -> Bool {
 
 // The glimmer that the player is shown, for as long as there's a knot left to tie.
 pub fn Round.glimmer(self) -> Glimmer? {
-  claim result?.landing == if has_tied_them_all(self) { none } else { forecast.glimmer(@hunt) }
+  claim result?.landing == if has_tied_them_all(self) { none } else { closing.glimmer(@hunt) }
   claim if result is some(shown) { (shown.light == :white) == (shown.landing.brace == :loose) }
 
   if @knots_left() == 0 { return none }
-  landing = try forecast.glimmer(@hunt)
+  landing = try closing.glimmer(@hunt)
   if landing.brace == :loose { return Glimmer { landing, light: :white } }
-  Glimmer { landing, light: if forecast.takes_hold_with_a_new_knot(@hunt) { :green } else { :red } }
+  Glimmer { landing, light: if closing.takes_hold_with_a_new_knot(@hunt) { :green } else { :red } }
 }
 
 // A player who presses while the glimmer is green or red gets a knot, and if they tie no more, the
@@ -111,9 +111,9 @@ pub proof fn glimmer_keeps_its_promise(round: Round, shown: Glimmer) {
   claim if shown.light == :green { shown.landing.brace.pull > 0 }
   claim bite.is_holding() == (shown.light == :green)
 
-  forecast.glimmer_is_true(round.hunt)
-  forecast.forecast_comes_true(pressed)
-  forecast.waiting_counts_down(pressed, pressed.ticks_to_bite - 1)
+  closing.glimmer_is_true(round.hunt)
+  closing.closing_comes_true(pressed)
+  closing.waiting_counts_down(pressed, pressed.ticks_to_bite - 1)
 }
 
 // Only claims call this. It isn't a spec function, since tying has a count that could overflow.

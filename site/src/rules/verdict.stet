@@ -1,9 +1,10 @@
-// The moment that decides a bite, which the rings, the pull gauge and the dots show.
+// How a bite will end, and the moment that decides it, which may be anywhere in the grip. It's for
+// the rings, the pull gauge and the dots. To learn only whether the jaws can take hold, use
+// closing.stet, which looks at one moment.
 must only panic explicitly
 
-import ./forecast { Landing }
 import ./hunt { Event, Hunt, after_waiting, can_hold, is_in_reach }
-import ./rocks
+import ./rocks { Landing }
 
 // How a bite will end. Each but `too_weak` is named after the hunt's Event that ends it.
 pub type Ending = pried | cracked | too_weak | fell_short | flinched
@@ -133,7 +134,10 @@ pub fn verdict_after_a_crack(hunt: Hunt) -> Verdict? {
 }
 
 fn moment(hunt: Hunt, wait: Int, ending: Ending) -> Verdict {
-  Verdict { ending, wait, landings: forecast.landings(hunt.body, hunt.crevice), pull: hunt.pull() }
+  braces = rocks.braces(hunt.body, hunt.crevice.rocks)
+  landings =
+    List.filled_by(braces.size, i => Landing { at: hunt.body.knots[i].at, brace: braces[i] })
+  Verdict { ending, wait, landings, pull: hunt.pull() }
 }
 
 // The knots are shown just as they will be.

@@ -53,12 +53,12 @@ test "the glimmer isn't green during a grip for a knot that will miss" {
 type Wait = Int where 0 <= it <= 120
 type Pull = Int where 1 <= it <= 4
 
-test "the bite goes as the glimmer and the forecast said" (
+test "the bite goes as the glimmer and the closing said" (
   pace: Pace,
   pull: Pull,
   waits: [Wait; 4],
 ) {
-  expect_a_true_forecast(busy_hunt(pace, pull), waits)
+  expect_a_true_closing(busy_hunt(pace, pull), waits)
 }
 
 type TidalPace = Int where 5 <= it <= 26
@@ -68,28 +68,29 @@ test "the bite goes as they said in a tide too, which turns twice before it" (
   pull: Pull,
   waits: [Wait; 4],
 ) {
-  expect_a_true_forecast(busy_hunt(pace, pull, has_tide: true), waits)
+  expect_a_true_closing(busy_hunt(pace, pull, has_tide: true), waits)
 }
 
-fn expect_a_true_forecast(take hunt: Hunt, waits: [Wait]) {
+fn expect_a_true_closing(take hunt: Hunt, waits: [Wait]) {
   var promised = List<Landing>()
   for ticks in waits {
     wait(edit hunt, ticks)
     if hunt.body.has_room() and glimmer(hunt) is some(landing) { promised.push(landing) }
-    has_room = forecast(hunt).spare_knots is some(spare) and spare > 0
+    has_room = closing(hunt).spare_knots is some(spare) and spare > 0
     _ = hunt.tie()
 
     // A player who was shown room for a knot still reaches the morsel with it.
-    expect not has_room or forecast(hunt).can_reach()
+    expect not has_room or closing(hunt).can_reach()
   }
 
-  said = forecast(hunt)
+  said = closing(hunt)
   wait(edit hunt, hunt.ticks_to_bite)
-  expect said.landings.map(landing => landing.at) == hunt.body.knots.map(knot => knot.at)
-  expect said.pull == hunt.pull()
-  expect hunt.is_holding() == (said.can_reach() and not said.flinches)
+  expect said.body == hunt.body
+  expect hunt.is_holding() == said.takes_hold()
 
   // A later knot may hurry an earlier one off the head, but it moves none that's among the rocks.
   among_rocks = promised.filter(landing => landing.at <= body.neck)
-  expect among_rocks == said.landings.filter(landing => landing.at <= body.neck)
+  braces = rocks.braces(said.body, hunt.crevice.rocks)
+  landed = List.filled_by(braces.size, i => Landing { at: said.body.knots[i].at, brace: braces[i] })
+  expect among_rocks == landed.filter(landing => landing.at <= body.neck)
 }

@@ -1,41 +1,34 @@
-// What the jaws will find as they close. Knots take no notice of the jaws, so this is exact.
+// Whether the jaws can take hold. This looks at one moment: as they next close, or now if they're
+// holding on. It's for the reach gauge, its red arc, the glimmer and the pilot. To learn how a bite
+// will end, use verdict.stet, which looks through the whole grip.
 must only panic explicitly
 
 import ./body { Body, reach_per_knot }
 import ./crevice { Crevice }
 import ./hunt { Hunt, after_waiting }
-import ./rocks { Brace }
+import ./rocks { Landing }
 import ./tide { TideTime, a_tick_after }
 
-// Where a knot will be, and what it will be braced against.
-pub data Landing { at: Int, brace: Brace }
-
-pub data Forecast {
-  landings: List<Landing>,
-  pull: Int,
+pub data Closing {
+  body: Body,
   // How many more knots the jaws could bear and still reach the morsel, if there's one left.
   spare_knots: Int?,
   flinches: Bool,
 }
 
-pub fn Forecast.can_reach(self) -> Bool { (@spare_knots else 0) >= 0 }
+pub fn Closing.can_reach(self) -> Bool { (@spare_knots else 0) >= 0 }
+pub fn Closing.takes_hold(self) -> Bool { @can_reach() and not @flinches }
 
-// The bite that's at stake: this one while the jaws hold on, and otherwise the next, if no more
-// knots are tied.
-pub fn forecast(hunt: Hunt) -> Forecast {
+// What the jaws will find, if no more knots are tied. Knots take no notice of the jaws, so this is
+// exact.
+pub fn closing(hunt: Hunt) -> Closing {
   body = if hunt.is_holding() { hunt.body } else { at_the_bite(hunt.body, hunt) }
-  Forecast {
-    landings: landings(body, hunt.crevice),
-    pull: rocks.pull(body, hunt.crevice.rocks),
+  Closing {
     spare_knots: hunt.morsel()
       .map(morsel => (body.reach() - morsel.distance).floor_div(reach_per_knot)),
     flinches: rocks.braces(body, hunt.crevice.rocks).has(:on_urchin),
+    body,
   }
-}
-
-pub fn landings(body: Body, crevice: Crevice) -> List<Landing> {
-  braces = rocks.braces(body, crevice.rocks)
-  List.filled_by(braces.size, i => Landing { at: body.knots[i].at, brace: braces[i] })
 }
 
 // Where a knot that's tied now would land. As the bite comes nearer, this runs from the head down
@@ -54,8 +47,7 @@ pub fn glimmer(hunt: Hunt) -> Landing? {
 // Whether the next bite would take hold, with a knot that's tied now and no more.
 pub fn takes_hold_with_a_new_knot(take hunt: Hunt) -> Bool {
   _ = hunt.tie()
-  closing = forecast(hunt)
-  closing.can_reach() and not closing.flinches
+  closing(hunt).takes_hold()
 }
 
 fn landing_of_a_new_knot(take body: Body, hunt: Hunt) -> Landing? {
@@ -80,27 +72,22 @@ fn at_the_bite(take body: Body, hunt: Hunt) -> Body {
   body
 }
 
-// The forecast is just what the jaws find: now if they're holding on, and otherwise at the next
-// bite, if no more knots are tied.
-pub proof fn forecast_comes_true(hunt: Hunt) {
+// A Closing is just what the jaws find: now if they're holding on, and otherwise at the next bite,
+// if no more knots are tied.
+pub proof fn closing_comes_true(hunt: Hunt) {
   require not hunt.is_over()
 
-  spec said = forecast(hunt)
+  spec said = closing(hunt)
   spec wait = if hunt.is_holding() { 0 } else { hunt.ticks_to_bite }
   spec bite = after_waiting(hunt, wait)
   spec wanted = hunt.crevice.morsels[hunt.eaten]
-  claim said.pull == bite.pull() and said.landings.size == bite.body.knots.size
-  claim every i, landing in said.landings {
-    landing.at == bite.body.knots[i].at
-      and landing.brace == rocks.brace_of(bite.body.knots, i, hunt.crevice.rocks)
-  }
-
+  claim identical(said.body, bite.body)
   claim said.spare_knots is some(spare)
     and 0 <= bite.body.reach() - spare * reach_per_knot - wanted.distance < reach_per_knot
-  claim bite.is_holding() == (said.can_reach() and not said.flinches)
+  claim bite.is_holding() == said.takes_hold()
 
   // A player who has been shown a good bite is never cheated of the morsel, or of the crack.
-  claim if said.can_reach() and not said.flinches and said.pull >= wanted.pull {
+  claim if said.takes_hold() and rocks.pull(said.body, hunt.crevice.rocks) >= wanted.pull {
     if wanted.prey == :clam and not hunt.is_cracked {
       after_waiting(hunt, wait + 1).is_cracked
     } else {
@@ -116,12 +103,15 @@ pub proof fn forecast_comes_true(hunt: Hunt) {
   if wait > 0 { waiting_counts_down(hunt, wait - 1) }
 }
 
-// Between grips, the glimmer is the forecast for a knot that's tied now, if the body has room for
-// one. At other times it shows no brace.
+// Between grips, the glimmer is where the jaws will find a knot that's tied now, if the body has
+// room for one. At other times it shows no brace.
 pub proof fn glimmer_is_true(hunt: Hunt) {
   require not hunt.is_over()
   claim if hunt.body.has_room() and not hunt.is_holding() {
-    glimmer(hunt) == forecast(after_a_press(hunt)).landings.last()
+    knots = closing(after_a_press(hunt)).body.knots
+    glimmer(hunt) == knots.last().map(newest => {
+      Landing { at: newest.at, brace: rocks.brace_of(knots, knots.size - 1, hunt.crevice.rocks) }
+    })
   } else {
     if glimmer(hunt) is some(landing) { landing.brace == :loose }
   }
