@@ -1,6 +1,7 @@
 // Draws one frame of a scene.
 import browser
 import ../rules/closing { closing }
+import ../rules/glimmer { glimmer }
 import ../rules/hunt { Hunt }
 import ../rules/round { Round }
 import ../rules/verdict { verdict }
@@ -167,13 +168,13 @@ fn draw_guides(pen: Pen, camera: Camera, scene: Scene, round: Round, pose: Pose,
   }
 
   marks.draw_landings(pen, bite.landings, scene.layout, camera.turn())
-  if options.shows_glimmer and round.glimmer() is some(glimmer) {
+  if options.shows_glimmer and glimmer(round) is some(shown) {
     marks.draw_glimmer(
       pen,
-      glimmer,
+      shown,
       pose.spine,
       round.tick_share * units(hunt.pace()),
-      ink.clearness(scene.ink, glimmer.landing.at),
+      ink.clearness(scene.ink, shown.landing.at),
     )
   }
 }

@@ -2,9 +2,9 @@
 import browser
 import math { pi, tau }
 import ../rules/body { neck }
+import ../rules/glimmer { Glimmer, Light }
 import ../rules/hunt { Hunt }
 import ../rules/rocks { Brace, Landing }
-import ../rules/round { Glimmer, Light }
 import ../rules/verdict { Verdict }
 import ./layout { Layout, units }
 import ./outcrops { face_of, jaw_of, side_of }

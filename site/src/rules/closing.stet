@@ -5,8 +5,8 @@ must only panic explicitly
 
 import ./body { Body, reach_per_knot }
 import ./crevice { Crevice }
-import ./hunt { Hunt, after_waiting }
-import ./rocks { Landing }
+import ./hunt { Hunt, after_tying, after_waiting }
+import ./rocks
 import ./tide { TideTime, a_tick_after }
 
 pub data Closing {
@@ -31,33 +31,8 @@ pub fn closing(hunt: Hunt) -> Closing {
   }
 }
 
-// Where a knot that's tied now would land. As the bite comes nearer, this runs from the head down
-// to the tail. It's none if the knot would have slipped off by then.
-pub fn glimmer(hunt: Hunt) -> Landing? {
-  if hunt.is_over() { return none }
-  if hunt.body.has_room() and not hunt.is_holding() {
-    return landing_of_a_new_knot(hunt.body, hunt)
-  }
-
-  // No knot can be tied while the tail is busy, and a grip may end in a meal that puts the next
-  // bite off. So the glimmer runs on for the eye to follow, and promises nothing.
-  landing_of_a_new_knot(Body(), hunt).map(landing => Landing { at: landing.at, brace: :loose })
-}
-
-// Whether the next bite would take hold, with a knot that's tied now and no more.
-pub fn takes_hold_with_a_new_knot(take hunt: Hunt) -> Bool {
-  _ = hunt.tie()
-  closing(hunt).takes_hold()
-}
-
-fn landing_of_a_new_knot(take body: Body, hunt: Hunt) -> Landing? {
-  _ = body.tie()
-  knots = at_the_bite(body, hunt).knots
-  last = try knots.last()
-  Landing { at: last.at, brace: rocks.brace_of(knots, knots.size - 1, hunt.crevice.rocks) }
-}
-
-fn at_the_bite(take body: Body, hunt: Hunt) -> Body {
+// The body as it will be when the jaws of this hunt next close.
+pub fn at_the_bite(take body: Body, hunt: Hunt) -> Body {
   claim identical(result, rolled(old body, hunt.crevice, hunt.tide_time, hunt.ticks_to_bite).0)
 
   gaps = rocks.gaps(hunt.crevice.rocks)
@@ -97,24 +72,10 @@ pub proof fn closing_comes_true(hunt: Hunt) {
 
   // One who is shown room for a knot during a grip can tie it, and still reach the morsel.
   claim if hunt.is_holding() and said.spare_knots is some(spare) and spare > 0 {
-    after_a_press(hunt).body.reach() >= wanted.distance
+    after_tying(hunt).body.reach() >= wanted.distance
   }
 
   if wait > 0 { waiting_counts_down(hunt, wait - 1) }
-}
-
-// Between grips, the glimmer is where the jaws will find a knot that's tied now, if the body has
-// room for one. At other times it shows no brace.
-pub proof fn glimmer_is_true(hunt: Hunt) {
-  require not hunt.is_over()
-  claim if hunt.body.has_room() and not hunt.is_holding() {
-    knots = closing(after_a_press(hunt)).body.knots
-    glimmer(hunt) == knots.last().map(newest => {
-      Landing { at: newest.at, brace: rocks.brace_of(knots, knots.size - 1, hunt.crevice.rocks) }
-    })
-  } else {
-    if glimmer(hunt) is some(landing) { landing.brace == :loose }
-  }
 }
 
 pub proof fn waiting_counts_down(hunt: Hunt, ticks: Int) {
@@ -142,10 +103,4 @@ spec fn rolled(body: Body, crevice: Crevice, time: TideTime, ticks: Int) -> (Bod
   var later = before.0
   later.roll(crevice.pace_at(before.1), rocks.gaps(crevice.rocks))
   (later, a_tick_after(before.1))
-}
-
-// Only claims call this. It isn't a spec function, since tying has a count that could overflow.
-fn after_a_press(take hunt: Hunt) -> Hunt {
-  _ = hunt.tie()
-  hunt
 }

@@ -1,9 +1,9 @@
 import ./body { Pace }
 import ./crevice { Crevice, morsel }
-import ./playing { crevice_named, play_hunt }
-import ./rocks { coral, gap, ledge, urchin }
+import ./glimmer { glimmer_landing }
+import ./rocks { Landing, coral, gap, ledge, urchin }
 
-fn busy_hunt(pace: Pace, pull: Int, has_tide: Bool = false) -> Hunt {
+pub fn busy_hunt(pace: Pace, pull: Int, has_tide: Bool = false) -> Hunt {
   Hunt(Crevice {
     pace,
     has_tide,
@@ -14,40 +14,8 @@ fn busy_hunt(pace: Pace, pull: Int, has_tide: Bool = false) -> Hunt {
   })
 }
 
-fn wait(edit hunt: Hunt, ticks: Int) {
+pub fn wait(edit hunt: Hunt, ticks: Int) {
   for _ in 0..ticks { _ = hunt.tick() }
-}
-
-test "the glimmer runs down the body, and rests in a gap for as long as a jam lasts" {
-  var hunt = busy_hunt(10, 1), seen = List<Landing?>()
-  for ticks in [80, 80, 140, 90, 50] {
-    wait(edit hunt, ticks)
-    seen.push(glimmer(hunt))
-  }
-
-  expect seen == [
-    Landing { at: 3000, brace: :on_coral },
-    Landing { at: 2200, brace: :loose },
-    Landing { at: 2200, brace: :jammed },
-    Landing { at: 1300, brace: :on_urchin },
-    Landing { at: 800, brace: :on_ledge },
-  ]
-}
-
-test "there's no glimmer while a new knot would slip off before the bite" {
-  expect glimmer(busy_hunt(30, 1)) is none
-}
-
-// In The Squeeze, the jaws close at tick 500. The first knot then reaches the gap, and the meal
-// that it wins puts the next bite off.
-test "the glimmer isn't green during a grip for a knot that will miss" {
-  var hunt = play_hunt(crevice_named("The Squeeze"), [325, 426], 525).hunt
-  expect hunt.is_holding()
-  shown = glimmer(hunt)
-  _ = hunt.tie()
-  while hunt.tick()?.event != :gripped {}
-  expect hunt.eaten == 1 and hunt.pull() == 0
-  expect shown?.brace == :loose
 }
 
 type Wait = Int where 0 <= it <= 120
@@ -75,7 +43,7 @@ fn expect_a_true_closing(take hunt: Hunt, waits: [Wait]) {
   var promised = List<Landing>()
   for ticks in waits {
     wait(edit hunt, ticks)
-    if hunt.body.has_room() and glimmer(hunt) is some(landing) { promised.push(landing) }
+    if hunt.body.has_room() and glimmer_landing(hunt) is some(landing) { promised.push(landing) }
     has_room = closing(hunt).spare_knots is some(spare) and spare > 0
     _ = hunt.tie()
 

@@ -269,6 +269,12 @@ pub spec fn after_waiting(hunt: Hunt, ticks: Int) -> Hunt {
   later
 }
 
+// Only claims call this. It isn't a spec function, since tying has a count that could overflow.
+pub fn after_tying(take hunt: Hunt) -> Hunt {
+  _ = hunt.tie()
+  hunt
+}
+
 // A clam comes loose exactly when two bites in a row each hold it with enough pull, and any other
 // morsel when one does, whatever is pressed or flicked.
 pub proof fn a_clam_takes_two_bites_in_a_row(crevice: Crevice, moves: [Move]) {

@@ -1,6 +1,7 @@
 // A player that works out when to press. It plays the demonstrations, and the tests use it to
 // check that a crevice can be cleared.
-import ./closing { closing, glimmer }
+import ./closing { closing }
+import ./glimmer { glimmer_landing }
 import ./hunt { Hunt }
 import ./rocks
 
@@ -64,7 +65,7 @@ fn knots_after_a_good_bite(take hunt: Hunt) -> Int? {
 fn chances(take hunt: Hunt) -> List<Int> {
   var presses = List<Int>(), opened = 0, pull = 0
   while hunt.ticks_to_bite > ticks_between_looks {
-    pull_now = glimmer(hunt).map(landing => landing.brace.pull) else 0
+    pull_now = glimmer_landing(hunt).map(landing => landing.brace.pull) else 0
     if pull_now != pull {
       length = opened - hunt.ticks_to_bite
       if pull > 0 and length >= briefest_chance {

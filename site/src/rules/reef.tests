@@ -1,4 +1,5 @@
 import random
+import ./glimmer { glimmer }
 import ./hunt { Hunt }
 import ./pilot { knots_to_clear, let_the_pilot_play }
 import ./playing { crevice_named, level_named, play_hunt }
@@ -98,7 +99,7 @@ fn long_play(level: Level) -> List<Text> {
       lines.push("{recorded_ending(bite.ending)} {bite.wait} {bite.landings}")
     }
 
-    if round.glimmer() is some(glimmer) { lines.push("{glimmer}") }
+    if glimmer(round) is some(shown) { lines.push("{shown}") }
   }
 
   lines.map(as_recorded)
@@ -154,8 +155,8 @@ test "a person who copies Show me in the Tide Race can be 0.06 seconds out on ev
 fn keeps_to_par_on_every_green(level: Level, delay: Int) -> Bool {
   var round = Round(level.crevice), green_ticks = 0
   while not round.hunt.is_over() and round.hunt.body.tied_count <= level.par {
-    is_wanted = round.glimmer()?.light == :green
-      and verdict(round.hunt)?.ending is not some(:pried | :cracked)
+    is_wanted =
+      glimmer(round)?.light == :green and verdict(round.hunt)?.ending is not some(:pried | :cracked)
     green_ticks = if is_wanted { green_ticks + 1 } else { 0 }
     if green_ticks > delay { _ = round.press() }
     _ = round.advance(0.01)

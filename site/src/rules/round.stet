@@ -5,18 +5,13 @@ must only panic explicitly
 import ./body { has_flicked, has_tied }
 import ./crevice { Crevice, ticks_per_second }
 import ./cue { Cue, flick_cues, move_cues, tie_cues }
-import ./closing
 import ./hunt { Hunt, after_waiting }
 import ./pilot { Pilot }
 import ./report { Report, Reporter }
-import ./rocks { Landing }
+import ./rocks
 
 // A press that comes while the tail is still busy is kept for this long.
 const patience_ticks = 15
-
-// Green invites a press, red warns against one, and white promises nothing.
-pub type Light = white | green | red
-pub data Glimmer { landing: Landing, light: Light }
 
 pub type Round {
   pub readonly hunt: Hunt,
@@ -80,46 +75,6 @@ fn has_run_out(hunt: Hunt, allowance: Size?) -> Bool {
     and hunt.body.tied_count == most
     and hunt.body.knots.is_empty()
     and not hunt.is_over()
-}
-
-// The glimmer that the player is shown, for as long as there's a knot left to tie.
-pub fn Round.glimmer(self) -> Glimmer? {
-  claim result?.landing == if has_tied_them_all(self) { none } else { closing.glimmer(@hunt) }
-  claim if result is some(shown) { (shown.light == :white) == (shown.landing.brace == :loose) }
-
-  if @knots_left() == 0 { return none }
-  landing = try closing.glimmer(@hunt)
-  if landing.brace == :loose { return Glimmer { landing, light: :white } }
-  Glimmer { landing, light: if closing.takes_hold_with_a_new_knot(@hunt) { :green } else { :red } }
-}
-
-// A player who presses while the glimmer is green or red gets a knot, and if they tie no more, the
-// next bite finds that knot just where the glimmer was.
-pub proof fn glimmer_keeps_its_promise(round: Round, shown: Glimmer) {
-  require round.pilot is none and round.glimmer() == shown and shown.light != :white
-
-  spec pressed = after_a_press(round).hunt
-  spec bite = after_waiting(pressed, pressed.ticks_to_bite)
-  spec last = bite.body.knots.size - 1
-  claim bite.eaten == round.hunt.eaten and bite.ticks_to_bite == bite.crevice.lull
-  claim last >= 0 and bite.body.knots[last].number == round.hunt.body.tied_count
-  claim last >= 0
-    and bite.body.knots[last].at == shown.landing.at
-    and rocks.brace_of(bite.body.knots, last, bite.crevice.rocks) == shown.landing.brace
-
-  // On green, that knot pulls and the jaws take hold. On red, they don't take hold.
-  claim if shown.light == :green { shown.landing.brace.pull > 0 }
-  claim bite.is_holding() == (shown.light == :green)
-
-  closing.glimmer_is_true(round.hunt)
-  closing.closing_comes_true(pressed)
-  closing.waiting_counts_down(pressed, pressed.ticks_to_bite - 1)
-}
-
-// Only claims call this. It isn't a spec function, since tying has a count that could overflow.
-fn after_a_press(take round: Round) -> Round {
-  _ = round.press()
-  round
 }
 
 pub fn Round.press(edit self) -> List<Cue> {
@@ -240,7 +195,7 @@ spec fn has_used_a_press(before: Round, after: Round) -> Bool {
     }
 }
 
-spec fn has_tied_them_all(round: Round) -> Bool {
+pub spec fn has_tied_them_all(round: Round) -> Bool {
   round.allowance is some(most) and round.hunt.body.tied_count == most
 }
 

@@ -2,7 +2,7 @@ import ./crevice { morsel }
 import ./hunt { Event }
 import ./playing { crevice_among, crevice_named, play_round }
 import ./reef { LevelIndex, levels }
-import ./rocks { Brace, ledge, urchin }
+import ./rocks { ledge, urchin }
 
 // A knot that's tied at two seconds is on the ledge at the first bite, at four.
 fn one_ledge(pull: Int) -> Crevice { crevice_among([ledge(2200, 400)], pull) }
@@ -206,29 +206,6 @@ test "the last knot can still win, and the eel is spent only once it has slipped
   }
 }
 
-fn glimmer_at(name: Str, presses: [Int], now: Int) -> (Int, Brace, Light) {
-  round = play_round(Round(crevice_named(name)), presses, now).round
-  shown = round.glimmer() else panic("the knot would still be on the body")
-  (shown.landing.at, shown.landing.brace, shown.light)
-}
-
-test "a knot too many turns the glimmer red on a ledge, and leaves it white in open water" {
-  expect glimmer_at("Long Reach", [170], 260) == (2000, :on_ledge, :green)
-  expect glimmer_at("Long Reach", [170, 260], 310) == (1500, :loose, :white)
-  expect glimmer_at("Long Reach", [170, 260], 350) == (1100, :on_ledge, :red)
-}
-
-test "an urchin turns the glimmer red, whether it's this knot or an earlier one that meets it" {
-  expect glimmer_at("Urchin Alley", [], 274) == (1696, :on_urchin, :red)
-  expect glimmer_at("Urchin Alley", [], 330) == (1080, :on_ledge, :green)
-  expect glimmer_at("Urchin Alley", [274], 330) == (1080, :on_ledge, :red)
-}
-
-// The earlier knot reaches Thorny Queue's urchin 0.28 seconds into the grip.
-test "the glimmer stays green if the jaws will take hold, and only flinch later" {
-  expect glimmer_at("Thorny Queue", [390], 430) == (1040, :on_ledge, :green)
-}
-
 // A knot slips off 446 ticks after its press, and the second grip runs from tick 740 to 770.
 test "the eel rests from the tick that its run ends, even in the middle of a bite" {
   pressed_at = each(280..=330)
@@ -276,20 +253,6 @@ test "a run whose last knot only cracks a clam ends in silence, with nothing eat
   expect round.is_spent() and round.hunt.eaten == 0 and round.hunt.is_cracked == is_cracked
 }
 
-test "the glimmer allows for the tide, and is green where still water leaves it white" {
-  expect glimmer_at("Turn of the Tide", [], 130) == (2660, :on_ledge, :green)
-  expect glimmer_at("Turn of the Tide", [130], 250) == (1380, :on_ledge, :green)
-  expect glimmer_at("Turn of the Tide", [130, 250], 550).2 == :green
-  expect glimmer_at("Two Ledges", [], 130).2 == :white
-    and glimmer_at("Two Ledges", [130], 250).2 == :white
-}
-
-test "in The Clam Bed, the glimmer is for the next bite alone" {
-  expect glimmer_at("The Clam Bed", [], 200) == (1000, :on_ledge, :green)
-  expect glimmer_at("The Clam Bed", [200], 260) == (400, :loose, :white)
-  expect glimmer_at("The Clam Bed", [200, 320, 375], 430) == (900, :on_ledge, :red)
-}
-
 test "a flick is cued, and so is what its knot lands on, but not what it skips" {
   var squeeze = play_round(Round(crevice_named("The Squeeze")), [350], 520).round
   expect squeeze.flick() == [:flicked(1900, 2200), :braced(2200, :jammed)]
@@ -334,14 +297,6 @@ test "a flick ties no knot itself, but makes room for a press that's being kept"
   var round = play_round(Round(one_ledge(1)), [0, 10], 10).round
   expect round.flick() == [:flicked(300, 800)] and round.hunt.body.tied_count == 1
   expect round.advance(0.5) == [:tied]
-}
-
-// The Squeeze's gap is at 2200, and a knot that's jammed there stays for 1.4 seconds.
-test "the glimmer allows for a flick as soon as it's made" {
-  round = Round(crevice_named("The Squeeze"))
-  expect play_round(round, [320], 330).round.glimmer()?.light == :white
-  expect play_round(round, [320], 330, flicks: [330]).round.glimmer()
-    == Glimmer { landing: Landing { at: 1800, brace: :piled }, light: :green }
 }
 
 // The ledge runs from 2000 to 2400, and the grip from tick 400 to 430.
