@@ -169,6 +169,31 @@ pub fn Body.roll(edit self, pace: Pace, gaps: [Int]) {
   }
 }
 
+fn Knot.roll(edit self, pace: Pace, limit: Int, gaps: [Int]) {
+  require @at <= limit <= reach_with(0)
+  claim is_a_step(old self, self, pace, limit, gaps)
+
+  if @jam_ticks > 0 {
+    @jam_ticks -= 1
+    return
+  }
+
+  @move_to(min(@at + if @at < neck { pace } else { 2 * pace }, limit), gaps)
+}
+
+// A gap on the way stops the knot short, and jams it.
+fn Knot.move_to(edit self, place: Int, gaps: [Int]) {
+  var stop = place
+  for gap in gaps {
+    if @at < gap <= stop {
+      stop = gap
+      @jam_ticks = ticks_in_a_jam
+    }
+  }
+
+  @at = stop
+}
+
 // All that a tick does to a body. A knot leaves only at the snout, and the rest each take a step.
 pub spec fn has_rolled(before: Body, after: Body, pace: Pace, gaps: [Int]) -> Bool {
   slipped = if before.knots.any(knot => knot.at + half_knot == before.reach()) { 1 } else { 0 }
@@ -204,113 +229,8 @@ spec fn is_a_step(before: Knot, after: Knot, pace: Pace, end: Int, gaps: [Int]) 
 }
 
 // The most ticks that a knot could need to reach the snout, if it jammed at every place on the way.
-spec fn way_to_go(knot: Knot) -> Int {
+pub spec fn way_to_go(knot: Knot) -> Int {
   (reach_with(0) - knot.at) * (ticks_in_a_jam + 1) + knot.jam_ticks
-}
-
-// The claims about whole games are for any list of these, in any order.
-pub type Move = press | flick | tick
-
-// Every knot slips off in the end, whatever is pressed or flicked meanwhile.
-pub proof fn every_knot_slips_off(body: Body, knot: Knot, moves: [Move], pace: Pace, gaps: [Int]) {
-  require body.knots.has(knot) and ticks_in(moves) >= ticks_to_shed(body, knot.number)
-  claim every other in after_playing(body, moves, pace, gaps).knots { other.number > knot.number }
-}
-
-spec fn ticks_in(moves: [Move]) -> Int { moves.count(move => move == :tick) }
-
-// The most ticks that it could take for a knot, and all of those ahead of it, to slip off.
-spec fn ticks_to_shed(body: Body, number: Int) -> Int {
-  first = body.knots.first() else return 0
-  if first.number > number { return 0 }
-  (number - first.number) * reach_with(0) * (ticks_in_a_jam + 1) + way_to_go(first)
-}
-
-// Only claims call this. It isn't a spec function, since tying has a count that could overflow.
-fn after_playing(take body: Body, moves: [Move], pace: Pace, gaps: [Int]) -> Body {
-  claim every knot in old body.knots {
-    ticks_to_shed(result, knot.number)
-      <= max(ticks_to_shed(old body, knot.number) - ticks_in(moves), 0)
-  }
-
-  for done, move in moves {
-    invariant body.tied_count >= old body.tied_count
-    invariant every knot in old body.knots {
-      ticks_to_shed(body, knot.number)
-        <= max(ticks_to_shed(old body, knot.number) - ticks_in(moves[..done]), 0)
-    }
-
-    body.play(move, pace, gaps)
-  }
-
-  body
-}
-
-// No knot is moved by two flicks, whatever comes between them.
-pub proof fn no_knot_is_flicked_twice(moves: [Move], pace: Pace, gaps: [Int]) {
-  claim is_rising(knots_moved_by_flicks(moves, pace, gaps))
-}
-
-spec fn is_rising(numbers: [Int]) -> Bool {
-  every later in 0..numbers.size {
-    every earlier in 0..later { numbers[earlier] < numbers[later] }
-  }
-}
-
-// The number of the knot that each flick changed, if it changed one. Only claims call this.
-fn knots_moved_by_flicks(moves: [Move], pace: Pace, gaps: [Int]) -> List<Int> {
-  claim is_rising(result)
-
-  var body = Body(), numbers = List<Int>()
-  for move in moves {
-    invariant every number in numbers { number < body.tied_count }
-    invariant if body.knots.last() is some(newest) {
-      every number in numbers {
-        number < newest.number or (number == newest.number and newest.is_flicked)
-      }
-    }
-
-    before = copy body.knots
-    body.play(move, pace, gaps)
-    if move == :flick and body.knots.first_where(knot => not before.has(knot)) is some(moved) {
-      numbers.push(moved.number)
-    }
-  }
-
-  numbers
-}
-
-fn Body.play(edit self, move: Move, pace: Pace, gaps: [Int]) {
-  match move {
-    :press => _ = @tie()
-    :flick => @flick(gaps)
-    :tick => @roll(pace, gaps)
-  }
-}
-
-fn Knot.roll(edit self, pace: Pace, limit: Int, gaps: [Int]) {
-  require @at <= limit <= reach_with(0)
-  claim is_a_step(old self, self, pace, limit, gaps)
-
-  if @jam_ticks > 0 {
-    @jam_ticks -= 1
-    return
-  }
-
-  @move_to(min(@at + if @at < neck { pace } else { 2 * pace }, limit), gaps)
-}
-
-// A gap on the way stops the knot short, and jams it.
-fn Knot.move_to(edit self, place: Int, gaps: [Int]) {
-  var stop = place
-  for gap in gaps {
-    if @at < gap <= stop {
-      stop = gap
-      @jam_ticks = ticks_in_a_jam
-    }
-  }
-
-  @at = stop
 }
 
 // How much of the body lies behind a knot, counting what's coiled in the knots that follow it.

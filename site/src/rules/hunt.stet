@@ -1,7 +1,7 @@
 // The eel at work in one crevice. It bites in time with the current, and the player ties the knots.
 must only panic explicitly
 
-import ./body { Body, Move, Pace, has_flicked, has_rolled, has_tied }
+import ./body { Body, Pace, has_flicked, has_rolled, has_tied }
 import ./crevice { Crevice, Morsel }
 import ./rocks { is_against }
 import ./tide { Tide, TideTime, a_tick_after, tide_at }
@@ -273,42 +273,4 @@ pub spec fn after_waiting(hunt: Hunt, ticks: Int) -> Hunt {
 pub fn after_tying(take hunt: Hunt) -> Hunt {
   _ = hunt.tie()
   hunt
-}
-
-// A clam comes loose exactly when two bites in a row each hold it with enough pull, and any other
-// morsel when one does, whatever is pressed or flicked.
-pub proof fn a_clam_takes_two_bites_in_a_row(crevice: Crevice, moves: [Move]) {
-  spec counts = meals_eaten_and_earned(crevice, moves)
-  claim counts.0 == counts.1
-}
-
-// This counts the meals that are earned from the bites alone, and never asks whether a clam is
-// cracked. Only claims call it. It isn't a spec function, since tying has a count that could
-// overflow.
-fn meals_eaten_and_earned(crevice: Crevice, moves: [Move]) -> (Int, Int) {
-  claim result.0 == result.1
-
-  var hunt = Hunt(crevice), earned = 0, is_good = false, was_good = false
-  for move in moves {
-    invariant identical(hunt.crevice, crevice) and hunt.eaten == earned
-    invariant hunt.is_cracked == if hunt.is_holding() { was_good } else { is_good }
-    invariant not (is_good and hunt.is_holding())
-
-    if move == :press { _ = hunt.tie() }
-    if move == :flick { _ = hunt.flick() }
-    if move != :tick { continue }
-    if hunt.is_holding() and hunt.pull() >= crevice.morsels[earned].pull {
-      if was_good or crevice.morsels[earned].prey != :clam { earned += 1 } else { is_good = true }
-    }
-
-    // A new bite begins.
-    if hunt.ticks_to_bite == 1 {
-      was_good = is_good
-      is_good = false
-    }
-
-    _ = hunt.tick()
-  }
-
-  (hunt.eaten, earned)
 }

@@ -1,11 +1,11 @@
 // Helpers for the rules' tests: crevices to play in, and presses and flicks at given ticks.
-import ./body { Move }
 import ./crevice { Crevice, morsel }
 import ./cue { Cue }
 import ./hunt { Event, Hunt, Outcome }
 import ./reef { Level, levels }
 import ./rocks { Rock }
 import ./round { Round }
+import ./whole_games { Move }
 
 pub fn level_named(name: Str) -> Level {
   levels.first_where(level => level.name == name) else panic("no crevice has that name")
