@@ -17,7 +17,8 @@ fn level_at(place: Place) -> (Level, Layout) {
   (level, Layout(level.crevice, seed))
 }
 
-// The hardest jolt moves the picture this far.
+// The hardest jolt moves the picture this far. This and the sizes below are written out, so that
+// they check the ones in layout.stet.
 const jolt = 11.0
 
 fn Area.holds(self, at: Vector, radius: F64) -> Bool {

@@ -8,7 +8,7 @@ import ../rules/verdict { verdict }
 import ./camera { Camera }
 import ./eel { draw_eel }
 import ./ink
-import ./layout { units }
+import ./layout { dots_rise, morsel_inset, units }
 import ./marks
 import ./pose { Pose }
 import ./prey { draw_prey }
@@ -17,9 +17,6 @@ import ./scenery
 import ./shapes { Color, Pen, placed }
 import ./vector { Vector, heading, xy }
 import ./water
-
-// A morsel's middle is this far behind the spot that the jaws go for.
-const morsel_inset = xy(12.0, 0.0)
 
 // The still parts of the picture, on canvases of their own.
 pub data Layers { back: HTMLCanvasElement, front: HTMLCanvasElement }
@@ -158,10 +155,10 @@ fn draw_guides(pen: Pen, camera: Camera, scene: Scene, round: Round, pose: Pose,
 
   placed(
     pen,
-    at + morsel_inset - xy(0.0, 62.0),
+    at + morsel_inset - xy(0.0, dots_rise),
     0.0,
     1.0,
-    () => marks.draw_pips(pen, morsel.pull, bite),
+    () => marks.draw_dots(pen, morsel.pull, bite),
   )
   if not found.can_reach() {
     marks.draw_shortfall(pen, scene.layout, at, found.body.reach())

@@ -12,10 +12,27 @@ pub const units_per_place = 0.24
 // jut out of the wall, so they're kept out of the eel's way.
 const morsel_heights = [0.0, -142.0, 146.0]
 
-// The eel and the rocks that it braces on keep this near the middle line. A morsel's ring and dots
-// keep this near to it. Both allow for the jolt of a meal.
+// A morsel's middle is this far behind the spot that the jaws go for.
+pub const morsel_inset = xy(12.0, 0.0)
+
+// The ring that counts to a bite is centered on a morsel's middle, and the dots are above it. Each
+// thickness is the most that's drawn.
+pub const count_radius = 58.0
+pub const count_thickness = 7.0
+pub const dots_rise = 62.0
+pub const dots_thickness = 26.0
+
+// A meal shakes the whole picture this far, and nothing shakes it further.
+pub const meal_jolt = 11.0
+
+// How far from the jaws' spot a morsel, its ring and its dots can be seen. Each has a little to
+// spare, and a lobster's tail needs more, since it reaches beyond the ring.
+const above_a_morsel = dots_rise + dots_thickness / 2.0 + meal_jolt + 2.0
+const below_a_morsel = count_radius + count_thickness / 2.0 + meal_jolt + 1.5
+const beyond_a_morsel = morsel_inset.x + count_radius + meal_jolt + 17.0
+
+// The eel and the rocks that it braces on keep this near the middle line, even in a meal's jolt.
 const eel_margin = xy(48.0, 180.0)
-const morsel_margin = Area { least: xy(-64.0, -88.0), most: xy(98.0, 74.0) }
 
 pub data Layout { seed: Int, tail_x: F64, morsels: List<Vector> }
 
@@ -42,9 +59,9 @@ pub fn Layout.width(self) -> F64 { 200.0 - 2.0 * @tail_x }
 pub fn Layout.subject(self) -> Area {
   var least = xy(@tail_x, 0.0) - eel_margin, most = xy(@tail_x, 0.0) + eel_margin
   for morsel in @morsels {
-    least.y = min(least.y, morsel.y + morsel_margin.least.y)
-    most.x = max(most.x, morsel.x + morsel_margin.most.x)
-    most.y = max(most.y, morsel.y + morsel_margin.most.y)
+    least.y = min(least.y, morsel.y - above_a_morsel)
+    most.x = max(most.x, morsel.x + beyond_a_morsel)
+    most.y = max(most.y, morsel.y + below_a_morsel)
   }
 
   Area { least, most }

@@ -6,7 +6,7 @@ import ../rules/glimmer { Glimmer, Light }
 import ../rules/hunt { Hunt }
 import ../rules/rocks { Brace, Landing }
 import ../rules/verdict { Verdict }
-import ./layout { Layout, units }
+import ./layout { Layout, count_radius, count_thickness, dots_thickness, units }
 import ./outcrops { face_of, jaw_of, side_of }
 import ./shapes { Color, Pen, curve, disc, glow, hsl, placed, ring, shadow, stroke, white }
 import ./spine { Spine }
@@ -15,6 +15,7 @@ import ./vector { Vector, ease, mix, xy }
 pub const mint = hsl(140.0, 100.0, 72.0)
 pub const alarm = hsl(2.0, 100.0, 66.0)
 
+// The glimmer's ring and those that it leaves are this large, which goes just round a knot.
 const ring_radius = 46.0
 
 pub fn color_of(brace: Brace) -> Color {
@@ -96,17 +97,22 @@ pub fn draw_tag(pen: Pen, label: Str, color: Color) {
 // A ring round the morsel fills up, and the jaws close when it's full.
 pub fn draw_count(pen: Pen, hunt: Hunt, at: Vector, share: F64) {
   waited = max(1.0 - (F64(hunt.ticks_to_bite) - share) / F64(hunt.crevice.lull), 0.0)
-  ring(pen, at, 58.0, 4.0, white.faded(if hunt.is_holding() { 1.0 } else { 0.2 }))
+  ring(pen, at, count_radius, 4.0, white.faded(if hunt.is_holding() { 1.0 } else { 0.2 }))
   pen.begin_path()
-  pen.arc(at.x, at.y, 58.0, -pi / 2.0, waited * tau - pi / 2.0)
-  stroke(pen, mix(4.0, 7.0, waited), white.faded(mix(0.6, 1.0, waited)))
+  pen.arc(at.x, at.y, count_radius, -pi / 2.0, waited * tau - pi / 2.0)
+  stroke(pen, mix(4.0, count_thickness, waited), white.faded(mix(0.6, 1.0, waited)))
 }
 
-// A row of pips for the pull that a morsel takes, lit for as much as the knots supply.
-pub fn draw_pips(pen: Pen, needed: Int, bite: Verdict) {
+// A row of dots for the pull that a morsel takes, lit for as much as the knots supply.
+pub fn draw_dots(pen: Pen, needed: Int, bite: Verdict) {
   color = if bite.ending.is_spoiled() { alarm } else { mint }
   half_width = 10.0 * F64(needed - 1)
-  curve(pen, [xy(-half_width - 1.0, 0.0), xy(half_width + 1.0, 0.0)], 26.0, shadow.faded(0.85))
+  curve(
+    pen,
+    [xy(-half_width - 1.0, 0.0), xy(half_width + 1.0, 0.0)],
+    dots_thickness,
+    shadow.faded(0.85),
+  )
   for i in 0..needed {
     at = xy(20.0 * F64(i) - half_width, 0.0)
     if i < bite.pull { disc(pen, at, 7.5, color) } else { ring(pen, at, 6.0, 2.2, white) }

@@ -1,8 +1,11 @@
 // The eel's shape: its spine, with each knot tied into it.
-import ../rules/body { reach_per_knot, segment }
+import ../rules/body { half_knot, reach_per_knot, segment }
 import ./layout { units }
 import ./spine { Spine, head_length }
 import ./vector { Vector, ease, mix, xy }
+
+// Half of a knot's length in the picture's units, where `half_knot` is in the rules' places.
+pub const half_loop = units(half_knot)
 
 // The path of an overhand knot, along and across the spine.
 const overhand = [
@@ -11,10 +14,12 @@ const overhand = [
   xy(-15.0, 27.0), xy(0.0, 13.0), xy(13.0, 1.0), xy(30.0, 1.0), xy(48.0, 0.0),
 ]
 
+// The path has to be just as long as a knot.
+expect overhand.first() == xy(-half_loop, 0.0) and overhand.last() == xy(half_loop, 0.0)
+
 // The path passes over itself between these pairs of its points.
 const overpasses = [(0, 2), (5, 7), (12, 14)]
 
-const half_knot = 48.0
 const joints_per_bend = 4
 const joint_spacing = 7.0
 const tail_fin = 34.0
@@ -40,7 +45,7 @@ pub data Pose {
 pub fn Pose.new(spine: Spine, loops: [Loop], slide: F64) -> Pose {
   var joints = List<Joint>(), over = List<(Int, Int)>(), length = -tail_fin, coiled = 0.0
   for knot in loops {
-    start = max(knot.length - half_knot, length)
+    start = max(knot.length - half_loop, length)
     while length < start - joint_spacing / 2.0 {
       joints.push(straight_joint(spine, length, coiled, slide))
       length += joint_spacing
@@ -50,7 +55,7 @@ pub fn Pose.new(spine: Spine, loops: [Loop], slide: F64) -> Pose {
       over.push((joints.size + from * joints_per_bend, joints.size + to * joints_per_bend))
     }
 
-    length = max(min(knot.length + half_knot, spine.length), start + joint_spacing)
+    length = max(min(knot.length + half_loop, spine.length), start + joint_spacing)
     joints.append(knot_joints(spine, start, length, knot.tightness, coiled, slide))
     coiled += knot.tightness * units(reach_per_knot)
   }
@@ -97,8 +102,8 @@ fn knot_joints(
   count = (overhand.size - 1) * joints_per_bend
   List.filled_by(count, i => {
     share = F64(i) / F64(count)
-    point = xy(mix(-half_knot, half_knot, share), 0.0).toward(overhand_at(i), tightness)
-    length = mix(start, end, 0.5 + point.x / (2.0 * half_knot)) + slide
+    point = xy(mix(-half_loop, half_loop, share), 0.0).toward(overhand_at(i), tightness)
+    length = mix(start, end, 0.5 + point.x / (2.0 * half_loop)) + slide
     body =
       spine.true_length(mix(start, end, share)) + coiled + share * tightness * units(reach_per_knot)
     Joint {

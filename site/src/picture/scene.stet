@@ -5,7 +5,7 @@ import ../rules/reef { Level }
 import ../rules/cue { Cue }
 import ./effects { Effects }
 import ./flow { Flow }
-import ./layout { Layout }
+import ./layout { Layout, meal_jolt }
 import ./marks
 import ./palette { Palette, palette_of }
 import ./passage { Passage }
@@ -94,7 +94,7 @@ fn Scene.react_to_jaws(edit self, event: Event, hunt: Hunt) {
       @effects.add_chips(morsel, 18, @palette.rock.lit(1.6))
       @effects.add_chips(morsel, 10, color_of(hunt.crevice.morsels[hunt.eaten - 1].prey))
       @effects.add_bubbles(morsel, 22)
-      @effects.jolt(11.0)
+      @effects.jolt(meal_jolt)
       for knot in hunt.body.knots {
         @effects.add_ripple(@layout.place(knot.at), 110.0, marks.mint)
       }

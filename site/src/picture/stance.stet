@@ -1,9 +1,9 @@
 // How the eel is holding itself. The rules move in jumps, and this follows them smoothly.
-import ../rules/body { Body, half_knot, neck, reach_per_knot, reach_with }
+import ../rules/body { Body, neck, reach_per_knot, reach_with }
 import ../rules/hunt { Hunt }
 import ../rules/rocks
 import ./layout { Layout, units }
-import ./pose { Loop, Pose }
+import ./pose { Loop, Pose, half_loop }
 import ./spine { Spine, head_length }
 import ./vector { Vector, ease, heading, mix }
 
@@ -110,7 +110,7 @@ fn Stance.loops(self, hunt: Hunt, share: F64) -> List<Loop> {
   for knot in reverse hunt.body.knots {
     moved = next.knots.first_where(other => other.number == knot.number) else continue
     length = mix(units(knot.at), units(moved.at), share) - @lag(knot.number)
-    room = ease(snout - length, units(half_knot), units(half_knot) + 130.0)
+    room = ease(snout - length, half_loop, half_loop + 130.0)
     is_newest = knot.number + 1 == hunt.body.tied_count
     loops.push(Loop { length, tightness: if is_newest { min(growth, room) } else { room } })
   }
