@@ -2,6 +2,21 @@
 
 @palette { color: #f5c431; gray: cool }
 
+/* The sizes of window that the sheets in src/ ask about. CSS can't name a query, so each use has its
+   name in a comment before it. src/sizes.tests checks that every use matches this list.
+
+   tiny      (max-width: 25rem)            a small phone that's held upright
+   slim      (width < 30rem)               any phone that's held upright
+   not slim  (width >= 30rem)
+   snug      (max-width: 36rem)            a small phone that's held sideways
+   narrow    (max-width: 44rem)            no room for full-sized buttons beside the gauges
+   broad     (min-width: 44rem)            room for a wider dialog
+   wide      (min-width: 56rem)            room for the word on a bite in one line
+   short     (max-height: 32rem)           any phone that's held sideways
+   high      (min-height: 44rem)           room for words above an eel that lies across the window
+   upright   (max-aspect-ratio: 20 / 23)   the eel swims upward, by upright_ratio in camera.stet
+*/
+
 :root {
   --radius: 0.8rem;
   --font-size: 1rem;

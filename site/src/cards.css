@@ -58,26 +58,26 @@ hgroup p { font-size: clamp(0.95rem, 2.7vh, 1.35rem); text-shadow: 0 1px 6px hsl
 .result .won:nth-child(2) { animation-delay: 0.35s }
 .result .won:nth-child(3) { animation-delay: 0.55s }
 
-@media (max-width: 25rem) {
+@media /* tiny */ (max-width: 25rem) {
   .result { padding-inline: 1rem }
   .choices button { padding-inline: 0.8rem }
 }
 
-/* On a tall screen the eel's head is at the top, so the title keeps to the bottom. */
-@media (max-aspect-ratio: 20 / 23) {
+/* In an upright picture the eel's head is at the top, so the title keeps to the bottom. */
+@media /* upright */ (max-aspect-ratio: 20 / 23) {
   .title { justify-content: end; gap: 1rem; padding-bottom: 1rem; background: linear-gradient(transparent 58%, var(--panel) 74%) }
   hgroup p { font-size: 1rem }
   :global(main):has(.title) { padding-bottom: 12rem }
 }
 
 /* Where there's room, the result stays clear of the eel. */
-@media (min-height: 44rem) and (orientation: landscape) {
+@media /* high */ (min-height: 44rem) and (orientation: landscape) {
   .result { margin-top: 6vh }
 }
 
 @keyframes pop { from { scale: 0 } 70% { scale: 1.25 } }
 
-@media (max-height: 32rem) {
+@media /* short */ (max-height: 32rem) {
   .title { padding-block: 3vh 2vh }
   .start button { height: 2.5rem; font-size: 1rem }
   .start p { display: none }

@@ -194,7 +194,8 @@ test "the gauges' words stay apart on a small phone, with room for knots and wit
   expect_gauges_apart(tab, 320)
 }
 
-// The buttons move beside the gauges at 480 pixels, and the words grow at 577 and 705.
+// The buttons move beside the gauges at 480 pixels, and the words grow at 577 and 705. Those are
+// just past slim, snug and narrow in style.css.
 test "the gauges' longest words fit beside the buttons, on a phone that's held sideways" {
   set_time_limit(2m)
   tab = open_the_gauges_longest_words(is_touch_screen: each(false, true))

@@ -18,6 +18,19 @@ footer {
 
 @keyframes appear { from { opacity: 0 } }
 
+/* Here the word on a bite may take two lines, where a short hint takes one. */
+@media /* slim */ (width < 30rem) {
+  .hint { min-height: 2lh; align-content: center }
+}
+
+/* A large window has a line to spare above the eel, so there the hint stays. */
+@media /* wide */ (min-width: 56rem) and /* high */ (min-height: 44rem) and (orientation: landscape) {
+  :global(main):has(.report) { grid-template-rows: calc(17% + 3.5rem) auto 1fr auto }
+  .report { position: fixed; inset: 17% 1rem auto; font-size: 1.15rem }
+  .report span { display: inline-block; padding: 0.5rem 1.2rem; border-radius: 1.4rem; background: var(--panel); animation-name: rise }
+  .report:has(span) + .hint { visibility: visible }
+}
+
 dl { display: flex; gap: 2rem; margin: 0 }
 dt { font-size: 0.8rem; line-height: 1.2rem; color: var(--quiet); white-space: nowrap }
 dd { height: 1.8rem; margin: 0; font-size: 1.4rem; font-weight: 700; line-height: 1.8rem; white-space: nowrap; font-variant-numeric: tabular-nums }
@@ -28,6 +41,12 @@ dd small { font-size: 0.9rem; font-weight: 500; color: var(--quiet) }
 .two-bites { min-height: 4.2rem }
 #then { height: 1.2rem; font-size: 0.9rem; line-height: 1.2rem }
 #then small { font-size: inherit }
+
+/* A small screen has no line to spare, so the pull gauge's name makes way for the following bite. */
+@media /* narrow */ (max-width: 44rem), /* short */ (max-height: 32rem) {
+  .two-bites { min-height: 0 }
+  .two-bites:has(#then) dt { height: 0; overflow: hidden }
+}
 
 .reach { flex: 1; min-width: 0 }
 .reach dt { display: flex; justify-content: space-between; gap: 0.5rem }
@@ -54,15 +73,9 @@ button:disabled { pointer-events: none }
 /* That click would go through to the canvas and tie a knot, so this catches one that's meant for Flick. */
 .shield { display: grid; padding-left: 0.5rem; pointer-events: auto; touch-action: none }
 
-/* A large window has a line to spare above the eel, so there the hint stays. */
-@media (min-width: 56rem) and (min-height: 44rem) and (orientation: landscape) {
-  :global(main):has(.report) { grid-template-rows: calc(17% + 3.5rem) auto 1fr auto }
-  .report { position: fixed; inset: 17% 1rem auto; font-size: 1.15rem }
-  .report span { display: inline-block; padding: 0.5rem 1.2rem; border-radius: 1.4rem; background: var(--panel); animation-name: rise }
-  .report:has(span) + .hint { visibility: visible }
-}
-
-@media (max-width: 44rem) {
+/* The footer packs itself tighter in these three steps, and a later one overrides an earlier.
+   First, a narrow window puts the buttons under the gauges. */
+@media /* narrow */ (max-width: 44rem) {
   footer { grid-template-columns: minmax(0, 1fr); gap: 0.4rem }
   dl { gap: 1rem }
   .hint, .report { font-size: 0.92rem }
@@ -70,39 +83,30 @@ button:disabled { pointer-events: none }
   .segments i { border-radius: 0 }
 }
 
-/* A small screen has no line to spare, so the pull gauge's name makes way for the following bite. */
-@media (max-width: 44rem), (max-height: 32rem) {
-  .two-bites { min-height: 0 }
-  .two-bites:has(#then) dt { height: 0; overflow: hidden }
+/* Next, a short window makes everything lower. */
+@media /* short */ (max-height: 32rem) {
+  footer { gap: 0 1.5rem; padding-block: 0.9rem 0.3rem; background: linear-gradient(transparent, var(--panel) 1.2rem) }
+  .hint, .report { font-size: 0.85rem }
+  dd, .segments { height: 1.3rem; font-size: 1.05rem; line-height: 1.3rem }
+  button { height: 2.1rem }
+
+  /* If they can fit, the buttons go back beside the gauges, which leaves the picture more room. */
+  @media /* not slim */ (width >= 30rem) and /* narrow */ (max-width: 44rem) {
+    footer { grid-template-columns: minmax(0, 1fr) 31%; column-gap: 0.6rem }
+    button { padding-inline: 0; font-size: 0.9rem }
+    .shield { padding-left: 0.3rem }
+  }
 }
 
-/* A small phone has room for what the reach gauge says, but not for its name as well. */
-@media (max-width: 25rem), (30rem <= width <= 36rem) and (max-height: 32rem) {
+/* Last, a small phone has room for what the reach gauge says, but not for its name as well. */
+@media /* tiny */ (max-width: 25rem),
+  /* short */ (max-height: 32rem) and /* not slim */ (width >= 30rem) and /* snug */ (max-width: 36rem) {
   footer { padding-inline: 0.5rem }
   dl { gap: 0.6rem }
   #then { font-size: 0.75rem }
   .reach dt { gap: 0 }
   .reach .name { width: 0; overflow: hidden }
   #reach { flex: 1 }
-}
-
-/* Here the word on a bite may take two lines, where a short hint takes one. */
-@media (width < 30rem) {
-  .hint { min-height: 2lh; align-content: center }
-}
-
-@media (max-height: 32rem) {
-  footer { gap: 0 1.5rem; padding-block: 0.9rem 0.3rem; background: linear-gradient(transparent, var(--panel) 1.2rem) }
-  .hint, .report { font-size: 0.85rem }
-  dd, .segments { height: 1.3rem; font-size: 1.05rem; line-height: 1.3rem }
-  button { height: 2.1rem }
-}
-
-/* A phone that's held sideways has its buttons beside the gauges, which leaves the picture more room. */
-@media (30rem <= width <= 44rem) and (max-height: 32rem) {
-  footer { grid-template-columns: minmax(0, 1fr) 31%; column-gap: 0.6rem }
-  button { padding-inline: 0; font-size: 0.9rem }
-  .shield { padding-left: 0.3rem }
 }
 
 @media (forced-colors: active) {

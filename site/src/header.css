@@ -15,7 +15,7 @@ nav { margin-bottom: 2.25rem }
   :global([role=tooltip]) { display: none }
 }
 
-@media (max-width: 44rem), (max-height: 32rem) {
+@media /* narrow */ (max-width: 44rem), /* short */ (max-height: 32rem) {
   header { margin: 0.4rem 0.4rem 0; gap: 0.3rem }
   hgroup { padding: 0.3rem 0.7rem }
   hgroup p, h1 { overflow: hidden; text-overflow: ellipsis; white-space: nowrap }
@@ -25,7 +25,7 @@ nav { margin-bottom: 2.25rem }
 }
 
 /* A small phone's buttons give up some width, so that both lines of words fit beside them. */
-@media (max-width: 25rem) {
+@media /* tiny */ (max-width: 25rem) {
   header { margin: 0.25rem 0.25rem 0; gap: 0.2rem }
   hgroup { padding-inline: 0.5rem }
   nav { padding-inline: 0.15rem }

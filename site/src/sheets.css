@@ -1,5 +1,5 @@
 .sheet { border-radius: 1.2rem; background: hsl(215 50% 12%); color: white }
-@media (min-width: 44rem) {
+@media /* broad */ (min-width: 44rem) {
   .sheet { width: min(48rem, 100% - 2rem); max-width: none }
 }
 .top { display: flex; justify-content: space-between; align-items: center }
@@ -14,7 +14,7 @@ b { color: var(--mint) }
 .waters-drop_off { --water: hsl(210 72% 33%) }
 .waters-night { --water: hsl(256 45% 33%) }
 .waters-tide_race { --water: hsl(200 24% 34%) }
-@media (min-width: 44rem) {
+@media /* broad */ (min-width: 44rem) {
   .waters-tide_race { grid-template-columns: repeat(3, 1fr) }
 }
 

@@ -28,21 +28,21 @@ progress { grid-column: 1 / -1; width: 100%; height: 0.35em }
 progress::-webkit-progress-value { background: var(--tide); transition: none }
 progress::-moz-progress-bar { background: var(--tide) }
 
-@media (max-width: 44rem), (max-height: 32rem) {
+@media /* narrow */ (max-width: 44rem), /* short */ (max-height: 32rem) {
   #tide { margin-top: 0.4rem; font-size: 0.8rem }
 }
 
-/* On a tall screen the flood runs upward. */
-@media (max-aspect-ratio: 20 / 23) {
+/* In an upright picture the flood runs upward. */
+@media /* upright */ (max-aspect-ratio: 20 / 23) {
   #tide :global(svg) { rotate: -90deg }
 }
 
 /* A narrow header has no room for the sign, so it goes above the eel, or beside one that's upright. */
-@media (width < 30rem) {
+@media /* slim */ (width < 30rem) {
   #tide { grid-area: below; margin: 0.4rem }
 }
 
-@media (width < 30rem) and (max-aspect-ratio: 20 / 23) {
+@media /* slim */ (width < 30rem) and /* upright */ (max-aspect-ratio: 20 / 23) {
   #tide { grid-area: beside }
 }
 

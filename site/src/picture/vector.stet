@@ -9,6 +9,7 @@ pub fn heading(angle: F64) -> Vector { xy(angle.cos(), angle.sin()) }
 
 pub fn Vector.length(self) -> F64 { (@x * @x + @y * @y).sqrt() }
 pub fn Vector.angle(self) -> F64 { @y.atan2(@x) }
+pub fn Vector.abs(self) -> Vector { xy(@x.abs(), @y.abs()) }
 
 pub fn Vector.unit(self) -> Vector {
   if @length() == 0.0 { xy(1.0, 0.0) } else { self / @length() }
@@ -19,14 +20,14 @@ pub fn Vector.across(self) -> Vector { xy(-@y, @x) }
 
 pub fn Vector.toward(self, other: Vector, share: F64) -> Vector { self + (other - self) * share }
 
-// An upright rectangle, from its top left corner to its bottom right.
+// A rectangle, from its top left corner to its bottom right.
 pub data Area { least: Vector, most: Vector }
 
 pub fn Area.size(self) -> Vector { @most - @least }
 
-// A quarter turn counterclockwise about the origin.
-pub fn Area.turned_upright(self) -> Area {
-  Area { least: xy(@least.y, -@most.x), most: xy(@most.y, -@least.x) }
+// The rectangle that has these two as opposite corners.
+pub fn Area.between(a: Vector, b: Vector) -> Area {
+  Area { least: xy(min(a.x, b.x), min(a.y, b.y)), most: xy(max(a.x, b.x), max(a.y, b.y)) }
 }
 
 pub fn mix(from: F64, to: F64, share: F64) -> F64 { from + (to - from) * share }
