@@ -70,7 +70,8 @@ button { width: 100%; pointer-events: auto; touch-action: none; height: 2.9rem; 
 /* A disabled button sends no event to prevent, so a click on it would take the focus from a result. */
 button:disabled { pointer-events: none }
 
-/* That click would go through to the canvas and tie a knot, so this catches one that's meant for Flick. */
+/* That click would go through to the canvas and tie a knot, so this catches one that's meant for Flick.
+   input.stet lists the other guards on input. */
 .shield { display: grid; padding-left: 0.5rem; pointer-events: auto; touch-action: none }
 
 /* The footer packs itself tighter in these three steps, and a later one overrides an earlier.

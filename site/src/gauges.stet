@@ -1,7 +1,7 @@
 // The strip along the bottom of the page: a hint or the word on a bite, three gauges and the
 // buttons that tie and flick.
-import ./clicks
 import ./game
+import ./input
 import ./rules/closing { closing }
 import ./rules/verdict { Verdict, verdict, verdict_after_a_crack }
 import ./words { ending_text, reach_text, report_text }
@@ -36,10 +36,10 @@ pub view Gauges() {
 }
 
 // A click comes only as the button is let go, which is too late for good timing. So the click is
-// left to keyboards and screen readers, whose clicks have no count.
+// left to keyboards and screen readers, whose clicks have no count. input.stet drops the others.
 view QuickButton(children: view(), on.press, ...button) {
   <button
-    on.pointerdown={if clicks.take_press(event.button) { on.press() }}
+    on.pointerdown={input.act_on_press(event.button, () => on.press())}
     on.click={if event.click_count == 0 { on.press() }}
     ...
   >

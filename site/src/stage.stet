@@ -1,8 +1,8 @@
 // The canvas, and the loop that runs the game and draws it.
 import browser
 import page
-import ./clicks
 import ./game
+import ./input
 import ./picture/camera { Camera }
 import ./picture/frame { Layers, Options, draw_frame }
 import ./picture/layout { Layout }
@@ -64,7 +64,7 @@ pub view Stage() {
   <canvas
     role="img"
     aria-label="The eel in its crevice, with {game.round.hunt.body.knots.size.with_noun("knot", "knots")} in its body"
-    on.pointerdown={if clicks.take_press(event.button) { game.press() }}
+    on.pointerdown={input.act_on_press(event.button, () => game.press())}
     on.mount={await animate(element)}
   ></canvas>
   <div id="room"></div>
