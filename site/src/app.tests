@@ -1,7 +1,30 @@
 import test_tabs { css, wait }
-import ./player { clear_first_bite, open_crevice, open_page, press_after, text_of }
+import ./player { clear_first_bite, open_crevice, open_page, press_after, pull_gauge, text_of }
 
 with test_tabs
+
+// stage.tests sees the glimmer, the ring and the dot of the first press.
+test "the README's example wins three pearls in First Bite" {
+  set_time_limit(2m)
+  tab = open_page()
+  expect tab.is_focused("Start hunting")
+  tab.press("space")
+  expect text_of(tab, "h1") == "First Bite"
+  wait(1s)
+  for word in ["Snap! The shrimp came loose.", "Gulp! The fish came loose."] {
+    press_after(tab, [2100ms])
+    expect pull_gauge(tab) == ("1 of 1", :green)
+    wait(2300ms)
+    expect text_of(tab, ".report") == word
+  }
+
+  wait(1200ms)
+  expect text_of(tab, ".result :is(h2, p)") == "Picked clean!|You tied 2 knots, and kept to par."
+  expect tab.name_of(css(".result .pearls")) == "3 of 3 pearls"
+  tab.press("space")
+  wait(1500ms)
+  expect text_of(tab, "h1") == "Two Ledges"
+}
 
 test "a press starts a knot, which slips off a few seconds later" {
   set_time_limit(2m)
